@@ -1,0 +1,130 @@
+// A text cut into words, runs of digits and symbols, which is what the readers of facts work on.
+import text_search
+import unicode
+import ../language { Language }
+
+pub type Shape = word | digits | symbol
+
+// `start` and `end` count bytes of the original text. `plain` has no case, accents or typographic
+// variants, so that "Août" is "aout" and a curly apostrophe is a straight one.
+data Token { shape: Shape, plain: Text, start: Size, end: Size, is_joined: Bool }
+
+// The methods take a token's position, and it's fine to ask about one that's past either end.
+pub type Passage { pub readonly language: Language, text: Text, tokens: List<Token> }
+
+pub fn Passage.new(text: Str, language: Language) -> Passage {
+  var tokens = List<Token>(), is_joined = false
+  for (start, char) in unicode.char_indices(text) {
+    if unicode.is_default_ignorable(char) { continue }
+    if is_space(char) {
+      is_joined = false
+      continue
+    }
+
+    (shape, plain, end) = (shape_of(char), plain_form(char), start + char.utf8_size())
+    if is_joined and shape != :symbol and tokens.last()?.shape == shape {
+      edit last = tokens[tokens.size - 1]
+      last.plain.add(plain)
+      last.end = end
+    } else {
+      tokens.push(Token { shape, plain, start, end, is_joined })
+    }
+
+    is_joined = char != '\n'
+  }
+
+  Passage { language, text, tokens }
+}
+
+// French typography uses several kinds of space. A line break is a symbol, which no fact crosses.
+fn is_space(char: Char) -> Bool {
+  char is ' ' | '\t' | '\r' | '\u{a0}' | '\u{2000}'..='\u{200a}' | '\u{202f}' | '\u{3000}'
+}
+
+fn shape_of(char: Char) -> Shape {
+  if unicode.digit_value(char) is not none { return :digits }
+  is_letter = unicode.is_letter(char) or unicode.mark_category(char) is not none
+  if is_letter and char != 'ʼ' { :word } else { :symbol }
+}
+
+fn plain_form(char: Char) -> Text {
+  if unicode.digit_value(char) is some(digit) { return "{digit}" }
+  match char {
+    '’' | '‘' | 'ʼ' => "'"
+    '\u{2010}'..='\u{2015}' | '−' => "-"
+    'ᵉ' => "e"
+    'ʳ' => "r"
+    else => text_search.fold("{char}")
+  }
+}
+
+pub fn Passage.size(self) -> Size { @tokens.size }
+
+pub fn Passage.plain(self, at: Int) -> Str {
+  if @tokens.get(at) is some(token) { token.plain } else { "" }
+}
+
+pub fn Passage.has(self, at: Int, shape: Shape) -> Bool { @tokens.get(at)?.shape == shape }
+
+// Whether there's no space between this token and the one before it.
+pub fn Passage.is_joined(self, at: Int) -> Bool { @tokens.get(at)?.is_joined else false }
+
+// Whether this token is the symbol, with no space on either side, as the colon in 9:30 is.
+pub fn Passage.is_joint(self, at: Int, symbol: Str) -> Bool {
+  @plain(at) == symbol and @is_joined(at) and @is_joined(at + 1)
+}
+
+// The value of a run of `fewest` to `most` digits.
+pub fn Passage.number(self, at: Int, fewest: Int, most: Int) -> Int? {
+  if @has(at, :digits) and fewest <= @plain(at).size <= most { @plain(at).to_int() } else { none }
+}
+
+// Where the tokens `from..to` are in the text.
+pub fn Passage.span(self, from: Int, to: Int) -> (Size, Size) {
+  (@tokens[from].start, @tokens[to - 1].end)
+}
+
+// The tokens `from..to`, as they were typed.
+pub fn Passage.typed(self, from: Int, to: Int) -> Str {
+  (start, end) = @span(from, to)
+  @text[start..end]
+}
+
+// If one of the phrases starts here, returns where the longest ends. Phrases are written in their
+// plain form, with a bar between them, as in "a.m.|du matin".
+pub fn Passage.after(self, at: Int, phrases: Str) -> Int? {
+  var longest: Int? = none
+  for phrase in phrases.split('|') {
+    if @after_phrase(at, phrase) is some(end) and end > (longest else at) { longest = end }
+  }
+
+  longest
+}
+
+// Like `after`, for phrases that may be left out.
+pub fn Passage.skip(self, at: Int, phrases: Str) -> Int { @after(at, phrases) else at }
+
+pub fn Passage.starts(self, at: Int, phrases: Str) -> Bool { @after(at, phrases) is not none }
+
+// Whether one of the phrases, which have up to three tokens, ends just before this token.
+pub fn Passage.follows(self, at: Int, phrases: Str) -> Bool {
+  for length in 1..=3 {
+    if @after(at - length, phrases) == at { return true }
+  }
+
+  false
+}
+
+pub fn Passage.after_phrase(self, at: Int, phrase: Str) -> Int? {
+  var rest = phrase, next = at
+  while not rest.is_empty() {
+    token = try @tokens.get(next)
+    rest = try rest.strip_prefix(token.plain)
+    stops_inside_word = token.shape != :symbol and rest.get(0) is some('a'..='z' | '0'..='9')
+    if stops_inside_word { return none }
+    rest = rest.trim_start()
+    next += 1
+  }
+
+  next
+}
