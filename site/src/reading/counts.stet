@@ -1,0 +1,61 @@
+// Finds how far a number runs in a passage, and reads it.
+import ./numeral { Numeral }
+import ./passage { Passage }
+
+// `size` is none for digits that break the language's conventions.
+pub data Count { size: Numeral?, end: Int }
+
+pub fn read_count(passage: Passage, at: Int) -> Count? {
+  if not passage.has(at, :digits) and not is_leading_point(passage, at) { return none }
+
+  var text: Text = passage.plain(at), end = at + 1
+  if text == "." {
+    text.add(passage.plain(end))
+    end += 1
+  } else if text.size <= 3 {
+    while is_spaced_group(passage, end) {
+      text.add(" {passage.plain(end)}")
+      end += 1
+    }
+  }
+
+  while is_mark(passage, end) {
+    text.add("{passage.plain(end)}{passage.plain(end + 1)}")
+    end += 2
+  }
+
+  if fraction_digits(passage.plain(end)) is some(digits) {
+    text.push(passage.language.decimal_mark)
+    text.add(digits)
+    end += 1
+  }
+
+  Count { size: Numeral.read(text, passage.language), end }
+}
+
+// The point in "$.50" starts a number, and the one in "no.50" doesn't.
+fn is_leading_point(passage: Passage, at: Int) -> Bool {
+  passage.plain(at) == "."
+    and passage.has(at + 1, :digits)
+    and passage.is_joined(at + 1)
+    and (not passage.is_joined(at) or passage.follows(at, "$|("))
+}
+
+// Three digits continue a number, unless they start a phone number.
+fn is_spaced_group(passage: Passage, at: Int) -> Bool {
+  starts_phone = passage.is_joint(at + 1, "-")
+    and passage.number(at + 2, 3, 4) is not none
+    and passage.is_joint(at + 3, "-")
+  passage.number(at, 3, 3) is not none and not starts_phone
+}
+
+fn is_mark(passage: Passage, at: Int) -> Bool {
+  (passage.is_joint(at, ",") or passage.is_joint(at, ".")) and passage.has(at + 1, :digits)
+}
+
+table fraction_digits(symbol: Str) -> Str? {
+  "¼"  => "25"
+  "½"  => "5"
+  "¾"  => "75"
+  else => none
+}

@@ -1,0 +1,79 @@
+import ./helpers { english, french }
+import ./numeral { Numeral }
+import ./reader { read_facts }
+
+test "an amount is read in each language's style" {
+  expect english("Pay $1,250.50, or $1250.5.") == "$1,250.50; $1,250.50"
+  expect french("Payez 1 250,50 $, ou 1250,5$.") == "$1,250.50; $1,250.50"
+  expect french("1\u{202f}250,50\u{a0}$ ou 50 dollars") == "$1,250.50; $50"
+  expect english("$50.00, $ 50, 50 dollars, CAD 50 or $10 000") == "$50; $50; $50; $50; $10,000"
+}
+
+test "cents are hundredths of a dollar" {
+  expect english("75 cents, 75¢, $.75 or $0.125") == "$0.75; $0.75; $0.75; $0.125"
+  expect french("75 cents, 75 ¢, 0,75 $ ou 12,5 ¢") == "$0.75; $0.75; $0.75; $0.125"
+}
+
+test "millions are multiplied out, and a French billion isn't an English one" {
+  expect english("$2.5 million, $2.5M, $2.5 M or $40K")
+    == "$2,500,000; $2,500,000; $2,500,000; $40,000"
+  expect french("2,5 millions de dollars, 2,5 M$ ou 40 k$") == "$2,500,000; $2,500,000; $40,000"
+  expect english("$1 billion") == french("1 milliard de dollars")
+  expect french("1 billion de dollars") == "$1,000,000,000,000"
+}
+
+test "the currency and the sign are part of an amount" {
+  expect english("US$5, $5 US, €5, -$5, $-5") == "US$5; US$5; €5; −$5; −$5"
+  expect french("5 $ US, 5 $ CA, 5 €, −5 $") == "US$5; $5; €5; −$5"
+  expect english("- $5\n- $10-$20") == "$5; $10; $20"
+  expect french("- 5 $\n- 10 $-20 $") == "$5; $10; $20"
+}
+
+test "one language's marks aren't taken for the other's" {
+  expect french("1,500 $") == "$1.50"
+  expect french("12.50 $ ou $1,250.50") == "unclear amount; unclear amount"
+  expect english("12,50 $") == "unclear amount"
+}
+
+test "numbers that stand side by side stay apart" {
+  expect english("Zone 2 $50") == "2; $50"
+  expect french("en 2027 100 places à 5 $ 20 $") == "2,027; 100; $5; $20"
+  expect french("lot 12\n500 $") == "12; $500"
+}
+
+test "other units are read too" {
+  expect english("15%, a 30-day wait, 10 business days") == "15%; 30 days; 10 business days"
+  expect french("15 %, 30 jours, 10 jours ouvrables") == "15%; 30 days; 10 business days"
+  expect english("2.5 km at 50 km/h, 2½ weeks, -5°C") == "2.5 km; 50 km/h; 2.5 weeks; −5°C"
+  expect french("2,5 km à 50 km/h, 5 m, 3 millions de litres")
+    == "2.5 km; 50 km/h; 5 m; 3,000,000 litres"
+}
+
+// These write a price without any help from the code that's being tested.
+fn in_english(cents: Size) -> Text { "${(cents / 100).with_commas()}.{(cents % 100).zero_pad(2)}" }
+
+fn in_french(cents: Size, space: Str) -> Text {
+  "{(cents / 100).with_commas().replace(",", space)},{(cents % 100).zero_pad(2)}{space}$"
+}
+
+test "two prices are read as equal just when they are" (cents: Size, other: Size) {
+  reading = english("The fee is {in_english(cents)}.")
+  for space in [" ", "\u{a0}", "\u{202f}"] {
+    for candidate in [cents, other, cents / 10, cents / 1000] {
+      is_equal = french("Les droits sont de {in_french(candidate, space)}.") == reading
+      expect is_equal == (candidate == cents)
+    }
+  }
+}
+
+test "a quantity reads back as the page writes it" (
+  units: Size,
+  is_negative: Bool,
+  language: Language,
+) {
+  for unit in Unit.all {
+    quantity = Quantity { size: Numeral.of(units).shifted(-2), unit, is_negative }
+    text = fact.Value.quantity(quantity).written(language) else panic("it's clear")
+    expect read_facts(text, language).map(found => found.value) == [:quantity(quantity)]
+  }
+}

@@ -1,0 +1,28 @@
+// Finds the facts in a text.
+import ../fact { Fact }
+import ../language { Language }
+import ./found { Found }
+import ./passage { Passage }
+import ./quantities { read_quantity }
+
+// The facts are in the order of the text, and don't overlap.
+pub fn read_facts(text: Str, language: Language) -> List<Fact> {
+  passage = Passage(text, language)
+  var facts = List<Fact>(), at = 0
+  while at < passage.size() {
+    found_here = read_at(passage, at)
+    for found in found_here {
+      (start, end) = passage.span(found.from, found.to)
+      facts.push(Fact { value: found.value, words: text[start..end], start, end })
+    }
+
+    at = found_here.last()?.to else at + 1
+  }
+
+  facts
+}
+
+fn read_at(passage: Passage, at: Int) -> List<Found> {
+  found = read_quantity(passage, at) else return []
+  [found]
+}
