@@ -2,30 +2,29 @@
 import ./fact { Kind }
 import ./language { Language }
 
-// `english` and `french` are how the page writes a quantity. `spellings` are all that it reads
-// after a number, in either language.
-pub table Unit  | kind: Kind  | english: Str        | french: Str             | spellings: Str {
-  bare          | :number     | "#"                 | "#"                     | ""
-  dollars       | :amount     | "$#"                | "# $"                   | "$|dollar|dollars|cad"
-  us_dollars    | :amount     | "US$#"              | "# $ US"                | "$ us|usd|us dollars|u.s. dollars|dollars us|dollars americains"
-  euros         | :amount     | "€#"                | "# €"                   | "€|euro|euros|eur"
-  percent       | :percentage | "#%"                | "# %"                   | "%|percent|per cent|pour cent|p. 100"
-  minutes       | :duration   | "# minute(s)"       | "# minute(s)"           | "minute|minutes|min"
-  hours         | :duration   | "# hour(s)"         | "# heure(s)"            | "hour|hours|hr|hrs|heure|heures|h"
-  days          | :duration   | "# day(s)"          | "# jour(s)"             | "day|days|calendar days|jour|jours|jours civils|journee|journees"
-  business_days | :duration   | "# business day(s)" | "# jour(s) ouvrable(s)" | "business day|business days|working day|working days|jour ouvrable|jours ouvrables"
-  weeks         | :duration   | "# week(s)"         | "# semaine(s)"          | "week|weeks|semaine|semaines"
-  months        | :duration   | "# month(s)"        | "# mois"                | "month|months|mois"
-  years         | :duration   | "# year(s)"         | "# an(s)"               | "year|years|an|ans|annee|annees"
-  km_an_hour    | :measure    | "# km/h"            | "# km/h"                | "km/h|kilometres per hour|kilometres a l'heure"
-  kilometres    | :measure    | "# km"              | "# km"                  | "km|kilometre|kilometres|kilometer|kilometers"
-  metres        | :measure    | "# m"               | "# m"                   | "m|metre|metres|meter|meters"
-  centimetres   | :measure    | "# cm"              | "# cm"                  | "cm|centimetre|centimetres"
-  hectares      | :measure    | "# ha"              | "# ha"                  | "ha|hectare|hectares"
-  litres        | :measure    | "# litre(s)"        | "# litre(s)"            | "litre|litres|liter|liters"
-  kilograms     | :measure    | "# kg"              | "# kg"                  | "kg|kilogram|kilograms|kilogramme|kilogrammes"
-  tonnes        | :measure    | "# tonne(s)"        | "# tonne(s)"            | "tonne|tonnes"
-  celsius       | :measure    | "#°C"               | "# °C"                  | "°c|degrees celsius|degres celsius"
+// `english` and `french` are how the page writes a quantity.
+pub table Unit  | kind: Kind  | english: Str        | french: Str {
+  bare          | :number     | "#"                 | "#"
+  dollars       | :amount     | "$#"                | "# $"
+  us_dollars    | :amount     | "US$#"              | "# $ US"
+  euros         | :amount     | "€#"                | "# €"
+  percent       | :percentage | "#%"                | "# %"
+  minutes       | :duration   | "# minute(s)"       | "# minute(s)"
+  hours         | :duration   | "# hour(s)"         | "# heure(s)"
+  days          | :duration   | "# day(s)"          | "# jour(s)"
+  business_days | :duration   | "# business day(s)" | "# jour(s) ouvrable(s)"
+  weeks         | :duration   | "# week(s)"         | "# semaine(s)"
+  months        | :duration   | "# month(s)"        | "# mois"
+  years         | :duration   | "# year(s)"         | "# an(s)"
+  km_an_hour    | :measure    | "# km/h"            | "# km/h"
+  kilometres    | :measure    | "# km"              | "# km"
+  metres        | :measure    | "# m"               | "# m"
+  centimetres   | :measure    | "# cm"              | "# cm"
+  hectares      | :measure    | "# ha"              | "# ha"
+  litres        | :measure    | "# litre(s)"        | "# litre(s)"
+  kilograms     | :measure    | "# kg"              | "# kg"
+  tonnes        | :measure    | "# tonne(s)"        | "# tonne(s)"
+  celsius       | :measure    | "#°C"               | "# °C"
 }
 
 pub fn Unit.pattern(self, language: Language) -> Str {
@@ -33,4 +32,29 @@ pub fn Unit.pattern(self, language: Language) -> Str {
     :english => @english
     :french => @french
   }
+}
+
+// All that's read as this unit after a number, in either language.
+pub table Unit.spellings(self) -> Str {
+  :bare          => ""
+  :dollars       => "$|dollar|dollars|cad"
+  :us_dollars    => "$ us|usd|us dollars|u.s. dollars|dollars us|dollars americains"
+  :euros         => "€|euro|euros|eur"
+  :percent       => "%|percent|per cent|pour cent|p. 100"
+  :minutes       => "minute|minutes|min"
+  :hours         => "hour|hours|hr|hrs|heure|heures|h"
+  :days          => "day|days|calendar days|jour|jours|jours civils|journee|journees"
+  :business_days => "business day|business days|working days|jour ouvrable|jours ouvrables"
+  :weeks         => "week|weeks|semaine|semaines"
+  :months        => "month|months|mois"
+  :years         => "year|years|an|ans|annee|annees"
+  :km_an_hour    => "km/h|kilometres per hour|kilometres a l'heure"
+  :kilometres    => "km|kilometre|kilometres|kilometer|kilometers"
+  :metres        => "m|metre|metres|meter|meters"
+  :centimetres   => "cm|centimetre|centimetres"
+  :hectares      => "ha|hectare|hectares"
+  :litres        => "litre|litres|liter|liters"
+  :kilograms     => "kg|kilogram|kilograms|kilogramme|kilogrammes"
+  :tonnes        => "tonne|tonnes"
+  :celsius       => "°c|degrees celsius|degres celsius"
 }

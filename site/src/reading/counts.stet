@@ -1,4 +1,5 @@
 // Finds how far a number runs in a passage, and reads it.
+import ./number_words { read_spelled }
 import ./numeral { Numeral }
 import ./passage { Passage }
 
@@ -6,6 +7,28 @@ import ./passage { Passage }
 pub data Count { size: Numeral?, end: Int }
 
 pub fn read_count(passage: Passage, at: Int) -> Count? {
+  read_digits(passage, at) else read_words(passage, at)
+}
+
+fn read_words(passage: Passage, at: Int) -> Count? {
+  is_a_count = passage.language == :english and passage.starts(at, "a dollar|a million|a billion")
+  if is_a_count { return Count { size: Numeral.of(1), end: at + 1 } }
+
+  spelled = try read_spelled(passage, at)
+  size = Numeral.of(spelled.number)
+
+  // Legal writing repeats a number in digits, as in "thirty (30) days".
+  if passage.plain(spelled.end) == "("
+      and read_digits(passage, spelled.end + 1) is some(repeated)
+      and repeated.size == size
+      and passage.plain(repeated.end) == ")" {
+    return Count { size, end: repeated.end + 1 }
+  }
+
+  Count { size, end: spelled.end }
+}
+
+fn read_digits(passage: Passage, at: Int) -> Count? {
   if not passage.has(at, :digits) and not is_leading_point(passage, at) { return none }
 
   var text: Text = passage.plain(at), end = at + 1

@@ -4,6 +4,7 @@ import ../language { Language }
 import ../unit { Unit }
 import ./counts { read_count }
 import ./found { Found }
+import ./numeral { Numeral }
 import ./passage { Passage }
 
 // What the words round a number say about it. `power` is 6 for millions, and -2 for cents.
@@ -21,6 +22,9 @@ pub fn read_quantity(passage: Passage, at: Int) -> Found? {
     read_after_price(passage, count.end, prefix.unit)
   }
 
+  // These words are seldom numbers unless they have a unit, as in "no one" and "un permis neuf".
+  if suffix.end == at + 1 and passage.starts(at, "one|un|une|neuf") { return none }
+
   size = count.size
     else return Found { value: :unclear(suffix.unit.kind, :bad_numeral), from: at, to: suffix.end }
 
@@ -30,7 +34,20 @@ pub fn read_quantity(passage: Passage, at: Int) -> Found? {
     is_negative: is_negative or has_inner_minus,
   }
 
-  Found { value: :quantity(quantity), from: at, to: suffix.end }
+  found = Found { value: :quantity(quantity), from: at, to: suffix.end }
+  with_cents(passage, quantity, found) else found
+}
+
+// "Five dollars and fifty cents" is one amount.
+fn with_cents(passage: Passage, dollars: Quantity, found: Found) -> Found? {
+  if not passage.follows(found.to, "dollar|dollars") or dollars.size.fraction != "" { return none }
+  count = try read_count(passage, passage.skip(found.to, "and|et"))
+  to = try passage.after(count.end, "cent|cents")
+  cents = (try count.size).shifted(-2)
+  if cents.whole != "" { return none }
+
+  size = try Numeral.read("{dollars.size.whole}.{cents.fraction}", :english)
+  Found { ..found, value: :quantity(Quantity { ..dollars, size }), to }
 }
 
 // The dash in "−5" is a sign, and those in "3-5" and "- 5" aren't.
@@ -91,7 +108,7 @@ fn read_unit(passage: Passage, at: Int) -> Wrapping? {
   }
 
   Unit.all
-    .filter_map(unit => Wrapping { unit, end: try passage.after(at, unit.spellings) })
+    .filter_map(unit => Wrapping { unit, end: try passage.after(at, unit.spellings()) })
     .max_by(wrapping => wrapping.end)
 }
 

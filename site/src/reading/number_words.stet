@@ -1,0 +1,99 @@
+// Reads whole numbers below a million that are spelled out, such as "quatre-vingt-dix".
+import ./passage { Passage }
+
+pub data Spelled { number: Size, end: Int }
+
+pub fn read_spelled(passage: Passage, at: Int) -> Spelled? {
+  first = read_hundreds(passage, at)
+  end = passage.after(skip_hyphen(passage, first?.end else at), "thousand|mille") else return first
+  thousands = Spelled { number: (first?.number else 1) * 1000, end }
+  add_rest(passage, thousands, read_hundreds(passage, after_link(passage, end)))
+}
+
+fn read_hundreds(passage: Passage, at: Int) -> Spelled? {
+  first = read_tens(passage, at)
+
+  // "Deux cents" is two hundred, but "un cent" and "cinquante cents" are money.
+  word = match (passage.language, first?.number) {
+    (:english, _) => "hundred"
+    (:french, none) => "cent"
+    (:french, some(2..=9)) => "cent|cents"
+    else => return first
+  }
+
+  end = passage.after(skip_hyphen(passage, first?.end else at), word) else return first
+  hundreds = Spelled { number: (first?.number else 1) * 100, end }
+  add_rest(passage, hundreds, read_tens(passage, after_link(passage, end)))
+}
+
+fn read_tens(passage: Passage, at: Int) -> Spelled? {
+  first = try read_word(passage, at)
+  if first.number < 20 { return first }
+
+  // French counts on to nineteen after sixty and eighty.
+  is_long = passage.language == :french and first.number is 60 | 80
+  next = skip_hyphen(passage, first.end)
+  has_et = passage.starts(next, "et un|et une|et onze|et-un|et-une|et-onze")
+  rest =
+    read_word(passage, if has_et { skip_hyphen(passage, next + 1) } else { next }) else return first
+  if rest.number >= (if is_long { 20 } else { 10 }) { return first }
+  Spelled { number: first.number + rest.number, end: rest.end }
+}
+
+// The "two" in "between one hundred and two hundred" starts a number of its own.
+fn add_rest(passage: Passage, first: Spelled, rest: Spelled?) -> Spelled {
+  last = rest else return first
+  repeats_scale = passage.plain(last.end) == passage.plain(first.end - 1)
+  if repeats_scale {
+    first
+  } else {
+    Spelled { number: first.number + last.number, end: last.end }
+  }
+}
+
+fn skip_hyphen(passage: Passage, at: Int) -> Int {
+  if passage.is_joint(at, "-") and passage.has(at - 1, :word) { at + 1 } else { at }
+}
+
+fn after_link(passage: Passage, at: Int) -> Int { passage.skip(skip_hyphen(passage, at), "and") }
+
+fn read_word(passage: Passage, at: Int) -> Spelled? {
+  if not passage.has(at, :word) { return none }
+  Word.all
+    .filter_map(word => {
+      spellings = if passage.language == :english { word.name } else { word.french }
+      Spelled { number: word.number, end: try passage.after(at, spellings) }
+    })
+    .max_by(spelled => spelled.end)
+}
+
+table Word  | number: Size | french: Str {
+  zero      | 0            | "zero"
+  one       | 1            | "un|une"
+  two       | 2            | "deux"
+  three     | 3            | "trois"
+  four      | 4            | "quatre"
+  five      | 5            | "cinq"
+  six       | 6            | "six"
+  seven     | 7            | "sept"
+  eight     | 8            | "huit"
+  nine      | 9            | "neuf"
+  ten       | 10           | "dix"
+  eleven    | 11           | "onze"
+  twelve    | 12           | "douze"
+  thirteen  | 13           | "treize"
+  fourteen  | 14           | "quatorze"
+  fifteen   | 15           | "quinze"
+  sixteen   | 16           | "seize"
+  seventeen | 17           | "dix-sept"
+  eighteen  | 18           | "dix-huit"
+  nineteen  | 19           | "dix-neuf"
+  twenty    | 20           | "vingt"
+  thirty    | 30           | "trente"
+  forty     | 40           | "quarante"
+  fifty     | 50           | "cinquante"
+  sixty     | 60           | "soixante"
+  seventy   | 70           | "septante"
+  eighty    | 80           | "quatre-vingt|quatre-vingts|quatre vingt|quatre vingts"
+  ninety    | 90           | "nonante"
+}
