@@ -1,23 +1,26 @@
 // A fact is something that a text states, such as a date or a fee, apart from how it's written.
+import ./clock { Time }
 import ./language { Language }
 import ./reading/numeral { Numeral }
 import ./unit { Unit }
 
 // Two facts that differ are shown side by side only if they're of one kind.
-pub type Kind = amount | percentage | duration | measure | number
+pub type Kind = time | amount | percentage | duration | measure | number
 
 // Why some words that look like a fact can't be given a value.
-pub type Doubt = bad_numeral
+pub type Doubt = bad_numeral | no_such_time | no_half
 
 pub data Quantity { size: Numeral, unit: Unit, is_negative: Bool = false }
 
-pub type Value = quantity(Quantity) | unclear(Kind, Doubt)
+pub type Value = time(Time) | quantity(Quantity) | unclear(Kind, Doubt)
 
 // `start` and `end` count bytes of the text, and `words` are what's between them.
-pub data Fact { value: Value, words: Text, start: Size, end: Size }
+// A few French phrases have two meanings, and then `value` is the likelier.
+pub data Fact { value: Value, other_reading: Value? = none, words: Text, start: Size, end: Size }
 
 pub fn Value.kind(self) -> Kind {
   match self {
+    :time(_) => :time
     :quantity(quantity) => quantity.unit.kind
     :unclear(kind, _) => kind
   }
@@ -26,6 +29,7 @@ pub fn Value.kind(self) -> Kind {
 // The value in a language's own style, or none if it's unclear.
 pub fn Value.written(self, language: Language) -> Text? {
   match self {
+    :time(time) => time.written(language)
     :quantity(quantity) => quantity.written(language)
     :unclear(_, _) => none
   }

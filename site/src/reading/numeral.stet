@@ -73,6 +73,12 @@ pub proof fn reads_back(number: Numeral, language: Language, places: Size) {
   claim Numeral.read(number.written(language, places), language) == number
 }
 
+// The number, if it's a whole one that has at most two digits.
+pub fn Numeral.below_100(self) -> Size? {
+  if @fraction != "" or @whole.size > 2 { return none }
+  Size.of(try "0{@whole}".to_int())
+}
+
 // Multiplies by a power of ten, which may be negative.
 pub fn Numeral.shifted(self, places: Int) -> Numeral {
   padding = "0".repeat(places.abs())

@@ -4,6 +4,7 @@ import ../language { Language }
 import ./found { Found }
 import ./passage { Passage }
 import ./quantities { read_quantity }
+import ./times { read_time }
 
 // The facts are in the order of the text, and don't overlap.
 pub fn read_facts(text: Str, language: Language) -> List<Fact> {
@@ -13,7 +14,13 @@ pub fn read_facts(text: Str, language: Language) -> List<Fact> {
     found_here = read_at(passage, at)
     for found in found_here {
       (start, end) = passage.span(found.from, found.to)
-      facts.push(Fact { value: found.value, words: text[start..end], start, end })
+      facts.push(Fact {
+        value: found.value,
+        other_reading: found.other_reading,
+        words: text[start..end],
+        start,
+        end,
+      })
     }
 
     at = found_here.last()?.to else at + 1
@@ -23,6 +30,6 @@ pub fn read_facts(text: Str, language: Language) -> List<Fact> {
 }
 
 fn read_at(passage: Passage, at: Int) -> List<Found> {
-  found = read_quantity(passage, at) else return []
+  found = read_time(passage, at) else read_quantity(passage, at) else return []
   [found]
 }

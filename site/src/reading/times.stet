@@ -1,0 +1,194 @@
+// Reads times of day, such as "4:30 p.m." and "16 h 30".
+import ../clock { DialHour, Half, Hour, Minute, Time }
+import ../fact { Quantity, Value }
+import ./counts { read_count }
+import ./found { Found }
+import ./numeral { Numeral }
+import ./passage { Passage }
+import ./quantities { read_quantity }
+import ./ranges { range_end_start }
+
+// What comes straight after the hour.
+type Marker = nothing | colon | point | o_clock | h | heures
+
+// An hour and its minutes as they're written, which may not be a time at all.
+data Face { hour: Size, minute: Int? = none, marker: Marker, from: Int, to: Int }
+
+pub fn read_time(passage: Passage, at: Int) -> Found? {
+  if passage.after(at, "half past|quarter past|quarter after|quarter to") is some(next) {
+    minutes = if passage.starts(at, "half") {
+      30
+    } else if passage.starts(at, "quarter to") {
+      -15
+    } else {
+      15
+    }
+
+    return shifted(Found { ..try read_single(passage, next), from: at }, minutes)
+  }
+
+  found = try (read_range_start(passage, at) else read_single(passage, at))
+  for (words, minutes) in [("et demi|et demie", 30), ("et quart", 15), ("moins le quart", -15)] {
+    if passage.after(found.to, words) is some(to) { return shifted(Found { ..found, to }, minutes) }
+  }
+
+  found
+}
+
+fn shifted(found: Found, minutes: Int) -> Found? {
+  match found.value {
+    :time(time) => Found { ..found, value: :time(time.plus(minutes)), other_reading: none }
+    :unclear(_, _) => found
+    else => none
+  }
+}
+
+fn read_single(passage: Passage, at: Int) -> Found? {
+  if read_noon_or_midnight(passage, at) is some(found) { return found }
+
+  face = try read_face(passage, at)
+  if read_half(passage, face) is some((half, to)) {
+    return Found { value: face.in_half(half), from: at, to }
+  }
+
+  is_bare_english_hour = passage.language == :english and face.minute is none
+  value: Value = match face.marker {
+    :nothing | :point => return none
+    :h | :heures if is_bare_english_hour => return none
+    :h | :heures => return read_french_hour(passage, face)
+    :o_clock => :unclear(:time, :no_half)
+    // "7:30" could be morning or evening, but "07:30" and "19:30" are on the 24-hour clock.
+    :colon if passage.language == :english and passage.plain(at).size == 1 and face.hour > 0 =>
+      :unclear(:time, :no_half)
+    :colon => face.on_24_hour_clock()
+  }
+
+  Found { value, from: at, to: face.to }
+}
+
+fn read_noon_or_midnight(passage: Passage, at: Int) -> Found? {
+  if passage.follows(at, "apres-|avant-") { return none }
+  word = passage.skip(at, "12|12:00|twelve")
+  end = try passage.after(word, "noon|midday|midi|midnight|minuit")
+  hour = if passage.starts(word, "midnight|minuit") { 0 } else { 12 }
+  (minute, to) = read_french_minutes(passage, end) else (0, end)
+  face = Face { hour, minute, marker: :nothing, from: at, to }
+
+  Found { value: face.on_24_hour_clock(), from: at, to }
+}
+
+fn read_face(passage: Passage, at: Int) -> Face? {
+  if passage.number(at, 1, 2) is some(hour) and passage.number(at + 2, 2, 2) is some(minute) {
+    face = Face { hour: try Size.of(hour), minute, marker: :colon, from: at, to: at + 3 }
+    if passage.is_joint(at + 1, ":") { return face }
+    if passage.is_joint(at + 1, ".") { return Face { ..face, marker: :point } }
+  }
+
+  count = try read_count(passage, at)
+  face = Face { hour: try (try count.size).below_100(), marker: :nothing, from: at, to: count.end }
+  if passage.after(count.end, "o'clock") is some(to) {
+    return Face { ..face, marker: :o_clock, to }
+  }
+
+  end = passage.after(count.end, "h|heure|heures") else return face
+  marker: Marker = if passage.starts(count.end, "h") { :h } else { :heures }
+  (minute, to) = read_french_minutes(passage, end) else return Face { ..face, marker, to: end }
+
+  Face { ..face, minute, marker, to }
+}
+
+// The number after the hour is its minutes, unless it counts something else, as in "9 h 15 $".
+fn read_french_minutes(passage: Passage, at: Int) -> (Int, Int)? {
+  if passage.language == :english and not passage.follows(at, "h") { return none }
+  found = try read_quantity(passage, at)
+  :quantity(Quantity { size, unit: :bare | :minutes, is_negative: false }) =
+    found.value else return none
+  (try size.below_100(), found.to)
+}
+
+fn read_half(passage: Passage, face: Face) -> (Half, Int)? {
+  if passage.after(face.to, "a.m.|a.m|am") is some(end) { return (:am, end) }
+  if passage.after(face.to, "p.m.|p.m|pm") is some(end) { return (:pm, end) }
+
+  // There's no time in "Route 10 in the morning".
+  if face.marker == :nothing
+      and not passage.follows(face.from, "at|by|until|before|after|to|past") {
+    return none
+  }
+
+  if passage.after(face.to, "in the morning|du matin") is some(end) { return (:am, end) }
+  (:pm, try passage.after(face.to, "in the afternoon|in the evening|de l'apres-midi|du soir"))
+}
+
+const duration_leads = "pendant|durant|sous|en|dans|dans les|toutes les|premieres|prochaines|"
+  + "delai de|duree de|periode de|preavis de|plus de|moins de|au moins|maximum de|minimum de"
+
+// French says "4 heures" for both 4 a.m. and four hours. Where the words round it don't settle
+// which, this gives the likelier reading and notes the other.
+fn read_french_hour(passage: Passage, face: Face) -> Found? {
+  if passage.follows(face.from, duration_leads) { return none }
+  found = Found { value: face.on_24_hour_clock(), from: face.from, to: face.to }
+  if face.minute is not none { return found }
+  if face.hour > 24 { return none }
+  if is_appointment(passage, face) { return found }
+
+  is_likely_time = face.hour < 24
+    and (face.marker == :h or passage.follows(face.from, "a|de|et|-|avant|apres|entre|d'ici"))
+  if is_likely_time {
+    Found { ..found, other_reading: face.as_duration() }
+  } else {
+    Found { ..found, value: face.as_duration(), other_reading: found.value }
+  }
+}
+
+// "À 4 heures" is a time, but "jusqu'à 4 heures", "de 2 à 4 heures" and "à 4 heures de route" may
+// not be.
+fn is_appointment(passage: Passage, face: Face) -> Bool {
+  ends_range = read_face(passage, face.from - 2)?.marker == :nothing
+  passage.follows(face.from, "a|des|vers")
+    and not passage.follows(face.from, "jusqu'a")
+    and not passage.starts(face.to, "de route|par jour|par semaine")
+    and not ends_range
+}
+
+// Reads the "9" of "9 to 5 p.m." or "de 9 à 17 h", which is a time only because of what follows.
+fn read_range_start(passage: Passage, at: Int) -> Found? {
+  face = try read_face(passage, at)
+  next = try match face.marker {
+    :nothing => range_end_start(passage, at, face.to)
+    :colon => passage.after(face.to, "-") else range_end_start(passage, at, face.to)
+    else => none
+  }
+
+  end = try read_single(passage, next)
+  :time(end_time) = end.value else return none
+  found = Found { value: face.on_24_hour_clock(), from: at, to: face.to }
+  if passage.language == :french {
+    return Found { ..found, other_reading: end.other_reading.map(_ => face.as_duration()) }
+  }
+
+  // A range that ends on the 24-hour clock starts on it too.
+  if passage.has(end.to - 1, :digits) { return none }
+  (hour, minute) = (try DialHour.of(face.hour), try Minute.of(face.minute else 0))
+  Found { ..found, value: :time(Time.last_before(end_time, hour, minute)) }
+}
+
+fn Face.on_24_hour_clock(self) -> Value {
+  minute = Minute.of(@minute else 0) else return :unclear(:time, :no_such_time)
+  if @hour == 24 and minute == 0 { return :time(Time { hour: 0, minute }) }
+  hour = Hour.of(@hour) else return :unclear(:time, :no_such_time)
+  :time(Time { hour, minute })
+}
+
+fn Face.in_half(self, half: Half) -> Value {
+  minute = Minute.of(@minute else 0) else return :unclear(:time, :no_such_time)
+  if DialHour.of(@hour) is some(hour) { return :time(Time.on_dial(hour, minute, half)) }
+
+  // "19 h du soir" says the same thing twice, and "19:00 a.m." contradicts itself.
+  is_consistent = if half == :am { @hour == 0 } else { 13 <= @hour <= 23 }
+  if is_consistent { @on_24_hour_clock() } else { :unclear(:time, :no_such_time) }
+}
+
+fn Face.as_duration(self) -> Value {
+  :quantity(Quantity { size: Numeral.of(@hour), unit: :hours })
+}

@@ -1,0 +1,93 @@
+import ../language { Language }
+import ./helpers { english, french }
+import ./reader { read_facts }
+
+fn values(text: Str, language: Language) -> List<Value> {
+  read_facts(text, language).map(fact => fact.value)
+}
+
+test "every minute of the day is read rightly, in every style of both languages" {
+  set_time_limit(120s)
+  for hour in 0..24 {
+    dial = if hour == 0 { 12 } else if hour > 12 { hour - 12 } else { hour }
+    (dotted, capital) = if hour < 12 { ("a.m.", "AM") } else { ("p.m.", "PM") }
+    for minute in 0..60 {
+      (time, mm) = (Time { hour, minute }, minute.zero_pad(2))
+      var in_english: List<Text> = [
+        "{dial}:{mm} {dotted}",
+        "{dial}:{mm}{capital}",
+        "{hour.zero_pad(2)}:{mm}",
+        time.written(:english),
+      ]
+      var in_french: List<Text> = [
+        "{hour} h {minute}",
+        "{hour}h{mm}",
+        "{hour}:{mm}",
+        time.written(:french),
+      ]
+      if minute == 0 {
+        in_english.push("{dial} {capital}")
+        in_french.push("{hour} heures")
+      }
+
+      for text in in_english {
+        expect values("Come at {text} please", :english) == [:time(time)]
+      }
+
+      for text in in_french {
+        expect values("Venez à {text} svp", :french) == [:time(time)]
+      }
+    }
+  }
+}
+
+test "noon and midnight have names" {
+  expect english("noon, 12 noon, midnight, this afternoon") == "12 p.m.; 12 p.m.; 12 a.m."
+  expect french("midi, midi 30, minuit, à 24 h, cet après-midi")
+    == "12 p.m.; 12:30 p.m.; 12 a.m.; 12 a.m."
+}
+
+test "a time can be put in words" {
+  expect english("at seven in the evening, half past 8 a.m., quarter to noon")
+    == "7 p.m.; 8:30 a.m.; 11:45 a.m."
+  expect french("à sept heures du soir, à 8 h et demie, midi moins le quart")
+    == "7 p.m.; 8:30 a.m.; 11:45 a.m."
+  expect english("Route 10 in the morning") == "10"
+}
+
+test "English that's left in a French text keeps its half of the day" {
+  expect french("à 5:00 p.m.") == "5 p.m."
+}
+
+test "a time that's impossible, or could be either of two, is unclear" {
+  for text in ["7:30", "7 o'clock", "13 a.m.", "9:75 p.m.", "25:00"] {
+    expect english(text) == "unclear time"
+  }
+
+  expect french("à 14 h 75 ou à 24 h 30") == "unclear time; unclear time"
+}
+
+test "the start of a range takes its half of the day from the end" {
+  expect english("9 to 11 a.m.; 1–4 p.m.") == "9 a.m.; 11 a.m.; 1 p.m.; 4 p.m."
+  expect english("8:30 - 4:30 p.m.; between 10 and 2 a.m.")
+    == "8:30 a.m.; 4:30 p.m.; 10 p.m.; 2 a.m."
+  expect english("9 to noon; 08:00 to 21:00; 10:00 to 23:00")
+    == "9 a.m.; 12 p.m.; 8 a.m.; 9 p.m.; 10 a.m.; 11 p.m."
+  expect french("de 9 à 17 h; entre 13 et 16 heures") == "9 a.m.; 5 p.m.; 1 p.m.; 4 p.m."
+  expect french("salle 12 à 14 h") == "12; 2 p.m."
+}
+
+test "French hours may be a length of time" {
+  expect french("pendant 2 h, dans les 48 heures, 3 heures de travail")
+    == "2 hours; 48 hours; 3 hours"
+  expect french("24 heures sur 24") == "24 hours; 24"
+  expect french("à 9 h 15 $") == "9 a.m.; $15"
+}
+
+test "only a phrase that could mean either has two readings" {
+  for (text, count) in [
+    ("jusqu'à 4 heures", 1), ("de 2 à 4 heures", 2), ("à 4 h", 0), ("pendant 4 h", 0),
+  ] {
+    expect read_facts(text, :french).count(fact => fact.other_reading is not none) == count
+  }
+}
