@@ -7,7 +7,9 @@ import ./passage { Passage }
 pub data Count { size: Numeral?, end: Int }
 
 pub fn read_count(passage: Passage, at: Int) -> Count? {
-  read_digits(passage, at) else read_words(passage, at)
+  count = try (read_digits(passage, at) else read_words(passage, at))
+  end = passage.after(count.end, "and a half") else return count
+  Count { size: if count.size is some(size) { size.plus_half() } else { none }, end }
 }
 
 fn read_words(passage: Passage, at: Int) -> Count? {

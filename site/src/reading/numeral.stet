@@ -79,6 +79,15 @@ pub fn Numeral.below_100(self) -> Size? {
   Size.of(try "0{@whole}".to_int())
 }
 
+pub fn Numeral.is_less(self, other: Numeral) -> Bool {
+  (@whole.size, @whole, @fraction) < (other.whole.size, other.whole, other.fraction)
+}
+
+// Returns none unless the number is whole.
+pub fn Numeral.plus_half(self) -> Numeral? {
+  if @fraction == "" { Numeral(@whole, "5") } else { none }
+}
+
 // Multiplies by a power of ten, which may be negative.
 pub fn Numeral.shifted(self, places: Int) -> Numeral {
   padding = "0".repeat(places.abs())

@@ -6,21 +6,42 @@ import ./counts { read_count }
 import ./found { Found }
 import ./numeral { Numeral }
 import ./passage { Passage }
+import ./ranges { range_end_start }
 
 // What the words round a number say about it. `power` is 6 for millions, and -2 for cents.
 data Wrapping { unit: Unit, power: Int = 0, end: Int }
 
 pub fn read_quantity(passage: Passage, at: Int) -> Found? {
+  read_range_start(passage, at) else read_single(passage, at)
+}
+
+// The "2" in "de 2 à 3 millions de dollars" shares the unit and the scale of the "3", and so does
+// the "$2" in "$2 to $3 million". One that's the larger of the two stands by itself.
+fn read_range_start(passage: Passage, at: Int) -> Found? {
+  prefix = read_currency_prefix(passage, at)
+  first = try read_count(passage, prefix?.end else at)
+  next = try range_end_start(passage, at, first.end)
+  next_prefix = read_currency_prefix(passage, next)
+  if prefix?.unit != next_prefix?.unit { return none }
+
+  second = try read_count(passage, next_prefix?.end else next)
+  shared = read_ending(passage, second.end, prefix?.unit else :bare)
+  size = try first.size
+  if not size.is_less(try second.size) or (shared.unit == :bare and shared.power == 0) {
+    return none
+  }
+
+  quantity = Quantity { size: size.shifted(shared.power), unit: shared.unit }
+  Found { value: :quantity(quantity), from: at, to: first.end }
+}
+
+fn read_single(passage: Passage, at: Int) -> Found? {
   is_negative = is_minus(passage, at)
   start = if is_negative { at + 1 } else { at }
   prefix = read_currency_prefix(passage, start) else Wrapping { unit: :bare, end: start }
   has_inner_minus = prefix.unit != :bare and passage.is_joint(prefix.end, "-")
   count = try read_count(passage, if has_inner_minus { prefix.end + 1 } else { prefix.end })
-  suffix = if prefix.unit == :bare {
-    read_suffix(passage, count.end)
-  } else {
-    read_after_price(passage, count.end, prefix.unit)
-  }
+  suffix = read_ending(passage, count.end, prefix.unit)
 
   // These words are seldom numbers unless they have a unit, as in "no one" and "un permis neuf".
   if suffix.end == at + 1 and passage.starts(at, "one|un|une|neuf") { return none }
@@ -35,7 +56,21 @@ pub fn read_quantity(passage: Passage, at: Int) -> Found? {
   }
 
   found = Found { value: :quantity(quantity), from: at, to: suffix.end }
-  with_cents(passage, quantity, found) else found
+  with_cents(passage, quantity, found) else with_half(passage, quantity, found) else found
+}
+
+// French puts a half after the unit, as in "deux jours et demi".
+fn with_half(passage: Passage, quantity: Quantity, found: Found) -> Found? {
+  to = try passage.after(found.to, "et demi|et demie|and a half")
+  if quantity.unit.kind == :amount or passage.follows(found.to, "million|millions") {
+    return Found { ..found, value: :unclear(quantity.unit.kind, :bad_numeral), to }
+  }
+
+  Found {
+    ..found,
+    value: :quantity(Quantity { ..quantity, size: try quantity.size.plus_half() }),
+    to,
+  }
 }
 
 // "Five dollars and fifty cents" is one amount.
@@ -64,6 +99,10 @@ fn read_currency_prefix(passage: Passage, at: Int) -> Wrapping? {
 
   if passage.after(at, "us$|usd|usd $") is some(end) { return Wrapping { unit: :us_dollars, end } }
   Wrapping { unit: :euros, end: try passage.after(at, "€") }
+}
+
+fn read_ending(passage: Passage, at: Int, prefix: Unit) -> Wrapping {
+  if prefix == :bare { read_suffix(passage, at) } else { read_after_price(passage, at, prefix) }
 }
 
 // Reads what can follow "$5", such as "million" or "US".

@@ -49,6 +49,22 @@ test "other units are read too" {
     == "2.5 km; 50 km/h; 5 m; 3,000,000 litres"
 }
 
+test "the start of a range shares the unit of its end" {
+  expect french("de 10 à 20 $; entre un et trois jours") == "$10; $20; 1 day; 3 days"
+  expect english("5-10 km; $2 to $3 million") == "5 km; 10 km; $2,000,000; $3,000,000"
+  expect french("de 2 à 3 millions de dollars") == "$2,000,000; $3,000,000"
+}
+
+test "a number that only stands next to an amount isn't one" {
+  expect english("$500 to $2 million; Option 1 - $50; 2 to $5") == "$500; $2,000,000; 1; $50; 2; $5"
+  expect french("en 2027 à 50 $; zone 2 à 50 $") == "2,027; $50; 2; $50"
+}
+
+test "a half isn't dropped" {
+  expect english("two and a half days; two and a half million dollars") == "2.5 days; $2,500,000"
+  expect french("deux jours et demi; deux dollars et demi") == "2.5 days; unclear amount"
+}
+
 // These write a price without any help from the code that's being tested.
 fn in_english(cents: Size) -> Text { "${(cents / 100).with_commas()}.{(cents % 100).zero_pad(2)}" }
 
