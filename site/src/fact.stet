@@ -1,18 +1,31 @@
 // A fact is something that a text states, such as a date or a fee, apart from how it's written.
+import ./calendar { Date, Month, Weekday }
 import ./clock { Time }
 import ./language { Language }
 import ./reading/numeral { Numeral }
 import ./unit { Unit }
 
 // Two facts that differ are shown side by side only if they're of one kind.
-pub type Kind = time | amount | percentage | duration | measure | number
+pub type Kind = date | day_or_month | time | amount | percentage | duration | measure | number
 
 // Why some words that look like a fact can't be given a value.
-pub type Doubt = bad_numeral | no_such_time | no_half
+pub type Doubt =
+  | bad_numeral
+  | no_such_time
+  | no_half
+  | no_such_date
+  | unknown_order
+  | wrong_weekday(actual: Weekday)
 
 pub data Quantity { size: Numeral, unit: Unit, is_negative: Bool = false }
 
-pub type Value = time(Time) | quantity(Quantity) | unclear(Kind, Doubt)
+pub type Value =
+  | date(Date)
+  | month(Month, year: Int?)
+  | weekday(Weekday)
+  | time(Time)
+  | quantity(Quantity)
+  | unclear(Kind, Doubt)
 
 // `start` and `end` count bytes of the text, and `words` are what's between them.
 // A few French phrases have two meanings, and then `value` is the likelier.
@@ -20,6 +33,8 @@ pub data Fact { value: Value, other_reading: Value? = none, words: Text, start: 
 
 pub fn Value.kind(self) -> Kind {
   match self {
+    :date(_) | :month(_, some(_)) => :date
+    :month(_, none) | :weekday(_) => :day_or_month
     :time(_) => :time
     :quantity(quantity) => quantity.unit.kind
     :unclear(kind, _) => kind
@@ -29,6 +44,10 @@ pub fn Value.kind(self) -> Kind {
 // The value in a language's own style, or none if it's unclear.
 pub fn Value.written(self, language: Language) -> Text? {
   match self {
+    :date(date) => date.written(language)
+    :month(month, some(year)) => "{month.written(language)} {year}"
+    :month(month, none) => month.written(language)
+    :weekday(weekday) => weekday.written(language)
     :time(time) => time.written(language)
     :quantity(quantity) => quantity.written(language)
     :unclear(_, _) => none

@@ -1,6 +1,7 @@
 // Finds the facts in a text.
 import ../fact { Fact }
 import ../language { Language }
+import ./dates { read_dates, read_day_or_month }
 import ./found { Found }
 import ./passage { Passage }
 import ./quantities { read_quantity }
@@ -30,6 +31,12 @@ pub fn read_facts(text: Str, language: Language) -> List<Fact> {
 }
 
 fn read_at(passage: Passage, at: Int) -> List<Found> {
-  found = read_time(passage, at) else read_quantity(passage, at) else return []
+  dates = read_dates(passage, at)
+  if not dates.is_empty() { return dates }
+
+  found = read_day_or_month(passage, at)
+    else read_time(passage, at)
+    else read_quantity(passage, at)
+    else return []
   [found]
 }

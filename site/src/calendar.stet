@@ -1,0 +1,58 @@
+// Dates as a notice gives them, which may leave out the year.
+import time
+import ./language { Language }
+
+// The last two columns are the abbreviations, in their plain form.
+pub table Month | english: Str | french: Str | short_english: Str | short_french: Str {
+  january       | "January"    | "janvier"   | "jan"              | "janv|jan"
+  february      | "February"   | "février"   | "feb"              | "fevr|fev"
+  march         | "March"      | "mars"      | "mar"              | ""
+  april         | "April"      | "avril"     | "apr"              | "avr"
+  may           | "May"        | "mai"       | ""                 | ""
+  june          | "June"       | "juin"      | "jun"              | ""
+  july          | "July"       | "juillet"   | "jul"              | "juill|juil"
+  august        | "August"     | "août"      | "aug"              | ""
+  september     | "September"  | "septembre" | "sept|sep"         | "sept"
+  october       | "October"    | "octobre"   | "oct"              | "oct"
+  november      | "November"   | "novembre"  | "nov"              | "nov"
+  december      | "December"   | "décembre"  | "dec"              | "dec"
+}
+
+pub table Weekday | english: Str | french: Str {
+  monday          | "Monday"     | "lundi"
+  tuesday         | "Tuesday"    | "mardi"
+  wednesday       | "Wednesday"  | "mercredi"
+  thursday        | "Thursday"   | "jeudi"
+  friday          | "Friday"     | "vendredi"
+  saturday        | "Saturday"   | "samedi"
+  sunday          | "Sunday"     | "dimanche"
+}
+
+pub data Date { year: Int?, month: Month, day: Int }
+
+pub fn Month.written(self, language: Language) -> Str {
+  if language == :english { @english } else { @french }
+}
+
+pub fn Weekday.written(self, language: Language) -> Str {
+  if language == :english { @english } else { @french }
+}
+
+pub fn Date.written(self, language: Language) -> Text {
+  (day_and_month, before_year) = match language {
+    :english => ("{@month.english} {@day}", ", ")
+    :french => ("{@day}{if @day == 1 { "er" } else { "" }}\u{a0}{@month.french}", " ")
+  }
+
+  if @year is some(year) { "{day_and_month}{before_year}{year}" } else { day_and_month }
+}
+
+// February 29 exists if the year isn't given.
+pub fn Date.exists(self) -> Bool {
+  time.Date.of(@year else 2000, Int(@month) + 1, @day) is not none
+}
+
+pub fn Date.weekday(self) -> Weekday? {
+  date = try time.Date.of(try @year, Int(@month) + 1, @day)
+  Weekday.all[date.weekday() - 1]
+}

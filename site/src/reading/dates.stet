@@ -1,0 +1,183 @@
+// Reads dates, and ranges and lists of them, such as "March 3 to 5, 2027" and "du 3 au 5 mars
+// 2027".
+import ../calendar { Date, Month, Weekday }
+import ../fact { Value }
+import ./date_parts { read_day, read_full_month, read_month, read_weekday, read_year, stands_alone }
+import ./found { Found }
+import ./passage { Passage }
+
+// One day in a list of them, which may leave its month and its year to its neighbours.
+// It starts at `from` with its weekday, if it has one, and the rest starts at `date_from`.
+data Mention {
+  weekday: Weekday?,
+  month: Month? = none,
+  day: Int = 0,
+  year: Int? = none,
+  from: Int,
+  date_from: Int,
+  to: Int,
+}
+
+const links = "to|through|until|and|or|, and|, or|au|jusqu'au|et|ou|-|,"
+
+pub fn read_dates(passage: Passage, at: Int) -> List<Found> {
+  if read_in_digits(passage, at) is some(found) { return [found] }
+
+  var mentions = read_one_month(passage, at)
+  while mentions.last() is some(last) and last.year is none {
+    more = read_one_month(passage, passage.after(last.to, links) else break)
+    if more.is_empty() { break }
+    mentions.extend(more)
+  }
+
+  share_years(edit mentions)
+  mentions.flat_map(mention => mention.facts())
+}
+
+// Reads a weekday or a month that has no day with it.
+pub fn read_day_or_month(passage: Passage, at: Int) -> Found? {
+  if read_weekday(passage, at) is some((weekday, to)) {
+    return Found { value: :weekday(weekday), from: at, to }
+  }
+
+  if read_month(passage, at) is some((month, end)) and read_year(passage, end) is some((year, to)) {
+    return Found { value: :month(month, year), from: at, to }
+  }
+
+  (month, to) = try read_full_month(passage, at)
+  could_be_verb = passage.starts(at, "may|march")
+    and not passage.follows(at, "in|of|from|to|until|through|by|since|and|or|early|late|-")
+  if could_be_verb { none } else { Found { value: :month(month, none), from: at, to } }
+}
+
+// Reads days that share a month, and gives it to each of them.
+fn read_one_month(passage: Passage, at: Int) -> List<Mention> {
+  days = read_month_first(passage, at)
+  if days.is_empty() { read_days_first(passage, at) } else { days }
+}
+
+fn read_month_first(passage: Passage, at: Int) -> List<Mention> {
+  if passage.language == :french { return [] }
+  opening = read_opening(passage, at)
+  (month, day_at) = read_month(passage, opening.to) else return []
+  (day, to) = read_day(passage, passage.skip(day_at, "the")) else return []
+  var days: List<Mention> = [Mention { ..opening, month, day, to }.with_year(passage)]
+  var count = 1
+  while days.last() is some(last) and last.year is none {
+    next = read_bare_day(passage, passage.after(last.to, links) else break) else break
+    is_day = next.day > last.day
+      and stands_alone(passage, next.date_from)
+      and read_month(passage, next.to) is none
+    if not is_day { break }
+    days.push(Mention { ..next, month }.with_year(passage))
+
+    // A list doesn't end on a comma or a loose dash, as "March 3, 15 Main Street" would.
+    is_loose = passage.follows(next.from, ",|-") and not passage.is_joint(last.to, "-")
+    if not is_loose { count = days.size }
+  }
+
+  days.truncate(count)
+  days
+}
+
+fn read_days_first(passage: Passage, at: Int) -> List<Mention> {
+  var days = List<Mention>(), next = at
+  loop {
+    mention = read_bare_day(passage, next) else return []
+    if mention.day <= (days.last()?.day else -1) { return [] }
+    if read_month_after_day(passage, mention.to) is some((month, to)) {
+      days.push(Mention { ..mention, to }.with_year(passage))
+      return days.map(day => Mention { ..day, month })
+    }
+
+    // The 10 in "route 10, 15 mars" isn't a day.
+    is_introduced = mention.date_from > at
+      or passage.follows(at, "du|le|les|des|from|between|on|the|:")
+      or passage.is_joint(mention.to, "-")
+    if days.is_empty() and not is_introduced { return [] }
+    days.push(mention)
+    next = passage.after(mention.to, links) else return []
+  }
+}
+
+// In "Route 10 March 5", the month goes with the number after it.
+fn read_month_after_day(passage: Passage, at: Int) -> (Month, Int)? {
+  (month, to) = try read_month(passage, passage.skip(at, "of"))
+  has_own_day =
+    passage.language == :english and read_day(passage, to) is not none and stands_alone(passage, to)
+  if has_own_day { none } else { (month, to) }
+}
+
+fn read_opening(passage: Passage, at: Int) -> Mention {
+  start = if passage.follows(at, links) { passage.skip(at, "le") } else { at }
+  (weekday, end) = read_weekday(passage, start)
+    else return Mention { weekday: none, from: start, date_from: start, to: start }
+  to = passage.skip(passage.skip(end, ","), "the|le")
+  Mention { weekday, from: start, date_from: to, to }
+}
+
+fn read_bare_day(passage: Passage, at: Int) -> Mention? {
+  opening = read_opening(passage, at)
+  (day, to) = try read_day(passage, opening.to)
+  Mention { ..opening, day, to }
+}
+
+fn Mention.with_year(self, passage: Passage) -> Mention {
+  (year, to) = read_year(passage, @to) else return self
+  Mention { ..self, year, to }
+}
+
+// A day takes the year of the next one, unless it's later in the year, as at New Year.
+fn share_years(edit mentions: List<Mention>) {
+  for at in reverse 1..mentions.size {
+    (earlier, later) = (mentions[at - 1].date(), mentions[at].date())
+    if (Int(earlier.month), earlier.day) < (Int(later.month), later.day) {
+      mentions[at - 1].year = later.year
+    }
+  }
+}
+
+fn Mention.date(self) -> Date {
+  Date { year: @year, month: @month else panic("each day has been given its month"), day: @day }
+}
+
+// With a year, a weekday can be checked against the calendar. Without one, it's a fact of its own.
+fn Mention.facts(self) -> List<Found> {
+  date = @date()
+  found = Found { value: checked(date), from: @date_from, to: @to }
+  weekday = @weekday else return [found]
+  actual = date.weekday()
+    else return [Found { value: :weekday(weekday), from: @from, to: @from + 1 }, found]
+  value: Value = if weekday == actual {
+    :date(date)
+  } else {
+    :unclear(:date, :wrong_weekday(actual))
+  }
+
+  [Found { value, from: @from, to: @to }]
+}
+
+fn checked(date: Date) -> Value {
+  if date.exists() { :date(date) } else { :unclear(:date, :no_such_date) }
+}
+
+// Reads 2027-03-04. Canadians write 03/04/2027 in both orders, so no date of that shape is trusted.
+fn read_in_digits(passage: Passage, at: Int) -> Found? {
+  mark = passage.plain(at + 1)
+  if mark is not "-" | "/" | "."
+      or not passage.is_joint(at + 1, mark)
+      or not passage.is_joint(at + 3, mark) {
+    return none
+  }
+
+  middle = try passage.number(at + 2, 1, 2)
+  found = Found { value: :unclear(:date, :no_such_date), from: at, to: at + 5 }
+  if passage.number(at, 4, 4) is some(year) and passage.number(at + 4, 1, 2) is some(day) {
+    month = Month.all.get(middle - 1) else return found
+    return Found { ..found, value: checked(Date { year, month, day }) }
+  }
+
+  has_year_last = passage.number(at, 1, 2) is not none
+    and passage.number(at + 4, if mark == "/" { 2 } else { 4 }, 4) is not none
+  if has_year_last { Found { ..found, value: :unclear(:date, :unknown_order) } } else { none }
+}

@@ -1,0 +1,74 @@
+import time
+import ./helpers { english, french }
+
+test "a date is read in each language's order" {
+  for text in [
+    "March 1, 2027",
+    "Mar. 1st 2027",
+    "1 March 2027",
+    "the 1st of March, 2027",
+    "2027-03-01",
+  ] {
+    expect english("Apply by {text}.") == "March 1, 2027"
+  }
+
+  for text in ["1er mars 2027", "1ᵉʳ MARS 2027", "premier mars 2027", "2027/03/01"] {
+    expect french("Avant le {text}.") == "March 1, 2027"
+  }
+
+  expect french("le 7 sept. 2027, le 15 aout") == "September 7, 2027; August 15"
+}
+
+test "every day of a leap year reads back from both languages" {
+  for day in time.Date { year: 2028, month: 1, day: 1 }.through(time.Date {
+    year: 2028,
+    month: 12,
+    day: 31,
+  }) {
+    date = Date { year: 2028, month: Month.all[day.month - 1], day: day.day }
+    expected = date.written(:english)
+    expect english("{day}") == expected and english(expected) == expected
+    expect french(date.written(:french)) == expected
+  }
+}
+
+test "days in a range or a list share their month and year" {
+  range = "March 3, 2027; March 5, 2027"
+  expect english("March 3 to 5, 2027") == range and english("March 3–5, 2027") == range
+  expect french("du 3 au 5 mars 2027") == range and french("entre le 3 et le 5 mars 2027") == range
+  expect english("March 3, 10 and 17 or April 2, 2027")
+    == french("les 3, 10 et 17 mars ou le 2 avril 2027")
+  expect french("du 30 mars au 2 avril 2027") == "March 30, 2027; April 2, 2027"
+  expect english("December 28 to January 3, 2028") == "December 28; January 3, 2028"
+}
+
+test "a number beside a date isn't taken for part of it" {
+  expect english("March 3, 15 Main Street") == "March 3; 15"
+  expect english("March 3 and 20 days later") == "March 3; 20 days"
+  expect english("March 3, 9 to 5 p.m.") == "March 3; 9 a.m.; 5 p.m."
+  expect english("Route 10 March 15") == "10; March 15"
+  expect french("route 10, 15 mars, 2000 $") == "10; March 15; $2,000"
+  expect french("le 15 mars 2027 à 14 h") == "March 15, 2027; 2 p.m."
+}
+
+test "a weekday is checked against the calendar" {
+  expect english("Monday, March 15, 2027") == "March 15, 2027"
+  expect french("du lundi 15 au vendredi 19 mars 2027") == "March 15, 2027; March 19, 2027"
+  expect french("le mardi 15 mars 2027") == "unclear date"
+  expect english("Tuesday, March 15") == "Tuesday; March 15"
+}
+
+test "a date that doesn't exist, or whose order can't be told, is unclear" {
+  for text in ["February 29, 2027", "April 31", "March 0", "2027-13-01", "03/04/2027", "3/4/27"] {
+    expect english(text) == "unclear date"
+  }
+
+  expect english("February 29") == "February 29"
+}
+
+test "a weekday or a month may stand alone" {
+  expect english("Mondays in May, until June 2027") == "Monday; May; June 2027"
+  expect french("les lundis de mai, jusqu'en juin 2027") == "Monday; May; June 2027"
+  expect english("Residents May Apply, and up to 5 may march") == "5"
+  expect french("sept jours") == "7 days"
+}
