@@ -6,7 +6,20 @@ import ./reading/numeral { Numeral }
 import ./unit { Unit }
 
 // Two facts that differ are shown side by side only if they're of one kind.
-pub type Kind = date | day_or_month | time | amount | percentage | duration | measure | number
+pub type Kind =
+  | date
+  | day_or_month
+  | time
+  | amount
+  | percentage
+  | duration
+  | measure
+  | number
+  | phone
+  | email
+  | link
+  | postal_code
+  | reference
 
 // Why some words that look like a fact can't be given a value.
 pub type Doubt =
@@ -25,6 +38,11 @@ pub type Value =
   | weekday(Weekday)
   | time(Time)
   | quantity(Quantity)
+  | phone(number: Text, extension: Text?)
+  | email(Text)
+  | link(Text)
+  | postal_code(Text)
+  | reference(Text)
   | unclear(Kind, Doubt)
 
 // `start` and `end` count bytes of the text, and `words` are what's between them.
@@ -37,6 +55,11 @@ pub fn Value.kind(self) -> Kind {
     :month(_, none) | :weekday(_) => :day_or_month
     :time(_) => :time
     :quantity(quantity) => quantity.unit.kind
+    :phone(_, _) => :phone
+    :email(_) => :email
+    :link(_) => :link
+    :postal_code(_) => :postal_code
+    :reference(_) => :reference
     :unclear(kind, _) => kind
   }
 }
@@ -50,6 +73,9 @@ pub fn Value.written(self, language: Language) -> Text? {
     :weekday(weekday) => weekday.written(language)
     :time(time) => time.written(language)
     :quantity(quantity) => quantity.written(language)
+    :phone(number, some(extension)) =>
+      "{number}, {if language == :english { "ext." } else { "poste" }} {extension}"
+    :phone(text, none) | :email(text) | :link(text) | :postal_code(text) | :reference(text) => text
     :unclear(_, _) => none
   }
 }

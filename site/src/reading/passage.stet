@@ -90,6 +90,11 @@ pub fn Passage.typed(self, from: Int, to: Int) -> Str {
   @text[start..end]
 }
 
+// The plain forms of the tokens `from..to`, with nothing between them.
+pub fn Passage.joined_plain(self, from: Int, to: Int) -> Text {
+  @tokens[from..to].map(token => token.plain).join("")
+}
+
 // If one of the phrases starts here, returns where the longest ends. Phrases are written in their
 // plain form, with a bar between them, as in "a.m.|du matin".
 pub fn Passage.after(self, at: Int, phrases: Str) -> Int? {

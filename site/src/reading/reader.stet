@@ -1,10 +1,12 @@
 // Finds the facts in a text.
 import ../fact { Fact }
 import ../language { Language }
+import ./contacts { read_contact }
 import ./dates { read_dates, read_day_or_month }
 import ./found { Found }
 import ./passage { Passage }
 import ./quantities { read_quantity }
+import ./references { read_reference }
 import ./times { read_time }
 
 // The facts are in the order of the text, and don't overlap.
@@ -30,13 +32,23 @@ pub fn read_facts(text: Str, language: Language) -> List<Fact> {
   facts
 }
 
+// The readers that know the most about what they're looking for go first.
 fn read_at(passage: Passage, at: Int) -> List<Found> {
+  if read_contact(passage, at) is some(contact) { return [contact] }
+
   dates = read_dates(passage, at)
   if not dates.is_empty() { return dates }
 
   found = read_day_or_month(passage, at)
     else read_time(passage, at)
-    else read_quantity(passage, at)
+    else read_quantity_or_reference(passage, at)
     else return []
   [found]
+}
+
+// "5KM" is a distance, and "5B" is a reference.
+fn read_quantity_or_reference(passage: Passage, at: Int) -> Found? {
+  quantity = read_quantity(passage, at)
+  has_unit = quantity is some(found) and found.value.kind() != :number
+  if has_unit { quantity } else { read_reference(passage, at) else quantity }
 }
