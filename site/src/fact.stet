@@ -1,7 +1,7 @@
 // A fact is something that a text states, such as a date or a fee, apart from how it's written.
 import ./calendar { Date, Month, Weekday }
 import ./clock { Time }
-import ./language { Language }
+import ./language { Both, Language }
 import ./reading/numeral { Numeral }
 import ./unit { Unit }
 
@@ -20,6 +20,7 @@ pub type Kind =
   | link
   | postal_code
   | reference
+  | name
 
 // Why some words that look like a fact can't be given a value.
 pub type Doubt =
@@ -29,6 +30,7 @@ pub type Doubt =
   | no_such_date
   | unknown_order
   | wrong_weekday(actual: Weekday)
+  | untranslated(name: Both)
 
 pub data Quantity { size: Numeral, unit: Unit, is_negative: Bool = false }
 
@@ -43,6 +45,7 @@ pub type Value =
   | link(Text)
   | postal_code(Text)
   | reference(Text)
+  | name(Both)
   | unclear(Kind, Doubt)
 
 // `start` and `end` count bytes of the text, and `words` are what's between them.
@@ -60,6 +63,7 @@ pub fn Value.kind(self) -> Kind {
     :link(_) => :link
     :postal_code(_) => :postal_code
     :reference(_) => :reference
+    :name(_) => :name
     :unclear(kind, _) => kind
   }
 }
@@ -76,6 +80,7 @@ pub fn Value.written(self, language: Language) -> Text? {
     :phone(number, some(extension)) =>
       "{number}, {if language == :english { "ext." } else { "poste" }} {extension}"
     :phone(text, none) | :email(text) | :link(text) | :postal_code(text) | :reference(text) => text
+    :name(name) => name.get(language)
     :unclear(_, _) => none
   }
 }

@@ -1,9 +1,17 @@
+import ../fact { Fact }
 import ../language { Language }
+import ./directory { Directory }
 import ./reader { read_facts }
+
+pub const usual_names = Directory([])
+
+pub fn facts_in(text: Str, language: Language) -> List<Fact> {
+  read_facts(text, language, usual_names)
+}
 
 // Each fact of the text, written out in English style, or else its doubt.
 fn readings(text: Str, language: Language) -> List<Text> {
-  read_facts(text, language).map(fact => match fact.value {
+  facts_in(text, language).map(fact => match fact.value {
     :unclear(kind, _) => "unclear {kind.name}"
     else => fact.value.written(:english) else panic("a clear value can be written")
   })

@@ -90,9 +90,9 @@ pub fn Passage.typed(self, from: Int, to: Int) -> Str {
   @text[start..end]
 }
 
-// The plain forms of the tokens `from..to`, with nothing between them.
-pub fn Passage.joined_plain(self, from: Int, to: Int) -> Text {
-  @tokens[from..to].map(token => token.plain).join("")
+// The plain forms of the tokens `from..to`, with a separator between them.
+pub fn Passage.joined_plain(self, from: Int, to: Int, separator: Str) -> Text {
+  @tokens[from..to].map(token => token.plain).join(separator)
 }
 
 // If one of the phrases starts here, returns where the longest ends. Phrases are written in their

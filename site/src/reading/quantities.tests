@@ -1,6 +1,5 @@
-import ./helpers { english, french }
+import ./helpers { english, facts_in, french }
 import ./numeral { Numeral }
-import ./reader { read_facts }
 
 test "an amount is read in each language's style" {
   expect english("Pay $1,250.50, or $1250.5.") == "$1,250.50; $1,250.50"
@@ -90,6 +89,6 @@ test "a quantity reads back as the page writes it" (
   for unit in Unit.all {
     quantity = Quantity { size: Numeral.of(units).shifted(-2), unit, is_negative }
     text = fact.Value.quantity(quantity).written(language) else panic("it's clear")
-    expect read_facts(text, language).map(found => found.value) == [:quantity(quantity)]
+    expect facts_in(text, language).map(found => found.value) == [:quantity(quantity)]
   }
 }

@@ -3,6 +3,7 @@ import ../fact { Fact }
 import ../language { Language }
 import ./contacts { read_contact }
 import ./dates { read_dates, read_day_or_month }
+import ./directory { Directory }
 import ./found { Found }
 import ./passage { Passage }
 import ./quantities { read_quantity }
@@ -10,11 +11,11 @@ import ./references { read_reference }
 import ./times { read_time }
 
 // The facts are in the order of the text, and don't overlap.
-pub fn read_facts(text: Str, language: Language) -> List<Fact> {
+pub fn read_facts(text: Str, language: Language, directory: Directory) -> List<Fact> {
   passage = Passage(text, language)
   var facts = List<Fact>(), at = 0
   while at < passage.size() {
-    found_here = read_at(passage, at)
+    found_here = read_at(passage, at, directory)
     for found in found_here {
       (start, end) = passage.span(found.from, found.to)
       facts.push(Fact {
@@ -33,8 +34,9 @@ pub fn read_facts(text: Str, language: Language) -> List<Fact> {
 }
 
 // The readers that know the most about what they're looking for go first.
-fn read_at(passage: Passage, at: Int) -> List<Found> {
+fn read_at(passage: Passage, at: Int, directory: Directory) -> List<Found> {
   if read_contact(passage, at) is some(contact) { return [contact] }
+  if directory.read_name(passage, at) is some(name) { return [name] }
 
   dates = read_dates(passage, at)
   if not dates.is_empty() { return dates }

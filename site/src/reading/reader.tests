@@ -1,3 +1,5 @@
+import ./helpers { facts_in }
+
 const pieces: List<Text> = [
   "1", "12", "30", "555", "2027", "0142", "$", "%", ".", ",", ":", "-", "/", "(", ")", "@", "\n",
   "h", "p.m.", "to", "à", "de", "du", "le", "et", "March", "mars", "lundi", "Monday", "midi", "er",
@@ -14,7 +16,7 @@ test "no digit is overlooked, and no facts overlap" (
   }
 
   var unread = "", at = 0
-  for fact in read_facts(text, language) {
+  for fact in facts_in(text, language) {
     expect at <= fact.start < fact.end
     unread.add(text[at..fact.start])
     at = fact.end
@@ -24,5 +26,5 @@ test "no digit is overlooked, and no facts overlap" (
 }
 
 test "any text can be read" (text: Text, language: Language) {
-  for fact in read_facts(text, language) { expect text[fact.start..fact.end] == fact.words }
+  for fact in facts_in(text, language) { expect text[fact.start..fact.end] == fact.words }
 }

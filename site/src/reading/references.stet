@@ -18,7 +18,7 @@ pub fn read_reference(passage: Passage, at: Int) -> Found? {
     and passage.follows(at, "section|subsection|article|paragraph|paragraphe|clause|version")
   if not has_digit or not (has_letter or is_clause) { return none }
 
-  Found { value: :reference(passage.joined_plain(at, to).upper_ascii()), from: at, to }
+  Found { value: :reference(passage.joined_plain(at, to, "").upper_ascii()), from: at, to }
 }
 
 fn is_code_part(passage: Passage, at: Int) -> Bool {

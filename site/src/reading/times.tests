@@ -1,9 +1,8 @@
 import ../language { Language }
-import ./helpers { english, french }
-import ./reader { read_facts }
+import ./helpers { english, facts_in, french }
 
 fn values(text: Str, language: Language) -> List<Value> {
-  read_facts(text, language).map(fact => fact.value)
+  facts_in(text, language).map(fact => fact.value)
 }
 
 test "every minute of the day is read rightly, in every style of both languages" {
@@ -88,6 +87,6 @@ test "only a phrase that could mean either has two readings" {
   for (text, count) in [
     ("jusqu'à 4 heures", 1), ("de 2 à 4 heures", 2), ("à 4 h", 0), ("pendant 4 h", 0),
   ] {
-    expect read_facts(text, :french).count(fact => fact.other_reading is not none) == count
+    expect facts_in(text, :french).count(fact => fact.other_reading is not none) == count
   }
 }
