@@ -1,0 +1,70 @@
+import ./reading/helpers { usual_names }
+
+fn findings(english: Str, french: Str) -> List<Finding> {
+  check(Both { english, french }, usual_names)
+}
+
+fn report(english: Str, french: Str) -> List<Text> {
+  findings(english, french).map(finding => {
+    sign = if finding.is_match() { "=" } else { "≠" }
+    "{finding.english?.words else "nothing"} {sign} {finding.french?.words else "nothing"}"
+  })
+}
+
+test "facts match in any order, however they're written" {
+  expect report(
+    "Pay $1,250.50 by 4:30 p.m. on March 1",
+    "Le 1er mars avant 16 h 30, payez 1 250,50 $",
+  ) == ["$1,250.50 = 1 250,50 $", "4:30 p.m. = 16 h 30", "March 1 = 1er mars"]
+}
+
+test "facts that differ are side by side, and those that appear once are alone" {
+  expect report("$1,500 by 4 p.m. in Moncton", "1,500 $ avant 4 h le 3 mai")
+    == ["$1,500 ≠ 1,500 $", "4 p.m. ≠ 4 h", "Moncton ≠ nothing", "nothing ≠ 3 mai"]
+  expect report("$50", "50 %") == ["$50 ≠ nothing", "nothing ≠ 50 %"]
+  expect report("", "") == []
+}
+
+test "each mention needs its own match, and the one that's out of line is blamed" {
+  found = findings("$5, $5, $9", "5 $, 9 $, 9 $")
+  expect found.map(finding => finding.is_match()) == [true, false, true]
+  expect found[1].french?.start == 5
+}
+
+test "what's unclear doesn't even match itself" {
+  expect report("03/04/2027", "03/04/2027") == ["03/04/2027 ≠ 03/04/2027"]
+}
+
+test "the English settles what ambiguous French hours mean" {
+  expect report("up to 4 hours", "jusqu’à 4 heures") == ["4 hours = 4 heures"]
+  expect report("until 4 a.m.", "jusqu’à 4 heures") == ["4 a.m. = 4 heures"]
+  expect report("until 4 p.m.", "jusqu’à 4 heures") == ["4 p.m. ≠ 4 heures"]
+  expect report("2 to 4 hours", "de 2 à 4 heures") == ["2 = 2", "4 hours = 4 heures"]
+  expect report("at 4 a.m.", "pendant 4 heures") == ["4 a.m. ≠ nothing", "nothing ≠ 4 heures"]
+}
+
+test "a date, a time, an amount or a percentage that doesn't match is a conflict" {
+  expect findings("May 1, 9 a.m., $5, 5%", "").all(is_conflict)
+  expect not findings("Dieppe, 555-0142, 30 days, example.ca, Monday", "").any(is_conflict)
+}
+
+test "fees that have changed places are noticed" {
+  expect reordered_kind(findings("Adults $9, children $5", "Adultes 5 $, enfants 9 $")) == :amount
+  expect reordered_kind(findings("$9 by May 1, then $5", "Avant le 1er mai 9 $, puis 5 $")) is none
+  expect reordered_kind(findings("$9, $5", "5 $, 8 $")) is none
+}
+
+type Fee = Int where 1 <= it <= 4
+
+test "a value matches as often as the text that gives it less often" (
+  english: List<Fee>,
+  french: List<Fee>,
+) {
+  found = findings(english.map(fee => "${fee}").join("; "), french.map(fee => "{fee} $").join("; "))
+  for fee in 1..=4 {
+    matches = found.count(finding => finding.is_match() and finding.english?.words == "${fee}")
+    expect matches == min(english.count(it => it == fee), french.count(it => it == fee))
+  }
+
+  expect found.size == max(english.size, french.size)
+}
