@@ -1,0 +1,161 @@
+// One field of a notice in both languages: its texts, which of them is stale, and its approval.
+import json { Json }
+import unicode
+import ./check { check, is_conflict }
+import ./language { Both, Language }
+import ./reading/directory { Directory }
+
+// `reason` says why the differences that were left are acceptable.
+pub data Approval { texts: Both, reviewer: Text, at: Moment, reason: Text = "" }
+
+// What a pair needs next.
+pub type Stage =
+  | empty
+  | missing(Language)
+  | stale(Language)
+  | conflicting
+  | needs_reason
+  | ready
+  | approved
+
+// `baseline` has the texts as they were when the two were last in step.
+pub type Pair {
+  pub readonly texts: Both = Both {},
+  pub readonly approval: Approval? = none,
+  baseline: Both = Both {},
+  last_written: Language = :english,
+}
+  // An approval is only ever of the words that are there now, in both languages.
+  claim if @approval is some(approval) { approval.texts == @texts and @baseline == @texts }
+  claim if @approval is not none { is_blank(@texts.english) == is_blank(@texts.french) }
+
+pub Pair is Json
+
+pub fn Pair.new() -> Pair { Pair {} }
+
+pub fn Pair.is_written(self, language: Language) -> Bool { not is_blank(@texts.get(language)) }
+
+pub fn is_blank(text: Str) -> Bool { unicode.trim(text).is_empty() }
+
+// A half is stale if the other has been changed since they were in step, and it hasn't.
+pub fn Pair.is_stale(self, language: Language) -> Bool {
+  @is_written(language)
+    and not @has_changed(language)
+    and @earlier_text(language.other()) is not none
+}
+
+// If a half has been revised since the two were in step, returns what it said then.
+pub fn Pair.earlier_text(self, language: Language) -> Str? {
+  earlier = @baseline.get(language)
+  if @has_changed(language) and @is_written(language) and not is_blank(earlier) {
+    earlier
+  } else {
+    none
+  }
+}
+
+fn Pair.has_changed(self, language: Language) -> Bool {
+  @texts.get(language) != @baseline.get(language)
+}
+
+fn Pair.has_stale_half(self) -> Bool { @is_stale(:english) or @is_stale(:french) }
+
+pub fn Pair.write(edit self, language: Language, text: Str) {
+  spec other = language.other()
+  spec is_edit = text != (old self).texts.get(language)
+  claim @texts.get(language) == text and @texts.get(other) == (old self).texts.get(other)
+
+  // Editing either half withdraws the approval.
+  claim if is_edit { @approval is none } else { self == old self }
+
+  // Rewording one half of an approved pair makes the other stale.
+  claim if is_edit and old @approval is not none and @is_written(language) and @is_written(other) {
+    @is_stale(other)
+  }
+
+  // More changes to the original don't freshen a stale translation, unless they undo the first.
+  claim if (old self).is_stale(other)
+      and @is_written(language)
+      and text != (old self).earlier_text(language) {
+    @is_stale(other)
+  }
+
+  if text == @texts.get(language) { return }
+  @approval = none
+
+  // Turning to the other half starts a new revision, unless that's to bring it up to date.
+  if language != @last_written and not @has_stale_half() { @baseline = @texts }
+  @last_written = language
+  @texts.set(language, text)
+}
+
+// Writes a half so that it agrees with the other, which therefore doesn't go stale.
+pub fn Pair.correct(edit self, language: Language, text: Str) {
+  claim @texts.get(language) == text
+  claim if @texts != old @texts { @approval is none }
+
+  was_stale = @is_stale(language.other())
+  @write(language, text)
+  if not was_stale and @is_stale(language.other()) { @confirm() }
+}
+
+// Records that the two halves are in step as they stand.
+pub fn Pair.confirm(edit self) {
+  claim not @has_stale_half() and @texts == old @texts and @approval == old @approval
+
+  @baseline = @texts
+}
+
+// Takes a translation as finished if nothing is known to be wrong with it, so that the next change
+// to it counts as a revision.
+pub fn Pair.settle(edit self, directory: Directory) {
+  claim @texts == old @texts and @approval == old @approval
+  claim every language: Language { @is_stale(language) == (old self).is_stale(language) }
+
+  if @stage(directory) is :ready | :needs_reason { @confirm() }
+}
+
+pub fn Pair.stage(self, directory: Directory) -> Stage {
+  findings = check(@texts, directory)
+  match (@is_written(:english), @is_written(:french)) {
+    (true, false) => :missing(:french)
+    (false, true) => :missing(:english)
+    _ if @is_stale(:english) => :stale(:english)
+    _ if @is_stale(:french) => :stale(:french)
+    _ if findings.any(is_conflict) => :conflicting
+    _ if @approval is not none => :approved
+    _ if not findings.all(finding => finding.is_match()) => :needs_reason
+    (false, false) => :empty
+    (true, true) => :ready
+  }
+}
+
+// `approval.texts` are the words that the reviewer saw, which another tab may have changed since.
+pub fn Pair.approve(edit self, approval: Approval, directory: Directory) -> Bool {
+  spec findings = check(old @texts, directory)
+  claim result
+    == (old @approval is none
+      and approval.texts == old @texts
+      and (old self).is_written(:english) == (old self).is_written(:french)
+      and not (old self).has_stale_half()
+      and not findings.any(is_conflict)
+      and (findings.all(it => it.is_match()) or not is_blank(approval.reason)))
+  claim if result { @approval == approval and @texts == old @texts } else { self == old self }
+
+  is_allowed = match @stage(directory) {
+    :empty | :ready => true
+    :needs_reason => not is_blank(approval.reason)
+    else => false
+  }
+
+  if not is_allowed or approval.texts != @texts { return false }
+  @confirm()
+  @approval = approval
+  true
+}
+
+pub fn Pair.withdraw(edit self) {
+  claim @approval is none and @texts == old @texts
+
+  @approval = none
+}

@@ -1,0 +1,84 @@
+import ./reading/helpers { usual_names }
+
+fn written(english: Str, french: Str) -> Pair {
+  var pair = Pair()
+  pair.write(:english, english)
+  pair.write(:french, french)
+  pair
+}
+
+fn sign(edit pair: Pair, reason: Str = "") -> Bool {
+  pair.approve(
+    Approval { texts: pair.texts, reviewer: "Anne", at: Clock.now(), reason },
+    usual_names,
+  )
+}
+
+test "the halves can be written in either order, a key at a time" (first: Language) {
+  var pair = Pair()
+  for text in ["a", "ab"] { pair.write(first, text) }
+  expect pair.stage(usual_names) == :missing(first.other())
+  for text in ["x", "xy"] { pair.write(first.other(), text) }
+  expect pair.stage(usual_names) == :ready
+
+  pair.write(first, "abc")
+  expect pair.stage(usual_names) == :stale(first.other()) and pair.earlier_text(first) == "ab"
+  for text in ["xyz", "xyzz"] { pair.write(first.other(), text) }
+  expect pair.stage(usual_names) == :ready
+}
+
+test "undoing an edit clears the staleness, and doesn't bring the approval back" {
+  var pair = written("Open", "Ouvert")
+  expect sign(edit pair)
+  pair.write(:french, "Fermé")
+  expect pair.stage(usual_names) == :stale(:english) and not sign(edit pair)
+  pair.write(:french, "Ouvert")
+  expect pair.stage(usual_names) == :ready
+}
+
+test "a translation that's touched and put back is still stale" {
+  var pair = written("Open", "Ouvert")
+  pair.write(:english, "Closed")
+  for text in ["Ouverte", "Ouvert"] { pair.write(:french, text) }
+  expect pair.is_stale(:french)
+  pair.confirm()
+  expect pair.stage(usual_names) == :ready
+}
+
+test "clearing a half and typing it again doesn't hide the change" {
+  var pair = written("Open", "Ouvert")
+  for text in ["", "C", "Closed"] { pair.write(:english, text) }
+  expect pair.is_stale(:french)
+}
+
+test "a finished translation can be revised in turn, but mending a conflict is no revision" {
+  var finished = written("$5", "5 $"), conflicting = written("$5", "6 $")
+  finished.settle(usual_names)
+  finished.write(:french, "5 $ par jour")
+  expect finished.is_stale(:english)
+
+  conflicting.settle(usual_names)
+  conflicting.write(:french, "5 $")
+  expect conflicting.stage(usual_names) == :ready
+}
+
+test "a correction doesn't make the other half stale" {
+  var pair = written("$5", "6 $")
+  pair.correct(:english, "$6")
+  expect pair.stage(usual_names) == :ready
+}
+
+test "a conflict can't be approved, and another difference needs a reason" {
+  var fees = written("$5", "6 $"), phones = written("555-0142", "555-0143")
+  expect not sign(edit fees, reason: "Close enough")
+  expect not sign(edit phones, reason: "\u{a0} ")
+  expect sign(edit phones, reason: "Each language has a line")
+    and phones.stage(usual_names) == :approved
+}
+
+test "words that the reviewer didn't see aren't approved" {
+  var pair = written("Open", "Ouvert")
+  approval = Approval { texts: pair.texts, reviewer: "", at: Clock.now() }
+  pair.write(:french, "Fermé")
+  expect not pair.approve(approval, usual_names)
+}
