@@ -1,0 +1,141 @@
+// A notice is five pairs, and becomes final in both languages at once or not at all.
+import json { Json }
+import ./check { check }
+import ./language { Language }
+import ./pair { Approval, Pair }
+import ./reading/directory { Directory }
+
+pub table Section | english: Str      | french: Str       | is_required: Bool {
+  title           | "Title"           | "Titre"           | true
+  places          | "Affected places" | "Lieux touchés"   | false
+  deadlines       | "Deadlines"       | "Dates limites"   | false
+  fees            | "Fees"            | "Droits"          | false
+  instructions    | "Instructions"    | "Marche à suivre" | true
+}
+
+pub fn Section.heading(self, language: Language) -> Str {
+  if language == :english { @english } else { @french }
+}
+
+// There's one `finalized_at` for the two languages, so neither can be final alone. `edition` counts
+// the times that the notice has been finalized.
+pub type Notice {
+  pub readonly id: Int,
+  pub readonly finalized_at: Moment? = none,
+  pub readonly edition: Int = 0,
+  pairs: List<Pair>,
+  last_written: Section? = none,
+}
+  claim @pairs.size == Section.all.size
+  // In a final notice, every pair is approved.
+  claim if @finalized_at is not none { @pairs.all(pair => pair.approval is not none) }
+  // A section that's required is never approved while it's empty.
+  claim every section in Section.all {
+    pair = @pairs[Int(section)]
+    if section.is_required and pair.approval is not none {
+      pair.is_written(:english) and pair.is_written(:french)
+    }
+  }
+
+pub Notice is Json
+
+pub fn Notice.new(id: Int) -> Notice { Notice { id, pairs: List.filled(Section.all.size, Pair()) } }
+
+pub fn Notice.pair(self, section: Section) -> read Pair { @pairs[Int(section)] }
+
+pub fn Notice.is_final(self) -> Bool { @finalized_at is not none }
+
+pub fn Notice.approved_count(self) -> Int { @pairs.count(pair => pair.approval is not none) }
+
+pub fn Notice.stale_count(self, language: Language) -> Int {
+  @pairs.count(pair => pair.is_stale(language))
+}
+
+pub fn Notice.write(
+  edit self,
+  section: Section,
+  language: Language,
+  text: Str,
+  directory: Directory,
+) {
+  claim if (old self).is_final() {
+    self == old self
+  } else {
+    @pair(section).texts.get(language) == text
+  }
+
+  // An edit withdraws that pair's approval, and leaves the others as they are.
+  claim if @pair(section).texts != (old self).pair(section).texts {
+    @pair(section).approval is none
+  }
+
+  claim every other: Section { other == section or @pair(other) == (old self).pair(other) }
+
+  if @is_final() { return }
+
+  // Coming back to a pair after writing in another starts a new revision of it.
+  if @last_written != section { @pairs[Int(section)].settle(directory) }
+  @last_written = section
+  @pairs[Int(section)].write(language, text)
+}
+
+pub fn Notice.correct(edit self, section: Section, language: Language, text: Str) {
+  if not @is_final() { @pairs[Int(section)].correct(language, text) }
+}
+
+pub fn Notice.confirm(edit self, section: Section) { @pairs[Int(section)].confirm() }
+
+// A section that isn't required may be approved empty, and is then left out of both notices.
+pub fn Notice.approve(
+  edit self,
+  section: Section,
+  approval: Approval,
+  directory: Directory,
+) -> Bool {
+  if section.is_required and not @pair(section).is_written(:english) { return false }
+  @pairs[Int(section)].approve(approval, directory)
+}
+
+pub fn Notice.withdraw(edit self, section: Section) {
+  if not @is_final() { @pairs[Int(section)].withdraw() }
+}
+
+// A change to the directory withdraws the approval of any pair that it makes read differently.
+pub fn Notice.recheck(edit self, before: Directory, after: Directory) {
+  for section in Section.all {
+    texts = @pair(section).texts
+    if check(texts, before) != check(texts, after) { @withdraw(section) }
+  }
+}
+
+pub fn Notice.unfinished(self, directory: Directory) -> List<Section> {
+  Section.all.filter(section => @pair(section).stage(directory) != :approved)
+}
+
+pub fn Notice.finalize(edit self, now: Moment, directory: Directory) -> Bool {
+  claim result
+    == (not (old self).is_final()
+      and every section: Section { (old self).pair(section).stage(directory) == :approved })
+  claim if result { @is_final() and @pairs == old @pairs } else { self == old self }
+
+  // Readers of one language never get a section that the others don't, a stale translation, or a
+  // date, time or amount that doesn't match.
+  claim if result {
+    every pair in @pairs {
+      pair.is_written(:english) == pair.is_written(:french)
+        and not pair.is_stale(:english)
+        and not pair.is_stale(:french)
+        and every finding in check(pair.texts, directory) {
+          finding.is_match() or finding.kind() is not :date | :time | :amount | :percentage
+        }
+    }
+  }
+
+  if @is_final() or not @unfinished(directory).is_empty() { return false }
+  @finalized_at = now
+  @edition += 1
+  true
+}
+
+// Makes both languages drafts again. The approvals last until their pairs are edited.
+pub fn Notice.reopen(edit self) { @finalized_at = none }
