@@ -1,0 +1,27 @@
+// The editor's work, which is saved in the browser. Other files change it through the functions here.
+import json { Json }
+import storage
+import ./example { example_notice }
+import ./language { Language }
+import ./notice { Notice, Section }
+import ./reading/directory { Directory }
+
+data Saved { notices: List<Notice> }
+Saved is Json
+
+var opened_at = Clock.now()
+
+live store = storage.slot("notices", Saved { notices: [example_notice(1, @opened_at)] }, area: :unsent)
+
+pub live directory = Directory([])
+pub live open_notice = @store.value.notices.last()
+
+// Another tab may have deleted the notice, and then there's nothing to change.
+fn Saved.notice(self, id: Int) -> edit Notice? {
+  @notices[try @notices.find_where(notice => notice.id == id)]
+}
+
+pub fn write(id: Int, section: Section, language: Language, text: Str) {
+  names = @directory
+  @store.change(saved => if edit saved.notice(id) is some(notice) { notice.write(section, language, text, names) })
+}
