@@ -1,21 +1,48 @@
-// One pair of the form, with a field for each language.
+// One pair of the form: a field for each language, and what the check makes of the two.
+import ../check { check }
 import ../desk
 import ../language { Language }
 import ../notice { Notice, Section }
 import ../words { say, section_name }
+import ./findings { Findings }
+import ./half_field { HalfField }
 
 pub view PairCard(notice: Notice, section: Section) {
+  live pair = notice.pair(section)
+  live texts = @pair.texts
+  live findings = check(@texts, desk.directory)
+  live has_both_halves = @pair.is_written(:english) and @pair.is_written(:french)
+
   <section class="pair" id="pair-{section.name}" aria-label={section_name(section)}>
     <header><h2>{section_name(section)}</h2></header>
     <div class="halves">
       for language in Language.all {
-        <textarea
-          lang={language.code}
+        <HalfField
+          text={@texts.get(language)}
+          language={language}
+          findings={if @has_both_halves { @findings } else { [] }}
+          id="half-{section.name}-{language.code}"
           aria-label={say(:half(section_name(section), language))}
-          value={notice.pair(section).texts.get(language)}
+          placeholder={prompt(section, language)}
+          value={@texts.get(language)}
           on.input={desk.write(notice.id, section, language, value)}
-        ></textarea>
+        />
       }
     </div>
+    if @has_both_halves { <Findings findings={@findings}/> }
   </section>
+}
+
+// Each field prompts in its own language, whichever one the page is in.
+table prompt(section: Section, language: Language) -> Str {
+  :title | :english => "What is the notice about?"
+  :title | :french => "Quel est l’objet de l’avis?"
+  :places | :english => "Such as Kent County or Grand Falls"
+  :places | :french => "Par exemple, comté de Kent ou Grand-Sault"
+  :deadlines | :english => "Such as 4:30 p.m. on March 1, 2027"
+  :deadlines | :french => "Par exemple, le 1er mars 2027 à 16 h 30"
+  :fees | :english => "Such as $1,250.50"
+  :fees | :french => "Par exemple, 1 250,50 $"
+  :instructions | :english => "What should people do, and whom can they call?"
+  :instructions | :french => "Que faut-il faire, et qui appeler?"
 }

@@ -1,0 +1,17 @@
+// The field for one language of a pair, with its facts highlighted.
+import ../language { Language }
+import ../marking { pieces }
+import ../matching { Finding }
+
+// A textarea can't color its words. So it's transparent, and lies over a copy of its text that can.
+pub view HalfField(text: Str, language: Language, findings: [Finding], ...textarea) {
+  <div class="half" lang={language.code}>
+    <span class="language-tag" aria-hidden="true">{language.code}</span>
+    <div class="marks" aria-hidden="true">
+      for at, piece in pieces(text, language, findings) key at {
+        if piece.tone is some(tone) { <mark class="tone-{tone.name}">{piece.text}</mark> } else { {piece.text} }
+      }
+    </div>
+    <textarea ...></textarea>
+  </div>
+}
