@@ -1,6 +1,8 @@
-// The editor's work, which is saved in the browser. Other files change it through the functions here.
+// The editor's work, which is saved in the browser. Other files change it through the functions
+// here.
 import json { Json }
 import storage
+import ./correction { Correction }
 import ./example { example_notice }
 import ./language { Language }
 import ./notice { Notice, Section }
@@ -11,7 +13,8 @@ Saved is Json
 
 var opened_at = Clock.now()
 
-live store = storage.slot("notices", Saved { notices: [example_notice(1, @opened_at)] }, area: :unsent)
+live store =
+  storage.slot("notices", Saved { notices: [example_notice(1, @opened_at)] }, area: :unsent)
 
 pub live directory = Directory([])
 pub live open_notice = @store.value.notices.last()
@@ -23,5 +26,17 @@ fn Saved.notice(self, id: Int) -> edit Notice? {
 
 pub fn write(id: Int, section: Section, language: Language, text: Str) {
   names = @directory
-  @store.change(saved => if edit saved.notice(id) is some(notice) { notice.write(section, language, text, names) })
+  @store.change(saved => if edit saved.notice(id) is some(notice) {
+    notice.write(section, language, text, names)
+  })
+}
+
+// A correction replaces a whole text, so it's dropped if another tab has just changed that.
+pub fn correct(id: Int, section: Section, correction: Correction) {
+  @store.change(saved => {
+    edit notice = saved.notice(id) else return
+    if notice.pair(section).texts.get(correction.language) == correction.before {
+      notice.correct(section, correction.language, correction.after)
+    }
+  })
 }

@@ -13,7 +13,9 @@ pub fn tone_of(finding: Finding) -> Tone {
 
 pub fn pieces(text: Str, language: Language, findings: [Finding]) -> List<Piece> {
   marks = findings
-    .filter_map(finding => finding.get(language).map(fact => (fact.start, fact.end, tone_of(finding))))
+    .filter_map(
+      finding => finding.get(language).map(fact => (fact.start, fact.end, tone_of(finding)))
+    )
     .sorted_by(mark => mark.0)
 
   var pieces = List<Piece>(), at = 0

@@ -5,33 +5,34 @@ import ./fact { Kind }
 import ./language { Language }
 import ./notice { Section }
 
-pub table Say | text: Literal? {
-  page_name | `Bilingual Public Notice Form`
-  brand | `Avis · Notice`
-  tagline | `Write each field in both languages, in either order. Their dates, amounts, contacts and names are compared as you type.`
-  english | `English`
-  french | `French`
-  title | `Title`
-  places | `Affected places`
-  deadlines | `Deadlines`
-  fees | `Fees`
-  instructions | `Instructions`
+pub table Say                             | text: Literal? {
+  page_name                               | `Bilingual Public Notice Form`
+  brand                                   | `Avis · Notice`
+  tagline                                 | `Write each field in both languages, in either order. Their dates, amounts, contacts and names are compared as you type.`
+  english                                 | `English`
+  french                                  | `French`
+  title                                   | `Title`
+  places                                  | `Affected places`
+  deadlines                               | `Deadlines`
+  fees                                    | `Fees`
+  instructions                            | `Instructions`
   half(section: Text, language: Language) | `{section} in {language, select, english {English} other {French}}`
-  untitled | `Untitled notice`
-  matching_facts | `Facts that match`
-  kind(kind: Kind) | `{kind, select, date {Date} day_or_month {Day or month} time {Time} amount {Amount} percentage {Percentage} duration {Length of time} measure {Measurement} phone {Phone number} email {E-mail address} link {Web address} postal_code {Postal code} reference {Reference} name {Official name} other {Number}}`
-  differs(kind: Text) | `{kind} differs`
-  unclear(kind: Text) | `{kind} needs a look`
+  untitled                                | `Untitled notice`
+  matching_facts                          | `Facts that match`
+  kind(kind: Kind)                        | `{kind, select, date {Date} day_or_month {Day or month} time {Time} amount {Amount} percentage {Percentage} duration {Length of time} measure {Measurement} phone {Phone number} email {E-mail address} link {Web address} postal_code {Postal code} reference {Reference} name {Official name} other {Number}}`
+  differs(kind: Text)                     | `{kind} differs`
+  unclear(kind: Text)                     | `{kind} needs a look`
   only_in(kind: Text, language: Language) | `{kind} only in {language, select, english {English} other {French}}`
-  not_mentioned | `Not mentioned`
-  reads_as(value: Text) | `reads as {value}`
-  bad_numeral(language: Language) | `{language, select, english {English writes numbers like 1,250.50.} other {French writes numbers like 1 250,50.}}`
-  no_such_time | `There’s no such time.`
-  no_half | `Add a.m. or p.m.`
-  no_such_date | `There’s no such date.`
-  unknown_order | `Spell out the month, so that nobody takes it for the day.`
-  wrong_weekday(actual: Text) | `That date is a {actual}.`
-  untranslated(name: Text) | `The official name in this language is {name}.`
+  not_mentioned                           | `Not mentioned`
+  change_to(words: Text)                  | `Change to {words}`
+  reads_as(value: Text)                   | `reads as {value}`
+  bad_numeral(language: Language)         | `{language, select, english {English writes numbers like 1,250.50.} other {French writes numbers like 1 250,50.}}`
+  no_such_time                            | `There’s no such time.`
+  no_half                                 | `Add a.m. or p.m.`
+  no_such_date                            | `There’s no such date.`
+  unknown_order                           | `Spell out the month, so that nobody takes it for the day.`
+  wrong_weekday(actual: Text)             | `That date is a {actual}.`
+  untranslated(name: Text)                | `The official name in this language is {name}.`
 }
 
 pub Say is translated

@@ -1,16 +1,18 @@
 // What the check found in a pair: each difference in full, and then the facts that match.
 import icons { Icon }
+import ../correction { Correction, propose }
+import ../desk
 import ../fact { Doubt, Fact }
-import ../language { Language }
+import ../language { Both, Language }
 import ../marking { tone_of }
 import ../matching { Finding }
 import ../words { page_language, say }
 
-pub view Findings(findings: [Finding]) {
+pub view Findings(texts: Both, findings: [Finding], on.correct: Correction) {
   live matches = findings.filter(finding => finding.is_match())
 
   for at, finding in findings.filter(finding => not finding.is_match()) key at {
-    <Difference finding={finding}/>
+    <Difference texts={texts} finding={finding} on.correct={on.correct(value)}/>
   }
   if not @matches.is_empty() {
     <ul class="matches tone-same" aria-label={say(:matching_facts)}>
@@ -26,7 +28,7 @@ pub view Findings(findings: [Finding]) {
   }
 }
 
-view Difference(finding: Finding) {
+view Difference(texts: Both, finding: Finding, on.correct: Correction) {
   <div class="difference tone-{tone_of(finding).name}">
     <h3><Icon name={icons.triangle_alert}/>{headline(finding)}</h3>
     for language in Language.all {
@@ -39,6 +41,11 @@ view Difference(finding: Finding) {
           }
         } else {
           <span class="reading">{say(:not_mentioned)}</span>
+        }
+        if propose(texts, finding, language, desk.directory) is some(correction) {
+          <button class="small" on.click={on.correct(correction)}>
+            {say(:change_to(correction.words))}
+          </button>
         }
       </div>
     }

@@ -52,3 +52,12 @@ test "nothing is compared until both halves are written" {
   tab.type("Fees in French", "Gratuit")
   expect tab.count(css("#pair-fees .difference")) == 1
 }
+
+test "a click corrects either half" {
+  tab = open_tab("/")
+  tab.click(css("#pair-fees .side:last-child button"))
+  expect tab.value("Fees in French").contains("Saison complète : 1\u{a0}250\u{a0}$\n")
+  tab.click("Change to 2:30 p.m.")
+  expect tab.value("Deadlines in English").contains("by 2:30 p.m. on Friday")
+  expect tab.texts(css(".difference h3")) == ["E-mail address differs"]
+}

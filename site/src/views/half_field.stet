@@ -9,7 +9,11 @@ pub view HalfField(text: Str, language: Language, findings: [Finding], ...textar
     <span class="language-tag" aria-hidden="true">{language.code}</span>
     <div class="marks" aria-hidden="true">
       for at, piece in pieces(text, language, findings) key at {
-        if piece.tone is some(tone) { <mark class="tone-{tone.name}">{piece.text}</mark> } else { {piece.text} }
+        if piece.tone is some(tone) {
+          <mark class="tone-{tone.name}">{piece.text}</mark>
+        } else {
+          {piece.text}
+        }
       }
     </div>
     <textarea ...></textarea>

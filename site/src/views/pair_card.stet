@@ -13,7 +13,7 @@ pub view PairCard(notice: Notice, section: Section) {
   live findings = check(@texts, desk.directory)
   live has_both_halves = @pair.is_written(:english) and @pair.is_written(:french)
 
-  <section class="pair" id="pair-{section.name}" aria-label={section_name(section)}>
+  <section class="pair" tabindex="-1" id="pair-{section.name}" aria-label={section_name(section)}>
     <header><h2>{section_name(section)}</h2></header>
     <div class="halves">
       for language in Language.all {
@@ -29,20 +29,26 @@ pub view PairCard(notice: Notice, section: Section) {
         />
       }
     </div>
-    if @has_both_halves { <Findings findings={@findings}/> }
+    if @has_both_halves {
+      <Findings
+        texts={@texts}
+        findings={@findings}
+        on.correct={desk.correct(notice.id, section, value)}
+      />
+    }
   </section>
 }
 
 // Each field prompts in its own language, whichever one the page is in.
 table prompt(section: Section, language: Language) -> Str {
-  :title | :english => "What is the notice about?"
-  :title | :french => "Quel est l’objet de l’avis?"
-  :places | :english => "Such as Kent County or Grand Falls"
-  :places | :french => "Par exemple, comté de Kent ou Grand-Sault"
-  :deadlines | :english => "Such as 4:30 p.m. on March 1, 2027"
-  :deadlines | :french => "Par exemple, le 1er mars 2027 à 16 h 30"
-  :fees | :english => "Such as $1,250.50"
-  :fees | :french => "Par exemple, 1 250,50 $"
+  :title        | :english => "What is the notice about?"
+  :title        | :french  => "Quel est l’objet de l’avis?"
+  :places       | :english => "Such as Kent County or Grand Falls"
+  :places       | :french  => "Par exemple, comté de Kent ou Grand-Sault"
+  :deadlines    | :english => "Such as 4:30 p.m. on March 1, 2027"
+  :deadlines    | :french  => "Par exemple, le 1er mars 2027 à 16 h 30"
+  :fees         | :english => "Such as $1,250.50"
+  :fees         | :french  => "Par exemple, 1 250,50 $"
   :instructions | :english => "What should people do, and whom can they call?"
-  :instructions | :french => "Que faut-il faire, et qui appeler?"
+  :instructions | :french  => "Que faut-il faire, et qui appeler?"
 }
