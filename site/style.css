@@ -19,6 +19,8 @@ body { background: var(--desk) }
   --tint: light-dark(#d8f0df, #22452f);
 }
 
+.tone-waiting { --tint: light-dark(#e7e4de, #3a3835) }
+
 .tone-query {
   --ink: light-dark(#7d5200, #f0c674);
   --wash: light-dark(#fdf6e3, #30291a);

@@ -7,6 +7,9 @@ import ./words { say }
 view Page() {
   <main class="flow">
     <h1>{say(:page_name)}</h1>
+    <label>
+      {say(:reviewer)}<input value={desk.reviewer} on.input={desk.set_reviewer(value)}/>
+    </label>
     if desk.open_notice is some(notice) {
       for section in Section.all { <PairCard notice={notice} section={section}/> }
     }

@@ -2,13 +2,15 @@
 // here.
 import json { Json }
 import storage
+import unicode
 import ./correction { Correction }
 import ./example { example_notice }
 import ./language { Language }
 import ./notice { Notice, Section }
+import ./pair { Approval }
 import ./reading/directory { Directory }
 
-data Saved { notices: List<Notice> }
+data Saved { notices: List<Notice>, reviewer: Text = "" }
 Saved is Json
 
 var opened_at = Clock.now()
@@ -17,6 +19,7 @@ live store =
   storage.slot("notices", Saved { notices: [example_notice(1, @opened_at)] }, area: :unsent)
 
 pub live directory = Directory([])
+pub live reviewer = @store.value.reviewer
 pub live open_notice = @store.value.notices.last()
 
 // Another tab may have deleted the notice, and then there's nothing to change.
@@ -40,3 +43,31 @@ pub fn correct(id: Int, section: Section, correction: Correction) {
     }
   })
 }
+
+// This and `approve` take the notice as it was drawn, so that nobody vouches for words unseen.
+pub fn confirm(seen: Notice, section: Section) {
+  @store.change(saved => {
+    edit notice = saved.notice(seen.id) else return
+    if notice.pair(section).texts == seen.pair(section).texts { notice.confirm(section) }
+  })
+}
+
+pub fn approve(seen: Notice, section: Section, reason: Str = "") {
+  approval = Approval {
+    texts: seen.pair(section).texts,
+    reviewer: unicode.trim(@reviewer),
+    at: Clock.now(),
+    reason: unicode.trim(reason),
+  }
+
+  names = @directory
+  @store.change(saved => if edit saved.notice(seen.id) is some(notice) {
+    _ = notice.approve(section, approval, names)
+  })
+}
+
+pub fn withdraw(id: Int, section: Section) {
+  @store.change(saved => if edit saved.notice(id) is some(notice) { notice.withdraw(section) })
+}
+
+pub fn set_reviewer(name: Str) { @store.change(saved => saved.reviewer = name) }

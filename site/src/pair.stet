@@ -54,6 +54,12 @@ pub fn Pair.earlier_text(self, language: Language) -> Str? {
   }
 }
 
+// The half whose revision the other has to follow, or is following now.
+pub fn Pair.revised_half(self) -> Language? {
+  source = if @has_changed(@last_written.other()) { @last_written.other() } else { @last_written }
+  if @is_written(source.other()) and @earlier_text(source) is not none { source } else { none }
+}
+
 fn Pair.has_changed(self, language: Language) -> Bool {
   @texts.get(language) != @baseline.get(language)
 }

@@ -33,6 +33,26 @@ pub table Say                             | text: Literal? {
   unknown_order                           | `Spell out the month, so that nobody takes it for the day.`
   wrong_weekday(actual: Text)             | `That date is a {actual}.`
   untranslated(name: Text)                | `The official name in this language is {name}.`
+  empty                                   | `Empty`
+  missing(language: Language)             | `{language, select, english {English} other {French}} is missing`
+  stale(language: Language)               | `{language, select, english {English} other {French}} is stale`
+  conflicting                             | `Facts differ`
+  needs_reason                            | `Needs a reason`
+  ready                                   | `Ready for review`
+  approved                                | `Approved`
+  changed_since(source: Language)         | `The {source, select, english {English has changed since the French} other {French has changed since the English}} was written`
+  what_changed(source: Language)          | `What changed in the {source, select, english {English} other {French}}`
+  still_right(language: Language)         | `The {language, select, english {English} other {French}} is still right`
+  approve                                 | `Approve`
+  approve_section(name: Text)             | `Approve {name}`
+  leave_out                               | `Leave out`
+  leave_out_section(name: Text)           | `Leave out {name}`
+  withdraw                                | `Withdraw`
+  withdraw_section(name: Text)            | `Withdraw approval of {name}`
+  why_different                           | `If the difference is intended, say why`
+  sample_reason                           | `Each language has its own address`
+  accepted_because(reason: Text)          | `Accepted because: {reason}`
+  reviewer                                | `Reviewer’s name`
 }
 
 pub Say is translated

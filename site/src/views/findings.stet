@@ -8,11 +8,12 @@ import ../marking { tone_of }
 import ../matching { Finding }
 import ../words { page_language, say }
 
-pub view Findings(texts: Both, findings: [Finding], on.correct: Correction) {
+// Corrections are offered only while the pair `is_open` for review.
+pub view Findings(texts: Both, findings: [Finding], is_open: Bool, on.correct: Correction) {
   live matches = findings.filter(finding => finding.is_match())
 
   for at, finding in findings.filter(finding => not finding.is_match()) key at {
-    <Difference texts={texts} finding={finding} on.correct={on.correct(value)}/>
+    <Difference texts={texts} finding={finding} is_open={is_open} on.correct={on.correct(value)}/>
   }
   if not @matches.is_empty() {
     <ul class="matches tone-same" aria-label={say(:matching_facts)}>
@@ -28,7 +29,7 @@ pub view Findings(texts: Both, findings: [Finding], on.correct: Correction) {
   }
 }
 
-view Difference(texts: Both, finding: Finding, on.correct: Correction) {
+view Difference(texts: Both, finding: Finding, is_open: Bool, on.correct: Correction) {
   <div class="difference tone-{tone_of(finding).name}">
     <h3><Icon name={icons.triangle_alert}/>{headline(finding)}</h3>
     for language in Language.all {
@@ -42,7 +43,7 @@ view Difference(texts: Both, finding: Finding, on.correct: Correction) {
         } else {
           <span class="reading">{say(:not_mentioned)}</span>
         }
-        if propose(texts, finding, language, desk.directory) is some(correction) {
+        if is_open and propose(texts, finding, language, desk.directory) is some(correction) {
           <button class="small" on.click={on.correct(correction)}>
             {say(:change_to(correction.words))}
           </button>

@@ -21,7 +21,7 @@ test "the example's matches and differences are listed and highlighted" {
 test "a fact that appears once is pointed out, in whichever language" {
   tab = open_tab("/")
   fill(tab, "Affected places", "Moncton and Dieppe", "Moncton, le 3 mai")
-  expect tab.texts(css("#pair-places h3"))
+  expect tab.texts(css("#pair-places .difference h3"))
     == ["Official name only in English", "Date only in French"]
   expect tab.texts(css("#pair-places .reading"))
     == ["Not mentioned", "Not mentioned", "reads as May 3"]

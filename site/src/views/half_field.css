@@ -32,6 +32,8 @@ textarea {
 
 textarea:read-only { border-color: var(--border) }
 
+textarea.stale { border: 1px dashed var(--warning) }
+
 .language-tag { position: absolute; top: 0.85rem; left: 0.7rem }
 
 mark {
@@ -43,4 +45,4 @@ mark {
 }
 
 /* A difference is underlined too, so that it doesn't rest on color. */
-mark:not(.tone-same) { text-decoration: underline wavy var(--ink) 1px; text-underline-offset: 0.3em }
+mark.tone-query, mark.tone-conflict { text-decoration: underline wavy var(--ink) 1px; text-underline-offset: 0.3em }

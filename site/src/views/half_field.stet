@@ -4,13 +4,21 @@ import ../marking { pieces }
 import ../matching { Finding }
 
 // A textarea can't color its words. So it's transparent, and lies over a copy of its text that can.
-pub view HalfField(text: Str, language: Language, findings: [Finding], ...textarea) {
+pub view HalfField(
+  text: Str,
+  language: Language,
+  findings: [Finding],
+  is_compared: Bool,
+  ...textarea,
+) {
   <div class="half" lang={language.code}>
     <span class="language-tag" aria-hidden="true">{language.code}</span>
     <div class="marks" aria-hidden="true">
       for at, piece in pieces(text, language, findings) key at {
         if piece.tone is some(tone) {
-          <mark class="tone-{tone.name}">{piece.text}</mark>
+          <mark class={if is_compared { "tone-{tone.name}" } else { "tone-waiting" }}>
+            {piece.text}
+          </mark>
         } else {
           {piece.text}
         }

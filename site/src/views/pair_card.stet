@@ -6,22 +6,32 @@ import ../notice { Notice, Section }
 import ../words { say, section_name }
 import ./findings { Findings }
 import ./half_field { HalfField }
+import ./revision { Revision }
+import ./sign_off { ReasonForm, SignOff }
+import ./stage_badge { StageBadge }
 
 pub view PairCard(notice: Notice, section: Section) {
   live pair = notice.pair(section)
   live texts = @pair.texts
   live findings = check(@texts, desk.directory)
-  live has_both_halves = @pair.is_written(:english) and @pair.is_written(:french)
+  live stage = @pair.stage(desk.directory)
+  live is_compared = @stage is not :missing(_)
 
   <section class="pair" tabindex="-1" id="pair-{section.name}" aria-label={section_name(section)}>
-    <header><h2>{section_name(section)}</h2></header>
+    <header>
+      <h2>{section_name(section)}</h2>
+      <span role="status"><StageBadge stage={@stage}/></span>
+      <SignOff notice={notice} section={section} stage={@stage}/>
+    </header>
     <div class="halves">
       for language in Language.all {
         <HalfField
           text={@texts.get(language)}
           language={language}
-          findings={if @has_both_halves { @findings } else { [] }}
+          findings={@findings}
+          is_compared={@is_compared}
           id="half-{section.name}-{language.code}"
+          class.stale={@pair.is_stale(language)}
           aria-label={say(:half(section_name(section), language))}
           placeholder={prompt(section, language)}
           value={@texts.get(language)}
@@ -29,12 +39,18 @@ pub view PairCard(notice: Notice, section: Section) {
         />
       }
     </div>
-    if @has_both_halves {
+    <Revision pair={@pair} on.confirm={desk.confirm(notice, section)}/>
+    if @is_compared {
       <Findings
         texts={@texts}
         findings={@findings}
+        is_open={@stage != :approved}
         on.correct={desk.correct(notice.id, section, value)}
       />
+    }
+    if @stage == :needs_reason { <ReasonForm notice={notice} section={section}/> }
+    if @pair.approval is some(approval) and not approval.reason.is_empty() {
+      <p class="reason">{say(:accepted_because(approval.reason))}</p>
     }
   </section>
 }

@@ -1,0 +1,82 @@
+import test_tabs { css, open_tab }
+import ./helpers { fill, stage }
+
+with test_tabs
+
+test "each pair of the example says what it needs" {
+  tab = open_tab("/")
+  expect tab.texts(css(".pair .stage"))
+    == ["Approved", "Ready for review", "Facts differ", "Facts differ", "French is stale"]
+  expect not tab.is_disabled("Approve Affected places")
+  expect tab.is_disabled("Approve Fees") and tab.is_disabled("Approve Instructions")
+}
+
+test "editing either half withdraws that pair's approval, and no other" {
+  tab = open_tab("/")
+  tab.click("Approve Affected places")
+  for (edited, other) in [("English", "French"), ("French", "English")] {
+    expect stage(tab, "Title") == "Approved"
+    tab.type("Title in {edited}", "Route 134 ({edited})")
+    expect stage(tab, "Title") == "{other} is stale" and stage(tab, "Affected places") == "Approved"
+    tab.click(css("#pair-title .revision button"))
+    tab.click("Approve Title")
+  }
+}
+
+test "a stale half is shown what changed, which stays while it's brought up to date" {
+  tab = open_tab("/")
+  expect tab.texts(css(".revision h3")) == ["The English has changed since the French was written"]
+  expect tab.texts(css(".revision ins")) == ["Keep the permit in the vehicle."]
+  tab.type(
+    "Instructions in French",
+    "506 555-0142, permits@example.ca, dix jours ouvrables. Gardez-le.",
+  )
+  expect stage(tab, "Instructions") == "Ready for review"
+  expect tab.texts(css(".revision h3")) == ["What changed in the English"]
+  tab.click("Approve Instructions")
+  expect tab.count(css(".revision")) == 0
+}
+
+test "contacts that differ are approved only with a reason, which goes at the next edit" {
+  tab = open_tab("/")
+  tab.type("Reviewer’s name", " Anne ")
+  tab.click("The French is still right")
+  tab.type("If the difference is intended, say why", "  ")
+  expect stage(tab, "Instructions") == "Needs a reason" and tab.is_disabled("Approve Instructions")
+  tab.type("If the difference is intended, say why", "Two inboxes")
+  tab.click("Approve Instructions")
+  expect stage(tab, "Instructions") == "Approved"
+    and tab.is_visible("Accepted because: Two inboxes")
+  expect tab.texts(css("#pair-instructions .sign-off small"))[0].starts_with("Anne, ")
+  expect tab.count(css("#pair-instructions .difference button")) == 0
+
+  tab.type("Instructions in French", "Écrivez à autre@example.ca")
+  expect not tab.is_visible("Accepted because: Two inboxes")
+}
+
+test "an approval can be withdrawn" {
+  tab = open_tab("/")
+  tab.click("Withdraw approval of Title")
+  expect stage(tab, "Title") == "Ready for review"
+}
+
+test "half a pair can't be approved, and an empty one can be left out unless it's required" {
+  tab = open_tab("/")
+  fill(tab, "Fees", "", "5 $")
+  expect stage(tab, "Fees") == "English is missing" and tab.is_disabled("Approve Fees")
+  fill(tab, "Fees", "", "")
+  tab.click("Leave out Fees")
+  expect stage(tab, "Fees") == "Approved"
+  fill(tab, "Title", "", " ")
+  expect stage(tab, "Title") == "Empty" and tab.is_disabled("Approve Title")
+}
+
+test "an edit in one tab withdraws an approval that was given in another" {
+  (first, second) = (open_tab("/"), open_tab("/"))
+  first.click("Approve Affected places")
+  expect stage(second, "Affected places") == "Approved"
+  second.type("Affected places in French", "Comté de Kent")
+  first.type("Fees in French", "Gratuit")
+  expect stage(first, "Affected places") == "English is stale"
+  expect second.value("Fees in French") == "Gratuit"
+}

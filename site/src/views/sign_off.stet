@@ -1,0 +1,66 @@
+// The controls that approve a pair, or that show who did.
+import locale
+import ../desk
+import ../notice { Notice, Section }
+import ../pair { Approval, Stage, is_blank }
+import ../words { say, section_name }
+
+pub view SignOff(notice: Notice, section: Section, stage: Stage) {
+  live name = section_name(section)
+
+  <div class="sign-off">
+    if stage == :approved and notice.pair(section).approval is some(approval) {
+      <small>{signature(approval)}</small>
+      if not notice.is_final() {
+        <button
+          class="small ghost"
+          aria-label={say(:withdraw_section(@name))}
+          on.click={desk.withdraw(notice.id, section)}
+        >
+          {say(:withdraw)}
+        </button>
+      }
+    } else if stage == :empty and not section.is_required {
+      <button
+        class="small"
+        aria-label={say(:leave_out_section(@name))}
+        on.click={desk.approve(notice, section)}
+      >
+        {say(:leave_out)}
+      </button>
+    } else if stage != :needs_reason {
+      <button
+        class="small"
+        class.primary={stage == :ready}
+        aria-label={say(:approve_section(@name))}
+        disabled={stage != :ready}
+        on.click={desk.approve(notice, section)}
+      >
+        {say(:approve)}
+      </button>
+    }
+  </div>
+}
+
+// Approves a pair whose contacts, names or other numbers differ on purpose.
+pub view ReasonForm(notice: Notice, section: Section) {
+  var reason = ""
+
+  <form on.submit={desk.approve(notice, section, reason: @reason)}>
+    <label>
+      {say(:why_different)}<input placeholder={say(:sample_reason)} value={edit @reason}/>
+    </label>
+    <button
+      class="primary"
+      aria-label={say(:approve_section(section_name(section)))}
+      disabled={is_blank(@reason)}
+    >
+      {say(:approve)}
+    </button>
+  </form>
+}
+
+pub fn signature(approval: Approval) -> Text {
+  when = locale.date_time(approval.at)
+  if approval.reviewer.is_empty() { when } else { "{approval.reviewer}, {when}" }
+}
