@@ -10,7 +10,12 @@
   --sheet: light-dark(#fff, #22211f);
 }
 
-body { background: var(--desk) }
+@media screen {
+  body { background: var(--desk) }
+}
+
+/* The bar lines up with the form, which is wider than the look's own column. */
+.shell > header { padding-inline: max(1.5rem, (100% - 85rem) / 2) }
 
 /* A tone has an ink for words, a wash for backgrounds and a stronger tint for highlights. */
 .tone-same {

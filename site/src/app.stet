@@ -1,17 +1,15 @@
 // A form for writing a public notice in English and French, which checks that the two agree.
-import ./desk
-import ./notice { Section }
-import ./views/pair_card { PairCard }
+import calls { CallError }
+import locale
+import ./views/form
+import ./views/layout { Layout }
+import ./views/preview
 import ./words { say }
 
-view Page() {
+view NotFound(error: CallError) at else in Layout {
+  <title>{say(:page_name)}</title>
   <main class="flow">
-    <h1>{say(:page_name)}</h1>
-    <label>
-      {say(:reviewer)}<input value={desk.reviewer} on.input={desk.set_reviewer(value)}/>
-    </label>
-    if desk.open_notice is some(notice) {
-      for section in Section.all { <PairCard notice={notice} section={section}/> }
-    }
+    <h1>{error.message}</h1>
+    <p><a href={locale.link("/")}>{say(:back_to_form)}</a></p>
   </main>
 }

@@ -71,3 +71,12 @@ pub fn withdraw(id: Int, section: Section) {
 }
 
 pub fn set_reviewer(name: Str) { @store.change(saved => saved.reviewer = name) }
+
+pub fn finalize(id: Int) -> Bool {
+  (now, names) = (Clock.now(), @directory)
+  @store.change(saved => edit saved.notice(id) is some(notice) and notice.finalize(now, names))
+}
+
+pub fn reopen(id: Int) {
+  @store.change(saved => if edit saved.notice(id) is some(notice) { notice.reopen() })
+}

@@ -7,10 +7,7 @@ import ./notice { Section }
 
 pub table Say                             | text: Literal? {
   page_name                               | `Bilingual Public Notice Form`
-  brand                                   | `Avis · Notice`
   tagline                                 | `Write each field in both languages, in either order. Their dates, amounts, contacts and names are compared as you type.`
-  english                                 | `English`
-  french                                  | `French`
   title                                   | `Title`
   places                                  | `Affected places`
   deadlines                               | `Deadlines`
@@ -53,6 +50,27 @@ pub table Say                             | text: Literal? {
   sample_reason                           | `Each language has its own address`
   accepted_because(reason: Text)          | `Accepted because: {reason}`
   reviewer                                | `Reviewer’s name`
+  form                                    | `Form`
+  preview                                 | `Preview`
+  back_to_form                            | `Back to the form`
+  review                                  | `Review`
+  approved_count(count: Int)              | `{count} of 5 approved`
+  finalize                                | `Finalize both notices`
+  still_to_approve(names: Text)           | `Still to approve: {names}`
+  locked                                  | `Both notices are final, so the form is locked.`
+  reopen                                  | `Reopen`
+  reopen_question                         | `Reopen both notices?`
+  reopen_detail                           | `The English and the French both become drafts, until you finalize them as a new version.`
+  reopen_both                             | `Reopen both`
+  draft_heading                           | `Two drafts`
+  draft_detail                            | `They become final together, once every pair is approved.`
+  final_heading                           | `Both notices are final`
+  final_detail                            | `Every download, copy and printout has both languages.`
+  download                                | `Download`
+  copy_both                               | `Copy text`
+  print                                   | `Print`
+  copied                                  | `Both notices were copied.`
+  not_copied                              | `This browser wouldn’t copy them. Try Download.`
 }
 
 pub Say is translated

@@ -22,6 +22,7 @@
 }
 
 h3 {
+  margin: 0;
   display: flex;
   grid-column: 1 / -1;
   align-items: center;

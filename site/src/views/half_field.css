@@ -40,7 +40,7 @@ mark {
   padding: 0;
   border-radius: 3px;
   background: var(--tint);
-  box-shadow: 0 0 0 1.5px var(--tint);
+  box-shadow: 0 0 0 1px var(--tint);
   color: transparent;
 }
 

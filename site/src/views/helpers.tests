@@ -9,3 +9,13 @@ pub fn fill(tab: BrowserTab, section: Str, english: Str, french: Str) {
 pub fn stage(tab: BrowserTab, section: Str) -> Text {
   tab.texts(css("section[aria-label='{section}'] .stage")).join("")
 }
+
+// Mends the example's mistakes, and approves all of it.
+pub fn approve_example(tab: BrowserTab) {
+  tab.click(css("#pair-deadlines .side:last-child button"))
+  tab.click(css("#pair-fees .side:last-child button"))
+  tab.type("Instructions in French", "506 555-0142, permits@example.ca, dix jours ouvrables")
+  for section in ["Affected places", "Deadlines", "Fees", "Instructions"] {
+    tab.click("Approve {section}")
+  }
+}

@@ -33,6 +33,7 @@ pub view PairCard(notice: Notice, section: Section) {
           id="half-{section.name}-{language.code}"
           class.stale={@pair.is_stale(language)}
           aria-label={say(:half(section_name(section), language))}
+          readonly={notice.is_final()}
           placeholder={prompt(section, language)}
           value={@texts.get(language)}
           on.input={desk.write(notice.id, section, language, value)}

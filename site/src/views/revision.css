@@ -10,6 +10,7 @@
 }
 
 h3 {
+  margin: 0;
   display: flex;
   align-items: center;
   gap: 0.6rem;

@@ -1,0 +1,52 @@
+// The screen where a notice is written and reviewed.
+import ../desk
+import ../notice { Notice, Section }
+import ../words { say, section_name }
+import ./layout { Layout }
+import ./pair_card { PairCard }
+import ./release { FinalizeButton, ReopenButton }
+import ./stage_badge { StageBadge }
+
+view Form() at "/" in Layout {
+  <title>{say(:page_name)}</title>
+  <main>
+    <hgroup><h1>{say(:page_name)}</h1><p>{say(:tagline)}</p></hgroup>
+    if desk.open_notice is some(notice) {
+      <div class="pairs" key={notice.id}>
+        for section in Section.all { <PairCard notice={notice} section={section}/> }
+      </div>
+      <Progress notice={notice}/>
+    }
+  </main>
+}
+
+view Progress(notice: Notice) {
+  live approved = Section.all.size - notice.unfinished(desk.directory).size
+
+  <aside aria-label={say(:review)}>
+    <h2>{say(:review)}<small class="tally">{say(:approved_count(@approved))}</small></h2>
+    <progress
+      aria-label={say(:approved_count(@approved))}
+      max={Section.all.size}
+      value={@approved}
+    ></progress>
+    <ol>
+      for section in Section.all {
+        <li>
+          <a href="#pair-{section.name}">{section_name(section)}</a>
+          <StageBadge stage={notice.pair(section).stage(desk.directory)}/>
+        </li>
+      }
+    </ol>
+    if notice.is_final() {
+      <p class="alert success">{say(:locked)}</p>
+      <ReopenButton notice={notice}/>
+    } else {
+      <label>
+        {say(:reviewer)}
+        <input autocomplete="name" value={desk.reviewer} on.input={desk.set_reviewer(value)}/>
+      </label>
+      <FinalizeButton notice={notice}/>
+    }
+  </aside>
+}

@@ -1,0 +1,62 @@
+import test_tabs { css, open_tab }
+import ./helpers { approve_example, stage }
+
+with test_tabs
+
+test "until every pair is approved there are two drafts, and nothing to take away" {
+  tab = open_tab("/")
+  expect tab.texts(css(".tally")) == ["1 of 5 approved"]
+    and tab.is_disabled("Finalize both notices")
+  tab.click("Preview")
+  expect tab.texts(css(".stamp")) == ["Draft", "Ébauche"] and not tab.is_visible("Download")
+  expect tab.is_disabled("Finalize both notices")
+  expect tab.is_visible("Still to approve: Affected places, Deadlines, Fees, and Instructions")
+}
+
+test "finalizing gives both notices, with the words that were approved" {
+  tab = open_tab("/")
+  approve_example(tab)
+  expect tab.texts(css(".tally")) == ["5 of 5 approved"]
+  tab.click("Finalize both notices")
+  expect tab.count(css(".stamp")) == 0
+  expect tab.texts(css(".paper h2")) == [
+    "Spring weight restrictions on Route 134",
+    "Restrictions de poids printanières sur la route 134",
+  ]
+  expect tab.texts(css(".paper[lang=fr] h3"))
+    == ["Lieux touchés", "Dates limites", "Droits", "Marche à suivre"]
+  expect tab.texts(css(".paper[lang=en] footer")) == ["Issued March 1, 2027"]
+
+  tab.click("Copy text")
+  expect tab.copied() is some(text)
+    and text.contains("$1,250")
+    and text.contains("1\u{a0}250\u{a0}$")
+  tab.click("Download")
+  [file] = tab.downloads() else panic("there should be one file")
+  expect file.name == "notice-avis-2027-03-01.html"
+  expect file.body.contains("4:30 p.m.") and file.body.contains("16\u{a0}h\u{a0}30")
+}
+
+test "an edit after the last approval holds back both notices" {
+  tab = open_tab("/")
+  approve_example(tab)
+  tab.type("Title in French", "Route 134")
+  expect tab.is_disabled("Finalize both notices") and tab.is_visible("Still to approve: Title")
+}
+
+test "a final notice is locked in every tab, until both languages are reopened" {
+  (tab, other) = (open_tab("/"), open_tab("/"))
+  approve_example(tab)
+  tab.click("Finalize both notices")
+  expect other.count(css("textarea[readonly]")) == 10
+    and not other.is_visible("Withdraw approval of Title")
+
+  tab.click("Reopen")
+  tab.click("Cancel")
+  expect tab.is_visible("Both notices are final")
+  tab.click("Reopen")
+  tab.click("Reopen both")
+  expect other.count(css("textarea[readonly]")) == 0 and stage(tab, "Title") == "Approved"
+  tab.click("Finalize both notices")
+  expect tab.texts(css(".paper[lang=en] footer")) == ["Version 2, issued March 1, 2027"]
+}

@@ -1,0 +1,42 @@
+// The buttons that make both notices final, and both drafts again.
+import icons { Icon }
+import locale
+import router
+import widgets/dialog
+import ../desk
+import ../notice { Notice }
+import ../words { say, section_name }
+
+pub view FinalizeButton(notice: Notice) {
+  live unfinished = notice.unfinished(desk.directory)
+
+  <button class="primary" disabled={not @unfinished.is_empty()} on.click={finalize(notice.id)}>
+    <Icon name={icons.stamp}/>{say(:finalize)}
+  </button>
+  if not @unfinished.is_empty() {
+    <small class="muted to-approve">
+      {say(:still_to_approve(locale.list(@unfinished.map(section_name))))}
+    </small>
+  }
+}
+
+fn finalize(id: Int) {
+  if desk.finalize(id) { router.push(locale.link("/preview")) }
+}
+
+pub view ReopenButton(notice: Notice) {
+  <button on.click={ask_to_reopen(notice.id)}><Icon name={icons.lock_open}/>{say(:reopen)}</button>
+}
+
+action ask_to_reopen(id: Int) {
+  skip if running
+
+  if await dialog.confirm(
+    say(:reopen_question),
+    detail: say(:reopen_detail),
+    accept: say(:reopen_both),
+  ) {
+    desk.reopen(id)
+    router.push(locale.link("/"))
+  }
+}
