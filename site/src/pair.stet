@@ -95,14 +95,18 @@ pub fn Pair.write(edit self, language: Language, text: Str) {
   @texts.set(language, text)
 }
 
-// Writes a half so that it agrees with the other, which therefore doesn't go stale.
+// Mends one fact in a half. That's neither a revision, nor a translation of one.
 pub fn Pair.correct(edit self, language: Language, text: Str) {
-  claim @texts.get(language) == text
+  spec other = language.other()
+  claim @texts.get(language) == text and @texts.get(other) == (old self).texts.get(other)
   claim if @texts != old @texts { @approval is none }
+  claim if @is_stale(other) { (old self).is_stale(other) }
+  claim if (old self).is_stale(language) and not is_blank(text) { @is_stale(language) }
 
-  was_stale = @is_stale(language.other())
+  (was_stale, other_was_stale) = (@is_stale(language), @is_stale(language.other()))
   @write(language, text)
-  if not was_stale and @is_stale(language.other()) { @confirm() }
+  if was_stale { @baseline.set(language, text) }
+  if @is_stale(language.other()) and not other_was_stale { @confirm() }
 }
 
 // Records that the two halves are in step as they stand.

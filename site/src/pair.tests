@@ -68,6 +68,13 @@ test "a correction doesn't make the other half stale" {
   expect pair.stage(usual_names) == :ready
 }
 
+test "a correction doesn't freshen a stale half" {
+  var pair = written("$5", "5 $")
+  pair.write(:english, "$6, in cash")
+  pair.correct(:french, "6 $")
+  expect pair.stage(usual_names) == :stale(:french) and pair.revised_half() == :english
+}
+
 test "a conflict can't be approved, and another difference needs a reason" {
   var fees = written("$5", "6 $"), phones = written("555-0142", "555-0143")
   expect not sign(edit fees, reason: "Close enough")
