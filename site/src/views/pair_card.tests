@@ -80,3 +80,12 @@ test "an edit in one tab withdraws an approval that was given in another" {
   expect stage(first, "Affected places") == "English is stale"
   expect second.value("Fees in French") == "Gratuit"
 }
+
+test "a double click does one thing" {
+  tab = open_tab("/")
+  tab.double_click("Approve Affected places")
+  expect stage(tab, "Affected places") == "Approved"
+  fill(tab, "Fees", "$1, $2", "3 $, 4 $")
+  tab.double_click("Change to $3")
+  expect tab.value("Fees in English") == "$3, $2"
+}
