@@ -14,6 +14,8 @@
   body { background: var(--desk) }
 }
 
+button:not(.primary, .danger, .ghost, .link, .plain) { border-color: var(--border); background: var(--sheet) }
+
 /* The bar lines up with the form, which is wider than the look's own column. */
 .shell > header { padding-inline: max(1.5rem, (100% - 85rem) / 2) }
 

@@ -1,30 +1,45 @@
 // The editor's work, which is saved in the browser. Other files change it through the functions
 // here.
-import json { Json }
 import storage
 import unicode
+import ./cabinet { Cabinet }
 import ./correction { Correction }
-import ./example { example_notice }
 import ./language { Language }
 import ./notice { Notice, Section }
 import ./pair { Approval }
 import ./reading/directory { Directory }
 
-data Saved { notices: List<Notice>, reviewer: Text = "" }
-Saved is Json
-
 var opened_at = Clock.now()
 
-live store =
-  storage.slot("notices", Saved { notices: [example_notice(1, @opened_at)] }, area: :unsent)
+live store = storage.slot("cabinet", Cabinet.with_example(@opened_at), area: :unsent)
+
+// Each tab has its own open notice.
+live chosen = storage.slot<Int?>("open-notice", none, area: :session)
 
 pub live directory = Directory([])
 pub live reviewer = @store.value.reviewer
-pub live open_notice = @store.value.notices.last()
+pub live notices = @store.value.notices
 
-// Another tab may have deleted the notice, and then there's nothing to change.
-fn Saved.notice(self, id: Int) -> edit Notice? {
-  @notices[try @notices.find_where(notice => notice.id == id)]
+pub live open_notice = if @chosen.value is some(id) {
+  @notices.first_where(notice => notice.id == id)
+} else {
+  @notices.last()
+}
+
+// A tab holds on to its notice, so that it doesn't jump to one that another tab has just started.
+task keep_notice {
+  run while @chosen.value is none and @open_notice is not none
+
+  if @open_notice is some(notice) { open(notice.id) }
+}
+
+pub fn open(id: Int) { @chosen.set(id) }
+
+pub fn add_notice() -> Int { @store.change(saved => saved.add_notice()) }
+
+pub fn delete(id: Int) {
+  @store.change(saved => saved.notices.retain(notice => notice.id != id))
+  if @chosen.value == id { @chosen.set(none) }
 }
 
 pub fn write(id: Int, section: Section, language: Language, text: Str) {

@@ -47,10 +47,6 @@ pub fn Notice.is_final(self) -> Bool { @finalized_at is not none }
 
 pub fn Notice.approved_count(self) -> Int { @pairs.count(pair => pair.approval is not none) }
 
-pub fn Notice.stale_count(self, language: Language) -> Int {
-  @pairs.count(pair => pair.is_stale(language))
-}
-
 pub fn Notice.write(
   edit self,
   section: Section,

@@ -43,7 +43,7 @@ test "coming back to a translation revises it" {
   notice.write(:title, :french, "Fermé", usual_names)
   notice.write(:fees, :english, "None", usual_names)
   notice.write(:title, :french, "Ouvert", usual_names)
-  expect (notice.stale_count(:english), notice.stale_count(:french)) == (1, 0)
+  expect notice.pair(:title).stage(usual_names) == :stale(:english)
 }
 
 test "a new name withdraws the approvals of the pairs that mention it" {

@@ -5,72 +5,87 @@ import ./fact { Kind }
 import ./language { Language }
 import ./notice { Section }
 
-pub table Say                             | text: Literal? {
-  page_name                               | `Bilingual Public Notice Form`
-  tagline                                 | `Write each field in both languages, in either order. Their dates, amounts, contacts and names are compared as you type.`
-  title                                   | `Title`
-  places                                  | `Affected places`
-  deadlines                               | `Deadlines`
-  fees                                    | `Fees`
-  instructions                            | `Instructions`
-  half(section: Text, language: Language) | `{section} in {language, select, english {English} other {French}}`
-  untitled                                | `Untitled notice`
-  matching_facts                          | `Facts that match`
-  kind(kind: Kind)                        | `{kind, select, date {Date} day_or_month {Day or month} time {Time} amount {Amount} percentage {Percentage} duration {Length of time} measure {Measurement} phone {Phone number} email {E-mail address} link {Web address} postal_code {Postal code} reference {Reference} name {Official name} other {Number}}`
-  differs(kind: Text)                     | `{kind} differs`
-  unclear(kind: Text)                     | `{kind} needs a look`
-  only_in(kind: Text, language: Language) | `{kind} only in {language, select, english {English} other {French}}`
-  not_mentioned                           | `Not mentioned`
-  change_to(words: Text)                  | `Change to {words}`
-  reads_as(value: Text)                   | `reads as {value}`
-  bad_numeral(language: Language)         | `{language, select, english {English writes numbers like 1,250.50.} other {French writes numbers like 1 250,50.}}`
-  no_such_time                            | `There’s no such time.`
-  no_half                                 | `Add a.m. or p.m.`
-  no_such_date                            | `There’s no such date.`
-  unknown_order                           | `Spell out the month, so that nobody takes it for the day.`
-  wrong_weekday(actual: Text)             | `That date is a {actual}.`
-  untranslated(name: Text)                | `The official name in this language is {name}.`
-  empty                                   | `Empty`
-  missing(language: Language)             | `{language, select, english {English} other {French}} is missing`
-  stale(language: Language)               | `{language, select, english {English} other {French}} is stale`
-  conflicting                             | `Facts differ`
-  needs_reason                            | `Needs a reason`
-  ready                                   | `Ready for review`
-  approved                                | `Approved`
-  changed_since(source: Language)         | `The {source, select, english {English has changed since the French} other {French has changed since the English}} was written`
-  what_changed(source: Language)          | `What changed in the {source, select, english {English} other {French}}`
-  still_right(language: Language)         | `The {language, select, english {English} other {French}} is still right`
-  approve                                 | `Approve`
-  approve_section(name: Text)             | `Approve {name}`
-  leave_out                               | `Leave out`
-  leave_out_section(name: Text)           | `Leave out {name}`
-  withdraw                                | `Withdraw`
-  withdraw_section(name: Text)            | `Withdraw approval of {name}`
-  why_different                           | `If the difference is intended, say why`
-  sample_reason                           | `Each language has its own address`
-  accepted_because(reason: Text)          | `Accepted because: {reason}`
-  reviewer                                | `Reviewer’s name`
-  form                                    | `Form`
-  preview                                 | `Preview`
-  back_to_form                            | `Back to the form`
-  review                                  | `Review`
-  approved_count(count: Int)              | `{count} of 5 approved`
-  finalize                                | `Finalize both notices`
-  still_to_approve(names: Text)           | `Still to approve: {names}`
-  locked                                  | `Both notices are final, so the form is locked.`
-  reopen                                  | `Reopen`
-  reopen_question                         | `Reopen both notices?`
-  reopen_detail                           | `The English and the French both become drafts, until you finalize them as a new version.`
-  reopen_both                             | `Reopen both`
-  draft_heading                           | `Two drafts`
-  draft_detail                            | `They become final together, once every pair is approved.`
-  final_heading                           | `Both notices are final`
-  final_detail                            | `Every download, copy and printout has both languages.`
-  download                                | `Download`
-  copy_both                               | `Copy text`
-  print                                   | `Print`
-  copied                                  | `Both notices were copied.`
-  not_copied                              | `This browser wouldn’t copy them. Try Download.`
+pub table Say                               | text: Literal? {
+  page_name                                 | `Bilingual Public Notice Form`
+  tagline                                   | `Write each field in both languages, in either order. Their dates, amounts, contacts and names are compared as you type.`
+  title                                     | `Title`
+  places                                    | `Affected places`
+  deadlines                                 | `Deadlines`
+  fees                                      | `Fees`
+  instructions                              | `Instructions`
+  half(section: Text, language: Language)   | `{section} in {language, select, english {English} other {French}}`
+  untitled                                  | `Untitled notice`
+  matching_facts                            | `Facts that match`
+  kind(kind: Kind)                          | `{kind, select, date {Date} day_or_month {Day or month} time {Time} amount {Amount} percentage {Percentage} duration {Length of time} measure {Measurement} phone {Phone number} email {E-mail address} link {Web address} postal_code {Postal code} reference {Reference} name {Official name} other {Number}}`
+  differs(kind: Text)                       | `{kind} differs`
+  unclear(kind: Text)                       | `{kind} needs a look`
+  only_in(kind: Text, language: Language)   | `{kind} only in {language, select, english {English} other {French}}`
+  not_mentioned                             | `Not mentioned`
+  change_to(words: Text)                    | `Change to {words}`
+  reads_as(value: Text)                     | `reads as {value}`
+  bad_numeral(language: Language)           | `{language, select, english {English writes numbers like 1,250.50.} other {French writes numbers like 1 250,50.}}`
+  no_such_time                              | `There’s no such time.`
+  no_half                                   | `Add a.m. or p.m.`
+  no_such_date                              | `There’s no such date.`
+  unknown_order                             | `Spell out the month, so that nobody takes it for the day.`
+  wrong_weekday(actual: Text)               | `That date is a {actual}.`
+  untranslated(name: Text)                  | `The official name in this language is {name}.`
+  empty                                     | `Empty`
+  missing(language: Language)               | `{language, select, english {English} other {French}} is missing`
+  stale(language: Language)                 | `{language, select, english {English} other {French}} is stale`
+  conflicting                               | `Facts differ`
+  needs_reason                              | `Needs a reason`
+  ready                                     | `Ready for review`
+  approved                                  | `Approved`
+  changed_since(source: Language)           | `The {source, select, english {English has changed since the French} other {French has changed since the English}} was written`
+  what_changed(source: Language)            | `What changed in the {source, select, english {English} other {French}}`
+  still_right(language: Language)           | `The {language, select, english {English} other {French}} is still right`
+  approve                                   | `Approve`
+  approve_section(name: Text)               | `Approve {name}`
+  leave_out                                 | `Leave out`
+  leave_out_section(name: Text)             | `Leave out {name}`
+  withdraw                                  | `Withdraw`
+  withdraw_section(name: Text)              | `Withdraw approval of {name}`
+  why_different                             | `If the difference is intended, say why`
+  sample_reason                             | `Each language has its own address`
+  accepted_because(reason: Text)            | `Accepted because: {reason}`
+  reviewer                                  | `Reviewer’s name`
+  form                                      | `Form`
+  preview                                   | `Preview`
+  back_to_form                              | `Back to the form`
+  review                                    | `Review`
+  approved_count(count: Int)                | `{count} of 5 approved`
+  finalize                                  | `Finalize both notices`
+  still_to_approve(names: Text)             | `Still to approve: {names}`
+  locked                                    | `Both notices are final, so the form is locked.`
+  reopen                                    | `Reopen`
+  reopen_question                           | `Reopen both notices?`
+  reopen_detail                             | `The English and the French both become drafts, until you finalize them as a new version.`
+  reopen_both                               | `Reopen both`
+  draft_heading                             | `Two drafts`
+  draft_detail                              | `They become final together, once every pair is approved.`
+  final_heading                             | `Both notices are final`
+  final_detail                              | `Every download, copy and printout has both languages.`
+  download                                  | `Download`
+  copy_both                                 | `Copy text`
+  print                                     | `Print`
+  copied                                    | `Both notices were copied.`
+  not_copied                                | `This browser wouldn’t copy them. Try Download.`
+  all_notices                               | `All notices`
+  kept_here                                 | `They’re saved in this browser, and nowhere else.`
+  new_notice                                | `New notice`
+  no_notices                                | `There are no notices yet.`
+  none_open                                 | `No notice is open. Start a new one, or choose one from All notices.`
+  notice                                    | `Notice`
+  status                                    | `Status`
+  final                                     | `Final`
+  stale_translations                        | `Stale translations`
+  stale_in(language: Language, names: Text) | `{language, select, english {English} other {French}}: {names}`
+  actions                                   | `Actions`
+  delete                                    | `Delete`
+  delete_notice(title: Text)                | `Delete {title}`
+  delete_question(title: Text)              | `Delete “{title}”?`
+  delete_detail                             | `Both languages will be deleted. This can’t be undone.`
 }
 
 pub Say is translated

@@ -10,7 +10,9 @@ main {
   padding: 1.25rem 1.5rem 3rem;
 }
 
-hgroup { grid-column: 1 / -1 }
+header, .empty { grid-column: 1 / -1 }
+header { display: flex; flex-wrap: wrap; align-items: center; justify-content: space-between; gap: 0.5rem 1rem }
+hgroup { flex: 1 1 20rem }
 .pairs { display: grid; grid-template-columns: minmax(0, 1fr); gap: 0.75rem }
 
 aside {

@@ -3,6 +3,7 @@ import ../desk
 import ../notice { Notice, Section }
 import ../words { say, section_name }
 import ./layout { Layout }
+import ./notice_list { NewNoticeButton }
 import ./pair_card { PairCard }
 import ./release { FinalizeButton, ReopenButton }
 import ./stage_badge { StageBadge }
@@ -10,12 +11,16 @@ import ./stage_badge { StageBadge }
 view Form() at "/" in Layout {
   <title>{say(:page_name)}</title>
   <main>
-    <hgroup><h1>{say(:page_name)}</h1><p>{say(:tagline)}</p></hgroup>
+    <header>
+      <hgroup><h1>{say(:page_name)}</h1><p>{say(:tagline)}</p></hgroup><NewNoticeButton/>
+    </header>
     if desk.open_notice is some(notice) {
       <div class="pairs" key={notice.id}>
         for section in Section.all { <PairCard notice={notice} section={section}/> }
       </div>
       <Progress notice={notice}/>
+    } else {
+      <p class="empty">{say(:none_open)}</p>
     }
   </main>
 }

@@ -17,6 +17,9 @@ pub view Layout(children: view()) {
         <a href={locale.link("/preview")} aria-current={current("preview")}>
           <Icon name={icons.newspaper}/>{say(:preview)}
         </a>
+        <a href={locale.link("/notices")} aria-current={current("notices")}>
+          <Icon name={icons.files}/>{say(:all_notices)}
+        </a>
       </nav>
     </header>
     children()

@@ -20,6 +20,8 @@ view Preview() at "/preview" in Layout {
       } else {
         <Draft notice={notice}/>
       }
+    } else {
+      <p class="empty">{say(:none_open)}</p>
     }
   </main>
 }

@@ -1,0 +1,112 @@
+// The screen that lists every notice, with what's left to do in each.
+import fields
+import icons { Icon }
+import locale
+import router
+import extra/data_table
+import widgets/dialog
+import ../desk
+import ../language { Language }
+import ../notice { Notice, Section }
+import ../words { page_language, say, section_name }
+import ./clicks { is_first_click }
+import ./layout { Layout }
+
+data Summary { id: Int, title: Text, other_title: Text, status: Text, stale: Text, is_final: Bool }
+Summary is fields.Fields
+
+view NoticeList() at "/notices" in Layout {
+  live columns = [
+    data_table.column("title", say(:notice), also_shows: ["other_title"]),
+    data_table.column("status", say(:status)),
+    data_table.column("stale", say(:stale_translations)),
+    data_table.actions_column(say(:actions)),
+  ]
+  live table = data_table.table(
+    desk.notices.reversed().map(summarize),
+    row => "{row.id}",
+    @columns,
+    is_paged: false,
+  )
+
+  <title>"{say(:all_notices)} · {say(:page_name)}"</title>
+  <main class="flow">
+    <header>
+      <hgroup><h1>{say(:all_notices)}</h1><p>{say(:kept_here)}</p></hgroup>
+      <NewNoticeButton/>
+    </header>
+    <data_table.Search table={@table}/>
+    <data_table.Table table={@table} label={say(:all_notices)} empty={say(:no_notices)}>
+      view cell(row, field) {
+        match field {
+          "title" => <div class="titles">
+            <button class="link" on.click={open(row.id)}>{row.title}</button>
+            <small class="muted" lang={page_language().other().code}>{row.other_title}</small>
+          </div>
+          "status" => <span class="badge" class.success={row.is_final}>{row.status}</span>
+          "stale" => <span class="stale">{row.stale}</span>
+          else => <button
+            class="icon ghost"
+            aria-label={say(:delete_notice(row.title))}
+            on.click={ask_to_delete(row.id, row.title)}
+          >
+            <Icon name={icons.trash_2}/>
+          </button>
+        }
+      }
+    </data_table.Table>
+  </main>
+}
+
+pub view NewNoticeButton() {
+  <button on.click={if is_first_click(event) { start_notice() }}>
+    <Icon name={icons.plus}/>{say(:new_notice)}
+  </button>
+}
+
+fn start_notice() {
+  open(desk.add_notice())
+  Window.focus("half-title-{page_language().code}")
+}
+
+fn open(id: Int) {
+  desk.open(id)
+  router.push(locale.link("/"))
+}
+
+action ask_to_delete(id: Int, title: Text) {
+  skip if running
+
+  is_sure = await dialog.confirm(
+    say(:delete_question(title)),
+    detail: say(:delete_detail),
+    accept: say(:delete),
+    is_destructive: true,
+  )
+  if is_sure { desk.delete(id) }
+}
+
+fn summarize(notice: Notice) -> Summary {
+  title = notice.pair(:title)
+  Summary {
+    id: notice.id,
+    title: if title.is_written(page_language()) {
+      title.texts.get(page_language())
+    } else {
+      say(:untitled)
+    },
+    other_title: title.texts.get(page_language().other()),
+    status: say(if notice.is_final() { :final } else { :approved_count(notice.approved_count()) }),
+    stale: Language.all.filter_map(language => stale_sections(notice, language)).join("; "),
+    is_final: notice.is_final(),
+  }
+}
+
+fn stale_sections(notice: Notice, language: Language) -> Text? {
+  sections = Section.all.filter(section => notice.pair(section).is_stale(language))
+  if sections.is_empty() {
+    none
+  } else {
+    say(:stale_in(language, locale.list(sections.map(section_name))))
+  }
+}
