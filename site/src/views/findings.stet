@@ -7,7 +7,6 @@ import ../language { Both, Language }
 import ../marking { tone_of }
 import ../matching { Finding }
 import ../words { page_language, say }
-import ./clicks { is_first_click }
 
 // Corrections are offered only while the pair `is_open` for review.
 pub view Findings(texts: Both, findings: [Finding], is_open: Bool, on.correct: Correction) {
@@ -45,7 +44,7 @@ view Difference(texts: Both, finding: Finding, is_open: Bool, on.correct: Correc
           <span class="reading">{say(:not_mentioned)}</span>
         }
         if is_open and propose(texts, finding, language, desk.directory) is some(correction) {
-          <button class="small" on.click={if is_first_click(event) { on.correct(correction) }}>
+          <button class="small" on.click={on.correct(correction)}>
             {say(:change_to(correction.words))}
           </button>
         }

@@ -9,7 +9,6 @@ import ../desk
 import ../language { Language }
 import ../notice { Notice, Section }
 import ../words { page_language, say, section_name }
-import ./clicks { is_first_click }
 import ./layout { Layout }
 
 data Summary { id: Int, title: Text, other_title: Text, status: Text, stale: Text, is_final: Bool }
@@ -59,7 +58,7 @@ view NoticeList() at "/notices" in Layout {
 }
 
 pub view NewNoticeButton() {
-  <button on.click={if is_first_click(event) { start_notice() }}>
+  <button on.click={start_notice()}>
     <Icon name={icons.plus}/>{say(:new_notice)}
   </button>
 }

@@ -4,7 +4,6 @@ import ../desk
 import ../notice { Notice, Section }
 import ../pair { Approval, Stage, is_blank }
 import ../words { say, section_name }
-import ./clicks { is_first_click }
 
 pub view SignOff(notice: Notice, section: Section, stage: Stage) {
   live name = section_name(section)
@@ -16,7 +15,7 @@ pub view SignOff(notice: Notice, section: Section, stage: Stage) {
         <button
           class="small ghost"
           aria-label={say(:withdraw_section(@name))}
-          on.click={if is_first_click(event) { desk.withdraw(notice.id, section) }}
+          on.click={desk.withdraw(notice.id, section)}
         >
           {say(:withdraw)}
         </button>
