@@ -3,6 +3,7 @@ import calls { CallError }
 import locale
 import ./views/form
 import ./views/layout { Layout }
+import ./views/names
 import ./views/notice_list
 import ./views/preview
 import ./words { say }

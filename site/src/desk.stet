@@ -2,9 +2,9 @@
 // here.
 import storage
 import unicode
-import ./cabinet { Cabinet }
+import ./cabinet { Cabinet, NameRefusal }
 import ./correction { Correction }
-import ./language { Language }
+import ./language { Both, Language }
 import ./notice { Notice, Section }
 import ./pair { Approval }
 import ./reading/directory { Directory }
@@ -16,7 +16,8 @@ live store = storage.slot("cabinet", Cabinet.with_example(@opened_at), area: :un
 // Each tab has its own open notice.
 live chosen = storage.slot<Int?>("open-notice", none, area: :session)
 
-pub live directory = Directory([])
+pub live added_names = @store.value.names
+pub live directory = Directory(@added_names)
 pub live reviewer = @store.value.reviewer
 pub live notices = @store.value.notices
 
@@ -95,3 +96,7 @@ pub fn finalize(id: Int) -> Bool {
 pub fn reopen(id: Int) {
   @store.change(saved => if edit saved.notice(id) is some(notice) { notice.reopen() })
 }
+
+pub fn add_name(name: Both) -> NameRefusal? { @store.change(saved => saved.add_name(name)) }
+
+pub fn remove_name(english: Str) { @store.change(saved => saved.remove_name(english)) }

@@ -1,6 +1,7 @@
 // Everything that the page says. Its French is in site/catalogs/fr.json.
 import locale
 import messages
+import ./cabinet { NameRefusal }
 import ./fact { Kind }
 import ./language { Language }
 import ./notice { Section }
@@ -86,6 +87,16 @@ pub table Say                               | text: Literal? {
   delete_notice(title: Text)                | `Delete {title}`
   delete_question(title: Text)              | `Delete “{title}”?`
   delete_detail                             | `Both languages will be deleted. This can’t be undone.`
+  names                                     | `Official names`
+  names_detail                              | `A place or an office is compared only if it’s listed here. Adding or removing one withdraws the approval of any draft’s pair that mentions it.`
+  english_name                              | `English name`
+  french_name                               | `French name`
+  add_name                                  | `Add name`
+  name_added                                | `The name was added.`
+  remove_name(name: Text)                   | `Remove {name}`
+  name_refused(why: NameRefusal)            | `{why, select, incomplete {Give the name in both languages.} listed {That name is already listed.} other {The two names give different dates, times or amounts.}}`
+  english | `English`
+  french | `French`
 }
 
 pub Say is translated

@@ -102,7 +102,8 @@ fn read_days_first(passage: Passage, at: Int) -> List<Mention> {
 
 // In "Route 10 March 5", the month goes with the number after it.
 fn read_month_after_day(passage: Passage, at: Int) -> (Month, Int)? {
-  (month, to) = try read_month(passage, passage.skip(at, "of"))
+  start = if passage.is_joint(at, "-") { at + 1 } else { passage.skip(at, "of") }
+  (month, to) = try read_month(passage, start)
   has_own_day =
     passage.language == :english and read_day(passage, to) is not none and stands_alone(passage, to)
   if has_own_day { none } else { (month, to) }

@@ -20,6 +20,9 @@ pub view Layout(children: view()) {
         <a href={locale.link("/notices")} aria-current={current("notices")}>
           <Icon name={icons.files}/>{say(:all_notices)}
         </a>
+        <a href={locale.link("/names")} aria-current={current("names")}>
+          <Icon name={icons.book_a}/>{say(:names)}
+        </a>
       </nav>
     </header>
     children()

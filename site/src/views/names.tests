@@ -1,0 +1,46 @@
+import test_tabs { BrowserTab, css, open_tab, role }
+import ./helpers { fill, stage }
+
+with test_tabs
+
+fn add(tab: BrowserTab, english: Str, french: Str) {
+  tab.type("English name", english)
+  tab.type("French name", french)
+  tab.click("Add name")
+}
+
+test "an added name is compared until it's removed, and each change needs a new approval" {
+  tab = open_tab("/")
+  fill(tab, "Affected places", "Main Street", "rue King")
+  tab.click("Approve Affected places")
+  tab.click("Official names")
+  add(tab, " Main Street ", "rue Main")
+  expect tab.texts(css("td span[lang]"))[..2] == ["Main Street", "rue Main"]
+  expect tab.value("English name") == ""
+
+  tab.click("Form")
+  expect stage(tab, "Affected places") == "Needs a reason" and stage(tab, "Title") == "Approved"
+  tab.type("Affected places in French", "rue Main")
+  expect tab.texts(css("#pair-places .matches li")) == ["Main Street = rue Main"]
+
+  tab.click("Official names")
+  tab.click("Remove Main Street")
+  tab.click("Form")
+  expect tab.count(css("#pair-places .matches li")) == 0
+}
+
+test "a name that's incomplete, listed or self-contradictory is refused" {
+  tab = open_tab("/names")
+  for (english, french, message) in [
+    ("Main Street", " ", "Give the name in both languages."),
+    ("5", "6", "Give the name in both languages."),
+    ("Falls", "GRAND-SAULT", "That name is already listed."),
+    ("4 p.m.", "14 h", "The two names give different dates, times or amounts."),
+  ] {
+    add(tab, english, french)
+    expect tab.texts(role(:alert)) == [message] and tab.value("English name") == english
+  }
+
+  add(tab, "March 8 Square", "place du 8-Mars")
+  expect tab.is_visible("Remove March 8 Square")
+}
