@@ -31,16 +31,3 @@ pub fn must_match(kind: Kind) -> Bool { kind is :date | :time | :amount | :perce
 pub fn is_conflict(finding: Finding) -> Bool {
   not finding.is_match() and must_match(finding.kind())
 }
-
-// Returns a kind of fact whose values all match, but in another order. That may be good style, or
-// it may be that the fees for adults and children have changed places.
-pub fn reordered_kind(findings: [Finding]) -> Kind? {
-  Kind.all.first_where(kind => {
-    of_kind = findings.filter(finding => finding.kind() == kind)
-    in_french_order = of_kind.filter_map(finding => finding.french).sorted_by(fact => fact.start)
-    (must_match(kind) or kind is :phone | :duration)
-      and of_kind.all(finding => finding.is_match())
-      and in_french_order.map(fact => fact.value)
-        != of_kind.filter_map(finding => finding.english?.value)
-  })
-}

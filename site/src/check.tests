@@ -48,12 +48,6 @@ test "a date, a time, an amount or a percentage that doesn't match is a conflict
   expect not findings("Dieppe, 555-0142, 30 days, example.ca, Monday", "").any(is_conflict)
 }
 
-test "fees that have changed places are noticed" {
-  expect reordered_kind(findings("Adults $9, children $5", "Adultes 5 $, enfants 9 $")) == :amount
-  expect reordered_kind(findings("$9 by May 1, then $5", "Avant le 1er mai 9 $, puis 5 $")) is none
-  expect reordered_kind(findings("$9, $5", "5 $, 8 $")) is none
-}
-
 type Fee = Int where 1 <= it <= 4
 
 test "a value matches as often as the text that gives it less often" (

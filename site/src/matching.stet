@@ -9,7 +9,7 @@ pub type Finding { pub readonly english: Fact?, pub readonly french: Fact? }
     english.value.kind() == french.value.kind()
   }
 
-pub fn Finding.get(self, language: Language) -> read Fact? {
+pub fn Finding.get(self, language: Language) -> Fact? {
   if language == :english { @english } else { @french }
 }
 

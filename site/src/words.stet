@@ -95,8 +95,12 @@ pub table Say                               | text: Literal? {
   name_added                                | `The name was added.`
   remove_name(name: Text)                   | `Remove {name}`
   name_refused(why: NameRefusal)            | `{why, select, incomplete {Give the name in both languages.} listed {That name is already listed.} other {The two names give different dates, times or amounts.}}`
-  english | `English`
-  french | `French`
+  english                                   | `English`
+  french                                    | `French`
+  reordered(kind: Text)                     | `{kind}: the same values come in a different order. Check that each goes with the right thing.`
+  same_words                                | `The two halves have the same words. Has one been translated?`
+  unlisted(names: Text)                     | `Not listed, so not compared: {names}.`
+  add_official_name                         | `Add an official name`
 }
 
 pub Say is translated

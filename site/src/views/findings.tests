@@ -61,3 +61,15 @@ test "a click corrects either half" {
   expect tab.value("Deadlines in English").contains("by 2:30 p.m. on Friday")
   expect tab.texts(css(".difference h3")) == ["E-mail address differs"]
 }
+
+test "what can't be checked is left to the reviewer, with a caution" {
+  tab = open_tab("/")
+  expect tab.count(css(".caution")) == 0
+  fill(tab, "Affected places", "Homes near Harvey", "Près de Minto")
+  fill(tab, "Fees", "Adults $9, children $5", "Adultes 5 $, enfants 9 $")
+  expect tab.texts(css(".caution")) == [
+    "Not listed, so not compared: Harvey and Minto. Add an official name",
+    "Amount: the same values come in a different order. Check that each goes with the right thing.",
+  ]
+  expect not tab.is_disabled("Approve Fees")
+}

@@ -1,9 +1,11 @@
 // One pair of the form: a field for each language, and what the check makes of the two.
+import ../caution { cautions }
 import ../check { check }
 import ../desk
 import ../language { Language }
 import ../notice { Notice, Section }
 import ../words { say, section_name }
+import ./caution_list { CautionList }
 import ./findings { Findings }
 import ./half_field { HalfField }
 import ./revision { Revision }
@@ -48,6 +50,9 @@ pub view PairCard(notice: Notice, section: Section) {
         is_open={@stage != :approved}
         on.correct={desk.correct(notice.id, section, value)}
       />
+      if @stage != :approved {
+        <CautionList cautions={cautions(section, @texts, @findings)}/>
+      }
     }
     if @stage == :needs_reason { <ReasonForm notice={notice} section={section}/> }
     if @pair.approval is some(approval) and not approval.reason.is_empty() {

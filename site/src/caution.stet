@@ -1,0 +1,81 @@
+// Things that a reviewer should look at, though they may be right and don't hold up an approval.
+import unicode
+import ./check { must_match }
+import ./fact { Fact, Kind }
+import ./language { Both, Language }
+import ./marking { pieces }
+import ./matching { Finding }
+import ./notice { Section }
+import ./reading/passage { Passage }
+
+pub type Caution = reordered(Kind) | same_words | unlisted(names: List<Text>)
+
+pub fn cautions(section: Section, texts: Both, findings: [Finding]) -> List<Caution> {
+  var found =
+    Kind.all.filter(kind => is_reordered(findings, kind)).map(kind => Caution.reordered(kind))
+  if is_copied(texts, findings) { found.push(:same_words) }
+  if section == :places {
+    names = Language.all.flat_map(language => unlisted_names(texts, findings, language))
+    if not names.is_empty() { found.push(:unlisted(names)) }
+  }
+
+  found
+}
+
+// Values that all match may be in another order for the sake of style, or because the fees for
+// adults and children have changed places.
+fn is_reordered(findings: [Finding], kind: Kind) -> Bool {
+  of_kind = findings.filter(finding => finding.kind() == kind)
+  (must_match(kind) or kind is :phone | :duration)
+    and of_kind.all(finding => finding.is_match())
+    and facts(of_kind, :english).map(fact => fact.value)
+      != facts(of_kind, :french).map(fact => fact.value)
+}
+
+// A list of towns can be the same in both languages, but a sentence can't.
+fn is_copied(texts: Both, findings: [Finding]) -> Bool {
+  if unicode.trim(texts.english) != unicode.trim(texts.french) { return false }
+  prose = without_facts(texts, findings, :english)
+  unicode.words(prose).count(word => word.char_list().any(unicode.is_letter)) >= 2
+}
+
+// Runs of capitalized words that weren't read as facts, and that the other half doesn't repeat.
+fn unlisted_names(texts: Both, findings: [Finding], language: Language) -> List<Text> {
+  passage = Passage(without_facts(texts, findings, language), language)
+  var names = List<Text>(), at = 0
+  while at < passage.size() {
+    end = end_of_capitals(passage, at)
+    if end > at and not only_opens_sentence(passage, at, end) { names.push(passage.typed(at, end)) }
+    at = max(end, at + 1)
+  }
+
+  names.filter(name => not texts.get(language.other()).contains(name))
+}
+
+fn end_of_capitals(passage: Passage, at: Int) -> Int {
+  var end = at
+  while is_capitalized(passage, end) {
+    end += if passage.is_joint(end + 1, "-") and is_capitalized(passage, end + 2) { 2 } else { 1 }
+  }
+
+  end
+}
+
+fn only_opens_sentence(passage: Passage, from: Int, to: Int) -> Bool {
+  is_first = from == 0 or passage.plain(from - 1) is "." | "\n"
+  is_first and to == from + 1 and passage.plain(to) is not "" | "\n" | "," | "."
+}
+
+fn is_capitalized(passage: Passage, at: Int) -> Bool {
+  passage.has(at, :word) and unicode.is_upper(passage.typed(at, at + 1).char_list()[0])
+}
+
+fn without_facts(texts: Both, findings: [Finding], language: Language) -> Text {
+  pieces(texts.get(language), language, findings)
+    .map(piece => if piece.tone is none { piece.text } else { "#" })
+    .join("")
+}
+
+fn facts(findings: [Finding], language: Language) -> List<Fact> {
+  findings.filter_map(finding => finding.get(language)).sorted_by(fact => fact.start)
+}

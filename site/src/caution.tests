@@ -1,0 +1,26 @@
+import ./check { check }
+import ./reading/helpers { usual_names }
+
+fn about(english: Str, french: Str, section: Section = :fees) -> List<Caution> {
+  texts = Both { english, french }
+  cautions(section, texts, check(texts, usual_names))
+}
+
+test "fees that have changed places are noticed" {
+  expect about("Adults $9, children $5", "Adultes 5 $, enfants 9 $") == [:reordered(:amount)]
+  expect about("$9 by May 1, then $5", "Avant le 1er mai 9 $, puis 5 $") == []
+  expect about("$9, $5", "5 $, 8 $") == []
+}
+
+test "a sentence that was pasted into both halves is noticed" {
+  expect about("No charge", "No charge ") == [:same_words]
+  expect about("Moncton, Dieppe", "Moncton, Dieppe") == []
+}
+
+test "places that aren't in the directory are pointed out, unless both halves have them" {
+  english = "Homes in Alma, Moncton and Harvey\nMinto"
+  french = "Maisons à Alma, Moncton et Petit-Rocher"
+  expect about(english, french, section: :places)
+    == [:unlisted(["Harvey", "Minto", "Petit-Rocher"])]
+  expect about(english, french) == []
+}
