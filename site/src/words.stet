@@ -53,7 +53,6 @@ pub table Say                               | text: Literal? {
   reviewer                                  | `Reviewer’s name`
   form                                      | `Form`
   preview                                   | `Preview`
-  back_to_form                              | `Back to the form`
   review                                    | `Review`
   approved_count(count: Int)                | `{count} of 5 approved`
   finalize                                  | `Finalize both notices`

@@ -13,7 +13,7 @@ pub view CautionList(cautions: [Caution]) {
         :same_words => <span>{say(:same_words)}</span>
         :unlisted(names) => <span>
           "{say(:unlisted(locale.list(names)))} "
-          <a href={locale.link("/names")}>{say(:add_official_name)}</a>
+          <a href="#names">{say(:add_official_name)}</a>
         </span>
       }
     </p>

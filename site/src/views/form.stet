@@ -2,13 +2,12 @@
 import ../desk
 import ../notice { Notice, Section }
 import ../words { say, section_name }
-import ./layout { Layout }
 import ./notice_list { NewNoticeButton }
 import ./pair_card { PairCard }
 import ./release { FinalizeButton, ReopenButton }
 import ./stage_badge { StageBadge }
 
-view Form() at "/" in Layout {
+pub view Form() {
   <title>{say(:page_name)}</title>
   <main>
     <header>

@@ -1,28 +1,26 @@
 // The frame round every screen.
 import icons { Icon }
-import locale
-import router
 import widgets/dialog
 import widgets/toasts
 import ../words { say }
+import ./screens { Screen }
 
 pub view Layout(children: view()) {
-  <div class="shell">
+  // Each screen starts at its top.
+  task show_top {
+    restart on screens.current
+
+    Window.scroll_to("top")
+  }
+
+  <div class="shell" id="top">
     <header>
-      <a class="brand" href={locale.link("/")}><Icon name={icons.languages}/>"Avis · Notice"</a>
+      <a class="brand" href="#form"><Icon name={icons.languages}/>"Avis · Notice"</a>
       <nav>
-        <a href={locale.link("/")} aria-current={current("")}>
-          <Icon name={icons.pen_line}/>{say(:form)}
-        </a>
-        <a href={locale.link("/preview")} aria-current={current("preview")}>
-          <Icon name={icons.newspaper}/>{say(:preview)}
-        </a>
-        <a href={locale.link("/notices")} aria-current={current("notices")}>
-          <Icon name={icons.files}/>{say(:all_notices)}
-        </a>
-        <a href={locale.link("/names")} aria-current={current("names")}>
-          <Icon name={icons.book_a}/>{say(:names)}
-        </a>
+        <ScreenLink screen={:form}><Icon name={icons.pen_line}/>{say(:form)}</ScreenLink>
+        <ScreenLink screen={:preview}><Icon name={icons.newspaper}/>{say(:preview)}</ScreenLink>
+        <ScreenLink screen={:notices}><Icon name={icons.files}/>{say(:all_notices)}</ScreenLink>
+        <ScreenLink screen={:names}><Icon name={icons.book_a}/>{say(:names)}</ScreenLink>
       </nav>
     </header>
     children()
@@ -31,6 +29,8 @@ pub view Layout(children: view()) {
   </div>
 }
 
-fn current(screen: Str) -> Text? {
-  if (router.segments().first() else "") == screen { "page" } else { none }
+view ScreenLink(screen: Screen, children: view()) {
+  <a href="#{screen.name}" aria-current={if screens.current == screen { "page" }}>
+    children()
+  </a>
 }

@@ -8,7 +8,6 @@ import ../desk
 import ../language { Both }
 import ../official_names { official_names }
 import ../words { say }
-import ./layout { Layout }
 
 data NameRow { english: Text, french: Text, is_added: Bool }
 NameRow is fields.Fields
@@ -20,7 +19,7 @@ fn row_for(name: Both, is_added: Bool) -> NameRow {
   NameRow { english: name.english, french: name.french, is_added }
 }
 
-view Names() at "/names" in Layout {
+pub view Names() {
   live columns = [
     data_table.column("english", say(:english)),
     data_table.column("french", say(:french)),

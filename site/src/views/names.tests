@@ -30,7 +30,7 @@ test "an added name is compared until it's removed, and each change needs a new 
 }
 
 test "a name that's incomplete, listed or self-contradictory is refused" {
-  tab = open_tab("/names")
+  tab = open_tab("/#names")
   for (english, french, message) in [
     ("Main Street", " ", "Give the name in both languages."),
     ("5", "6", "Give the name in both languages."),

@@ -2,19 +2,18 @@
 import fields
 import icons { Icon }
 import locale
-import router
 import extra/data_table
 import widgets/dialog
 import ../desk
 import ../language { Language }
 import ../notice { Notice, Section }
 import ../words { page_language, say, section_name }
-import ./layout { Layout }
+import ./screens { go_to }
 
 data Summary { id: Int, title: Text, other_title: Text, status: Text, stale: Text, is_final: Bool }
 Summary is fields.Fields
 
-view NoticeList() at "/notices" in Layout {
+pub view NoticeList() {
   live columns = [
     data_table.column("title", say(:notice), also_shows: ["other_title"]),
     data_table.column("status", say(:status)),
@@ -70,7 +69,7 @@ fn start_notice() {
 
 fn open(id: Int) {
   desk.open(id)
-  router.push(locale.link("/"))
+  go_to(:form)
 }
 
 action ask_to_delete(id: Int, title: Text) {

@@ -47,7 +47,7 @@ test "a tab stays on its notice when another starts one, and is told if that's d
 }
 
 test "every screen has something to say when there are no notices" {
-  tab = open_tab("/notices")
+  tab = open_tab("/#notices")
   tab.click("Delete {example}")
   tab.click("Delete")
   expect tab.is_visible("There are no notices yet.")

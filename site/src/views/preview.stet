@@ -8,10 +8,9 @@ import ../edition { Document, Edition, draft, imprint, publish }
 import ../language { Language }
 import ../notice { Notice }
 import ../words { say }
-import ./layout { Layout }
 import ./release { FinalizeButton, ReopenButton }
 
-view Preview() at "/preview" in Layout {
+pub view Preview() {
   <title>"{say(:preview)} · {say(:page_name)}"</title>
   <main class="flow">
     if desk.open_notice is some(notice) {

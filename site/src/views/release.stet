@@ -1,11 +1,11 @@
 // The buttons that make both notices final, and both drafts again.
 import icons { Icon }
 import locale
-import router
 import widgets/dialog
 import ../desk
 import ../notice { Notice }
 import ../words { say, section_name }
+import ./screens { go_to }
 
 pub view FinalizeButton(notice: Notice) {
   live unfinished = notice.unfinished(desk.directory)
@@ -21,7 +21,7 @@ pub view FinalizeButton(notice: Notice) {
 }
 
 fn finalize(id: Int) {
-  if desk.finalize(id) { router.push(locale.link("/preview")) }
+  if desk.finalize(id) { go_to(:preview) }
 }
 
 pub view ReopenButton(notice: Notice) {
@@ -37,6 +37,6 @@ action ask_to_reopen(id: Int) {
     accept: say(:reopen_both),
   ) {
     desk.reopen(id)
-    router.push(locale.link("/"))
+    go_to(:form)
   }
 }
