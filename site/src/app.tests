@@ -1,4 +1,4 @@
-import test_tabs { open_tab }
+import test_tabs { css, open_tab }
 
 with test_tabs
 
@@ -18,4 +18,17 @@ test "a screen has an address, which survives a reload and goes Back" {
   expect tab.is_visible("Two drafts") and tab.attribute("Preview", "aria-current") == "page"
   tab.back()
   expect tab.is_visible("Finalize both notices") and not tab.is_visible("Two drafts")
+}
+
+test "the page speaks French too, and keeps the work when it switches" {
+  tab = open_tab("/")
+  tab.click("Approve Affected places")
+  tab.click("Français")
+  expect tab.texts(css(".pair .stage"))
+    == ["Approuvé", "Approuvé", "Faits divergents", "Faits divergents", "Français périmé"]
+  expect tab.texts(css("#pair-deadlines .reading")) == ["se lit 16 h 30"]
+  tab.click("Aperçu")
+  expect tab.is_visible("Deux ébauches") and tab.attribute("Aperçu", "aria-current") == "page"
+  tab.click("English")
+  expect tab.is_visible("Two drafts")
 }

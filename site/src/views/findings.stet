@@ -1,5 +1,6 @@
 // What the check found in a pair: each difference in full, and then the facts that match.
 import icons { Icon }
+import unicode
 import ../correction { Correction, propose }
 import ../desk
 import ../fact { Doubt, Fact }
@@ -68,12 +69,8 @@ fn headline(finding: Finding) -> Text {
 fn explain(fact: Fact, language: Language) -> Text? {
   if fact.value is :unclear(_, doubt) { return explain_doubt(doubt, language) }
   reading = try fact.value.written(page_language())
-  is_plain = language == page_language() or fact.value.kind() is :name | :phone | :email | :link
-  if is_plain and fact.words.contains(reading) or reading == fact.words {
-    none
-  } else {
-    say(:reads_as(reading))
-  }
+  is_repeat = unicode.words(fact.words).join(" ").contains(unicode.words(reading).join(" "))
+  if is_repeat or fact.value is :name(_) | :phone(_, _) { none } else { say(:reads_as(reading)) }
 }
 
 fn explain_doubt(doubt: Doubt, language: Language) -> Text {

@@ -2,7 +2,7 @@
 import icons { Icon }
 import widgets/dialog
 import widgets/toasts
-import ../words { say }
+import ../words { page_language, say }
 import ./screens { Screen }
 
 pub view Layout(children: view()) {
@@ -22,6 +22,16 @@ pub view Layout(children: view()) {
         <ScreenLink screen={:notices}><Icon name={icons.files}/>{say(:all_notices)}</ScreenLink>
         <ScreenLink screen={:names}><Icon name={icons.book_a}/>{say(:names)}</ScreenLink>
       </nav>
+      // A static host goes by the file's name, and `stet run` by the query.
+      if page_language() == :english {
+        <a class="button ghost" lang="fr" href="./index.fr.html?lang=fr#{screens.current.name}">
+          "Français"
+        </a>
+      } else {
+        <a class="button ghost" lang="en" href="./index.html?lang=en#{screens.current.name}">
+          "English"
+        </a>
+      }
     </header>
     children()
     <dialog.ConfirmDialog/>
