@@ -4,7 +4,7 @@ import ./addresses { read_address }
 import ./found { Found }
 import ./numeral { Numeral }
 import ./passage { Passage }
-import ./quantities { read_quantity }
+import ./quantities { read_lone_quantity }
 
 pub fn read_contact(passage: Passage, at: Int) -> Found? {
   read_address(passage, at) else read_phone(passage, at) else read_postal_code(passage, at)
@@ -48,7 +48,7 @@ fn read_seven_digits(passage: Passage, at: Int) -> (Text, Int)? {
   is_phone = passage.number(at, 3, 3) is not none
     and passage.is_joint(at + 1, "-")
     and passage.number(at + 2, 4, 4) is not none
-    and read_quantity(passage, at + 2)?.to == at + 3
+    and read_lone_quantity(passage, at + 2)?.to == at + 3
   if is_phone { ("{passage.plain(at)}-{passage.plain(at + 2)}", at + 3) } else { none }
 }
 

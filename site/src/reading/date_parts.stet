@@ -2,7 +2,7 @@
 import text_search
 import ../calendar { Month, Weekday }
 import ./passage { Passage }
-import ./quantities { read_quantity }
+import ./quantities { read_lone_quantity }
 import ./times { read_time }
 
 // Each reader returns what it found, and where that ends.
@@ -57,6 +57,6 @@ pub fn read_year(passage: Passage, at: Int) -> (Int, Int)? {
 
 // Whether a number isn't the start of something else, as it is in "2000 $" and "5 p.m.".
 pub fn stands_alone(passage: Passage, at: Int) -> Bool {
-  found = read_quantity(passage, at) else return false
+  found = read_lone_quantity(passage, at) else return false
   found.value.kind() == :number and found.to == at + 1 and read_time(passage, at) is none
 }

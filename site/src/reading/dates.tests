@@ -48,6 +48,7 @@ test "a number beside a date isn't taken for part of it" {
   expect english("March 3, 9 to 5 p.m.") == "March 3; 9 a.m.; 5 p.m."
   expect english("Route 10 March 15") == "10; March 15"
   expect french("route 10, 15 mars, 2000 $") == "10; March 15; $2,000"
+  expect french("du 15 mars 2027 à 2500 $") == "March 15, 2027; $2,500"
   expect french("le 15 mars 2027 à 14 h") == "March 15, 2027; 2 p.m."
 }
 

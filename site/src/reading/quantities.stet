@@ -12,7 +12,7 @@ import ./ranges { range_end_start }
 data Wrapping { unit: Unit, power: Int = 0, end: Int }
 
 pub fn read_quantity(passage: Passage, at: Int) -> Found? {
-  read_range_start(passage, at) else read_single(passage, at)
+  read_range_start(passage, at) else read_lone_quantity(passage, at)
 }
 
 // The "2" in "de 2 à 3 millions de dollars" shares the unit and the scale of the "3", and so does
@@ -35,7 +35,8 @@ fn read_range_start(passage: Passage, at: Int) -> Found? {
   Found { value: :quantity(quantity), from: at, to: first.end }
 }
 
-fn read_single(passage: Passage, at: Int) -> Found? {
+// Reads a quantity without looking at any range that it may start.
+pub fn read_lone_quantity(passage: Passage, at: Int) -> Found? {
   is_negative = is_minus(passage, at)
   start = if is_negative { at + 1 } else { at }
   prefix = read_currency_prefix(passage, start) else Wrapping { unit: :bare, end: start }

@@ -2,10 +2,11 @@
 import ../clock { DialHour, Half, Hour, Minute, Time }
 import ../fact { Quantity, Value }
 import ./counts { read_count }
+import ./date_parts { read_full_month }
 import ./found { Found }
 import ./numeral { Numeral }
 import ./passage { Passage }
-import ./quantities { read_quantity }
+import ./quantities { read_lone_quantity }
 import ./ranges { range_end_start }
 
 // What comes straight after the hour.
@@ -47,6 +48,7 @@ fn read_single(passage: Passage, at: Int) -> Found? {
   if read_noon_or_midnight(passage, at) is some(found) { return found }
 
   face = try read_face(passage, at)
+  if face.marker is :h | :heures and passage.follows(at, duration_leads) { return none }
   if read_half(passage, face) is some((half, to)) {
     return Found { value: face.in_half(half), from: at, to }
   }
@@ -100,11 +102,17 @@ fn read_face(passage: Passage, at: Int) -> Face? {
 // The number after the hour is its minutes, unless it counts something else, as in "9 h 15 $".
 fn read_french_minutes(passage: Passage, at: Int) -> (Int, Int)? {
   if passage.language == :english and not passage.follows(at, "h") { return none }
-  found = try read_quantity(passage, at)
+  found = try read_lone_quantity(passage, at)
+  if read_full_month(passage, found.to) is not none { return none }
   :quantity(Quantity { size, unit: :bare | :minutes, is_negative: false }) =
     found.value else return none
   (try size.below_100(), found.to)
 }
+
+const morning = "in the morning|this morning|du matin|le matin|ce matin"
+
+const later = "in the afternoon|this afternoon|in the evening|this evening|tonight|"
+  + "de l'apres-midi|de l'apres midi|l'apres-midi|cet apres-midi|du soir|le soir|ce soir|en soiree"
 
 fn read_half(passage: Passage, face: Face) -> (Half, Int)? {
   if passage.after(face.to, "a.m.|a.m|am") is some(end) { return (:am, end) }
@@ -116,8 +124,8 @@ fn read_half(passage: Passage, face: Face) -> (Half, Int)? {
     return none
   }
 
-  if passage.after(face.to, "in the morning|du matin") is some(end) { return (:am, end) }
-  (:pm, try passage.after(face.to, "in the afternoon|in the evening|de l'apres-midi|du soir"))
+  if passage.after(face.to, morning) is some(end) { return (:am, end) }
+  (:pm, try passage.after(face.to, later))
 }
 
 const duration_leads = "pendant|durant|sous|en|dans|dans les|toutes les|premieres|prochaines|"
@@ -126,7 +134,6 @@ const duration_leads = "pendant|durant|sous|en|dans|dans les|toutes les|premiere
 // French says "4 heures" for both 4 a.m. and four hours. Where the words round it don't settle
 // which, this gives the likelier reading and notes the other.
 fn read_french_hour(passage: Passage, face: Face) -> Found? {
-  if passage.follows(face.from, duration_leads) { return none }
   found = Found { value: face.on_24_hour_clock(), from: face.from, to: face.to }
   if face.minute is not none { return found }
   if face.hour > 24 { return none }

@@ -79,6 +79,7 @@ test "the start of a range takes its half of the day from the end" {
 test "French hours may be a length of time" {
   expect french("pendant 2 h, dans les 48 heures, 3 heures de travail")
     == "2 hours; 48 hours; 3 hours"
+  expect french("pendant 2 heures le matin") == "2 hours"
   expect french("24 heures sur 24") == "24 hours; 24"
   expect french("à 9 h 15 $") == "9 a.m.; $15"
 }
@@ -88,5 +89,26 @@ test "only a phrase that could mean either has two readings" {
     ("jusqu'à 4 heures", 1), ("de 2 à 4 heures", 2), ("à 4 h", 0), ("pendant 4 h", 0),
   ] {
     expect facts_in(text, :french).count(fact => fact.other_reading is not none) == count
+  }
+}
+
+test "a French hour's minutes don't start a range, and a day isn't taken for them" {
+  expect french("de 8 h 15 à 16 h 30") == "8:15 a.m.; 4:30 p.m."
+  expect french("à 17 h 15 mars") == "5 p.m.; March 15"
+  expect french("à 10 h ce soir, à 5 h de l’après midi") == "10 p.m.; 5 p.m."
+}
+
+test "any two times are read rightly side by side" (first: Time, second: Time) {
+  for (language, opening, link) in [
+    (Language.english, "from", " to "),
+    (:english, "open", "–"),
+    (:english, "between", " and "),
+    (:french, "de", " à "),
+    (:french, "ouvert", "-"),
+    (:french, "entre", " et "),
+    (:french, "à", " ou "),
+  ] {
+    text = "{opening} {first.written(language)}{link}{second.written(language)}"
+    expect values(text, language) == [:time(first), :time(second)]
   }
 }
