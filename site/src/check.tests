@@ -1,4 +1,9 @@
+import ./calendar { Date, Month }
+import ./clock { Time }
+import ./fact { Quantity, Value }
+import ./language { Language }
 import ./reading/helpers { usual_names }
+import ./reading/numeral { Numeral }
 
 fn findings(english: Str, french: Str) -> List<Finding> {
   check(Both { english, french }, usual_names)
@@ -61,4 +66,46 @@ test "a value matches as often as the text that gives it less often" (
   }
 
   expect found.size == max(english.size, french.size)
+}
+
+type Day = Int where 1 <= it <= 28
+
+data Deadline { day: Day, month: Month, time: Time, cents: u32 }
+
+fn Deadline.parts(self, language: Language) -> List<Text> {
+  amount = Quantity { size: Numeral.of(@cents).shifted(-2), unit: :dollars }
+  [
+    Value.date(Date { year: 2027, month: @month, day: @day }),
+    :time(@time),
+    :quantity(amount),
+  ].filter_map(value => value.written(language))
+}
+
+test "a date, a time and a fee in one sentence match just when each is the same" (
+  english: Deadline,
+  other: Deadline,
+  order: u8,
+) {
+  for french in [
+    english,
+    other,
+    Deadline { ..english, cents: other.cents },
+    Deadline { ..english, time: other.time },
+  ] {
+    [date, time, fee] = english.parts(:english) else panic("all three are clear")
+    [jour, heure, droits] = french.parts(:french) else panic("all three are clear")
+    in_english: List<Text> = [
+      "Pay {fee} by {time} on {date}.",
+      "{date}, {time}: {fee}",
+      "Until {date} at {time}, {fee}",
+    ]
+    in_french: List<Text> = [
+      "Payez {droits} avant {heure} le {jour}.",
+      "{jour}, {heure} : {droits}",
+      "{droits} à {heure}, le {jour}",
+      "Le {jour} à {heure}, {droits}",
+    ]
+    found = findings(in_english[Int(order) % 3], in_french[Int(order) % 4])
+    expect found.size == 3 and found.any(is_conflict) == (french != english)
+  }
 }

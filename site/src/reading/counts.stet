@@ -12,9 +12,16 @@ pub fn read_count(passage: Passage, at: Int) -> Count? {
   Count { size: if count.size is some(size) { size.plus_half() } else { none }, end }
 }
 
+const halved = "million|billion|milliard|dollar|hour|heure|day|journee"
+
 fn read_words(passage: Passage, at: Int) -> Count? {
   is_a_count = passage.language == :english and passage.starts(at, "a dollar|a million|a billion")
   if is_a_count { return Count { size: Numeral.of(1), end: at + 1 } }
+
+  if passage.after(at, "half a|half an|un demi-|une demi-") is some(end)
+      and passage.starts(end, halved) {
+    return Count { size: Numeral.of(0).plus_half(), end }
+  }
 
   spelled = try read_spelled(passage, at)
   size = Numeral.of(spelled.number)

@@ -1,9 +1,17 @@
-// Reads whole numbers below a million that are spelled out, such as "quatre-vingt-dix".
+// Reads whole numbers that are spelled out, such as "quatre-vingt-dix".
 import ./passage { Passage }
 
 pub data Spelled { number: Size, end: Int }
 
+// Round millions are left to the caller, which reads "two million" as it does "2 million".
 pub fn read_spelled(passage: Passage, at: Int) -> Spelled? {
+  first = try read_thousands(passage, at)
+  end = passage.after(first.end, "million|millions") else return first
+  rest = read_thousands(passage, end) else return first
+  Spelled { number: first.number * 1_000_000 + rest.number, end: rest.end }
+}
+
+fn read_thousands(passage: Passage, at: Int) -> Spelled? {
   first = read_hundreds(passage, at)
   end = passage.after(skip_hyphen(passage, first?.end else at), "thousand|mille") else return first
   thousands = Spelled { number: (first?.number else 1) * 1000, end }

@@ -12,6 +12,7 @@ test "French counts by twenties" {
   expect french("vingt et un; soixante-dix; soixante et onze; soixante-dix-sept")
     == "21; 70; 71; 77"
   expect french("quatre-vingts; quatre-vingt-un; quatre-vingt-dix-neuf") == "80; 81; 99"
+  expect french("un million deux cent mille dollars") == "$1,200,000"
   expect french("entre vingt et trente") == "20; 30"
   expect french("mille deux cent cinquante dollars; deux-mille-cent") == "$1,250; 2,100"
 }

@@ -1,3 +1,5 @@
+import ../language { Language }
+import ../unit { Unit }
 import ./helpers { english, facts_in, french }
 import ./numeral { Numeral }
 
@@ -51,6 +53,9 @@ test "other units are read too" {
 test "the start of a range shares the unit of its end" {
   expect french("de 10 à 20 $; entre un et trois jours") == "$10; $20; 1 day; 3 days"
   expect english("5-10 km; $2 to $3 million") == "5 km; 10 km; $2,000,000; $3,000,000"
+  expect english("$10-20; $1.5-2 million; $5-10 km")
+    == "$10; $20; $1,500,000; $2,000,000; $5; 10 km"
+  expect french("passe de 7 à 5 $; de 2027 à 5 $") == "$7; $5; 2,027; $5"
   expect french("de 2 à 3 millions de dollars") == "$2,000,000; $3,000,000"
 }
 
@@ -61,6 +66,8 @@ test "a number that only stands next to an amount isn't one" {
 
 test "a half isn't dropped" {
   expect english("two and a half days; two and a half million dollars") == "2.5 days; $2,500,000"
+  expect english("half a million dollars") == "$500,000"
+  expect french("un demi-million de dollars") == "$500,000"
   expect french("deux jours et demi; deux dollars et demi") == "2.5 days; unclear amount"
 }
 

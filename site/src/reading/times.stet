@@ -136,7 +136,7 @@ const duration_leads = "pendant|durant|sous|en|dans|dans les|toutes les|premiere
 fn read_french_hour(passage: Passage, face: Face) -> Found? {
   found = Found { value: face.on_24_hour_clock(), from: face.from, to: face.to }
   if face.minute is not none { return found }
-  if face.hour > 24 { return none }
+  if face.hour > 24 or passage.starts(face.to, "sur 24") { return none }
   if is_appointment(passage, face) { return found }
 
   is_likely_time = face.hour < 24

@@ -80,7 +80,7 @@ test "French hours may be a length of time" {
   expect french("pendant 2 h, dans les 48 heures, 3 heures de travail")
     == "2 hours; 48 hours; 3 hours"
   expect french("pendant 2 heures le matin") == "2 hours"
-  expect french("24 heures sur 24") == "24 hours; 24"
+  expect french("24 heures sur 24") == "24 hours"
   expect french("à 9 h 15 $") == "9 a.m.; $15"
 }
 

@@ -1,0 +1,85 @@
+// Reads the words round a number: its currency, its scale and its unit.
+import ../language { Language }
+import ../unit { Unit }
+import ./passage { Passage }
+
+// `power` is 6 for millions, and -2 for cents.
+pub data Wrapping { unit: Unit, power: Int = 0, end: Int }
+
+pub fn read_currency_prefix(passage: Passage, at: Int) -> Wrapping? {
+  if passage.after(at, "$|c$|ca$|can$|cad|cad $") is some(end) {
+    return Wrapping { unit: :dollars, end }
+  }
+
+  if passage.after(at, "us$|usd|usd $") is some(end) { return Wrapping { unit: :us_dollars, end } }
+  Wrapping { unit: :euros, end: try passage.after(at, "€") }
+}
+
+// Reads what follows a number, given the currency that came before it, or :bare.
+pub fn read_ending(passage: Passage, at: Int, prefix: Unit) -> Wrapping {
+  if prefix == :bare { read_suffix(passage, at) } else { read_after_price(passage, at, prefix) }
+}
+
+// Reads what can follow "$5", such as "million" or "US".
+fn read_after_price(passage: Passage, at: Int, currency: Unit) -> Wrapping {
+  is_abbreviated =
+    passage.is_joined(at) or (passage.plain(at) == "m" and passage.typed(at, at + 1) == "M")
+  power = scale_word(passage.language, passage.plain(at))
+    else if is_abbreviated { scale_letter(passage.plain(at)) } else { none }
+  end = if power is none { at } else { at + 1 }
+  if passage.after(end, "us|usd|u.s.") is some(last) {
+    return Wrapping { unit: :us_dollars, power: power else 0, end: last }
+  }
+
+  Wrapping { unit: currency, power: power else 0, end }
+}
+
+// Reads what can follow a number that has no currency before it, such as "millions de dollars".
+fn read_suffix(passage: Passage, at: Int) -> Wrapping {
+  if scale_word(passage.language, passage.plain(at)) is some(power) {
+    after = read_unit(passage, passage.skip(at + 1, "de|d'"))
+      else Wrapping { unit: :bare, end: at + 1 }
+    return Wrapping { ..after, power: after.power + power }
+  }
+
+  if scale_letter(passage.plain(at)) is some(power)
+      and read_unit(passage, at + 1) is some(after)
+      and passage.starts(at + 1, "$|€") {
+    return Wrapping { ..after, power }
+  }
+
+  // English joins a unit by a hyphen, as in "a 30-day period".
+  start = if passage.is_joint(at, "-") and passage.has(at + 1, :word) { at + 1 } else { at }
+  read_unit(passage, start) else Wrapping { unit: :bare, end: at }
+}
+
+pub fn read_unit(passage: Passage, at: Int) -> Wrapping? {
+  // In "Zone 2 $50", the sign belongs to the next number.
+  starts_price = passage.has(at + 1, :digits) and passage.is_joined(at + 1)
+  if starts_price and passage.starts(at, "$|€") { return none }
+  if passage.after(at, "¢|cent|cents") is some(end) {
+    return Wrapping { unit: :dollars, power: -2, end }
+  }
+
+  Unit.all
+    .filter_map(unit => Wrapping { unit, end: try passage.after(at, unit.spellings()) })
+    .max_by(wrapping => wrapping.end)
+}
+
+// A French "billion" is a thousand English ones.
+table scale_word(language: Language, word: Str) -> Int? {
+  _        | "thousand" or "mille"     => 3
+  _        | "million" or "millions"   => 6
+  _        | "milliard" or "milliards" => 9
+  :english | "billion"                 => 9
+  :english | "trillion"                => 12
+  :french  | "billion" or "billions"   => 12
+  _        | _                         => none
+}
+
+table scale_letter(letter: Str) -> Int? {
+  "k"                => 3
+  "m"                => 6
+  "b" or "bn" or "g" => 9
+  else               => none
+}
