@@ -14,7 +14,12 @@
   body { background: var(--desk) }
 }
 
-button:not(.primary, .danger, .ghost, .link, .plain) { border-color: var(--border); background: var(--sheet) }
+/* The look's own buttons are gray, which is lost against the desk and the washes. */
+.outlined { background: var(--sheet); box-shadow: inset 0 0 0 1px var(--border) }
+.outlined:enabled:hover { background: var(--muted) }
+
+/* A table takes its background from this variable. */
+.sheet { --background: var(--sheet); padding: 1rem 1.25rem; border: 1px solid var(--border); border-radius: 12px; background: var(--sheet) }
 
 /* The bar lines up with the form, which is wider than the look's own column. */
 .shell > header { padding-inline: max(1.5rem, (100% - 85rem) / 2) }

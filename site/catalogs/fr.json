@@ -92,6 +92,8 @@
   "site/src/words.Say.same_words: The two halves have the same words. Has one been translated?": "Les deux versions sont identiques. Manque-t-il la traduction?",
   "site/src/words.Say.unlisted: Not listed, so not compared: {names}.": "Hors de la liste, donc sans comparaison : {names}.",
   "site/src/words.Say.add_official_name: Add an official name": "Ajouter un nom officiel",
+  "site/src/words.Say.must_match: Dates, times and amounts have to match": "Dates, heures et montants doivent concorder",
+  "site/src/words.Say.example_note: This notice is a made-up example.": "Cet avis est un exemple fictif.",
   "deps/extra/data_table/data_table.Say.table_search: Search": "Rechercher",
   "deps/extra/data_table/data_table.Say.table_filter: Filter by {column}": "Filtrer par {column}",
   "deps/extra/data_table/data_table.Say.table_filter_in_use: Filter by {column} ({count, number})": "Filtrer par {column} ({count, number})",

@@ -3,14 +3,11 @@ import ./notice { Notice, Section }
 import ./pair { Approval }
 import ./reading/directory { Directory }
 
+const title = "Spring weight restrictions on Route 134"
 const instructions = "Call 506-555-0142 or write to permits@example.ca. Allow ten business days."
 
 const texts: [(Section, Str, Str)] = [
-  (
-    :title,
-    "Spring weight restrictions on Route 134",
-    "Restrictions de poids printanières sur la route 134",
-  ),
+  (:title, title, "Restrictions de poids printanières sur la route 134"),
   (
     :places,
     "Kent County, within 2.5 km of the Northumberland Strait",
@@ -48,3 +45,5 @@ pub fn example_notice(id: Int, now: Moment) -> Notice {
   if not notice.approve(:title, approval, directory) { panic("the example's title is refused") }
   notice
 }
+
+pub fn is_example(notice: Notice) -> Bool { notice.pair(:title).texts.english == title }

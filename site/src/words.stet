@@ -100,6 +100,8 @@ pub table Say                               | text: Literal? {
   same_words                                | `The two halves have the same words. Has one been translated?`
   unlisted(names: Text)                     | `Not listed, so not compared: {names}.`
   add_official_name                         | `Add an official name`
+  must_match                                | `Dates, times and amounts have to match`
+  example_note                              | `This notice is a made-up example.`
 }
 
 pub Say is translated

@@ -45,7 +45,7 @@ view Difference(texts: Both, finding: Finding, is_open: Bool, on.correct: Correc
           <span class="reading">{say(:not_mentioned)}</span>
         }
         if is_open and propose(texts, finding, language, desk.directory) is some(correction) {
-          <button class="small" on.click={on.correct(correction)}>
+          <button class="small outlined" on.click={on.correct(correction)}>
             {say(:change_to(correction.words))}
           </button>
         }

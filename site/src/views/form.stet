@@ -1,5 +1,6 @@
 // The screen where a notice is written and reviewed.
 import ../desk
+import ../example { is_example }
 import ../notice { Notice, Section }
 import ../words { say, section_name }
 import ./notice_list { NewNoticeButton }
@@ -11,7 +12,16 @@ pub view Form() {
   <title>{say(:page_name)}</title>
   <main>
     <header>
-      <hgroup><h1>{say(:page_name)}</h1><p>{say(:tagline)}</p></hgroup><NewNoticeButton/>
+      <hgroup>
+        <h1>{say(:page_name)}</h1>
+        <p>
+          {say(:tagline)}
+          if desk.open_notice is some(notice) and is_example(notice) {
+            <strong>" {say(:example_note)}"</strong>
+          }
+        </p>
+      </hgroup>
+      <NewNoticeButton/>
     </header>
     if desk.open_notice is some(notice) {
       <div class="pairs" key={notice.id}>

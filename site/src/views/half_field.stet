@@ -9,11 +9,14 @@ pub view HalfField(
   language: Language,
   findings: [Finding],
   is_compared: Bool,
+  prompt: Str,
   ...textarea,
 ) {
   <div class="half" lang={language.code}>
     <span class="language-tag" aria-hidden="true">{language.code}</span>
     <div class="marks" aria-hidden="true">
+      // The copy gives the field its height, so it has to hold the prompt too.
+      if text.is_empty() { {prompt} }
       for at, piece in pieces(text, language, findings) key at {
         if piece.tone is some(tone) {
           <mark class={if is_compared { "tone-{tone.name}" } else { "tone-waiting" }}>
@@ -24,6 +27,6 @@ pub view HalfField(
         }
       }
     </div>
-    <textarea ...></textarea>
+    <textarea value={text} placeholder={prompt} ...></textarea>
   </div>
 }

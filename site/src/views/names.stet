@@ -31,25 +31,27 @@ pub view Names() {
   <main class="flow">
     <hgroup><h1>{say(:names)}</h1><p>{say(:names_detail)}</p></hgroup>
     <NameForm/>
-    <data_table.Search table={@table}/>
-    <data_table.Table table={@table} label={say(:names)}>
-      view cell(row, field) {
-        match field {
-          "english" => <span lang="en">{row.english}</span>
-          "french" => <span lang="fr">{row.french}</span>
-          else => if row.is_added {
-            <button
-              class="icon ghost"
-              aria-label={say(:remove_name(row.english))}
-              on.click={desk.remove_name(row.english)}
-            >
-              <Icon name={icons.trash_2}/>
-            </button>
+    <div class="sheet stack">
+      <data_table.Search table={@table}/>
+      <data_table.Table table={@table} label={say(:names)}>
+        view cell(row, field) {
+          match field {
+            "english" => <span lang="en">{row.english}</span>
+            "french" => <span lang="fr">{row.french}</span>
+            else => if row.is_added {
+              <button
+                class="icon ghost"
+                aria-label={say(:remove_name(row.english))}
+                on.click={desk.remove_name(row.english)}
+              >
+                <Icon name={icons.trash_2}/>
+              </button>
+            }
           }
         }
-      }
-    </data_table.Table>
-    <data_table.Footer table={@table}/>
+      </data_table.Table>
+      <data_table.Footer table={@table}/>
+    </div>
   </main>
 }
 
@@ -66,7 +68,7 @@ view NameForm() {
     }
   }
 
-  <form class="card" on.submit={submit()} on.input={@refusal = none}>
+  <form class="sheet" on.submit={submit()} on.input={@refusal = none}>
     <label>
       {say(:english_name)}
       <input id="english-name" lang="en" placeholder="Main Street" value={edit @name.english}/>

@@ -33,31 +33,33 @@ pub view NoticeList() {
       <hgroup><h1>{say(:all_notices)}</h1><p>{say(:kept_here)}</p></hgroup>
       <NewNoticeButton/>
     </header>
-    <data_table.Search table={@table}/>
-    <data_table.Table table={@table} label={say(:all_notices)} empty={say(:no_notices)}>
-      view cell(row, field) {
-        match field {
-          "title" => <div class="titles">
-            <button class="link" on.click={open(row.id)}>{row.title}</button>
-            <small class="muted" lang={page_language().other().code}>{row.other_title}</small>
-          </div>
-          "status" => <span class="badge" class.success={row.is_final}>{row.status}</span>
-          "stale" => <span class="stale">{row.stale}</span>
-          else => <button
-            class="icon ghost"
-            aria-label={say(:delete_notice(row.title))}
-            on.click={ask_to_delete(row.id, row.title)}
-          >
-            <Icon name={icons.trash_2}/>
-          </button>
+    <div class="sheet stack">
+      <data_table.Search table={@table}/>
+      <data_table.Table table={@table} label={say(:all_notices)} empty={say(:no_notices)}>
+        view cell(row, field) {
+          match field {
+            "title" => <div class="titles">
+              <button class="link" on.click={open(row.id)}>{row.title}</button>
+              <small class="muted" lang={page_language().other().code}>{row.other_title}</small>
+            </div>
+            "status" => <span class="badge" class.success={row.is_final}>{row.status}</span>
+            "stale" => <span class="stale">{row.stale}</span>
+            else => <button
+              class="icon ghost"
+              aria-label={say(:delete_notice(row.title))}
+              on.click={ask_to_delete(row.id, row.title)}
+            >
+              <Icon name={icons.trash_2}/>
+            </button>
+          }
         }
-      }
-    </data_table.Table>
+      </data_table.Table>
+    </div>
   </main>
 }
 
 pub view NewNoticeButton() {
-  <button on.click={start_notice()}>
+  <button class="outlined" on.click={start_notice()}>
     <Icon name={icons.plus}/>{say(:new_notice)}
   </button>
 }

@@ -36,8 +36,7 @@ pub view PairCard(notice: Notice, section: Section) {
           class.stale={@pair.is_stale(language)}
           aria-label={say(:half(section_name(section), language))}
           readonly={notice.is_final()}
-          placeholder={prompt(section, language)}
-          value={@texts.get(language)}
+          prompt={prompt(section, language)}
           on.input={desk.write(notice.id, section, language, value)}
         />
       }
@@ -47,7 +46,7 @@ pub view PairCard(notice: Notice, section: Section) {
       <Findings
         texts={@texts}
         findings={@findings}
-        is_open={@stage != :approved}
+        is_open={@stage != :approved and not notice.is_final()}
         on.correct={desk.correct(notice.id, section, value)}
       />
       if @stage != :approved {

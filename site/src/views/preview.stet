@@ -51,10 +51,12 @@ view Final(notice: Notice, edition: Edition, day: time.Date) {
       <button class="primary" on.click={download()}>
         <Icon name={icons.download}/>{say(:download)}
       </button>
-      <button on.click={copy_text(edition.as_text(day))}>
+      <button class="outlined" on.click={copy_text(edition.as_text(day))}>
         <Icon name={icons.clipboard}/>{say(:copy_both)}
       </button>
-      <button on.click={Window.print()}><Icon name={icons.printer}/>{say(:print)}</button>
+      <button class="outlined" on.click={Window.print()}>
+        <Icon name={icons.printer}/>{say(:print)}
+      </button>
       <ReopenButton notice={notice}/>
     </div>
   </header>

@@ -25,7 +25,9 @@ fn finalize(id: Int) {
 }
 
 pub view ReopenButton(notice: Notice) {
-  <button on.click={ask_to_reopen(notice.id)}><Icon name={icons.lock_open}/>{say(:reopen)}</button>
+  <button class="outlined" on.click={ask_to_reopen(notice.id)}>
+    <Icon name={icons.lock_open}/>{say(:reopen)}
+  </button>
 }
 
 action ask_to_reopen(id: Int) {

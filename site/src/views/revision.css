@@ -18,5 +18,4 @@ h3 {
   font: 600 0.875rem / 1.5 var(--font-sans);
 }
 
-button { background: var(--sheet) }
 .changes { flex-basis: 100%; min-width: 0; overflow-wrap: anywhere }

@@ -16,7 +16,9 @@ pub view Revision(pair: Pair, on.confirm) {
       {say(if is_stale { :changed_since(source) } else { :what_changed(source) })}
     </h3>
     if is_stale {
-      <button class="small" on.click={on.confirm()}>{say(:still_right(source.other()))}</button>
+      <button class="small outlined" on.click={on.confirm()}>
+        {say(:still_right(source.other()))}
+      </button>
     }
     <diff_view.Prose
       class="changes"

@@ -29,6 +29,7 @@ pub view SignOff(notice: Notice, section: Section, stage: Stage) {
         {say(:leave_out)}
       </button>
     } else if stage != :needs_reason {
+      if stage == :conflicting { <small>{say(:must_match)}</small> }
       <button
         class="small"
         class.primary={stage == :ready}
