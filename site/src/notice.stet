@@ -105,7 +105,9 @@ pub fn Notice.recheck(edit self, before: Directory, after: Directory) {
 }
 
 pub fn Notice.unfinished(self, directory: Directory) -> List<Section> {
-  Section.all.filter(section => @pair(section).stage(directory) != :approved)
+  Section.all.filter(
+    section => @pair(section).approval is none or @pair(section).stage(directory) != :approved
+  )
 }
 
 pub fn Notice.finalize(edit self, now: Moment, directory: Directory) -> Bool {

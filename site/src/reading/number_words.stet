@@ -65,8 +65,13 @@ fn skip_hyphen(passage: Passage, at: Int) -> Int {
 
 fn after_link(passage: Passage, at: Int) -> Int { passage.skip(skip_hyphen(passage, at), "and") }
 
+// Most words aren't numbers, and this rules them out quickly.
+const first_words = Set.of(Word.all.flat_map(word => {
+  Passage("{word.name} {word.french}", :french).plain_tokens()
+}))
+
 fn read_word(passage: Passage, at: Int) -> Spelled? {
-  if not passage.has(at, :word) { return none }
+  if not first_words.has(passage.plain(at)) { return none }
   Word.all
     .filter_map(word => {
       spellings = if passage.language == :english { word.name } else { word.french }

@@ -64,6 +64,8 @@ pub fn Passage.plain(self, at: Int) -> Str {
   if @tokens.get(at) is some(token) { token.plain } else { "" }
 }
 
+pub fn Passage.plain_tokens(self) -> List<Text> { @tokens.map(token => token.plain) }
+
 pub fn Passage.has(self, at: Int, shape: Shape) -> Bool { @tokens.get(at)?.shape == shape }
 
 // Whether there's no space between this token and the one before it.
@@ -98,6 +100,8 @@ pub fn Passage.joined_plain(self, from: Int, to: Int, separator: Str) -> Text {
 // If one of the phrases starts here, returns where the longest ends. Phrases are written in their
 // plain form, with a bar between them, as in "a.m.|du matin".
 pub fn Passage.after(self, at: Int, phrases: Str) -> Int? {
+  if not phrases.contains(@plain(at)) { return none }
+
   var longest: Int? = none
   for phrase in phrases.split('|') {
     if @after_phrase(at, phrase) is some(end) and end > (longest else at) { longest = end }

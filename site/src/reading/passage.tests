@@ -1,4 +1,4 @@
-fn plain_tokens(text: Str) -> List<Text> { Passage(text, :french).tokens.map(token => token.plain) }
+fn plain_tokens(text: Str) -> List<Text> { Passage(text, :french).plain_tokens() }
 
 test "a text is cut into plain words, digits and symbols" {
   expect plain_tokens("Jusqu’au 1ᵉʳ AOÛT") == ["jusqu", "'", "au", "1", "er", "aout"]

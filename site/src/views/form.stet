@@ -2,6 +2,7 @@
 import ../desk
 import ../example { is_example }
 import ../notice { Notice, Section }
+import ../pair { Pair }
 import ../words { say, section_name }
 import ./notice_list { NewNoticeButton }
 import ./pair_card { PairCard }
@@ -35,7 +36,7 @@ pub view Form() {
 }
 
 view Progress(notice: Notice) {
-  live approved = Section.all.size - notice.unfinished(desk.directory).size
+  live approved = notice.approved_count()
 
   <aside aria-label={say(:review)}>
     <h2>{say(:review)}<small class="tally">{say(:approved_count(@approved))}</small></h2>
@@ -46,10 +47,7 @@ view Progress(notice: Notice) {
     ></progress>
     <ol>
       for section in Section.all {
-        <li>
-          <a href="#pair-{section.name}">{section_name(section)}</a>
-          <StageBadge stage={notice.pair(section).stage(desk.directory)}/>
-        </li>
+        <Step section={section} pair={notice.pair(section)}/>
       }
     </ol>
     if notice.is_final() {
@@ -63,4 +61,10 @@ view Progress(notice: Notice) {
       <FinalizeButton notice={notice}/>
     }
   </aside>
+}
+
+view Step(section: Section, pair: Pair) {
+  live stage = pair.stage(desk.directory)
+
+  <li><a href="#pair-{section.name}">{section_name(section)}</a><StageBadge stage={@stage}/></li>
 }
