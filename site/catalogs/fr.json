@@ -40,7 +40,7 @@
   "site/src/words.Say.withdraw: Withdraw": "Retirer",
   "site/src/words.Say.withdraw_section: Withdraw approval of {name}": "Retirer l’approbation : {name}",
   "site/src/words.Say.why_different: If the difference is intended, say why": "Si la différence est voulue, dites pourquoi",
-  "site/src/words.Say.sample_reason: Each language has its own address": "Chaque langue a sa propre adresse",
+  "site/src/words.Say.sample_reason: Such as “each language has its own address”": "Par exemple, « chaque langue a sa propre adresse »",
   "site/src/words.Say.accepted_because: Accepted because: {reason}": "Motif de l’acceptation : {reason}",
   "site/src/words.Say.reviewer: Reviewer’s name": "Révision par",
   "site/src/words.Say.form: Form": "Formulaire",

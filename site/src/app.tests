@@ -1,4 +1,5 @@
 import test_tabs { css, open_tab }
+import ./views/helpers { approve_example, fill }
 
 with test_tabs
 
@@ -31,4 +32,30 @@ test "the page speaks French too, and keeps the work when it switches" {
   expect tab.is_visible("Deux ébauches") and tab.attribute("Aperçu", "aria-current") == "page"
   tab.click("English")
   expect tab.is_visible("Two drafts")
+}
+
+test "every screen fits a phone, even with a long word in it" {
+  tab = open_tab("/")
+  tab.resize(360, 740)
+  fill(tab, "Title", "{"a".repeat(90)}@example.ca", "{"b".repeat(90)}@example.ca")
+  for screen in ["Form", "Preview", "All notices", "Official names"] {
+    tab.click(screen)
+    expect not tab.overflows_horizontally(css("html"))
+  }
+}
+
+test "a browser that can't save says so" {
+  tab = open_tab("/")
+  tab.set_storage_full(true)
+  tab.type("Fees in French", "Gratuit")
+  expect tab.is_visible("Your changes couldn't be saved on this device.")
+}
+
+test "random use breaks nothing, from a draft or from a final notice" {
+  set_time_limit(120s)
+  tab = open_tab("/")
+  approve_example(tab)
+  tab.click("Finalize both notices")
+  tab.run_random_steps(40)
+  open_tab("/", browser: "another").run_random_steps(60)
 }

@@ -48,7 +48,7 @@ pub table Say                               | text: Literal? {
   withdraw                                  | `Withdraw`
   withdraw_section(name: Text)              | `Withdraw approval of {name}`
   why_different                             | `If the difference is intended, say why`
-  sample_reason                             | `Each language has its own address`
+  sample_reason                             | `Such as “each language has its own address”`
   accepted_because(reason: Text)            | `Accepted because: {reason}`
   reviewer                                  | `Reviewer’s name`
   form                                      | `Form`

@@ -32,7 +32,7 @@ h3 {
 }
 
 .side { display: flex; flex-wrap: wrap; align-items: baseline; align-content: start; gap: 0.25rem 0.625rem; overflow-wrap: anywhere }
-.side button { margin-inline-start: auto; height: auto; white-space: normal }
+.side button { max-width: 100%; margin-inline-start: auto; height: auto; white-space: normal; overflow-wrap: anywhere }
 .reading { color: var(--muted-foreground); font-size: 0.875rem }
 
 @media (max-width: 44rem) {

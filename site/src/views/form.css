@@ -14,7 +14,7 @@ header, .empty { grid-column: 1 / -1 }
 header { display: flex; flex-wrap: wrap; align-items: center; justify-content: space-between; gap: 0.5rem 1rem }
 hgroup { flex: 1 1 20rem }
 hgroup p { max-width: none }
-hgroup strong { color: var(--primary-text); font-weight: 500 }
+hgroup strong { color: var(--foreground); font-weight: 500 }
 .pairs { display: grid; grid-template-columns: minmax(0, 1fr); gap: 0.75rem }
 
 aside {

@@ -1,4 +1,4 @@
-import test_tabs { BrowserTab, css, open_tab, role }
+import test_tabs { BrowserTab, becomes_true, css, open_tab, role }
 import ./helpers { fill, stage }
 
 with test_tabs
@@ -43,4 +43,15 @@ test "a name that's incomplete, listed or self-contradictory is refused" {
 
   add(tab, "March 8 Square", "place du 8-Mars")
   expect tab.is_visible("Remove March 8 Square")
+}
+
+test "the list can be paged and searched in either language" {
+  tab = open_tab("/#names")
+  tab.click("Next page")
+  expect tab.is_visible("Add name") and not tab.is_visible("Nova Scotia")
+  tab.type("Search", "ecosse")
+  expect becomes_true(
+    2s,
+    () => tab.texts(css("td span[lang]")) == ["Nova Scotia", "Nouvelle-Écosse"],
+  )
 }

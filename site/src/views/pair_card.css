@@ -1,5 +1,6 @@
 .pair {
   display: grid;
+  grid-template-columns: minmax(0, 1fr);
   gap: 0.625rem;
   padding: 0.875rem 1.125rem 1rem;
   border: 1px solid var(--border);
