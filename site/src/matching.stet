@@ -59,7 +59,6 @@ pub fn match_facts(english: [Fact], french: [Fact]) -> List<Finding> {
   }
 
   var findings = english.map(fact => Finding { english: fact, french: none })
-  prove every value: Value { findings.count(it => it.french?.value == value) == 0 }
   out_of_place = seat(edit findings, french, :same_value_and_place)
   unmatched = seat(edit findings, out_of_place, :same_value)
   prove every finding in findings { finding.french is none or finding.is_match() }
