@@ -19,7 +19,12 @@
 .outlined { background: var(--sheet); box-shadow: inset 0 0 0 1px var(--border) }
 .outlined:enabled:hover { background: var(--muted) }
 
-.sheet { padding: 1rem 1.25rem; border: 1px solid var(--border); border-radius: 12px; background: var(--sheet) }
+.sheet {
+  padding: 1rem 1.25rem;
+  border: 1px solid var(--border);
+  border-radius: 12px;
+  background: var(--sheet);
+}
 
 /* The bar lines up with the form, which is wider than the look's own column. */
 .shell > header { padding-inline: max(1.5rem, (100% - 85rem) / 2) }

@@ -31,8 +31,23 @@ h3 {
   font: 600 0.875rem / 1.5 var(--font-sans);
 }
 
-.side { display: flex; flex-wrap: wrap; align-items: baseline; align-content: start; gap: 0.25rem 0.625rem; overflow-wrap: anywhere }
-.side button { max-width: 100%; margin-inline-start: auto; height: auto; white-space: normal; overflow-wrap: anywhere }
+.side {
+  display: flex;
+  flex-wrap: wrap;
+  align-items: baseline;
+  align-content: start;
+  gap: 0.25rem 0.625rem;
+  overflow-wrap: anywhere;
+}
+
+.side button {
+  max-width: 100%;
+  margin-inline-start: auto;
+  height: auto;
+  white-space: normal;
+  overflow-wrap: anywhere;
+}
+
 .reading { color: var(--muted-foreground); font-size: 0.875rem }
 
 @media (max-width: 44rem) {

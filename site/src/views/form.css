@@ -11,7 +11,15 @@ main {
 }
 
 header, .empty { grid-column: 1 / -1 }
-header { display: flex; flex-wrap: wrap; align-items: center; justify-content: space-between; gap: 0.5rem 1rem }
+
+header {
+  display: flex;
+  flex-wrap: wrap;
+  align-items: center;
+  justify-content: space-between;
+  gap: 0.5rem 1rem;
+}
+
 hgroup { flex: 1 1 20rem }
 hgroup p { max-width: none }
 hgroup strong { color: var(--foreground); font-weight: 500 }
@@ -28,12 +36,29 @@ aside {
   background: var(--sheet);
 }
 
-h2 { margin: 0; display: flex; align-items: baseline; justify-content: space-between; gap: 0.5rem; font: 700 1.25rem var(--font-serif) }
+h2 {
+  margin: 0;
+  display: flex;
+  align-items: baseline;
+  justify-content: space-between;
+  gap: 0.5rem;
+  font: 700 1.25rem var(--font-serif);
+}
+
 .tally { color: var(--muted-foreground); font: 0.8125rem var(--font-sans) }
 progress { width: 100% }
 
 ol { margin: 0; padding: 0; list-style: none }
-li { display: flex; flex-wrap: wrap; align-items: center; justify-content: space-between; gap: 0.25rem 0.5rem; padding-block: 0.45rem }
+
+li {
+  display: flex;
+  flex-wrap: wrap;
+  align-items: center;
+  justify-content: space-between;
+  gap: 0.25rem 0.5rem;
+  padding-block: 0.45rem;
+}
+
 li + li { border-top: 1px solid var(--border) }
 li a { color: inherit; text-decoration: none }
 li a:hover { text-decoration: underline }

@@ -45,4 +45,8 @@ mark {
 }
 
 /* A difference is underlined too, so that it doesn't rest on color. */
-mark.tone-query, mark.tone-conflict { text-decoration: underline wavy var(--ink) 1px; text-underline-offset: 0.3em }
+
+mark.tone-query, mark.tone-conflict {
+  text-decoration: underline wavy var(--ink) 1px;
+  text-underline-offset: 0.3em;
+}

@@ -9,7 +9,14 @@
   scroll-margin-top: 5rem;
 }
 
-header { display: flex; flex-wrap: wrap; align-items: center; gap: 0.5rem 0.75rem; min-height: 2rem }
+header {
+  display: flex;
+  flex-wrap: wrap;
+  align-items: center;
+  gap: 0.5rem 0.75rem;
+  min-height: 2rem;
+}
+
 h2 { margin: 0; font: 700 1.25rem / 1.2 var(--font-serif) }
 .pair > :global(*) { margin-block: 0 }
 .pair:focus { outline: none }

@@ -14,8 +14,19 @@
   overflow-wrap: anywhere;
 }
 
-.banner, h3 { color: #1d5c63; font: 700 0.8125rem var(--font-sans); letter-spacing: 0.1em; text-transform: uppercase }
-.banner { position: relative; padding-block: 0.6rem; border-top: 6px solid; border-bottom: 1px solid }
+.banner, h3 {
+  color: #1d5c63;
+  font: 700 0.8125rem var(--font-sans);
+  letter-spacing: 0.1em;
+  text-transform: uppercase;
+}
+
+.banner {
+  position: relative;
+  padding-block: 0.6rem;
+  border-top: 6px solid;
+  border-bottom: 1px solid;
+}
 
 .stamp {
   position: absolute;
