@@ -73,3 +73,11 @@ test "what can't be checked is left to the reviewer, with a caution" {
   ]
   expect not tab.is_disabled("Approve Fees")
 }
+
+test "the highlights lie under a true copy of the text" {
+  tab = open_tab("/")
+  fill(tab, "Fees", "Pay $5 by noon, please.", "Avant midi, payez 6 $ s.v.p.")
+  expect tab.texts(css("#pair-fees .marks"))
+    == ["Pay $5 by noon, please.", "Avant midi, payez 6 $ s.v.p."]
+  expect tab.texts(css("#pair-fees mark.tone-same")) == ["noon", "midi"]
+}

@@ -7,6 +7,7 @@ test "each pair of the example says what it needs" {
   tab = open_tab("/")
   expect tab.texts(css(".pair .stage"))
     == ["Approved", "Ready for review", "Facts differ", "Facts differ", "French is stale"]
+  expect tab.texts(css("aside .stage")) == tab.texts(css(".pair .stage"))
   expect not tab.is_disabled("Approve Affected places")
   expect tab.is_disabled("Approve Fees") and tab.is_disabled("Approve Instructions")
 }
