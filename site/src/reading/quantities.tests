@@ -99,3 +99,9 @@ test "a quantity reads back as the page writes it" (
     expect facts_in(text, language).map(found => found.value) == [:quantity(quantity)]
   }
 }
+
+test "a scale or a unit may be joined by hyphens" {
+  expect english("a $2.5-million or $3-billion plan") == "$2,500,000; $3,000,000,000"
+  expect english("two-million-dollar; 5-million-litre") == "$2,000,000; 5,000,000 litres"
+  expect english("10-per-cent; five-business-day") == "10%; 5 business days"
+}

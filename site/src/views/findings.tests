@@ -1,5 +1,5 @@
 import test_tabs { css, open_tab }
-import ./helpers { fill }
+import ./helpers { compare, fill, stage }
 
 with test_tabs
 
@@ -80,4 +80,28 @@ test "the highlights lie under a true copy of the text" {
   expect tab.texts(css("#pair-fees .marks"))
     == ["Pay $5 by noon, please.", "Avant midi, payez 6 $ s.v.p."]
   expect tab.texts(css("#pair-fees mark.tone-same")) == ["noon", "midi"]
+}
+
+test "an amount with hyphens matches its translation" {
+  tab = open_tab("/")
+  expect compare(
+    tab,
+    "a $2.5-million project and a 10-per-cent increase",
+    "un projet de 2,5 millions de dollars et une hausse de 10 %",
+  ) == "Ready for review"
+  expect tab.texts(css(".matches li"))
+    == ["$2.5-million = 2,5 millions de dollars", "10-per-cent = 10 %"]
+}
+
+test "an amount with hyphens is corrected whole" {
+  tab = open_tab("/")
+  expect compare(tab, "a $2.5-million project", "un projet de 2,50 $") == "Facts differ"
+  expect tab.texts(css(".difference h3")) == ["Amount differs"] and tab.is_disabled("Approve Fees")
+  tab.click(css(".side:last-child button"))
+  expect tab.value("Fees in French") == "un projet de 2\u{a0}500\u{a0}000\u{a0}$"
+
+  expect compare(tab, "a $2.5-million project", "un projet de 2,50 $") == "Facts differ"
+  tab.click("Change to $2.50")
+  expect tab.value("Fees in English") == "a $2.50 project"
+  expect stage(tab, "Fees") == "Ready for review"
 }

@@ -19,3 +19,10 @@ pub fn approve_example(tab: BrowserTab) {
     tab.click("Approve {section}")
   }
 }
+
+// Types two texts into the empty Fees of a new notice, and returns where that pair stands.
+pub fn compare(tab: BrowserTab, english: Str, french: Str) -> Text {
+  tab.click("New notice")
+  fill(tab, "Fees", english, french)
+  stage(tab, "Fees")
+}
