@@ -105,3 +105,56 @@ test "a scale or a unit may be joined by hyphens" {
   expect english("two-million-dollar; 5-million-litre") == "$2,000,000; 5,000,000 litres"
   expect english("10-per-cent; five-business-day") == "10%; 5 business days"
 }
+
+// Each number comes with its value in tenths.
+const numbers: [(Str, Size)] = [
+  ("5", 50),
+  ("2.5", 25),
+  ("two", 20),
+  ("twenty five", 250),
+  ("two and a half", 25),
+  ("two hundred and fifty", 2500),
+]
+
+const scales: [(Str, Size)] = [
+  ("", 1),
+  (" thousand", 1000),
+  (" million", 1_000_000),
+  (" billion", 1_000_000_000),
+]
+
+// The bits of `choices` say which spaces become hyphens.
+fn hyphenated(phrase: Str, choices: u8) -> Text {
+  var text = ""
+  for at, word in phrase.split(' ').list() {
+    if at > 0 {
+      text.add(if (Int(choices) >> (at % 8)) & 1 == 0 { "-" } else { " " })
+    }
+
+    text.add(word)
+  }
+
+  text
+}
+
+test "a quantity is one fact of the right value, whichever of its spaces are hyphens" (
+  count_at: u8,
+  scale_at: u8,
+  choices: u8,
+) {
+  (count, tenths) = numbers[Int(count_at) % numbers.size]
+  (scale, factor) = scales[Int(scale_at) % scales.size]
+  var phrases: List<(Text, Unit)> = [("${count}{scale}", :dollars)]
+  for unit in Unit.all {
+    for spelling in unit.spellings().split('|') {
+      if spelling.get(0) is some('a'..='z') { phrases.push(("{count}{scale} {spelling}", unit)) }
+    }
+  }
+
+  for (phrase, unit) in phrases {
+    words = hyphenated(phrase, choices)
+    quantity = Quantity { size: Numeral.of(tenths * factor).shifted(-1), unit }
+    expect facts_in("the {words} plan", :english).map(fact => (fact.words, fact.value))
+      == [(words, :quantity(quantity))]
+  }
+}
