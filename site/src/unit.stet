@@ -38,17 +38,17 @@ pub fn Unit.pattern(self, language: Language) -> Str {
 pub table Unit.spellings(self) -> Str {
   :bare          => ""
   :dollars       => "$|dollar|dollars|cad"
-  :us_dollars    => "$ us|usd|us dollars|u.s. dollars|dollars us|dollars americains"
+  :us_dollars    => "$ us|usd|us dollar|us dollars|u.s. dollar|u.s. dollars|dollars us|dollars americains"
   :euros         => "€|euro|euros|eur"
   :percent       => "%|percent|per cent|pour cent|p. 100"
   :minutes       => "minute|minutes|min"
   :hours         => "hour|hours|hr|hrs|heure|heures|h"
-  :days          => "day|days|calendar days|jour|jours|jours civils|journee|journees"
-  :business_days => "business day|business days|working days|jour ouvrable|jours ouvrables"
+  :days          => "day|days|calendar day|calendar days|jour|jours|jours civils|journee|journees"
+  :business_days => "business day|business days|working day|working days|jour ouvrable|jours ouvrables"
   :weeks         => "week|weeks|semaine|semaines"
   :months        => "month|months|mois"
   :years         => "year|years|an|ans|annee|annees"
-  :km_an_hour    => "km/h|kilometres per hour|kilometres a l'heure"
+  :km_an_hour    => "km/h|kilometre per hour|kilometres per hour|kilometres a l'heure"
   :kilometres    => "km|kilometre|kilometres|kilometer|kilometers"
   :metres        => "m|metre|metres|meter|meters"
   :centimetres   => "cm|centimetre|centimetres"
@@ -56,5 +56,5 @@ pub table Unit.spellings(self) -> Str {
   :litres        => "litre|litres|liter|liters"
   :kilograms     => "kg|kilogram|kilograms|kilogramme|kilogrammes"
   :tonnes        => "tonne|tonnes"
-  :celsius       => "°c|degrees celsius|degres celsius"
+  :celsius       => "°c|degree celsius|degrees celsius|degres celsius"
 }

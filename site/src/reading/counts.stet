@@ -8,7 +8,7 @@ pub data Count { size: Numeral?, end: Int }
 
 pub fn read_count(passage: Passage, at: Int) -> Count? {
   count = try (read_digits(passage, at) else read_words(passage, at))
-  end = passage.after(count.end, "and a half") else return count
+  end = passage.after_compound(count.end, "and a half") else return count
   Count { size: if count.size is some(size) { size.plus_half() } else { none }, end }
 }
 
@@ -18,8 +18,8 @@ fn read_words(passage: Passage, at: Int) -> Count? {
   is_a_count = passage.language == :english and passage.starts(at, "a dollar|a million|a billion")
   if is_a_count { return Count { size: Numeral.of(1), end: at + 1 } }
 
-  if passage.after(at, "half a|half an|un demi-|une demi-") is some(end)
-      and passage.starts(end, halved) {
+  if passage.after(at, "half a|half an|un demi-|une demi-", is_compound: true) is some(end)
+      and passage.starts(passage.skip_hyphen(end), halved) {
     return Count { size: Numeral.of(0).plus_half(), end }
   }
 

@@ -6,8 +6,9 @@ pub data Spelled { number: Size, end: Int }
 // Round millions are left to the caller, which reads "two million" as it does "2 million".
 pub fn read_spelled(passage: Passage, at: Int) -> Spelled? {
   first = try read_thousands(passage, at)
-  end = passage.after(first.end, "million|millions") else return first
-  rest = read_thousands(passage, end) else return first
+  end = passage.after_compound(first.end, "million|millions") else return first
+  rest = read_thousands(passage, passage.skip_hyphen(end)) else return first
+  if repeats_scale(passage, end, rest) { return first }
   Spelled { number: first.number * 1_000_000 + rest.number, end: rest.end }
 }
 
@@ -48,22 +49,27 @@ fn read_tens(passage: Passage, at: Int) -> Spelled? {
   Spelled { number: first.number + rest.number, end: rest.end }
 }
 
-// The "two" in "between one hundred and two hundred" starts a number of its own.
 fn add_rest(passage: Passage, first: Spelled, rest: Spelled?) -> Spelled {
   last = rest else return first
-  repeats_scale = passage.plain(last.end) == passage.plain(first.end - 1)
-  if repeats_scale {
+  if repeats_scale(passage, first.end, last) {
     first
   } else {
     Spelled { number: first.number + last.number, end: last.end }
   }
 }
 
+// The "two" in "between one hundred and two hundred" starts a number of its own.
+fn repeats_scale(passage: Passage, scale_end: Int, rest: Spelled) -> Bool {
+  passage.plain(passage.skip_hyphen(rest.end)) == passage.plain(scale_end - 1)
+}
+
 fn skip_hyphen(passage: Passage, at: Int) -> Int {
   if passage.is_joint(at, "-") and passage.has(at - 1, :word) { at + 1 } else { at }
 }
 
-fn after_link(passage: Passage, at: Int) -> Int { passage.skip(skip_hyphen(passage, at), "and") }
+fn after_link(passage: Passage, at: Int) -> Int {
+  skip_hyphen(passage, passage.after_compound(at, "and") else at)
+}
 
 // Most words aren't numbers, and this rules them out quickly.
 const first_words = Set.of(Word.all.flat_map(word => {

@@ -76,6 +76,16 @@ pub fn Passage.is_joint(self, at: Int, symbol: Str) -> Bool {
   @plain(at) == symbol and @is_joined(at) and @is_joined(at + 1)
 }
 
+// A long dash has the same plain form, but parts two clauses, as in "$5—millions pay it".
+fn Passage.is_hyphen(self, at: Int) -> Bool {
+  @is_joint(at, "-") and @typed(at, at + 1) is not "—" | "―"
+}
+
+// Steps over a hyphen that stands for the space before a word, as in "a 30-day period".
+pub fn Passage.skip_hyphen(self, at: Int) -> Int {
+  if @is_hyphen(at) and @has(at + 1, :word) { at + 1 } else { at }
+}
+
 // The value of a run of `fewest` to `most` digits.
 pub fn Passage.number(self, at: Int, fewest: Int, most: Int) -> Int? {
   if @has(at, :digits) and fewest <= @plain(at).size <= most { @plain(at).to_int() } else { none }
@@ -99,15 +109,22 @@ pub fn Passage.joined_plain(self, from: Int, to: Int, separator: Str) -> Text {
 
 // If one of the phrases starts here, returns where the longest ends. Phrases are written in their
 // plain form, with a bar between them, as in "a.m.|du matin".
-pub fn Passage.after(self, at: Int, phrases: Str) -> Int? {
+pub fn Passage.after(self, at: Int, phrases: Str, is_compound: Bool = false) -> Int? {
   if not phrases.contains(@plain(at)) { return none }
 
   var longest: Int? = none
   for phrase in phrases.split('|') {
-    if @after_phrase(at, phrase) is some(end) and end > (longest else at) { longest = end }
+    if @after_phrase(at, phrase, is_compound) is some(end) and end > (longest else at) {
+      longest = end
+    }
   }
 
   longest
+}
+
+// Like `after`, but a hyphen may stand for any space before a phrase or in it, as in "10-per-cent".
+pub fn Passage.after_compound(self, at: Int, phrases: Str) -> Int? {
+  @after(@skip_hyphen(at), phrases, is_compound: true)
 }
 
 // Like `after`, for phrases that may be left out.
@@ -124,15 +141,15 @@ pub fn Passage.follows(self, at: Int, phrases: Str) -> Bool {
   false
 }
 
-pub fn Passage.after_phrase(self, at: Int, phrase: Str) -> Int? {
+pub fn Passage.after_phrase(self, at: Int, phrase: Str, is_compound: Bool = false) -> Int? {
   var rest = phrase, next = at
   while not rest.is_empty() {
     token = try @tokens.get(next)
     rest = try rest.strip_prefix(token.plain)
     stops_inside_word = token.shape != :symbol and rest.get(0) is some('a'..='z' | '0'..='9')
     if stops_inside_word { return none }
+    next += if is_compound and rest.starts_with(" ") and @is_hyphen(next + 1) { 2 } else { 1 }
     rest = rest.trim_start()
-    next += 1
   }
 
   next

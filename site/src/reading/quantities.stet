@@ -4,8 +4,8 @@ import ./counts { read_count }
 import ./found { Found }
 import ./numeral { Numeral }
 import ./passage { Passage }
-import ./ranges { range_end_start }
-import ./wrapping { Wrapping, read_currency_prefix, read_ending, read_unit }
+import ./ranges { has_hanging_hyphen, range_end_start }
+import ./wrapping { Wrapping, is_scale, read_currency_prefix, read_ending, read_unit }
 
 pub fn read_quantity(passage: Passage, at: Int) -> Found? {
   read_range_start(passage, at)
@@ -19,8 +19,11 @@ fn read_range_start(passage: Passage, at: Int) -> Found? {
   prefix = read_currency_prefix(passage, at)
   first = try read_count(passage, prefix?.end else at)
   next = try range_end_start(passage, at, first.end)
+  is_dashed = passage.is_joint(first.end, "-") and next == first.end + 1
+  if is_dashed and is_scale(passage, next) { return none }
+
   next_prefix = read_currency_prefix(passage, next)
-  is_short_form = next_prefix is none and passage.is_joint(first.end, "-")
+  is_short_form = next_prefix is none and is_dashed
   if prefix?.unit != next_prefix?.unit and not is_short_form { return none }
 
   second = try read_count(passage, next_prefix?.end else next)
@@ -33,7 +36,8 @@ fn read_range_start(passage: Passage, at: Int) -> Found? {
   if not may_fall and not size.is_less(try second.size) { return none }
 
   quantity = Quantity { size: size.shifted(shared.power), unit: shared.unit }
-  Found { value: :quantity(quantity), from: at, to: first.end }
+  to = if has_hanging_hyphen(passage, first.end) { first.end + 1 } else { first.end }
+  Found { value: :quantity(quantity), from: at, to }
 }
 
 // The "20" in "$10-20" shares the currency of the "$10".
@@ -90,7 +94,7 @@ pub fn read_lone_quantity(passage: Passage, at: Int) -> Found? {
 
 // French puts a half after the unit, as in "deux jours et demi".
 fn with_half(passage: Passage, quantity: Quantity, found: Found) -> Found? {
-  to = try passage.after(found.to, "et demi|et demie|and a half")
+  to = try passage.after_compound(found.to, "et demi|et demie|and a half")
   if quantity.unit.kind == :amount or passage.follows(found.to, "million|millions") {
     return Found { ..found, value: :unclear(quantity.unit.kind, :bad_numeral), to }
   }
@@ -105,8 +109,9 @@ fn with_half(passage: Passage, quantity: Quantity, found: Found) -> Found? {
 // "Five dollars and fifty cents" is one amount.
 fn with_cents(passage: Passage, dollars: Quantity, found: Found) -> Found? {
   if not passage.follows(found.to, "dollar|dollars") or dollars.size.fraction != "" { return none }
-  count = try read_count(passage, passage.skip(found.to, "and|et"))
-  to = try passage.after(count.end, "cent|cents")
+  start = passage.skip_hyphen(passage.after_compound(found.to, "and|et") else found.to)
+  count = try read_count(passage, start)
+  to = try passage.after_compound(count.end, "cent|cents")
   cents = (try count.size).shifted(-2)
   if cents.whole != "" { return none }
 

@@ -104,6 +104,26 @@ test "a scale or a unit may be joined by hyphens" {
   expect english("a $2.5-million or $3-billion plan") == "$2,500,000; $3,000,000,000"
   expect english("two-million-dollar; 5-million-litre") == "$2,000,000; 5,000,000 litres"
   expect english("10-per-cent; five-business-day") == "10%; 5 business days"
+  expect english("five-working-day; 50-kilometre-per-hour") == "5 business days; 50 km/h"
+  expect english("half-a-million-dollar; five-dollar-and-ten-cent") == "$500,000; $5.10"
+  expect english("one-million-two-hundred-thousand-dollar") == "$1,200,000"
+  expect english("$2.5-M; $5-million-US; 5-MILLION TREES") == "$2,500,000; US$5,000,000; 5,000,000"
+  expect french("2,5-millions de dollars; dix-pour-cent; 5-M$") == "$2,500,000; 10%; $5,000,000"
+}
+
+test "a range may be joined by hyphens too" {
+  for text in ["$2 to $3-million", "$2- to $3-million", "$2-to-$3-million", "$2-3-million"] {
+    expect english(text) == "$2,000,000; $3,000,000"
+  }
+
+  expect facts_in("five- to ten-day", :english).map(fact => fact.words) == ["five-", "ten-day"]
+  expect english("two-million-three-million") == "2,000,000; 3,000,000"
+  expect english("between one-hundred and two-hundred") == "100; 200"
+}
+
+test "not every dash joins a scale to a price" {
+  expect english("$5—millions pay it; $20-b; $10-per-day") == "$5; $20; $10"
+  expect english("Lot 2-A 50 km") == "2-A; 50 km"
 }
 
 // Each number comes with its value in tenths.

@@ -10,6 +10,16 @@ pub fn is_labelled(passage: Passage, at: Int) -> Bool { passage.follows(at, labe
 // If the tokens `from..to` could start a range, returns where its other end starts.
 pub fn range_end_start(passage: Passage, from: Int, to: Int) -> Int? {
   if is_labelled(passage, from) { return none }
-  if passage.is_joint(to, "-") { return to + 1 }
-  passage.after(to, if passage.follows(from, "between|entre") { "and|et" } else { "to|a|or|ou" })
+  links = if passage.follows(from, "between|entre") { "and|et" } else { "to|a|or|ou" }
+  if has_hanging_hyphen(passage, to) { return passage.after(to + 1, links) }
+  if not passage.is_joint(to, "-") { return passage.after(to, links) }
+
+  // A hyphen links the two ends, alone or with a word, as in "5-to-10-day".
+  end = passage.skip(to + 1, links)
+  if end > to + 1 and passage.is_joint(end, "-") { end + 1 } else { to + 1 }
+}
+
+// Whether the number that ends here leaves a hyphen open, as in "5- to 10-day".
+pub fn has_hanging_hyphen(passage: Passage, end: Int) -> Bool {
+  passage.plain(end) == "-" and passage.is_joined(end) and not passage.is_joined(end + 1)
 }

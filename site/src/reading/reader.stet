@@ -9,6 +9,7 @@ import ./passage { Passage }
 import ./quantities { read_quantity }
 import ./references { read_reference }
 import ./times { read_time }
+import ./wrapping { is_scale }
 
 // The facts are in the order of the text, and don't overlap.
 pub fn read_facts(text: Str, language: Language, directory: Directory) -> List<Fact> {
@@ -48,9 +49,10 @@ fn read_at(passage: Passage, at: Int, directory: Directory) -> List<Found> {
   [found]
 }
 
-// "5KM" is a distance, and "5B" is a reference.
+// "5KM" is a distance and "5-MILLION" is a number, but "5B" is a reference.
 fn read_quantity_or_reference(passage: Passage, at: Int) -> Found? {
   quantity = read_quantity(passage, at)
-  has_unit = quantity is some(found) and found.value.kind() != :number
-  if has_unit { quantity } else { read_reference(passage, at) else quantity }
+  has_ending =
+    quantity is some(found) and (found.value.kind() != :number or is_scale(passage, found.to - 1))
+  if has_ending { quantity } else { read_reference(passage, at) else quantity }
 }

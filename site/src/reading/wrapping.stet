@@ -22,12 +22,13 @@ pub fn read_ending(passage: Passage, at: Int, prefix: Unit) -> Wrapping {
 
 // Reads what can follow "$5", such as "million" or "US".
 fn read_after_price(passage: Passage, at: Int, currency: Unit) -> Wrapping {
-  is_abbreviated =
-    passage.is_joined(at) or (passage.plain(at) == "m" and passage.typed(at, at + 1) == "M")
-  power = scale_word(passage.language, passage.plain(at))
-    else if is_abbreviated { scale_letter(passage.plain(at)) } else { none }
-  end = if power is none { at } else { at + 1 }
-  if passage.after(end, "us|usd|u.s.") is some(last) {
+  word = passage.skip_hyphen(at)
+  is_abbreviated = (word == at and passage.is_joined(at))
+    or (passage.plain(word) == "m" and passage.typed(word, word + 1) == "M")
+  power = scale_word(passage.language, passage.plain(word))
+    else if is_abbreviated { scale_letter(passage.plain(word)) } else { none }
+  end = if power is none { at } else { word + 1 }
+  if passage.after_compound(end, "us|usd|u.s.") is some(last) {
     return Wrapping { unit: :us_dollars, power: power else 0, end: last }
   }
 
@@ -36,34 +37,37 @@ fn read_after_price(passage: Passage, at: Int, currency: Unit) -> Wrapping {
 
 // Reads what can follow a number that has no currency before it, such as "millions de dollars".
 fn read_suffix(passage: Passage, at: Int) -> Wrapping {
-  if scale_word(passage.language, passage.plain(at)) is some(power) {
-    after = read_unit(passage, passage.skip(at + 1, "de|d'"))
-      else Wrapping { unit: :bare, end: at + 1 }
+  word = passage.skip_hyphen(at)
+  if scale_word(passage.language, passage.plain(word)) is some(power) {
+    after = read_unit(passage, passage.after_compound(word + 1, "de|d'") else word + 1)
+      else Wrapping { unit: :bare, end: word + 1 }
     return Wrapping { ..after, power: after.power + power }
   }
 
-  if scale_letter(passage.plain(at)) is some(power)
-      and read_unit(passage, at + 1) is some(after)
-      and passage.starts(at + 1, "$|€") {
+  if scale_letter(passage.plain(word)) is some(power)
+      and read_unit(passage, word + 1) is some(after)
+      and passage.starts(word + 1, "$|€") {
     return Wrapping { ..after, power }
   }
 
-  // English joins a unit by a hyphen, as in "a 30-day period".
-  start = if passage.is_joint(at, "-") and passage.has(at + 1, :word) { at + 1 } else { at }
-  read_unit(passage, start) else Wrapping { unit: :bare, end: at }
+  read_unit(passage, at) else Wrapping { unit: :bare, end: at }
 }
 
 pub fn read_unit(passage: Passage, at: Int) -> Wrapping? {
   // In "Zone 2 $50", the sign belongs to the next number.
   starts_price = passage.has(at + 1, :digits) and passage.is_joined(at + 1)
   if starts_price and passage.starts(at, "$|€") { return none }
-  if passage.after(at, "¢|cent|cents") is some(end) {
+  if passage.after_compound(at, "¢|cent|cents") is some(end) {
     return Wrapping { unit: :dollars, power: -2, end }
   }
 
   Unit.all
-    .filter_map(unit => Wrapping { unit, end: try passage.after(at, unit.spellings()) })
+    .filter_map(unit => Wrapping { unit, end: try passage.after_compound(at, unit.spellings()) })
     .max_by(wrapping => wrapping.end)
+}
+
+pub fn is_scale(passage: Passage, at: Int) -> Bool {
+  scale_word(passage.language, passage.plain(at)) is not none
 }
 
 // A French "billion" is a thousand English ones.
