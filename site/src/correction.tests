@@ -16,6 +16,21 @@ test "either half can take the other's value, in its own style" {
   expect corrected("Come at noon.", "Venez à 13 h.", :english) == "Come at 1 p.m."
 }
 
+test "a correction leaves no word of the old amount behind" {
+  expect corrected("a $2.5-million-dollar plan", "un plan de 5 €", :english) == "a €5 plan"
+  expect corrected("Pay $50 CAD now", "Payez 50 $ US", :english) == "Pay US$50 now"
+  expect corrected("Pay US$50", "Payez 50 $ CA ici", :french) == "Payez 50 $ US ici"
+  expect corrected("$50 can be paid", "60 $", :english) == "$60 can be paid"
+}
+
+test "a day isn't corrected if that would strand the year that it shares" {
+  expect corrected("March 3 to 5, 2027", "du 4 au 5 mars 2027", :english) is none
+  expect corrected("March 3 to 5, 2027", "du 4 au 5 mars 2027", :french)
+    == "du 3 mars 2027 au 5 mars 2027"
+  expect corrected("March 3 to 5, 2027", "du 3 au 6 mars 2027", :english)
+    == "March 3 to March 6, 2027"
+}
+
 test "a name that wasn't translated gets its official form" {
   expect corrected("Grand-Sault", "Grand Falls", :french) == "Grand-Sault"
 }
