@@ -44,3 +44,54 @@ test "nothing is proposed from a fact that's missing or unclear" {
 test "nothing is proposed that would be read as something else" {
   expect corrected("$250", "lot 12 50 $", :french) is none
 }
+
+test "however an amount is written, a correction replaces all of it and nothing else" {
+  var amounts = List<(Language, Text)>()
+  for price in ["$5", "C$5", "US$5", "$2.5 million", "$2.5-million", "$2.5M", "5 dollars"] {
+    for ending in ["", " US", " USD", " CAD", " CDN"] {
+      if not (price == "US$5" and ending.starts_with(" C")) {
+        amounts.push((:english, price + ending))
+      }
+    }
+  }
+
+  for price in ["$5", "$2.5 million", "$2.5-million"] {
+    for ending in [" dollars", "-dollar", " US dollars", " Canadian dollars", " dollars US"] {
+      amounts.push((:english, price + ending))
+    }
+  }
+
+  for price in ["5 $", "2,5 M$", "cinq dollars", "2,5 millions de dollars"] {
+    for ending in ["", " US", " USD", " CA", " CAN", " CAD", " canadiens", " américains"] {
+      amounts.push((:french, price + ending))
+    }
+  }
+
+  for (language, amount) in amounts {
+    match language {
+      :english => expect corrected("Pay {amount} now", "9 €", language) == "Pay €9 now"
+      :french => expect corrected("€9", "Payez {amount} ici", language) == "Payez 9 € ici"
+    }
+  }
+}
+
+type Day = Int where 1 <= it <= 9
+
+test "a correction leaves a list of dates as a list of dates" (
+  english: (Day, Day),
+  french: (Day, Day),
+  language: Language,
+) {
+  for (link, lien) in [(" to ", " au "), (" and ", " et "), ("–", "-")] {
+    texts = Both {
+      english: "June {english.0}{link}{english.0 + english.1}, 2027",
+      french: "du {french.0}{lien}{french.0 + french.1} juin 2027",
+    }
+
+    for finding in check(texts, usual_names) {
+      correction = propose(texts, finding, language, usual_names) else continue
+      expect read_facts(correction.after, language, usual_names).map(fact => fact.value.kind())
+        == [:date, :date]
+    }
+  }
+}
