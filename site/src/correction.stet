@@ -26,13 +26,26 @@ pub fn propose(
 
   // The words round a fact can change how it's read, so its line is read again to be sure.
   line_start = if before[..fact.start].find_last('\n') is some(newline) { newline + 1 } else { 0 }
-  (line, _) = after[line_start..].cut('\n')
-  reads_rightly = read_facts(line, language, directory).any(found => {
+  facts = read_line(after[line_start..], language, directory)
+  reads_rightly = facts.any(found => {
     line_start + found.start == fact.start
       and (found.value == value or found.other_reading == value)
   })
 
-  if reads_rightly { Correction { language, words, before, after } } else { none }
+  if not reads_rightly { return none }
+
+  // Days in a list share their month and year, and "March 4, 2027 to 5, 2027" leaves one stranded.
+  strands_day = value.kind() == :date
+    and count_dates(facts) < count_dates(read_line(before[line_start..], language, directory))
+  if strands_day { none } else { Correction { language, words, before, after } }
+}
+
+fn count_dates(facts: [Fact]) -> Int { facts.count(fact => fact.value.kind() == :date) }
+
+// The facts in a text's first line.
+fn read_line(text: Str, language: Language, directory: Directory) -> List<Fact> {
+  (line, _) = text.cut('\n')
+  read_facts(line, language, directory)
 }
 
 // One period ends both "p.m." and its sentence.

@@ -34,11 +34,11 @@ pub fn Unit.pattern(self, language: Language) -> Str {
   }
 }
 
-// All that's read as this unit after a number, in either language.
+// What's read as this unit after a number, in either language. A "US" after it is read apart.
 pub table Unit.spellings(self) -> Str {
   :bare          => ""
   :dollars       => "$|dollar|dollars|cad"
-  :us_dollars    => "$ us|usd|us dollar|us dollars|u.s. dollar|u.s. dollars|dollars us|dollars americains"
+  :us_dollars    => "usd|us dollar|us dollars|u.s. dollar|u.s. dollars"
   :euros         => "€|euro|euros|eur"
   :percent       => "%|percent|per cent|pour cent|p. 100"
   :minutes       => "minute|minutes|min"

@@ -26,6 +26,8 @@ test "millions are multiplied out, and a French billion isn't an English one" {
 test "the currency and the sign are part of an amount" {
   expect english("US$5, $5 US, €5, -$5, $-5") == "US$5; US$5; €5; −$5; −$5"
   expect french("5 $ US, 5 $ CA, 5 €, −5 $") == "US$5; $5; €5; −$5"
+  expect english("$50 US$40, 5 dollars US") == "$50; US$40; US$5"
+  expect french("5 dollars américains, 5 millions de dollars US") == "US$5; US$5,000,000"
   expect english("- $5\n- $10-$20") == "$5; $10; $20"
   expect french("- 5 $\n- 10 $-20 $") == "$5; $10; $20"
 }

@@ -17,22 +17,49 @@ pub fn read_currency_prefix(passage: Passage, at: Int) -> Wrapping? {
 
 // Reads what follows a number, given the currency that came before it, or :bare.
 pub fn read_ending(passage: Passage, at: Int, prefix: Unit) -> Wrapping {
-  if prefix == :bare { read_suffix(passage, at) } else { read_after_price(passage, at, prefix) }
+  var ending = if prefix == :bare {
+    read_suffix(passage, at)
+  } else {
+    read_after_price(passage, at, prefix)
+  }
+
+  while read_dollar_word(passage, ending) is some(longer) { ending = longer }
+  ending
 }
 
-// Reads what can follow "$5", such as "million" or "US".
+// Reads one more word that says which dollars an amount is in, as in "$5 US" and "5 $ CA".
+fn read_dollar_word(passage: Passage, amount: Wrapping) -> Wrapping? {
+  if amount.unit is not :dollars | :us_dollars { return none }
+
+  // The letters in "$50 US$40" belong to the next amount.
+  at = amount.end
+  if passage.is_joint(at + 1, "$") { return none }
+  if passage.after_compound(at, "us|usd|u.s.|americain|americains") is some(end) {
+    return Wrapping { ..amount, unit: :us_dollars, end }
+  }
+
+  if passage.after_compound(at, "dollar|dollars") is some(end) { return Wrapping { ..amount, end } }
+  if amount.unit == :us_dollars { return none }
+
+  // "Ça" and the English "can" are words.
+  is_code = passage.language == :french
+    and passage.has(at, :word)
+    and passage.typed(at, at + 1) is "CA" | "CAN"
+  canadian = "cad|cdn|canadien|canadiens|canadian dollar|canadian dollars"
+  Wrapping {
+    ..amount,
+    end: if is_code { at + 1 } else { try passage.after_compound(at, canadian) },
+  }
+}
+
+// Reads the scale that can follow "$5", such as "million".
 fn read_after_price(passage: Passage, at: Int, currency: Unit) -> Wrapping {
   word = passage.skip_hyphen(at)
   is_abbreviated = (word == at and passage.is_joined(at))
     or (passage.plain(word) == "m" and passage.typed(word, word + 1) == "M")
   power = scale_word(passage.language, passage.plain(word))
     else if is_abbreviated { scale_letter(passage.plain(word)) } else { none }
-  end = if power is none { at } else { word + 1 }
-  if passage.after_compound(end, "us|usd|u.s.") is some(last) {
-    return Wrapping { unit: :us_dollars, power: power else 0, end: last }
-  }
-
-  Wrapping { unit: currency, power: power else 0, end }
+  Wrapping { unit: currency, power: power else 0, end: if power is none { at } else { word + 1 } }
 }
 
 // Reads what can follow a number that has no currency before it, such as "millions de dollars".
