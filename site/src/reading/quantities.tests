@@ -44,6 +44,12 @@ test "numbers that stand side by side stay apart" {
   expect french("lot 12\n500 $") == "12; $500"
 }
 
+test "a tab or two spaces end a number, and one space doesn't" {
+  expect french("Classe 1\t120 $; Classe 1  120 $") == "1; $120; 1; $120"
+  expect french("Classe 1 120 $") == "$1,120"
+  expect french("120  $; 30  jours") == "$120; 30 days"
+}
+
 test "other units are read too" {
   expect english("15%, a 30-day wait, 10 business days") == "15%; 30 days; 10 business days"
   expect french("15 %, 30 jours, 10 jours ouvrables") == "15%; 30 days; 10 business days"

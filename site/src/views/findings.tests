@@ -105,3 +105,11 @@ test "an amount with hyphens is corrected whole" {
   expect tab.value("Fees in English") == "a $2.50 project"
   expect stage(tab, "Fees") == "Ready for review"
 }
+
+test "a pasted table's columns stay apart" {
+  tab = open_tab("/")
+  expect compare(tab, "Class 1\t$120", "Classe 1\t120 $") == "Ready for review"
+  expect tab.texts(css(".matches li")) == ["1 = 1", "$120 = 120 $"]
+  expect compare(tab, "Class 1\t$1,120", "Classe 1\t120 $") == "Facts differ"
+  expect tab.texts(css(".difference h3")) == ["Amount differs"]
+}
