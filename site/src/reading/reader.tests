@@ -1,3 +1,4 @@
+import ../fact { Value }
 import ./helpers { facts_in }
 
 const pieces: List<Text> = [
@@ -27,4 +28,37 @@ test "no digit is overlooked, and no facts overlap" (
 
 test "any text can be read" (text: Text, language: Language) {
   for fact in facts_in(text, language) { expect text[fact.start..fact.end] == fact.words }
+}
+
+const english_cells = "1|12|120|250|1500|1,250|2.5|$120|$ 45|US$40|US $40|$2 million|75 cents|15%|"
+  + "twenty|five|two hundred|hundred|thousand|two million|five dollars|½|30 days|9 a.m.|noon|"
+  + "506-555-0142|555-0142"
+
+const french_cells = "1|12|120|250|1500|1 250|2,5|120 $|1 120 $|40 $ US|2 M$|75 cents|15 %|"
+  + "vingt|cinq|deux cents|cent dollars|mille dollars|deux millions|cinq dollars|½|30 jours|9 h|"
+  + "midi|506 555-0142|555-0142"
+
+fn stated(text: Str, language: Language) -> List<(Text, Value)> {
+  facts_in(text, language).map(fact => (fact.words, fact.value))
+}
+
+fn expect_own_facts(cells: [Str], gap: Str, language: Language) {
+  expect stated(cells.join(gap), language) == cells.flat_map(cell => stated(cell, language))
+}
+
+test "a row of a table has the facts of its cells" (choices: List<u8>, language: Language) {
+  cells = (if language == :english { english_cells } else { french_cells }).split('|').list()
+  for gap in ["\t", "  ", " \t", "\u{a0} ", "     "] {
+    expect_own_facts(choices.map(choice => cells[Int(choice) % cells.size]), gap, language)
+  }
+}
+
+test "no two cells of a table run together" {
+  for (language, all) in [(Language.english, english_cells), (Language.french, french_cells)] {
+    for left in all.split('|') {
+      for right in all.split('|') { expect_own_facts([left, right], "\t", language) }
+    }
+  }
+
+  expect_own_facts(["120", "250", "1500"], "\t", :french)
 }
