@@ -59,6 +59,9 @@ and doesn't convert units or read ordinals that are spelled out, apart from a Fr
 "premier". The built-in names are a sample for New Brunswick, and haven't been checked against a
 gazetteer. A reviewer's name is a label, and not a sign-in.
 
+A tab, or two spaces or more, ends a number, though a unit or a word such as "million" may still
+follow. One space doesn't, so `Classe 1 120 $` is read as $1,120.
+
 ## The code
 
 All of it is in site/src, with each file's tests beside it.

@@ -38,6 +38,10 @@ fn read_ten_digits(passage: Passage, at: Int) -> (Text, Int)? {
     if passage.number(part, size, size) is none { return none }
   }
 
+  for part in at + 1..=line {
+    if passage.is_apart(part) and passage.has(part - 1, :digits) { return none }
+  }
+
   // A number that opens a list, as in "1. 506-555-0142", is no prefix.
   if passage.plain(start - 1) == "." and start > at and not passage.is_joined(start) { return none }
   ("{passage.plain(area)}-{passage.plain(exchange)}-{passage.plain(line)}", line + 1)

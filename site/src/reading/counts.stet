@@ -8,6 +8,7 @@ pub data Count { size: Numeral?, end: Int }
 
 pub fn read_count(passage: Passage, at: Int) -> Count? {
   count = try (read_digits(passage, at) else read_words(passage, at))
+  if passage.is_apart(count.end) { return count }
   end = passage.after_compound(count.end, "and a half") else return count
   Count { size: if count.size is some(size) { size.plus_half() } else { none }, end }
 }
@@ -56,7 +57,7 @@ fn read_digits(passage: Passage, at: Int) -> Count? {
     end += 2
   }
 
-  if fraction_digits(passage.plain(end)) is some(digits) {
+  if fraction_digits(passage.plain(end)) is some(digits) and not passage.is_apart(end) {
     text.push(passage.language.decimal_mark)
     text.add(digits)
     end += 1
@@ -78,7 +79,7 @@ fn is_spaced_group(passage: Passage, at: Int) -> Bool {
   starts_phone = passage.is_joint(at + 1, "-")
     and passage.number(at + 2, 3, 4) is not none
     and passage.is_joint(at + 3, "-")
-  passage.number(at, 3, 3) is not none and not starts_phone
+  passage.number(at, 3, 3) is not none and not passage.is_apart(at) and not starts_phone
 }
 
 fn is_mark(passage: Passage, at: Int) -> Bool {

@@ -8,12 +8,13 @@ pub fn read_spelled(passage: Passage, at: Int) -> Spelled? {
   first = try read_thousands(passage, at)
   end = passage.after_compound(first.end, "million|millions") else return first
   rest = read_thousands(passage, passage.skip_hyphen(end)) else return first
-  if repeats_scale(passage, end, rest) { return first }
+  if is_own_number(passage, end, rest) { return first }
   Spelled { number: first.number * 1_000_000 + rest.number, end: rest.end }
 }
 
 fn read_thousands(passage: Passage, at: Int) -> Spelled? {
   first = read_hundreds(passage, at)
+  if first is some(spelled) and passage.is_apart(spelled.end) { return first }
   end = passage.after(skip_hyphen(passage, first?.end else at), "thousand|mille") else return first
   thousands = Spelled { number: (first?.number else 1) * 1000, end }
   add_rest(passage, thousands, read_hundreds(passage, after_link(passage, end)))
@@ -21,6 +22,7 @@ fn read_thousands(passage: Passage, at: Int) -> Spelled? {
 
 fn read_hundreds(passage: Passage, at: Int) -> Spelled? {
   first = read_tens(passage, at)
+  if first is some(spelled) and passage.is_apart(spelled.end) { return first }
 
   // "Deux cents" is two hundred, but "un cent" and "cinquante cents" are money.
   word = match (passage.language, first?.number) {
@@ -37,7 +39,7 @@ fn read_hundreds(passage: Passage, at: Int) -> Spelled? {
 
 fn read_tens(passage: Passage, at: Int) -> Spelled? {
   first = try read_word(passage, at)
-  if first.number < 20 { return first }
+  if first.number < 20 or passage.is_apart(first.end) { return first }
 
   // French counts on to nineteen after sixty and eighty.
   is_long = passage.language == :french and first.number is 60 | 80
@@ -51,7 +53,7 @@ fn read_tens(passage: Passage, at: Int) -> Spelled? {
 
 fn add_rest(passage: Passage, first: Spelled, rest: Spelled?) -> Spelled {
   last = rest else return first
-  if repeats_scale(passage, first.end, last) {
+  if is_own_number(passage, first.end, last) {
     first
   } else {
     Spelled { number: first.number + last.number, end: last.end }
@@ -59,8 +61,9 @@ fn add_rest(passage: Passage, first: Spelled, rest: Spelled?) -> Spelled {
 }
 
 // The "two" in "between one hundred and two hundred" starts a number of its own.
-fn repeats_scale(passage: Passage, scale_end: Int, rest: Spelled) -> Bool {
-  passage.plain(passage.skip_hyphen(rest.end)) == passage.plain(scale_end - 1)
+fn is_own_number(passage: Passage, scale_end: Int, rest: Spelled) -> Bool {
+  passage.is_apart(scale_end)
+    or passage.plain(passage.skip_hyphen(rest.end)) == passage.plain(scale_end - 1)
 }
 
 fn skip_hyphen(passage: Passage, at: Int) -> Int {
@@ -83,6 +86,7 @@ fn read_word(passage: Passage, at: Int) -> Spelled? {
       spellings = if passage.language == :english { word.name } else { word.french }
       Spelled { number: word.number, end: try passage.after(at, spellings) }
     })
+    .filter(spelled => spelled.end == at + 1 or not passage.is_apart(at + 1))
     .max_by(spelled => spelled.end)
 }
 

@@ -5,32 +5,35 @@ import ../language { Language }
 
 pub type Shape = word | digits | symbol
 
+// What comes before a token. A tab or several spaces make a wide gap.
+type Gap = nothing | space | wide
+
 // `start` and `end` count bytes of the original text. `plain` has no case, accents or typographic
 // variants, so that "Août" is "aout" and a curly apostrophe is a straight one.
-data Token { shape: Shape, plain: Text, start: Size, end: Size, is_joined: Bool }
+data Token { shape: Shape, plain: Text, start: Size, end: Size, gap: Gap }
 
 // The methods take a token's position, and it's fine to ask about one that's past either end.
 pub type Passage { pub readonly language: Language, text: Text, tokens: List<Token> }
 
 pub fn Passage.new(text: Str, language: Language) -> Passage {
-  var tokens = List<Token>(), is_joined = false
+  var tokens = List<Token>(), gap = Gap.space
   for (start, char) in unicode.char_indices(text) {
     if unicode.is_default_ignorable(char) { continue }
     if is_space(char) {
-      is_joined = false
+      gap = if gap == :nothing and char != '\t' { :space } else { :wide }
       continue
     }
 
     (shape, plain, end) = (shape_of(char), plain_form(char), start + char.utf8_size())
-    if is_joined and shape != :symbol and tokens.last()?.shape == shape {
+    if gap == :nothing and shape != :symbol and tokens.last()?.shape == shape {
       edit last = tokens[tokens.size - 1]
       last.plain.add(plain)
       last.end = end
     } else {
-      tokens.push(Token { shape, plain, start, end, is_joined })
+      tokens.push(Token { shape, plain, start, end, gap })
     }
 
-    is_joined = char != '\n'
+    gap = if char == '\n' { :space } else { :nothing }
   }
 
   Passage { language, text, tokens }
@@ -69,7 +72,10 @@ pub fn Passage.plain_tokens(self) -> List<Text> { @tokens.map(token => token.pla
 pub fn Passage.has(self, at: Int, shape: Shape) -> Bool { @tokens.get(at)?.shape == shape }
 
 // Whether there's no space between this token and the one before it.
-pub fn Passage.is_joined(self, at: Int) -> Bool { @tokens.get(at)?.is_joined else false }
+pub fn Passage.is_joined(self, at: Int) -> Bool { @tokens.get(at)?.gap == :nothing }
+
+// Whether there's a wide gap before this token, as between a table's columns. That ends a number.
+pub fn Passage.is_apart(self, at: Int) -> Bool { @tokens.get(at)?.gap == :wide }
 
 // Whether this token is the symbol, with no space on either side, as the colon in 9:30 is.
 pub fn Passage.is_joint(self, at: Int, symbol: Str) -> Bool {

@@ -109,6 +109,7 @@ fn with_half(passage: Passage, quantity: Quantity, found: Found) -> Found? {
 // "Five dollars and fifty cents" is one amount.
 fn with_cents(passage: Passage, dollars: Quantity, found: Found) -> Found? {
   if not passage.follows(found.to, "dollar|dollars") or dollars.size.fraction != "" { return none }
+  if passage.is_apart(found.to) { return none }
   start = passage.skip_hyphen(passage.after_compound(found.to, "and|et") else found.to)
   count = try read_count(passage, start)
   to = try passage.after_compound(count.end, "cent|cents")

@@ -48,6 +48,8 @@ test "a tab or two spaces end a number, and one space doesn't" {
   expect french("Classe 1\t120 $; Classe 1  120 $") == "1; $120; 1; $120"
   expect french("Classe 1 120 $") == "$1,120"
   expect french("120  $; 30  jours") == "$120; 30 days"
+  expect english("Class 1\t$  120\tM-F; $2.5  million") == "1; $120; $2,500,000"
+  expect french("quatre\tvingt; 50 $\tAméricains") == "4; 20; $50"
 }
 
 test "other units are read too" {

@@ -71,6 +71,7 @@ fn read_single(passage: Passage, at: Int) -> Found? {
 fn read_noon_or_midnight(passage: Passage, at: Int) -> Found? {
   if passage.follows(at, "apres-|avant-") { return none }
   word = passage.skip(at, "12|12:00|twelve")
+  if word > at and passage.is_apart(word) { return none }
   end = try passage.after(word, "noon|midday|midi|midnight|minuit")
   hour = if passage.starts(word, "midnight|minuit") { 0 } else { 12 }
   (minute, to) = read_french_minutes(passage, end) else (0, end)
@@ -102,6 +103,7 @@ fn read_face(passage: Passage, at: Int) -> Face? {
 // The number after the hour is its minutes, unless it counts something else, as in "9 h 15 $".
 fn read_french_minutes(passage: Passage, at: Int) -> (Int, Int)? {
   if passage.language == :english and not passage.follows(at, "h") { return none }
+  if passage.is_apart(at) { return none }
   found = try read_lone_quantity(passage, at)
   if read_full_month(passage, found.to) is not none { return none }
   :quantity(Quantity { size, unit: :bare | :minutes, is_negative: false }) =

@@ -1,6 +1,7 @@
 // Reads the words round a number: its currency, its scale and its unit.
 import ../language { Language }
 import ../unit { Unit }
+import ./counts { read_count }
 import ./passage { Passage }
 
 // `power` is 6 for millions, and -2 for cents.
@@ -17,6 +18,8 @@ pub fn read_currency_prefix(passage: Passage, at: Int) -> Wrapping? {
 
 // Reads what follows a number, given the currency that came before it, or :bare.
 pub fn read_ending(passage: Passage, at: Int, prefix: Unit) -> Wrapping {
+  if starts_next_column(passage, at) { return Wrapping { unit: prefix, end: at } }
+
   var ending = if prefix == :bare {
     read_suffix(passage, at)
   } else {
@@ -27,13 +30,23 @@ pub fn read_ending(passage: Passage, at: Int, prefix: Unit) -> Wrapping {
   ending
 }
 
+// A unit or a scale can follow a wide gap, but not if it starts another number, as in "$ 45".
+fn starts_next_column(passage: Passage, at: Int) -> Bool {
+  if not passage.is_apart(at) { return false }
+  prefix = if passage.language == :english { read_currency_prefix(passage, at) } else { none }
+  read_count(passage, prefix?.end else at) is not none
+}
+
 // Reads one more word that says which dollars an amount is in, as in "$5 US" and "5 $ CA".
 fn read_dollar_word(passage: Passage, amount: Wrapping) -> Wrapping? {
   if amount.unit is not :dollars | :us_dollars { return none }
 
   // The letters in "$50 US$40" belong to the next amount.
   at = amount.end
-  if passage.is_joint(at + 1, "$") { return none }
+  if passage.is_joint(at + 1, "$") or starts_next_column(passage, at) { return none }
+
+  // Of these words, only "US" is looked for in a table's next column.
+  if passage.is_apart(at) and not passage.starts(at, "us|usd|u.s.") { return none }
   if passage.after_compound(at, "us|usd|u.s.|americain|americains") is some(end) {
     return Wrapping { ..amount, unit: :us_dollars, end }
   }
@@ -56,7 +69,9 @@ fn read_dollar_word(passage: Passage, amount: Wrapping) -> Wrapping? {
 fn read_after_price(passage: Passage, at: Int, currency: Unit) -> Wrapping {
   word = passage.skip_hyphen(at)
   is_abbreviated = (word == at and passage.is_joined(at))
-    or (passage.plain(word) == "m" and passage.typed(word, word + 1) == "M")
+    or (passage.plain(word) == "m"
+      and passage.typed(word, word + 1) == "M"
+      and not passage.is_apart(at))
   power = scale_word(passage.language, passage.plain(word))
     else if is_abbreviated { scale_letter(passage.plain(word)) } else { none }
   Wrapping { unit: currency, power: power else 0, end: if power is none { at } else { word + 1 } }
@@ -83,7 +98,7 @@ fn read_suffix(passage: Passage, at: Int) -> Wrapping {
 pub fn read_unit(passage: Passage, at: Int) -> Wrapping? {
   // In "Zone 2 $50", the sign belongs to the next number.
   starts_price = passage.has(at + 1, :digits) and passage.is_joined(at + 1)
-  if starts_price and passage.starts(at, "$|€") { return none }
+  if (starts_price and passage.starts(at, "$|€")) or starts_next_column(passage, at) { return none }
   if passage.after_compound(at, "¢|cent|cents") is some(end) {
     return Wrapping { unit: :dollars, power: -2, end }
   }
