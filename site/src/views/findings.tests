@@ -113,3 +113,11 @@ test "a pasted table's columns stay apart" {
   expect compare(tab, "Class 1\t$1,120", "Classe 1\t120 $") == "Facts differ"
   expect tab.texts(css(".difference h3")) == ["Amount differs"]
 }
+
+test "the word us is no currency" {
+  tab = open_tab("/")
+  expect compare(tab, "Send us $50", "Envoyez-nous 50 $") == "Ready for review"
+  expect tab.texts(css(".matches li")) == ["$50 = 50 $"]
+  expect compare(tab, "Send us $50", "Envoyez-nous 50 $ US") == "Facts differ"
+  expect tab.texts(css(".difference h3")) == ["Amount differs"]
+}
