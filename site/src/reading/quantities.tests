@@ -188,3 +188,21 @@ test "a quantity is one fact of the right value, whichever of its spaces are hyp
       == [(words, :quantity(quantity))]
   }
 }
+
+test "an amount is American just when it's marked so, and takes in no word beside it" {
+  for amount in ["$50", "$ 50", "$2.5-million", "$10-20", "$2 to $3 million", "50 dollars"] {
+    alone = facts_in(amount, :english).map(fact => (fact.words, fact.value))
+    for word in ["us", "Us", "them", "bus", "C", "can"] {
+      for text in ["Send {word} {amount} now", "the {amount} {word} residents pay"] {
+        expect facts_in(text, :english).map(fact => (fact.words, fact.value)) == alone
+      }
+    }
+  }
+
+  for text in ["US$50", "US $50", "$50 US", "us$50", "USD 50", "$50 U.S.", "50 US dollars"] {
+    expect english("Send us {text}") == "US$50"
+  }
+
+  for text in ["US$10-20", "US $10-20", "USD $10-20"] { expect english(text) == "US$10; US$20" }
+  expect french("50 $ US, 50 $US, 50 $ us, 50 dollars US") == "US$50; US$50; US$50; US$50"
+}
