@@ -60,7 +60,8 @@ and doesn't convert units or read ordinals that are spelled out, apart from a Fr
 gazetteer. A reviewer's name is a label, and not a sign-in.
 
 A tab, or two spaces or more, ends a number, though a unit or a word such as "million" may still
-follow. One space doesn't, so `Classe 1 120 $` is read as $1,120.
+follow. One space doesn't, so `Classe 1 120 $` is read as $1,120. The word "us" is no currency, but
+in capitals it can't be told from one, so `SEND US $50` is American.
 
 ## The code
 

@@ -51,11 +51,8 @@ fn read_range_end(passage: Passage, at: Int) -> Found? {
 
   count = try read_count(passage, at)
   if read_unit(passage, count.end) is not none { return none }
-  ending = read_ending(
-    passage,
-    count.end,
-    if passage.follows(start, "us$") { :us_dollars } else { :dollars },
-  )
+  is_american = read_currency_prefix(passage, start - 2)?.unit == :us_dollars
+  ending = read_ending(passage, count.end, if is_american { :us_dollars } else { :dollars })
   quantity = Quantity { size: (try count.size).shifted(ending.power), unit: ending.unit }
   Found { value: :quantity(quantity), from: at, to: ending.end }
 }

@@ -8,12 +8,21 @@ import ./passage { Passage }
 pub data Wrapping { unit: Unit, power: Int = 0, end: Int }
 
 pub fn read_currency_prefix(passage: Passage, at: Int) -> Wrapping? {
+  if is_ordinary_word(passage, at) { return none }
   if passage.after(at, "$|c$|ca$|can$|cad|cad $") is some(end) {
     return Wrapping { unit: :dollars, end }
   }
 
   if passage.after(at, "us$|usd|usd $") is some(end) { return Wrapping { unit: :us_dollars, end } }
   Wrapping { unit: :euros, end: try passage.after(at, "€") }
+}
+
+// The letters in "send us $50", "a can $50" and "Class C $50" only look like a currency.
+fn is_ordinary_word(passage: Passage, at: Int) -> Bool {
+  passage.plain(at) is "us" | "c" | "ca" | "can"
+    and passage.typed(at, at + 1) is not "US" | "CA" | "CAN"
+    and not (passage.plain(at + 1) == "$" and passage.is_joined(at + 1))
+    and not passage.starts(at + 1, "dollar|dollars")
 }
 
 // Reads what follows a number, given the currency that came before it, or :bare.
@@ -44,6 +53,8 @@ fn read_dollar_word(passage: Passage, amount: Wrapping) -> Wrapping? {
   // The letters in "$50 US$40" belong to the next amount.
   at = amount.end
   if passage.is_joint(at + 1, "$") or starts_next_column(passage, at) { return none }
+
+  if passage.language == :english and is_ordinary_word(passage, at) { return none }
 
   // Of these words, only "US" is looked for in a table's next column.
   if passage.is_apart(at) and not passage.starts(at, "us|usd|u.s.") { return none }
