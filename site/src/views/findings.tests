@@ -121,3 +121,22 @@ test "the word us is no currency" {
   expect compare(tab, "Send us $50", "Envoyez-nous 50 $ US") == "Facts differ"
   expect tab.texts(css(".difference h3")) == ["Amount differs"]
 }
+
+test "a range of dates may have a comma in the middle" {
+  tab = open_tab("/")
+  expect compare(
+    tab,
+    "from Monday, June 7, to Friday, June 11, 2027",
+    "du lundi 7 juin au vendredi 11 juin 2027",
+  ) == "Ready for review"
+  expect tab.texts(css(".matches li"))
+    == ["Monday, June 7 = lundi 7 juin", "Friday, June 11, 2027 = vendredi 11 juin 2027"]
+
+  expect compare(
+    tab,
+    "from Tuesday, June 7, to Friday, June 11, 2027",
+    "du mardi 7 juin, au vendredi 11 juin 2027",
+  ) == "Facts differ"
+  expect tab.texts(css(".reading")) == ["That date is a Monday.", "That date is a Monday."]
+  expect tab.is_disabled("Approve Fees")
+}
