@@ -73,3 +73,42 @@ test "a weekday or a month may stand alone" {
   expect english("Residents May Apply, and up to 5 may march") == "5"
   expect french("sept jours") == "7 days"
 }
+
+type DayOfYear = Int where 0 <= it <= 340
+type Step = Int where 1 <= it <= 12
+
+fn in_2027(days: Int) -> Date {
+  day = time.Date { year: 2027, month: 1, day: 1 }.plus_days(days) else panic("it's in range")
+  Date { year: 2027, month: Month.all[day.month - 1], day: day.day }
+}
+
+// January 1, 2027 is a Friday.
+fn weekday_of(days: Int) -> Weekday { Weekday.all[(days + 4) % 7] }
+
+test "two linked dates share a year and have their weekdays checked, with a comma or without" (
+  start: DayOfYear,
+  step: Step,
+  weekday: Weekday,
+) {
+  (first, last, last_weekday) = (in_2027(start), in_2027(start + step), weekday_of(start + step))
+  for named in [weekday_of(start), weekday] {
+    opening = if named == weekday_of(start) { first.written(:english) } else { "unclear date" }
+    expected = "{opening}; {last.written(:english)}"
+    for comma in ["", ","] {
+      for link in ["to", "through", "until", "and", "or"] {
+        expect english(
+          "{named.english}, {first.month.english} {first.day}{comma} {link} "
+            + "{last_weekday.english}, {last.written(:english)}"
+        ) == expected
+      }
+
+      month = if first.month == last.month and step > 6 { "" } else { " {first.month.french}" }
+      for link in ["au", "jusqu’au", "et le", "ou le"] {
+        expect french(
+          "{named.french} {first.day}{month}{comma} {link} "
+            + "{last_weekday.french} {last.written(:french)}"
+        ) == expected
+      }
+    }
+  }
+}
