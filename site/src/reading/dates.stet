@@ -18,14 +18,19 @@ data Mention {
   to: Int,
 }
 
-const links = "to|through|until|and|or|, and|, or|au|jusqu'au|et|ou|-|,"
+const links = "to|through|until|and|or|au|jusqu'au|et|ou|-|,"
+
+// A comma is a link by itself, and makes no difference before another.
+fn after_link(passage: Passage, at: Int) -> Int? {
+  passage.after(passage.skip(at, ","), links) else passage.after(at, ",")
+}
 
 pub fn read_dates(passage: Passage, at: Int) -> List<Found> {
   if read_in_digits(passage, at) is some(found) { return [found] }
 
   var mentions = read_one_month(passage, at)
   while mentions.last() is some(last) and last.year is none {
-    more = read_one_month(passage, passage.after(last.to, links) else break)
+    more = read_one_month(passage, after_link(passage, last.to) else break)
     if more.is_empty() { break }
     mentions.extend(more)
   }
@@ -64,7 +69,7 @@ fn read_month_first(passage: Passage, at: Int) -> List<Mention> {
   var days: List<Mention> = [Mention { ..opening, month, day, to }.with_year(passage)]
   var count = 1
   while days.last() is some(last) and last.year is none {
-    next = read_bare_day(passage, passage.after(last.to, links) else break) else break
+    next = read_bare_day(passage, after_link(passage, last.to) else break) else break
     is_day = next.day > last.day
       and stands_alone(passage, next.date_from)
       and read_month(passage, next.to) is none
@@ -96,7 +101,7 @@ fn read_days_first(passage: Passage, at: Int) -> List<Mention> {
       or passage.is_joint(mention.to, "-")
     if days.is_empty() and not is_introduced { return [] }
     days.push(mention)
-    next = passage.after(mention.to, links) else return []
+    next = after_link(passage, mention.to) else return []
   }
 }
 
