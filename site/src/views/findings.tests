@@ -140,3 +140,16 @@ test "a range of dates may have a comma in the middle" {
   expect tab.texts(css(".reading")) == ["That date is a Monday.", "That date is a Monday."]
   expect tab.is_disabled("Approve Fees")
 }
+
+test "the 15th day of March is one date" {
+  tab = open_tab("/")
+  english = "Dated this 15th day of March, 2027"
+  expect compare(tab, english, "Fait le 15 mars 2027") == "Ready for review"
+  expect tab.texts(css(".matches li")) == ["15th day of March, 2027 = 15 mars 2027"]
+
+  expect compare(tab, english, "Fait le 16e jour de mars 2027") == "Facts differ"
+  expect tab.texts(css(".difference h3")) == ["Date differs"] and tab.is_disabled("Approve Fees")
+  expect tab.count(css("#pair-fees form")) == 0
+  tab.click(css(".side:last-child button"))
+  expect tab.value("Fees in French") == "Fait le 15\u{a0}mars 2027"
+}
