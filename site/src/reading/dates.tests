@@ -1,5 +1,6 @@
 import time
-import ./helpers { english, french }
+import ../language { Language }
+import ./helpers { english, facts_in, french }
 
 test "a date is read in each language's order" {
   for text in [
@@ -111,4 +112,40 @@ test "two linked dates share a year and have their weekdays checked, with a comm
       }
     }
   }
+}
+
+fn dates_stated(text: Str, language: Language) -> List<(Text, Value)> {
+  facts_in(text, language).map(fact => (fact.words, fact.value))
+}
+
+test "every day of the year is one whole date in the legal style of each language" {
+  for days in 0..365 {
+    date = in_2027(days)
+    ending = match date.day {
+      1 | 21 | 31 => "st"
+      2 | 22 => "nd"
+      3 | 23 => "rd"
+      else => "th"
+    }
+
+    words = "{date.day}{ending} day of {date.month.english}, 2027"
+    expect dates_stated("Dated this {words}.", :english) == [(words, :date(date))]
+
+    of = if date.month is :april | :august | :october { "d’" } else { "de " }
+    for suffix in if date.day == 1 { ["er", "ᵉʳ", "ER"] } else { ["e", "ᵉ", "ème"] } {
+      mots = "{date.day}{suffix} jour {of}{date.month.french} 2027"
+      expect dates_stated("Fait le {mots}.", :french) == [(mots, :date(date))]
+    }
+  }
+}
+
+test "the legal style has lists and weekdays too, and a count of days is no date" {
+  expect english("the 15th and 16th days of March, 2027") == "March 15, 2027; March 16, 2027"
+  expect french("les 15e et 16e jours du mois de mars 2027") == "March 15, 2027; March 16, 2027"
+  expect english("March 3 to 15th day of April, 2027") == "March 3, 2027; April 15, 2027"
+  expect english("Tuesday, the 15th day of March, 2027") == "unclear date"
+  expect english("the first day of March 2027") == "March 1, 2027"
+  expect french("le premier jour de mars 2027") == "March 1, 2027"
+  expect english("the first days of March, 15 days of March") == "March; 15 days; March"
+  expect french("les premiers jours de mars, 15 jours de mars") == "March; 15 days; March"
 }
