@@ -55,8 +55,8 @@ The proofs assume that reading a text comes to an end. The layout of a printout 
 
 The form compares facts and not meaning, so it can't tell "open" from "fermé". That's what the review
 is for. It follows Canadian conventions, takes every dollar for a Canadian one unless it's marked US,
-and doesn't convert units or read ordinals that are spelled out, apart from a French date's
-"premier". The built-in names are a sample for New Brunswick, and haven't been checked against a
+and doesn't convert units or read ordinals that are spelled out, apart from a date's "premier" or
+"first day of". The built-in names are a sample for New Brunswick, and haven't been checked against a
 gazetteer. A reviewer's name is a label, and not a sign-in.
 
 A tab, or two spaces or more, ends a number, though a unit or a word such as "million" may still

@@ -39,8 +39,14 @@ fn read_short_month(passage: Passage, at: Int) -> (Month, Int)? {
 
 pub fn read_day(passage: Passage, at: Int) -> (Int, Int)? {
   if passage.language == :french and passage.starts(at, "premier") { return (1, at + 1) }
+
+  // This is how English says "le premier jour de mars".
+  if passage.starts(at, "first day of") and not passage.follows(at, "twenty|thirty|twenty-|thirty-") {
+    return (1, at + 1)
+  }
+
   day = try passage.number(at, 1, 2)
-  is_ordinal = passage.is_joined(at + 1) and passage.starts(at + 1, "st|nd|rd|th|er")
+  is_ordinal = passage.is_joined(at + 1) and passage.starts(at + 1, "st|nd|rd|th|er|e|eme|ieme")
   (day, if is_ordinal { at + 2 } else { at + 1 })
 }
 

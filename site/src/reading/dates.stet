@@ -72,7 +72,7 @@ fn read_month_first(passage: Passage, at: Int) -> List<Mention> {
     next = read_bare_day(passage, after_link(passage, last.to) else break) else break
     is_day = next.day > last.day
       and stands_alone(passage, next.date_from)
-      and read_month(passage, next.to) is none
+      and read_month(passage, skip_to_month(passage, next.to)) is none
     if not is_day { break }
     days.push(Mention { ..next, month }.with_year(passage))
 
@@ -107,11 +107,21 @@ fn read_days_first(passage: Passage, at: Int) -> List<Mention> {
 
 // In "Route 10 March 5", the month goes with the number after it.
 fn read_month_after_day(passage: Passage, at: Int) -> (Month, Int)? {
-  start = if passage.is_joint(at, "-") { at + 1 } else { passage.skip(at, "of") }
+  start = if passage.is_joint(at, "-") { at + 1 } else { skip_to_month(passage, at) }
   (month, to) = try read_month(passage, start)
   has_own_day =
     passage.language == :english and read_day(passage, to) is not none and stands_alone(passage, to)
   if has_own_day { none } else { (month, to) }
+}
+
+const day_of = "day of|days of|day of the month of|jour de|jour d'|jours de|jours d'|"
+  + "jour du mois de|jour du mois d'|jours du mois de|jours du mois d'"
+
+// Steps from the end of a day to its month. "15th day of March" is a date, and "15 days of March"
+// isn't.
+fn skip_to_month(passage: Passage, at: Int) -> Int {
+  is_ordinal = passage.has(at - 1, :word)
+  passage.skip(if is_ordinal { passage.skip(at, day_of) } else { at }, "of")
 }
 
 fn read_opening(passage: Passage, at: Int) -> Mention {

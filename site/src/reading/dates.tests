@@ -146,6 +146,7 @@ test "the legal style has lists and weekdays too, and a count of days is no date
   expect english("Tuesday, the 15th day of March, 2027") == "unclear date"
   expect english("the first day of March 2027") == "March 1, 2027"
   expect french("le premier jour de mars 2027") == "March 1, 2027"
+  expect english("the twenty-first day of March") == "20; March"
   expect english("the first days of March, 15 days of March") == "March; 15 days; March"
   expect french("les premiers jours de mars, 15 jours de mars") == "March; 15 days; March"
 }
