@@ -153,3 +153,18 @@ test "the 15th day of March is one date" {
   tab.click(css(".side:last-child button"))
   expect tab.value("Fees in French") == "Fait le 15\u{a0}mars 2027"
 }
+
+test "a list of weekdays goes with the days after it" {
+  tab = open_tab("/")
+  english = "Saturday and Sunday, June 5 and 6, 2027"
+  for french in [
+    "le samedi 5 et le dimanche 6 juin 2027",
+    "les samedi et dimanche 5 et 6 juin 2027",
+  ] {
+    expect compare(tab, english, french) == "Ready for review"
+    expect tab.count(css(".matches li")) == 2
+  }
+
+  expect compare(tab, english, "les vendredi et dimanche 5 et 6 juin 2027") == "Facts differ"
+  expect tab.texts(css(".reading")) == ["reads as June 5, 2027", "That date is a Saturday."]
+}
