@@ -31,6 +31,14 @@ test "a day isn't corrected if that would strand the year that it shares" {
     == "March 3 to March 6, 2027"
 }
 
+test "a day isn't corrected if that would leave its listed weekday wrong or unchecked" {
+  weekend = "Saturday and Sunday, June 5 and 6, 2027"
+  expect corrected(weekend, "les 5 et 13 juin 2027", :english)
+    == "Saturday and Sunday, June 5 and June 13, 2027"
+  expect corrected(weekend, "les 5 et 7 juin 2027", :english) is none
+  expect corrected(weekend, "le 5 juin 2027 et le 7 juin", :english) is none
+}
+
 test "a name that wasn't translated gets its official form" {
   expect corrected("Grand-Sault", "Grand Falls", :french) == "Grand-Sault"
 }

@@ -150,3 +150,67 @@ test "the legal style has lists and weekdays too, and a count of days is no date
   expect english("the first days of March, 15 days of March") == "March; 15 days; March"
   expect french("les premiers jours de mars, 15 jours de mars") == "March; 15 days; March"
 }
+
+// "a, b and c"
+fn listed(items: [Text], last_link: Str) -> Text {
+  "{items[..items.size - 1].join(", ")} {last_link} {items[items.size - 1]}"
+}
+
+// Leaves the month off each day that can take it from a neighbour.
+fn list_of_days(dates: [Date], language: Language) -> Text {
+  var items = List<Text>()
+  for at, date in dates {
+    items.push(match language {
+      :english if dates.get(at - 1)?.month != date.month => "{date.month.english} {date.day}"
+      :french if dates.get(at + 1)?.month != date.month => "{date.day} {date.month.french}"
+      else => "{date.day}"
+    })
+  }
+
+  if language == :english { "{listed(items, "and")}, 2027" } else { "{listed(items, "et")} 2027" }
+}
+
+type Start = Int where 0 <= it <= 300
+type Steps = List<Step> where 1 <= it.size <= 4
+
+test "each weekday of a list is checked against its own day" (
+  start: Start,
+  steps: Steps,
+  changed: u8,
+  weekday: Weekday,
+) {
+  var days: List<Int> = [start]
+  for step in steps { days.push(days[days.size - 1] + step) }
+  dates = days.map(in_2027)
+  var weekdays = days.map(weekday_of), expected = dates.map(date => date.written(:english))
+  for _ in 0..2 {
+    names = listed(weekdays.map(day => Text(day.english)), "and")
+    noms = listed(weekdays.map(day => Text(day.french)), "et")
+    expect english("{names}, {list_of_days(dates, :english)}") == expected.join("; ")
+    expect french("les {noms} {list_of_days(dates, :french)}") == expected.join("; ")
+
+    at = Int(changed) % days.size
+    if weekdays[at] != weekday { expected[at] = "unclear date" }
+    weekdays[at] = weekday
+  }
+}
+
+test "a list of weekdays is read in its other forms, but only before as many days" {
+  weekend = "June 5, 2027; June 6, 2027"
+  expect english("Saturday and Sunday, the 5th and 6th of June, 2027") == weekend
+  expect english("Saturday to Sunday, June 5–6, 2027") == weekend
+  expect french("le samedi et le dimanche, les 5 et 6 juin 2027") == weekend
+  expect french("les samedi et dimanche 5 et 6 et le lundi 7 juin 2027")
+    == "{weekend}; June 7, 2027"
+  expect french("le 1er juin et les samedi et dimanche 5 et 6 juin 2027")
+    == "June 1, 2027; {weekend}"
+  expect english("Friday and Saturday, December 31, 2027, and January 1, 2028")
+    == "December 31, 2027; January 1, 2028"
+  expect english("Saturday and Sunday, June 5 and 6") == "Saturday; Sunday; June 5; June 6"
+
+  expect english("Friday and Saturday, June 5, 2027") == "Friday; June 5, 2027"
+  expect english("Friday, Saturday and Sunday, June 5 and 6, 2027")
+    == "Friday; Saturday; unclear date; June 6, 2027"
+  expect english("Saturday and Sunday, June 5, 6 and 7, 2027")
+    == "Saturday; unclear date; June 6, 2027; June 7, 2027"
+}
