@@ -34,13 +34,14 @@ pub fn propose(
 
   if not reads_rightly { return none }
 
-  // Days in a list share their month and year, and "March 4, 2027 to 5, 2027" leaves one stranded.
-  strands_day = value.kind() == :date
-    and count_dates(facts) < count_dates(read_line(before[line_start..], language, directory))
-  if strands_day { none } else { Correction { language, words, before, after } }
+  // Days in a list share their words, so rewriting one could leave a day, a year or a weekday
+  // stranded, as in "March 4, 2027 to 5, 2027".
+  strands_piece = value.kind() == :date
+    and count_others(facts) > count_others(read_line(before[line_start..], language, directory))
+  if strands_piece { none } else { Correction { language, words, before, after } }
 }
 
-fn count_dates(facts: [Fact]) -> Int { facts.count(fact => fact.value.kind() == :date) }
+fn count_others(facts: [Fact]) -> Int { facts.count(fact => fact.value.kind() != :date) }
 
 // The facts in a text's first line.
 fn read_line(text: Str, language: Language, directory: Directory) -> List<Fact> {

@@ -41,7 +41,8 @@ pub fn read_day(passage: Passage, at: Int) -> (Int, Int)? {
   if passage.language == :french and passage.starts(at, "premier") { return (1, at + 1) }
 
   // This is how English says "le premier jour de mars".
-  if passage.starts(at, "first day of") and not passage.follows(at, "twenty|thirty|twenty-|thirty-") {
+  if passage.starts(at, "first day of")
+      and not passage.follows(at, "twenty|thirty|twenty-|thirty-") {
     return (1, at + 1)
   }
 

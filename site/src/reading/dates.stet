@@ -8,8 +8,10 @@ import ./passage { Passage }
 
 // One day in a list of them, which may leave its month and its year to its neighbours.
 // It starts at `from` with its weekday, if it has one, and the rest starts at `date_from`.
+// A weekday that `is_listed` with others has their words between it and its day.
 data Mention {
   weekday: Weekday?,
+  is_listed: Bool = false,
   month: Month? = none,
   day: Int = 0,
   year: Int? = none,
@@ -28,15 +30,16 @@ fn after_link(passage: Passage, at: Int) -> Int? {
 pub fn read_dates(passage: Passage, at: Int) -> List<Found> {
   if read_in_digits(passage, at) is some(found) { return [found] }
 
-  var mentions = read_one_month(passage, at)
+  var mentions = read_weekday_list(passage, at) else read_one_month(passage, at, is_linked: false)
   while mentions.last() is some(last) and last.year is none {
-    more = read_one_month(passage, after_link(passage, last.to) else break)
+    next = after_link(passage, last.to) else break
+    more = read_weekday_list(passage, passage.skip(next, "les")) else read_one_month(passage, next)
     if more.is_empty() { break }
     mentions.extend(more)
   }
 
   share_years(edit mentions)
-  mentions.flat_map(mention => mention.facts())
+  mentions.flat_map(mention => mention.facts()).sorted_by(found => found.from)
 }
 
 // Reads a weekday or a month that has no day with it.
@@ -55,10 +58,58 @@ pub fn read_day_or_month(passage: Passage, at: Int) -> Found? {
   if could_be_verb { none } else { Found { value: :month(month, none), from: at, to } }
 }
 
-// Reads days that share a month, and gives it to each of them.
-fn read_one_month(passage: Passage, at: Int) -> List<Mention> {
+// Reads several weekdays and as many days, which go together in order, as in "Saturday and Sunday,
+// June 5 and 6".
+fn read_weekday_list(passage: Passage, at: Int) -> List<Mention>? {
+  first = read_opening(passage, at)
+  if first.weekday is none { return none }
+
+  // A list is counted from its first weekday. The longest link is ", jusqu'au".
+  for earlier in first.from - 5..first.from {
+    if next_weekday(passage, earlier)?.from == first.from { return none }
+  }
+
+  var openings: List<Mention> = [first]
+  while next_weekday(passage, openings[openings.size - 1].from) is some(next) {
+    openings.push(next)
+  }
+
+  if openings.size == 1 { return none }
+
+  var days = read_one_month(passage, openings[openings.size - 1].from)
+  while days.size < openings.size {
+    more = read_one_month(passage, try after_link(passage, (try days.last()).to))
+    if more.is_empty() { return none }
+    days.extend(more)
+  }
+
+  // A day that has its own weekday is past the end of the list.
+  count = 1 + (days[1..].find_where(day => day.weekday is not none) else days.size - 1)
+  if count != openings.size { return none }
+  for index, opening in openings {
+    days[index] = Mention {
+      ..days[index],
+      weekday: opening.weekday,
+      is_listed: true,
+      from: opening.from,
+    }
+  }
+
+  days
+}
+
+// If there's a weekday here that's linked to another, reads the other.
+fn next_weekday(passage: Passage, at: Int) -> Mention? {
+  (_, end) = try read_weekday(passage, at)
+  next = read_opening(passage, try after_link(passage, end))
+  if next.weekday is none { none } else { next }
+}
+
+// Reads days that share a month, and gives it to each of them. `is_linked` says that a date comes
+// just before them.
+fn read_one_month(passage: Passage, at: Int, is_linked: Bool = true) -> List<Mention> {
   days = read_month_first(passage, at)
-  if days.is_empty() { read_days_first(passage, at) } else { days }
+  if days.is_empty() { read_days_first(passage, at, is_linked) } else { days }
 }
 
 fn read_month_first(passage: Passage, at: Int) -> List<Mention> {
@@ -78,14 +129,20 @@ fn read_month_first(passage: Passage, at: Int) -> List<Mention> {
 
     // A list doesn't end on a comma or a loose dash, as "March 3, 15 Main Street" would.
     is_loose = passage.follows(next.from, ",|-") and not passage.is_joint(last.to, "-")
-    if not is_loose { count = days.size }
+    if not is_loose or leads_to_month(passage, next.to) { count = days.size }
   }
 
   days.truncate(count)
   days
 }
 
-fn read_days_first(passage: Passage, at: Int) -> List<Mention> {
+// Whether a list goes on into another month, as in "June 29, 30 and July 1".
+fn leads_to_month(passage: Passage, end: Int) -> Bool {
+  (_, day_at) = read_month(passage, after_link(passage, end) else return false) else return false
+  read_day(passage, day_at) is not none
+}
+
+fn read_days_first(passage: Passage, at: Int, is_linked: Bool) -> List<Mention> {
   var days = List<Mention>(), next = at
   loop {
     mention = read_bare_day(passage, next) else return []
@@ -96,7 +153,8 @@ fn read_days_first(passage: Passage, at: Int) -> List<Mention> {
     }
 
     // The 10 in "route 10, 15 mars" isn't a day.
-    is_introduced = mention.date_from > at
+    is_introduced = is_linked
+      or mention.date_from > at
       or passage.follows(at, "du|le|les|des|from|between|on|the|:")
       or passage.is_joint(mention.to, "-")
     if days.is_empty() and not is_introduced { return [] }
@@ -128,7 +186,7 @@ fn read_opening(passage: Passage, at: Int) -> Mention {
   start = if passage.follows(at, links) { passage.skip(at, "le") } else { at }
   (weekday, end) = read_weekday(passage, start)
     else return Mention { weekday: none, from: start, date_from: start, to: start }
-  to = passage.skip(passage.skip(end, ","), "the|le")
+  to = passage.skip(passage.skip(end, ","), "the|le|les")
   Mention { weekday, from: start, date_from: to, to }
 }
 
@@ -170,7 +228,7 @@ fn Mention.facts(self) -> List<Found> {
     :unclear(:date, :wrong_weekday(actual))
   }
 
-  [Found { value, from: @from, to: @to }]
+  [Found { value, from: if @is_listed { @date_from } else { @from }, to: @to }]
 }
 
 fn checked(date: Date) -> Value {
