@@ -168,3 +168,18 @@ test "a list of weekdays goes with the days after it" {
   expect compare(tab, english, "les vendredi et dimanche 5 et 6 juin 2027") == "Facts differ"
   expect tab.texts(css(".reading")) == ["reads as June 5, 2027", "That date is a Saturday."]
 }
+
+test "every hour in a list is a time" {
+  tab = open_tab("/")
+  expect compare(tab, "at 1, 3 and 7 p.m.", "à 13 h, 15 h et 19 h") == "Ready for review"
+  expect tab.texts(css(".matches li")) == ["1 = 13 h", "3 = 15 h", "7 p.m. = 19 h"]
+  for french in ["à 14 et 19 h", "à 14 h et à 19 h"] {
+    expect compare(tab, "at 2 and 7 p.m.", french) == "Ready for review"
+  }
+
+  expect compare(tab, "at 2 and 7 p.m.", "à 2 et 19 h") == "Facts differ"
+  expect tab.texts(css(".difference h3")) == ["Time differs"]
+  expect tab.texts(css(".reading")) == ["reads as 2 p.m.", "reads as 2 a.m."]
+  tab.click(css(".side:last-child button"))
+  expect tab.value("Fees in French") == "à 14\u{a0}h et 19 h"
+}
