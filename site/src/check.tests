@@ -48,6 +48,19 @@ test "the English settles what ambiguous French hours mean" {
   expect report("at 4 a.m.", "pendant 4 heures") == ["4 a.m. ≠ nothing", "nothing ≠ 4 heures"]
 }
 
+test "a listed French hour is no length of time, unless the words round it say so" {
+  expect findings("at 1 p.m. for 3 hours", "à 13 h et 3 heures").any(is_conflict)
+  for (english, french) in [
+    ("at 2 p.m., 2 hours before the vote", "à 14 h, 2 heures avant le vote"),
+    ("2 or 3 hours away", "à 2 ou 3 heures de route"),
+    ("up to 2 or 3 hours", "jusqu’à 2 ou 3 heures"),
+    ("2 or 3 hours ago", "il y a 2 ou 3 heures"),
+    ("2 to 4 or 5 hours", "de 2 à 4 ou 5 heures"),
+  ] {
+    expect findings(english, french).all(finding => finding.is_match())
+  }
+}
+
 test "a date, a time, an amount or a percentage that doesn't match is a conflict" {
   expect findings("May 1, 9 a.m., $5, 5%", "").all(is_conflict)
   expect not findings("Dieppe, 555-0142, 30 days, example.ca, Monday", "").any(is_conflict)
