@@ -56,6 +56,7 @@ test "a listed French hour is no length of time, unless the words round it say s
     ("up to 2 or 3 hours", "jusqu’à 2 ou 3 heures"),
     ("2 or 3 hours ago", "il y a 2 ou 3 heures"),
     ("2 to 4 or 5 hours", "de 2 à 4 ou 5 heures"),
+    ("8 a.m. to 4 p.m., 8 hours in all", "de 8 h à 16 h, 8 heures en tout"),
   ] {
     expect findings(english, french).all(finding => finding.is_match())
   }

@@ -8,7 +8,7 @@ import ./found { Found }
 import ./passage { Passage }
 import ./quantities { read_quantity }
 import ./references { read_reference }
-import ./times { read_time }
+import ./times { read_time, read_time_list }
 import ./wrapping { is_scale }
 
 // The facts are in the order of the text, and don't overlap.
@@ -41,6 +41,9 @@ fn read_at(passage: Passage, at: Int, directory: Directory) -> List<Found> {
 
   dates = read_dates(passage, at)
   if not dates.is_empty() { return dates }
+
+  times = read_time_list(passage, at)
+  if not times.is_empty() { return times }
 
   found = read_day_or_month(passage, at)
     else read_time(passage, at)

@@ -126,6 +126,10 @@ fn read_half(passage: Passage, face: Face) -> (Half, Int)? {
     return none
   }
 
+  read_part_of_day(passage, face)
+}
+
+fn read_part_of_day(passage: Passage, face: Face) -> (Half, Int)? {
   if passage.after(face.to, morning) is some(end) { return (:am, end) }
   (:pm, try passage.after(face.to, later))
 }
@@ -172,14 +176,108 @@ fn read_range_start(passage: Passage, at: Int) -> Found? {
   end = try read_single(passage, next)
   :time(end_time) = end.value else return none
   found = Found { value: face.on_24_hour_clock(), from: at, to: face.to }
-  if passage.language == :french {
-    return Found { ..found, other_reading: end.other_reading.map(_ => face.as_duration()) }
+  is_on_dial = gives_half(passage, end)
+  if is_on_dial and face.last_before(end_time) is some(value) { return Found { ..found, value } }
+  if passage.language == :english { return none }
+  Found { ..found, other_reading: end.other_reading.map(_ => face.as_duration()) }
+}
+
+// Whether a time is on the 12-hour clock, and so gives a half of the day to the hours before it.
+// Otherwise they're on the 24-hour clock too.
+fn gives_half(passage: Passage, time: Found) -> Bool {
+  match passage.language {
+    :english =>
+      not passage.has(time.to - 1, :digits) or read_range_start(passage, time.from) is not none
+    :french =>
+      read_face(passage, time.from) is some(face) and read_part_of_day(passage, face) is not none
+  }
+}
+
+const list_links = ",|and|or|et|ou|, and|, or|, et|, ou"
+
+// Reads two or more times after "at" or "à", as in "at 1, 3 and 7 p.m.".
+pub fn read_time_list(passage: Passage, at: Int) -> List<Found> {
+  lead = if passage.language == :english { "at" } else { "a" }
+  if passage.plain(at - 1) != lead or may_lead_lengths(passage, at) { return [] }
+
+  var items = List<(Face?, Found?)>(), next = at
+  loop {
+    (face, own) = (read_face(passage, next), read_listed_time(passage, next))
+    end = own?.to else face?.to else break
+    items.push((face, own))
+    next = passage.skip(passage.after(end, list_links) else break, lead)
   }
 
-  // A range that ends on the 24-hour clock starts on it too.
-  if passage.has(end.to - 1, :digits) { return none }
-  (hour, minute) = (try DialHour.of(face.hour), try Minute.of(face.minute else 0))
-  Found { ..found, value: :time(Time.last_before(end_time, hour, minute)) }
+  // An hour depends on the next, so they're read from the last. One that's no time ends the list.
+  var times = List<Found>(), is_on_dial = false
+  for (face, own) in items.reversed() {
+    if times.last() is some(following) and face is some(short) and short.is_cut_short(own) {
+      if complete(passage, short, following, is_on_dial) is some(time) {
+        times.push(time)
+      } else {
+        times.clear()
+      }
+    } else if own is some(time) {
+      times.push(time)
+      is_on_dial = gives_half(passage, time)
+    } else {
+      times.clear()
+    }
+  }
+
+  if times.size < 2 { [] } else { times.reversed() }
+}
+
+// An "à" opens no list of times in "jusqu'à 2 ou 3 heures", or in the middle of a range.
+fn may_lead_lengths(passage: Passage, at: Int) -> Bool {
+  passage.follows(at, "jusqu'a|y a")
+    or passage.follows(at - 1, "h|heure|heures")
+    or (passage.follows(at - 2, "de|h") and read_face(passage, at - 2)?.marker == :nothing)
+}
+
+// Reads a listed time by itself. There a French hour is a length of time only if it goes on as one,
+// as in "à 14 h, 2 heures avant le vote".
+fn read_listed_time(passage: Passage, at: Int) -> Found? {
+  if read_time(passage, at) is some(found) {
+    other = found.other_reading else return found
+    (time, length) = if other is :time(_) { (other, found.value) } else { (found.value, other) }
+    may_be_length = passage.starts(found.to, "de|d'|par|avant|apres|plus tot|plus tard")
+    return Found { ..found, value: time, other_reading: if may_be_length { length } else { none } }
+  }
+
+  face = try read_face(passage, at)
+  (half, to) = try read_part_of_day(passage, face)
+  if face.marker == :nothing { Found { value: face.in_half(half), from: at, to } } else { none }
+}
+
+// Whether an hour has no "p.m." or "h" of its own. `own` is how it reads by itself.
+fn Face.is_cut_short(self, own: Found?) -> Bool {
+  @marker is not :h | :heures and (own?.to else @to) == @to
+}
+
+// Reads an hour that's cut short, by the time that's listed after it.
+fn complete(passage: Passage, face: Face, next: Found, is_on_dial: Bool) -> Found? {
+  if face.hour > 24 { return none }
+  var found = Found { value: face.on_24_hour_clock(), from: face.from, to: face.to }
+  needs_half = passage.language == :english
+    and DialHour.of(face.hour) is not none
+    and read_single(passage, face.from)?.value is not some(:time(_))
+  if next.value is :time(time) {
+    if is_on_dial or needs_half { found.value = face.last_before(time) else found.value }
+  } else if needs_half {
+    found.value = :unclear(:time, :no_half)
+  }
+
+  if face.minute is none {
+    found.other_reading = next.other_reading.map(_ => face.as_duration())
+  }
+
+  found
+}
+
+// Returns none unless the face is one that a 12-hour clock shows.
+fn Face.last_before(self, end: Time) -> Value? {
+  :time(Time.last_before(end, try DialHour.of(@hour), try Minute.of(@minute else 0)))
 }
 
 fn Face.on_24_hour_clock(self) -> Value {

@@ -73,6 +73,7 @@ test "the start of a range takes its half of the day from the end" {
   expect english("9 to noon; 08:00 to 21:00; 10:00 to 23:00")
     == "9 a.m.; 12 p.m.; 8 a.m.; 9 p.m.; 10 a.m.; 11 p.m."
   expect french("de 9 à 17 h; entre 13 et 16 heures") == "9 a.m.; 5 p.m.; 1 p.m.; 4 p.m."
+  expect french("de 7 à 9 h du soir; de 9 à 5 h du soir") == "7 p.m.; 9 p.m.; 9 a.m.; 5 p.m."
   expect french("salle 12 à 14 h") == "12; 2 p.m."
 }
 
@@ -165,7 +166,7 @@ test "listed times may be in words, or end in a range" {
     == "10 a.m.; 12 p.m.; 2 p.m.; 4 p.m."
   expect english("at 7 and 9 in the evening") == "7 p.m.; 9 p.m."
   expect english("at 11, 1 and 3 to 5 p.m.") == "11 a.m.; 1 p.m.; 3 p.m.; 5 p.m."
-  expect english("at 10 and 14:00") == "10 a.m.; 2 p.m."
+  expect english("at 10 and 14:00; at 08:00 and 21:00") == "10 a.m.; 2 p.m.; 8 a.m.; 9 p.m."
   expect french("à 13 heures, 15 heures et 19 heures") == "1 p.m.; 3 p.m.; 7 p.m."
   expect french("à sept et neuf heures du soir") == "7 p.m.; 9 p.m."
 }
