@@ -183,3 +183,15 @@ test "every hour in a list is a time" {
   tab.click(css(".side:last-child button"))
   expect tab.value("Fees in French") == "à 14\u{a0}h et 19 h"
 }
+
+test "a limit is a length of time, and an opening hour isn't" {
+  tab = open_tab("/")
+  expect compare(
+    tab,
+    "Parking is limited to two hours",
+    "Le stationnement est limité à deux heures",
+  ) == "Ready for review"
+  expect tab.texts(css(".matches li")) == ["two hours = deux heures"]
+  expect compare(tab, "The office opens in 2 hours", "Le bureau ouvre à 2 heures") == "Facts differ"
+  expect tab.is_disabled("Approve Fees")
+}
