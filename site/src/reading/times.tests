@@ -185,3 +185,36 @@ test "a number beside a time isn't one, unless it's in a list of them" {
   expect english("at 25, 7 p.m.; Room 2, 7 p.m.") == "25; 7 p.m.; 2; 7 p.m."
   expect french("à 14 h, 15 juin; à 8 h, 24 heures sur 24") == "2 p.m.; June 15; 8 a.m.; 24 hours"
 }
+
+test "hours after a limit or an estimate are only ever a length of time" {
+  for stem in ["limité", "estimé", "évalué", "réduit", "Limité", "ÉVALUÉ", "estime\u{301}"] {
+    for ending in ["", "e", "s", "es"] {
+      for (hours, expected) in [
+        ("2 heures", "2 hours"),
+        ("2 h", "2 hours"),
+        ("une heure", "1 hour"),
+        ("24 heures", "24 hours"),
+        ("deux heures et demie", "2.5 hours"),
+        ("2 heures le matin", "2 hours"),
+        ("2 ou 3 h", "2 hours; 3 hours"),
+        ("2-3 heures", "2 hours; 3 hours"),
+      ] {
+        text = "C’est {stem}{ending} à {hours}."
+        expect french(text) == expected
+        expect facts_in(text, :french).all(fact => fact.other_reading is none)
+      }
+    }
+  }
+}
+
+test "an hour after any other word and à is still a time" {
+  for words in [
+    "Date limite", "Heures limites", "On estime", "On évalue", "Ouvert", "Fixé", "Illimité",
+  ] {
+    expect facts_in("{words} à 2 heures", :french).map(fact => (fact.value, fact.other_reading))
+      == [(:time(Time { hour: 2, minute: 0 }), none)]
+  }
+
+  expect french("limité à 2 heures de 9 h à 17 h") == "2 hours; 9 a.m.; 5 p.m."
+  expect french("réduit à une voie à 14 et 19 h") == "2 p.m.; 7 p.m."
+}
