@@ -63,6 +63,10 @@ A tab, or two spaces or more, ends a number, though a unit or a word such as "mi
 follow. One space doesn't, so `Classe 1 120 $` is read as $1,120. The word "us" is no currency, but
 in capitals it can't be told from one, so `SEND US $50` is American.
 
+Hours after `limité à`, `estimé à`, `évalué à` or `réduit à`, in any gender or number, are a length
+of time. The accent counts, so `date limite à 2 heures` is 2 a.m. So is `fixé à 2 heures`, which has
+to be reworded if it means two hours, as does `réduit à 16 h` if it means 4 p.m.
+
 ## The code
 
 All of it is in site/src, with each file's tests beside it.

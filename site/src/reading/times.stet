@@ -1,4 +1,5 @@
 // Reads times of day, such as "4:30 p.m." and "16 h 30".
+import unicode
 import ../clock { DialHour, Half, Hour, Minute, Time }
 import ../fact { Quantity, Value }
 import ./counts { read_count }
@@ -48,7 +49,7 @@ fn read_single(passage: Passage, at: Int) -> Found? {
   if read_noon_or_midnight(passage, at) is some(found) { return found }
 
   face = try read_face(passage, at)
-  if face.marker is :h | :heures and passage.follows(at, duration_leads) { return none }
+  if face.marker is :h | :heures and is_length(passage, at) { return none }
   if read_half(passage, face) is some((half, to)) {
     return Found { value: face.in_half(half), from: at, to }
   }
@@ -136,6 +137,25 @@ fn read_part_of_day(passage: Passage, face: Face) -> (Half, Int)? {
 
 const duration_leads = "pendant|durant|sous|en|dans|dans les|toutes les|premieres|prochaines|"
   + "delai de|duree de|periode de|preavis de|plus de|moins de|au moins|maximum de|minimum de"
+
+// Whether the words before some hours make them a length of time. A limit covers both ends of a
+// range, as in "limité à 2 ou 3 h".
+fn is_length(passage: Passage, at: Int) -> Bool {
+  passage.follows(at, duration_leads)
+    or follows_limit(passage, at)
+    or (follows_limit(passage, at - 2) and range_end_start(passage, at - 2, at - 1) == at)
+}
+
+// The accent tells "limité à 2 heures" from "date limite à 2 heures".
+fn follows_limit(passage: Passage, at: Int) -> Bool {
+  if passage.plain(at - 1) != "a" or not passage.has(at - 2, :word) { return false }
+  match passage.plain(at - 2).trim_suffix("s") {
+    "limitee" | "estimee" | "evaluee" | "reduit" | "reduite" => true
+    "limite" | "estime" | "evalue" =>
+      unicode.lower(unicode.nfc(passage.typed(at - 2, at - 1))).trim_suffix("s").ends_with("é")
+    else => false
+  }
+}
 
 // French says "4 heures" for both 4 a.m. and four hours. Where the words round it don't settle
 // which, this gives the likelier reading and notes the other.
@@ -228,9 +248,10 @@ pub fn read_time_list(passage: Passage, at: Int) -> List<Found> {
   if times.size < 2 { [] } else { times.reversed() }
 }
 
-// An "à" opens no list of times in "jusqu'à 2 ou 3 heures", or in the middle of a range.
+// An "à" opens no list of times in "jusqu'à 2 ou 3 heures", after a limit, or inside a range.
 fn may_lead_lengths(passage: Passage, at: Int) -> Bool {
   passage.follows(at, "jusqu'a|y a")
+    or follows_limit(passage, at)
     or passage.follows(at - 1, "h|heure|heures")
     or (passage.follows(at - 2, "de|h") and read_face(passage, at - 2)?.marker == :nothing)
 }
