@@ -60,3 +60,13 @@ test "a final notice is locked in every tab, until both languages are reopened" 
   tab.click("Finalize both notices")
   expect tab.texts(css(".paper[lang=en] footer")) == ["Version 2, issued March 1, 2027"]
 }
+
+test "a final notice is printed without the form's logo and buttons" {
+  tab = open_tab("/")
+  approve_example(tab)
+  tab.click("Finalize both notices")
+  expect tab.is_visible("Avis · Notice") and tab.is_visible("Français")
+  tab.set_printing(true)
+  expect not tab.is_visible("Avis · Notice") and not tab.is_visible("Français")
+  expect tab.is_visible(css(".paper[lang=en]")) and tab.is_visible(css(".paper[lang=fr]"))
+}
