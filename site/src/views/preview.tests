@@ -1,4 +1,4 @@
-import test_tabs { css, open_tab }
+import test_tabs { BrowserTab, css, open_tab }
 import ./helpers { approve_example, stage }
 
 with test_tabs
@@ -69,4 +69,34 @@ test "a final notice is printed without the form's logo and buttons" {
   tab.set_printing(true)
   expect not tab.is_visible("Avis · Notice") and not tab.is_visible("Français")
   expect tab.is_visible(css(".paper[lang=en]")) and tab.is_visible(css(".paper[lang=fr]"))
+}
+
+// The words that would be on paper, apart from those of the two notices.
+fn printed_extras(tab: BrowserTab) -> Text {
+  tab.set_printing(true)
+  var rest = tab.texts(css("body")).join("")
+  for paper in tab.texts(css(".paper")) { rest = rest.replace(paper, "") }
+  tab.set_printing(false)
+  rest.trim()
+}
+
+test "a printout has nothing but the two notices, and only a draft's has stamps" {
+  set_time_limit(120s)
+  tab = open_tab("/")
+  tab.click("Preview")
+  expect printed_extras(tab) == ""
+  tab.set_printing(true)
+  expect tab.is_visible("Draft") and tab.is_visible("Ébauche")
+  tab.set_printing(false)
+
+  tab.click("Form")
+  approve_example(tab)
+  tab.click("Finalize both notices")
+  tab.click("Copy text")
+  expect tab.is_visible("Both notices were copied.") and printed_extras(tab) == ""
+  tab.click("Français")
+  tab.resize(390, 800)
+  expect printed_extras(tab) == ""
+  tab.set_printing(true)
+  expect tab.count(css(".paper")) == 2 and tab.count(css(".stamp")) == 0
 }
