@@ -29,6 +29,10 @@
 /* The bar lines up with the form, which is wider than the look's own column. */
 .shell > header { padding-inline: max(1.5rem, (100% - 85rem) / 2) }
 
+@media print {
+  .shell > header { display: none }
+}
+
 /* A tone has an ink for words, a wash for backgrounds and a stronger tint for highlights. */
 .tone-same {
   --ink: light-dark(#1c6640, #8fd9ad);
