@@ -6,6 +6,7 @@ import ./language { Both, Language }
 import ./marking { pieces }
 import ./matching { Finding }
 import ./notice { Section }
+import ./reading/date_parts { read_weekday }
 import ./reading/passage { Passage }
 
 pub type Caution = reordered(Kind) | same_words | unlisted(names: List<Text>)
@@ -54,8 +55,8 @@ fn unlisted_names(texts: Both, findings: [Finding], language: Language) -> List<
 
 fn end_of_capitals(passage: Passage, at: Int) -> Int {
   var end = at
-  while is_capitalized(passage, end) {
-    end += if passage.is_joint(end + 1, "-") and is_capitalized(passage, end + 2) { 2 } else { 1 }
+  while could_be_name(passage, end) {
+    end += if passage.is_joint(end + 1, "-") and could_be_name(passage, end + 2) { 2 } else { 1 }
   }
 
   end
@@ -66,8 +67,11 @@ fn only_opens_sentence(passage: Passage, from: Int, to: Int) -> Bool {
   is_first and to == from + 1 and passage.plain(to) is not "" | "\n" | "," | "."
 }
 
-fn is_capitalized(passage: Passage, at: Int) -> Bool {
-  passage.has(at, :word) and unicode.is_upper(passage.typed(at, at + 1).char_list()[0])
+// A weekday in a list is checked with its date, though it isn't among that fact's words.
+fn could_be_name(passage: Passage, at: Int) -> Bool {
+  passage.has(at, :word)
+    and read_weekday(passage, at) is none
+    and unicode.is_upper(passage.typed(at, at + 1).char_list()[0])
 }
 
 fn without_facts(texts: Both, findings: [Finding], language: Language) -> Text {

@@ -165,6 +165,9 @@ test "a list of weekdays goes with the days after it" {
     expect tab.count(css(".matches li")) == 2
   }
 
+  fill(tab, "Affected places", "Moncton, on {english}", "Moncton, les 5 et 6 juin 2027")
+  expect stage(tab, "Affected places") == "Ready for review" and tab.count(css(".caution")) == 0
+
   expect compare(tab, english, "les vendredi et dimanche 5 et 6 juin 2027") == "Facts differ"
   expect tab.texts(css(".reading")) == ["reads as June 5, 2027", "That date is a Saturday."]
 }
