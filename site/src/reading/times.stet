@@ -208,8 +208,9 @@ fn gives_half(passage: Passage, time: Found) -> Bool {
   match passage.language {
     :english =>
       not passage.has(time.to - 1, :digits) or read_range_start(passage, time.from) is not none
-    :french =>
-      read_face(passage, time.from) is some(face) and read_part_of_day(passage, face) is not none
+    :french => read_face(passage, time.from) is some(face)
+      and face.hour <= 12
+      and read_part_of_day(passage, face) is not none
   }
 }
 

@@ -74,6 +74,7 @@ test "the start of a range takes its half of the day from the end" {
     == "9 a.m.; 12 p.m.; 8 a.m.; 9 p.m.; 10 a.m.; 11 p.m."
   expect french("de 9 à 17 h; entre 13 et 16 heures") == "9 a.m.; 5 p.m.; 1 p.m.; 4 p.m."
   expect french("de 7 à 9 h du soir; de 9 à 5 h du soir") == "7 p.m.; 9 p.m.; 9 a.m.; 5 p.m."
+  expect french("de 7 à 21 h ce soir") == "7 a.m.; 9 p.m."
   expect french("salle 12 à 14 h") == "12; 2 p.m."
 }
 
