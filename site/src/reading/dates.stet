@@ -183,7 +183,7 @@ fn skip_to_month(passage: Passage, at: Int) -> Int {
 }
 
 fn read_opening(passage: Passage, at: Int) -> Mention {
-  start = if passage.follows(at, links) { passage.skip(at, "le") } else { at }
+  start = if passage.plain(at) == "le" and passage.follows(at, links) { at + 1 } else { at }
   (weekday, end) = read_weekday(passage, start)
     else return Mention { weekday: none, from: start, date_from: start, to: start }
   to = passage.skip(passage.skip(end, ","), "the|le|les")
