@@ -28,12 +28,14 @@ that are compared, and takes your own. Everything is saved in this browser only.
 
 | Rule | Proved | Only tested |
 |-|-|-|
-| The same amount or time matches, and a different one never does | A number of any size, as the page writes it in either language, reads back as itself, and reading a numeral never loses or moves a digit. Each reading of the 12-hour clock is a different time on the 24-hour one. Of the facts that were found, every one is reported, only equal values match, and no value is left unmatched on both sides. | Finding the facts in a sentence, with their currency, scale and half of the day. Every minute of the day is tried in several styles, as are generated prices and sentences. |
+| The same amount, date or time matches, and a different one never does | A number of any size, as the page writes it in either language, reads back as itself, and reading a numeral never loses or moves a digit. Each reading of the 12-hour clock is a different time on the 24-hour one. Of the facts that were found, every one is reported, only equal values match, and no value is left unmatched on both sides. | Finding the facts in a sentence, with their currency, scale and half of the day. Every minute of the day is tried in several styles, as are generated prices, hyphenated amounts, rows of tables, lists of dates and times, and sentences. |
+| A one-click correction replaces the whole fact | Nothing. | That it leaves no piece of the old fact, for each way of writing an amount and for lists of days. |
 | Editing either half withdraws the pair's approval | An approval is only ever of the two texts that are there now. An edit withdraws it, and leaves the other pairs alone. | That each field and button calls the right rule, and what two tabs do to each other. |
 | Stale translations are tracked | Rewording one half of an approved pair makes the other stale. It stays stale when one of its facts is corrected with a click, or the first half is reworded again, unless that undoes the change. A stale pair can't be approved. | When a half goes stale before the first approval. |
 | Neither notice can be finalized alone | The two are finalized just when all five pairs stand approved. Then no half is missing or stale, and every date, time, amount and percentage that was found has its match. An edition exists only of a final notice, and has the approved words of the same sections in both languages. | The file, the copied text and the preview that are made from the edition. |
 
-The proofs assume that reading a text comes to an end. The layout of a printout isn't tested.
+The proofs assume that reading a text comes to an end. A test checks that a printout of the preview has
+just the two notices, with a stamp on a draft, but not how it breaks into sheets.
 
 ## What the brief left open
 
@@ -51,6 +53,22 @@ The proofs assume that reading a text comes to an end. The layout of a printout 
   the approval of the drafts' pairs that mention it.
 - **A final notice is locked.** Reopening it makes both languages drafts of a new version.
 
+## How facts are read
+
+- **A hyphen reads as a space** before a scale or a unit, as in `$2.5-million` and `10-per-cent`.
+- **A tab, or two spaces or more, ends a number.** A unit or a word such as "million" may still
+  follow, unless it starts a number of its own.
+- **`US$50`, `US $50` and `$50 US` are American.** The word "us" is no currency.
+- **Linked dates share their year,** with or without a comma before "to" or "au". `15th day of March`
+  and `15e jour de mars` are dates. A list of weekdays goes in order with as many days after it.
+- **After "at" or "à", each hour in a list is a time,** so long as the last is written as one. An
+  hour with no a.m. or p.m. is the last such time before the next, so `at 10 and 2 p.m.` starts at
+  10 a.m. A French one may still be a length of time if it goes on as one, as `2 heures avant` does.
+- **Hours after `limité à`, `estimé à`, `évalué à` or `réduit à` are a length of time,** in any gender
+  or number. The accent counts, so `date limite à 16 h` is a time.
+- **A day in a list is offered no correction** that would strand the month, year or weekday that it
+  shares, as `March 4, 2027 to 5, 2027` would.
+
 ## Limits
 
 The form compares facts and not meaning, so it can't tell "open" from "fermé". That's what the review
@@ -59,13 +77,12 @@ and doesn't convert units or read ordinals that are spelled out, apart from a da
 "first day of". The built-in names are a sample for New Brunswick, and haven't been checked against a
 gazetteer. A reviewer's name is a label, and not a sign-in.
 
-A tab, or two spaces or more, ends a number, though a unit or a word such as "million" may still
-follow. One space doesn't, so `Classe 1 120 $` is read as $1,120. The word "us" is no currency, but
-in capitals it can't be told from one, so `SEND US $50` is American.
+These are misread, and have to be reworded:
 
-Hours after `limité à`, `estimé à`, `évalué à` or `réduit à`, in any gender or number, are a length
-of time. The accent counts, so `date limite à 2 heures` is 2 a.m. So is `fixé à 2 heures`, which has
-to be reworded if it means two hours, as does `réduit à 16 h` if it means 4 p.m.
+- One space doesn't end a number, so `Classe 1 120 $` is $1,120. Put a tab or two spaces after the 1.
+- After any word but the four above, `à 2 heures` is 2 a.m., even in `fixé à 2 heures`. After those
+  four it's always two hours, even in `le service sera réduit à 2 heures du matin`.
+- In capitals "us" can't be told from the currency, so `SEND US $50` is American.
 
 ## The code
 

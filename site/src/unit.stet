@@ -34,7 +34,7 @@ pub fn Unit.pattern(self, language: Language) -> Str {
   }
 }
 
-// What's read as this unit after a number, in either language. A "US" after it is read apart.
+// What's read as this unit after a number, in either language. For "$ US", see reading/wrapping.
 pub table Unit.spellings(self) -> Str {
   :bare          => ""
   :dollars       => "$|dollar|dollars|cad"
