@@ -198,3 +198,51 @@ test "a limit is a length of time, and an opening hour isn't" {
   expect compare(tab, "The office opens in 2 hours", "Le bureau ouvre à 2 heures") == "Facts differ"
   expect tab.is_disabled("Approve Fees")
 }
+
+test "days that repeat over a long range are facts of their own" {
+  tab = open_tab("/")
+  english = "Monday through Friday, May 3 to June 30, 2027"
+  expect compare(tab, english, "du lundi au vendredi, du 3 mai au 30 juin 2027")
+    == "Ready for review"
+  expect tab.texts(css(".matches li"))
+    == ["Monday = lundi", "Friday = vendredi", "May 3 = 3 mai", "June 30, 2027 = 30 juin 2027"]
+  expect compare(tab, english, "du lundi au samedi, du 3 mai au 30 juin 2027") == "Needs a reason"
+  expect tab.texts(css(".side strong")) == ["Friday", "samedi"]
+
+  for days in ["Saturdays", "every Saturday"] {
+    for jours in ["le samedi, du", "chaque samedi,"] {
+      expect compare(
+        tab,
+        "{days}, June 1 to October 31, 2027",
+        "{jours} 1er juin au 31 octobre 2027",
+      ) == "Ready for review"
+    }
+  }
+}
+
+test "a day that repeats is pointed out if the other half lacks it" {
+  tab = open_tab("/")
+  expect compare(
+    tab,
+    "Open Saturdays and Sundays, June 5 to August 29, 2027",
+    "Ouvert tous les jours du 5 juin au 29 août 2027",
+  ) == "Needs a reason"
+  expect tab.texts(css(".difference h3"))
+    == ["Day or month only in English", "Day or month only in English"]
+  expect tab.texts(css(".side strong")) == ["Saturdays", "Sundays"]
+}
+
+test "any other weekday is checked against its date" {
+  tab = open_tab("/")
+  expect compare(tab, "Monday to Friday, June 7 to 11, 2027", "du lundi 7 au vendredi 11 juin 2027")
+    == "Ready for review"
+  expect compare(
+    tab,
+    "from Tuesday, June 7, to Friday, August 27, 2027",
+    "du mardi 7 juin au vendredi 27 août 2027",
+  ) == "Facts differ"
+  expect tab.texts(css(".reading")) == ["That date is a Monday.", "That date is a Monday."]
+  expect compare(tab, "Tuesdays, June 2, 9 and 16, 2027", "les mardis 2, 9 et 16 juin 2027")
+    == "Facts differ"
+  expect tab.texts(css(".reading")) == ["That date is a Wednesday.", "That date is a Wednesday."]
+}
