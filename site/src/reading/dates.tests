@@ -214,3 +214,117 @@ test "a list of weekdays is read in its other forms, but only before as many day
   expect english("Saturday and Sunday, June 5, 6 and 7, 2027")
     == "Saturday; unclear date; June 6, 2027; June 7, 2027"
 }
+
+// A day that's counted from January 1, 2027, in whichever year that falls.
+fn date_of(days: Int) -> Date {
+  day = time.Date { year: 2027, month: 1, day: 1 }.plus_days(days) else panic("it's in range")
+  Date { year: day.year, month: Month.all[day.month - 1], day: day.day }
+}
+
+// Some ways to write a range, each with the dates that it states.
+fn ranges(first: Date, last: Date, language: Language) -> List<(Text, Text)> {
+  yearless = Date { ..first, year: none }
+  dates = "{first.written(:english)}; {last.written(:english)}"
+  var found = List<(Text, Text)>()
+  links = if language == :english { " to |, through | until |–" } else { " au |, jusqu’au | - |–" }
+  for link in links.split('|') {
+    found.push(("{first.written(language)}{link}{last.written(language)}", dates))
+    short = "{yearless.written(language)}{link}{last.written(language)}"
+    if first.year == last.year {
+      found.push((short, dates))
+    } else if Int(last.month) < Int(first.month) {
+      found.push((short, "{yearless.written(:english)}; {last.written(:english)}"))
+    }
+
+    if (first.year, first.month) == (last.year, last.month) and link != " - " {
+      found.push(
+        (
+          match language {
+            :english => "{yearless.written(language)}{link}{last.day}, {last.year else 0}"
+            :french => "{first.day}{link}{last.written(language)}"
+          },
+          dates,
+        )
+      )
+    }
+  }
+
+  found
+}
+
+// `#1` to `#3` stand for weekdays.
+const repeating: [(Language, Str)] = [
+  (:english, "#1s,|every #1,|Each #1|#1 through #2,|#1–#2|#1s and #2s,|#1, #2 or #3,|#1/#2,"),
+  (:english, "#1 & #2,|#1 thru #2,|on #1 and on #2,|every #1 and every #2,"),
+  (:french, "les #1s|chaque #1,|du #1 au #2,|de #1 à #2,|le #1 et le #2,|les #1s, #2s et #3s"),
+]
+
+type AnyDay = Int where 0 <= it <= 730
+type LongSpan = Int where 7 <= it <= 400
+
+test "days that repeat are each a fact, whatever the calendar says" (
+  start: AnyDay,
+  span: LongSpan,
+  days: (Weekday, Weekday, Weekday),
+  choice: u8,
+) {
+  for (language, patterns) in repeating {
+    all = patterns.split('|').list()
+    var opening: Text = all[Int(choice) % all.size], named = ""
+    for at, day in [days.0, days.1, days.2] {
+      if opening.contains("#{at + 1}") { named.add("{day.english}; ") }
+      opening = opening.replace("#{at + 1}", day.written(language))
+    }
+
+    for (range, dates) in ranges(date_of(start), date_of(start + span), language) {
+      text = "{opening} {range}"
+      expect (if language == :english { english(text) } else { french(text) }) == named + dates
+    }
+  }
+}
+
+test "a range repeats from seven days on, across any month's end and a leap day" {
+  for start in 300..430 {
+    for span in [6, 7] {
+      (first, last) = (date_of(start), date_of(start + span))
+      wrong = weekday_of(start + 1)
+      opening = if span == 7 {
+        "{wrong.english}; {first.written(:english)}"
+      } else {
+        "unclear date"
+      }
+
+      range = "{first.written(:english)} to {last.written(:english)}"
+      expect english("{wrong.english}s, {range}") == "{opening}; {last.written(:english)}"
+      expect english("{wrong.english}, {range}") == "unclear date; {last.written(:english)}"
+    }
+  }
+}
+
+test "only the weekdays just before a range repeat" {
+  expect english("Saturdays, June 1 and October 31, 2027") == "unclear date; October 31, 2027"
+  expect english("Saturdays, June 1 to Friday, October 31, 2027")
+    == "Saturday; June 1, 2027; unclear date"
+  expect english("Closed Sunday. Monday, June 1 to 30, 2027")
+    == "Sunday; unclear date; June 30, 2027"
+  expect english("Friday, May 1 and Saturdays, June 1 to 30, 2027")
+    == "unclear date; Saturday; June 1, 2027; June 30, 2027"
+  expect english("Saturday and Sunday, December 28 to January 3, 2028")
+    == "Saturday; December 28; unclear date"
+}
+
+test "days repeat before a range whose end has no year, is in digits or doesn't exist" {
+  expect english("Saturdays, June 1, 2027 to October 31") == "Saturday; June 1, 2027; October 31"
+  expect english("Saturdays, June 1, 2027 to 2027-10-31")
+    == "Saturday; June 1, 2027; October 31, 2027"
+  expect english("Saturdays, the 1st of June 2027 to the 8th of June 2027")
+    == "Saturday; June 1, 2027; June 8, 2027"
+  expect english("Saturdays, June 1 to September 31, 2027")
+    == "Saturday; June 1, 2027; unclear date"
+}
+
+test "a date keeps a year of its own, even in a list" {
+  expect english("Saturday and Sunday, June 5, 2027 and June 11, 2028")
+    == "June 5, 2027; June 11, 2028"
+  expect english("Saturday and Sunday, June 5, 2027 and June 6") == "Sunday; June 5, 2027; June 6"
+}
