@@ -61,6 +61,10 @@ just the two notices, with a stamp on a draft, but not how it breaks into sheets
 - **`US$50`, `US $50` and `$50 US` are American.** The word "us" is no currency.
 - **Linked dates share their year,** with or without a comma before "to" or "au". `15th day of March`
   and `15e jour de mars` are dates. A list of weekdays goes in order with as many days after it.
+- **Days that repeat are facts of their own,** as in `Saturdays, June 1 to October 31`. Each needs
+  its match, and none is checked against the calendar. They stand just before a range of dates that
+  ends seven days or more after it starts. There are several of them, or one that's plural or
+  follows "every", "each" or "chaque".
 - **After "at" or "à", each hour in a list is a time,** so long as the last is written as one. An
   hour with no a.m. or p.m. is the last such time before the next, so `at 10 and 2 p.m.` starts at
   10 a.m. A French one may still be a length of time if it goes on as one, as `2 heures avant` does.
@@ -82,6 +86,9 @@ These are misread, and have to be reworded:
 - One space doesn't end a number, so `Classe 1 120 $` is $1,120. Put a tab or two spaces after the 1.
 - After any word but the four above, `à 2 heures` is 2 a.m., even in `fixé à 2 heures`. After those
   four it's always two hours, even in `le service sera réduit à 2 heures du matin`.
+- Any other weekday just before a date is checked against that date, and isn't a fact of its own.
+  That goes for `Tuesdays, June 2, 9 and 16, 2027`, `le samedi, 1er au 30 juin 2027`,
+  `every other Saturday` and a range that's shorter than seven days. Write `Saturdays from June 1`.
 - In capitals "us" can't be told from the currency, so `SEND US $50` is American.
 
 ## The code

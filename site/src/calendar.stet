@@ -56,3 +56,21 @@ pub fn Date.weekday(self) -> Weekday? {
   date = try time.Date.of(try @year, Int(@month) + 1, @day)
   Weekday.all[date.weekday() - 1]
 }
+
+pub fn Date.is_earlier_in_year(self, other: Date) -> Bool {
+  (Int(@month), @day) < (Int(other.month), other.day)
+}
+
+// The days from the start of a range to its end. A year that's left out is the one that makes the
+// range shortest.
+pub fn Date.days_until(self, last: Date) -> Int {
+  new_years = if last.is_earlier_in_year(self) { 1 } else { 0 }
+  year = @year else ((last.year else 2000) - new_years)
+  last.day_number(last.year else (year + new_years)) - @day_number(year)
+}
+
+// This counts on from the first of the month, so that even September 31 ends a range.
+fn Date.day_number(self, year: Int) -> Int {
+  first = time.Date.of(year, Int(@month) + 1, 1) else panic("a year that's read has four digits")
+  first.day_number() + @day - 1
+}

@@ -34,14 +34,28 @@ pub fn propose(
 
   if not reads_rightly { return none }
 
-  // Days in a list share their words, so rewriting one could leave a day, a year or a weekday
-  // stranded, as in "March 4, 2027 to 5, 2027".
-  strands_piece = value.kind() == :date
-    and count_others(facts) > count_others(read_line(before[line_start..], language, directory))
-  if strands_piece { none } else { Correction { language, words, before, after } }
+  earlier = read_line(before[line_start..], language, directory)
+  if value.kind() == :date and strands_piece(earlier, facts) { return none }
+  Correction { language, words, before, after }
 }
 
-fn count_others(facts: [Fact]) -> Int { facts.count(fact => fact.value.kind() != :date) }
+// Days in a list share their words, so rewriting one could leave a day or a year stranded, as in
+// "March 4, 2027 to 5, 2027". A weekday is stranded if its day loses its year, and not if it comes
+// to repeat.
+fn strands_piece(before: [Fact], after: [Fact]) -> Bool {
+  loses_year = after.count(lacks_year) > before.count(lacks_year)
+  count_pieces(after, loses_year) > count_pieces(before, loses_year)
+}
+
+fn lacks_year(fact: Fact) -> Bool { fact.value is :date(date) and date.year is none }
+
+fn count_pieces(facts: [Fact], counts_weekdays: Bool) -> Int {
+  facts.count(fact => if fact.value is :weekday(_) {
+    counts_weekdays
+  } else {
+    fact.value.kind() != :date
+  })
+}
 
 // The facts in a text's first line.
 fn read_line(text: Str, language: Language, directory: Directory) -> List<Fact> {

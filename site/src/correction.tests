@@ -39,6 +39,11 @@ test "a day isn't corrected if that would leave its listed weekday wrong or unch
   expect corrected(weekend, "le 5 juin 2027 et le 7 juin", :english) is none
 }
 
+test "a range may be corrected into one over which its weekdays repeat" {
+  expect corrected("Monday to Friday, June 7 to 11, 2027", "du 7 au 25 juin 2027", :english)
+    == "Monday to Friday, June 7 to June 25, 2027"
+}
+
 test "a name that wasn't translated gets its official form" {
   expect corrected("Grand-Sault", "Grand Falls", :french) == "Grand-Sault"
 }

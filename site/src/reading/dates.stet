@@ -8,10 +8,12 @@ import ./passage { Passage }
 
 // One day in a list of them, which may leave its month and its year to its neighbours.
 // It starts at `from` with its weekday, if it has one, and the rest starts at `date_from`.
-// A weekday that `is_listed` with others has their words between it and its day.
+// A weekday that `is_listed` with others has their words between it and its day. One that `repeats`
+// is about a whole range, and not about this day.
 data Mention {
   weekday: Weekday?,
   is_listed: Bool = false,
+  repeats: Bool = false,
   month: Month? = none,
   day: Int = 0,
   year: Int? = none,
@@ -20,7 +22,8 @@ data Mention {
   to: Int,
 }
 
-const links = "to|through|until|and|or|au|jusqu'au|et|ou|-|,"
+const range_links = "to|through|until|au|jusqu'au|-"
+const links = range_links + "|and|or|et|ou|,"
 
 // A comma is a link by itself, and makes no difference before another.
 fn after_link(passage: Passage, at: Int) -> Int? {
@@ -30,6 +33,13 @@ fn after_link(passage: Passage, at: Int) -> Int? {
 pub fn read_dates(passage: Passage, at: Int) -> List<Found> {
   if read_in_digits(passage, at) is some(found) { return [found] }
 
+  var mentions = read_mentions(passage, at)
+  mark_repeating(passage, edit mentions)
+  mentions.flat_map(mention => mention.facts()).sorted_by(found => found.from)
+}
+
+// Reads linked days, as far as one that has a year.
+fn read_mentions(passage: Passage, at: Int) -> List<Mention> {
   var mentions = read_weekday_list(passage, at) else read_one_month(passage, at, is_linked: false)
   while mentions.last() is some(last) and last.year is none {
     next = after_link(passage, last.to) else break
@@ -39,7 +49,7 @@ pub fn read_dates(passage: Passage, at: Int) -> List<Found> {
   }
 
   share_years(edit mentions)
-  mentions.flat_map(mention => mention.facts()).sorted_by(found => found.from)
+  mentions
 }
 
 // Reads a weekday or a month that has no day with it.
@@ -201,26 +211,66 @@ fn Mention.with_year(self, passage: Passage) -> Mention {
   Mention { ..self, year, to }
 }
 
-// A day takes the year of the next one, unless it's later in the year, as at New Year.
+// A day with no year takes that of the next one, unless it's later in the year, as at New Year.
 fn share_years(edit mentions: List<Mention>) {
   for at in reverse 1..mentions.size {
     (earlier, later) = (mentions[at - 1].date(), mentions[at].date())
-    if (Int(earlier.month), earlier.day) < (Int(later.month), later.day) {
+    if earlier.year is none and earlier.is_earlier_in_year(later) {
       mentions[at - 1].year = later.year
     }
   }
+}
+
+// Marks the weekdays in "Saturdays and Sundays, June 5 to August 29".
+fn mark_repeating(passage: Passage, edit mentions: List<Mention>) {
+  var repeats = false
+  for at in 0..mentions.size {
+    // The later weekdays of a list stand before the same range as its first does.
+    if at == 0 or mentions[at].from >= mentions[at - 1].to {
+      first = mentions[at]
+      repeats = first.weekday is not none
+        and (first.is_listed or may_repeat(passage, first.from))
+        and range_end(passage, first, mentions.get(at + 1)) is some(last)
+        and first.date().days_until(last) >= 7
+    }
+
+    mentions[at].repeats = repeats
+  }
+}
+
+// Whether the weekday here is plural, follows "every", or is the last of several.
+fn may_repeat(passage: Passage, at: Int) -> Bool {
+  if passage.plain(at).ends_with("s") or passage.follows(at, "every|each|chaque") { return true }
+
+  // The longest way to join two is ", jusqu'au le".
+  for earlier in at - 6..at {
+    (_, end) = read_weekday(passage, earlier) else continue
+    next = passage.skip(after_link(passage, end) else end, "&|/|thru|a|jusqu'a")
+    if passage.skip(next, "on|le") == at { return true }
+  }
+
+  false
+}
+
+// If a day starts a range, returns its last day. `next` is the day that was read with it.
+fn range_end(passage: Passage, first: Mention, next: Mention?) -> Date? {
+  at = try passage.after(passage.skip(first.to, ","), range_links)
+  if next is some(last) { return last.date() }
+  if read_in_digits(passage, at)?.value is some(:date(date)) { return date }
+  (try read_mentions(passage, passage.skip(at, "the")).first()).date()
 }
 
 fn Mention.date(self) -> Date {
   Date { year: @year, month: @month else panic("each day has been given its month"), day: @day }
 }
 
-// With a year, a weekday can be checked against the calendar. Without one, it's a fact of its own.
+// With a year, a weekday can be checked against the calendar. Without one, or if it repeats, it's a
+// fact of its own.
 fn Mention.facts(self) -> List<Found> {
   date = @date()
   found = Found { value: checked(date), from: @date_from, to: @to }
   weekday = @weekday else return [found]
-  actual = date.weekday()
+  actual = (if @repeats { none } else { date.weekday() })
     else return [Found { value: :weekday(weekday), from: @from, to: @from + 1 }, found]
   value: Value = if weekday == actual {
     :date(date)
