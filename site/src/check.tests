@@ -123,3 +123,92 @@ test "a date, a time and a fee in one sentence match just when each is the same"
     expect found.size == 3 and found.any(is_conflict) == (french != english)
   }
 }
+
+// In these tests, `#` stands for a number.
+const ages = "age #|ages #|Aged #|Ages: #|the age of #|under #|under-#|OVER #|#+|(# +)|# or older|"
+  + "# and older|# or younger|# and younger|# and over|# or over|# and under|# or under|# and up|"
+  + "#-and-over"
+
+const age_ranges = "aged # to 17|ages #–17|ages # - 17|age # through 17|over # or 17|# to 17+|"
+  + "#-17 and under|between # and 17 or older"
+
+fn all_match(english: Str, french: Str, count: Int) -> Bool {
+  found = findings(english, french)
+  found.size == count and found.all(finding => finding.is_match())
+}
+
+type Age = Int where 2 <= it <= 16
+
+test "however an age is marked, it matches just that many years or that number" (age: Age) {
+  for pattern in ages.split('|') {
+    english = pattern.replace("#", "{age}")
+    expect all_match(english, "{age} ans", 1) and all_match(english, "{age} personnes", 1)
+    expect report(english, "{age + 1} ans") == ["{age} ≠ {age + 1} ans"]
+    for other in ["mois", "jours", "$", "km"] {
+      expect not findings(english, "{age} {other}").any(finding => finding.is_match())
+    }
+  }
+
+  for pattern in age_ranges.split('|') {
+    english = pattern.replace("#", "{age}")
+    expect all_match(english, "de {age} à 17 ans", 2) and all_match(english, "de {age} à 17", 2)
+    expect report(english, "de {age} à 18 ans") == ["{age} = {age}", "17 ≠ 18 ans"]
+  }
+}
+
+test "no other number matches years" {
+  for english in [
+    "12",
+    "Route 12",
+    "page 12",
+    "12 and more",
+    "12 over there",
+    "overdue 12",
+    "under $12",
+    "over 12 months",
+    "under 5, 12 spots",
+    "under 15 - 12 spots",
+    "ages 5 and 12",
+    "over\n12",
+  ] {
+    expect not findings(english, "12 ans").any(finding => finding.is_match())
+  }
+
+  expect report("12 years", "12+") == ["12 years ≠ nothing", "nothing ≠ 12"]
+}
+
+table Counted | english: Str      | french: Str {
+  age         | "under #"         | "moins de # ans"
+  crowd       | "over # people"   | "plus de # personnes"
+  route       | "Route #"         | "route #"
+  term        | "for # years"     | "pour # ans"
+  wait        | "within # months" | "sous # mois"
+}
+
+// With so few numbers, an age often equals a crowd, a route or a term.
+type Few = Int where 2 <= it <= 4
+
+test "among other numbers, a right age matches and a wrong one is the only difference" (
+  lines: List<(Counted, Few)>,
+  changed: u8,
+) {
+  english = lines.map(((what, number)) => what.english.replace("#", "{number}")).join("\n")
+  var french = lines.map(((what, number)) => what.french.replace("#", "{number}"))
+  expect all_match(english, french.join("\n"), lines.size)
+  expect all_match(english, french.reversed().join("\n"), lines.size)
+
+  if lines.is_empty() { return }
+  at = Int(changed) % lines.size
+  french[at] = lines[at].0.french.replace("#", "9")
+  found = findings(english, french.join("\n"))
+  expect found.size == lines.size and found.count(finding => not finding.is_match()) == 1
+  expect found[at].french?.words.starts_with("9") == true
+}
+
+test "two ages are paired before either is paired with something else" {
+  expect report("under 12", "route 5, moins de 14 ans") == ["12 ≠ 14 ans", "nothing ≠ 5"]
+  expect report("30 days, under 12", "moins de 14 ans") == ["30 days ≠ nothing", "12 ≠ 14 ans"]
+  expect report("under 12, over 20 people", "14 ans, 30 personnes") == ["12 ≠ 14 ans", "20 ≠ 30"]
+  expect report("over 20 people, 5 years", "30 personnes, 6 ans") == ["20 ≠ 30", "5 years ≠ 6 ans"]
+  expect all_match("ages 6 months to 5", "de 6 mois à 5 ans", 2)
+}
