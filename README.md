@@ -70,6 +70,10 @@ just the two notices, with a stamp on a draft, but not how it breaks into sheets
   10 a.m. A French one may still be a length of time if it goes on as one, as `2 heures avant` does.
 - **Hours after `limité à`, `estimé à`, `évalué à` or `réduit à` are a length of time,** in any gender
   or number. The accent counts, so `date limite à 16 h` is a time.
+- **An English number is an age** after "age", "ages", "aged", "age of", "under" or "over". It's also
+  one before "+", or before "and" or "or" with "older", "younger", "over", "under" or "up". In a
+  range, both ends are. An age matches as many years in the French, or the same plain number, as in
+  `over 20 people`. Two ages that differ are one difference, which needs a reason.
 - **A day in a list is offered no correction** that would strand the month, year or weekday that it
   shares, as `March 4, 2027 to 5, 2027` would.
 
@@ -89,6 +93,8 @@ These are misread, and have to be reworded:
 - Any other weekday just before a date is checked against that date, and isn't a fact of its own.
   That goes for `Tuesdays, June 2, 9 and 16, 2027`, `le samedi, 1er au 30 juin 2027`,
   `every other Saturday` and a range that's shorter than seven days. Write `Saturdays from June 1`.
+- No other plain number matches years, so the 12 in `children 12 to 17` and the 6 in `ages 5 and 6`
+  aren't ages. Nor is the word in `under one`, since "one" is a number only with a unit. Add "years".
 - In capitals "us" can't be told from the currency, so `SEND US $50` is American.
 
 ## The code

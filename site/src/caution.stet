@@ -27,7 +27,7 @@ pub fn cautions(section: Section, texts: Both, findings: [Finding]) -> List<Caut
 // adults and children have changed places.
 fn is_reordered(findings: [Finding], kind: Kind) -> Bool {
   of_kind = findings.filter(finding => finding.kind() == kind)
-  (must_match(kind) or kind is :phone | :duration)
+  (must_match(kind) or kind is :phone | :duration | :age)
     and of_kind.all(finding => finding.is_match())
     and facts(of_kind, :english).map(fact => fact.value)
       != facts(of_kind, :french).map(fact => fact.value)

@@ -12,6 +12,13 @@ test "fees that have changed places are noticed" {
   expect about("$9, $5", "5 $, 8 $") == []
 }
 
+test "ages that have changed places are noticed" {
+  expect about(
+    "Under 12 free, over 65 half price",
+    "Moins de 65 ans gratuit, plus de 12 ans réduit",
+  ) == [:reordered(:age)]
+}
+
 test "a sentence that was pasted into both halves is noticed" {
   expect about("No charge", "No charge ") == [:same_words]
   expect about("Moncton, Dieppe", "Moncton, Dieppe") == []

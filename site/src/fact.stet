@@ -13,6 +13,7 @@ pub type Kind =
   | amount
   | percentage
   | duration
+  | age
   | measure
   | number
   | phone
@@ -40,6 +41,7 @@ pub type Value =
   | weekday(Weekday)
   | time(Time)
   | quantity(Quantity)
+  | age(years: Numeral)
   | phone(number: Text, extension: Text?)
   | email(Text)
   | link(Text)
@@ -49,7 +51,7 @@ pub type Value =
   | unclear(Kind, Doubt)
 
 // `start` and `end` count bytes of the text, and `words` are what's between them.
-// A few French phrases have two meanings, and then `value` is the likelier.
+// A few phrases have two meanings. They have their `value` unless the other half calls for the other.
 pub data Fact { value: Value, other_reading: Value? = none, words: Text, start: Size, end: Size }
 
 pub fn Value.kind(self) -> Kind {
@@ -58,6 +60,7 @@ pub fn Value.kind(self) -> Kind {
     :month(_, none) | :weekday(_) => :day_or_month
     :time(_) => :time
     :quantity(quantity) => quantity.unit.kind
+    :age(_) => :age
     :phone(_, _) => :phone
     :email(_) => :email
     :link(_) => :link
@@ -77,6 +80,7 @@ pub fn Value.written(self, language: Language) -> Text? {
     :weekday(weekday) => weekday.written(language)
     :time(time) => time.written(language)
     :quantity(quantity) => quantity.written(language)
+    :age(size) => Quantity { size, unit: if language == :english { :bare } else { :years } }.written(language)
     :phone(number, some(extension)) =>
       "{number}, {if language == :english { "ext." } else { "poste" }} {extension}"
     :phone(text, none) | :email(text) | :link(text) | :postal_code(text) | :reference(text) => text

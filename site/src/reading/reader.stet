@@ -1,6 +1,7 @@
 // Finds the facts in a text.
 import ../fact { Fact }
 import ../language { Language }
+import ./ages { note_ages }
 import ./contacts { read_contact }
 import ./dates { read_dates, read_day_or_month }
 import ./directory { Directory }
@@ -14,24 +15,24 @@ import ./wrapping { is_scale }
 // The facts are in the order of the text, and don't overlap.
 pub fn read_facts(text: Str, language: Language, directory: Directory) -> List<Fact> {
   passage = Passage(text, language)
-  var facts = List<Fact>(), at = 0
+  var all_found = List<Found>(), at = 0
   while at < passage.size() {
     found_here = read_at(passage, at, directory)
-    for found in found_here {
-      (start, end) = passage.span(found.from, found.to)
-      facts.push(Fact {
-        value: found.value,
-        other_reading: found.other_reading,
-        words: text[start..end],
-        start,
-        end,
-      })
-    }
-
     at = found_here.last()?.to else at + 1
+    all_found.append(found_here)
   }
 
-  facts
+  note_ages(passage, edit all_found)
+  all_found.map(found => {
+    (start, end) = passage.span(found.from, found.to)
+    Fact {
+      value: found.value,
+      other_reading: found.other_reading,
+      words: text[start..end],
+      start,
+      end,
+    }
+  })
 }
 
 // The readers that know the most about what they're looking for go first.

@@ -6,7 +6,7 @@ const pieces: List<Text> = [
   "h", "p.m.", "to", "à", "de", "du", "le", "et", "March", "mars", "lundi", "Monday", "midi", "er",
   "million", "cent", "two", "deux", "ca", "A", "½", "heures", "dollars", "half past", "poste",
   "\t", "at", "and", "us", "US", "th", "e", "day of", "jour de", "Sunday", "samedi", "les",
-  "limité",
+  "limité", "under", "+", "ans", "Saturdays", "every",
 ]
 
 test "no digit is overlooked, and no facts overlap" (
