@@ -280,3 +280,27 @@ test "two different ages are one difference, which needs a reason" {
   expect compare(tab, "Route 12 is closed", "Fermée pour 12 ans") == "Needs a reason"
   expect tab.count(css(".matches li")) == 0
 }
+
+test "no correction is offered that would spoil a fact that matches" {
+  tab = open_tab("/")
+  expect compare(tab, "$2 to $3 million", "de 2 à 4 millions de dollars") == "Facts differ"
+  expect tab.texts(css(".difference h3")) == ["Amount differs"]
+  expect tab.count(css(".side button")) == 0
+
+  expect compare(tab, "June 7 to 11, 2027", "du 7 juin 2027 au 11 juin 2028") == "Facts differ"
+  expect tab.texts(css(".side button")) == ["Change to 11 juin 2027"]
+  tab.click(css(".side button"))
+  expect stage(tab, "Fees") == "Ready for review"
+  expect tab.value("Fees in French") == "du 7 juin 2027 au 11\u{a0}juin 2027"
+
+  expect compare(tab, "at 2 and 7 p.m.", "à 14 h et à 9 h") == "Facts differ"
+  expect tab.texts(css(".side button")) == ["Change to 19 h"]
+}
+
+test "a correction may change a neighbour that didn't match" {
+  tab = open_tab("/")
+  expect compare(tab, "June 7 to 11, 2027", "du 7 au 11 juin 2028") == "Facts differ"
+  tab.click("Change to June 11, 2028")
+  expect tab.value("Fees in English") == "June 7 to June 11, 2028"
+  expect stage(tab, "Fees") == "Ready for review"
+}
