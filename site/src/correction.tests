@@ -108,3 +108,88 @@ test "a correction leaves a list of dates as a list of dates" (
     }
   }
 }
+
+// Phrases in which `#1` leaves some of its meaning to `#2`, or the other way round. Each is written
+// in a few ways, and those of one row can match in part.
+const sharing: [(Str, Str)] = [
+  (
+    "$#1 to $#2 million|$#1-#2|$#1 to $#2 US|$#1 million to $#2",
+    "de #1 à #2 millions de dollars|de #1 à #2 $|de #1 $ US à #2 €|de #1 M$ à #2 $",
+  ),
+  (
+    "at #1 and #2 p.m.|#1 to #2 a.m.|at #1 p.m. and #2 a.m.",
+    "à 1#1 h et à #2 h|de #1 à #2 h du soir|à #1 et 1#2 h",
+  ),
+  (
+    "June #1 to #2, 2027|June #1, 2028 to June #2, 2027|May #1 to June #2, 2028",
+    "du #1 au #2 juin 2027|du #1 juin 2027 au #2 juin 2028|du #1 mai au #2 juin",
+  ),
+  (
+    "Saturdays, June #1 to 1#2, 2027|Monday to Friday, June #1 to #2, 2027",
+    "les samedis, du #1 au #2 juin 2027|du lundi au vendredi, #1 au 1#2 juin 2027",
+  ),
+  (
+    "aged #1 to #2|#1 to #2 years|#1 to #2 days|over #1 people for #2 years",
+    "de #1 à #2 ans|de #1 ans à #2 mois|de #1 à #2 jours|#1 personnes, #2 ans",
+  ),
+]
+
+type Digit = Int where 1 <= it <= 4
+
+data Phrase { row: u8, english: (u8, Digit, Digit), french: (u8, Digit, Digit) }
+type Phrases = List<Phrase> where 1 <= it.size <= 3
+
+fn filled(patterns: Str, choices: (u8, Digit, Digit)) -> Text {
+  all = patterns.split('|').list()
+  all[Int(choices.0) % all.size]
+    .replace("#1", "{choices.1}")
+    .replace("#2", "{choices.1 + choices.2}")
+}
+
+// Each fact of a half that has its match, as its value and how far from the text's ends it ends.
+fn matched(texts: Both, language: Language) -> List<(Value, Int, Int)> {
+  check(texts, usual_names)
+    .filter(finding => finding.is_match())
+    .filter_map(finding => finding.get(language))
+    .map(fact => (fact.value, fact.end, texts.get(language).size - fact.end))
+}
+
+fn expect_matches_kept(texts: Both) {
+  for finding in check(texts, usual_names).filter(finding => not finding.is_match()) {
+    for language in Language.all {
+      correction = propose(texts, finding, language, usual_names) else continue
+      var mended = texts
+      mended.set(language, correction.after)
+      for half in Language.all {
+        now = matched(mended, half)
+        for (value, before, after) in matched(texts, half) {
+          expect now.any(it => it.0 == value and (it.1 == before or it.2 == after))
+        }
+      }
+    }
+  }
+}
+
+test "every fact that matched before a correction matches after it, with the same value" (
+  phrases: Phrases,
+  is_one_line: Bool,
+) {
+  gap = if is_one_line { "; " } else { "\n" }
+  expect_matches_kept(Both {
+    english: phrases.map(it => filled(sharing[Int(it.row) % sharing.size].0, it.english)).join(gap),
+    french: phrases.map(it => filled(sharing[Int(it.row) % sharing.size].1, it.french)).join(gap),
+  })
+}
+
+test "no correction spoils the first of two facts, however each half writes them" {
+  for (english, french) in sharing {
+    for (left, right) in [0, 1, 2, 3].flat_map(left => [0, 1, 2, 3].map(right => (left, right))) {
+      for (ours, theirs) in [(1, 1), (1, 3), (3, 1), (3, 3)] {
+        expect_matches_kept(Both {
+          english: filled(english, (u8(left), ours, 2)),
+          french: filled(french, (u8(right), theirs, 3)),
+        })
+      }
+    }
+  }
+}
