@@ -30,6 +30,7 @@ that are compared, and takes your own. Everything is saved in this browser only.
 |-|-|-|
 | The same amount, date or time matches, and a different one never does | A number of any size, as the page writes it in either language, reads back as itself, and reading a numeral never loses or moves a digit. Each reading of the 12-hour clock is a different time on the 24-hour one. Of the facts that were found, every one is reported, only equal values match, and no value is left unmatched on both sides. | Finding the facts in a sentence, with their currency, scale and half of the day. Every minute of the day is tried in several styles, as are generated prices, hyphenated amounts, rows of tables, lists of dates and times, and sentences. |
 | A one-click correction replaces the whole fact | Nothing. | That it leaves no piece of the old fact, for each way of writing an amount and for lists of days. |
+| Every fact that matched before a correction still matches after it, with the same value | Nothing. | Every correction of generated phrases whose facts share a scale, a currency, a unit, a year or a half of the day. The form also compares the two halves again before it offers one that changes how its neighbours read. |
 | Editing either half withdraws the pair's approval | An approval is only ever of the two texts that are there now. An edit withdraws it, and leaves the other pairs alone. | That each field and button calls the right rule, and what two tabs do to each other. |
 | Stale translations are tracked | Rewording one half of an approved pair makes the other stale. It stays stale when one of its facts is corrected with a click, or the first half is reworded again, unless that undoes the change. A stale pair can't be approved. | When a half goes stale before the first approval. |
 | Neither notice can be finalized alone | The two are finalized just when all five pairs stand approved. Then no half is missing or stale, and every date, time, amount and percentage that was found has its match. An edition exists only of a final notice, and has the approved words of the same sections in both languages. | The file, the copied text and the preview that are made from the edition. |
@@ -76,6 +77,8 @@ just the two notices, with a stamp on a draft, but not how it breaks into sheets
   `over 20 people`. Two ages that differ are one difference, which needs a reason.
 - **A day in a list is offered no correction** that would strand the month, year or weekday that it
   shares, as `March 4, 2027 to 5, 2027` would.
+- **No correction is offered that would undo a match,** as `$2 to $4,000,000` would if `$2 to $3
+  million` had its two million right. One may still change a neighbour that didn't match.
 
 ## Limits
 

@@ -19,7 +19,7 @@ fn choose_readings(take french: List<Fact>, english: [Fact]) -> List<Fact> {
     other = french[at].other_reading else continue
     if is_spare(french[at], french, english)
         and mentions(french, other) < mentions(english, other) {
-      french[at].value = other
+      swap_readings(edit french[at])
     }
   }
 
@@ -33,7 +33,8 @@ fn choose_ages(edit english: List<Fact>, edit french: List<Fact>) {
     if english[at].other_reading is some(:age(_))
         and english[at].other_reading == french[at].other_reading
         and (is_spare(english[at], english, french) or is_spare(french[at], french, english)) {
-      read_otherwise(edit english[at], edit french[at])
+      swap_readings(edit english[at])
+      swap_readings(edit french[at])
     }
   }
 
@@ -45,18 +46,19 @@ fn choose_ages(edit english: List<Fact>, edit french: List<Fact>) {
   )
 
   for (left, right) in possible_ages(english, french) {
-    if english[left].other_reading is none or french[right].other_reading is none { continue }
+    if english[left].value is :age(_) or french[right].value is :age(_) { continue }
     if english[left].other_reading != french[right].other_reading and unpaired <= 0 { break }
     if is_spare(english[left], english, french) and is_spare(french[right], french, english) {
-      read_otherwise(edit english[left], edit french[right])
+      swap_readings(edit english[left])
+      swap_readings(edit french[right])
       unpaired -= 1
     }
   }
 }
 
-fn read_otherwise(edit english: Fact, edit french: Fact) {
-  english.value = english.other_reading.take() else panic("it may be an age")
-  french.value = french.other_reading.take() else panic("it may be an age")
+fn swap_readings(edit fact: Fact) {
+  other = fact.other_reading else panic("it has two readings")
+  fact.other_reading = replace(edit fact.value, other)
 }
 
 // The places of each two facts that could be paired as ages. Equal ages come first, and then those

@@ -1,10 +1,10 @@
-import ./check { check }
 import ./reading/helpers { usual_names }
 
 fn corrected(english: Str, french: Str, language: Language) -> Text? {
   texts = Both { english, french }
-  finding = try check(texts, usual_names).first_where(finding => not finding.is_match())
-  (try propose(texts, finding, language, usual_names)).after.replace("\u{a0}", " ")
+  findings = check(texts, usual_names)
+  finding = try findings.first_where(finding => not finding.is_match())
+  (try propose(texts, findings, finding, language, usual_names)).after.replace("\u{a0}", " ")
 }
 
 test "either half can take the other's value, in its own style" {
@@ -101,8 +101,9 @@ test "a correction leaves a list of dates as a list of dates" (
       french: "du {french.0}{lien}{french.0 + french.1} juin 2027",
     }
 
-    for finding in check(texts, usual_names) {
-      correction = propose(texts, finding, language, usual_names) else continue
+    findings = check(texts, usual_names)
+    for finding in findings {
+      correction = propose(texts, findings, finding, language, usual_names) else continue
       expect read_facts(correction.after, language, usual_names).map(fact => fact.value.kind())
         == [:date, :date]
     }
@@ -120,6 +121,7 @@ const sharing: [(Str, Str)] = [
     "at #1 and #2 p.m.|#1 to #2 a.m.|at #1 p.m. and #2 a.m.",
     "à 1#1 h et à #2 h|de #1 à #2 h du soir|à #1 et 1#2 h",
   ),
+  ("until #1 a.m., up to #2 hours|#1 to #2 hours", "jusqu’à #1 h, jusqu’à #2 heures|de #1 à #2 h"),
   (
     "June #1 to #2, 2027|June #1, 2028 to June #2, 2027|May #1 to June #2, 2028",
     "du #1 au #2 juin 2027|du #1 juin 2027 au #2 juin 2028|du #1 mai au #2 juin",
@@ -155,9 +157,10 @@ fn matched(texts: Both, language: Language) -> List<(Value, Int, Int)> {
 }
 
 fn expect_matches_kept(texts: Both) {
-  for finding in check(texts, usual_names).filter(finding => not finding.is_match()) {
+  findings = check(texts, usual_names)
+  for finding in findings.filter(finding => not finding.is_match()) {
     for language in Language.all {
-      correction = propose(texts, finding, language, usual_names) else continue
+      correction = propose(texts, findings, finding, language, usual_names) else continue
       var mended = texts
       mended.set(language, correction.after)
       for half in Language.all {
@@ -192,4 +195,49 @@ test "no correction spoils the first of two facts, however each half writes them
       }
     }
   }
+}
+
+test "a correction doesn't hand one fact's match to another of the same value" {
+  expect_matches_kept(Both {
+    english: "aged 2 to 4\naged 2 to 3",
+    french: "2 personnes, 3 ans\nde 3 à 4 ans",
+  })
+
+  expect_matches_kept(Both {
+    english: "until 4 a.m.\nup to 4 hours",
+    french: "jusqu’à 5 h\njusqu’à 4 h",
+  })
+
+  expect_matches_kept(Both {
+    english: "at 1 and 2 p.m.\n1 hour",
+    french: "à 11 h et à 2 h\njusqu’à 1 h",
+  })
+
+  expect_matches_kept(Both {
+    english: "1 to 2 years\n1 to 4 years\naged 3 to 4",
+    french: "de 3 ans à 4 mois\nde 3 ans à 4 mois\nde 1 ans à 2 mois",
+  })
+
+  expect_matches_kept(Both {
+    english: "June 1 to 3, 2027\nJune 2 to 3, 2027",
+    french: "du 2 au 4 juin 2027\ndu 1 au 2 juin 2027",
+  })
+
+  expect_matches_kept(Both {
+    english: "June 7 to 11, 2027\nJune 7, 2028",
+    french: "du 7 au 11 juin 2028",
+  })
+}
+
+test "a correction that undoes no match is offered, whatever else has its values" {
+  expect corrected("$5 to $6 million; $7 million", "5 M$; 7 M$; 8 M$", :french)
+    == "5 M$; 7 M$; 6 000 000 $"
+  texts = Both {
+    english: "June 7, 2028\nJune 7 to 9, 2027",
+    french: "7 juin 2028\ndu 7 au 9 juin 2028",
+  }
+
+  findings = check(texts, usual_names)
+  expect propose(texts, findings, findings[2], :english, usual_names)?.after
+    == "June 7, 2028\nJune 7 to June 9, 2028"
 }

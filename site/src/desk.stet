@@ -50,11 +50,12 @@ pub fn write(id: Int, section: Section, language: Language, text: Str) {
   })
 }
 
-// A correction replaces a whole text, so it's dropped if another tab has just changed that.
+// A correction is right only for the two texts that it was made for, so it's dropped if another tab
+// has just changed either.
 pub fn correct(id: Int, section: Section, correction: Correction) {
   @store.change(saved => {
     edit notice = saved.notice(id) else return
-    if notice.pair(section).texts.get(correction.language) == correction.before {
+    if notice.pair(section).texts == correction.texts {
       notice.correct(section, correction.language, correction.after)
     }
   })

@@ -51,7 +51,8 @@ pub type Value =
   | unclear(Kind, Doubt)
 
 // `start` and `end` count bytes of the text, and `words` are what's between them.
-// A few phrases have two meanings. They have their `value` unless the other half calls for the other.
+// A few phrases have two meanings. They have their `value` unless the other half calls for the
+// other.
 pub data Fact { value: Value, other_reading: Value? = none, words: Text, start: Size, end: Size }
 
 pub fn Value.kind(self) -> Kind {
@@ -80,7 +81,8 @@ pub fn Value.written(self, language: Language) -> Text? {
     :weekday(weekday) => weekday.written(language)
     :time(time) => time.written(language)
     :quantity(quantity) => quantity.written(language)
-    :age(size) => Quantity { size, unit: if language == :english { :bare } else { :years } }.written(language)
+    :age(size) =>
+      Quantity { size, unit: if language == :english { :bare } else { :years } }.written(language)
     :phone(number, some(extension)) =>
       "{number}, {if language == :english { "ext." } else { "poste" }} {extension}"
     :phone(text, none) | :email(text) | :link(text) | :postal_code(text) | :reference(text) => text

@@ -14,7 +14,13 @@ pub view Findings(texts: Both, findings: [Finding], is_open: Bool, on.correct: C
   live matches = findings.filter(finding => finding.is_match())
 
   for at, finding in findings.filter(finding => not finding.is_match()) key at {
-    <Difference texts={texts} finding={finding} is_open={is_open} on.correct={on.correct(value)}/>
+    <Difference
+      texts={texts}
+      findings={findings}
+      finding={finding}
+      is_open={is_open}
+      on.correct={on.correct(value)}
+    />
   }
   if not @matches.is_empty() {
     <ul class="matches tone-same" aria-label={say(:matching_facts)}>
@@ -30,7 +36,13 @@ pub view Findings(texts: Both, findings: [Finding], is_open: Bool, on.correct: C
   }
 }
 
-view Difference(texts: Both, finding: Finding, is_open: Bool, on.correct: Correction) {
+view Difference(
+  texts: Both,
+  findings: [Finding],
+  finding: Finding,
+  is_open: Bool,
+  on.correct: Correction,
+) {
   <div class="difference tone-{tone_of(finding).name}">
     <h3><Icon name={icons.triangle_alert}/>{headline(finding)}</h3>
     for language in Language.all {
@@ -44,7 +56,8 @@ view Difference(texts: Both, finding: Finding, is_open: Bool, on.correct: Correc
         } else {
           <span class="reading">{say(:not_mentioned)}</span>
         }
-        if is_open and propose(texts, finding, language, desk.directory) is some(correction) {
+        if is_open
+            and propose(texts, findings, finding, language, desk.directory) is some(correction) {
           <button class="small outlined" on.click={on.correct(correction)}>
             {say(:change_to(correction.words))}
           </button>
