@@ -304,3 +304,18 @@ test "a correction may change a neighbour that didn't match" {
   expect tab.value("Fees in English") == "June 7 to June 11, 2028"
   expect stage(tab, "Fees") == "Ready for review"
 }
+
+test "U.S. before an amount and (US) after it make it American" {
+  tab = open_tab("/")
+  for english in ["U.S. $50", "$50 (US)"] {
+    for french in ["50 $ US", "50 $ (US)"] {
+      expect compare(tab, english, french) == "Ready for review"
+      expect tab.texts(css(".matches li")) == ["{english} = {french}"]
+    }
+
+    expect compare(tab, "Pay {english}", "Payez 50 $") == "Facts differ"
+    expect tab.texts(css(".difference h3")) == ["Amount differs"]
+    tab.click("Change to $50")
+    expect tab.value("Fees in English") == "Pay $50"
+  }
+}
