@@ -60,9 +60,11 @@ test "nothing is proposed that would be read as something else" {
 
 test "however an amount is written, a correction replaces all of it and nothing else" {
   var amounts = List<(Language, Text)>()
-  for price in ["$5", "C$5", "US$5", "$2.5 million", "$2.5-million", "$2.5M", "5 dollars"] {
-    for ending in ["", " US", " USD", " CAD", " CDN"] {
-      if not (price == "US$5" and ending.starts_with(" C")) {
+  for price in [
+    "$5", "C$5", "US$5", "U.S. $5", "$2.5 million", "$2.5-million", "$2.5M", "5 dollars",
+  ] {
+    for ending in ["", " US", " USD", " CAD", " CDN", " (US)", " (U.S.)", " (CAD)"] {
+      if not (price.starts_with("U") and ending.has('C')) {
         amounts.push((:english, price + ending))
       }
     }
@@ -75,7 +77,9 @@ test "however an amount is written, a correction replaces all of it and nothing 
   }
 
   for price in ["5 $", "2,5 M$", "cinq dollars", "2,5 millions de dollars"] {
-    for ending in ["", " US", " USD", " CA", " CAN", " CAD", " canadiens", " américains"] {
+    for ending in [
+      "", " US", " USD", " CA", " CAN", " CAD", " canadiens", " américains", " (US)", " (CA)",
+    ] {
       amounts.push((:french, price + ending))
     }
   }

@@ -206,3 +206,53 @@ test "an amount is American just when it's marked so, and takes in no word besid
   for text in ["US$10-20", "US $10-20", "USD $10-20"] { expect english(text) == "US$10; US$20" }
   expect french("50 $ US, 50 $US, 50 $ us, 50 dollars US") == "US$50; US$50; US$50; US$50"
 }
+
+// The values of a text's facts, each of which has to be in American dollars.
+fn american_sizes(text: Str, language: Language) -> List<Numeral?> {
+  facts_in(text, language).map(fact => match fact.value {
+    :quantity(Quantity { size, unit: :us_dollars, .. }) => some(size)
+    else => none
+  })
+}
+
+test "every mark makes every amount American, before it, after it or in brackets" (
+  dollars: u16,
+  language: Language,
+) {
+  (low, high) = (Size(dollars), Size(dollars) + 1)
+  one: List<Numeral?> = [Numeral.of(low)]
+  two: List<Numeral?> = [Numeral.of(low), Numeral.of(high)]
+  millions: List<Numeral?> = [Numeral.of(low * 1_000_000)]
+  amounts = match language {
+    :english => [("${low}", one), ("${low} million", millions), ("${low}-{high}", two)]
+    :french => [("{low} $", one), ("{low} M$", millions), ("de {low} à {high} $", two)]
+  }
+
+  for (amount, sizes) in amounts {
+    for mark in ["US", "U.S.", "USD"] {
+      var texts: List<Text> = ["{amount} {mark}", "{amount} ({mark})", "{amount}({mark} dollars)"]
+      if language == :english { texts += ["{mark} {amount}", "{mark}{amount}"] }
+      for text in texts {
+        expect american_sizes(text, language) == sizes
+        expect facts_in(text, language).last()?.end == text.size
+        expect facts_in(text, language).first()?.start == if text.starts_with("de") { 3 } else { 0 }
+      }
+    }
+  }
+}
+
+test "brackets that say more than the currency are no part of an amount" {
+  expect english("$50 (US$40); $50 (U.S. $40); $50 U.S.$40") == "$50; US$40; $50; US$40; $50; US$40"
+  expect english("$50 (US residents); $50 (us); 50 (US); $50 (US") == "$50; $50; 50; $50"
+  expect english("$50\tU.S. $40; $50\t(US)") == "$50; US$40; US$50"
+  expect french("50 $ (40 $ US); 50 $ (CA)") == "$50; US$40; $50"
+}
+
+test "a range shares its scale even if only its start is marked American" {
+  for mark in ["US", "U.S. "] {
+    expect english("{mark}$2 to $3 million") == "US$2,000,000; $3,000,000"
+    expect english("{mark}$2 to {mark}$3 million") == "US$2,000,000; US$3,000,000"
+  }
+
+  expect english("$2 to $3 million (US)") == "US$2,000,000; US$3,000,000"
+}
