@@ -59,7 +59,8 @@ just the two notices, with a stamp on a draft, but not how it breaks into sheets
 - **A hyphen reads as a space** before a scale or a unit, as in `$2.5-million` and `10-per-cent`.
 - **A tab, or two spaces or more, ends a number.** A unit or a word such as "million" may still
   follow, unless it starts a number of its own.
-- **`US$50`, `US $50` and `$50 US` are American.** The word "us" is no currency.
+- **"US", "U.S." or "USD" makes an amount American,** before it, after it or in brackets after it, as
+  in `U.S. $50`, `$50 US` and `50 $ (US)`. The word "us" is no currency.
 - **Linked dates share their year,** with or without a comma before "to" or "au". `15th day of March`
   and `15e jour de mars` are dates. A list of weekdays goes in order with as many days after it.
 - **Days that repeat are facts of their own,** as in `Saturdays, June 1 to October 31`. Each needs
@@ -98,7 +99,9 @@ These are misread, and have to be reworded:
   `every other Saturday` and a range that's shorter than seven days. Write `Saturdays from June 1`.
 - No other plain number matches years, so the 12 in `children 12 to 17` and the 6 in `ages 5 and 6`
   aren't ages. Nor is the word in `under one`, since "one" is a number only with a unit. Add "years".
-- In capitals "us" can't be told from the currency, so `SEND US $50` is American.
+- In capitals "us" can't be told from the currency, so `SEND US $50` is American. So is an amount
+  that opens a sentence just after "the U.S."
+- The second amount of `US$10 to $20` is Canadian. Mark both, or write `$10 to $20 US`.
 
 ## The code
 

@@ -24,7 +24,8 @@ fn read_range_start(passage: Passage, at: Int) -> Found? {
 
   next_prefix = read_currency_prefix(passage, next)
   is_short_form = next_prefix is none and is_dashed
-  if prefix?.unit != next_prefix?.unit and not is_short_form { return none }
+  is_marked_once = prefix?.unit == :us_dollars and next_prefix?.unit == :dollars
+  if prefix?.unit != next_prefix?.unit and not is_short_form and not is_marked_once { return none }
 
   second = try read_count(passage, next_prefix?.end else next)
   shared = read_ending(passage, second.end, prefix?.unit else :bare)
@@ -52,6 +53,7 @@ fn read_range_end(passage: Passage, at: Int) -> Found? {
   count = try read_count(passage, at)
   if read_unit(passage, count.end) is not none { return none }
   is_american = read_currency_prefix(passage, start - 2)?.unit == :us_dollars
+    or passage.after(start - 5, "u.s.$") == start
   ending = read_ending(passage, count.end, if is_american { :us_dollars } else { :dollars })
   quantity = Quantity { size: (try count.size).shifted(ending.power), unit: ending.unit }
   Found { value: :quantity(quantity), from: at, to: ending.end }

@@ -5,7 +5,7 @@ const pieces: List<Text> = [
   "1", "12", "30", "555", "2027", "0142", "$", "%", ".", ",", ":", "-", "/", "(", ")", "@", "\n",
   "h", "p.m.", "to", "à", "de", "du", "le", "et", "March", "mars", "lundi", "Monday", "midi", "er",
   "million", "cent", "two", "deux", "ca", "A", "½", "heures", "dollars", "half past", "poste",
-  "\t", "at", "and", "us", "US", "th", "e", "day of", "jour de", "Sunday", "samedi", "les",
+  "\t", "at", "and", "us", "US", "U.S.", "th", "e", "day of", "jour de", "Sunday", "samedi", "les",
   "limité", "under", "+", "ans", "Saturdays", "every",
 ]
 

@@ -13,7 +13,10 @@ pub fn read_currency_prefix(passage: Passage, at: Int) -> Wrapping? {
     return Wrapping { unit: :dollars, end }
   }
 
-  if passage.after(at, "us$|usd|usd $") is some(end) { return Wrapping { unit: :us_dollars, end } }
+  if passage.after(at, "us$|u.s.$|usd|usd $") is some(end) {
+    return Wrapping { unit: :us_dollars, end }
+  }
+
   Wrapping { unit: :euros, end: try passage.after(at, "€") }
 }
 
@@ -29,14 +32,27 @@ fn is_ordinary_word(passage: Passage, at: Int) -> Bool {
 pub fn read_ending(passage: Passage, at: Int, prefix: Unit) -> Wrapping {
   if starts_next_column(passage, at) { return Wrapping { unit: prefix, end: at } }
 
-  var ending = if prefix == :bare {
+  ending = if prefix == :bare {
     read_suffix(passage, at)
   } else {
     read_after_price(passage, at, prefix)
   }
 
-  while read_dollar_word(passage, ending) is some(longer) { ending = longer }
-  ending
+  amount = read_dollar_words(passage, ending)
+  read_bracketed(passage, amount) else amount
+}
+
+fn read_dollar_words(passage: Passage, take amount: Wrapping) -> Wrapping {
+  while read_dollar_word(passage, amount) is some(longer) { amount = longer }
+  amount
+}
+
+// Reads brackets that say only which dollars an amount is in, as in "$50 (US)".
+fn read_bracketed(passage: Passage, amount: Wrapping) -> Wrapping? {
+  start = try passage.after(amount.end, "(")
+  inside = read_dollar_words(passage, Wrapping { ..amount, end: start })
+  if inside.end == start { return none }
+  Wrapping { ..inside, end: try passage.after(inside.end, ")") }
 }
 
 // A unit or a scale can follow a wide gap, but not if it starts another number, as in "$ 45".
@@ -52,7 +68,10 @@ fn read_dollar_word(passage: Passage, amount: Wrapping) -> Wrapping? {
 
   // The letters in "$50 US$40" belong to the next amount.
   at = amount.end
-  if passage.is_joint(at + 1, "$") or starts_next_column(passage, at) { return none }
+  if passage.is_joint(passage.after(at, "u.s.") else (at + 1), "$")
+      or starts_next_column(passage, at) {
+    return none
+  }
 
   if passage.language == :english and is_ordinary_word(passage, at) { return none }
 
