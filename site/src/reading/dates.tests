@@ -226,7 +226,12 @@ fn ranges(first: Date, last: Date, language: Language) -> List<(Text, Text)> {
   yearless = Date { ..first, year: none }
   dates = "{first.written(:english)}; {last.written(:english)}"
   var found = List<(Text, Text)>()
-  links = if language == :english { " to |, through | until |–" } else { " au |, jusqu’au | - |–" }
+  links = if language == :english {
+    " to |, through | until | – |–"
+  } else {
+    " au |, jusqu’au | - |–"
+  }
+
   for link in links.split('|') {
     found.push(("{first.written(language)}{link}{last.written(language)}", dates))
     short = "{yearless.written(language)}{link}{last.written(language)}"
@@ -236,7 +241,7 @@ fn ranges(first: Date, last: Date, language: Language) -> List<(Text, Text)> {
       found.push((short, "{yearless.written(:english)}; {last.written(:english)}"))
     }
 
-    if (first.year, first.month) == (last.year, last.month) and link != " - " {
+    if (first.year, first.month) == (last.year, last.month) {
       found.push(
         (
           match language {
@@ -321,6 +326,11 @@ test "days repeat before a range whose end has no year, is in digits or doesn't 
     == "Saturday; June 1, 2027; June 8, 2027"
   expect english("Saturdays, June 1 to September 31, 2027")
     == "Saturday; June 1, 2027; unclear date"
+}
+
+test "a dash with spaces round it joins two days if their year follows" {
+  expect english("Saturdays, June 5 – 26, 2027") == "Saturday; June 5, 2027; June 26, 2027"
+  expect english("March 3 – 15 Main Street") == "March 3; 15"
 }
 
 test "a date keeps a year of its own, even in a list" {
