@@ -137,8 +137,11 @@ fn read_month_first(passage: Passage, at: Int) -> List<Mention> {
     if not is_day { break }
     days.push(Mention { ..next, month }.with_year(passage))
 
-    // A list doesn't end on a comma or a loose dash, as "March 3, 15 Main Street" would.
-    is_loose = passage.follows(next.from, ",|-") and not passage.is_joint(last.to, "-")
+    // A list doesn't end on a comma or a loose dash, as "March 3, 15 Main Street" would. A year
+    // settles that a dash joins a range.
+    is_dashed = passage.is_joint(last.to, "-")
+      or (passage.follows(next.from, "-") and read_year(passage, next.to) is not none)
+    is_loose = passage.follows(next.from, ",|-") and not is_dashed
     if not is_loose or leads_to_month(passage, next.to) { count = days.size }
   }
 
