@@ -28,9 +28,10 @@ that are compared, and takes your own. Everything is saved in this browser only.
 
 | Rule | Proved | Only tested |
 |-|-|-|
-| The same amount, date or time matches, and a different one never does | A number of any size, as the page writes it in either language, reads back as itself, and reading a numeral never loses or moves a digit. Each reading of the 12-hour clock is a different time on the 24-hour one. Of the facts that were found, every one is reported, only equal values match, and no value is left unmatched on both sides. | Finding the facts in a sentence, with their currency, scale and half of the day. Every minute of the day is tried in several styles, as are generated prices, hyphenated amounts, rows of tables, lists of dates and times, and sentences. |
+| The same amount, date or time matches, and a different one never does | A number of any size, as the page writes it in either language, reads back as itself, and reading a numeral never loses or moves a digit. Each reading of the 12-hour clock is a different time on the 24-hour one. Of the facts that were found, every one is reported, only equal values match, and no value is left unmatched on both sides. | Finding the facts in a sentence, with their currency, scale and half of the day, and which numbers are ages. Every minute of the day is tried in several styles, as are generated prices, hyphenated amounts, rows of tables, lists of dates and times, ages, and sentences. |
+| A day that repeats is pointed out if the other half lacks it | Every fact that was found is reported, as above. | Finding the days that repeat, in generated ranges of both languages. |
 | A one-click correction replaces the whole fact | Nothing. | That it leaves no piece of the old fact, for each way of writing an amount and for lists of days. |
-| Every fact that matched before a correction still matches after it, with the same value | Nothing. | Every correction of generated phrases whose facts share a scale, a currency, a unit, a year or a half of the day. The form also compares the two halves again before it offers one that changes how its neighbours read. |
+| Every fact that matched before a correction still matches after it, with the same value | Nothing. | Every correction of generated phrases whose facts share a scale, a currency, a unit, a year or a half of the day. Where a correction may bear on a match, the form compares the two halves again before it offers it. Telling which ones may is only tested. |
 | Editing either half withdraws the pair's approval | An approval is only ever of the two texts that are there now. An edit withdraws it, and leaves the other pairs alone. | That each field and button calls the right rule, and what two tabs do to each other. |
 | Stale translations are tracked | Rewording one half of an approved pair makes the other stale. It stays stale when one of its facts is corrected with a click, or the first half is reworded again, unless that undoes the change. A stale pair can't be approved. | When a half goes stale before the first approval. |
 | Neither notice can be finalized alone | The two are finalized just when all five pairs stand approved. Then no half is missing or stale, and every date, time, amount and percentage that was found has its match. An edition exists only of a final notice, and has the approved words of the same sections in both languages. | The file, the copied text and the preview that are made from the edition. |
@@ -40,8 +41,9 @@ just the two notices, with a stamp on a draft, but not how it breaks into sheets
 
 ## What the brief left open
 
-- **Dates, times, amounts and percentages have to match** before a pair is approved. Contacts, names
-  and other numbers may differ if the reviewer says why, since each language may have its own line.
+- **Dates, times, amounts and percentages have to match** before a pair is approved. Contacts, names,
+  days that repeat, ages and other numbers may differ if the reviewer says why, since each language
+  may have its own phone line.
 - **Each mention needs its own match.** Values that match in another order get a caution, as do
   identical halves and places that aren't listed. A caution doesn't hold up an approval.
 - **What's ambiguous isn't guessed.** `03/04/2027`, an English `7:30`, a French `12.50 $` and a
@@ -63,10 +65,10 @@ just the two notices, with a stamp on a draft, but not how it breaks into sheets
   in `U.S. $50`, `$50 US` and `50 $ (US)`. The word "us" is no currency.
 - **Linked dates share their year,** with or without a comma before "to" or "au". `15th day of March`
   and `15e jour de mars` are dates. A list of weekdays goes in order with as many days after it.
-- **Days that repeat are facts of their own,** as in `Saturdays, June 1 to October 31`. Each needs
-  its match, and none is checked against the calendar. They stand just before a range of dates that
-  ends seven days or more after it starts. There are several of them, or one that's plural or
-  follows "every", "each" or "chaque".
+- **Days that repeat are facts of their own,** as in `Saturdays, June 1 to 30, 2027`. Each needs
+  its match, and none is checked against the calendar. They stand just before a range of dates,
+  joined by "to", "through", "until", "au" or a dash, that ends seven days or more after it starts.
+  There are several of them, or one that's plural or follows "every", "each" or "chaque".
 - **After "at" or "à", each hour in a list is a time,** so long as the last is written as one. An
   hour with no a.m. or p.m. is the last such time before the next, so `at 10 and 2 p.m.` starts at
   10 a.m. A French one may still be a length of time if it goes on as one, as `2 heures avant` does.
@@ -94,11 +96,12 @@ These are misread, and have to be reworded:
 - One space doesn't end a number, so `Classe 1 120 $` is $1,120. Put a tab or two spaces after the 1.
 - After any word but the four above, `à 2 heures` is 2 a.m., even in `fixé à 2 heures`. After those
   four it's always two hours, even in `le service sera réduit à 2 heures du matin`.
-- Any other weekday just before a date is checked against that date, and isn't a fact of its own.
-  That goes for `Tuesdays, June 2, 9 and 16, 2027`, `le samedi, 1er au 30 juin 2027`,
-  `every other Saturday` and a range that's shorter than seven days. Write `Saturdays from June 1`.
-- No other plain number matches years, so the 12 in `children 12 to 17` and the 6 in `ages 5 and 6`
-  aren't ages. Nor is the word in `under one`, since "one" is a number only with a unit. Add "years".
+- Only the weekdays that are described above repeat. Any other that's just before a date with a year
+  is checked against that date, and needs no match of its own. That goes for `Tuesdays, June 2, 9 and
+  16, 2027`, `le samedi, 1er au 30 juin 2027`, `every other Saturday` and a range that's shorter than
+  seven days. Write `Saturdays from June 1`, or `le samedi, du 1er juin`.
+- No plain number but an age matches years. So add "years" to `children 12 to 17`, `ages 5 and 6` and
+  `between the ages of 6 and 17`. Add it to `under one` too, since "one" is a number only with a unit.
 - In capitals "us" can't be told from the currency, so `SEND US $50` is American. So is an amount
   that opens a sentence just after "the U.S."
 - The second amount of `US$10 to $20` is Canadian. Mark both, or write `$10 to $20 US`.

@@ -51,8 +51,7 @@ pub type Value =
   | unclear(Kind, Doubt)
 
 // `start` and `end` count bytes of the text, and `words` are what's between them.
-// A few phrases have two meanings. They have their `value` unless the other half calls for the
-// other.
+// A few phrases have two meanings, and then `value` is the likelier.
 pub data Fact { value: Value, other_reading: Value? = none, words: Text, start: Size, end: Size }
 
 pub fn Value.kind(self) -> Kind {
