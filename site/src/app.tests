@@ -12,6 +12,15 @@ test "what's typed is still there after a reload" {
   expect tab.value("Fees in English").starts_with("Single trip")
 }
 
+test "a range that ends in the year 0 is still there after a reload, and can be mended" {
+  tab = open_tab("/")
+  tab.type("Instructions in English", "Saturdays, December 1 to 0000-01-30")
+  tab.reload()
+  expect tab.value("Instructions in English") == "Saturdays, December 1 to 0000-01-30"
+  fill(tab, "Instructions", "Saturdays", "Les samedis")
+  expect tab.texts(css("#pair-instructions .matches li")) == ["Saturdays = samedis"]
+}
+
 test "a screen has an address, which survives a reload and goes Back" {
   tab = open_tab("/")
   tab.click("Preview")

@@ -28,7 +28,12 @@ pub table Weekday | english: Str | french: Str {
   sunday          | "Sunday"     | "dimanche"
 }
 
-pub data Date { year: Int?, month: Month, day: Int }
+pub type Year = Int where 0 <= it <= 9999
+
+// A day has one or two digits, and may not exist.
+pub type Day = Int where 0 <= it <= 99
+
+pub data Date { year: Year?, month: Month, day: Day }
 
 pub fn Month.written(self, language: Language) -> Str {
   if language == :english { @english } else { @french }
@@ -64,13 +69,18 @@ pub fn Date.is_earlier_in_year(self, other: Date) -> Bool {
 // The days from the start of a range to its end. A year that's left out is the one that makes the
 // range shortest.
 pub fn Date.days_until(self, last: Date) -> Int {
+  claim never panics
+
   new_years = if last.is_earlier_in_year(self) { 1 } else { 0 }
   year = @year else ((last.year else 2000) - new_years)
   last.day_number(last.year else (year + new_years)) - @day_number(year)
 }
 
-// This counts on from the first of the month, so that even September 31 ends a range.
+const days_in_400_years = 146_097
+
+// This counts on from the first of the month, so that even September 31 ends a range. The calendar
+// repeats every 400 years, which gives a number to the years just outside it too.
 fn Date.day_number(self, year: Int) -> Int {
-  first = time.Date.of(year, Int(@month) + 1, 1) else panic("a year that's read has four digits")
-  first.day_number() + @day - 1
+  first = time.Date.of(year.floor_mod(400), Int(@month) + 1, 1) else never
+  year.floor_div(400) * days_in_400_years + first.day_number() + @day - 1
 }

@@ -338,3 +338,16 @@ test "a date keeps a year of its own, even in a list" {
     == "June 5, 2027; June 11, 2028"
   expect english("Saturday and Sunday, June 5, 2027 and June 6") == "Sunday; June 5, 2027; June 6"
 }
+
+test "days repeat before a range that runs off either end of the calendar" {
+  expect english("Saturdays, December 1 to 0000-01-30") == "Saturday; December 1; January 30, 0"
+  expect french("les samedis 1er décembre au 0000-01-30") == "Saturday; December 1; January 30, 0"
+  expect english("Saturdays, December 1 to 9999-12-31") == "Saturday; December 1; December 31, 9999"
+
+  new_year = Date { year: none, month: :january, day: 1 }
+  eve = Date { year: none, month: :december, day: 31 }
+  for year in [0, 1, 399, 400, 1999, 2000, 9999] {
+    expect eve.days_until(Date { ..new_year, year }) == 1
+    expect Date { ..eve, year }.days_until(new_year) == 1
+  }
+}
