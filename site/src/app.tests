@@ -21,6 +21,14 @@ test "a range that ends in the year 0 is still there after a reload, and can be 
   expect tab.texts(css("#pair-instructions .matches li")) == ["Saturdays = samedis"]
 }
 
+test "a chain of 5,000 times doesn't use up the stack" {
+  set_time_limit(120s)
+  tab = open_tab("/")
+  fill(tab, "Fees", "", "")
+  tab.paste("Fees in English", "10:00-".repeat(4999) + "11 p.m.")
+  expect tab.count(css("#pair-fees mark")) == 5000
+}
+
 test "a screen has an address, which survives a reload and goes Back" {
   tab = open_tab("/")
   tab.click("Preview")

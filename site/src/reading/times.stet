@@ -184,8 +184,8 @@ fn is_appointment(passage: Passage, face: Face) -> Bool {
     and not ends_range
 }
 
-// Reads the "9" of "9 to 5 p.m." or "de 9 à 17 h", which is a time only because of what follows.
-fn read_range_start(passage: Passage, at: Int) -> Found? {
+// Reads an hour, and the time that it's linked to, as in "9 to 5 p.m.".
+fn read_range(passage: Passage, at: Int) -> (Face, Found)? {
   face = try read_face(passage, at)
   next = try match face.marker {
     :nothing => range_end_start(passage, at, face.to)
@@ -194,24 +194,49 @@ fn read_range_start(passage: Passage, at: Int) -> Found? {
   }
 
   end = try read_single(passage, next)
-  :time(end_time) = end.value else return none
+  if end.value is :time(_) { (face, end) } else { none }
+}
+
+// Reads the "9" of "9 to 5 p.m." or "de 9 à 17 h", which is a time only because of what follows.
+fn read_range_start(passage: Passage, at: Int) -> Found? {
+  (face, end) = try read_range(passage, at)
   found = Found { value: face.on_24_hour_clock(), from: at, to: face.to }
-  is_on_dial = gives_half(passage, end)
-  if is_on_dial and face.last_before(end_time) is some(value) { return Found { ..found, value } }
+  if on_dial(passage, end) is some(:time(end_time)) and face.last_before(end_time) is some(value) {
+    return Found { ..found, value }
+  }
+
   if passage.language == :english { return none }
   Found { ..found, other_reading: end.other_reading.map(_ => face.as_duration()) }
 }
 
-// Whether a time is on the 12-hour clock, and so gives a half of the day to the hours before it.
-// Otherwise they're on the 24-hour clock too.
-fn gives_half(passage: Passage, time: Found) -> Bool {
-  match passage.language {
-    :english =>
-      not passage.has(time.to - 1, :digits) or read_range_start(passage, time.from) is not none
-    :french => read_face(passage, time.from) is some(face)
-      and face.hour <= 12
-      and read_part_of_day(passage, face) is not none
+// A time that's on the 12-hour clock gives a half of the day to the hours before it. This returns
+// none for any other, and then they're on the 24-hour clock too.
+fn on_dial(passage: Passage, time: Found) -> Value? {
+  if passage.language == :english { return on_english_dial(passage, time) }
+  face = try read_face(passage, time.from)
+  if face.hour <= 12 and read_part_of_day(passage, face) is not none { time.value } else { none }
+}
+
+// That's every half hour of a day. With no limit, a long run of times would hang the page.
+const longest_chain = 48
+
+// The words that give the half may end a chain of ranges, as in "10:00-11:00-11:30 p.m.".
+fn on_english_dial(passage: Passage, time: Found) -> Value? {
+  var starts = List<Face>(), last = time
+  while passage.has(last.to - 1, :digits) {
+    if starts.size + 1 >= longest_chain { return none }
+    (start, end) = try read_range(passage, last.from)
+    starts.push(start)
+    last = end
   }
+
+  var value = last.value
+  for start in starts.reversed() {
+    :time(end) = value else return none
+    value = try start.last_before(end)
+  }
+
+  value
 }
 
 const list_links = ",|and|or|et|ou|, and|, or|, et|, ou"
@@ -240,7 +265,7 @@ pub fn read_time_list(passage: Passage, at: Int) -> List<Found> {
       }
     } else if own is some(time) {
       times.push(time)
-      is_on_dial = gives_half(passage, time)
+      is_on_dial = on_dial(passage, time) is not none
     } else {
       times.clear()
     }

@@ -219,3 +219,14 @@ test "an hour after any other word and à is still a time" {
   expect french("limité à 2 heures de 9 h à 17 h") == "2 hours; 9 a.m.; 5 p.m."
   expect french("réduit à une voie à 14 et 19 h") == "2 p.m.; 7 p.m."
 }
+
+test "a half of the day is passed back along a chain of up to 48 ranges" {
+  expect english("10:00-11:00-11:30 p.m.") == "10 p.m.; 11 p.m.; 11:30 p.m."
+  expect english("10:00 or 10:30 or 11 p.m.") == "10 p.m.; 10:30 p.m.; 11 p.m."
+  expect english("10:00-19:00-11:30 p.m.") == "10 a.m.; 7 p.m.; 11:30 p.m."
+
+  // Each hour is twelve before the next, and one that's too far back is on the 24-hour clock.
+  chain = "10 a.m.; 10 p.m.; ".repeat(24) + "11 p.m."
+  expect english("10:00-".repeat(48) + "11 p.m.") == chain
+  expect english("10:00-".repeat(49) + "11 p.m.") == "10 a.m.; {chain}"
+}
