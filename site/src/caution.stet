@@ -54,8 +54,12 @@ fn unlisted_names(texts: Both, findings: [Finding], language: Language) -> List<
 }
 
 fn end_of_capitals(passage: Passage, at: Int) -> Int {
+  claim result == at or passage.holds(at, result)
+
   var end = at
   while could_be_name(passage, end) {
+    invariant end == at or passage.holds(at, end)
+
     end += if passage.is_joint(end + 1, "-") and could_be_name(passage, end + 2) { 2 } else { 1 }
   }
 

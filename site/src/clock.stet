@@ -36,7 +36,7 @@ pub fn Time.last_before(end: Time, hour: DialHour, minute: Minute) -> Time {
 }
 
 pub fn Time.plus(self, minutes: Int) -> Time {
-  total = (@minutes() + minutes).floor_mod(minutes_a_day)
+  total = (@minutes() + minutes.floor_mod(minutes_a_day)) % minutes_a_day
   Time { hour: total / 60, minute: total % 60 }
 }
 

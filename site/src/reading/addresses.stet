@@ -1,13 +1,16 @@
 // Reads e-mail and web addresses.
 import unicode
 import ./found { Found }
-import ./passage { Passage }
+import ./passage { Passage, Place }
 
 const endings = "ca|com|org|net|gov|edu|info|quebec"
 const after_host = ascii_set("/?#")
 
 // Case doesn't matter in either, apart from a page's path.
-pub fn read_address(passage: Passage, at: Int) -> Found? {
+pub fn read_address(passage: Passage, at: Place) -> Found? {
+  proved require passage.holds(at, at + 1)
+  claim if result is some(found) { found.starts_at(passage, at) }
+
   if passage.has(at, :symbol) or is_inside_address(passage, at) { return none }
   var to = at + 1
   while passage.is_joined(to) and is_address_part(passage, to) { to += 1 }
@@ -30,11 +33,11 @@ pub fn read_address(passage: Passage, at: Int) -> Found? {
   Found { value: :link("{host.trim_prefix("www.")}{page}"), from: at, to }
 }
 
-fn is_inside_address(passage: Passage, at: Int) -> Bool {
+fn is_inside_address(passage: Passage, at: Place) -> Bool {
   passage.is_joined(at) and is_address_part(passage, at - 1) and passage.plain(at - 1) != ":"
 }
 
-fn is_address_part(passage: Passage, at: Int) -> Bool {
+fn is_address_part(passage: Passage, at: Place) -> Bool {
   if passage.plain(at) == ":" {
     return passage.starts(at, "://") or passage.has(at + 1, :digits)
   }

@@ -8,6 +8,11 @@ const leads = "age|ages|age:|ages:|aged|age of|under|over|under-|over-"
 
 // Gives whatever may be an age that other reading. `found` is all that the passage states.
 pub fn note_ages(passage: Passage, edit found: List<Found>) {
+  claim found.size == old found.size
+  claim every at, it in found {
+    it == Found { ..old found[at], other_reading: it.other_reading }
+  }
+
   for at in 0..found.size {
     :quantity(Quantity { size, unit, is_negative: false }) = found[at].value else continue
     may_be_age = match passage.language {

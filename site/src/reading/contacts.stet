@@ -3,19 +3,25 @@ import ../fact { Quantity }
 import ./addresses { read_address }
 import ./found { Found }
 import ./numeral { Numeral }
-import ./passage { Passage }
+import ./passage { Passage, Place }
 import ./quantities { read_lone_quantity }
 
-pub fn read_contact(passage: Passage, at: Int) -> Found? {
+pub fn read_contact(passage: Passage, at: Place) -> Found? {
+  proved require passage.holds(at, at + 1)
+  claim if result is some(found) { found.starts_at(passage, at) }
+
   read_address(passage, at) else read_phone(passage, at) else read_postal_code(passage, at)
 }
 
-fn read_phone(passage: Passage, at: Int) -> Found? {
+fn read_phone(passage: Passage, at: Place) -> Found? {
+  claim if result is some(found) { found.starts_at(passage, at) }
+
   // 9-1-1 is also written 911, which is read as a number.
-  is_short_code = passage.starts(at + 1, "-1-1") and not passage.is_joint(at + 5, "-")
-  if is_short_code and passage.number(at, 1, 1) is some(first) {
+  if passage.number(at, 1, 1) is some(first)
+      and passage.after(at + 1, "-1-1") is some(to)
+      and not passage.is_joint(to, "-") {
     size = Numeral.of(try Size.of(first * 100 + 11))
-    return Found { value: :quantity(Quantity { size, unit: :bare }), from: at, to: at + 5 }
+    return Found { value: :quantity(Quantity { size, unit: :bare }), from: at, to }
   }
 
   (number, end) = try (read_ten_digits(passage, at) else read_seven_digits(passage, at))
@@ -29,7 +35,9 @@ fn read_phone(passage: Passage, at: Int) -> Found? {
 }
 
 // The 1 that's dialled before a long-distance number isn't part of it.
-fn read_ten_digits(passage: Passage, at: Int) -> (Text, Int)? {
+fn read_ten_digits(passage: Passage, at: Place) -> (Text, Int)? {
+  claim if result is some((_, end)) { passage.holds(at, end) }
+
   start = passage.after(at, "1|1-|1.|+1|+1-") else at
   area = passage.skip(start, "(")
   exchange = passage.skip(area + 1, if area > start { ")|)-" } else { "-|." })
@@ -48,7 +56,9 @@ fn read_ten_digits(passage: Passage, at: Int) -> (Text, Int)? {
 }
 
 // With a unit after it, "500-1000" is a range.
-fn read_seven_digits(passage: Passage, at: Int) -> (Text, Int)? {
+fn read_seven_digits(passage: Passage, at: Place) -> (Text, Int)? {
+  claim if result is some((_, end)) { passage.holds(at, end) }
+
   is_phone = passage.number(at, 3, 3) is not none
     and passage.is_joint(at + 1, "-")
     and passage.number(at + 2, 4, 4) is not none
@@ -56,7 +66,9 @@ fn read_seven_digits(passage: Passage, at: Int) -> (Text, Int)? {
   if is_phone { ("{passage.plain(at)}-{passage.plain(at + 2)}", at + 3) } else { none }
 }
 
-fn read_postal_code(passage: Passage, at: Int) -> Found? {
+fn read_postal_code(passage: Passage, at: Place) -> Found? {
+  claim if result is some(found) { found.starts_at(passage, at) }
+
   var code = ""
   for offset in 0..6 {
     part = passage.plain(at + offset)

@@ -1,12 +1,14 @@
 // Finds how far a number runs in a passage, and reads it.
 import ./number_words { read_spelled }
 import ./numeral { Numeral }
-import ./passage { Passage }
+import ./passage { Passage, Place }
 
 // `size` is none for digits that break the language's conventions.
 pub data Count { size: Numeral?, end: Int }
 
-pub fn read_count(passage: Passage, at: Int) -> Count? {
+pub fn read_count(passage: Passage, at: Place) -> Count? {
+  claim if result is some(count) { passage.holds(at, count.end) }
+
   count = try (read_digits(passage, at) else read_words(passage, at))
   if passage.is_apart(count.end) { return count }
   end = passage.after_compound(count.end, "and a half") else return count
@@ -15,7 +17,9 @@ pub fn read_count(passage: Passage, at: Int) -> Count? {
 
 const halved = "million|billion|milliard|dollar|hour|heure|day|journee"
 
-fn read_words(passage: Passage, at: Int) -> Count? {
+fn read_words(passage: Passage, at: Place) -> Count? {
+  claim if result is some(count) { passage.holds(at, count.end) }
+
   is_a_count = passage.language == :english and passage.starts(at, "a dollar|a million|a billion")
   if is_a_count { return Count { size: Numeral.of(1), end: at + 1 } }
 
@@ -38,21 +42,27 @@ fn read_words(passage: Passage, at: Int) -> Count? {
   Count { size, end: spelled.end }
 }
 
-fn read_digits(passage: Passage, at: Int) -> Count? {
+fn read_digits(passage: Passage, at: Place) -> Count? {
+  claim if result is some(count) { passage.holds(at, count.end) }
+
   if not passage.has(at, :digits) and not is_leading_point(passage, at) { return none }
 
   var text: Text = passage.plain(at), end = at + 1
-  if text == "." {
+  if not passage.has(at, :digits) {
     text.add(passage.plain(end))
     end += 1
   } else if text.size <= 3 {
     while is_spaced_group(passage, end) {
+      invariant passage.holds(at, end)
+
       text.add(" {passage.plain(end)}")
       end += 1
     }
   }
 
   while is_mark(passage, end) {
+    invariant passage.holds(at, end)
+
     text.add("{passage.plain(end)}{passage.plain(end + 1)}")
     end += 2
   }
@@ -67,7 +77,7 @@ fn read_digits(passage: Passage, at: Int) -> Count? {
 }
 
 // The point in "$.50" starts a number, and the one in "no.50" doesn't.
-fn is_leading_point(passage: Passage, at: Int) -> Bool {
+fn is_leading_point(passage: Passage, at: Place) -> Bool {
   passage.plain(at) == "."
     and passage.has(at + 1, :digits)
     and passage.is_joined(at + 1)
@@ -75,14 +85,14 @@ fn is_leading_point(passage: Passage, at: Int) -> Bool {
 }
 
 // Three digits continue a number, unless they start a phone number.
-fn is_spaced_group(passage: Passage, at: Int) -> Bool {
+fn is_spaced_group(passage: Passage, at: Place) -> Bool {
   starts_phone = passage.is_joint(at + 1, "-")
     and passage.number(at + 2, 3, 4) is not none
     and passage.is_joint(at + 3, "-")
   passage.number(at, 3, 3) is not none and not passage.is_apart(at) and not starts_phone
 }
 
-fn is_mark(passage: Passage, at: Int) -> Bool {
+fn is_mark(passage: Passage, at: Place) -> Bool {
   (passage.is_joint(at, ",") or passage.is_joint(at, ".")) and passage.has(at + 1, :digits)
 }
 

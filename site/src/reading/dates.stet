@@ -1,10 +1,10 @@
 // Reads dates, and ranges and lists of them, such as "March 3 to 5, 2027" and "du 3 au 5 mars
 // 2027".
-import ../calendar { Date, Month, Weekday }
+import ../calendar { Date, Day, Month, Weekday, Year }
 import ../fact { Value }
 import ./date_parts { read_day, read_full_month, read_month, read_weekday, read_year, stands_alone }
 import ./found { Found }
-import ./passage { Passage }
+import ./passage { Passage, Place }
 
 // One day in a list of them, which may leave its month and its year to its neighbours.
 // It starts at `from` with its weekday, if it has one, and the rest starts at `date_from`.
@@ -15,22 +15,41 @@ data Mention {
   is_listed: Bool = false,
   repeats: Bool = false,
   month: Month? = none,
-  day: Int = 0,
-  year: Int? = none,
-  from: Int,
-  date_from: Int,
-  to: Int,
+  day: Day = 0,
+  year: Year? = none,
+  from: Size,
+  date_from: Size,
+  to: Size,
+}
+
+// Whether it's made of the passage's tokens, from `at` on.
+spec fn Mention.is_within(self, passage: Passage, at: Place) -> Bool {
+  at <= @from <= @date_from and passage.holds(@from, @to) and @date_from < @to
+}
+
+// Whether each is in the passage from `at` on, and has been given its month.
+spec fn are_days(mentions: [Mention], passage: Passage, at: Place) -> Bool {
+  every mention in mentions { mention.is_within(passage, at) and mention.month is not none }
+}
+
+// Whether each is in the same place as it was, and has the same month.
+spec fn are_same_days(after: [Mention], before: [Mention]) -> Bool {
+  after.size == before.size and every at, mention in after {
+    mention == Mention { ..before[at], year: mention.year, repeats: mention.repeats }
+  }
 }
 
 const range_links = "to|through|until|au|jusqu'au|-"
 const links = range_links + "|and|or|et|ou|,"
 
 // A comma is a link by itself, and makes no difference before another.
-fn after_link(passage: Passage, at: Int) -> Int? {
+fn after_link(passage: Passage, at: Place) -> Int? {
   passage.after(passage.skip(at, ","), links) else passage.after(at, ",")
 }
 
-pub fn read_dates(passage: Passage, at: Int) -> List<Found> {
+pub fn read_dates(passage: Passage, at: Size) -> List<Found> {
+  claim every found in result { found.is_within(passage, at) }
+
   if read_in_digits(passage, at) is some(found) { return [found] }
 
   var mentions = read_mentions(passage, at)
@@ -39,9 +58,14 @@ pub fn read_dates(passage: Passage, at: Int) -> List<Found> {
 }
 
 // Reads linked days, as far as one that has a year.
-fn read_mentions(passage: Passage, at: Int) -> List<Mention> {
+fn read_mentions(passage: Passage, at: Size) -> List<Mention> {
+  claim are_days(result, passage, at)
+
   var mentions = read_weekday_list(passage, at) else read_one_month(passage, at, is_linked: false)
   while mentions.last() is some(last) and last.year is none {
+    invariant are_days(mentions, passage, at)
+    decreases passage.size() - (mentions.last()?.to else 0)
+
     next = after_link(passage, last.to) else break
     more = read_weekday_list(passage, passage.skip(next, "les")) else read_one_month(passage, next)
     if more.is_empty() { break }
@@ -53,7 +77,9 @@ fn read_mentions(passage: Passage, at: Int) -> List<Mention> {
 }
 
 // Reads a weekday or a month that has no day with it.
-pub fn read_day_or_month(passage: Passage, at: Int) -> Found? {
+pub fn read_day_or_month(passage: Passage, at: Place) -> Found? {
+  claim if result is some(found) { found.starts_at(passage, at) }
+
   if read_weekday(passage, at) is some((weekday, to)) {
     return Found { value: :weekday(weekday), from: at, to }
   }
@@ -70,7 +96,9 @@ pub fn read_day_or_month(passage: Passage, at: Int) -> Found? {
 
 // Reads several weekdays and as many days, which go together in order, as in "Saturday and Sunday,
 // June 5 and 6".
-fn read_weekday_list(passage: Passage, at: Int) -> List<Mention>? {
+fn read_weekday_list(passage: Passage, at: Size) -> List<Mention>? {
+  claim if result is some(days) { are_days(days, passage, at) }
+
   first = read_opening(passage, at)
   if first.weekday is none { return none }
 
@@ -81,6 +109,12 @@ fn read_weekday_list(passage: Passage, at: Int) -> List<Mention>? {
 
   var openings: List<Mention> = [first]
   while next_weekday(passage, openings[openings.size - 1].from) is some(next) {
+    invariant openings.size > 0 and every opening in openings {
+      at <= opening.from <= openings[openings.size - 1].from < passage.size()
+    }
+
+    decreases passage.size() - openings[openings.size - 1].from
+
     openings.push(next)
   }
 
@@ -88,6 +122,8 @@ fn read_weekday_list(passage: Passage, at: Int) -> List<Mention>? {
 
   var days = read_one_month(passage, openings[openings.size - 1].from)
   while days.size < openings.size {
+    invariant are_days(days, passage, openings[openings.size - 1].from)
+
     more = read_one_month(passage, try after_link(passage, (try days.last()).to))
     if more.is_empty() { return none }
     days.extend(more)
@@ -109,7 +145,9 @@ fn read_weekday_list(passage: Passage, at: Int) -> List<Mention>? {
 }
 
 // If there's a weekday here that's linked to another, reads the other.
-fn next_weekday(passage: Passage, at: Int) -> Mention? {
+fn next_weekday(passage: Passage, at: Place) -> Mention? {
+  claim if result is some(next) { passage.holds(at, next.from) and next.from < passage.size() }
+
   (_, end) = try read_weekday(passage, at)
   next = read_opening(passage, try after_link(passage, end))
   if next.weekday is none { none } else { next }
@@ -117,12 +155,16 @@ fn next_weekday(passage: Passage, at: Int) -> Mention? {
 
 // Reads days that share a month, and gives it to each of them. `is_linked` says that a date comes
 // just before them.
-fn read_one_month(passage: Passage, at: Int, is_linked: Bool = true) -> List<Mention> {
+fn read_one_month(passage: Passage, at: Size, is_linked: Bool = true) -> List<Mention> {
+  claim are_days(result, passage, at)
+
   days = read_month_first(passage, at)
   if days.is_empty() { read_days_first(passage, at, is_linked) } else { days }
 }
 
-fn read_month_first(passage: Passage, at: Int) -> List<Mention> {
+fn read_month_first(passage: Passage, at: Size) -> List<Mention> {
+  claim are_days(result, passage, at)
+
   if passage.language == :french { return [] }
   opening = read_opening(passage, at)
   (month, day_at) = read_month(passage, opening.to) else return []
@@ -130,6 +172,9 @@ fn read_month_first(passage: Passage, at: Int) -> List<Mention> {
   var days: List<Mention> = [Mention { ..opening, month, day, to }.with_year(passage)]
   var count = 1
   while days.last() is some(last) and last.year is none {
+    invariant are_days(days, passage, at)
+    decreases passage.size() - (days.last()?.to else 0)
+
     next = read_bare_day(passage, after_link(passage, last.to) else break) else break
     is_day = next.day > last.day
       and stands_alone(passage, next.date_from)
@@ -150,14 +195,19 @@ fn read_month_first(passage: Passage, at: Int) -> List<Mention> {
 }
 
 // Whether a list goes on into another month, as in "June 29, 30 and July 1".
-fn leads_to_month(passage: Passage, end: Int) -> Bool {
+fn leads_to_month(passage: Passage, end: Place) -> Bool {
   (_, day_at) = read_month(passage, after_link(passage, end) else return false) else return false
   read_day(passage, day_at) is not none
 }
 
-fn read_days_first(passage: Passage, at: Int, is_linked: Bool) -> List<Mention> {
+fn read_days_first(passage: Passage, at: Size, is_linked: Bool) -> List<Mention> {
+  claim are_days(result, passage, at)
+
   var days = List<Mention>(), next = at
   loop {
+    invariant at <= next and every day in days { day.is_within(passage, at) }
+    decreases max(passage.size() - next, 0)
+
     mention = read_bare_day(passage, next) else return []
     if mention.day <= (days.last()?.day else -1) { return [] }
     if read_month_after_day(passage, mention.to) is some((month, to)) {
@@ -177,7 +227,9 @@ fn read_days_first(passage: Passage, at: Int, is_linked: Bool) -> List<Mention> 
 }
 
 // In "Route 10 March 5", the month goes with the number after it.
-fn read_month_after_day(passage: Passage, at: Int) -> (Month, Int)? {
+fn read_month_after_day(passage: Passage, at: Place) -> (Month, Int)? {
+  claim if result is some((_, end)) { passage.holds(at, end) }
+
   start = if passage.is_joint(at, "-") { at + 1 } else { skip_to_month(passage, at) }
   (month, to) = try read_month(passage, start)
   has_own_day =
@@ -190,12 +242,16 @@ const day_of = "day of|days of|day of the month of|jour de|jour d'|jours de|jour
 
 // Steps from the end of a day to its month. "15th day of March" is a date, and "15 days of March"
 // isn't.
-fn skip_to_month(passage: Passage, at: Int) -> Int {
+fn skip_to_month(passage: Passage, at: Place) -> Int {
   is_ordinal = passage.has(at - 1, :word)
   passage.skip(if is_ordinal { passage.skip(at, day_of) } else { at }, "of")
 }
 
-fn read_opening(passage: Passage, at: Int) -> Mention {
+fn read_opening(passage: Passage, at: Size) -> Mention {
+  claim at <= result.from <= result.date_from and result.date_from == result.to
+  claim if result.weekday is not none { passage.holds(result.from, result.to) }
+  claim result.to == at or passage.holds(at, result.to)
+
   start = if passage.plain(at) == "le" and passage.follows(at, links) { at + 1 } else { at }
   (weekday, end) = read_weekday(passage, start)
     else return Mention { weekday: none, from: start, date_from: start, to: start }
@@ -203,7 +259,9 @@ fn read_opening(passage: Passage, at: Int) -> Mention {
   Mention { weekday, from: start, date_from: to, to }
 }
 
-fn read_bare_day(passage: Passage, at: Int) -> Mention? {
+fn read_bare_day(passage: Passage, at: Size) -> Mention? {
+  claim if result is some(day) { day.is_within(passage, at) }
+
   opening = read_opening(passage, at)
   (day, to) = try read_day(passage, opening.to)
   Mention { ..opening, day, to }
@@ -216,6 +274,9 @@ fn Mention.with_year(self, passage: Passage) -> Mention {
 
 // A day with no year takes that of the next one, unless it's later in the year, as at New Year.
 fn share_years(edit mentions: List<Mention>) {
+  proved require mentions.all(mention => mention.month is not none)
+  claim are_same_days(mentions, old mentions)
+
   for at in reverse 1..mentions.size {
     (earlier, later) = (mentions[at - 1].date(), mentions[at].date())
     if earlier.year is none and earlier.is_earlier_in_year(later) {
@@ -226,6 +287,9 @@ fn share_years(edit mentions: List<Mention>) {
 
 // Marks the weekdays in "Saturdays and Sundays, June 5 to August 29".
 fn mark_repeating(passage: Passage, edit mentions: List<Mention>) {
+  proved require mentions.all(mention => mention.month is not none)
+  claim are_same_days(mentions, old mentions)
+
   var repeats = false
   for at in 0..mentions.size {
     // The later weekdays of a list stand before the same range as its first does.
@@ -242,7 +306,7 @@ fn mark_repeating(passage: Passage, edit mentions: List<Mention>) {
 }
 
 // Whether the weekday here is plural, follows "every", or is the last of several.
-fn may_repeat(passage: Passage, at: Int) -> Bool {
+fn may_repeat(passage: Passage, at: Size) -> Bool {
   if passage.plain(at).ends_with("s") or passage.follows(at, "every|each|chaque") { return true }
 
   // The longest way to join two is ", jusqu'au le".
@@ -257,6 +321,8 @@ fn may_repeat(passage: Passage, at: Int) -> Bool {
 
 // If a day starts a range, returns its last day. `next` is the day that was read with it.
 fn range_end(passage: Passage, first: Mention, next: Mention?) -> Date? {
+  proved require if next is some(last) { last.month is not none }
+
   at = try passage.after(passage.skip(first.to, ","), range_links)
   if next is some(last) { return last.date() }
   if read_in_digits(passage, at)?.value is some(:date(date)) { return date }
@@ -264,12 +330,16 @@ fn range_end(passage: Passage, first: Mention, next: Mention?) -> Date? {
 }
 
 fn Mention.date(self) -> Date {
-  Date { year: @year, month: @month else panic("each day has been given its month"), day: @day }
+  proved require @month is not none
+
+  Date { year: @year, month: @month else never, day: @day }
 }
 
 // With a year, a weekday can be checked against the calendar. Without one, or if it repeats, it's a
 // fact of its own.
 fn Mention.facts(self) -> List<Found> {
+  proved require @month is not none and @from < @to
+
   date = @date()
   found = Found { value: checked(date), from: @date_from, to: @to }
   weekday = @weekday else return [found]
@@ -289,7 +359,9 @@ fn checked(date: Date) -> Value {
 }
 
 // Reads 2027-03-04. Canadians write 03/04/2027 in both orders, so no date of that shape is trusted.
-fn read_in_digits(passage: Passage, at: Int) -> Found? {
+fn read_in_digits(passage: Passage, at: Size) -> Found? {
+  claim if result is some(found) { found.starts_at(passage, at) }
+
   mark = passage.plain(at + 1)
   if mark is not "-" | "/" | "."
       or not passage.is_joint(at + 1, mark)

@@ -39,7 +39,9 @@ pub fn Directory.has(self, text: Str, language: Language) -> Bool {
 }
 
 // The longest name wins, so that the Saint John River isn't taken for the city.
-pub fn Directory.read_name(self, passage: Passage, at: Int) -> Found? {
+pub fn Directory.read_name(self, passage: Passage, at: Size) -> Found? {
+  claim if result is some(found) { found.starts_at(passage, at) }
+
   (try @by_first_word.get(passage.plain(at)))
     .filter_map(spelling => {
       is_foreign = spelling.language == passage.language.other()

@@ -1,5 +1,6 @@
 import ./helpers { english, facts_in, french, usual_names }
 import ./reader { read_facts }
+import ./reader { read_facts }
 
 test "every listed name is read as itself in both languages" {
   for name in official_names {
@@ -26,4 +27,9 @@ test "an editor's own name is read, even if it looks like a date" {
   expect not usual_names.has(name.french, :french) and Directory([name]).has(name.french, :french)
   expect read_facts("At March 8 Square", :english, Directory([name])).map(fact => fact.value)
     == [:name(name)]
+}
+
+test "a name of invisible letters is never found, even at an accent that stands alone" {
+  names = Directory([Both { english: "\u{3164}", french: "\u{115f}" }])
+  expect read_facts("Dieppe \u{301}", :english, names).map(fact => fact.words) == ["Dieppe"]
 }

@@ -1,10 +1,12 @@
 // Reads whole numbers that are spelled out, such as "quatre-vingt-dix".
-import ./passage { Passage }
+import ./passage { Passage, Place }
 
 pub data Spelled { number: Size, end: Int }
 
 // Round millions are left to the caller, which reads "two million" as it does "2 million".
-pub fn read_spelled(passage: Passage, at: Int) -> Spelled? {
+pub fn read_spelled(passage: Passage, at: Place) -> Spelled? {
+  claim if result is some(spelled) { passage.holds(at, spelled.end) }
+
   first = try read_thousands(passage, at)
   end = passage.after_compound(first.end, "million|millions") else return first
   rest = read_thousands(passage, passage.skip_hyphen(end)) else return first
@@ -12,7 +14,11 @@ pub fn read_spelled(passage: Passage, at: Int) -> Spelled? {
   Spelled { number: first.number * 1_000_000 + rest.number, end: rest.end }
 }
 
-fn read_thousands(passage: Passage, at: Int) -> Spelled? {
+fn read_thousands(passage: Passage, at: Place) -> Spelled? {
+  claim if result is some(spelled) {
+    passage.holds(at, spelled.end) and spelled.number < 100_000_000
+  }
+
   first = read_hundreds(passage, at)
   if first is some(spelled) and passage.is_apart(spelled.end) { return first }
   end = passage.after(skip_hyphen(passage, first?.end else at), "thousand|mille") else return first
@@ -20,7 +26,9 @@ fn read_thousands(passage: Passage, at: Int) -> Spelled? {
   add_rest(passage, thousands, read_hundreds(passage, after_link(passage, end)))
 }
 
-fn read_hundreds(passage: Passage, at: Int) -> Spelled? {
+fn read_hundreds(passage: Passage, at: Place) -> Spelled? {
+  claim if result is some(spelled) { passage.holds(at, spelled.end) and spelled.number < 30_000 }
+
   first = read_tens(passage, at)
   if first is some(spelled) and passage.is_apart(spelled.end) { return first }
 
@@ -37,7 +45,9 @@ fn read_hundreds(passage: Passage, at: Int) -> Spelled? {
   add_rest(passage, hundreds, read_tens(passage, after_link(passage, end)))
 }
 
-fn read_tens(passage: Passage, at: Int) -> Spelled? {
+fn read_tens(passage: Passage, at: Place) -> Spelled? {
+  claim if result is some(spelled) { passage.holds(at, spelled.end) and spelled.number < 200 }
+
   first = try read_word(passage, at)
   if first.number < 20 or passage.is_apart(first.end) { return first }
 
@@ -61,16 +71,16 @@ fn add_rest(passage: Passage, first: Spelled, rest: Spelled?) -> Spelled {
 }
 
 // The "two" in "between one hundred and two hundred" starts a number of its own.
-fn is_own_number(passage: Passage, scale_end: Int, rest: Spelled) -> Bool {
+fn is_own_number(passage: Passage, scale_end: Place, rest: Spelled) -> Bool {
   passage.is_apart(scale_end)
     or passage.plain(passage.skip_hyphen(rest.end)) == passage.plain(scale_end - 1)
 }
 
-fn skip_hyphen(passage: Passage, at: Int) -> Int {
+fn skip_hyphen(passage: Passage, at: Place) -> Int {
   if passage.is_joint(at, "-") and passage.has(at - 1, :word) { at + 1 } else { at }
 }
 
-fn after_link(passage: Passage, at: Int) -> Int {
+fn after_link(passage: Passage, at: Place) -> Int {
   skip_hyphen(passage, passage.after_compound(at, "and") else at)
 }
 
@@ -79,7 +89,9 @@ const first_words = Set.of(Word.all.flat_map(word => {
   Passage("{word.name} {word.french}", :french).plain_tokens()
 }))
 
-fn read_word(passage: Passage, at: Int) -> Spelled? {
+fn read_word(passage: Passage, at: Place) -> Spelled? {
+  claim if result is some(spelled) { passage.holds(at, spelled.end) and spelled.number < 100 }
+
   if not first_words.has(passage.plain(at)) { return none }
   Word.all
     .filter_map(word => {

@@ -88,8 +88,11 @@ pub fn Numeral.plus_half(self) -> Numeral? {
   if @fraction == "" { Numeral(@whole, "5") } else { none }
 }
 
-// Multiplies by a power of ten, which may be negative.
-pub fn Numeral.shifted(self, places: Int) -> Numeral {
+// A power of ten. Those that are read go from hundredths to trillions.
+pub type Power = Int where -99 <= it <= 99
+
+// Multiplies by a power of ten.
+pub fn Numeral.shifted(self, places: Power) -> Numeral {
   padding = "0".repeat(places.abs())
   digits = "{padding}{@whole}{@fraction}{padding}"
   mark = padding.size + @whole.size + places

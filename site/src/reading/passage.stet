@@ -12,19 +12,42 @@ type Gap = nothing | space | wide
 // variants, so that "Août" is "aout" and a curly apostrophe is a straight one.
 data Token { shape: Shape, plain: Text, start: Size, end: Size, gap: Gap }
 
+// A token's position, or one near it. It's bounded so that no step from it can overflow.
+pub type Place = Int where -0x200_0000_0000_0000 <= it <= 0x200_0000_0000_0000
+
 // The methods take a token's position, and it's fine to ask about one that's past either end.
 pub type Passage { pub readonly language: Language, text: Text, tokens: List<Token> }
+  claim are_cut_from(@tokens, @text, @text.size)
+
+// Whether the tokens are whole characters of the text, in order, and none is past `limit`.
+spec fn are_cut_from(tokens: [Token], text: Str, limit: Int) -> Bool {
+  (every token in tokens {
+    token.start < token.end <= limit
+      and text.is_boundary(token.start)
+      and text.is_boundary(token.end)
+  })
+    and every later in 0..tokens.size {
+      every earlier in 0..later { tokens[earlier].end <= tokens[later].start }
+    }
+}
 
 pub fn Passage.new(text: Str, language: Language) -> Passage {
-  var tokens = List<Token>(), gap = Gap.space
-  for (start, char) in unicode.char_indices(text) {
+  var tokens = List<Token>(), gap = Gap.space, rest = text
+  loop {
+    invariant rest.size <= text.size and rest.bytes == text.bytes[text.size - rest.size..]
+    invariant text.is_boundary(text.size - rest.size)
+    invariant are_cut_from(tokens, text, text.size - rest.size)
+
+    start = text.size - rest.size
+    char = rest.next_char() else break
+    end = text.size - rest.size
     if unicode.is_default_ignorable(char) { continue }
     if is_space(char) {
       gap = if gap == :nothing and char != '\t' { :space } else { :wide }
       continue
     }
 
-    (shape, plain, end) = (shape_of(char), plain_form(char), start + char.utf8_size())
+    (shape, plain) = (shape_of(char), plain_form(char))
     if gap == :nothing and shape != :symbol and tokens.last()?.shape == shape {
       edit last = tokens[tokens.size - 1]
       last.plain.add(plain)
@@ -63,6 +86,10 @@ fn plain_form(char: Char) -> Text {
 
 pub fn Passage.size(self) -> Size { @tokens.size }
 
+// Whether `from..to` are one or more of the tokens. Each reader claims this of what it has read,
+// which is why reading moves forward and stays inside the text.
+pub spec fn Passage.holds(self, from: Int, to: Int) -> Bool { 0 <= from < to <= @tokens.size }
+
 pub fn Passage.plain(self, at: Int) -> Str {
   if @tokens.get(at) is some(token) { token.plain } else { "" }
 }
@@ -94,16 +121,33 @@ pub fn Passage.skip_hyphen(self, at: Int) -> Int {
 
 // The value of a run of `fewest` to `most` digits.
 pub fn Passage.number(self, at: Int, fewest: Int, most: Int) -> Int? {
-  if @has(at, :digits) and fewest <= @plain(at).size <= most { @plain(at).to_int() } else { none }
+  claim if result is some(number) {
+    @holds(at, at + 1)
+      and number >= 0
+      and (most > 2 or number <= 99)
+      and (most > 4 or number <= 9999)
+  }
+
+  if @has(at, :digits) and fewest <= @plain(at).size <= most {
+    @plain(at).parse_digits(10)
+  } else {
+    none
+  }
 }
 
 // Where the tokens `from..to` are in the text.
 pub fn Passage.span(self, from: Int, to: Int) -> (Size, Size) {
+  proved require @holds(from, to)
+  claim result.0 < result.1 and @text.is_boundary(result.0) and @text.is_boundary(result.1)
+
   (@tokens[from].start, @tokens[to - 1].end)
 }
 
 // The tokens `from..to`, as they were typed.
 pub fn Passage.typed(self, from: Int, to: Int) -> Str {
+  proved require @holds(from, to)
+  claim not result.is_empty()
+
   (start, end) = @span(from, to)
   @text[start..end]
 }
@@ -116,6 +160,8 @@ pub fn Passage.joined_plain(self, from: Int, to: Int, separator: Str) -> Text {
 // If one of the phrases starts here, returns where the longest ends. Phrases are written in their
 // plain form, with a bar between them, as in "a.m.|du matin".
 pub fn Passage.after(self, at: Int, phrases: Str, is_compound: Bool = false) -> Int? {
+  claim if result is some(end) { @holds(at, end) }
+
   if not phrases.contains(@plain(at)) { return none }
 
   var longest: Int? = none
@@ -130,6 +176,8 @@ pub fn Passage.after(self, at: Int, phrases: Str, is_compound: Bool = false) -> 
 
 // Like `after`, but a hyphen may stand for any space before a phrase or in it, as in "10-per-cent".
 pub fn Passage.after_compound(self, at: Int, phrases: Str) -> Int? {
+  claim if result is some(end) { @holds(at, end) }
+
   @after(@skip_hyphen(at), phrases, is_compound: true)
 }
 
@@ -139,7 +187,7 @@ pub fn Passage.skip(self, at: Int, phrases: Str) -> Int { @after(at, phrases) el
 pub fn Passage.starts(self, at: Int, phrases: Str) -> Bool { @after(at, phrases) is not none }
 
 // Whether one of the phrases, which have up to three tokens, ends just before this token.
-pub fn Passage.follows(self, at: Int, phrases: Str) -> Bool {
+pub fn Passage.follows(self, at: Place, phrases: Str) -> Bool {
   for length in 1..=3 {
     if @after(at - length, phrases) == at { return true }
   }
@@ -148,8 +196,13 @@ pub fn Passage.follows(self, at: Int, phrases: Str) -> Bool {
 }
 
 pub fn Passage.after_phrase(self, at: Int, phrase: Str, is_compound: Bool = false) -> Int? {
+  claim if result is some(end) { @holds(at, end) }
+
+  if phrase.is_empty() { return none }
   var rest = phrase, next = at
   while not rest.is_empty() {
+    invariant if next == at { not rest.is_empty() } else { @holds(at, next) }
+
     token = try @tokens.get(next)
     rest = try rest.strip_prefix(token.plain)
     stops_inside_word = token.shape != :symbol and rest.get(0) is some('a'..='z' | '0'..='9')

@@ -3,11 +3,13 @@ import ../fact { Quantity }
 import ./counts { read_count }
 import ./found { Found }
 import ./numeral { Numeral }
-import ./passage { Passage }
+import ./passage { Passage, Place }
 import ./ranges { has_hanging_hyphen, range_end_start }
 import ./wrapping { Wrapping, is_scale, read_currency_prefix, read_ending, read_unit }
 
-pub fn read_quantity(passage: Passage, at: Int) -> Found? {
+pub fn read_quantity(passage: Passage, at: Place) -> Found? {
+  claim if result is some(found) { found.starts_at(passage, at) }
+
   read_range_start(passage, at)
     else read_range_end(passage, at)
     else read_lone_quantity(passage, at)
@@ -15,7 +17,9 @@ pub fn read_quantity(passage: Passage, at: Int) -> Found? {
 
 // The "2" in "de 2 à 3 millions de dollars" shares the unit and the scale of the "3", and so does
 // the "$2" in "$2 to $3 million". But "$500 to $2 million" starts at just $500.
-fn read_range_start(passage: Passage, at: Int) -> Found? {
+fn read_range_start(passage: Passage, at: Place) -> Found? {
+  claim if result is some(found) { found.starts_at(passage, at) }
+
   prefix = read_currency_prefix(passage, at)
   first = try read_count(passage, prefix?.end else at)
   next = try range_end_start(passage, at, first.end)
@@ -42,7 +46,9 @@ fn read_range_start(passage: Passage, at: Int) -> Found? {
 }
 
 // The "20" in "$10-20" shares the currency of the "$10".
-fn read_range_end(passage: Passage, at: Int) -> Found? {
+fn read_range_end(passage: Passage, at: Place) -> Found? {
+  claim if result is some(found) { found.starts_at(passage, at) }
+
   if not passage.is_joint(at - 1, "-") { return none }
   var start = at - 1
   while passage.has(start - 1, :digits) or passage.plain(start - 1) is "," | "." { start -= 1 }
@@ -60,7 +66,9 @@ fn read_range_end(passage: Passage, at: Int) -> Found? {
 }
 
 // Reads a quantity without looking at any range that it may start.
-pub fn read_lone_quantity(passage: Passage, at: Int) -> Found? {
+pub fn read_lone_quantity(passage: Passage, at: Place) -> Found? {
+  claim if result is some(found) { found.starts_at(passage, at) }
+
   is_negative = is_minus(passage, at)
   start = if is_negative { at + 1 } else { at }
   prefix = read_currency_prefix(passage, start) else Wrapping { unit: :bare, end: start }
@@ -120,7 +128,7 @@ fn with_cents(passage: Passage, dollars: Quantity, found: Found) -> Found? {
 }
 
 // The dash in "−5" is a sign, and those in "3-5" and "- 5" aren't.
-fn is_minus(passage: Passage, at: Int) -> Bool {
+fn is_minus(passage: Passage, at: Place) -> Bool {
   passage.plain(at) == "-"
     and passage.is_joined(at + 1)
     and (not passage.is_joined(at) or passage.follows(at, "(|:"))

@@ -1,14 +1,14 @@
 // The first number of a range often leaves its unit to the second, as in "de 10 à 20 $".
-import ./passage { Passage }
+import ./passage { Passage, Place }
 
 // A number after one of these names something, as in "salle 12 à 14 h", and starts no range.
 const labels = "route|highway|autoroute|exit|sortie|room|salle|local|suite|bureau|gate|porte|"
   + "zone|ward|quartier|lot|section|article|phase|step|etape|class|classe|no|no.|numero"
 
-pub fn is_labelled(passage: Passage, at: Int) -> Bool { passage.follows(at, labels) }
+pub fn is_labelled(passage: Passage, at: Place) -> Bool { passage.follows(at, labels) }
 
 // If the tokens `from..to` could start a range, returns where its other end starts.
-pub fn range_end_start(passage: Passage, from: Int, to: Int) -> Int? {
+pub fn range_end_start(passage: Passage, from: Place, to: Place) -> Int? {
   if is_labelled(passage, from) { return none }
   links = if passage.follows(from, "between|entre") { "and|et" } else { "to|a|or|ou" }
   if has_hanging_hyphen(passage, to) { return passage.after(to + 1, links) }
@@ -20,6 +20,6 @@ pub fn range_end_start(passage: Passage, from: Int, to: Int) -> Int? {
 }
 
 // Whether the number that ends here leaves a hyphen open, as in "5- to 10-day".
-pub fn has_hanging_hyphen(passage: Passage, end: Int) -> Bool {
+pub fn has_hanging_hyphen(passage: Passage, end: Place) -> Bool {
   passage.plain(end) == "-" and passage.is_joined(end) and not passage.is_joined(end + 1)
 }

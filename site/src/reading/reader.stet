@@ -6,7 +6,7 @@ import ./contacts { read_contact }
 import ./dates { read_dates, read_day_or_month }
 import ./directory { Directory }
 import ./found { Found }
-import ./passage { Passage }
+import ./passage { Passage, Place }
 import ./quantities { read_quantity }
 import ./references { read_reference }
 import ./times { read_time, read_time_list }
@@ -14,9 +14,16 @@ import ./wrapping { is_scale }
 
 // The facts are in the order of the text, and don't overlap.
 pub fn read_facts(text: Str, language: Language, directory: Directory) -> List<Fact> {
+  // Any text can be read. One that couldn't would take its pair off the form, and stay saved.
+  claim never panics
+  claim terminates
+
   passage = Passage(text, language)
   var all_found = List<Found>(), at = 0
   while at < passage.size() {
+    invariant 0 <= at <= passage.size() and every found in all_found { found.is_within(passage, 0) }
+    decreases passage.size() - at
+
     found_here = read_at(passage, at, directory)
     at = found_here.last()?.to else at + 1
     all_found.append(found_here)
@@ -36,7 +43,10 @@ pub fn read_facts(text: Str, language: Language, directory: Directory) -> List<F
 }
 
 // The readers that know the most about what they're looking for go first.
-fn read_at(passage: Passage, at: Int, directory: Directory) -> List<Found> {
+fn read_at(passage: Passage, at: Place, directory: Directory) -> List<Found> {
+  claim every found in result { found.is_within(passage, at) }
+  proved require passage.holds(at, at + 1)
+
   if read_contact(passage, at) is some(contact) { return [contact] }
   if directory.read_name(passage, at) is some(name) { return [name] }
 
@@ -54,7 +64,9 @@ fn read_at(passage: Passage, at: Int, directory: Directory) -> List<Found> {
 }
 
 // "5KM" is a distance and "5-MILLION" is a number, but "5B" is a reference.
-fn read_quantity_or_reference(passage: Passage, at: Int) -> Found? {
+fn read_quantity_or_reference(passage: Passage, at: Place) -> Found? {
+  claim if result is some(found) { found.starts_at(passage, at) }
+
   quantity = read_quantity(passage, at)
   has_ending =
     quantity is some(found) and (found.value.kind() != :number or is_scale(passage, found.to - 1))

@@ -6,7 +6,8 @@ const pieces: List<Text> = [
   "h", "p.m.", "to", "à", "de", "du", "le", "et", "March", "mars", "lundi", "Monday", "midi", "er",
   "million", "cent", "two", "deux", "ca", "A", "½", "heures", "dollars", "half past", "poste",
   "\t", "at", "and", "us", "US", "U.S.", "th", "e", "day of", "jour de", "Sunday", "samedi", "les",
-  "limité", "under", "+", "ans", "Saturdays", "every",
+  "limité", "under", "+", "ans", "Saturdays", "every", "December 1", "0000-01-30", "9999-12-31",
+  "10:00", "\u{301}",
 ]
 
 test "no digit is overlooked, and no facts overlap" (

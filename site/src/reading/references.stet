@@ -1,8 +1,10 @@
 // Reads file and permit numbers, such as "EIA-2027-14", and clauses, such as "section 4.2".
 import ./found { Found }
-import ./passage { Passage }
+import ./passage { Passage, Place }
 
-pub fn read_reference(passage: Passage, at: Int) -> Found? {
+pub fn read_reference(passage: Passage, at: Place) -> Found? {
+  claim if result is some(found) { found.starts_at(passage, at) }
+
   var to = at
   while is_code_part(passage, to) and (to == at or passage.is_joined(to)) {
     to += 1
@@ -21,7 +23,7 @@ pub fn read_reference(passage: Passage, at: Int) -> Found? {
   Found { value: :reference(passage.joined_plain(at, to, "").upper_ascii()), from: at, to }
 }
 
-fn is_code_part(passage: Passage, at: Int) -> Bool {
+fn is_code_part(passage: Passage, at: Place) -> Bool {
   passage.has(at, :digits)
     or (passage.has(at, :word) and passage.typed(at, at + 1).bytes.all(byte => byte is 'A'..='Z'))
 }

@@ -6,7 +6,7 @@ import ./counts { read_count }
 import ./date_parts { read_full_month }
 import ./found { Found }
 import ./numeral { Numeral }
-import ./passage { Passage }
+import ./passage { Passage, Place }
 import ./quantities { read_lone_quantity }
 import ./ranges { range_end_start }
 
@@ -14,9 +14,11 @@ import ./ranges { range_end_start }
 type Marker = nothing | colon | point | o_clock | h | heures
 
 // An hour and its minutes as they're written, which may not be a time at all.
-data Face { hour: Size, minute: Int? = none, marker: Marker, from: Int, to: Int }
+data Face { hour: Size, minute: Int? = none, marker: Marker, from: Size, to: Size }
 
-pub fn read_time(passage: Passage, at: Int) -> Found? {
+pub fn read_time(passage: Passage, at: Place) -> Found? {
+  claim if result is some(found) { found.starts_at(passage, at) }
+
   if passage.after(at, "half past|quarter past|quarter after|quarter to") is some(next) {
     minutes = if passage.starts(at, "half") {
       30
@@ -45,7 +47,9 @@ fn shifted(found: Found, minutes: Int) -> Found? {
   }
 }
 
-fn read_single(passage: Passage, at: Int) -> Found? {
+fn read_single(passage: Passage, at: Place) -> Found? {
+  claim if result is some(found) { found.starts_at(passage, at) }
+
   if read_noon_or_midnight(passage, at) is some(found) { return found }
 
   face = try read_face(passage, at)
@@ -69,7 +73,9 @@ fn read_single(passage: Passage, at: Int) -> Found? {
   Found { value, from: at, to: face.to }
 }
 
-fn read_noon_or_midnight(passage: Passage, at: Int) -> Found? {
+fn read_noon_or_midnight(passage: Passage, at: Place) -> Found? {
+  claim if result is some(found) { found.starts_at(passage, at) }
+
   if passage.follows(at, "apres-|avant-") { return none }
   word = passage.skip(at, "12|12:00|twelve")
   if word > at and passage.is_apart(word) { return none }
@@ -81,7 +87,9 @@ fn read_noon_or_midnight(passage: Passage, at: Int) -> Found? {
   Found { value: face.on_24_hour_clock(), from: at, to }
 }
 
-fn read_face(passage: Passage, at: Int) -> Face? {
+fn read_face(passage: Passage, at: Place) -> Face? {
+  claim if result is some(face) { face.from == at and passage.holds(at, face.to) }
+
   if passage.number(at, 1, 2) is some(hour) and passage.number(at + 2, 2, 2) is some(minute) {
     face = Face { hour: try Size.of(hour), minute, marker: :colon, from: at, to: at + 3 }
     if passage.is_joint(at + 1, ":") { return face }
@@ -102,7 +110,9 @@ fn read_face(passage: Passage, at: Int) -> Face? {
 }
 
 // The number after the hour is its minutes, unless it counts something else, as in "9 h 15 $".
-fn read_french_minutes(passage: Passage, at: Int) -> (Int, Int)? {
+fn read_french_minutes(passage: Passage, at: Place) -> (Int, Int)? {
+  claim if result is some((_, end)) { passage.holds(at, end) }
+
   if passage.language == :english and not passage.follows(at, "h") { return none }
   if passage.is_apart(at) { return none }
   found = try read_lone_quantity(passage, at)
@@ -140,14 +150,14 @@ const duration_leads = "pendant|durant|sous|en|dans|dans les|toutes les|premiere
 
 // Whether the words before some hours make them a length of time. A limit covers both ends of a
 // range, as in "limité à 2 ou 3 h".
-fn is_length(passage: Passage, at: Int) -> Bool {
+fn is_length(passage: Passage, at: Place) -> Bool {
   passage.follows(at, duration_leads)
     or follows_limit(passage, at)
     or (follows_limit(passage, at - 2) and range_end_start(passage, at - 2, at - 1) == at)
 }
 
 // The accent tells "limité à 2 heures" from "date limite à 2 heures".
-fn follows_limit(passage: Passage, at: Int) -> Bool {
+fn follows_limit(passage: Passage, at: Place) -> Bool {
   if passage.plain(at - 1) != "a" or not passage.has(at - 2, :word) { return false }
   match passage.plain(at - 2).trim_suffix("s") {
     "limitee" | "estimee" | "evaluee" | "reduit" | "reduite" => true
@@ -185,7 +195,7 @@ fn is_appointment(passage: Passage, face: Face) -> Bool {
 }
 
 // Reads an hour, and the time that it's linked to, as in "9 to 5 p.m.".
-fn read_range(passage: Passage, at: Int) -> (Face, Found)? {
+fn read_range(passage: Passage, at: Place) -> (Face, Found)? {
   face = try read_face(passage, at)
   next = try match face.marker {
     :nothing => range_end_start(passage, at, face.to)
@@ -198,7 +208,9 @@ fn read_range(passage: Passage, at: Int) -> (Face, Found)? {
 }
 
 // Reads the "9" of "9 to 5 p.m." or "de 9 à 17 h", which is a time only because of what follows.
-fn read_range_start(passage: Passage, at: Int) -> Found? {
+fn read_range_start(passage: Passage, at: Place) -> Found? {
+  claim if result is some(found) { found.starts_at(passage, at) }
+
   (face, end) = try read_range(passage, at)
   found = Found { value: face.on_24_hour_clock(), from: at, to: face.to }
   if on_dial(passage, end) is some(:time(end_time)) and face.last_before(end_time) is some(value) {
@@ -242,12 +254,22 @@ fn on_english_dial(passage: Passage, time: Found) -> Value? {
 const list_links = ",|and|or|et|ou|, and|, or|, et|, ou"
 
 // Reads two or more times after "at" or "à", as in "at 1, 3 and 7 p.m.".
-pub fn read_time_list(passage: Passage, at: Int) -> List<Found> {
+pub fn read_time_list(passage: Passage, at: Place) -> List<Found> {
+  claim every found in result { found.is_within(passage, at) }
+
   lead = if passage.language == :english { "at" } else { "a" }
   if passage.plain(at - 1) != lead or may_lead_lengths(passage, at) { return [] }
 
   var items = List<(Face?, Found?)>(), next = at
   loop {
+    invariant at <= next <= passage.size()
+    invariant every (face, own) in items {
+      (if face is some(hour) { at <= hour.from and passage.holds(hour.from, hour.to) })
+        and (if own is some(time) { time.is_within(passage, at) })
+    }
+
+    decreases passage.size() - next
+
     (face, own) = (read_face(passage, next), read_listed_time(passage, next))
     end = own?.to else face?.to else break
     items.push((face, own))
@@ -257,6 +279,8 @@ pub fn read_time_list(passage: Passage, at: Int) -> List<Found> {
   // An hour depends on the next, so they're read from the last. One that's no time ends the list.
   var times = List<Found>(), is_on_dial = false
   for (face, own) in items.reversed() {
+    invariant every time in times { time.is_within(passage, at) }
+
     if times.last() is some(following) and face is some(short) and short.is_cut_short(own) {
       if complete(passage, short, following, is_on_dial) is some(time) {
         times.push(time)
@@ -275,7 +299,7 @@ pub fn read_time_list(passage: Passage, at: Int) -> List<Found> {
 }
 
 // An "à" opens no list of times in "jusqu'à 2 ou 3 heures", after a limit, or inside a range.
-fn may_lead_lengths(passage: Passage, at: Int) -> Bool {
+fn may_lead_lengths(passage: Passage, at: Place) -> Bool {
   passage.follows(at, "jusqu'a|y a")
     or follows_limit(passage, at)
     or passage.follows(at - 1, "h|heure|heures")
@@ -284,7 +308,9 @@ fn may_lead_lengths(passage: Passage, at: Int) -> Bool {
 
 // Reads a listed time by itself. There a French hour is a length of time only if it goes on as one,
 // as in "à 14 h, 2 heures avant le vote".
-fn read_listed_time(passage: Passage, at: Int) -> Found? {
+fn read_listed_time(passage: Passage, at: Place) -> Found? {
+  claim if result is some(found) { found.starts_at(passage, at) }
+
   if read_time(passage, at) is some(found) {
     other = found.other_reading else return found
     (time, length) = if other is :time(_) { (other, found.value) } else { (found.value, other) }
@@ -304,6 +330,8 @@ fn Face.is_cut_short(self, own: Found?) -> Bool {
 
 // Reads an hour that's cut short, by the time that's listed after it.
 fn complete(passage: Passage, face: Face, next: Found, is_on_dial: Bool) -> Found? {
+  claim if result is some(found) { found.from == face.from and found.to == face.to }
+
   if face.hour > 24 { return none }
   var found = Found { value: face.on_24_hour_clock(), from: face.from, to: face.to }
   needs_half = passage.language == :english

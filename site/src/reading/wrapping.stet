@@ -2,12 +2,15 @@
 import ../language { Language }
 import ../unit { Unit }
 import ./counts { read_count }
-import ./passage { Passage }
+import ./numeral { Power }
+import ./passage { Passage, Place }
 
 // `power` is 6 for millions, and -2 for cents.
-pub data Wrapping { unit: Unit, power: Int = 0, end: Int }
+pub data Wrapping { unit: Unit, power: Power = 0, end: Place }
 
-pub fn read_currency_prefix(passage: Passage, at: Int) -> Wrapping? {
+pub fn read_currency_prefix(passage: Passage, at: Place) -> Wrapping? {
+  claim if result is some(wrapping) { passage.holds(at, wrapping.end) }
+
   if is_ordinary_word(passage, at) { return none }
   if passage.after(at, "$|c$|ca$|can$|cad|cad $") is some(end) {
     return Wrapping { unit: :dollars, end }
@@ -21,7 +24,7 @@ pub fn read_currency_prefix(passage: Passage, at: Int) -> Wrapping? {
 }
 
 // The letters in "send us $50", "a can $50" and "Class C $50" only look like a currency.
-fn is_ordinary_word(passage: Passage, at: Int) -> Bool {
+fn is_ordinary_word(passage: Passage, at: Place) -> Bool {
   passage.plain(at) is "us" | "c" | "ca" | "can"
     and passage.typed(at, at + 1) is not "US" | "CA" | "CAN"
     and not (passage.plain(at + 1) == "$" and passage.is_joined(at + 1))
@@ -29,7 +32,9 @@ fn is_ordinary_word(passage: Passage, at: Int) -> Bool {
 }
 
 // Reads what follows a number, given the currency that came before it, or :bare.
-pub fn read_ending(passage: Passage, at: Int, prefix: Unit) -> Wrapping {
+pub fn read_ending(passage: Passage, at: Place, prefix: Unit) -> Wrapping {
+  claim result.end == at or passage.holds(at, result.end)
+
   if starts_next_column(passage, at) { return Wrapping { unit: prefix, end: at } }
 
   ending = if prefix == :bare {
@@ -43,12 +48,22 @@ pub fn read_ending(passage: Passage, at: Int, prefix: Unit) -> Wrapping {
 }
 
 fn read_dollar_words(passage: Passage, take amount: Wrapping) -> Wrapping {
-  while read_dollar_word(passage, amount) is some(longer) { amount = longer }
+  claim result.end == old amount.end or passage.holds(old amount.end, result.end)
+
+  while read_dollar_word(passage, amount) is some(longer) {
+    invariant amount.end == old amount.end or passage.holds(old amount.end, amount.end)
+    decreases passage.size() - amount.end
+
+    amount = longer
+  }
+
   amount
 }
 
 // Reads brackets that say only which dollars an amount is in, as in "$50 (US)".
 fn read_bracketed(passage: Passage, amount: Wrapping) -> Wrapping? {
+  claim if result is some(longer) { passage.holds(amount.end, longer.end) }
+
   start = try passage.after(amount.end, "(")
   inside = read_dollar_words(passage, Wrapping { ..amount, end: start })
   if inside.end == start { return none }
@@ -56,7 +71,7 @@ fn read_bracketed(passage: Passage, amount: Wrapping) -> Wrapping? {
 }
 
 // A unit or a scale can follow a wide gap, but not if it starts another number, as in "$ 45".
-fn starts_next_column(passage: Passage, at: Int) -> Bool {
+fn starts_next_column(passage: Passage, at: Place) -> Bool {
   if not passage.is_apart(at) { return false }
   prefix = if passage.language == :english { read_currency_prefix(passage, at) } else { none }
   read_count(passage, prefix?.end else at) is not none
@@ -64,6 +79,8 @@ fn starts_next_column(passage: Passage, at: Int) -> Bool {
 
 // Reads one more word that says which dollars an amount is in, as in "$5 US" and "5 $ CA".
 fn read_dollar_word(passage: Passage, amount: Wrapping) -> Wrapping? {
+  claim if result is some(longer) { passage.holds(amount.end, longer.end) }
+
   if amount.unit is not :dollars | :us_dollars { return none }
 
   // The letters in "$50 US$40" belong to the next amount.
@@ -96,7 +113,9 @@ fn read_dollar_word(passage: Passage, amount: Wrapping) -> Wrapping? {
 }
 
 // Reads the scale that can follow "$5", such as "million".
-fn read_after_price(passage: Passage, at: Int, currency: Unit) -> Wrapping {
+fn read_after_price(passage: Passage, at: Place, currency: Unit) -> Wrapping {
+  claim result.end == at or passage.holds(at, result.end)
+
   word = passage.skip_hyphen(at)
   is_abbreviated = (word == at and passage.is_joined(at))
     or (passage.plain(word) == "m"
@@ -108,7 +127,9 @@ fn read_after_price(passage: Passage, at: Int, currency: Unit) -> Wrapping {
 }
 
 // Reads what can follow a number that has no currency before it, such as "millions de dollars".
-fn read_suffix(passage: Passage, at: Int) -> Wrapping {
+fn read_suffix(passage: Passage, at: Place) -> Wrapping {
+  claim result.end == at or passage.holds(at, result.end)
+
   word = passage.skip_hyphen(at)
   if scale_word(passage.language, passage.plain(word)) is some(power) {
     after = read_unit(passage, passage.after_compound(word + 1, "de|d'") else word + 1)
@@ -125,7 +146,9 @@ fn read_suffix(passage: Passage, at: Int) -> Wrapping {
   read_unit(passage, at) else Wrapping { unit: :bare, end: at }
 }
 
-pub fn read_unit(passage: Passage, at: Int) -> Wrapping? {
+pub fn read_unit(passage: Passage, at: Place) -> Wrapping? {
+  claim if result is some(wrapping) { passage.holds(at, wrapping.end) and wrapping.power <= 0 }
+
   // In "Zone 2 $50", the sign belongs to the next number.
   starts_price = passage.has(at + 1, :digits) and passage.is_joined(at + 1)
   if (starts_price and passage.starts(at, "$|€")) or starts_next_column(passage, at) { return none }
@@ -138,7 +161,7 @@ pub fn read_unit(passage: Passage, at: Int) -> Wrapping? {
     .max_by(wrapping => wrapping.end)
 }
 
-pub fn is_scale(passage: Passage, at: Int) -> Bool {
+pub fn is_scale(passage: Passage, at: Place) -> Bool {
   scale_word(passage.language, passage.plain(at)) is not none
 }
 
