@@ -50,9 +50,28 @@ pub type Value =
   | name(Both)
   | unclear(Kind, Doubt)
 
+// Only an hour has a second reading, as a time or a length of time, and a number that may be an
+// age. So a date, an amount or a percentage has none, and is no fact's.
+pub fn are_alternatives(value: Value, other_reading: Value?) -> Bool {
+  match (value, other_reading else return true) {
+    (:quantity(number), :age(years)) | (:age(years), :quantity(number)) =>
+      number.unit is :bare | :years and number.size == years
+    (:quantity(length), hour) | (hour, :quantity(length)) =>
+      length.unit == :hours and hour is :time(_) | :unclear(:time, _)
+    else => false
+  }
+}
+
 // `start` and `end` count bytes of the text, and `words` are what's between them.
 // A few phrases have two meanings, and then `value` is the likelier.
 pub data Fact { value: Value, other_reading: Value? = none, words: Text, start: Size, end: Size }
+  where are_alternatives(value, other_reading)
+
+// Whether this is the fact that was found, or that fact with its two readings swapped.
+pub spec fn Fact.is_reading_of(self, found: Fact) -> Bool {
+  (@words, @start, @end) == (found.words, found.start, found.end)
+    and (self == found or (found.other_reading == @value and @other_reading == found.value))
+}
 
 pub fn Value.kind(self) -> Kind {
   match self {

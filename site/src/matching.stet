@@ -33,6 +33,15 @@ fn agree(english: Fact, french: Fact) -> Bool {
 
 // Each mention needs its own match, so "$5, $5, $9" doesn't match "5 $, 9 $, 9 $".
 pub fn match_facts(english: [Fact], french: [Fact]) -> List<Finding> {
+  // The findings hold the facts that were given, and no others.
+  claim every finding in result {
+    (if finding.english is some(fact) { english.has(fact) })
+      and if finding.french is some(fact) { french.has(fact) }
+  }
+
+  claim every fact in english { result.any(it => it.english == fact) }
+  claim every fact in french { result.any(it => it.french == fact) }
+
   // Every mention of a value is reported, and just once.
   claim every value: Value {
     result.count(it => it.english?.value == value) == mentions(english, value)
@@ -62,7 +71,9 @@ pub fn match_facts(english: [Fact], french: [Fact]) -> List<Finding> {
   out_of_place = seat(edit findings, french, :same_value_and_place)
   unmatched = seat(edit findings, out_of_place, :same_value)
   prove every finding in findings { finding.french is none or finding.is_match() }
+  prove every fact in french { unmatched.has(fact) or findings.any(it => it.french == fact) }
   alone = seat(edit findings, unmatched, :same_kind)
+  prove every fact in french { alone.has(fact) or findings.any(it => it.french == fact) }
   french_only = alone.map(fact => Finding { english: none, french: fact })
   prove every value: Value {
     french_only.count(it => it.french?.value == value) == mentions(alone, value)
@@ -113,6 +124,7 @@ spec fn is_seating(
       after.count(it => it.french?.value == value) + mentions(rest, value)
         == before.count(it => it.french?.value == value) + mentions(waiting, value)
     })
+    and (every fact in waiting { rest.has(fact) or after.any(it => it.french == fact) })
     and (every at, finding in after {
       is_newly_seated =
         before[at].french is none and finding.french is some(fact) and waiting.has(fact)
