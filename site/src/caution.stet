@@ -12,6 +12,9 @@ import ./reading/passage { Passage }
 pub type Caution = reordered(Kind) | same_words | unlisted(names: List<Text>)
 
 pub fn cautions(section: Section, texts: Both, findings: [Finding]) -> List<Caution> {
+  claim never panics
+  claim terminates
+
   var found =
     Kind.all.filter(kind => is_reordered(findings, kind)).map(kind => Caution.reordered(kind))
   if is_copied(texts, findings) { found.push(:same_words) }

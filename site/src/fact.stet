@@ -92,6 +92,8 @@ pub fn Value.kind(self) -> Kind {
 
 // The value in a language's own style, or none if it's unclear.
 pub fn Value.written(self, language: Language) -> Text? {
+  claim never panics
+
   match self {
     :date(date) => date.written(language)
     :month(month, some(year)) => "{month.written(language)} {year}"

@@ -12,6 +12,11 @@ pub fn tone_of(finding: Finding) -> Tone {
 }
 
 pub fn pieces(text: Str, language: Language, findings: [Finding]) -> List<Piece> {
+  claim never panics
+
+  // The pieces lie under the field, so together they have to be its text.
+  claim result.flat_map(piece => piece.text.bytes) == text.bytes
+
   marks = findings
     .filter_map(
       finding => finding.get(language).map(fact => (fact.start, fact.end, tone_of(finding)))
@@ -20,8 +25,13 @@ pub fn pieces(text: Str, language: Language, findings: [Finding]) -> List<Piece>
 
   var pieces = List<Piece>(), at = 0
   for (start, end, tone) in marks {
-    pieces.push(Piece { text: text[at..start] })
-    pieces.push(Piece { text: text[start..end], tone })
+    invariant text.is_boundary(at)
+      and pieces.flat_map(piece => piece.text.bytes) == text.bytes[..at]
+
+    // That facts don't overlap is only tested, and it's better to lose a highlight than the field.
+    (some(plain), some(marked)) = (text.slice(at, start), text.slice(start, end)) else continue
+    pieces.push(Piece { text: plain })
+    pieces.push(Piece { text: marked, tone })
     at = end
   }
 

@@ -126,6 +126,8 @@ pub fn Pair.settle(edit self, directory: Directory) {
 }
 
 pub fn Pair.stage(self, directory: Directory) -> Stage {
+  claim never panics
+
   findings = check(@texts, directory)
   match (@is_written(:english), @is_written(:french)) {
     (true, false) => :missing(:french)

@@ -12,19 +12,23 @@ pub type Directory { by_first_word: Map<Text, List<Spelling>> = Map() }
 
 // Holds the page's own names, and those that an editor has added.
 pub fn Directory.new(added: [Both]) -> Directory {
+  claim never panics
+
   var directory = Directory {}
   for name in official_names + added {
     for language in Language.all { directory.add(name.get(language), language, name) }
   }
 
-  for (variant, english) in variants {
-    name = official_names.first_where(name => name.english == english)
-      else panic("a variant has no name")
-    directory.add(variant, none, name)
-  }
-
+  for (variant, name) in named_variants { directory.add(variant, none, name) }
   directory
 }
+
+// This is worked out by the build, which stops if a variant has no name.
+const named_variants = variants.map(((variant, english)) => {
+  name =
+    official_names.first_where(name => name.english == english) else panic("a variant has no name")
+  (variant, name)
+})
 
 fn Directory.add(edit self, text: Str, language: Language?, name: Both) {
   passage = Passage(text, :english)
