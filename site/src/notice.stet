@@ -36,6 +36,19 @@ pub type Notice {
       pair.is_written(:english) and pair.is_written(:french)
     }
   }
+  // A final notice is locked against all but `reopen`, including any method that's added later.
+  claim every method except [reopen] {
+    if (old self).is_final() { self == old self }
+  }
+  // Only `finalize` makes it final.
+  claim every method except [finalize] { (old self).is_final() or not @is_final() }
+  // Only `approve` gives an approval, and any change to a pair's words withdraws it.
+  claim every method except [approve] {
+    every section: Section {
+      (before, after) = ((old self).pair(section), @pair(section))
+      after.approval is none or (after.approval == before.approval and after.texts == before.texts)
+    }
+  }
 
 pub Notice is Json
 
@@ -47,6 +60,12 @@ pub fn Notice.is_final(self) -> Bool { @finalized_at is not none }
 
 pub fn Notice.approved_count(self) -> Int { @pairs.count(pair => pair.approval is not none) }
 
+// Whether nothing but one of its pairs has changed.
+spec fn Notice.differs_only_in(self, before: Notice, section: Section) -> Bool {
+  (@id, @finalized_at, @edition) == (before.id, before.finalized_at, before.edition)
+    and every other: Section { other == section or @pair(other) == before.pair(other) }
+}
+
 pub fn Notice.write(
   edit self,
   section: Section,
@@ -54,18 +73,23 @@ pub fn Notice.write(
   text: Str,
   directory: Directory,
 ) {
-  claim if (old self).is_final() {
-    self == old self
-  } else {
-    @pair(section).texts.get(language) == text
-  }
+  claim @is_final() or @pair(section).texts.get(language) == text
+  claim @pair(section).texts.get(language.other())
+    == (old self).pair(section).texts.get(language.other())
 
   // An edit withdraws that pair's approval, and leaves the others as they are.
   claim if @pair(section).texts != (old self).pair(section).texts {
     @pair(section).approval is none
   }
 
-  claim every other: Section { other == section or @pair(other) == (old self).pair(other) }
+  claim @differs_only_in(old self, section)
+
+  // Rewording one half of an approved pair makes the other stale.
+  spec before = (old self).pair(section)
+  claim if before.approval is not none and @pair(section).texts != before.texts {
+    @pair(section).is_stale(language.other())
+      or not (@pair(section).is_written(:english) and @pair(section).is_written(:french))
+  }
 
   if @is_final() { return }
 
@@ -76,10 +100,20 @@ pub fn Notice.write(
 }
 
 pub fn Notice.correct(edit self, section: Section, language: Language, text: Str) {
+  claim @differs_only_in(old self, section)
+  claim @is_final() or @pair(section).texts.get(language) == text
+
   if not @is_final() { @pairs[Int(section)].correct(language, text) }
 }
 
-pub fn Notice.confirm(edit self, section: Section) { @pairs[Int(section)].confirm() }
+pub fn Notice.confirm(edit self, section: Section) {
+  spec before = (old self).pair(section)
+  claim @differs_only_in(old self, section)
+  claim @pair(section).texts == before.texts and @pair(section).approval == before.approval
+  claim every language: Language { not @pair(section).is_stale(language) }
+
+  @pairs[Int(section)].confirm()
+}
 
 // A section that isn't required may be approved empty, and is then left out of both notices.
 pub fn Notice.approve(
@@ -88,16 +122,36 @@ pub fn Notice.approve(
   approval: Approval,
   directory: Directory,
 ) -> Bool {
+  spec before = (old self).pair(section)
+  claim @differs_only_in(old self, section) and @pair(section).texts == before.texts
+  claim result
+    == (before.accepts(approval, directory)
+      and (before.is_written(:english) or not section.is_required))
+  claim if result { @pair(section).approval == approval } else { self == old self }
+
   if section.is_required and not @pair(section).is_written(:english) { return false }
   @pairs[Int(section)].approve(approval, directory)
 }
 
 pub fn Notice.withdraw(edit self, section: Section) {
+  claim @differs_only_in(old self, section)
+    and @pair(section).texts == (old self).pair(section).texts
+  claim @is_final() or @pair(section).approval is none
+
   if not @is_final() { @pairs[Int(section)].withdraw() }
 }
 
 // A change to the directory withdraws the approval of any pair that it makes read differently.
 pub fn Notice.recheck(edit self, before: Directory, after: Directory) {
+  claim every section: Section {
+    was = (old self).pair(section)
+    if @is_final() or check(was.texts, before) == check(was.texts, after) {
+      @pair(section) == was
+    } else {
+      @pair(section).approval is none and @pair(section).texts == was.texts
+    }
+  }
+
   for section in Section.all {
     texts = @pair(section).texts
     if check(texts, before) != check(texts, after) { @withdraw(section) }
@@ -114,7 +168,11 @@ pub fn Notice.finalize(edit self, now: Moment, directory: Directory) -> Bool {
   claim result
     == (not (old self).is_final()
       and every section: Section { (old self).pair(section).stage(directory) == :approved })
-  claim if result { @is_final() and @pairs == old @pairs } else { self == old self }
+  claim if result {
+    @finalized_at == now and @edition == old @edition + 1 and @pairs == old @pairs
+  } else {
+    self == old self
+  }
 
   // Readers of one language never get a section that the others don't, a stale translation, or a
   // date, time or amount that doesn't match.
@@ -136,4 +194,8 @@ pub fn Notice.finalize(edit self, now: Moment, directory: Directory) -> Bool {
 }
 
 // Makes both languages drafts again. The approvals last until their pairs are edited.
-pub fn Notice.reopen(edit self) { @finalized_at = none }
+pub fn Notice.reopen(edit self) {
+  claim self == Notice { ..old self, finalized_at: none }
+
+  @finalized_at = none
+}

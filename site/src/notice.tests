@@ -1,6 +1,8 @@
 import ./language { Both }
 import ./reading/helpers { usual_names }
 
+const with_bridge = Directory([Both { english: "Ashworth Bridge", french: "pont d’Ashworth" }])
+
 fn sign(edit notice: Notice, section: Section) -> Bool {
   approval = Approval { texts: notice.pair(section).texts, reviewer: "Anne", at: Clock.now() }
   notice.approve(section, approval, usual_names)
@@ -31,6 +33,9 @@ test "a final notice can't be changed until it's reopened" {
   notice.write(:title, :english, "Open", usual_names)
   notice.correct(:title, :french, "Ouvert")
   notice.withdraw(:title)
+  notice.confirm(:title)
+  notice.recheck(usual_names, with_bridge)
+  expect not sign(edit notice, :title)
   expect notice == final
 
   notice.reopen()
@@ -48,7 +53,6 @@ test "coming back to a translation revises it" {
 
 test "a new name withdraws the approvals of the pairs that mention it" {
   var notice = approved_notice()
-  with_bridge = Directory([Both { english: "Ashworth Bridge", french: "pont d’Ashworth" }])
   notice.recheck(usual_names, with_bridge)
   expect notice.unfinished(with_bridge) == [:title, :instructions]
 }

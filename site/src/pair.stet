@@ -142,16 +142,20 @@ pub fn Pair.stage(self, directory: Directory) -> Stage {
   }
 }
 
+// When an approval has to be accepted, and when it has to be refused.
+pub spec fn Pair.accepts(self, approval: Approval, directory: Directory) -> Bool {
+  findings = check(@texts, directory)
+  @approval is none
+    and approval.texts == @texts
+    and @is_written(:english) == @is_written(:french)
+    and not @has_stale_half()
+    and not findings.any(is_conflict)
+    and (findings.all(it => it.is_match()) or not is_blank(approval.reason))
+}
+
 // `approval.texts` are the words that the reviewer saw, which another tab may have changed since.
 pub fn Pair.approve(edit self, approval: Approval, directory: Directory) -> Bool {
-  spec findings = check(old @texts, directory)
-  claim result
-    == (old @approval is none
-      and approval.texts == old @texts
-      and (old self).is_written(:english) == (old self).is_written(:french)
-      and not (old self).has_stale_half()
-      and not findings.any(is_conflict)
-      and (findings.all(it => it.is_match()) or not is_blank(approval.reason)))
+  claim result == (old self).accepts(approval, directory)
   claim if result { @approval == approval and @texts == old @texts } else { self == old self }
 
   is_allowed = match @stage(directory) {

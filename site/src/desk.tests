@@ -1,0 +1,88 @@
+// What happens when a tab acts on what it has drawn, and another tab has just changed that.
+import test_tabs { BrowserTab, css, open_tab }
+import ./views/helpers { approve_example, fill, stage }
+
+with test_tabs
+
+fn saved(tab: BrowserTab) -> Text {
+  tab.stored(:unsent, "cabinet") else panic("nothing is saved")
+}
+
+// Takes the steps in another tab, and saves what they did without this one hearing of it.
+fn behind_its_back(tab: BrowserTab, steps: fn(BrowserTab)) {
+  other = open_tab("/", browser: "elsewhere")
+  other.store(:unsent, "cabinet", saved(tab))
+  steps(other)
+  tab.store(:unsent, "cabinet", saved(other), is_heard: false)
+  other.close()
+}
+
+test "a tab that's behind can't change a final notice" {
+  for attempt in ["type", "withdraw"] {
+    tab = open_tab("/", browser: attempt)
+    approve_example(tab)
+    behind_its_back(tab, other => other.click("Finalize both notices"))
+    final = saved(tab)
+    if attempt == "type" {
+      tab.paste("Fees in French", "Gratuit")
+    } else {
+      tab.click("Withdraw approval of Fees")
+    }
+
+    expect saved(tab) == final and tab.count(css("textarea[readonly]")) == 10
+  }
+}
+
+test "a tab that's behind can't finalize words that nobody has approved" {
+  tab = open_tab("/")
+  approve_example(tab)
+  behind_its_back(tab, other => other.type("Title in French", "Route 134"))
+  tab.click("Finalize both notices")
+  expect tab.is_visible("Still to approve: Title") and tab.count(css("textarea[readonly]")) == 0
+}
+
+test "nobody approves or confirms words that they haven't seen" {
+  tab = open_tab("/")
+  fill(tab, "Fees", "$5", "5 $")
+  behind_its_back(tab, other => fill(other, "Fees", "$6", "6 $"))
+  tab.click("Approve Fees")
+  expect stage(tab, "Fees") == "Ready for review" and tab.value("Fees in English") == "$6"
+
+  behind_its_back(tab, other => other.type("Instructions in English", "Stay home."))
+  tab.click("The French is still right")
+  expect stage(tab, "Instructions") == "French is stale"
+  expect tab.value("Instructions in English") == "Stay home."
+}
+
+test "a click on a correction is dropped once another tab has changed either half" {
+  for (changed, english, french) in [
+    ("neither", "$5", "5\u{a0}$"),
+    ("English", "$7", "6 $"),
+    ("French", "$5", "Environ 6 $"),
+  ] {
+    tab = open_tab("/", browser: changed)
+    fill(tab, "Fees", "$5", "6 $")
+    behind_its_back(tab, other => match changed {
+      "English" => other.type("Fees in English", english)
+      "French" => other.type("Fees in French", french)
+      else => other.type("Title in French", "Route 134")
+    })
+
+    tab.click(css("#pair-fees .side:last-child button"))
+    expect (tab.value("Fees in English"), tab.value("Fees in French")) == (english, french)
+  }
+}
+
+test "a tab that's behind doesn't write in the notice that took a deleted one's place" {
+  tab = open_tab("/")
+  tab.type("Title in French", "Route 134")
+  empty = `{"notices":[],"next_id":2}`
+  behind_its_back(tab, other => {
+    other.store(:unsent, "cabinet", empty)
+    other.click("New notice")
+  })
+
+  before = saved(tab)
+  tab.paste("Fees in French", "Gratuit")
+  expect saved(tab) == before
+}
