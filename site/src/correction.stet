@@ -7,7 +7,30 @@ import ./reading/directory { Directory }
 import ./reading/reader { read_facts }
 
 // While the pair says `texts`, `words` would replace the fact's own and turn its half into `after`.
-pub data Correction { texts: Both, language: Language, words: Text, after: Text }
+pub type Correction {
+  pub readonly texts: Both,
+  pub readonly language: Language,
+  pub readonly words: Text,
+  pub readonly after: Text,
+  fact: Fact,
+}
+  // However the text was read, no other word of it changes.
+  claim is_replacement(@texts.get(@language), @fact, @words, @after)
+
+// Whether `after` has `words` in place of the fact's own, and differs in nothing else but a period
+// that they end with too.
+spec fn is_replacement(before: [u8], fact: Fact, words: [u8], after: [u8]) -> Bool {
+  fact.start <= fact.end <= before.size
+    and before[fact.start..fact.end] == fact.words.bytes
+    and after
+      == before[..fact.start]
+        + words
+        + if words.ends_with(".") and before.get(fact.end) == '.' {
+          before[fact.end + 1..]
+        } else {
+          before[fact.end..]
+        }
+}
 
 // `finding` is one of the `findings` of the two texts.
 pub fn propose(
@@ -17,6 +40,20 @@ pub fn propose(
   language: Language,
   directory: Directory,
 ) -> Correction? {
+  claim never panics
+  claim if result is some(it) {
+    it.texts == texts and it.language == language and finding.get(language) == it.fact
+  }
+
+  // The new words are the other half's value in this one's style, or else an official name.
+  claim if result is some(it) {
+    match it.fact.value {
+      :unclear(_, :untranslated(name)) => it.words == name.get(language)
+      else =>
+        finding.get(language.other()) is some(other) and other.value.written(language) == it.words
+    }
+  }
+
   fact = try finding.get(language)
   value: Value = match fact.value {
     :unclear(_, :untranslated(name)) => :name(name)
@@ -24,6 +61,7 @@ pub fn propose(
   }
 
   before = texts.get(language)
+  if before.slice(fact.start, fact.end) != fact.words { return none }
   words = try value.written(language)
   after = replaced(before, fact, words)
 
@@ -40,8 +78,51 @@ pub fn propose(
   is_harmless = changed_neighbours(earlier, facts, at) is some(changed)
     and not bears_on_match(findings, value, readings_in(finding) + readings(facts[at]), changed)
 
-  correction = Correction { texts, language, words, after }
-  if is_harmless or correction.keeps_matches(findings, fact, directory) { correction } else { none }
+  correction = Correction { texts, language, words, after, fact }
+  if is_harmless or correction.keeps_matches(findings, directory) { correction } else { none }
+}
+
+// Whether the correction may be made in a pair that says `texts`. Offering it may have skipped the
+// second comparison, but one click can afford that.
+pub fn Correction.suits(self, texts: Both, directory: Directory) -> Bool {
+  claim never panics
+  claim if result {
+    texts == @texts and @undoes_no_match(check(texts, directory), directory)
+  }
+
+  texts == @texts and @keeps_matches(check(texts, directory), directory)
+}
+
+// The two texts once it's been made.
+pub fn Correction.mended(self) -> Both {
+  claim result.get(@language) == @after
+  claim result.get(@language.other()) == @texts.get(@language.other())
+
+  var mended = @texts
+  mended.set(@language, @after)
+  mended
+}
+
+// Whether each fact that has its match in `findings` would still have one.
+pub spec fn Correction.undoes_no_match(self, findings: [Finding], directory: Directory) -> Bool {
+  every half: Language {
+    growth = @mended().get(half).size - @texts.get(half).size
+    are_kept(findings, check(@mended(), directory), half, growth)
+  }
+}
+
+// A fact is kept if it has the same value, and ends as far from the start of its text or the end.
+spec fn are_kept(before: [Finding], after: [Finding], half: Language, growth: Int) -> Bool {
+  every finding in before {
+    if finding.is_match() and finding.get(half) is some(fact) {
+      any later in after {
+        later.is_match()
+          and later.get(half) is some(kept)
+          and kept.value == fact.value
+          and (kept.end == fact.end or kept.end == fact.end + growth)
+      }
+    }
+  }
 }
 
 fn readings(fact: Fact?) -> List<Value> { [fact?.value, fact?.other_reading].filter_map(it => it) }
@@ -83,27 +164,52 @@ fn may_be_age(value: Value) -> Bool {
 
 // Whether every fact that matches now would still match, with the same value. The "$2" in "$2 to $3
 // million" wouldn't, if the other amount became "$4,000,000".
-fn Correction.keeps_matches(
-  self,
-  findings: [Finding],
-  corrected: Fact,
-  directory: Directory,
-) -> Bool {
-  var mended = @texts
-  mended.set(@language, @after)
-  findings_after = check(mended, directory)
+fn Correction.keeps_matches(self, findings: [Finding], directory: Directory) -> Bool {
+  claim if result { @undoes_no_match(findings, directory) }
+
+  after = check(@mended(), directory)
   growth = @after.size - @texts.get(@language).size
-  Language.all.all(half => {
-    // A fact is known by its end, since a date can gain or lose the weekday that it starts with.
-    kept = Map.of(matched_facts(findings_after, half), fact => (Int(fact.end), fact.value))
-    matched_facts(findings, half).all(fact => {
-      has_moved = half == @language and fact.start > corrected.start
-      kept.get(if has_moved { fact.end + growth } else { fact.end }) == fact.value
-    })
+  keeps_half(findings, after, @language, @fact.start, growth)
+    and keeps_half(findings, after, @language.other(), 0, 0)
+}
+
+// The facts that start past `changed_at` have moved by `growth`.
+fn keeps_half(
+  before: [Finding],
+  after: [Finding],
+  half: Language,
+  changed_at: Size,
+  growth: Int,
+) -> Bool {
+  proved require -Size.largest() <= growth <= Size.largest()
+  claim if result { are_kept(before, after, half, growth) }
+
+  // A fact is known by its end, since a date can gain or lose the weekday that it starts with.
+  kept = Set.of(matched_facts(after, half).map(fact => (Int(fact.end), fact.value)))
+  prove every end: Int {
+    every value: Value {
+      if kept.has((end, value)) {
+        any later in after {
+          later.is_match() and later.get(half) is some(it) and it.value == value and it.end == end
+        }
+      }
+    }
+  }
+
+  matched_facts(before, half).all(fact => {
+    kept.has((if fact.start > changed_at { fact.end + growth } else { fact.end }, fact.value))
   })
 }
 
 fn matched_facts(findings: [Finding], language: Language) -> List<Fact> {
+  claim every fact in result {
+    findings.any(it => it.is_match() and it.get(language) == fact)
+  }
+
+  claim every it in findings {
+    if it.is_match() and it.get(language) is some(fact) { result.has(fact) }
+  }
+
   findings.filter(finding => finding.is_match()).filter_map(finding => finding.get(language))
 }
 
@@ -133,6 +239,9 @@ fn read_line(text: Str, language: Language, directory: Directory) -> List<Fact> 
 
 // One period ends both "p.m." and its sentence.
 fn replaced(text: Str, fact: Fact, words: Str) -> Text {
+  proved require text.slice(fact.start, fact.end) == fact.words
+  claim is_replacement(text, fact, words, result)
+
   rest = text[fact.end..]
   "{text[..fact.start]}{words}{if words.ends_with(".") { rest.trim_prefix(".") } else { rest }}"
 }

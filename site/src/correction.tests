@@ -1,10 +1,14 @@
+import ./calendar { Month }
+import ./clock { Hour, Minute }
 import ./reading/helpers { usual_names }
 
 fn corrected(english: Str, french: Str, language: Language) -> Text? {
   texts = Both { english, french }
   findings = check(texts, usual_names)
   finding = try findings.first_where(finding => not finding.is_match())
-  (try propose(texts, findings, finding, language, usual_names)).after.replace("\u{a0}", " ")
+  correction = try propose(texts, findings, finding, language, usual_names)
+  expect correction.suits(texts, usual_names)
+  correction.after.replace("\u{a0}", " ")
 }
 
 test "either half can take the other's value, in its own style" {
@@ -165,6 +169,7 @@ fn expect_matches_kept(texts: Both) {
   for finding in findings.filter(finding => not finding.is_match()) {
     for language in Language.all {
       correction = propose(texts, findings, finding, language, usual_names) else continue
+      expect correction.suits(texts, usual_names)
       var mended = texts
       mended.set(language, correction.after)
       for half in Language.all {
@@ -244,4 +249,101 @@ test "a correction that undoes no match is offered, whatever else has its values
   findings = check(texts, usual_names)
   expect propose(texts, findings, findings[2], :english, usual_names)?.after
     == "June 7, 2028\nJune 7 to June 9, 2028"
+}
+
+test "a click that would undo a match is refused, even if it was offered" {
+  texts = Both { english: "$2 to $3 million", french: "de 2 à 4 millions de dollars" }
+  findings = check(texts, usual_names)
+  expect propose(texts, findings, findings[1], :english, usual_names) is none
+
+  // Leaving out the match makes the correction seem harmless.
+  correction = propose(texts, [], findings[1], :english, usual_names) else panic("it's offered")
+  expect correction.after == "$2 to $4,000,000" and not correction.suits(texts, usual_names)
+}
+
+test "a finding of other words gives no correction" {
+  findings = check(Both { english: "Pay $5", french: "6 $" }, usual_names)
+  for english in ["", "Pay $7", "Payé $5"] {
+    texts = Both { english, french: "6 $" }
+    expect propose(texts, findings, findings[0], :english, usual_names) is none
+  }
+}
+
+type MonthDay = Int where 1 <= it <= 28
+type Stated = date(Month, MonthDay) | time(Hour, Minute) | price(cents: u32)
+
+// Some ways to write it, the first of which is the page's own. This uses neither the page's reader
+// nor its writer, so a mistake that those two share would show.
+fn styles(stated: Stated, language: Language) -> List<Text> {
+  match (stated, language) {
+    (:date(month, day), :english) => [
+      "{month.english} {day}, 2027",
+      "{day} {month.english} 2027",
+      "2027-{(Int(month) + 1).zero_pad(2)}-{day.zero_pad(2)}",
+    ]
+    (:date(month, day), :french) => [
+      "{day}{if day == 1 { "er" } else { "" }}\u{a0}{month.french} 2027",
+      "{day}e jour du mois de {month.french} 2027",
+      "2027/{Int(month) + 1}/{day}",
+    ]
+    (:time(hour, minute), :english) => {
+      (dial, half) = ((hour + 11) % 12 + 1, if hour < 12 { "a" } else { "p" })
+      [
+        "{dial}{if minute == 0 { "" } else { ":{minute.zero_pad(2)}" }} {half}.m.",
+        "{dial}:{minute.zero_pad(2)}{half.upper_ascii()}M",
+        "{hour.zero_pad(2)}:{minute.zero_pad(2)}",
+      ]
+    }
+    (:time(hour, minute), :french) => [
+      "{hour}\u{a0}h{if minute == 0 { "" } else { "\u{a0}{minute.zero_pad(2)}" }}",
+      "{hour}h{minute.zero_pad(2)}",
+      "{hour} heures {minute} minutes",
+    ]
+    (:price(cents), _) => {
+      (whole, part) = (Int(cents / 100), (cents % 100).zero_pad(2))
+      shown = "{whole.with_commas()}{if part == "00" { "" } else { ".{part}" }}"
+      if language == :english {
+        ["${shown}", "CAD {whole}.{part}", "{shown} dollars"]
+      } else {
+        french = shown.replace(",", "\u{a0}").replace(".", ",")
+        ["{french}\u{a0}$", "{whole},{part}$ CA", "{french} dollars canadiens"]
+      }
+    }
+  }
+}
+
+// `#` stands for the fact that differs.
+const frames = [
+  Both { english: "#", french: "#" },
+  Both { english: "Room 2: #; call 555-0142", french: "Salle 2 : #; composez le 555-0142" },
+  Both { english: "Dieppe\n(#) 30 days\n9%", french: "9 %\n30 jours (#)\nÉté à Dieppe" },
+  Both { english: "“#”, Route 10 – 5 km", french: "route 10 – 5 km, « # »" },
+]
+
+test "a correction gives just the text that a person would have written" (
+  dates: ((Month, MonthDay), (Month, MonthDay)),
+  times: ((Hour, Minute), (Hour, Minute)),
+  prices: (u32, u32),
+  style: (u8, u8),
+  language: Language,
+) {
+  for (wrong, right) in [
+    (Stated.date(dates.0.0, dates.0.1), Stated.date(dates.1.0, dates.1.1)),
+    (:time(times.0.0, times.0.1), :time(times.1.0, times.1.1)),
+    (:price(prices.0), :price(prices.1)),
+  ] {
+    if wrong == right { continue }
+    other = language.other()
+    for frame in frames {
+      var texts = Both {}
+      texts.set(language, frame.get(language).replace("#", styles(wrong, language)[style.0 % 3]))
+      texts.set(other, frame.get(other).replace("#", styles(right, other)[style.1 % 3]))
+      findings = check(texts, usual_names)
+      [finding] = findings.filter(it => not it.is_match()) else panic("one fact differs")
+      correction = propose(texts, findings, finding, language, usual_names) else panic("it's clear")
+      expect correction.after == frame.get(language).replace("#", styles(right, language)[0])
+      expect correction.suits(texts, usual_names)
+      expect check(correction.mended(), usual_names).all(it => it.is_match())
+    }
+  }
 }

@@ -50,14 +50,10 @@ pub fn write(id: Int, section: Section, language: Language, text: Str) {
   })
 }
 
-// A correction is right only for the two texts that it was made for, so it's dropped if another tab
-// has just changed either.
 pub fn correct(id: Int, section: Section, correction: Correction) {
-  @store.change(saved => {
-    edit notice = saved.notice(id) else return
-    if notice.pair(section).texts == correction.texts {
-      notice.correct(section, correction.language, correction.after)
-    }
+  names = @directory
+  @store.change(saved => if edit saved.notice(id) is some(notice) {
+    notice.correct(section, correction, names)
   })
 }
 

@@ -1,6 +1,7 @@
 // A notice is five pairs, and becomes final in both languages at once or not at all.
 import json { Json }
 import ./check { check }
+import ./correction { Correction }
 import ./language { Language }
 import ./pair { Approval, Pair }
 import ./reading/directory { Directory }
@@ -99,11 +100,24 @@ pub fn Notice.write(
   @pairs[Int(section)].write(language, text)
 }
 
-pub fn Notice.correct(edit self, section: Section, language: Language, text: Str) {
+// A correction is right only for the two texts that it was made for, so it's dropped if another tab
+// has just changed either.
+pub fn Notice.correct(edit self, section: Section, correction: Correction, directory: Directory) {
+  spec before = (old self).pair(section).texts
   claim @differs_only_in(old self, section)
-  claim @is_final() or @pair(section).texts.get(language) == text
+  claim if not @is_final() and correction.suits(before, directory) {
+    @pair(section).texts == correction.mended()
+  } else {
+    self == old self
+  }
 
-  if not @is_final() { @pairs[Int(section)].correct(language, text) }
+  // A click never writes over newer words, and never undoes a match.
+  claim if self != old self {
+    before == correction.texts and correction.undoes_no_match(check(before, directory), directory)
+  }
+
+  if @is_final() or not correction.suits(@pair(section).texts, directory) { return }
+  @pairs[Int(section)].correct(correction.language, correction.after)
 }
 
 pub fn Notice.confirm(edit self, section: Section) {

@@ -1,10 +1,17 @@
+import ./correction { propose }
 import ./language { Both }
 import ./reading/helpers { usual_names }
 
 const with_bridge = Directory([Both { english: "Ashworth Bridge", french: "pont d’Ashworth" }])
 
-fn sign(edit notice: Notice, section: Section) -> Bool {
-  approval = Approval { texts: notice.pair(section).texts, reviewer: "Anne", at: Clock.now() }
+fn sign(edit notice: Notice, section: Section, reason: Str = "") -> Bool {
+  approval = Approval {
+    texts: notice.pair(section).texts,
+    reviewer: "Anne",
+    at: Clock.now(),
+    reason,
+  }
+
   notice.approve(section, approval, usual_names)
 }
 
@@ -28,10 +35,17 @@ test "a notice needs a title and instructions, and the rest may be left out" {
 
 test "a final notice can't be changed until it's reopened" {
   var notice = approved_notice()
+  notice.write(:fees, :english, "555-0142", usual_names)
+  notice.write(:fees, :french, "555-0143", usual_names)
+  expect sign(edit notice, :fees, reason: "Two lines")
+  texts = copy notice.pair(:fees).texts
+  findings = check(texts, usual_names)
+  correction = propose(texts, findings, findings[0], :french, usual_names) else panic("it's clear")
+
   expect notice.finalize(Clock.now(), usual_names) and not notice.finalize(Clock.now(), usual_names)
   final = copy notice
   notice.write(:title, :english, "Open", usual_names)
-  notice.correct(:title, :french, "Ouvert")
+  notice.correct(:fees, correction, usual_names)
   notice.withdraw(:title)
   notice.confirm(:title)
   notice.recheck(usual_names, with_bridge)
@@ -40,6 +54,10 @@ test "a final notice can't be changed until it's reopened" {
 
   notice.reopen()
   expect notice.finalize(Clock.now(), usual_names) and notice.edition == 2
+
+  notice.reopen()
+  notice.correct(:fees, correction, usual_names)
+  expect notice.pair(:fees).texts.french == "555-0142" and notice.pair(:fees).approval is none
 }
 
 test "coming back to a translation revises it" {
