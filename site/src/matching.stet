@@ -1,6 +1,6 @@
 // Pairs the facts of an English text with those of a French one.
 import ./fact { Fact, Kind, Value }
-import ./language { Language }
+import ./language { Both, Language }
 
 // A fact from each text, or one that has no counterpart.
 pub type Finding { pub readonly english: Fact?, pub readonly french: Fact? }
@@ -11,6 +11,10 @@ pub type Finding { pub readonly english: Fact?, pub readonly french: Fact? }
 
 pub fn Finding.get(self, language: Language) -> Fact? {
   if language == :english { @english } else { @french }
+}
+
+pub fn Finding.words(self) -> Both {
+  Both { english: @english?.words else "", french: @french?.words else "" }
 }
 
 pub fn Finding.is_match(self) -> Bool {

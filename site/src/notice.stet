@@ -59,8 +59,6 @@ pub fn Notice.pair(self, section: Section) -> read Pair { @pairs[Int(section)] }
 
 pub fn Notice.is_final(self) -> Bool { @finalized_at is not none }
 
-pub fn Notice.approved_count(self) -> Int { @pairs.count(pair => pair.approval is not none) }
-
 // Whether nothing but one of its pairs has changed.
 spec fn Notice.differs_only_in(self, before: Notice, section: Section) -> Bool {
   (@id, @finalized_at, @edition) == (before.id, before.finalized_at, before.edition)
@@ -139,11 +137,15 @@ pub fn Notice.approve(
   spec before = (old self).pair(section)
   claim @differs_only_in(old self, section) and @pair(section).texts == before.texts
   claim result
-    == (before.accepts(approval, directory)
+    == (not @is_final()
+      and before.accepts(approval, directory)
       and (before.is_written(:english) or not section.is_required))
-  claim if result { @pair(section).approval == approval } else { self == old self }
+  claim if result { @pair(section).is_signed(approval, directory) } else { self == old self }
 
-  if section.is_required and not @pair(section).is_written(:english) { return false }
+  if @is_final() or (section.is_required and not @pair(section).is_written(:english)) {
+    return false
+  }
+
   @pairs[Int(section)].approve(approval, directory)
 }
 
@@ -173,6 +175,10 @@ pub fn Notice.recheck(edit self, before: Directory, after: Directory) {
 }
 
 pub fn Notice.unfinished(self, directory: Directory) -> List<Section> {
+  claim every section: Section {
+    result.has(section) != @pair(section).stands_approved(directory)
+  }
+
   Section.all.filter(
     section => @pair(section).approval is none or @pair(section).stage(directory) != :approved
   )
@@ -181,7 +187,7 @@ pub fn Notice.unfinished(self, directory: Directory) -> List<Section> {
 pub fn Notice.finalize(edit self, now: Moment, directory: Directory) -> Bool {
   claim result
     == (not (old self).is_final()
-      and every section: Section { (old self).pair(section).stage(directory) == :approved })
+      and every section: Section { (old self).pair(section).stands_approved(directory) })
   claim if result {
     @finalized_at == now and @edition == old @edition + 1 and @pairs == old @pairs
   } else {
@@ -201,13 +207,23 @@ pub fn Notice.finalize(edit self, now: Moment, directory: Directory) -> Bool {
     }
   }
 
+  // Nor do they get a contact, a name, an age or a day that differs, unless a reviewer has said
+  // why.
+  claim if result {
+    every pair in @pairs {
+      every finding in check(pair.texts, directory) {
+        finding.is_match() or (pair.approval is some(approval) and approval.has_reason_for(finding))
+      }
+    }
+  }
+
   if @is_final() or not @unfinished(directory).is_empty() { return false }
   @finalized_at = now
   @edition += 1
   true
 }
 
-// Makes both languages drafts again. The approvals last until their pairs are edited.
+// Makes both languages drafts again. Its approvals are kept, and count if they still stand.
 pub fn Notice.reopen(edit self) {
   claim self == Notice { ..old self, finalized_at: none }
 

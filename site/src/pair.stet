@@ -3,10 +3,28 @@ import json { Json }
 import unicode
 import ./check { check, is_conflict }
 import ./language { Both, Language }
+import ./matching { Finding }
 import ./reading/directory { Directory }
 
-// `reason` says why the differences that were left are acceptable.
-pub data Approval { texts: Both, reviewer: Text, at: Moment, reason: Text = "" }
+// `reason` says why the `differences` that were left are acceptable. `Pair.approve` fills those in,
+// so they're none only in an approval that was saved before the page kept them.
+pub data Approval {
+  texts: Both,
+  reviewer: Text,
+  at: Moment,
+  reason: Text = "",
+  differences: List<Both>? = none,
+}
+
+// The same words can come to differ in a new way, when the official names or the reader change.
+pub fn Approval.has_reason_for(self, difference: Finding) -> Bool {
+  claim if result { not is_blank(@reason) }
+  claim if @differences is some(shown) {
+    result == (not is_blank(@reason) and shown.has(difference.words()))
+  }
+
+  not is_blank(@reason) and (@differences else return true).has(difference.words())
+}
 
 // What a pair needs next.
 pub type Stage =
@@ -125,8 +143,23 @@ pub fn Pair.settle(edit self, directory: Directory) {
   if @stage(directory) is :ready | :needs_reason { @confirm() }
 }
 
+// An approval isn't taken on trust, whenever it was given. It stands only while each date, time,
+// amount and percentage has its match, and it has a reason for everything else that differs.
+pub spec fn Pair.stands_approved(self, directory: Directory) -> Bool {
+  @approval is some(approval) and every finding in check(@texts, directory) {
+    finding.is_match()
+      or (finding.kind() is not :date | :time | :amount | :percentage
+        and approval.has_reason_for(finding))
+  }
+}
+
+fn Pair.has_reason_for(self, difference: Finding) -> Bool {
+  @approval is some(approval) and approval.has_reason_for(difference)
+}
+
 pub fn Pair.stage(self, directory: Directory) -> Stage {
   claim never panics
+  claim (result == :approved) == @stands_approved(directory)
 
   findings = check(@texts, directory)
   match (@is_written(:english), @is_written(:french)) {
@@ -135,8 +168,8 @@ pub fn Pair.stage(self, directory: Directory) -> Stage {
     _ if @is_stale(:english) => :stale(:english)
     _ if @is_stale(:french) => :stale(:french)
     _ if findings.any(is_conflict) => :conflicting
+    _ if not findings.all(it => it.is_match() or @has_reason_for(it)) => :needs_reason
     _ if @approval is not none => :approved
-    _ if not findings.all(finding => finding.is_match()) => :needs_reason
     (false, false) => :empty
     (true, true) => :ready
   }
@@ -145,7 +178,7 @@ pub fn Pair.stage(self, directory: Directory) -> Stage {
 // When an approval has to be accepted, and when it has to be refused.
 pub spec fn Pair.accepts(self, approval: Approval, directory: Directory) -> Bool {
   findings = check(@texts, directory)
-  @approval is none
+  not @stands_approved(directory)
     and approval.texts == @texts
     and @is_written(:english) == @is_written(:french)
     and not @has_stale_half()
@@ -153,10 +186,25 @@ pub spec fn Pair.accepts(self, approval: Approval, directory: Directory) -> Bool
     and (findings.all(it => it.is_match()) or not is_blank(approval.reason))
 }
 
+// Whether it has this approval, as one of just the differences that it has now.
+pub spec fn Pair.is_signed(self, approval: Approval, directory: Directory) -> Bool {
+  @stands_approved(directory)
+    and @approval is some(it)
+    and it == Approval { ..approval, differences: it.differences }
+    and it.differences is some(shown)
+    and every words in shown {
+      check(@texts, directory).any(finding => not finding.is_match() and finding.words() == words)
+    }
+}
+
 // `approval.texts` are the words that the reviewer saw, which another tab may have changed since.
 pub fn Pair.approve(edit self, approval: Approval, directory: Directory) -> Bool {
   claim result == (old self).accepts(approval, directory)
-  claim if result { @approval == approval and @texts == old @texts } else { self == old self }
+  claim if result {
+    @is_signed(approval, directory) and @texts == old @texts
+  } else {
+    self == old self
+  }
 
   is_allowed = match @stage(directory) {
     :empty | :ready => true
@@ -166,7 +214,8 @@ pub fn Pair.approve(edit self, approval: Approval, directory: Directory) -> Bool
 
   if not is_allowed or approval.texts != @texts { return false }
   @confirm()
-  @approval = approval
+  differences = check(@texts, directory).filter(it => not it.is_match()).map(it => it.words())
+  @approval = Approval { ..approval, differences }
   true
 }
 

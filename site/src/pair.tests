@@ -89,3 +89,39 @@ test "words that the reviewer didn't see aren't approved" {
   pair.write(:french, "Fermé")
   expect not pair.approve(approval, usual_names)
 }
+
+test "a reason is for the differences that the reviewer was shown, and no later one" {
+  with_street = Directory([Both { english: "Main Street", french: "rue Main" }])
+  var pair = written("Main Street, 555-0142", "rue King, 555-0143")
+  expect sign(edit pair, reason: "Each language has a line")
+  expect pair.stage(usual_names) == :approved and pair.stage(with_street) == :needs_reason
+
+  again = Approval { texts: pair.texts, reviewer: "Luc", at: Clock.now(), reason: "Renamed" }
+  expect not pair.approve(again, usual_names)
+  expect not pair.approve(Approval { ..again, reason: "" }, with_street)
+  expect pair.approve(again, with_street) and pair.stage(with_street) == :approved
+}
+
+// A pair as the page saved it before an approval kept its differences.
+fn saved_earlier(english: Str, french: Str, reason: Str) -> Pair {
+  texts = json.encode(Both { english, french })
+  approval = `{"texts":#,"reviewer":"Anne","at":"2027-01-04T09:00:00Z","reason":"?"}`
+  saved = `{"texts":#,"baseline":#,"approval":!}`.replace("!", approval).replace("?", reason)
+  json.try_decode<Pair>(saved.replace("#", texts)) else panic("it can still be read")
+}
+
+test "an approval that was saved earlier stands only if what differs has a reason" {
+  for (english, french) in [
+    ("555-0142", "555-0143"),
+    ("a@example.ca", "b@example.ca"),
+    ("Moncton", "Dieppe"),
+    ("under 12", "moins de 14 ans"),
+    ("Saturdays, June 5 to 26, 2027", "du 5 au 26 juin 2027"),
+  ] {
+    expect saved_earlier(english, french, "").stage(usual_names) == :needs_reason
+    expect saved_earlier(english, french, "Intended").stage(usual_names) == :approved
+  }
+
+  expect saved_earlier("$5", "5 $", "").stage(usual_names) == :approved
+  expect saved_earlier("$5", "6 $", "Intended").stage(usual_names) == :conflicting
+}

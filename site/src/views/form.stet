@@ -36,7 +36,8 @@ pub view Form() {
 }
 
 view Progress(notice: Notice) {
-  live approved = notice.approved_count()
+  live unfinished = notice.unfinished(desk.directory)
+  live approved = Section.all.size - @unfinished.size
 
   <aside aria-label={say(:review)}>
     <h2>{say(:review)}<small class="tally">{say(:approved_count(@approved))}</small></h2>
@@ -58,7 +59,7 @@ view Progress(notice: Notice) {
         {say(:reviewer)}
         <input autocomplete="name" value={desk.reviewer} on.input={desk.set_reviewer(value)}/>
       </label>
-      <FinalizeButton notice={notice}/>
+      <FinalizeButton notice={notice} unfinished={@unfinished}/>
     }
   </aside>
 }

@@ -1,5 +1,5 @@
 import test_tabs { BrowserTab, becomes_true, css, open_tab, role }
-import ./helpers { fill, stage }
+import ./helpers { approve_example, fill, stage }
 
 with test_tabs
 
@@ -54,4 +54,32 @@ test "the list can be paged and searched in either language" {
     2s,
     () => tab.texts(css("td span[lang]")) == ["Nova Scotia", "Nouvelle-Écosse"],
   )
+}
+
+test "a name that's added to a final notice's words needs a reason once it's reopened" {
+  tab = open_tab("/")
+  approve_example(tab)
+  fill(tab, "Affected places", "Main Street", "rue King")
+  tab.click("Approve Affected places")
+  tab.click("Finalize both notices")
+  tab.click("Official names")
+  add(tab, "Main Street", "rue Main")
+  tab.click("Preview")
+  expect tab.is_visible("Both notices are final")
+
+  tab.click("Form")
+  expect stage(tab, "Affected places") == "Needs a reason" and tab.count(css(".pair form")) == 0
+  expect tab.count(css("#pair-places .sign-off small")) == 1
+  tab.click("Reopen")
+  tab.click("Reopen both")
+  expect tab.is_disabled("Finalize both notices")
+    and tab.texts(css(".tally")) == ["4 of 5 approved"]
+  tab.click("All notices")
+  expect tab.is_visible("4 of 5 approved")
+
+  tab.click("Form")
+  tab.type("If the difference is intended, say why", "It was renamed")
+  tab.click("Approve Affected places")
+  tab.click("Finalize both notices")
+  expect tab.is_visible("Both notices are final")
 }

@@ -96,7 +96,13 @@ fn summarize(notice: Notice) -> Summary {
       say(:untitled)
     },
     other_title: title.texts.get(page_language().other()),
-    status: say(if notice.is_final() { :final } else { :approved_count(notice.approved_count()) }),
+    status: say(
+      if notice.is_final() {
+        :final
+      } else {
+        :approved_count(Section.all.size - notice.unfinished(desk.directory).size)
+      }
+    ),
     stale: Language.all.filter_map(language => stale_sections(notice, language)).join("; "),
     is_final: notice.is_final(),
   }

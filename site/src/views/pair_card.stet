@@ -17,6 +17,7 @@ pub view PairCard(notice: Notice, section: Section) {
   live texts = @pair.texts
   live findings = check(@texts, desk.directory)
   live stage = @pair.stage(desk.directory)
+  live is_signed = @stage == :approved or notice.is_final()
   live is_compared = @stage is not :missing(_)
 
   <section class="pair" tabindex="-1" id="pair-{section.name}" aria-label={section_name(section)}>
@@ -46,15 +47,17 @@ pub view PairCard(notice: Notice, section: Section) {
       <Findings
         texts={@texts}
         findings={@findings}
-        is_open={@stage != :approved and not notice.is_final()}
+        is_open={not @is_signed}
         on.correct={desk.correct(notice.id, section, value)}
       />
       if @stage != :approved {
         <CautionList cautions={cautions(section, @texts, @findings)}/>
       }
     }
-    if @stage == :needs_reason { <ReasonForm notice={notice} section={section}/> }
-    if @pair.approval is some(approval) and not approval.reason.is_empty() {
+    if @stage == :needs_reason and not notice.is_final() {
+      <ReasonForm notice={notice} section={section}/>
+    }
+    if @is_signed and @pair.approval is some(approval) and not approval.reason.is_empty() {
       <p class="reason">{say(:accepted_because(approval.reason))}</p>
     }
   </section>

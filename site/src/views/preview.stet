@@ -30,7 +30,9 @@ fn issue_day(notice: Notice) -> time.Date? { locale.local_date(try notice.finali
 view Draft(notice: Notice) {
   <header class="toolbar">
     <hgroup><h1>{say(:draft_heading)}</h1><p>{say(:draft_detail)}</p></hgroup>
-    <div class="finalize"><FinalizeButton notice={notice}/></div>
+    <div class="finalize">
+      <FinalizeButton notice={notice} unfinished={notice.unfinished(desk.directory)}/>
+    </div>
   </header>
   <div class="papers">
     for language in Language.all {

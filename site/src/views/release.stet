@@ -3,19 +3,17 @@ import icons { Icon }
 import locale
 import widgets/dialog
 import ../desk
-import ../notice { Notice }
+import ../notice { Notice, Section }
 import ../words { say, section_name }
 import ./screens { go_to }
 
-pub view FinalizeButton(notice: Notice) {
-  live unfinished = notice.unfinished(desk.directory)
-
-  <button class="primary" disabled={not @unfinished.is_empty()} on.click={finalize(notice.id)}>
+pub view FinalizeButton(notice: Notice, unfinished: [Section]) {
+  <button class="primary" disabled={not unfinished.is_empty()} on.click={finalize(notice.id)}>
     <Icon name={icons.stamp}/>{say(:finalize)}
   </button>
-  if not @unfinished.is_empty() {
+  if not unfinished.is_empty() {
     <small class="muted to-approve">
-      {say(:still_to_approve(locale.list(@unfinished.map(section_name))))}
+      {say(:still_to_approve(locale.list(unfinished.map(section_name))))}
     </small>
   }
 }

@@ -9,7 +9,8 @@ pub view SignOff(notice: Notice, section: Section, stage: Stage) {
   live name = section_name(section)
 
   <div class="sign-off">
-    if stage == :approved and notice.pair(section).approval is some(approval) {
+    if (stage == :approved or notice.is_final())
+        and notice.pair(section).approval is some(approval) {
       <small>{signature(approval)}</small>
       if not notice.is_final() {
         <button
