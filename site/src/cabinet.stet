@@ -4,7 +4,7 @@ import unicode
 import ./check { check, is_conflict }
 import ./example { example_notice }
 import ./language { Both, Language }
-import ./notice { Notice }
+import ./notice { Notice, Section }
 import ./reading/directory { Directory }
 
 // `names` are the official names that editors have added.
@@ -33,10 +33,26 @@ pub fn Cabinet.add_notice(edit self) -> Int {
   @next_id - 1
 }
 
+// This goes by the names that are saved, which a tab that's behind may not have heard of.
+pub fn Cabinet.finalize(edit self, id: Int, now: Moment) -> Bool {
+  claim @names == old @names and @notices.size == old @notices.size
+  claim every at, notice in @notices {
+    notice == old @notices[at]
+      or (notice.id == id
+        and notice.is_final()
+        and every section: Section { notice.pair(section).stands_approved(Directory(@names)) })
+  }
+
+  directory = Directory(@names)
+  edit @notice(id) is some(notice) and notice.finalize(now, directory)
+}
+
 pub type NameRefusal = incomplete | listed | conflicting
 
 // Returns none once the name has been added.
 pub fn Cabinet.add_name(edit self, typed: Both) -> NameRefusal? {
+  claim if result is none { @follows_names(old self) } else { self == old self }
+
   name = Both { english: unicode.trim(typed.english), french: unicode.trim(typed.french) }
   directory = Directory(@names)
   for language in Language.all {
@@ -52,10 +68,21 @@ pub fn Cabinet.add_name(edit self, typed: Both) -> NameRefusal? {
 }
 
 pub fn Cabinet.remove_name(edit self, english: Str) {
+  claim @follows_names(old self) and @names.all(name => name.english != english)
+
   @set_names(@names.filter(name => name.english != english))
 }
 
+// Whether each notice has been checked again, now that the names have changed.
+spec fn Cabinet.follows_names(self, earlier: Cabinet) -> Bool {
+  @notices.size == earlier.notices.size and every at, notice in @notices {
+    notice.is_rechecked(earlier.notices[at], Directory(earlier.names), Directory(@names))
+  }
+}
+
 fn Cabinet.set_names(edit self, take names: List<Both>) {
+  claim @names == old names and @follows_names(old self)
+
   (before, after) = (Directory(@names), Directory(names))
   for edit notice in @notices { notice.recheck(before, after) }
   @names = names

@@ -86,8 +86,8 @@ pub fn withdraw(id: Int, section: Section) {
 pub fn set_reviewer(name: Str) { @store.change(saved => saved.reviewer = name) }
 
 pub fn finalize(id: Int) -> Bool {
-  (now, names) = (Clock.now(), @directory)
-  @store.change(saved => edit saved.notice(id) is some(notice) and notice.finalize(now, names))
+  now = Clock.now()
+  @store.change(saved => saved.finalize(id, now))
 }
 
 pub fn reopen(id: Int) {

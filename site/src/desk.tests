@@ -86,3 +86,24 @@ test "a tab that's behind doesn't write in the notice that took a deleted one's 
   tab.paste("Fees in French", "Gratuit")
   expect saved(tab) == before
 }
+
+test "a name that another tab has just added counts, even for a tab that's behind" {
+  tab = open_tab("/")
+  approve_example(tab)
+  fill(tab, "Affected places", "Main Street", "rue King")
+  tab.click("Approve Affected places")
+  behind_its_back(tab, other => {
+    other.click("Finalize both notices")
+    other.click("Official names")
+    other.type("English name", "Main Street")
+    other.type("French name", "rue Main")
+    other.click("Add name")
+    other.click("Form")
+    other.click("Reopen")
+    other.click("Reopen both")
+  })
+
+  tab.click("Finalize both notices")
+  expect stage(tab, "Affected places") == "Needs a reason"
+  expect tab.count(css("textarea[readonly]")) == 0
+}

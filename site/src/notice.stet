@@ -157,16 +157,27 @@ pub fn Notice.withdraw(edit self, section: Section) {
   if not @is_final() { @pairs[Int(section)].withdraw() }
 }
 
-// A change to the directory withdraws the approval of any pair that it makes read differently.
-pub fn Notice.recheck(edit self, before: Directory, after: Directory) {
-  claim every section: Section {
-    was = (old self).pair(section)
-    if @is_final() or check(was.texts, before) == check(was.texts, after) {
+// A change to the directory withdraws the approval of any pair that it makes read differently,
+// unless the notice is final.
+pub spec fn Notice.is_rechecked(
+  self,
+  earlier: Notice,
+  before: Directory,
+  after: Directory,
+) -> Bool {
+  if earlier.is_final() { return self == earlier }
+  not @is_final() and every section: Section {
+    was = earlier.pair(section)
+    if check(was.texts, before) == check(was.texts, after) {
       @pair(section) == was
     } else {
       @pair(section).approval is none and @pair(section).texts == was.texts
     }
   }
+}
+
+pub fn Notice.recheck(edit self, before: Directory, after: Directory) {
+  claim @is_rechecked(old self, before, after)
 
   for section in Section.all {
     texts = @pair(section).texts
@@ -189,7 +200,10 @@ pub fn Notice.finalize(edit self, now: Moment, directory: Directory) -> Bool {
     == (not (old self).is_final()
       and every section: Section { (old self).pair(section).stands_approved(directory) })
   claim if result {
-    @finalized_at == now and @edition == old @edition + 1 and @pairs == old @pairs
+    @id == old @id
+      and @finalized_at == now
+      and @edition == old @edition + 1
+      and @pairs == old @pairs
   } else {
     self == old self
   }
