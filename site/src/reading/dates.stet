@@ -169,6 +169,7 @@ fn read_month_first(passage: Passage, at: Size) -> List<Mention> {
   opening = read_opening(passage, at)
   (month, day_at) = read_month(passage, opening.to) else return []
   (day, to) = read_day(passage, passage.skip(day_at, "the")) else return []
+  if number_goes_on(passage, to) { return [] }
   var days: List<Mention> = [Mention { ..opening, month, day, to }.with_year(passage)]
   var count = 1
   while days.last() is some(last) and last.year is none {
@@ -192,6 +193,16 @@ fn read_month_first(passage: Passage, at: Size) -> List<Mention> {
 
   days.truncate(count)
   days
+}
+
+// Whether the number that ends here is more than a day, as in "in June 5,000 people" and "in June
+// 10%". A unit doesn't settle that, since "July 1 day camp" has a date.
+fn number_goes_on(passage: Passage, end: Size) -> Bool {
+  if not passage.has(end - 1, :digits) or passage.is_apart(end) { return false }
+  passage.starts(end, "%|percent|per cent|million|billion")
+    or (passage.is_joint(end, ",") and passage.number(end + 1, 3, 3) is not none)
+    or (passage.is_joint(end, ".") and passage.number(end + 1, 1, 2) is not none)
+    or (passage.is_joint(end, ":") and passage.number(end + 1, 2, 2) is not none)
 }
 
 // Whether a list goes on into another month, as in "June 29, 30 and July 1".

@@ -7,18 +7,66 @@ import ./helpers { english, facts_in, french }
 table lookalikes(language: Language) -> [Str] {
   :english => [
     // Dates
-    "up to 5 may attend", "permits 12 to 15 may be renewed", "Mayor 3", "Decision 12", "Augusta 5",
-    "Marchand 12", "15 days of March", "1/2 of the fee", "open 24/7", "2026-2027", "12-34-56",
-    "file 2027-03-015", "EIA-2027-03-04", "version 1.2.3", "section 4.2.10", "10.0.0.1",
-    "1-800-555-0142", "Monday 9 to 5", "in June 2000 m", "the first day of school",
-    "example.ca/2027-03-04", "the 21st century",
+    "up to 5 may attend",
+    "permits 12 to 15 may be renewed",
+    "Mayor 3",
+    "Decision 12",
+    "Augusta 5",
+    "Marchand 12",
+    "15 days of March",
+    "1/2 of the fee",
+    "open 24/7",
+    "2026-2027",
+    "12-34-56",
+    "file 2027-03-015",
+    "EIA-2027-03-04",
+    "version 1.2.3",
+    "section 4.2.10",
+    "10.0.0.1",
+    "1-800-555-0142",
+    "Monday 9 to 5",
+    "in June 2000 m",
+    "the first day of school",
+    "example.ca/2027-03-04",
+    "the 21st century",
+    "in June 5,000 people",
+    "in June 1.5 m",
+    "in June 2 million people",
     // Times
-    "I am 12", "12 amendments", "5 amps", "2 AMBULANCES", "PM 2.5", "990 AM", "this afternoon",
-    "Noonan Road", "Route 10 tonight", "section 4.30", "1:500", "within 24 h", "8 hrs",
-    "half past the bridge", "a quarter to 5 homes", "at 12 and 14 Main Street", "grades 1 to 5",
+    "I am 12",
+    "12 amendments",
+    "5 amps",
+    "2 AMBULANCES",
+    "PM 2.5",
+    "990 AM",
+    "this afternoon",
+    "Noonan Road",
+    "Route 10 tonight",
+    "section 4.30",
+    "1:500",
+    "within 24 h",
+    "8 hrs",
+    "half past the bridge",
+    "a quarter to 5 homes",
+    "at 12 and 14 Main Street",
+    "grades 1 to 5",
+    "10 PM2.5 monitors",
+    "2 PM10 readings",
+    "a ratio of 1:10",
+    "scale 1:50,000",
     // Amounts
-    "5 centres", "5 central", "5 cadets", "5 European", "2 Dollarama stores", "Dollar Lake 5",
-    "5 m wide", "2 million people", "50 US residents", "$ signs", "no one", "Class C 50",
+    "5 centres",
+    "5 central",
+    "5 cadets",
+    "5 European",
+    "2 Dollarama stores",
+    "Dollar Lake 5",
+    "5 m wide",
+    "2 million people",
+    "50 US residents",
+    "$ signs",
+    "no one",
+    "Class C 50",
   ]
   :french  => [
     // Dates
@@ -28,7 +76,8 @@ table lookalikes(language: Language) -> [Str] {
     // Times
     "5 hectares", "5 ha", "5 habitants", "3 hôpitaux", "H1N1", "pendant 2 h", "dans les 24 h",
     "48 h", "72 heures", "24 h sur 24", "50 km/h", "cet après-midi", "l’avant-midi",
-    "article 4.30", "une demi-heure", "limité à 2 h", "de 5 à 10 personnes",
+    "article 4.30", "une demi-heure", "limité à 2 h", "de 5 à 10 personnes", "un ratio de 1:10",
+    "à l’échelle 1:50 000",
     // Amounts
     "cent personnes", "deux cents personnes", "5 centres", "5 centimètres", "5 cadres",
     "5 Européens", "2 millions de personnes", "un permis neuf", "50 Américains",
@@ -113,4 +162,29 @@ test "a number that counts something else isn't drawn into the fact before it" {
       }
     }
   }
+}
+
+test "a number that goes on is no day of the month before it" {
+  expect english("in June 10% more; in June 10 per cent") == "June; 10%; June; 10%"
+  expect english("Mondays in June 9:30 a.m.") == "Monday; June; 9:30 a.m."
+
+  // These are still days, however the words after them could be taken.
+  expect english("June 5,2027; June 5,6 and 7") == "June 5, 2027; June 5; June 6; June 7"
+  expect english("July 1 day camp; June 5 AM session; June 5 $ 20") == "July 1; June 5; June 5; $20"
+  expect english("June 5: 10 spots; June 5. 10 spots") == "June 5; 10; June 5; 10"
+  expect english("June 5, 100 seats; June 5\t%") == "June 5; 100; June 5"
+}
+
+test "the days of the week after a price aren't millions" {
+  expect english("$5 M-F; $5 M–Sat; $5 M/W/F; $5M-F") == "$5; $5; $5; $5"
+  expect english("$2 M-$3 M; $2 M-plus; $2 M/year")
+    == "$2,000,000; $3,000,000; $2,000,000; $2,000,000"
+}
+
+test "a time is still one beside a pollutant or a ratio" {
+  expect english("4 PM 10 people; 4 p.m. PM2.5; 9am5pm")
+    == "4 p.m.; 10; 4 p.m.; PM2.5; 9 a.m.; 5 p.m."
+  expect english("9pm10pm") == "9 p.m.; 10 p.m."
+  expect english("ratio 1:10 at 10:30; a ratio of 2 at 1:10 p.m.")
+    == "1; 10; 10:30 a.m.; 2; 1:10 p.m."
 }

@@ -87,9 +87,12 @@ fn read_noon_or_midnight(passage: Passage, at: Place) -> Found? {
   Found { value: face.on_24_hour_clock(), from: at, to }
 }
 
+const ratios = "ratio|ratio of|ratio de|scale|scale of|echelle|echelle de"
+
 fn read_face(passage: Passage, at: Place) -> Face? {
   claim if result is some(face) { face.from == at and passage.holds(at, face.to) }
 
+  if passage.is_joint(at + 1, ":") and passage.follows(at, ratios) { return none }
   if passage.number(at, 1, 2) is some(hour) and passage.number(at + 2, 2, 2) is some(minute) {
     face = Face { hour: try Size.of(hour), minute, marker: :colon, from: at, to: at + 3 }
     if passage.is_joint(at + 1, ":") { return face }
@@ -129,7 +132,13 @@ const later = "in the afternoon|this afternoon|in the evening|this evening|tonig
 
 fn read_half(passage: Passage, face: Face) -> (Half, Int)? {
   if passage.after(face.to, "a.m.|a.m|am") is some(end) { return (:am, end) }
-  if passage.after(face.to, "p.m.|p.m|pm") is some(end) { return (:pm, end) }
+  if passage.after(face.to, "p.m.|p.m|pm") is some(end) {
+    // PM2.5 and PM10 are kinds of dust.
+    is_dust = passage.typed(face.to, end) == "PM"
+      and passage.is_joined(end)
+      and passage.starts(end, "2.5|2,5|10")
+    return if is_dust { none } else { (:pm, end) }
+  }
 
   // There's no time in "Route 10 in the morning".
   if face.marker == :nothing

@@ -117,6 +117,7 @@ fn read_after_price(passage: Passage, at: Place, currency: Unit) -> Wrapping {
   claim result.end == at or passage.holds(at, result.end)
 
   word = passage.skip_hyphen(at)
+  if is_monday(passage, word) { return Wrapping { unit: currency, end: at } }
   is_abbreviated = (word == at and passage.is_joined(at))
     or (passage.plain(word) == "m"
       and passage.typed(word, word + 1) == "M"
@@ -124,6 +125,13 @@ fn read_after_price(passage: Passage, at: Place, currency: Unit) -> Wrapping {
   power = scale_word(passage.language, passage.plain(word))
     else if is_abbreviated { scale_letter(passage.plain(word)) } else { none }
   Wrapping { unit: currency, power: power else 0, end: if power is none { at } else { word + 1 } }
+}
+
+// The "M" in "$5 M-F" isn't a million.
+fn is_monday(passage: Passage, at: Place) -> Bool {
+  passage.plain(at) == "m"
+    and (passage.is_joint(at + 1, "-") or passage.is_joint(at + 1, "/"))
+    and passage.starts(at + 2, "tu|w|th|f|fri|s|sa|sat|su|sun")
 }
 
 // Reads what can follow a number that has no currency before it, such as "millions de dollars".
