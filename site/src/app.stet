@@ -7,6 +7,9 @@ import ./views/notice_list { NoticeList }
 import ./views/preview { Preview }
 import ./views/screens
 
+// A panic would blank the view that it was in, so each index, sum and slice has to be proved safe.
+must only panic explicitly
+
 const config = site.Config { base: "./" }
 
 view Page() {

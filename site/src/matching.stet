@@ -25,9 +25,7 @@ pub fn Finding.is_match(self) -> Bool {
   @english is some(english) and @french is some(french) and agree(english, french)
 }
 
-pub fn Finding.kind(self) -> Kind {
-  (@english else @french else panic("a finding has a fact")).value.kind()
-}
+pub fn Finding.kind(self) -> Kind { (@english else @french else never).value.kind() }
 
 pub fn mentions(facts: [Fact], value: Value) -> Int { facts.count(fact => fact.value == value) }
 

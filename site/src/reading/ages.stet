@@ -26,6 +26,8 @@ pub fn note_ages(passage: Passage, edit found: List<Found>) {
 
 // If either end of a range is marked as an age, then both are.
 fn is_age(passage: Passage, found: [Found], at: Int) -> Bool {
+  proved require 0 <= at < found.size
+
   number = found[at]
   is_marked(passage, number)
     or (found.get(at - 1) is some(first)

@@ -1,7 +1,7 @@
 // Reads whole numbers that are spelled out, such as "quatre-vingt-dix".
 import ./passage { Passage, Place }
 
-pub data Spelled { number: Size, end: Int }
+pub data Spelled { number: Size, end: Place }
 
 // Round millions are left to the caller, which reads "two million" as it does "2 million".
 pub fn read_spelled(passage: Passage, at: Place) -> Spelled? {
@@ -62,6 +62,8 @@ fn read_tens(passage: Passage, at: Place) -> Spelled? {
 }
 
 fn add_rest(passage: Passage, first: Spelled, rest: Spelled?) -> Spelled {
+  proved require first.number + (rest?.number else 0) <= Size.largest()
+
   last = rest else return first
   if is_own_number(passage, first.end, last) {
     first

@@ -154,6 +154,8 @@ pub fn Passage.typed(self, from: Int, to: Int) -> Str {
 
 // The plain forms of the tokens `from..to`, with a separator between them.
 pub fn Passage.joined_plain(self, from: Int, to: Int, separator: Str) -> Text {
+  proved require 0 <= from <= to <= @tokens.size
+
   @tokens[from..to].map(token => token.plain).join(separator)
 }
 

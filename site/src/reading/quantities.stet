@@ -101,6 +101,8 @@ pub fn read_lone_quantity(passage: Passage, at: Place) -> Found? {
 
 // French puts a half after the unit, as in "deux jours et demi".
 fn with_half(passage: Passage, quantity: Quantity, found: Found) -> Found? {
+  proved require found.other_reading is none
+
   to = try passage.after_compound(found.to, "et demi|et demie|and a half")
   if quantity.unit.kind == :amount or passage.follows(found.to, "million|millions") {
     return Found { ..found, value: :unclear(quantity.unit.kind, :bad_numeral), to }
@@ -115,6 +117,8 @@ fn with_half(passage: Passage, quantity: Quantity, found: Found) -> Found? {
 
 // "Five dollars and fifty cents" is one amount.
 fn with_cents(passage: Passage, dollars: Quantity, found: Found) -> Found? {
+  proved require found.other_reading is none
+
   if not passage.follows(found.to, "dollar|dollars") or dollars.size.fraction != "" { return none }
   if passage.is_apart(found.to) { return none }
   start = passage.skip_hyphen(passage.after_compound(found.to, "and|et") else found.to)

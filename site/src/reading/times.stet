@@ -159,7 +159,7 @@ const duration_leads = "pendant|durant|sous|en|dans|dans les|toutes les|premiere
 
 // Whether the words before some hours make them a length of time. A limit covers both ends of a
 // range, as in "limité à 2 ou 3 h".
-fn is_length(passage: Passage, at: Place) -> Bool {
+fn is_length(passage: Passage, at: Size) -> Bool {
   passage.follows(at, duration_leads)
     or follows_limit(passage, at)
     or (follows_limit(passage, at - 2) and range_end_start(passage, at - 2, at - 1) == at)
@@ -263,7 +263,7 @@ fn on_english_dial(passage: Passage, time: Found) -> Value? {
 const list_links = ",|and|or|et|ou|, and|, or|, et|, ou"
 
 // Reads two or more times after "at" or "à", as in "at 1, 3 and 7 p.m.".
-pub fn read_time_list(passage: Passage, at: Place) -> List<Found> {
+pub fn read_time_list(passage: Passage, at: Size) -> List<Found> {
   claim every found in result { found.is_within(passage, at) }
 
   lead = if passage.language == :english { "at" } else { "a" }
@@ -308,7 +308,7 @@ pub fn read_time_list(passage: Passage, at: Place) -> List<Found> {
 }
 
 // An "à" opens no list of times in "jusqu'à 2 ou 3 heures", after a limit, or inside a range.
-fn may_lead_lengths(passage: Passage, at: Place) -> Bool {
+fn may_lead_lengths(passage: Passage, at: Size) -> Bool {
   passage.follows(at, "jusqu'a|y a")
     or follows_limit(passage, at)
     or passage.follows(at - 1, "h|heure|heures")
