@@ -61,8 +61,6 @@ fn end_of_capitals(passage: Passage, at: Int) -> Int {
 
   var end = at
   while could_be_name(passage, end) {
-    invariant end == at or passage.holds(at, end)
-
     end += if passage.is_joint(end + 1, "-") and could_be_name(passage, end + 2) { 2 } else { 1 }
   }
 

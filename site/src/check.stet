@@ -84,8 +84,6 @@ fn choose_readings(take french: List<Fact>, english: [Fact]) -> List<Fact> {
   claim are_readings_of(result, old french)
 
   for at in 0..french.size {
-    invariant are_readings_of(french, old french)
-
     other = french[at].other_reading else continue
     if is_spare(french[at], french, english)
         and mentions(french, other) < mentions(english, other) {

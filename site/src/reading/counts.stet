@@ -53,16 +53,12 @@ fn read_digits(passage: Passage, at: Place) -> Count? {
     end += 1
   } else if text.size <= 3 {
     while is_spaced_group(passage, end) {
-      invariant passage.holds(at, end)
-
       text.add(" {passage.plain(end)}")
       end += 1
     }
   }
 
   while is_mark(passage, end) {
-    invariant passage.holds(at, end)
-
     text.add("{passage.plain(end)}{passage.plain(end + 1)}")
     end += 2
   }

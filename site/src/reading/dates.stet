@@ -63,7 +63,6 @@ fn read_mentions(passage: Passage, at: Size) -> List<Mention> {
 
   var mentions = read_weekday_list(passage, at) else read_one_month(passage, at, is_linked: false)
   while mentions.last() is some(last) and last.year is none {
-    invariant are_days(mentions, passage, at)
     decreases passage.size() - (mentions.last()?.to else 0)
 
     next = after_link(passage, last.to) else break

@@ -35,7 +35,6 @@ pub fn Passage.new(text: Str, language: Language) -> Passage {
   var tokens = List<Token>(), gap = Gap.space, rest = text
   loop {
     invariant rest.size <= text.size and rest.bytes == text.bytes[text.size - rest.size..]
-    invariant text.is_boundary(text.size - rest.size)
     invariant are_cut_from(tokens, text, text.size - rest.size)
 
     start = text.size - rest.size

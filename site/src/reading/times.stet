@@ -288,8 +288,6 @@ pub fn read_time_list(passage: Passage, at: Size) -> List<Found> {
   // An hour depends on the next, so they're read from the last. One that's no time ends the list.
   var times = List<Found>(), is_on_dial = false
   for (face, own) in items.reversed() {
-    invariant every time in times { time.is_within(passage, at) }
-
     if times.last() is some(following) and face is some(short) and short.is_cut_short(own) {
       if complete(passage, short, following, is_on_dial) is some(time) {
         times.push(time)

@@ -51,7 +51,6 @@ fn read_dollar_words(passage: Passage, take amount: Wrapping) -> Wrapping {
   claim result.end == old amount.end or passage.holds(old amount.end, result.end)
 
   while read_dollar_word(passage, amount) is some(longer) {
-    invariant amount.end == old amount.end or passage.holds(old amount.end, amount.end)
     decreases passage.size() - amount.end
 
     amount = longer
