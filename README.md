@@ -28,22 +28,35 @@ that are compared, and takes your own. Everything is saved in this browser only.
 
 | Rule | Proved | Only tested |
 |-|-|-|
-| The same amount, date or time matches, and a different one never does | A number of any size, as the page writes it in either language, reads back as itself, and reading a numeral never loses or moves a digit. Each reading of the 12-hour clock is a different time on the 24-hour one. Of the facts that were found, every one is reported, only equal values match, and no value is left unmatched on both sides. | Finding the facts in a sentence, with their currency, scale and half of the day, and which numbers are ages. Every minute of the day is tried in several styles, as are generated prices, hyphenated amounts, rows of tables, lists of dates and times, ages, and sentences. |
+| Any text can be read | Reading two texts, comparing them and finding their cautions never panics, and always ends. Nor does marking their facts, proposing a correction or telling where a pair stands ever panic. The marks under a field spell exactly its text. | That facts don't overlap, and that no digit is overlooked. Nothing limits how long a very long text takes. |
+| The same amount, date or time matches, and a different one never does | A number of any size, as the page writes it in either language, reads back as itself, and reading a numeral never loses or moves a digit. Each reading of the 12-hour clock is a different time on the 24-hour one. Just the facts that were found are reported, only equal values match, and no clear value is left unmatched on both sides. A date, an amount or a percentage is compared as it was read, so with no conflict the two halves give the same ones, as often. Only an hour or a possible age has a second reading, and it's compared by one of its own two. | Finding the facts in a sentence, with their currency, scale and half of the day, which numbers are ages, and which of two readings is chosen. Every minute of the day is tried in several styles, as are generated prices, hyphenated amounts, rows of tables, lists of dates and times, ages, and sentences. About 100 phrases that only look like a date, a time or an amount are tried alone and beside real ones. |
 | A day that repeats is pointed out if the other half lacks it | Every fact that was found is reported, as above. | Finding the days that repeat, in generated ranges of both languages. |
-| A one-click correction replaces the whole fact | Nothing. | That it leaves no piece of the old fact, for each way of writing an amount and for lists of days. |
-| Every fact that matched before a correction still matches after it, with the same value | Nothing. | Every correction of generated phrases whose facts share a scale, a currency, a unit, a year or a half of the day. Where a correction may bear on a match, the form compares the two halves again before it offers it. Telling which ones may is only tested. |
-| Editing either half withdraws the pair's approval | An approval is only ever of the two texts that are there now. An edit withdraws it, and leaves the other pairs alone. | That each field and button calls the right rule, and what two tabs do to each other. |
+| A one-click correction replaces the whole fact | It puts the other half's value, or an official name, in place of the words that were found. However those were read, nothing else in either half changes, except that a period isn't doubled. A click is dropped if either half has changed since it was offered. | That the words which were found are the whole fact, and that the new ones say the value. Generated dates, times and prices are compared with text that's written without the page's code. |
+| Every fact that matched before a correction still matches after it, with the same value | This is checked on every click, by comparing the halves again with the same reader. It's proved that a click which fails the check changes nothing. | That a correction which is offered passes that check, since offering one may skip it. Every correction is tried of generated phrases whose facts share a scale, a currency, a unit, a year or a half of the day. |
+| Editing either half withdraws the pair's approval | An approval is only ever of the two texts that are there now. An edit or a correction withdraws it, and leaves the other pairs alone. Only approving gives one. | That each field and button calls the right rule, and what two tabs do to each other, even when one hasn't heard of the other's change. |
+| A contact, a name, an age or a day that differs needs a reason | A pair stands approved just when it has an approval, no conflict, and a reason that was given for each difference that's found now. A notice is finalized only if all five do, by the names that are saved. Changing those withdraws the approval of each draft's pair whose findings it changes. | Finding the differences, and that the badges and the count show which pairs stand approved. |
 | Stale translations are tracked | Rewording one half of an approved pair makes the other stale. It stays stale when one of its facts is corrected with a click, or the first half is reworded again, unless that undoes the change. A stale pair can't be approved. | When a half goes stale before the first approval. |
-| Neither notice can be finalized alone | The two are finalized just when all five pairs stand approved. Then no half is missing or stale, and every date, time, amount and percentage that was found has its match. An edition exists only of a final notice, and has the approved words of the same sections in both languages. | The file, the copied text and the preview that are made from the edition. |
+| Neither notice can be finalized alone | The two are finalized just when all five pairs stand approved. At that moment no half is missing or stale, and every date, time, amount and percentage that was found has its match. An edition exists only of a final notice, and has the approved words of the same sections in both languages. | The file, the copied text and the preview that are made from the edition. |
+| A final notice is locked | None of a notice's methods changes a final one, apart from reopening it, which changes nothing else. That covers methods that are added later. | That the page changes a notice only by those methods. It can still delete one. |
 
-The proofs assume that reading a text comes to an end. A test checks that a printout of the preview has
-just the two notices, with a stamp on a draft, but not how it breaks into sheets.
+No index, sum or slice in the page's own code can fail, apart from three counters that would have to
+pass 2⁶³. The proofs assume that Stet's libraries work as they say, and that memory doesn't run out.
+A test checks that a printout of the preview has just the two notices, with a stamp on a draft, but
+not how it breaks into sheets.
+
+The rule about reasons stops in two places:
+
+- **A final notice stays final,** and can be downloaded, even if a new name or a newer reader finds
+  a difference in it. The form shows that pair as it stands, and once the notice is reopened, the
+  pair has to be approved again.
+- **The oldest approvals don't say which differences their reason was for.** One that has a reason
+  is taken to cover whatever differs, apart from a conflict. One that has none covers nothing.
 
 ## What the brief left open
 
 - **Dates, times, amounts and percentages have to match** before a pair is approved. Contacts, names,
   days that repeat, ages and other numbers may differ if the reviewer says why, since each language
-  may have its own phone line.
+  may have its own phone line. One reason covers the differences that the pair has at the time.
 - **Each mention needs its own match.** Values that match in another order get a caution, as do
   identical halves and places that aren't listed. A caution doesn't hold up an approval.
 - **What's ambiguous isn't guessed.** `03/04/2027`, an English `7:30`, a French `12.50 $` and a
@@ -72,6 +85,11 @@ just the two notices, with a stamp on a draft, but not how it breaks into sheets
 - **After "at" or "à", each hour in a list is a time,** so long as the last is written as one. An
   hour with no a.m. or p.m. is the last such time before the next, so `at 10 and 2 p.m.` starts at
   10 a.m. A French one may still be a length of time if it goes on as one, as `2 heures avant` does.
+- **A half of the day is passed back along linked times,** as in `10:00 or 10:30 or 11 p.m.`, for
+  up to 48 links.
+- **Some lookalikes are told apart.** `in June 10%` and `in June 5,000 people` have no day, `$5 M-F`
+  has no million, and `10 PM2.5 monitors` has no time. Nor has `1:10` after "ratio", "scale" or
+  "échelle".
 - **Hours after `limité à`, `estimé à`, `évalué à` or `réduit à` are a length of time,** in any gender
   or number. The accent counts, so `date limite à 16 h` is a time.
 - **An English number is an age** after "age", "ages", "aged", "age of", "under" or "over". It's also
@@ -94,6 +112,9 @@ gazetteer. A reviewer's name is a label, and not a sign-in.
 These are misread, and have to be reworded:
 
 - One space doesn't end a number, so `Classe 1 120 $` is $1,120. Put a tab or two spaces after the 1.
+- A number that could be a day, a year or some minutes is taken for one, as in `12 May Street`,
+  `March 5 km`, `June 5 and 10 people`, `June 5, 2000 people` and `à 14 h 30 personnes`. Any other
+  `1:10` is a time, and `16 h 30 pour cent personnes` has a percentage.
 - After any word but the four above, `à 2 heures` is 2 a.m., even in `fixé à 2 heures`. After those
   four it's always two hours, even in `le service sera réduit à 2 heures du matin`.
 - Only the weekdays that are described above repeat. Any other that's just before a date with a year
@@ -112,7 +133,7 @@ All of it is in site/src, with each file's tests beside it.
 
 | Where | What |
 |-|-|
-| reading/ | Finds the facts in a text, starting from reader.stet |
+| reading/ | Finds the facts in a text, starting from reader.stet. lookalikes.tests says what it mustn't find |
 | matching, check, caution, correction | Compares two texts |
 | pair, notice, edition, cabinet | Staleness, approval, finalizing and what's saved |
 | desk | The page's state |
