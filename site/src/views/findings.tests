@@ -319,3 +319,12 @@ test "U.S. before an amount and (US) after it make it American" {
     expect tab.value("Fees in English") == "Pay $50"
   }
 }
+
+test "the hours that someone has to pay aren't a time of day" {
+  tab = open_tab("/")
+  expect compare(tab, "You have 24 hours to pay", "Le titulaire a 24 heures pour payer")
+    == "Ready for review"
+  expect compare(tab, "in the 24 hours before the vote", "au cours des 24 heures avant le vote")
+    == "Ready for review"
+  expect compare(tab, "It closed at 2 a.m.", "Il a fermé il y a 2 heures") == "Facts differ"
+}
