@@ -212,3 +212,36 @@ test "two ages are paired before either is paired with something else" {
   expect report("over 20 people, 5 years", "30 personnes, 6 ans") == ["20 ≠ 30", "5 years ≠ 6 ans"]
   expect all_match("ages 6 months to 5", "de 6 mois à 5 ans", 2)
 }
+
+type Hours = Int where 2 <= it <= 23
+
+test "whatever word leads to some hours, they match the length of time that they are" (
+  hours: Hours,
+) {
+  for lead in [
+    "a", "il y a", "ont", "aura", "des", "lors des", "Des", "les", "ces", "de", "dans les", "pour",
+    "pendant", "après", "jusqu’à", "environ",
+  ] {
+    for unit in ["heures", "h"] {
+      expect (lead, all_match("{hours} hours", "{lead} {hours} {unit}", 1)) == (lead, true)
+      expect all_match("1 or {hours} hours", "{lead} 1 ou {hours} {unit}", 2)
+    }
+  }
+}
+
+test "an accent settles that an hour is a time, and one that's left off loses no match" (
+  hours: Hours,
+) {
+  time = Time { hour: hours, minute: 0 }.written(:english)
+  for lead in ["à", "À", "a\u{300}", "dès", "DÈS", "allez-y à"] {
+    expect all_match(time, "{lead} {hours} h", 1)
+    expect findings("{hours} hours", "{lead} {hours} h").any(is_conflict)
+  }
+
+  for lead in ["a", "A", "des", "DES"] { expect all_match(time, "{lead} {hours} h", 1) }
+  for lead in ["à", "À", "A", "allez-y à"] {
+    expect all_match("at 12 a.m., 1 a.m. and {time}", "{lead} 0, 1 et {hours} h", 3)
+  }
+
+  expect findings(time, "il y a {hours} heures").any(is_conflict)
+}
