@@ -161,8 +161,15 @@ const duration_leads = "pendant|durant|sous|en|dans|dans les|toutes les|premiere
 // range, as in "limité à 2 ou 3 h".
 fn is_length(passage: Passage, at: Size) -> Bool {
   passage.follows(at, duration_leads)
+    or (passage.follows(at, "y a") and not follows_at(passage, at))
     or follows_limit(passage, at)
     or (follows_limit(passage, at - 2) and range_end_start(passage, at - 2, at - 1) == at)
+}
+
+// The accent tells "à" from the verb "a", and "dès" from "des". A capital A often goes without it.
+fn follows_at(passage: Passage, at: Place) -> Bool {
+  passage.has(at - 1, :word)
+    and unicode.nfc(passage.typed(at - 1, at)) is "à" | "À" | "A" | "dès" | "Dès" | "DÈS"
 }
 
 // The accent tells "limité à 2 heures" from "date limite à 2 heures".
@@ -197,7 +204,7 @@ fn read_french_hour(passage: Passage, face: Face) -> Found? {
 // not be.
 fn is_appointment(passage: Passage, face: Face) -> Bool {
   ends_range = read_face(passage, face.from - 2)?.marker == :nothing
-  passage.follows(face.from, "a|des|vers")
+  (follows_at(passage, face.from) or passage.follows(face.from, "vers"))
     and not passage.follows(face.from, "jusqu'a")
     and not passage.starts(face.to, "de route|par jour|par semaine")
     and not ends_range
@@ -307,7 +314,8 @@ pub fn read_time_list(passage: Passage, at: Size) -> List<Found> {
 
 // An "à" opens no list of times in "jusqu'à 2 ou 3 heures", after a limit, or inside a range.
 fn may_lead_lengths(passage: Passage, at: Size) -> Bool {
-  passage.follows(at, "jusqu'a|y a")
+  passage.follows(at, "jusqu'a")
+    or (passage.language == :french and not follows_at(passage, at))
     or follows_limit(passage, at)
     or passage.follows(at - 1, "h|heure|heures")
     or (passage.follows(at - 2, "de|h") and read_face(passage, at - 2)?.marker == :nothing)
