@@ -328,3 +328,18 @@ test "the hours that someone has to pay aren't a time of day" {
     == "Ready for review"
   expect compare(tab, "It closed at 2 a.m.", "Il a fermé il y a 2 heures") == "Facts differ"
 }
+
+test "the words for a part of the day don't put a time twelve hours out" {
+  tab = open_tab("/")
+  for (french, right, wrong) in [
+    ("de 9 h à 12 h le matin", "from 9 a.m. to noon", "from 9 a.m. to midnight"),
+    ("avant 12 h ce soir", "by 12:00 tonight", "by noon"),
+    ("à 8 h et demie du soir", "at 8:30 p.m.", "at 8:30 a.m."),
+    ("réduit à 2 heures du matin", "reduced at 2 a.m.", "reduced to 2 hours"),
+  ] {
+    expect compare(tab, right, french) == "Ready for review"
+    expect compare(tab, wrong, french) == "Facts differ"
+  }
+
+  expect compare(tab, "at 10:00 at night", "à 10 h") == "Facts differ"
+}
