@@ -230,3 +230,61 @@ test "a half of the day is passed back along a chain of up to 48 ranges" {
   expect english("10:00-".repeat(48) + "11 p.m.") == chain
   expect english("10:00-".repeat(49) + "11 p.m.") == "10 a.m.; {chain}"
 }
+
+// Each part of the day, with the hours of the 24-hour clock that people mean by it.
+const parts_of_day: [(Language, Str, [Hour])] = [
+  (:english, "in the morning|this morning", [1, 2, 3, 4, 5, 6, 7, 8, 9, 10, 11]),
+  (:english, "in the afternoon|this afternoon", [12, 13, 14, 15, 16, 17, 18]),
+  (:english, "in the evening|this evening", [16, 17, 18, 19, 20, 21, 22, 23, 0]),
+  (:english, "tonight|at night", [18, 19, 20, 21, 22, 23, 0, 1, 2, 3]),
+  (:french, "du matin", [0, 1, 2, 3, 4, 5, 6, 7, 8, 9, 10, 11]),
+  (:french, "le matin|ce matin|en matinée", [1, 2, 3, 4, 5, 6, 7, 8, 9, 10, 11, 12]),
+  (:french, "de l’après-midi|cet après-midi|en après-midi|dans l’après-midi", [12, 13, 14, 17]),
+  (:french, "du soir|le soir|ce soir|en soirée", [16, 17, 18, 19, 20, 21, 22, 23, 0]),
+  (:french, "de la nuit", [22, 23, 0, 1, 2, 3, 4, 5]),
+]
+
+test "every hour of a part of the day is read as that hour, however its minutes are written" {
+  for (language, phrases, hours) in parts_of_day {
+    for phrase in phrases.split('|') {
+      for hour in hours {
+        dial = (hour + 11) % 12 + 1
+        styles: List<(Text, Int)> = match language {
+          :english => [
+            ("at {dial}", 0),
+            ("{dial} o'clock", 0),
+            ("{dial}:59", 59),
+            ("half past {dial}", 30),
+            ("quarter to {dial}", -15),
+          ]
+          :french => [
+            ("à {dial} h", 0),
+            ("à {hour} heures 59", 59),
+            ("à {dial} h et demie", 30),
+            ("à {dial} heures et quart", 15),
+            ("à {dial} h moins le quart", -15),
+          ]
+        }
+
+        for (words, minutes) in styles {
+          text = "{words} {phrase}"
+          expect (text, values(text, language))
+            == (text, [:time(Time { hour, minute: 0 }.plus(minutes))])
+        }
+      }
+    }
+  }
+}
+
+test "a part of the day reaches back over a range, and settles no hour that's at both its ends" {
+  expect french("de 7 à 9 h et demie du soir") == "7 p.m.; 9:30 p.m."
+  expect french("de 9 à 12 h le matin; de 22 h à 6 h la nuit") == "9 a.m.; 12 p.m.; 10 p.m.; 6 a.m."
+  expect english("from 10 to 1 at night") == "10 p.m.; 1 a.m."
+  expect english("9 a.m. to 12 in the morning") == "9 a.m.; unclear time"
+  expect english("19:00 in the morning; 9:75 tonight") == "unclear time; unclear time"
+}
+
+test "after a limit, only \"du matin\" and its like make hours a time" {
+  expect french("réduit à 2 heures du matin; limité à 9 h du soir") == "2 a.m.; 9 p.m."
+  expect french("pendant 2 heures de la nuit") == "2 hours"
+}
