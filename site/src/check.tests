@@ -245,3 +245,12 @@ test "an accent settles that an hour is a time, and one that's left off loses no
 
   expect findings(time, "il y a {hours} heures").any(is_conflict)
 }
+
+test "a number before a part of the day needn't be a time" {
+  for part in ["le matin", "en matinée", "en après-midi", "en soirée"] {
+    expect all_match("closed for 2 hours", "fermé 2 heures {part}", 1)
+  }
+
+  expect findings("for 2 hours", "avant 2 heures du matin").any(is_conflict)
+  expect all_match("It drops to 50 at night", "Elle baisse à 50 la nuit", 1)
+}

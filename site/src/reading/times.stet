@@ -2,8 +2,10 @@
 import unicode
 import ../clock { DialHour, Half, Hour, Minute, Time }
 import ../fact { Quantity, Value }
+import ../language { Language }
 import ./counts { read_count }
 import ./date_parts { read_full_month }
+import ./day_parts { DayPart, read_day_part }
 import ./found { Found }
 import ./numeral { Numeral }
 import ./passage { Passage, Place }
@@ -32,11 +34,19 @@ pub fn read_time(passage: Passage, at: Place) -> Found? {
   }
 
   found = try (read_range_start(passage, at) else read_single(passage, at))
+  (minutes, to) = read_quarters(passage, found.to) else return found
+  shifted(Found { ..found, to }, minutes)
+}
+
+// Reads the French words that add minutes to the hour before them, or take some away.
+fn read_quarters(passage: Passage, at: Place) -> (Int, Int)? {
+  claim if result is some((_, end)) { passage.holds(at, end) }
+
   for (words, minutes) in [("et demi|et demie", 30), ("et quart", 15), ("moins le quart", -15)] {
-    if passage.after(found.to, words) is some(to) { return shifted(Found { ..found, to }, minutes) }
+    if passage.after(at, words) is some(end) { return (minutes, end) }
   }
 
-  found
+  none
 }
 
 fn shifted(found: Found, minutes: Int) -> Found? {
@@ -53,10 +63,15 @@ fn read_single(passage: Passage, at: Place) -> Found? {
   if read_noon_or_midnight(passage, at) is some(found) { return found }
 
   face = try read_face(passage, at)
-  if face.marker is :h | :heures and is_length(passage, at) { return none }
+  if face.marker is :h | :heures and is_length(passage, face) { return none }
   if read_half(passage, face) is some((half, to)) {
     return Found { value: face.in_half(half), from: at, to }
   }
+
+  // There's no time in "Route 10 in the morning", or in "drops to 50 at night".
+  is_hour = face.marker != :nothing
+    or (face.hour <= 12 and passage.follows(at, "at|by|until|before|after|to|past"))
+  if is_hour and read_part_of_day(passage, face) is some(found) { return found }
 
   is_bare_english_hour = passage.language == :english and face.minute is none
   value: Value = match face.marker {
@@ -125,33 +140,32 @@ fn read_french_minutes(passage: Passage, at: Place) -> (Int, Int)? {
   (try size.below_100(), found.to)
 }
 
-const morning = "in the morning|this morning|du matin|le matin|ce matin"
-
-const later = "in the afternoon|this afternoon|in the evening|this evening|tonight|"
-  + "de l'apres-midi|de l'apres midi|l'apres-midi|cet apres-midi|du soir|le soir|ce soir|en soiree"
-
 fn read_half(passage: Passage, face: Face) -> (Half, Int)? {
   if passage.after(face.to, "a.m.|a.m|am") is some(end) { return (:am, end) }
-  if passage.after(face.to, "p.m.|p.m|pm") is some(end) {
-    // PM2.5 and PM10 are kinds of dust.
-    is_dust = passage.typed(face.to, end) == "PM"
-      and passage.is_joined(end)
-      and passage.starts(end, "2.5|2,5|10")
-    return if is_dust { none } else { (:pm, end) }
-  }
+  end = try passage.after(face.to, "p.m.|p.m|pm")
 
-  // There's no time in "Route 10 in the morning".
-  if face.marker == :nothing
-      and not passage.follows(face.from, "at|by|until|before|after|to|past") {
-    return none
-  }
-
-  read_part_of_day(passage, face)
+  // PM2.5 and PM10 are kinds of dust.
+  is_dust = passage.typed(face.to, end) == "PM"
+    and passage.is_joined(end)
+    and passage.starts(end, "2.5|2,5|10")
+  if is_dust { none } else { (:pm, end) }
 }
 
-fn read_part_of_day(passage: Passage, face: Face) -> (Half, Int)? {
-  if passage.after(face.to, morning) is some(end) { return (:am, end) }
-  (:pm, try passage.after(face.to, later))
+// Reads an hour with the part of the day that follows it, as in "8 h et demie du soir".
+fn read_part_of_day(passage: Passage, face: Face) -> Found? {
+  claim if result is some(found) { found.from == face.from and passage.holds(face.to, found.to) }
+
+  (minutes, start) = read_quarters(passage, face.to) else (0, face.to)
+  (part, to) = try read_day_part(passage, start)
+  found = Found { value: face.in_part(part, passage.language), from: face.from, to }
+  if minutes != 0 { return shifted(found, minutes) }
+
+  // "Fermé 2 heures en matinée" is a length of time, as "2 heures du matin" never is.
+  may_be_length = face.marker is :h | :heures
+    and face.minute is none
+    and not passage.starts(start, "du|de")
+    and not is_appointment(passage, face)
+  if may_be_length { Found { ..found, other_reading: face.as_duration() } } else { found }
 }
 
 const duration_leads = "pendant|durant|sous|en|dans|dans les|toutes les|premieres|prochaines|"
@@ -159,11 +173,13 @@ const duration_leads = "pendant|durant|sous|en|dans|dans les|toutes les|premiere
 
 // Whether the words before some hours make them a length of time. A limit covers both ends of a
 // range, as in "limité à 2 ou 3 h".
-fn is_length(passage: Passage, at: Size) -> Bool {
+fn is_length(passage: Passage, face: Face) -> Bool {
+  at = face.from
+  is_limit = follows_limit(passage, at)
+    or (follows_limit(passage, at - 2) and range_end_start(passage, at - 2, at - 1) == at)
   passage.follows(at, duration_leads)
     or (passage.follows(at, "y a") and not follows_at(passage, at))
-    or follows_limit(passage, at)
-    or (follows_limit(passage, at - 2) and range_end_start(passage, at - 2, at - 1) == at)
+    or (is_limit and not passage.starts(face.to, "du matin|de l'apres-midi|du soir"))
 }
 
 // The accent tells "à" from the verb "a", and "dès" from "des". A capital A often goes without it.
@@ -334,8 +350,7 @@ fn read_listed_time(passage: Passage, at: Place) -> Found? {
   }
 
   face = try read_face(passage, at)
-  (half, to) = try read_part_of_day(passage, face)
-  if face.marker == :nothing { Found { value: face.in_half(half), from: at, to } } else { none }
+  if face.marker == :nothing { read_part_of_day(passage, face) } else { none }
 }
 
 // Whether an hour has no "p.m." or "h" of its own. `own` is how it reads by itself.
@@ -381,9 +396,17 @@ fn Face.in_half(self, half: Half) -> Value {
   minute = Minute.of(@minute else 0) else return :unclear(:time, :no_such_time)
   if DialHour.of(@hour) is some(hour) { return :time(Time.on_dial(hour, minute, half)) }
 
-  // "19 h du soir" says the same thing twice, and "19:00 a.m." contradicts itself.
+  // "19:00 p.m." says the same thing twice, and "19:00 a.m." contradicts itself.
   is_consistent = if half == :am { @hour == 0 } else { 13 <= @hour <= 23 }
   if is_consistent { @on_24_hour_clock() } else { :unclear(:time, :no_such_time) }
+}
+
+// The morning has a 12 at each end. French counts to 24, so its 12 is the later.
+fn Face.in_part(self, part: DayPart, language: Language) -> Value {
+  hours = part.hours(@hour)
+  hour = hours.last() else return :unclear(:time, :no_such_time)
+  if hours.size > 1 and language == :english { return :unclear(:time, :no_half) }
+  Face { ..self, hour }.on_24_hour_clock()
 }
 
 fn Face.as_duration(self) -> Value {
