@@ -343,3 +343,17 @@ test "the words for a part of the day don't put a time twelve hours out" {
 
   expect compare(tab, "at 10:00 at night", "à 10 h") == "Facts differ"
 }
+
+test "an evening's range has no morning in it" {
+  tab = open_tab("/")
+  for (english, right, wrong) in [
+    ("from 10:30 until 11:30 p.m.", "de 22 h 30 à 23 h 30", "de 10 h 30 à 23 h 30"),
+    ("from 1 until 4 p.m.", "de 13 h à 16 h", "de 1 h à 16 h"),
+    ("$5 – $10 million", "de 5 à 10 M$", "de 5 $ à 10 M$"),
+  ] {
+    expect compare(tab, english, right) == "Ready for review"
+    expect compare(tab, english, wrong) == "Facts differ"
+  }
+
+  expect compare(tab, "7 p.m. to 10:30", "de 19 h à 10 h 30") == "Facts differ"
+}
