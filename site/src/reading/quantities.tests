@@ -256,3 +256,16 @@ test "a range shares its scale even if only its start is marked American" {
 
   expect english("$2 to $3 million (US)") == "US$2,000,000; US$3,000,000"
 }
+
+type Low = Int where 1 <= it <= 499
+
+test "a range of prices shares its scale across every link" (low: Low, rise: Low) {
+  for link in [" to ", " through ", "-", "–", " - ", " – "] {
+    expect english("from ${low}{link}${low + rise} million")
+      == "${low},000,000; ${low + rise},000,000"
+  }
+
+  // A loose dash also parts a label from its price.
+  expect french("Option {low} – {low + rise} $") == "{low}; ${low + rise}"
+  expect english("Option {low} – {low + rise}%") == "{low}; {low + rise}%"
+}

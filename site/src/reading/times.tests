@@ -288,3 +288,27 @@ test "after a limit, only \"du matin\" and its like make hours a time" {
   expect french("réduit à 2 heures du matin; limité à 9 h du soir") == "2 a.m.; 9 p.m."
   expect french("pendant 2 heures de la nuit") == "2 hours"
 }
+
+test "a range's start takes the same half of the day across every link" (start: Time, gap: Gap) {
+  end = start.plus(gap * 30)
+  for link in [" to ", " until ", " till ", " through ", " thru ", "–", "-"] {
+    text = "from {list_of_times([start, end], 0, link, :english)}"
+    expect (text, values(text, :english)) == (text, [:time(start), :time(end)])
+  }
+}
+
+test "no time that's linked to an evening's is taken for the morning" (minute: Minute) {
+  for link in [" to ", " until ", " till ", " through ", " and ", " or ", "–", " - "] {
+    for hour in 10..=11 {
+      (face, evening) = ("{hour}:{minute.zero_pad(2)}", Time { hour: hour + 12, minute })
+      expect values("{face}{link}midnight", :english).first() == :time(evening)
+      for start in ["7 p.m.", "7PM", "6:45 pm"] {
+        expect values("{start}{link}{face}", :english)[1..] == [:unclear(:time, :no_half)]
+      }
+    }
+  }
+
+  expect english("7 p.m. to 22:30; 7 p.m. to 01:30; 9 a.m. to 10:30")
+    == "7 p.m.; 10:30 p.m.; 7 p.m.; 1:30 a.m.; 9 a.m.; 10:30 a.m."
+  expect english("Bridge 3 until 4 p.m.; from Route 3 until 4 p.m.") == "3; 4 p.m.; 3; 4 p.m."
+}
