@@ -4,7 +4,7 @@ import ./counts { read_count }
 import ./found { Found }
 import ./numeral { Numeral }
 import ./passage { Passage, Place }
-import ./ranges { has_hanging_hyphen, range_end_start }
+import ./ranges { has_hanging_hyphen, loose_links, range_end_start }
 import ./wrapping { Wrapping, is_scale, read_currency_prefix, read_ending, read_unit }
 
 pub fn read_quantity(passage: Passage, at: Place) -> Found? {
@@ -22,7 +22,8 @@ fn read_range_start(passage: Passage, at: Place) -> Found? {
 
   prefix = read_currency_prefix(passage, at)
   first = try read_count(passage, prefix?.end else at)
-  next = try range_end_start(passage, at, first.end)
+  next = range_end_start(passage, at, first.end)
+    else if prefix is none { return none } else { try passage.after(first.end, loose_links) }
   is_dashed = passage.is_joint(first.end, "-") and next == first.end + 1
   if is_dashed and is_scale(passage, next) { return none }
 

@@ -10,7 +10,16 @@ pub fn is_labelled(passage: Passage, at: Place) -> Bool { passage.follows(at, la
 // If the tokens `from..to` could start a range, returns where its other end starts.
 pub fn range_end_start(passage: Passage, from: Place, to: Place) -> Int? {
   if is_labelled(passage, from) { return none }
-  links = if passage.follows(from, "between|entre") { "and|et" } else { "to|a|or|ou" }
+
+  // Without its "from", the 3 in "Bridge 3 until 4 p.m." starts nothing.
+  links = if passage.follows(from, "between|entre") {
+    "and|et"
+  } else if passage.follows(from, "from") {
+    "to|or|until|till|through|thru"
+  } else {
+    "to|a|or|ou"
+  }
+
   if has_hanging_hyphen(passage, to) { return passage.after(to + 1, links) }
   if not passage.is_joint(to, "-") { return passage.after(to, links) }
 
@@ -18,6 +27,9 @@ pub fn range_end_start(passage: Passage, from: Place, to: Place) -> Int? {
   end = passage.skip(to + 1, links)
   if end > to + 1 and passage.is_joint(end, "-") { end + 1 } else { to + 1 }
 }
+
+// These join two things that are plainly times, or plainly prices, as in "$5 – $10 million".
+pub const loose_links = "-|until|till|through|thru"
 
 // Whether the number that ends here leaves a hyphen open, as in "5- to 10-day".
 pub fn has_hanging_hyphen(passage: Passage, end: Place) -> Bool {

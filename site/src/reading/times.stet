@@ -10,7 +10,7 @@ import ./found { Found }
 import ./numeral { Numeral }
 import ./passage { Passage, Place }
 import ./quantities { read_lone_quantity }
-import ./ranges { range_end_start }
+import ./ranges { loose_links, range_end_start }
 
 // What comes straight after the hour.
 type Marker = nothing | colon | point | o_clock | h | heures
@@ -79,13 +79,22 @@ fn read_single(passage: Passage, at: Place) -> Found? {
     :h | :heures if is_bare_english_hour => return none
     :h | :heures => return read_french_hour(passage, face)
     :o_clock => :unclear(:time, :no_half)
-    // "7:30" could be morning or evening, but "07:30" and "19:30" are on the 24-hour clock.
-    :colon if passage.language == :english and passage.plain(at).size == 1 and face.hour > 0 =>
+    :colon if passage.language == :english and lacks_half(passage, face) =>
       :unclear(:time, :no_half)
     :colon => face.on_24_hour_clock()
   }
 
   Found { value, from: at, to: face.to }
+}
+
+// "7:30" could be morning or evening, but "07:30", "10:30" and "19:30" are on the 24-hour clock,
+// unless they go on from an evening, as in "7 p.m. to 10:30".
+fn lacks_half(passage: Passage, face: Face) -> Bool {
+  at = face.from
+  if passage.plain(at).size == 1 { return face.hour > 0 }
+  10 <= face.hour <= 12
+    and (passage.follows(at, face_links) or passage.follows(at, "to|or"))
+    and (passage.follows(at - 1, "pm|p.m") or passage.follows(at - 2, "p.m"))
 }
 
 fn read_noon_or_midnight(passage: Passage, at: Place) -> Found? {
@@ -226,12 +235,14 @@ fn is_appointment(passage: Passage, face: Face) -> Bool {
     and not ends_range
 }
 
+const face_links = loose_links + "|and"
+
 // Reads an hour, and the time that it's linked to, as in "9 to 5 p.m.".
 fn read_range(passage: Passage, at: Place) -> (Face, Found)? {
   face = try read_face(passage, at)
   next = try match face.marker {
     :nothing => range_end_start(passage, at, face.to)
-    :colon => passage.after(face.to, "-") else range_end_start(passage, at, face.to)
+    :colon => passage.after(face.to, face_links) else range_end_start(passage, at, face.to)
     else => none
   }
 
