@@ -357,3 +357,10 @@ test "an evening's range has no morning in it" {
 
   expect compare(tab, "7 p.m. to 10:30", "de 19 h à 10 h 30") == "Facts differ"
 }
+
+test "a field may open with a list of days" {
+  tab = open_tab("/")
+  expect compare(tab, "March 3 and 4, 2027", "3 et 4 mars 2027") == "Ready for review"
+  expect compare(tab, "Dieppe, March 3 to 5", "Dieppe, 3 au 5 mars") == "Ready for review"
+  expect compare(tab, "March 4, 2027", "3 et 4 mars 2027") == "Facts differ"
+}
