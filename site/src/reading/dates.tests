@@ -351,3 +351,31 @@ test "days repeat before a range that runs off either end of the calendar" {
     expect Date { ..eve, year }.days_until(new_year) == 1
   }
 }
+
+test "a list of days is the same dates wherever it stands, unless a word names its first number" (
+  start: Start,
+  steps: Steps,
+) {
+  var days: List<Int> = [start]
+  for step in steps { days.push(days[days.size - 1] + step) }
+  dates = days.map(in_2027)
+  expected = dates.map(date => date.written(:english)).join("; ")
+  for opening in [
+    "", "Séances\n", "Séances : ", "Séances (", "Séances; ", "Séances, ", "Séances – ", "• ", "- ",
+    "* ", "Séances\t",
+  ] {
+    expect (opening, french("{opening}{list_of_days(dates, :french)}")) == (opening, expected)
+  }
+}
+
+test "a number that names something, or counts a list's items, is no day" {
+  for opening in ["route ", "no. ", "#", "n° ", "A-", "Séance "] {
+    expect french("{opening}10, 15 mars").ends_with("10; March 15")
+    expect not french("{opening}10, 15 mars").contains("March 10")
+  }
+
+  expect french("1 - 3 mars; lots 9, 10, 15 mars") == "1; March 3; 9; 10; March 15"
+  expect french("route\t10, 15 mars; route 10 au 15 mars") == "10; March 15; 10; March 15"
+  expect french("Audiences 3 au 5 mars") == "March 3; March 5"
+  expect english("3 to 5 March 2027") == "March 3, 2027; March 5, 2027"
+}
