@@ -5,6 +5,7 @@ import ../fact { Value }
 import ./date_parts { read_day, read_full_month, read_month, read_weekday, read_year, stands_alone }
 import ./found { Found }
 import ./passage { Passage, Place }
+import ./ranges { is_labelled }
 
 // One day in a list of them, which may leave its month and its year to its neighbours.
 // It starts at `from` with its weekday, if it has one, and the rest starts at `date_from`.
@@ -230,10 +231,25 @@ fn read_days_first(passage: Passage, at: Size, is_linked: Bool) -> List<Mention>
       or mention.date_from > at
       or passage.follows(at, "du|le|les|des|from|between|on|the|:")
       or passage.is_joint(mention.to, "-")
+      or opens_list(passage, at, mention.to)
     if days.is_empty() and not is_introduced { return [] }
     days.push(mention)
     next = after_link(passage, mention.to) else return []
   }
+}
+
+// Whether the number `from..to` is a day with no word to say so, as in "Dieppe, 3 et 4 mars" and
+// "Audiences 3 au 5 mars". One before a loose dash may be an item's number.
+fn opens_list(passage: Passage, from: Size, to: Size) -> Bool {
+  if is_labelled(passage, from) or passage.plain(to) == "-" { return false }
+  follows_pause = passage.follows(from, ",|-")
+    and not passage.is_joined(from)
+    and not passage.has(from - 2, :digits)
+  from == 0
+    or passage.follows(from, "\n|(|;|•|*")
+    or follows_pause
+    or passage.is_apart(from)
+    or passage.starts(to, "au")
 }
 
 // In "Route 10 March 5", the month goes with the number after it.
