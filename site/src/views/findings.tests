@@ -364,3 +364,12 @@ test "a field may open with a list of days" {
   expect compare(tab, "Dieppe, March 3 to 5", "Dieppe, 3 au 5 mars") == "Ready for review"
   expect compare(tab, "March 4, 2027", "3 et 4 mars 2027") == "Facts differ"
 }
+
+test "a fraction is part of its number" {
+  tab = open_tab("/")
+  for (english, french) in [("5⅛%", "5⅞ %"), ("½%", "¼ %"), ("Rate:.5%", "Taux : 5 %")] {
+    expect compare(tab, english, french) == "Facts differ"
+  }
+
+  expect compare(tab, "5⅛% or ½%", "5,125 % ou 0,5 %") == "Ready for review"
+}
