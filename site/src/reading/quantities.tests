@@ -1,3 +1,4 @@
+import unicode
 import ../language { Language }
 import ../unit { Unit }
 import ./helpers { english, facts_in, french }
@@ -268,4 +269,38 @@ test "a range of prices shares its scale across every link" (low: Low, rise: Low
   // A loose dash also parts a label from its price.
   expect french("Option {low} – {low + rise} $") == "{low}; ${low + rise}"
   expect english("Option {low} – {low + rise}%") == "{low}; {low + rise}%"
+}
+
+test "every fraction that Unicode has is read exactly, or else is unclear" (whole: u8) {
+  for fraction in "¼½¾⅐⅑⅒⅓⅔⅕⅖⅗⅘⅙⅚⅛⅜⅝⅞".char_list() {
+    (top, some(bottom)) = unicode.nfkd("{fraction}").cut_text("\u{2044}") else panic("it has a bar")
+    (over, under) = (top.to_int() else 0, bottom.to_int() else 0)
+    for (start, units) in [(Text(""), 0), ("{whole}", Int(whole)), ("{whole} ", Int(whole))] {
+      size = Numeral.of(Size(units * 1000 + over * 1000 / under)).shifted(-3)
+      value: fact.Value = if over * 1000 % under == 0 {
+        :quantity(Quantity { size, unit: :percent })
+      } else {
+        :unclear(:percentage, :bad_numeral)
+      }
+
+      for language in Language.all {
+        expect facts_in("{start}{fraction} %", language).map(found => found.value) == [value]
+      }
+    }
+  }
+}
+
+test "a decimal mark starts a number wherever it ends no word or number" (digits: u8) {
+  size = Numeral.of(Size(digits)).shifted(-3)
+  for opening in ["", "x ", "x\n", "(", "x:", "x=", "±", "~", "<", "x/", "x–", "«", "\""] {
+    for (language, mark) in [(Language.english, "."), (:french, ",")] {
+      text = "{opening}{mark}{digits.zero_pad(3)} %"
+      expect (text, facts_in(text, language).map(found => found.value))
+        == (text, [:quantity(Quantity { size, unit: :percent })])
+    }
+  }
+
+  expect english("-.5%; .5-.75%; €.50") == "−0.5%; 0.5%; 0.75%; €0.50"
+  expect english("no.50; fee...50; (fee).50; 5%.50; ,50") == "50; 50; 50; 5%; 50; 50"
+  expect french("5 $,10 $; frais,10 $; 5 €,10 €; 5 %,10 %") == "$5; $10; $10; €5; €10; 5%; 10%"
 }
