@@ -45,7 +45,8 @@ fn read_words(passage: Passage, at: Place) -> Count? {
 fn read_digits(passage: Passage, at: Place) -> Count? {
   claim if result is some(count) { passage.holds(at, count.end) }
 
-  if not passage.has(at, :digits) and not is_leading_point(passage, at) { return none }
+  if is_fraction(passage, at) { return with_fraction(passage, "0", at) }
+  if not passage.has(at, :digits) and not is_leading_mark(passage, at) { return none }
 
   var text: Text = passage.plain(at), end = at + 1
   if not passage.has(at, :digits) {
@@ -63,21 +64,37 @@ fn read_digits(passage: Passage, at: Place) -> Count? {
     end += 2
   }
 
-  if fraction_digits(passage.plain(end)) is some(digits) and not passage.is_apart(end) {
-    text.push(passage.language.decimal_mark)
-    text.add(digits)
-    end += 1
+  if is_fraction(passage, end) and not passage.is_apart(end) {
+    return with_fraction(passage, text, end)
   }
 
   Count { size: Numeral.read(text, passage.language), end }
 }
 
-// The point in "$.50" starts a number, and the one in "no.50" doesn't.
-fn is_leading_point(passage: Passage, at: Place) -> Bool {
-  passage.plain(at) == "."
+fn is_fraction(passage: Passage, at: Place) -> Bool {
+  passage.has(at, :symbol) and "¼½¾⅐⅑⅒⅓⅔⅕⅖⅗⅘⅙⅚⅛⅜⅝⅞".contains(passage.plain(at))
+}
+
+// Adds the fraction that's here to some digits. A third has no exact decimals, and so no size.
+fn with_fraction(passage: Passage, whole: Str, at: Place) -> Count {
+  proved require passage.holds(at, at + 1)
+
+  digits = fraction_digits(passage.plain(at)) else return Count { size: none, end: at + 1 }
+  var text: Text = whole
+  text.push(passage.language.decimal_mark)
+  Count { size: Numeral.read(text + digits, passage.language), end: at + 1 }
+}
+
+// The marks in "$.50", "-.5%" and " ,50 $" start a number, and those in "no.50" and "5 $,10 $"
+// don't.
+fn is_leading_mark(passage: Passage, at: Place) -> Bool {
+  is_point = passage.plain(at) == "."
+  (is_point or (passage.plain(at) == "," and passage.language == :french))
     and passage.has(at + 1, :digits)
     and passage.is_joined(at + 1)
-    and (not passage.is_joined(at) or passage.follows(at, "$|("))
+    and (not passage.is_joined(at)
+      or passage.follows(at, "(|[|:|=|+|-|±|~|<|>|/|«|“|\"")
+      or (is_point and passage.follows(at, "$|€")))
 }
 
 // Three digits continue a number, unless they start a phone number.
@@ -93,8 +110,17 @@ fn is_mark(passage: Passage, at: Place) -> Bool {
 }
 
 table fraction_digits(symbol: Str) -> Str? {
+  "⅒"  => "1"
+  "⅛"  => "125"
+  "⅕"  => "2"
   "¼"  => "25"
+  "⅜"  => "375"
+  "⅖"  => "4"
   "½"  => "5"
+  "⅗"  => "6"
+  "⅝"  => "625"
   "¾"  => "75"
+  "⅘"  => "8"
+  "⅞"  => "875"
   else => none
 }
