@@ -373,3 +373,18 @@ test "a fraction is part of its number" {
 
   expect compare(tab, "5⅛% or ½%", "5,125 % ou 0,5 %") == "Ready for review"
 }
+
+test "an amount is never off by its scale" {
+  tab = open_tab("/")
+  for (english, right, wrong) in [
+    ("$2 B", "2 G$", "2 $"),
+    ("$40 K", "40 k$", "40 $"),
+    ("a quarter of a million dollars", "250 000 $", "un million de dollars"),
+    ("$1.5 million", "un million et demi de dollars", "un million de dollars"),
+  ] {
+    expect compare(tab, english, right) == "Ready for review"
+    expect compare(tab, english, wrong) == "Facts differ"
+  }
+
+  expect compare(tab, "15 cents", "quinze cents dollars") == "Facts differ"
+}
