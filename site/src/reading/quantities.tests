@@ -304,3 +304,42 @@ test "a decimal mark starts a number wherever it ends no word or number" (digits
   expect english("no.50; fee...50; (fee).50; 5%.50; ,50") == "50; 50; 50; 5%; 50; 50"
   expect french("5 $,10 $; frais,10 $; 5 €,10 €; 5 %,10 %") == "$5; $10; $10; €5; €10; 5%; 10%"
 }
+
+test "every way to give a scale multiplies the whole amount" (count: Low) {
+  for (power, in_english, in_french) in [
+    (3, "K|k| K| thousand", " k$| K$| mille dollars"),
+    (6, "M|m| M|MM| MM|mn| mn| mil| million", " M$| M $| millions de dollars"),
+    (9, "B|b| B|bn| bn| Bn| billion", " G$| Md$| Mds$| milliards de dollars"),
+  ] {
+    expected = "${count}{",000".repeat(power / 3)}"
+    for scale in in_english.split('|') { expect english("a ${count}{scale} plan") == expected }
+    for scale in in_french.split('|') { expect french("un plan de {count}{scale}") == expected }
+  }
+
+  expect french("{count} millions et demi de dollars") == "${count},500,000"
+  expect french("{count} milliards et demi d’euros") == "€{count},500,000,000"
+}
+
+test "a letter that starts something else is no scale" {
+  expect english("$20 K-12 pupils; $90 B&B; $5 b; $5 m; $5\tB") == "$20; K-12; $90; $5; $5; $5"
+  expect english("$2 B-$3 B") == "$2,000,000,000; $3,000,000,000"
+}
+
+test "a share of a million, and French hundreds past ten, have their whole value" {
+  for (share, thousands) in [
+    ("half a|half of a", 500),
+    ("a quarter of a|a quarter-|a quarter|one quarter of a|quarter of a", 250),
+    ("three quarters of a|three-quarters of a", 750),
+  ] {
+    for words in share.split('|') {
+      expect english("{words} million dollars".replace("- ", "-")) == "${thousands},000"
+    }
+  }
+
+  expect french("un quart de million de dollars; trois quarts de million de dollars")
+    == "$250,000; $750,000"
+  for at, word in "onze douze treize quatorze quinze seize dix-sept dix-huit dix-neuf".words()
+      .list() {
+    expect french("{word} cents dollars; {word} cents la page") == "$1,{at + 1}00; $0.1{at + 1}"
+  }
+}
