@@ -15,7 +15,15 @@ pub fn read_count(passage: Passage, at: Place) -> Count? {
   Count { size: if count.size is some(size) { size.plus_half() } else { none }, end }
 }
 
-const halved = "million|billion|milliard|dollar|hour|heure|day|journee"
+const scales = "million|billion|milliard"
+const halved = scales + "|dollar|hour|heure|day|journee"
+
+// The words for a share, its hundredths, and what it can be a share of.
+const shares: [(Str, Size, Str)] = [
+  ("half a|half an|half of a|un demi-|une demi-", 50, halved),
+  ("a quarter|a quarter of a|one quarter of a|quarter of a|un quart de", 25, scales),
+  ("three quarters of a|trois quarts de", 75, scales),
+]
 
 fn read_words(passage: Passage, at: Place) -> Count? {
   claim if result is some(count) { passage.holds(at, count.end) }
@@ -23,9 +31,11 @@ fn read_words(passage: Passage, at: Place) -> Count? {
   is_a_count = passage.language == :english and passage.starts(at, "a dollar|a million|a billion")
   if is_a_count { return Count { size: Numeral.of(1), end: at + 1 } }
 
-  if passage.after(at, "half a|half an|un demi-|une demi-", is_compound: true) is some(end)
-      and passage.starts(passage.skip_hyphen(end), halved) {
-    return Count { size: Numeral.of(0).plus_half(), end }
+  for (words, hundredths, wholes) in shares {
+    if passage.after(at, words, is_compound: true) is some(end)
+        and passage.starts(passage.skip_hyphen(end), wholes) {
+      return Count { size: Numeral.of(hundredths).shifted(-2), end }
+    }
   }
 
   spelled = try read_spelled(passage, at)

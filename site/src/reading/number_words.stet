@@ -32,11 +32,13 @@ fn read_hundreds(passage: Passage, at: Place) -> Spelled? {
   first = read_tens(passage, at)
   if first is some(spelled) and passage.is_apart(spelled.end) { return first }
 
-  // "Deux cents" is two hundred, but "un cent" and "cinquante cents" are money.
+  // "Deux cents" is two hundred, but "un cent" and "quinze cents" are money, unless they count it.
+  counts_money = passage.starts(skip_hyphen(passage, first?.end else at) + 1, "dollars|euros|$|€")
   word = match (passage.language, first?.number) {
     (:english, _) => "hundred"
     (:french, none) => "cent"
     (:french, some(2..=9)) => "cent|cents"
+    (:french, some(11..=19)) if counts_money => "cent|cents"
     else => return first
   }
 

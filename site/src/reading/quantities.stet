@@ -80,8 +80,11 @@ pub fn read_lone_quantity(passage: Passage, at: Place) -> Found? {
   // These words are seldom numbers unless they have a unit, as in "no one" and "un permis neuf".
   if suffix.end == at + 1 and passage.starts(at, "one|un|une|neuf") { return none }
 
-  size = count.size
-    else return Found { value: :unclear(suffix.unit.kind, :bad_numeral), from: at, to: suffix.end }
+  size = (if suffix.adds_half and count.size is some(whole) {
+    whole.plus_half()
+  } else {
+    count.size
+  }) else return Found { value: :unclear(suffix.unit.kind, :bad_numeral), from: at, to: suffix.end }
 
   quantity = Quantity {
     size: size.shifted(suffix.power),
@@ -105,7 +108,7 @@ fn with_half(passage: Passage, quantity: Quantity, found: Found) -> Found? {
   proved require found.other_reading is none
 
   to = try passage.after_compound(found.to, "et demi|et demie|and a half")
-  if quantity.unit.kind == :amount or passage.follows(found.to, "million|millions") {
+  if quantity.unit.kind == :amount {
     return Found { ..found, value: :unclear(quantity.unit.kind, :bad_numeral), to }
   }
 

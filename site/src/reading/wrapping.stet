@@ -5,8 +5,8 @@ import ./counts { read_count }
 import ./numeral { Power }
 import ./passage { Passage, Place }
 
-// `power` is 6 for millions, and -2 for cents.
-pub data Wrapping { unit: Unit, power: Power = 0, end: Place }
+// `power` is 6 for millions, and -2 for cents. "Millions et demi" also `adds_half` of one.
+pub data Wrapping { unit: Unit, power: Power = 0, adds_half: Bool = false, end: Place }
 
 pub fn read_currency_prefix(passage: Passage, at: Place) -> Wrapping? {
   claim if result is some(wrapping) { passage.holds(at, wrapping.end) }
@@ -118,12 +118,20 @@ fn read_after_price(passage: Passage, at: Place, currency: Unit) -> Wrapping {
   word = passage.skip_hyphen(at)
   if is_monday(passage, word) { return Wrapping { unit: currency, end: at } }
   is_abbreviated = (word == at and passage.is_joined(at))
-    or (passage.plain(word) == "m"
-      and passage.typed(word, word + 1) == "M"
-      and not passage.is_apart(at))
+    or (is_loose_scale(passage, word) and not passage.is_apart(at))
   power = scale_word(passage.language, passage.plain(word))
-    else if is_abbreviated { scale_letter(passage.plain(word)) } else { none }
+    else if is_abbreviated { scale_letter(passage.language, passage.plain(word)) } else { none }
   Wrapping { unit: currency, power: power else 0, end: if power is none { at } else { word + 1 } }
+}
+
+// After a space, one letter is a scale only as a capital, and not in "$20 K-12" or "$90 B&B".
+fn is_loose_scale(passage: Passage, at: Place) -> Bool {
+  if not passage.has(at, :word) or passage.is_joint(at + 1, "&") { return false }
+  match passage.typed(at, at + 1) {
+    "K" | "B" => not (passage.is_joint(at + 1, "-") and passage.has(at + 2, :digits))
+    "M" | "MM" | "mn" | "Mn" | "mil" | "bn" | "Bn" | "BN" => true
+    else => false
+  }
 }
 
 // The "M" in "$5 M-F" isn't a million.
@@ -139,12 +147,13 @@ fn read_suffix(passage: Passage, at: Place) -> Wrapping {
 
   word = passage.skip_hyphen(at)
   if scale_word(passage.language, passage.plain(word)) is some(power) {
-    after = read_unit(passage, passage.after_compound(word + 1, "de|d'") else word + 1)
-      else Wrapping { unit: :bare, end: word + 1 }
-    return Wrapping { ..after, power: after.power + power }
+    end = passage.after_compound(word + 1, "et demi|and a half") else word + 1
+    after = read_unit(passage, passage.after_compound(end, "de|d'") else end)
+      else Wrapping { unit: :bare, end }
+    return Wrapping { ..after, power: after.power + power, adds_half: end > word + 1 }
   }
 
-  if scale_letter(passage.plain(word)) is some(power)
+  if scale_letter(passage.language, passage.plain(word)) is some(power)
       and read_unit(passage, word + 1) is some(after)
       and passage.starts(word + 1, "$|€") {
     return Wrapping { ..after, power }
@@ -183,9 +192,11 @@ table scale_word(language: Language, word: Str) -> Int? {
   _        | _                         => none
 }
 
-table scale_letter(letter: Str) -> Int? {
-  "k"                => 3
-  "m"                => 6
-  "b" or "bn" or "g" => 9
-  else               => none
+table scale_letter(language: Language, letter: Str) -> Int? {
+  _        | "k"                   => 3
+  _        | "m"                   => 6
+  :english | "mm" or "mn" or "mil" => 6
+  _        | "b" or "bn" or "g"    => 9
+  :french  | "md" or "mds"         => 9
+  _        | _                     => none
 }
