@@ -388,3 +388,15 @@ test "an amount is never off by its scale" {
 
   expect compare(tab, "15 cents", "quinze cents dollars") == "Facts differ"
 }
+
+test "American dollars never match Canadian ones" {
+  tab = open_tab("/")
+  for (english, right, wrong) in [
+    ("US$10 to $20", "de 10 à 20 $ US", "de 10 $ US à 20 $"),
+    ("$50", "50 $", "50 $ É.-U."),
+    ("50 Canadian dollars", "50 dollars canadiens", "50 dollars des États-Unis"),
+  ] {
+    expect compare(tab, english, right) == "Ready for review"
+    expect compare(tab, english, wrong) == "Facts differ"
+  }
+}
