@@ -251,7 +251,7 @@ test "brackets that say more than the currency are no part of an amount" {
 
 test "a range shares its scale even if only its start is marked American" {
   for mark in ["US", "U.S. "] {
-    expect english("{mark}$2 to $3 million") == "US$2,000,000; $3,000,000"
+    expect english("{mark}$2 to $3 million") == "US$2,000,000; US$3,000,000"
     expect english("{mark}$2 to {mark}$3 million") == "US$2,000,000; US$3,000,000"
   }
 
@@ -342,4 +342,47 @@ test "a share of a million, and French hundreds past ten, have their whole value
       .list() {
     expect french("{word} cents dollars; {word} cents la page") == "$1,{at + 1}00; $0.1{at + 1}"
   }
+}
+
+test "a country's name says whose dollars they are" (count: Low) {
+  for (prefix, in_english, in_french) in [
+    ("US", "American|United States|US|U.S.", "américains|É.-U.|É-U|des États-Unis|(É.-U.)"),
+    ("", "Canadian", "canadiens"),
+  ] {
+    for (scale, in_words, zeros) in [("", "", ""), (" million", " millions de", ",000,000")] {
+      expected = "{prefix}${count}{zeros}"
+      for name in in_english.split('|') {
+        expect english("{count}{scale} {name} dollars") == expected
+        expect english("${count}{scale} {name} dollars") == expected
+      }
+
+      for name in in_french.split('|') {
+        expect french("{count}{in_words} dollars {name}") == expected
+      }
+    }
+  }
+
+  expect english("$50 American Express fee; 50 Canadian towns") == "$50; 50"
+}
+
+test "both ends of a range are American if its start is, unless the end says otherwise" (
+  low: Low,
+  rise: Low,
+) {
+  for mark in ["US", "US ", "U.S. ", "USD "] {
+    for (opening, link) in [("", " to "), ("", "–"), ("", " – "), ("between ", " and ")] {
+      start = "{opening}{mark}${low}{link}"
+      expect english("{start}${low + rise}") == "US${low}; US${low + rise}"
+      expect english("{start}${low + rise} million") == "US${low},000,000; US${low + rise},000,000"
+      expect english("{start}${low + rise} CAD").ends_with("; ${low + rise}")
+      expect english("{start}C${low + rise}").ends_with("; ${low + rise}")
+    }
+
+    // These give one price in two currencies.
+    for link in [" or ", " and ", ", ", " (", "/"] {
+      expect english("{mark}${low}{link}${low + rise}") == "US${low}; ${low + rise}"
+    }
+  }
+
+  expect english("US$1.5 million to $2 million") == "US$1,500,000; US$2,000,000"
 }
