@@ -34,11 +34,14 @@ pub fn Unit.pattern(self, language: Language) -> Str {
   }
 }
 
+pub const american_dollars = "usd|us dollar|us dollars|u.s. dollar|u.s. dollars|american dollar|"
+  + "american dollars|united states dollar|united states dollars"
+
 // What's read as this unit after a number, in either language. For "$ US", see reading/wrapping.
 pub table Unit.spellings(self) -> Str {
   :bare          => ""
-  :dollars       => "$|dollar|dollars|cad"
-  :us_dollars    => "usd|us dollar|us dollars|u.s. dollar|u.s. dollars"
+  :dollars       => "$|dollar|dollars|cad|canadian dollar|canadian dollars"
+  :us_dollars    => american_dollars
   :euros         => "€|euro|euros|eur"
   :percent       => "%|percent|per cent|pour cent|p. 100"
   :minutes       => "minute|minutes|min"

@@ -12,6 +12,7 @@ pub fn read_quantity(passage: Passage, at: Place) -> Found? {
 
   read_range_start(passage, at)
     else read_range_end(passage, at)
+    else read_american_end(passage, at)
     else read_lone_quantity(passage, at)
 }
 
@@ -64,6 +65,34 @@ fn read_range_end(passage: Passage, at: Place) -> Found? {
   ending = read_ending(passage, count.end, if is_american { :us_dollars } else { :dollars })
   quantity = Quantity { size: (try count.size).shifted(ending.power), unit: ending.unit }
   Found { value: :quantity(quantity), from: at, to: ending.end }
+}
+
+// The "$20" in "US$10 to $20" is American too. The one in "US$15 or $20" is another way to pay.
+fn read_american_end(passage: Passage, at: Place) -> Found? {
+  claim if result is some(found) { found.starts_at(passage, at) }
+
+  if passage.plain(at) != "$" or not ends_american_range(passage, at) { return none }
+  count = try read_count(passage, at + 1)
+  ending = read_ending(passage, count.end, :us_dollars)
+  is_marked_canadian = read_ending(passage, count.end, :dollars).end > ending.end
+  if is_marked_canadian { return none }
+  quantity = Quantity { size: (try count.size).shifted(ending.power), unit: :us_dollars }
+  Found { value: :quantity(quantity), from: at, to: ending.end }
+}
+
+fn ends_american_range(passage: Passage, at: Place) -> Bool {
+  if at < 0 or passage.follows(at, "or") { return false }
+
+  // The longest start is about that of "U.S.$1,000,000.50 million to".
+  for start in at - 16..at {
+    if read_currency_prefix(passage, start)?.unit != :us_dollars { continue }
+    end = read_lone_quantity(passage, start)?.to else continue
+    if (range_end_start(passage, start, end) else passage.after(end, loose_links)) == at {
+      return true
+    }
+  }
+
+  false
 }
 
 // Reads a quantity without looking at any range that it may start.

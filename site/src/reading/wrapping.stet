@@ -1,6 +1,6 @@
 // Reads the words round a number: its currency, its scale and its unit.
 import ../language { Language }
-import ../unit { Unit }
+import ../unit { Unit, american_dollars }
 import ./counts { read_count }
 import ./numeral { Power }
 import ./passage { Passage, Place }
@@ -76,6 +76,8 @@ fn starts_next_column(passage: Passage, at: Place) -> Bool {
   read_count(passage, prefix?.end else at) is not none
 }
 
+const american_marks = "us|u.s.|americain|americains|e.-u.|e-u|des etats-unis|" + american_dollars
+
 // Reads one more word that says which dollars an amount is in, as in "$5 US" and "5 $ CA".
 fn read_dollar_word(passage: Passage, amount: Wrapping) -> Wrapping? {
   claim if result is some(longer) { passage.holds(amount.end, longer.end) }
@@ -93,7 +95,7 @@ fn read_dollar_word(passage: Passage, amount: Wrapping) -> Wrapping? {
 
   // Of these words, only "US" is looked for in a table's next column.
   if passage.is_apart(at) and not passage.starts(at, "us|usd|u.s.") { return none }
-  if passage.after_compound(at, "us|usd|u.s.|americain|americains") is some(end) {
+  if passage.after_compound(at, american_marks) is some(end) {
     return Wrapping { ..amount, unit: :us_dollars, end }
   }
 
