@@ -400,3 +400,10 @@ test "American dollars never match Canadian ones" {
     expect compare(tab, english, wrong) == "Facts differ"
   }
 }
+
+test "an area isn't a length or a volume" {
+  tab = open_tab("/")
+  expect compare(tab, "sheds up to 10 m²", "remises de 10 m³") == "Needs a reason"
+  expect compare(tab, "within 5 km", "sur 5 km²") == "Needs a reason"
+  expect compare(tab, "10 square metres", "10 mètres carrés") == "Ready for review"
+}
