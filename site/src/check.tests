@@ -254,3 +254,28 @@ test "a number before a part of the day needn't be a time" {
   expect findings("for 2 hours", "avant 2 heures du matin").any(is_conflict)
   expect all_match("It drops to 50 at night", "Elle baisse à 50 la nuit", 1)
 }
+
+// Each row has the English and the French ways to write one unit.
+const extents = [
+  Both { english: "cm|centimetres", french: "cm|centimètres" },
+  Both { english: "cm²|square centimetres", french: "cm²|centimètres carrés" },
+  Both { english: "cm³|cubic centimetres", french: "cm³|centimètres cubes" },
+  Both { english: "m|metres", french: "m|mètres" },
+  Both { english: "m²|square metres|square meters|square-metre", french: "m²|mètres carrés" },
+  Both { english: "m³|cubic metres|cubic meters", french: "m³|mètres cubes" },
+  Both { english: "km|kilometres", french: "km|kilomètres" },
+  Both { english: "km²|square kilometres|square km", french: "km²|kilomètres carrés" },
+]
+
+test "a length, an area or a volume matches just its own unit" {
+  for ours in extents {
+    for theirs in extents {
+      for english in ours.english.split('|') {
+        for french in theirs.french.split('|') {
+          expect (english, french, all_match("2.5 {english}", "2,5 {french}", 1))
+            == (english, french, ours == theirs)
+        }
+      }
+    }
+  }
+}
