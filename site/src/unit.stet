@@ -20,6 +20,11 @@ pub table Unit  | kind: Kind  | english: Str        | french: Str {
   kilometres    | :measure    | "# km"              | "# km"
   metres        | :measure    | "# m"               | "# m"
   centimetres   | :measure    | "# cm"              | "# cm"
+  square_km     | :measure    | "# km²"             | "# km²"
+  square_metres | :measure    | "# m²"              | "# m²"
+  square_cm     | :measure    | "# cm²"             | "# cm²"
+  cubic_metres  | :measure    | "# m³"              | "# m³"
+  cubic_cm      | :measure    | "# cm³"             | "# cm³"
   hectares      | :measure    | "# ha"              | "# ha"
   litres        | :measure    | "# litre(s)"        | "# litre(s)"
   kilograms     | :measure    | "# kg"              | "# kg"
@@ -55,6 +60,11 @@ pub table Unit.spellings(self) -> Str {
   :kilometres    => "km|kilometre|kilometres|kilometer|kilometers"
   :metres        => "m|metre|metres|meter|meters"
   :centimetres   => "cm|centimetre|centimetres"
+  :square_km     => "km²|square km|square kilometre|square kilometres|kilometre carre|kilometres carres"
+  :square_metres => "m²|square metre|square metres|square meters|metre carre|metres carres"
+  :square_cm     => "cm²|square centimetre|square centimetres|centimetre carre|centimetres carres"
+  :cubic_metres  => "m³|cubic metre|cubic metres|cubic meters|metre cube|metres cubes"
+  :cubic_cm      => "cm³|cubic centimetre|cubic centimetres|centimetre cube|centimetres cubes"
   :hectares      => "ha|hectare|hectares"
   :litres        => "litre|litres|liter|liters"
   :kilograms     => "kg|kilogram|kilograms|kilogramme|kilogrammes"
