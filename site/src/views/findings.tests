@@ -407,3 +407,10 @@ test "an area isn't a length or a volume" {
   expect compare(tab, "within 5 km", "sur 5 km²") == "Needs a reason"
   expect compare(tab, "10 square metres", "10 mètres carrés") == "Ready for review"
 }
+
+test "web addresses that differ are pointed out, whatever they end in" {
+  tab = open_tab("/")
+  expect compare(tab, "See bit.ly/abc", "Voir bit.ly/xyz") == "Needs a reason"
+  expect compare(tab, "example.ca/map!north", "example.ca/map!south") == "Needs a reason"
+  expect compare(tab, "info@example.ca—or visit", "info@example.ca") == "Ready for review"
+}
