@@ -35,3 +35,26 @@ test "a reference keeps its letters, and a clause keeps its point" {
   expect french("Dossier EIA‑2027‑014, unité 12B, article 4.2, mi-2027")
     == "EIA-2027-014; 12B; 4.2; 2,027"
 }
+
+// All that RFC 3986 allows between the letters of a path or a query.
+const path_marks = "-._~!$&'()*+,;=:@/?#%[]"
+
+test "a web address is one whole fact, whatever its ending and its path" (
+  ending: u8,
+  marks: List<u8>,
+) {
+  endings: [Str] = ["ca", "com", "ly", "fr", "io", "gl", "museum"]
+  path = marks.map(mark => "{Char(path_marks[Int(mark) % path_marks.size])}b2").join("")
+  address = "example.{endings[Int(ending) % endings.size]}/a{path}"
+  for (before, after) in [("See ", "."), ("(", "), then"), ("Apply—", "—or call"), ("“", "”")] {
+    expect english("{before}{address}{after}") == address
+    expect french("{before}https://www.{address}{after}") == address
+  }
+}
+
+test "an address with no path is known by its ending, and other words with dots aren't one" {
+  expect english("example.fr, example.io or example.ca,example.org")
+    == "example.fr; example.io; example.ca; example.org"
+  expect english("a.m./p.m., Mon.-Fri./Sat., and/or, e.g./i.e, U.S/Canada") == ""
+  expect english("$1.50/day, 2.5km/h, $5/day/person") == "$1.50; 2.5 km/h; $5"
+}
