@@ -3,8 +3,11 @@ import unicode
 import ./found { Found }
 import ./passage { Passage, Place }
 
-const endings = "ca|com|org|net|gov|edu|info|quebec"
+const endings = "ca|com|org|net|gov|edu|info|quebec|fr|eu|uk|us|io|ly|co|app"
 const after_host = ascii_set("/?#")
+
+// These end a host, but not a path.
+const path_marks = "!$'()*,;:[]"
 
 // Case doesn't matter in either, apart from a page's path.
 pub fn read_address(passage: Passage, at: Place) -> Found? {
@@ -12,8 +15,14 @@ pub fn read_address(passage: Passage, at: Place) -> Found? {
   claim if result is some(found) { found.starts_at(passage, at) }
 
   if passage.has(at, :symbol) or is_inside_address(passage, at) { return none }
-  var to = at + 1
-  while passage.is_joined(to) and is_address_part(passage, to) { to += 1 }
+  var to = at + 1, is_in_path = false
+  while passage.is_joined(to)
+      and (is_address_part(passage, to)
+        or (is_in_path and path_marks.contains(passage.plain(to)))) {
+    if passage.plain(to) == "/" and passage.follows(to - 1, ".") { is_in_path = true }
+    to += 1
+  }
+
   while passage.has(to - 1, :symbol) and passage.plain(to - 1) != "/" { to -= 1 }
 
   typed = passage.typed(at, to)
@@ -25,12 +34,18 @@ pub fn read_address(passage: Passage, at: Place) -> Found? {
     return Found { value: :email(unicode.lower(typed).trim_prefix("mailto:")), from: at, to }
   }
 
+  page = (rest else typed)[authority.size..].trim_suffix("/")
   is_web = rest is not none
+    or (page.starts_with("/") and could_end_host(authority.cut_last('.').1 else ""))
     or host.starts_with("www.")
     or endings.split('|').any(ending => host.ends_with(".{ending}"))
   if not is_web { return none }
-  page = (rest else typed)[authority.size..].trim_suffix("/")
   Found { value: :link("{host.trim_prefix("www.")}{page}"), from: at, to }
+}
+
+// Before a path, any ending will do that's two small letters or more.
+fn could_end_host(ending: Str) -> Bool {
+  ending.size >= 2 and ending.bytes.all(byte => byte is 'a'..='z')
 }
 
 fn is_inside_address(passage: Passage, at: Place) -> Bool {
@@ -38,6 +53,7 @@ fn is_inside_address(passage: Passage, at: Place) -> Bool {
 }
 
 fn is_address_part(passage: Passage, at: Place) -> Bool {
+  if passage.is_long_dash(at) { return false }
   if passage.plain(at) == ":" {
     return passage.starts(at, "://") or passage.has(at + 1, :digits)
   }

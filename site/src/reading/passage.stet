@@ -108,10 +108,12 @@ pub fn Passage.is_joint(self, at: Int, symbol: Str) -> Bool {
   @plain(at) == symbol and @is_joined(at) and @is_joined(at + 1)
 }
 
-// A long dash has the same plain form, but parts two clauses, as in "$5—millions pay it".
-fn Passage.is_hyphen(self, at: Int) -> Bool {
-  @is_joint(at, "-") and @typed(at, at + 1) is not "—" | "―"
+// A long dash has a hyphen's plain form, but parts two clauses, as in "$5—millions pay it".
+pub fn Passage.is_long_dash(self, at: Int) -> Bool {
+  @has(at, :symbol) and @typed(at, at + 1) is "—" | "―"
 }
+
+fn Passage.is_hyphen(self, at: Int) -> Bool { @is_joint(at, "-") and not @is_long_dash(at) }
 
 // Steps over a hyphen that stands for the space before a word, as in "a 30-day period".
 pub fn Passage.skip_hyphen(self, at: Int) -> Int {
