@@ -414,3 +414,16 @@ test "web addresses that differ are pointed out, whatever they end in" {
   expect compare(tab, "example.ca/map!north", "example.ca/map!south") == "Needs a reason"
   expect compare(tab, "info@example.ca—or visit", "info@example.ca") == "Ready for review"
 }
+
+test "a year, a phone number or a link is corrected to one that can be used" {
+  tab = open_tab("/")
+  for (english, french, mended) in [
+    ("Budget 2027", "Budget 2028", "Budget 2028"),
+    ("Call 1-800-555-0142", "1 800 555-0143", "Call 1-800-555-0143"),
+    ("example.ca/a", "https://www.example.ca/b/", "https://www.example.ca/b/"),
+  ] {
+    expect compare(tab, english, french) == "Needs a reason" and tab.count(css(".reading")) == 0
+    tab.click(css(".side:not(:last-child) button"))
+    expect tab.value("Fees in English") == mended
+  }
+}
