@@ -347,3 +347,29 @@ test "a correction gives just the text that a person would have written" (
     }
   }
 }
+
+type Line = Int where 0 <= it <= 9998
+
+test "a correction of what only names something keeps each digit and letter of the right half" (
+  number: u32,
+  line: Line,
+  language: Language,
+) {
+  for (wrong, right) in [
+    ("file {Int(number) + 1}", "file {number}"),
+    ("file {Int(number) + 1}", "file 00{number}"),
+    ("506-555-9999", "506-555-{line.zero_pad(4)}"),
+    ("506-555-9999", "1-800-555-{line.zero_pad(4)}"),
+    ("example.ca", "http://www.example.ca/{number}/"),
+  ] {
+    (english, french) = if language == :english { (wrong, right) } else { (right, wrong) }
+    expect corrected(english, french, language) == right
+  }
+}
+
+test "a count and an extension are still corrected in their own language's style" {
+  expect corrected("12,500 homes", "900 foyers", :french) == "12 500 foyers"
+  expect corrected("2 to 3 million trees", "5 arbres; 3 millions", :french)
+    == "2 000 000 arbres; 3 millions"
+  expect corrected("1-800-555-0142, ext. 12", "555-0142", :french) == "1-800-555-0142, poste 12"
+}
