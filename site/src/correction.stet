@@ -45,24 +45,25 @@ pub fn propose(
     it.texts == texts and it.language == language and finding.get(language) == it.fact
   }
 
-  // The new words are the other half's value in this one's style, or else an official name.
+  // The new words are the other half's fact in this one's style, or else an official name.
   claim if result is some(it) {
     match it.fact.value {
       :unclear(_, :untranslated(name)) => it.words == name.get(language)
-      else =>
-        finding.get(language.other()) is some(other) and other.value.written(language) == it.words
+      else => finding.get(language.other()) is some(other) and other.written(language) == it.words
     }
   }
 
   fact = try finding.get(language)
-  value: Value = match fact.value {
-    :unclear(_, :untranslated(name)) => :name(name)
-    else => try finding.get(language.other())?.value
+  (value, words) = match fact.value {
+    :unclear(_, :untranslated(name)) => (Value.name(name), Text(name.get(language)))
+    else => {
+      other = try finding.get(language.other())
+      (other.value, try other.written(language))
+    }
   }
 
   before = texts.get(language)
   if before.slice(fact.start, fact.end) != fact.words { return none }
-  words = try value.written(language)
   after = replaced(before, fact, words)
 
   // The words round a fact can change how it's read, so its line is read again to be sure.

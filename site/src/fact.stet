@@ -73,6 +73,25 @@ pub spec fn Fact.is_reading_of(self, found: Fact) -> Bool {
     and (self == found or (found.other_reading == @value and @other_reading == found.value))
 }
 
+// The fact as the other half should give it, or none if it's unclear. Its value leaves out some
+// things that a reader needs, such as the 1 before a phone number and a link's "https://www.".
+pub fn Fact.written(self, language: Language) -> Text? {
+  claim never panics
+  claim if @value.kind() is not :number | :phone | :link { result == @value.written(language) }
+
+  written = try @value.written(language)
+  match @value {
+    // Plain digits may be a year or a file's number, which is never grouped and keeps its zeros.
+    :quantity(Quantity { size, unit: :bare, is_negative: false })
+      if @words.bytes.all(byte => byte.is_digit()) and Numeral.read(@words, language) == size =>
+      @words
+    :phone(number, _) if @words.trim_prefix("+").starts_with("1") and not number.starts_with("1") =>
+      "1-{written}"
+    :link(_) => @words
+    else => written
+  }
+}
+
 pub fn Value.kind(self) -> Kind {
   match self {
     :date(_) | :month(_, some(_)) => :date

@@ -81,7 +81,7 @@ fn headline(finding: Finding) -> Text {
 // Says what the words were taken to mean, unless that would only repeat them.
 fn explain(fact: Fact, language: Language) -> Text? {
   if fact.value is :unclear(_, doubt) { return explain_doubt(doubt, language) }
-  reading = try fact.value.written(page_language())
+  reading = try fact.written(page_language())
   is_repeat = unicode.words(fact.words).join(" ").contains(unicode.words(reading).join(" "))
   if is_repeat or fact.value is :name(_) | :phone(_, _) { none } else { say(:reads_as(reading)) }
 }
