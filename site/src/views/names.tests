@@ -1,5 +1,5 @@
 import test_tabs { BrowserTab, becomes_true, css, open_tab, role }
-import ./helpers { approve_example, fill, stage }
+import ./helpers { approve_example, compare, fill, stage }
 
 with test_tabs
 
@@ -82,4 +82,14 @@ test "a name that's added to a final notice's words needs a reason once it's reo
   tab.click("Approve Affected places")
   tab.click("Finalize both notices")
   expect tab.is_visible("Both notices are final")
+}
+
+test "an added name can't make different dates or times match" {
+  tab = open_tab("/#names")
+  add(tab, "Pier 2", "quai 2")
+  add(tab, "May", "Juin")
+  tab.click("Form")
+  expect compare(tab, "Meet at the pier 2 p.m.", "Rendez-vous au quai 2 h") == "Facts differ"
+  expect compare(tab, "until May 2027", "jusqu’en juin 2027") == "Facts differ"
+  expect compare(tab, "Pier 2, 2 p.m.", "quai 2, 14 h") == "Ready for review"
 }
