@@ -1,8 +1,11 @@
 // Wording that only looks like a date, a time or an amount. When the reader learns a new way to
 // write one, add it to `genuine`, and add what it could be confused with to `lookalikes`.
+import ../check { must_match }
 import ../fact { Value }
-import ../language { Language }
+import ../language { Both, Language }
+import ./directory { Directory }
 import ./helpers { english, facts_in, french }
+import ./reader { read_facts }
 
 table lookalikes(language: Language) -> [Str] {
   :english => [
@@ -187,4 +190,20 @@ test "a time is still one beside a pollutant or a ratio" {
   expect english("9pm10pm") == "9 p.m.; 10 p.m."
   expect english("ratio 1:10 at 10:30; a ratio of 2 at 1:10 p.m.")
     == "1; 10; 10:30 a.m.; 2; 1:10 p.m."
+}
+
+test "no added name hides a date, a time or an amount that it has only the start of" {
+  for language in Language.all {
+    for fact in genuine(language) {
+      text = "Quay {fact}"
+      whole = facts_in(text, language).filter(it => must_match(it.value.kind()))
+      for end in 1..text.size {
+        name = text.slice(0, end) else continue
+        found = read_facts(text, language, Directory([Both { english: name, french: name }]))
+        for it in whole {
+          if it.start < end < it.end { expect (name, found.has(it)) == (name, true) }
+        }
+      }
+    }
+  }
 }
