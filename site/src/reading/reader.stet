@@ -1,4 +1,5 @@
 // Finds the facts in a text.
+import ../check { must_match }
 import ../fact { Fact }
 import ../language { Language }
 import ./ages { note_ages }
@@ -48,7 +49,30 @@ fn read_at(passage: Passage, at: Place, directory: Directory) -> List<Found> {
   proved require passage.holds(at, at + 1)
 
   if read_contact(passage, at) is some(contact) { return [contact] }
-  if directory.read_name(passage, at) is some(name) { return [name] }
+  if directory.read_name(passage, at) is some(name) and not cuts_value(passage, name) {
+    return [name]
+  }
+
+  read_values(passage, at)
+}
+
+// Whether a name ends inside a date, a time or an amount, as "Pier 2" does in "pier 2 p.m.". It
+// would hide that, so that any other value could pass for its translation.
+fn cuts_value(passage: Passage, name: Found) -> Bool {
+  proved require passage.holds(name.from, name.to)
+
+  for at in name.from..name.to {
+    for found in read_values(passage, at) {
+      if must_match(found.value.kind()) and found.from < name.to < found.to { return true }
+    }
+  }
+
+  false
+}
+
+fn read_values(passage: Passage, at: Place) -> List<Found> {
+  claim every found in result { found.is_within(passage, at) }
+  proved require passage.holds(at, at + 1)
 
   dates = read_dates(passage, at)
   if not dates.is_empty() { return dates }
