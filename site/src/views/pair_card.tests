@@ -90,3 +90,10 @@ test "a double click does one thing" {
   tab.double_click("Change to $3")
   expect tab.value("Fees in English") == "$3, $2"
 }
+
+test "a half that has nothing to see is missing" {
+  tab = open_tab("/")
+  tab.click("New notice")
+  fill(tab, "Title", "Road closed", "\u{200b}")
+  expect stage(tab, "Title") == "French is missing" and tab.is_disabled("Approve Title")
+}
