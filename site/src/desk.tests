@@ -107,3 +107,22 @@ test "a name that another tab has just added counts, even for a tab that's behin
   expect stage(tab, "Affected places") == "Needs a reason"
   expect tab.count(css("textarea[readonly]")) == 0
 }
+
+const unseen =
+  " \n\u{a0}\u{ad}\u{34f}\u{200b}\u{200d}\u{200e}\u{202a}\u{2060}\u{3164}\u{fe0f}\u{feff}"
+
+test "a half is written just when it has something to see, and then keeps all that was typed" {
+  tab = open_tab("/")
+  tab.click("New notice")
+  tab.type("Fees in French", "Gratuit")
+  for char in unseen.char_list() {
+    for text in ["{char}", "\u{200b}{char} "] {
+      tab.type("Fees in English", text)
+      expect (text, stage(tab, "Fees")) == (text, "English is missing")
+    }
+
+    tab.type("Fees in English", "{char}a{char}")
+    expect stage(tab, "Fees") == "Ready for review"
+    expect tab.value("Fees in English") == "{char}a{char}"
+  }
+}
