@@ -6,7 +6,7 @@ import ./cabinet { Cabinet, NameRefusal }
 import ./correction { Correction }
 import ./language { Both, Language }
 import ./notice { Notice, Section }
-import ./pair { Approval }
+import ./pair { Approval, as_kept }
 import ./reading/directory { Directory }
 
 var opened_at = Clock.now()
@@ -46,7 +46,7 @@ pub fn delete(id: Int) {
 pub fn write(id: Int, section: Section, language: Language, text: Str) {
   names = @directory
   @store.change(saved => if edit saved.notice(id) is some(notice) {
-    notice.write(section, language, text, names)
+    notice.write(section, language, as_kept(text), names)
   })
 }
 

@@ -121,7 +121,8 @@ test "a half is written just when it has something to see, and then keeps all th
       expect (text, stage(tab, "Fees")) == (text, "English is missing")
     }
 
-    tab.type("Fees in English", "{char}a{char}")
+    tab.type("Fees in English", "")
+    tab.paste("Fees in English", "{char}a{char}")
     expect stage(tab, "Fees") == "Ready for review"
     expect tab.value("Fees in English") == "{char}a{char}"
   }

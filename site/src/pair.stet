@@ -55,6 +55,17 @@ pub fn Pair.is_written(self, language: Language) -> Bool { not is_blank(@texts.g
 
 pub fn is_blank(text: Str) -> Bool { unicode.trim(text).is_empty() }
 
+// What a field should keep of a text. One that shows nothing loses its invisible characters, and so
+// is blank. `is_blank` can't skip them itself, since saved approvals are read only if they meet it.
+pub fn as_kept(text: Str) -> Text {
+  var visible = ""
+  for char in text.chars {
+    if not unicode.is_default_ignorable(char) { visible.push_char(char) }
+  }
+
+  if is_blank(visible) { visible } else { Text(text) }
+}
+
 // A half is stale if the other has been changed since they were in step, and it hasn't.
 pub fn Pair.is_stale(self, language: Language) -> Bool {
   @is_written(language)
