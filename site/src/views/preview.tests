@@ -100,3 +100,16 @@ test "a printout has nothing but the two notices, and only a draft's has stamps"
   tab.set_printing(true)
   expect tab.count(css(".paper")) == 2 and tab.count(css(".stamp")) == 0
 }
+
+test "a title's lines stay apart in the notice" {
+  tab = open_tab("/")
+  heights = ["Route 10 250 $", "Route 10\n250 $"].map(title => {
+    tab.click("Form")
+    tab.type("Title in French", "")
+    tab.paste("Title in French", title)
+    tab.click("Preview")
+    tab.bounding_box(css(".paper[lang=fr] h2")).height
+  })
+
+  expect heights[1] > heights[0] * 1.5
+}
