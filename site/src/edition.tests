@@ -67,3 +67,16 @@ test "the page has both notices, each marked with its language, and typed tags s
 }
 
 expect imprint(:english, day, 2) == "Version 2, issued March 1, 2027"
+
+test "every element that shows typed words keeps their tabs and line breaks" {
+  html = published().as_html(day).text()
+  (_, some(articles)) = html.cut_text("<main>") else panic("it has a body")
+  keeping = html.lines()
+    .filter(line => line.contains("white-space: pre-wrap"))
+    .flat_map(line => line.cut('{').0.replace(",", " ").words().list().map(tag => Text(tag)))
+  for words in ["Ferry", "$5", "Wait", "Traversier", "5 $", "Attendez"] {
+    (before, _) = articles.cut_text(">{words}")
+    tag = before.cut_last('<').1 else panic("it's in an element")
+    expect (tag, keeping.has(tag)) == (tag, true)
+  }
+}
