@@ -20,6 +20,7 @@
   header, h2 { font: 700 0.8125rem sans-serif; letter-spacing: 0.1em; text-transform: uppercase }
   h1 { line-height: 1.15 }
   h2 { margin: 1.75rem 0 0.25rem; color: #1d5c63 }
-  p { margin: 0; white-space: pre-wrap; overflow-wrap: anywhere }
+  p { margin: 0 }
+  h1, p { white-space: pre-wrap; overflow-wrap: anywhere }
   footer { margin-top: 2rem; color: #5d5a55; font-size: 0.875rem }
 </style>

@@ -43,7 +43,8 @@
 
 h2 { margin: 1.25rem 0 0; font: 700 1.875rem / 1.15 var(--font-serif) }
 h3 { margin: 1.5rem 0 0.25rem }
-.body { margin: 0; white-space: pre-wrap }
+.body { margin: 0 }
+h2, .body { white-space: pre-wrap }
 footer { margin-top: auto; padding-top: 2rem; color: #5d5a55; font-size: 0.875rem }
 
 @media screen and (max-width: 44rem) {
