@@ -97,3 +97,14 @@ test "a half that has nothing to see is missing" {
   fill(tab, "Title", "Road closed", "\u{200b}")
   expect stage(tab, "Title") == "French is missing" and tab.is_disabled("Approve Title")
 }
+
+const why = "If the difference is intended, say why"
+
+test "a reason that's being typed is still there after a look at the official names" {
+  tab = open_tab("/")
+  fill(tab, "Affected places", "Moncton", "Dieppe")
+  tab.type(why, "Each has its own office")
+  tab.click("Official names")
+  tab.click("Form")
+  expect tab.value(why) == "Each has its own office"
+}
