@@ -108,3 +108,30 @@ test "a reason that's being typed is still there after a look at the official na
   tab.click("Form")
   expect tab.value(why) == "Each has its own office"
 }
+
+test "a reason stays with its own pair until it's used, whatever happens meanwhile" {
+  for detour in ["Preview", "All notices", "reload", "stale", "another notice"] {
+    tab = open_tab("/", browser: detour)
+    fill(tab, "Affected places", "Moncton", "Dieppe")
+    tab.type(why, "Two offices")
+    match detour {
+      "reload" => tab.reload()
+      "stale" => fill(tab, "Affected places", "In Moncton", "À Dieppe")
+      "another notice" => {
+        tab.click("New notice")
+        fill(tab, "Affected places", "Moncton", "Dieppe")
+        expect tab.value(why) == ""
+        tab.click("All notices")
+        tab.click("Spring weight restrictions on Route 134")
+      }
+      else => tab.click(detour)
+    }
+
+    tab.click("Form")
+    expect (detour, tab.value(why)) == (detour, "Two offices")
+    tab.click("Approve Affected places")
+    expect tab.is_visible("Accepted because: Two offices")
+    fill(tab, "Affected places", "Sussex", "Shediac")
+    expect tab.value(why) == ""
+  }
+}
