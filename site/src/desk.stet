@@ -65,7 +65,7 @@ pub fn confirm(seen: Notice, section: Section) {
   })
 }
 
-pub fn approve(seen: Notice, section: Section, reason: Str = "") {
+pub fn approve(seen: Notice, section: Section, reason: Str = "") -> Bool {
   approval = Approval {
     texts: seen.pair(section).texts,
     reviewer: unicode.trim(@reviewer),
@@ -74,8 +74,8 @@ pub fn approve(seen: Notice, section: Section, reason: Str = "") {
   }
 
   names = @directory
-  @store.change(saved => if edit saved.notice(seen.id) is some(notice) {
-    _ = notice.approve(section, approval, names)
+  @store.change(saved => {
+    edit saved.notice(seen.id) is some(notice) and notice.approve(section, approval, names)
   })
 }
 

@@ -1,5 +1,6 @@
 // The controls that approve a pair, or that show who did.
 import locale
+import storage
 import ../desk
 import ../notice { Notice, Section }
 import ../pair { Approval, Stage, is_blank }
@@ -25,7 +26,7 @@ pub view SignOff(notice: Notice, section: Section, stage: Stage) {
       <button
         class="small"
         aria-label={say(:leave_out_section(@name))}
-        on.click={desk.approve(notice, section)}
+        on.click={_ = desk.approve(notice, section)}
       >
         {say(:leave_out)}
       </button>
@@ -36,7 +37,7 @@ pub view SignOff(notice: Notice, section: Section, stage: Stage) {
         class.primary={stage == :ready}
         aria-label={say(:approve_section(@name))}
         disabled={stage != :ready}
-        on.click={desk.approve(notice, section)}
+        on.click={_ = desk.approve(notice, section)}
       >
         {say(:approve)}
       </button>
@@ -46,16 +47,18 @@ pub view SignOff(notice: Notice, section: Section, stage: Stage) {
 
 // Approves a pair whose contacts, names or other numbers differ on purpose.
 pub view ReasonForm(notice: Notice, section: Section) {
-  var reason = ""
+  // The tab keeps it, since this form goes whenever the screen or the pair's stage changes.
+  live reason = storage.slot("reason-{notice.id}-{section.name}", Text(""), area: :session)
 
-  <form on.submit={desk.approve(notice, section, reason: @reason)}>
+  <form on.submit={if desk.approve(notice, section, reason: @reason.value) { @reason.set("") }}>
     <label>
-      {say(:why_different)}<input placeholder={say(:sample_reason)} value={edit @reason}/>
+      {say(:why_different)}
+      <input placeholder={say(:sample_reason)} value={@reason.value} on.input={@reason.set(value)}/>
     </label>
     <button
       class="primary"
       aria-label={say(:approve_section(section_name(section)))}
-      disabled={is_blank(@reason)}
+      disabled={is_blank(@reason.value)}
     >
       {say(:approve)}
     </button>
