@@ -1,4 +1,4 @@
-import test_tabs { css, open_tab }
+import test_tabs { css, open_tab, role }
 import ./views/helpers { approve_example, fill }
 
 with test_tabs
@@ -75,4 +75,21 @@ test "random use breaks nothing, from a draft or from a final notice" {
   tab.click("Finalize both notices")
   tab.run_random_steps(40)
   open_tab("/", browser: "another").run_random_steps(60)
+}
+
+test "saved notices that can't be read don't vanish without a word" {
+  tab = open_tab("/")
+  tab.type("Title in English", "Ferry")
+  expect tab.count(role(:alert)) == 0
+  damaged = (tab.stored(:unsent, "cabinet") else panic("it's saved")).replace("next_id", "next")
+  tab.store(:unsent, "cabinet", damaged)
+  tab.reload()
+  for screen in ["Form", "Preview", "All notices", "Official names"] {
+    tab.click(screen)
+    expect tab.texts(role(:alert)).any(text => text.contains("can’t be read"))
+  }
+
+  tab.click("Form")
+  tab.type("Title in English", "Bridge")
+  expect tab.stored(:unsent, "cabinet.unread") == damaged
 }
