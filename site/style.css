@@ -29,8 +29,10 @@
 /* The bar lines up with the form, which is wider than the look's own column. */
 .shell > header { padding-inline: max(1.5rem, (100% - 85rem) / 2) }
 
+.unreadable { margin: 1rem max(1.5rem, (100% - 85rem) / 2) 0 }
+
 @media print {
-  .shell > header { display: none }
+  .shell > header, .unreadable { display: none }
 }
 
 /* A tone has an ink for words, a wash for backgrounds and a stronger tint for highlights. */

@@ -65,6 +65,7 @@
   "site/src/words.Say.not_copied: This browser wouldn’t copy them. Try Download.": "Ce navigateur a refusé de les copier. Essayez de les télécharger.",
   "site/src/words.Say.all_notices: All notices": "Tous les avis",
   "site/src/words.Say.kept_here: They’re saved in this browser, and nowhere else.": "Ils sont enregistrés dans ce navigateur, et nulle part ailleurs.",
+  "site/src/words.Say.unreadable: The notices that are saved in this browser can’t be read, so this is the example. Any change that you make will set them aside. Ask whoever runs this page to recover them.": "Les avis enregistrés dans ce navigateur sont illisibles; voici donc l’exemple. Toute modification les mettra de côté. Demandez à la personne responsable de cette page de les récupérer.",
   "site/src/words.Say.new_notice: New notice": "Nouvel avis",
   "site/src/words.Say.no_notices: There are no notices yet.": "Il n’y a pas encore d’avis.",
   "site/src/words.Say.none_open: No notice is open. Start a new one, or choose one from All notices.": "Aucun avis n’est ouvert. Créez-en un ou choisissez-en un dans Tous les avis.",

@@ -16,6 +16,7 @@ live store = storage.slot("cabinet", Cabinet.with_example(@opened_at), area: :un
 // Each tab has its own open notice.
 live chosen = storage.slot<Int?>("open-notice", none, area: :session)
 
+pub live is_unreadable = @store.is_unreadable
 pub live added_names = @store.value.names
 pub live directory = Directory(@added_names)
 pub live reviewer = @store.value.reviewer

@@ -2,6 +2,7 @@
 import icons { Icon }
 import widgets/dialog
 import widgets/toasts
+import ../desk
 import ../words { page_language, say }
 import ./screens { Screen }
 
@@ -33,6 +34,7 @@ pub view Layout(children: view()) {
         </a>
       }
     </header>
+    if desk.is_unreadable { <p class="alert danger unreadable" role="alert">{say(:unreadable)}</p> }
     children()
     <dialog.ConfirmDialog/>
     <toasts.ToastList/>
