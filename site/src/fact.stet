@@ -84,7 +84,7 @@ pub fn Fact.written(self, language: Language) -> Text? {
     // Plain digits may be a year or a file's number, which is never grouped and keeps its zeros.
     :quantity(Quantity { size, unit: :bare, is_negative: false })
       if @words.bytes.all(byte => byte.is_digit()) and Numeral.read(@words, language) == size =>
-      @words
+        @words
     :phone(number, _) if @words.trim_prefix("+").starts_with("1") and not number.starts_with("1") =>
       "1-{written}"
     :link(_) => @words

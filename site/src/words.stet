@@ -73,7 +73,7 @@ pub table Say                               | text: Literal? {
   not_copied                                | `This browser wouldn’t copy them. Try Download.`
   all_notices                               | `All notices`
   kept_here                                 | `They’re saved in this browser, and nowhere else.`
-  unreadable | `The notices that are saved in this browser can’t be read, so this is the example. Any change that you make will set them aside. Ask whoever runs this page to recover them.`
+  unreadable                                | `The notices that are saved in this browser can’t be read, so this is the example. Any change that you make will set them aside. Ask whoever runs this page to recover them.`
   new_notice                                | `New notice`
   no_notices                                | `There are no notices yet.`
   none_open                                 | `No notice is open. Start a new one, or choose one from All notices.`

@@ -34,7 +34,9 @@ pub view Layout(children: view()) {
         </a>
       }
     </header>
-    if desk.is_unreadable { <p class="alert danger unreadable" role="alert">{say(:unreadable)}</p> }
+    if desk.is_unreadable {
+      <p class="alert danger unreadable" role="alert">{say(:unreadable)}</p>
+    }
     children()
     <dialog.ConfirmDialog/>
     <toasts.ToastList/>
