@@ -43,6 +43,13 @@ pub fn Cabinet.finalize(edit self, id: Int, now: Moment) -> Bool {
         and every section: Section { notice.pair(section).stands_approved(Directory(@names)) })
   }
 
+  // It refuses no draft that's ready, and says which it did.
+  claim result
+    == ((old self).notice(id) is some(draft)
+      and not draft.is_final()
+      and every section: Section { draft.pair(section).stands_approved(Directory(@names)) })
+  claim if result { @notice(id)?.is_final() == true } else { self == old self }
+
   directory = Directory(@names)
   edit @notice(id) is some(notice) and notice.finalize(now, directory)
 }

@@ -50,6 +50,14 @@ pub type Notice {
       after.approval is none or (after.approval == before.approval and after.texts == before.texts)
     }
   }
+  // Nothing but new words, or somebody's word that it's still right, freshens a stale half.
+  claim every method except [write, correct, confirm] {
+    every section: Section {
+      every language: Language {
+        @pair(section).is_stale(language) == (old self).pair(section).is_stale(language)
+      }
+    }
+  }
 
 pub Notice is Json
 
@@ -90,6 +98,8 @@ pub fn Notice.write(
       or not (@pair(section).is_written(:english) and @pair(section).is_written(:french))
   }
 
+  claim @pair(section).keeps_other_stale(before, language)
+
   if @is_final() { return }
 
   // Coming back to a pair after writing in another starts a new revision of it.
@@ -112,6 +122,13 @@ pub fn Notice.correct(edit self, section: Section, correction: Correction, direc
   // A click never writes over newer words, and never undoes a match.
   claim if self != old self {
     before == correction.texts and correction.undoes_no_match(check(before, directory), directory)
+  }
+
+  // Nor does it pass for a translation, whichever half it's in.
+  spec was = (old self).pair(section)
+  claim @pair(section).keeps_other_stale(was, correction.language)
+  claim if was.is_stale(correction.language) and @pair(section).is_written(correction.language) {
+    @pair(section).is_stale(correction.language)
   }
 
   if @is_final() or not correction.suits(@pair(section).texts, directory) { return }

@@ -95,6 +95,15 @@ fn Pair.has_changed(self, language: Language) -> Bool {
 
 fn Pair.has_stale_half(self) -> Bool { @is_stale(:english) or @is_stale(:french) }
 
+// More changes to the original don't freshen a stale translation, unless they undo the first.
+pub spec fn Pair.keeps_other_stale(self, before: Pair, changed: Language) -> Bool {
+  if before.is_stale(changed.other())
+      and @is_written(changed)
+      and @texts.get(changed) != before.earlier_text(changed) {
+    @is_stale(changed.other())
+  }
+}
+
 pub fn Pair.write(edit self, language: Language, text: Str) {
   spec other = language.other()
   spec is_edit = text != (old self).texts.get(language)
@@ -108,12 +117,7 @@ pub fn Pair.write(edit self, language: Language, text: Str) {
     @is_stale(other)
   }
 
-  // More changes to the original don't freshen a stale translation, unless they undo the first.
-  claim if (old self).is_stale(other)
-      and @is_written(language)
-      and text != (old self).earlier_text(language) {
-    @is_stale(other)
-  }
+  claim @keeps_other_stale(old self, language)
 
   if text == @texts.get(language) { return }
   @approval = none
@@ -130,6 +134,7 @@ pub fn Pair.correct(edit self, language: Language, text: Str) {
   claim @texts.get(language) == text and @texts.get(other) == (old self).texts.get(other)
   claim if @texts != old @texts { @approval is none }
   claim if @is_stale(other) { (old self).is_stale(other) }
+  claim @keeps_other_stale(old self, language)
   claim if (old self).is_stale(language) and not is_blank(text) { @is_stale(language) }
 
   (was_stale, other_was_stale) = (@is_stale(language), @is_stale(language.other()))
