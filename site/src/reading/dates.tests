@@ -376,6 +376,6 @@ test "a number that names something, or counts a list's items, is no day" {
 
   expect french("1 - 3 mars; lots 9, 10, 15 mars") == "1; March 3; 9; 10; March 15"
   expect french("route\t10, 15 mars; route 10 au 15 mars") == "10; March 15; 10; March 15"
-  expect french("Audiences 3 au 5 mars") == "March 3; March 5"
+  expect french("reporte le formulaire 3 au 15 mars") == "3; March 15"
   expect english("3 to 5 March 2027") == "March 3, 2027; March 5, 2027"
 }

@@ -281,6 +281,7 @@ test "a part of the day reaches back over a range, and settles no hour that's at
   expect french("de 9 à 12 h le matin; de 22 h à 6 h la nuit") == "9 a.m.; 12 p.m.; 10 p.m.; 6 a.m."
   expect english("from 10 to 1 at night") == "10 p.m.; 1 a.m."
   expect english("9 a.m. to 12 in the morning") == "9 a.m.; unclear time"
+  expect english("until 12:30 in the morning") == "12:30 a.m."
   expect english("19:00 in the morning; 9:75 tonight") == "unclear time; unclear time"
 }
 
