@@ -43,9 +43,10 @@ pub fn read_address(passage: Passage, at: Place) -> Found? {
   Found { value: :link("{host.trim_prefix("www.")}{page}"), from: at, to }
 }
 
-// Before a path, any ending will do that's two small letters or more.
+// Before a path, any ending will do that's two small letters or more, but for the feminine one
+// of "étudiant.es/parents".
 fn could_end_host(ending: Str) -> Bool {
-  ending.size >= 2 and ending.bytes.all(byte => byte is 'a'..='z')
+  ending.size >= 2 and ending != "es" and ending.bytes.all(byte => byte is 'a'..='z')
 }
 
 fn is_inside_address(passage: Passage, at: Place) -> Bool {

@@ -238,18 +238,14 @@ fn read_days_first(passage: Passage, at: Size, is_linked: Bool) -> List<Mention>
   }
 }
 
-// Whether the number `from..to` is a day with no word to say so, as in "Dieppe, 3 et 4 mars" and
-// "Audiences 3 au 5 mars". One before a loose dash may be an item's number.
+// Whether the number `from..to` has no word before it that it could belong to, as in "Dieppe, 3 et
+// 4 mars". One before a loose dash may still be an item's number.
 fn opens_list(passage: Passage, from: Size, to: Size) -> Bool {
   if is_labelled(passage, from) or passage.plain(to) == "-" { return false }
   follows_pause = passage.follows(from, ",|-")
     and not passage.is_joined(from)
     and not passage.has(from - 2, :digits)
-  from == 0
-    or passage.follows(from, "\n|(|;|•|*")
-    or follows_pause
-    or passage.is_apart(from)
-    or passage.starts(to, "au")
+  from == 0 or passage.follows(from, "\n|(|;|•|*") or follows_pause or passage.is_apart(from)
 }
 
 // In "Route 10 March 5", the month goes with the number after it.

@@ -412,11 +412,14 @@ fn Face.in_half(self, half: Half) -> Value {
   if is_consistent { @on_24_hour_clock() } else { :unclear(:time, :no_such_time) }
 }
 
-// The morning has a 12 at each end. French counts to 24, so its 12 is the later.
+// The morning has a 12 at each end. French counts to 24, so its 12 is the later. An English "12:30"
+// is the earlier, and a plain 12 could be either.
 fn Face.in_part(self, part: DayPart, language: Language) -> Value {
   hours = part.hours(@hour)
-  hour = hours.last() else return :unclear(:time, :no_such_time)
-  if hours.size > 1 and language == :english { return :unclear(:time, :no_half) }
+  is_english = language == :english
+  if is_english and hours.size > 1 and (@minute else 0) == 0 { return :unclear(:time, :no_half) }
+  chosen = if is_english { hours.first() } else { hours.last() }
+  hour = chosen else return :unclear(:time, :no_such_time)
   Face { ..self, hour }.on_24_hour_clock()
 }
 
