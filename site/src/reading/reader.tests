@@ -7,7 +7,9 @@ const pieces: List<Text> = [
   "million", "cent", "two", "deux", "ca", "A", "½", "heures", "dollars", "half past", "poste",
   "\t", "at", "and", "us", "US", "U.S.", "th", "e", "day of", "jour de", "Sunday", "samedi", "les",
   "limité", "under", "+", "ans", "Saturdays", "every", "December 1", "0000-01-30", "9999-12-31",
-  "10:00", "\u{301}",
+  "10:00", "\u{301}", "from", "until", "tonight", "du soir", "le matin", "et demi", "⅓", "²", "m",
+  "K",
+  "—", "ly", "quinze", "a quarter", "É.-U.",
 ]
 
 test "no digit is overlooked, and no facts overlap" (
