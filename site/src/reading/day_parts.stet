@@ -9,7 +9,7 @@ pub table DayPart | first: Hour | last: Hour {
   afternoon       | 12          | 23
   evening         | 13          | 0
   tonight         | 16          | 3
-  night           | 18          | 5
+  night           | 17          | 4
 }
 
 const afternoon_phrases = "in the afternoon|this afternoon|de l'apres-midi|de l'apres midi|"

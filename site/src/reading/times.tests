@@ -236,12 +236,12 @@ const parts_of_day: [(Language, Str, [Hour])] = [
   (:english, "in the morning|this morning", [1, 2, 3, 4, 5, 6, 7, 8, 9, 10, 11]),
   (:english, "in the afternoon|this afternoon", [12, 13, 14, 15, 16, 17, 18]),
   (:english, "in the evening|this evening", [16, 17, 18, 19, 20, 21, 22, 23, 0]),
-  (:english, "tonight|at night", [18, 19, 20, 21, 22, 23, 0, 1, 2, 3]),
+  (:english, "tonight|at night", [17, 18, 19, 20, 21, 22, 23, 0, 1, 2, 3]),
   (:french, "du matin", [0, 1, 2, 3, 4, 5, 6, 7, 8, 9, 10, 11]),
   (:french, "le matin|ce matin|en matinée", [1, 2, 3, 4, 5, 6, 7, 8, 9, 10, 11, 12]),
   (:french, "de l’après-midi|cet après-midi|en après-midi|dans l’après-midi", [12, 13, 14, 17]),
   (:french, "du soir|le soir|ce soir|en soirée", [16, 17, 18, 19, 20, 21, 22, 23, 0]),
-  (:french, "de la nuit", [22, 23, 0, 1, 2, 3, 4, 5]),
+  (:french, "de la nuit", [22, 23, 0, 1, 2, 3, 4]),
 ]
 
 test "every hour of a part of the day is read as that hour, however its minutes are written" {
