@@ -19,6 +19,7 @@ pub fn read_address(passage: Passage, at: Place) -> Found? {
   while passage.is_joined(to)
       and (is_address_part(passage, to)
         or (is_in_path and path_marks.contains(passage.plain(to)))) {
+    // The path starts at a slash after the host's ending, and not at the slashes before the host.
     if passage.plain(to) == "/" and passage.follows(to - 1, ".") { is_in_path = true }
     to += 1
   }

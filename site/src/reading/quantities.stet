@@ -80,8 +80,8 @@ fn read_american_end(passage: Passage, at: Place) -> Found? {
   Found { value: :quantity(quantity), from: at, to: ending.end }
 }
 
-fn ends_american_range(passage: Passage, at: Place) -> Bool {
-  if at < 0 or passage.follows(at, "or") { return false }
+fn ends_american_range(passage: Passage, at: Size) -> Bool {
+  if passage.follows(at, "or") { return false }
 
   // The longest start is about that of "U.S.$1,000,000.50 million to".
   for start in at - 16..at {
@@ -109,11 +109,9 @@ pub fn read_lone_quantity(passage: Passage, at: Place) -> Found? {
   // These words are seldom numbers unless they have a unit, as in "no one" and "un permis neuf".
   if suffix.end == at + 1 and passage.starts(at, "one|un|une|neuf") { return none }
 
-  size = (if suffix.adds_half and count.size is some(whole) {
-    whole.plus_half()
-  } else {
-    count.size
-  }) else return Found { value: :unclear(suffix.unit.kind, :bad_numeral), from: at, to: suffix.end }
+  unscaled = if suffix.adds_half { count.size?.plus_half() } else { count.size }
+  size = unscaled
+    else return Found { value: :unclear(suffix.unit.kind, :bad_numeral), from: at, to: suffix.end }
 
   quantity = Quantity {
     size: size.shifted(suffix.power),
