@@ -12,6 +12,23 @@ been tried only in Chromium.
     stet prove      # proves the claims
     stet release    # writes site/dist, which works in any folder of a static host
 
+## Questions for the owner
+
+1. **May a reviewer override a date, a time or an amount that's misread?** Today nobody can, so a
+   right translation in a wording that's listed under Limits has to be reworded. An override with a
+   reason would end that, but would also let a real difference through.
+2. **Is an English `10:30`, `11:59` or `12:15` with no a.m. or p.m. on the 24-hour clock?** Today it
+   is, so `by 11:59` matches `11 h 59` and not `23 h 59`. Calling it unclear, as `7:30` is, would be
+   safer, but English could then not be written on the 24-hour clock.
+3. **Should values that have changed places need a reason?** Today `Adults $9, children $5` and
+   `Adultes 5 $, enfants 9 $` get only a caution, since a translation may fairly reorder them.
+4. **Should any edit freshen a stale half?** Today even a space does, and the pair then only needs
+   its approval. The alternative is that somebody always confirms it.
+5. **Should a final notice be held back once a difference is found in it?** Today it can still be
+   downloaded, and only the form shows the difference. See "The rule about reasons" below.
+6. **Should the oldest approvals be given again?** Today their reason covers differences that were
+   found later, and that their reviewer never saw.
+
 ## Using it
 
 It opens on a made-up notice that has mistakes to find. The page itself is in both languages.
@@ -22,7 +39,8 @@ It opens on a made-up notice that has mistakes to find. The page itself is in bo
 4. Finalize both notices, and then download, copy or print them.
 
 **All notices** shows which translations are stale. **Official names** lists the places and offices
-that are compared, and takes your own. Everything is saved in this browser only.
+that are compared, and takes your own. Everything is saved in this browser only. If what's saved
+can't be read, the page says so, and the next change moves it to the key `cabinet.unread`.
 
 ## The rules
 
@@ -31,12 +49,12 @@ that are compared, and takes your own. Everything is saved in this browser only.
 | Any text can be read | Reading two texts, comparing them and finding their cautions never panics, and always ends. Nor does marking their facts, proposing a correction or telling where a pair stands ever panic. The marks under a field spell exactly its text. | That facts don't overlap, and that no digit is overlooked. Nothing limits how long a very long text takes. |
 | The same amount, date or time matches, and a different one never does | A number of any size, as the page writes it in either language, reads back as itself, and reading a numeral never loses or moves a digit. Each reading of the 12-hour clock is a different time on the 24-hour one. Just the facts that were found are reported, only equal values match, and no clear value is left unmatched on both sides. A date, an amount or a percentage is compared as it was read, so with no conflict the two halves give the same ones, as often. Only an hour or a possible age has a second reading, and it's compared by one of its own two. | Finding the facts in a sentence, with their currency, scale and half of the day, which numbers are ages, and which of two readings is chosen. Every minute of the day is tried in several styles, as are generated prices, hyphenated amounts, rows of tables, lists of dates and times, ages, and sentences. About 100 phrases that only look like a date, a time or an amount are tried alone and beside real ones. |
 | A day that repeats is pointed out if the other half lacks it | Every fact that was found is reported, as above. | Finding the days that repeat, in generated ranges of both languages. |
-| A one-click correction replaces the whole fact | It puts the other half's value, or an official name, in place of the words that were found. However those were read, nothing else in either half changes, except that a period isn't doubled. A click is dropped if either half has changed since it was offered. | That the words which were found are the whole fact, and that the new ones say the value. Generated dates, times and prices are compared with text that's written without the page's code. |
+| A one-click correction replaces the whole fact | It puts the other half's fact, or an official name, in place of the words that were found. However those were read, nothing else in either half changes, except that a period isn't doubled. A click is dropped if either half has changed since it was offered. | That the words which were found are the whole fact, and that the new ones say the value. Generated dates, times, prices, file numbers, phone numbers and links are compared with text that's written without the page's code. |
 | Every fact that matched before a correction still matches after it, with the same value | This is checked on every click, by comparing the halves again with the same reader. It's proved that a click which fails the check changes nothing. | That a correction which is offered passes that check, since offering one may skip it. Every correction is tried of generated phrases whose facts share a scale, a currency, a unit, a year or a half of the day. |
 | Editing either half withdraws the pair's approval | An approval is only ever of the two texts that are there now. An edit or a correction withdraws it, and leaves the other pairs alone. Only approving gives one. | That each field and button calls the right rule, and what two tabs do to each other, even when one hasn't heard of the other's change. |
 | A contact, a name, an age or a day that differs needs a reason | A pair stands approved just when it has an approval, no conflict, and a reason that was given for each difference that's found now. A notice is finalized only if all five do, by the names that are saved. Changing those withdraws the approval of each draft's pair whose findings it changes. | Finding the differences, and that the badges and the count show which pairs stand approved. |
-| Stale translations are tracked | Rewording one half of an approved pair makes the other stale. It stays stale when one of its facts is corrected with a click, or the first half is reworded again, unless that undoes the change. A stale pair can't be approved. | When a half goes stale before the first approval. |
-| Neither notice can be finalized alone | The two are finalized just when all five pairs stand approved. At that moment no half is missing or stale, and every date, time, amount and percentage that was found has its match. An edition exists only of a final notice, and has the approved words of the same sections in both languages. | The file, the copied text and the preview that are made from the edition. |
+| Stale translations are tracked | Rewording one half of an approved pair makes the other stale. It stays stale when a fact of either half is corrected with a click, or the first half is reworded again, unless that undoes the change or empties the half. Only writing, correcting and confirming change which halves are stale, and that covers methods that are added later. A stale pair can't be approved. | When a half goes stale before the first approval. |
+| Neither notice can be finalized alone | The two are finalized just when all five pairs stand approved. At that moment no half is missing or stale, and every date, time, amount and percentage that was found has its match. An edition exists only of a final notice, and has the approved words of the same sections in both languages. | The file, the copied text and the preview that are made from the edition, and that a half of only invisible characters counts as missing. |
 | A final notice is locked | None of a notice's methods changes a final one, apart from reopening it, which changes nothing else. That covers methods that are added later. | That the page changes a notice only by those methods. It can still delete one. |
 
 No index, sum or slice in the page's own code can fail, apart from three counters that would have to
@@ -67,6 +85,8 @@ The rule about reasons stops in two places:
   From then on, changing either half makes the other stale, until that's edited or confirmed.
 - **Undoing an edit doesn't bring its approval back.** Adding or removing an official name withdraws
   the approval of the drafts' pairs that mention it.
+- **A name can't hide a difference of dates, times or amounts.** One whose two forms give different
+  ones is refused, and none is read where it would end inside one, as `Pier 2` would in `pier 2 p.m.`
 - **A final notice is locked.** Reopening it makes both languages drafts of a new version.
 
 ## How facts are read
@@ -75,7 +95,21 @@ The rule about reasons stops in two places:
 - **A tab, or two spaces or more, ends a number.** A unit or a word such as "million" may still
   follow, unless it starts a number of its own.
 - **"US", "U.S." or "USD" makes an amount American,** before it, after it or in brackets after it, as
-  in `U.S. $50`, `$50 US` and `50 $ (US)`. The word "us" is no currency.
+  in `U.S. $50`, `$50 US` and `50 $ (US)`. So do `American dollars`, `É.-U.` and `des États-Unis`
+  after it. The word "us" is no currency. Both ends of `US$10 to $20` are American, but `US$15 or
+  $20` is one price in two currencies.
+- **A scale may be abbreviated,** as in `$40 K`, `$2 bn` and `2 Md$`. After a space, a single letter
+  has to be a capital. Halves and quarters of a million are read too.
+- **A fraction such as ⅛ is part of its number.** One with no exact decimals, such as ⅓, is unclear.
+- **A range passes its unit, scale or half of the day back** across "to", "or", "à", "ou" or a tight
+  dash. After "from", so do "until" and "through". Those and a loose dash also join two prices, or a
+  time such as `10:30` to the next.
+- **A part of the day picks the hour that's in it,** so `12 h le matin` is noon, `12:00 tonight` is
+  midnight and `1:30 tonight` is 1:30 a.m. An English `12 in the morning` is unclear, and so is the
+  end of `7 p.m. to 10:30`.
+- **A list of days needs a word such as "du" or "les" before it, or else no word,** as at the start
+  of a line or after a comma. The 10 in `route 10, 15 mars` is no day.
+- **A web address is known by its `www.`, its `://`, its path or a common ending.** A long dash ends it.
 - **Linked dates share their year,** with or without a comma before "to" or "au". `15th day of March`
   and `15e jour de mars` are dates. A list of weekdays goes in order with as many days after it.
 - **Days that repeat are facts of their own,** as in `Saturdays, June 1 to 30, 2027`. Each needs
@@ -91,11 +125,15 @@ The rule about reasons stops in two places:
   has no million, and `10 PM2.5 monitors` has no time. Nor has `1:10` after "ratio", "scale" or
   "échelle".
 - **Hours after `limité à`, `estimé à`, `évalué à` or `réduit à` are a length of time,** in any gender
-  or number. The accent counts, so `date limite à 16 h` is a time.
+  or number, unless `du matin`, `de l’après-midi` or `du soir` follows. The accent counts, so `date
+  limite à 16 h` is a time. It also tells `à` and `dès` from the words in `a 24 heures pour payer`
+  and `au cours des 24 heures`.
 - **An English number is an age** after "age", "ages", "aged", "age of", "under" or "over". It's also
   one before "+", or before "and" or "or" with "older", "younger", "over", "under" or "up". In a
   range, both ends are. An age matches as many years in the French, or the same plain number, as in
   `over 20 people`. Two ages that differ are one difference, which needs a reason.
+- **A correction copies plain digits and web addresses as they are,** and keeps the 1 before a phone
+  number. So a year isn't written `2,027`.
 - **A day in a list is offered no correction** that would strand the month, year or weekday that it
   shares, as `March 4, 2027 to 5, 2027` would.
 - **No correction is offered that would undo a match,** as `$2 to $4,000,000` would if `$2 to $3
@@ -109,14 +147,26 @@ and doesn't convert units or read ordinals that are spelled out, apart from a da
 "first day of". The built-in names are a sample for New Brunswick, and haven't been checked against a
 gazetteer. A reviewer's name is a label, and not a sign-in.
 
+These can differ with nothing pointed out, so the reviewer has to look:
+
+- Short weekdays such as `Mon–Fri`, ordinals such as `first Monday`, social media handles, time zones
+  that aren't official names, and currencies other than dollars and euros.
+- Words that change a value from outside it, as in `minus 5%`, `quarter before 5 p.m.`, `17 h moins
+  quart`, `ce soir à 7 h` and `10:30 (p.m.)`. So can the small letter in `$2 m`.
+- The order of the numbers in `03/04`, and the part of an e-mail address before an apostrophe.
+
 These are misread, and have to be reworded:
 
 - One space doesn't end a number, so `Classe 1 120 $` is $1,120. Put a tab or two spaces after the 1.
 - A number that could be a day, a year or some minutes is taken for one, as in `12 May Street`,
   `March 5 km`, `June 5 and 10 people`, `June 5, 2000 people` and `à 14 h 30 personnes`. Any other
   `1:10` is a time, and `16 h 30 pour cent personnes` has a percentage.
-- After any word but the four above, `à 2 heures` is 2 a.m., even in `fixé à 2 heures`. After those
-  four it's always two hours, even in `le service sera réduit à 2 heures du matin`.
+- After any word but the four above, `à 2 heures` is 2 a.m., even in `fixé à 2 heures`. Hours with
+  minutes are a time, even in `dure 2 h 30`. Seconds aren't read, and nor is `seven thirty p.m.`
+- The first number takes nothing from the last in `9 – 11 a.m.`, `5 – 10%`, `5 et 10 %`, `Audiences 3
+  au 5 mars` and `de 500 000 à 2 millions de dollars`. Write each in full. It takes too much in `$5
+  or $10 million` and `$5 – $10 million`, if five dollars were meant.
+- `2 1/2%` is three numbers, `cinq cents` is 500, and the B in `$5 B only` is a billion.
 - Only the weekdays that are described above repeat. Any other that's just before a date with a year
   is checked against that date, and needs no match of its own. That goes for `Tuesdays, June 2, 9 and
   16, 2027`, `le samedi, 1er au 30 juin 2027`, `every other Saturday` and a range that's shorter than
@@ -125,7 +175,6 @@ These are misread, and have to be reworded:
   `between the ages of 6 and 17`. Add it to `under one` too, since "one" is a number only with a unit.
 - In capitals "us" can't be told from the currency, so `SEND US $50` is American. So is an amount
   that opens a sentence just after "the U.S."
-- The second amount of `US$10 to $20` is Canadian. Mark both, or write `$10 to $20 US`.
 
 ## The code
 
