@@ -237,7 +237,7 @@ fn ranges(first: Date, last: Date, language: Language) -> List<(Text, Text)> {
     short = "{yearless.written(language)}{link}{last.written(language)}"
     if first.year == last.year {
       found.push((short, dates))
-    } else if Int(last.month) < Int(first.month) {
+    } else if Int(last.month) < Int(first.month) and first.days_until(last) < 366 {
       found.push((short, "{yearless.written(:english)}; {last.written(:english)}"))
     }
 
@@ -304,6 +304,13 @@ test "a range repeats from seven days on, across any month's end and a leap day"
       expect english("{wrong.english}, {range}") == "unclear date; {last.written(:english)}"
     }
   }
+}
+
+test "a range whose start has no year is the shortest that it could be" {
+  range = "du samedi au dimanche, 31 décembre"
+  expect french("{range} au 1er janvier 2030") == "Saturday; December 31; unclear date"
+  expect french("{range} 2028 au 1er janvier 2030")
+    == "Saturday; Sunday; December 31, 2028; January 1, 2030"
 }
 
 test "only the weekdays just before a range repeat" {
