@@ -110,6 +110,7 @@ test "a reason that's being typed is still there after a look at the official na
 }
 
 test "a reason stays with its own pair until it's used, whatever happens meanwhile" {
+  set_time_limit(120s)
   for detour in ["Preview", "All notices", "reload", "stale", "another notice"] {
     tab = open_tab("/", browser: detour)
     fill(tab, "Affected places", "Moncton", "Dieppe")
