@@ -85,8 +85,8 @@ The rule about reasons stops in two places:
   From then on, changing either half makes the other stale, until that's edited or confirmed.
 - **Undoing an edit doesn't bring its approval back.** Adding or removing an official name withdraws
   the approval of the drafts' pairs that mention it.
-- **A name can't hide a difference of dates, times or amounts.** One whose two forms give different
-  ones is refused, and none is read where it would end inside one, as `Pier 2` would in `pier 2 p.m.`
+- **A name is refused if its two forms give different dates, times or amounts.** Nor is it read
+  where it would end inside one of those, as `Pier 2` would in `pier 2 p.m.`
 - **A final notice is locked.** Reopening it makes both languages drafts of a new version.
 
 ## How facts are read
@@ -109,7 +109,8 @@ The rule about reasons stops in two places:
   end of `7 p.m. to 10:30`.
 - **A list of days needs a word such as "du" or "les" before it, or else no word,** as at the start
   of a line or after a comma. The 10 in `route 10, 15 mars` is no day.
-- **A web address is known by its `www.`, its `://`, its path or a common ending.** A long dash ends it.
+- **A web address is known by its `www.`, its `://`, its path or a common ending.** A long dash
+  ends it.
 - **Linked dates share their year,** with or without a comma before "to" or "au". `15th day of March`
   and `15e jour de mars` are dates. A list of weekdays goes in order with as many days after it.
 - **Days that repeat are facts of their own,** as in `Saturdays, June 1 to 30, 2027`. Each needs
