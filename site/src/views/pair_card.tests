@@ -1,5 +1,5 @@
 import test_tabs { css, open_tab }
-import ./helpers { fill, stage }
+import ./helpers { approve_example, compare, fill, stage }
 
 with test_tabs
 
@@ -135,4 +135,35 @@ test "a reason stays with its own pair until it's used, whatever happens meanwhi
     fill(tab, "Affected places", "Sussex", "Shediac")
     expect tab.value(why) == ""
   }
+}
+
+test "values that have changed places still match, and need a reason" {
+  tab = open_tab("/")
+  expect compare(tab, "Adults $9, children $5", "Adultes 5 $, enfants 9 $") == "Needs a reason"
+  expect tab.texts(css(".matches li")) == ["$9 = 9 $", "$5 = 5 $"]
+  expect tab.is_disabled("Approve Fees")
+  tab.type(why, "The French is about other tickets")
+  tab.click("Approve Fees")
+  tab.reload()
+  expect stage(tab, "Fees") == "Approved"
+
+  expect compare(
+    tab,
+    "Opens June 1, 2027 and closes June 30, 2027",
+    "Ouvre le 30 juin 2027 et ferme le 1er juin 2027",
+  ) == "Needs a reason"
+  expect compare(tab, "June 1, 2027 at 2 p.m.", "à 14 h le 1er juin 2027") == "Ready for review"
+  expect compare(tab, "Kent County and Albert County", "comté d’Albert et comté de Kent")
+    == "Ready for review"
+}
+
+test "a saved draft whose swapped fees were approved with no reason now needs one" {
+  tab = open_tab("/")
+  approve_example(tab)
+  fill(tab, "Fees", "Adults $9, children $5", "Adultes 9 $, enfants 5 $")
+  tab.click("Approve Fees")
+  saved = tab.stored(:unsent, "cabinet") else panic("it's saved")
+  tab.store(:unsent, "cabinet", saved.replace("9 $, enfants 5 $", "5 $, enfants 9 $"))
+  tab.reload()
+  expect stage(tab, "Fees") == "Needs a reason" and tab.is_disabled("Finalize both notices")
 }
