@@ -125,3 +125,51 @@ test "an approval that was saved earlier stands only if what differs has a reaso
   expect saved_earlier("$5", "5 $", "").stage(usual_names) == :approved
   expect saved_earlier("$5", "6 $", "Intended").stage(usual_names) == :conflicting
 }
+
+// Each row has three values of a kind whose order matters.
+const ordered: [(Str, Str)] = [
+  ("May 1|June 2|July 3", "1er mai|2 juin|3 juillet"),
+  ("9 a.m.|noon|4 p.m.", "9 h|midi|16 h"),
+  ("$5|$9|$1,250", "5 $|9 $|1 250 $"),
+  ("5%|9%|15%", "5 %|9 %|15 %"),
+  ("555-0141|555-0142|555-0143", "555-0141|555-0142|555-0143"),
+  ("5 days|9 days|2 weeks", "5 jours|9 jours|2 semaines"),
+  ("under 5|under 9|over 65", "5 ans|9 ans|65 ans"),
+]
+
+type Third = Int where 0 <= it <= 2
+type Thirds = List<Third> where 1 <= it.size <= 4
+
+fn chosen(values: Str, choices: [Third]) -> Text {
+  all = values.split('|').list()
+  choices.map(choice => all[choice]).join("; ")
+}
+
+// A pair as the page saved it before an approval kept the order of its values.
+fn saved_with_inboxes(english: Str, french: Str) -> Pair {
+  inboxes = Both { english: "a@example.ca", french: "b@example.ca" }
+  texts = Both { english: "{english}; {inboxes.english}", french: "{french}; {inboxes.french}" }
+  approval =
+    `{"texts":#,"reviewer":"","at":"2027-01-04T09:00:00Z","reason":"Two inboxes","differences":[?]}`
+  saved = `{"texts":#,"baseline":#,"approval":!}`.replace("!", approval)
+  json.try_decode<Pair>(saved.replace("?", json.encode(inboxes)).replace("#", json.encode(texts)))
+    else panic("it can still be read")
+}
+
+test "values in any other order are approved just with a reason that was given for that" (
+  choices: Thirds,
+  places: (u8, u8),
+) {
+  var moved = copy choices
+  moved.swap(Int(places.0) % moved.size, Int(places.1) % moved.size)
+  for (in_english, in_french) in ordered {
+    (english, french) = (chosen(in_english, choices), chosen(in_french, moved))
+    var pair = written(english, french)
+    expect (french, sign(edit pair)) == (french, moved == choices)
+    expect moved == choices or sign(edit pair, reason: "The French puts it the other way round")
+    expect pair.stage(usual_names) == :approved
+
+    expect saved_with_inboxes(english, french).stage(usual_names)
+      == if moved == choices { :approved } else { :needs_reason }
+  }
+}
