@@ -53,6 +53,7 @@ can't be read, the page says so, and the next change moves it to the key `cabine
 | Every fact that matched before a correction still matches after it, with the same value | This is checked on every click, by comparing the halves again with the same reader. It's proved that a click which fails the check changes nothing. | That a correction which is offered passes that check, since offering one may skip it. Every correction is tried of generated phrases whose facts share a scale, a currency, a unit, a year or a half of the day. |
 | Editing either half withdraws the pair's approval | An approval is only ever of the two texts that are there now. An edit or a correction withdraws it, and leaves the other pairs alone. Only approving gives one. | That each field and button calls the right rule, and what two tabs do to each other, even when one hasn't heard of the other's change. |
 | A contact, a name, an age or a day that differs needs a reason | A pair stands approved just when it has an approval, no conflict, and a reason that was given for each difference that's found now. A notice is finalized only if all five do, by the names that are saved. Changing those withdraws the approval of each draft's pair whose findings it changes. | Finding the differences, and that the badges and the count show which pairs stand approved. |
+| Values in a different order need a reason | A pair stands approved, and a draft is finalized, only with a reason that was given for each order that's found to differ. | Finding that the order differs, with drawn values of each kind in every order. |
 | Stale translations are tracked | Rewording one half of an approved pair makes the other stale. It stays stale when a fact of either half is corrected with a click, or the first half is reworded again, unless that undoes the change or empties the half. Only writing, correcting and confirming change which halves are stale, and that covers methods that are added later. A stale pair can't be approved. | When a half goes stale before the first approval. |
 | Neither notice can be finalized alone | The two are finalized just when all five pairs stand approved. At that moment no half is missing or stale, and every date, time, amount and percentage that was found has its match. An edition exists only of a final notice, and has the approved words of the same sections in both languages. | The file, the copied text and the preview that are made from the edition, and that a half of only invisible characters counts as missing. |
 | A final notice is locked | None of a notice's methods changes a final one, apart from reopening it, which changes nothing else. That covers methods that are added later. | That the page changes a notice only by those methods. It can still delete one. |
@@ -68,15 +69,19 @@ The rule about reasons stops in two places:
   a difference in it. The form shows that pair as it stands, and once the notice is reopened, the
   pair has to be approved again.
 - **The oldest approvals don't say which differences their reason was for.** One that has a reason
-  is taken to cover whatever differs, apart from a conflict. One that has none covers nothing.
+  is taken to cover whatever differs, even in its order, apart from a conflict. One that has none
+  covers nothing.
 
 ## What the brief left open
 
 - **Dates, times, amounts and percentages have to match** before a pair is approved. Contacts, names,
   days that repeat, ages and other numbers may differ if the reviewer says why, since each language
   may have its own phone line. One reason covers the differences that the pair has at the time.
-- **Each mention needs its own match.** Values that match in another order get a caution, as do
-  identical halves and places that aren't listed. A caution doesn't hold up an approval.
+- **Each mention needs its own match.** Identical halves and places that aren't listed get a caution,
+  which doesn't hold up an approval.
+- **Values that match in another order need a reason.** That goes for dates, times, amounts,
+  percentages, phone numbers, lengths of time and ages, each among its own kind. An earlier reason
+  for something else doesn't cover their order.
 - **What's ambiguous isn't guessed.** `03/04/2027`, an English `7:30`, a French `12.50 $` and a
   weekday that doesn't fit its date match nothing. The exception is French such as `jusqu’à
   4 heures`, which is a time or a length of time according to which of them the English gives.
@@ -184,7 +189,7 @@ All of it is in site/src, with each file's tests beside it.
 | Where | What |
 |-|-|
 | reading/ | Finds the facts in a text, starting from reader.stet. lookalikes.tests says what it mustn't find |
-| matching, check, caution, correction | Compares two texts |
+| matching, check, order, caution, correction | Compares two texts |
 | pair, notice, edition, cabinet | Staleness, approval, finalizing and what's saved |
 | desk | The page's state |
 | views/, words | The screens and what they say. The French is in site/catalogs/fr.json |

@@ -1,11 +1,11 @@
-// Things that a reviewer should look at, though they may be right and don't hold up an approval.
+// Things that a reviewer should look at, though they may be right. Only an order needs a reason.
 import unicode
-import ./check { must_match }
-import ./fact { Fact, Kind }
+import ./fact { Kind }
 import ./language { Both, Language }
 import ./marking { pieces }
 import ./matching { Finding }
 import ./notice { Section }
+import ./order { reorderings }
 import ./reading/date_parts { read_weekday }
 import ./reading/passage { Passage }
 
@@ -15,8 +15,7 @@ pub fn cautions(section: Section, texts: Both, findings: [Finding]) -> List<Caut
   claim never panics
   claim terminates
 
-  var found =
-    Kind.all.filter(kind => is_reordered(findings, kind)).map(kind => Caution.reordered(kind))
+  var found = reorderings(findings).map(it => Caution.reordered(it.kind))
   if is_copied(texts, findings) { found.push(:same_words) }
   if section == :places {
     names = Language.all.flat_map(language => unlisted_names(texts, findings, language))
@@ -24,16 +23,6 @@ pub fn cautions(section: Section, texts: Both, findings: [Finding]) -> List<Caut
   }
 
   found
-}
-
-// Values that all match may be in another order for the sake of style, or because the fees for
-// adults and children have changed places.
-fn is_reordered(findings: [Finding], kind: Kind) -> Bool {
-  of_kind = findings.filter(finding => finding.kind() == kind)
-  (must_match(kind) or kind is :phone | :duration | :age)
-    and of_kind.all(finding => finding.is_match())
-    and facts(of_kind, :english).map(fact => fact.value)
-      != facts(of_kind, :french).map(fact => fact.value)
 }
 
 // A list of towns can be the same in both languages, but a sentence can't.
@@ -83,8 +72,4 @@ fn without_facts(texts: Both, findings: [Finding], language: Language) -> Text {
   pieces(texts.get(language), language, findings)
     .map(piece => if piece.tone is none { piece.text } else { "#" })
     .join("")
-}
-
-fn facts(findings: [Finding], language: Language) -> List<Fact> {
-  findings.filter_map(finding => finding.get(language)).sorted_by(fact => fact.start)
 }

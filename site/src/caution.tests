@@ -31,3 +31,9 @@ test "places that aren't in the directory are pointed out, unless both halves ha
     == [:unlisted(["Harvey", "Minto", "Petit-Rocher"])]
   expect about(english, french) == []
 }
+
+test "a phone number that differs doesn't hide two that have changed places" {
+  english = "Fire 555-0141, police 555-0142, questions 555-0143"
+  expect about(english, "Feu 555-0142, police 555-0141, questions 555-0144") == [:reordered(:phone)]
+  expect about(english, "Feu 555-0141, police 555-0142, questions 555-0144") == []
+}

@@ -3,6 +3,7 @@ import json { Json }
 import ./check { check }
 import ./correction { Correction }
 import ./language { Language }
+import ./order { reorderings }
 import ./pair { Approval, Pair }
 import ./reading/directory { Directory }
 
@@ -244,6 +245,15 @@ pub fn Notice.finalize(edit self, now: Moment, directory: Directory) -> Bool {
     every pair in @pairs {
       every finding in check(pair.texts, directory) {
         finding.is_match() or (pair.approval is some(approval) and approval.has_reason_for(finding))
+      }
+    }
+  }
+
+  // Nor values in a different order.
+  claim if result {
+    every pair in @pairs {
+      every reordering in reorderings(check(pair.texts, directory)) {
+        pair.approval is some(approval) and approval.has_reason_for_order(reordering)
       }
     }
   }

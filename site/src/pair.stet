@@ -4,16 +4,19 @@ import unicode
 import ./check { check, is_conflict }
 import ./language { Both, Language }
 import ./matching { Finding }
+import ./order { Reordering, reorderings }
 import ./reading/directory { Directory }
 
-// `reason` says why the `differences` that were left are acceptable. `Pair.approve` fills those in,
-// so they're none only in an approval that was saved before the page kept them.
+// `reason` says why the `differences` that were left are acceptable, and the `orders` of values
+// that have changed places. `Pair.approve` fills those in, so the differences are none only in an
+// approval that was saved before the page kept them.
 pub data Approval {
   texts: Both,
   reviewer: Text,
   at: Moment,
   reason: Text = "",
   differences: List<Both>? = none,
+  orders: List<Both> = [],
 }
 
 // The same words can come to differ in a new way, when the official names or the reader change.
@@ -24,6 +27,14 @@ pub fn Approval.has_reason_for(self, difference: Finding) -> Bool {
   }
 
   not is_blank(@reason) and (@differences else return true).has(difference.words())
+}
+
+// A reason for something else doesn't cover an order. The oldest don't say what they were for.
+pub fn Approval.has_reason_for_order(self, reordering: Reordering) -> Bool {
+  claim if result { not is_blank(@reason) }
+  claim if result and @differences is not none { @orders.has(reordering.words) }
+
+  not is_blank(@reason) and (@differences is none or @orders.has(reordering.words))
 }
 
 // What a pair needs next.
@@ -160,17 +171,25 @@ pub fn Pair.settle(edit self, directory: Directory) {
 }
 
 // An approval isn't taken on trust, whenever it was given. It stands only while each date, time,
-// amount and percentage has its match, and it has a reason for everything else that differs.
+// amount and percentage has its match, and it has a reason for everything else that differs and for
+// any values that have changed places.
 pub spec fn Pair.stands_approved(self, directory: Directory) -> Bool {
-  @approval is some(approval) and every finding in check(@texts, directory) {
-    finding.is_match()
-      or (finding.kind() is not :date | :time | :amount | :percentage
-        and approval.has_reason_for(finding))
-  }
+  findings = check(@texts, directory)
+  @approval is some(approval)
+    and (every finding in findings {
+      finding.is_match()
+        or (finding.kind() is not :date | :time | :amount | :percentage
+          and approval.has_reason_for(finding))
+    })
+    and every reordering in reorderings(findings) { approval.has_reason_for_order(reordering) }
 }
 
 fn Pair.has_reason_for(self, difference: Finding) -> Bool {
   @approval is some(approval) and approval.has_reason_for(difference)
+}
+
+fn Pair.has_reason_for_order(self, reordering: Reordering) -> Bool {
+  @approval is some(approval) and approval.has_reason_for_order(reordering)
 }
 
 pub fn Pair.stage(self, directory: Directory) -> Stage {
@@ -185,6 +204,7 @@ pub fn Pair.stage(self, directory: Directory) -> Stage {
     _ if @is_stale(:french) => :stale(:french)
     _ if findings.any(is_conflict) => :conflicting
     _ if not findings.all(it => it.is_match() or @has_reason_for(it)) => :needs_reason
+    _ if not reorderings(findings).all(it => @has_reason_for_order(it)) => :needs_reason
     _ if @approval is not none => :approved
     (false, false) => :empty
     (true, true) => :ready
@@ -199,14 +219,16 @@ pub spec fn Pair.accepts(self, approval: Approval, directory: Directory) -> Bool
     and @is_written(:english) == @is_written(:french)
     and not @has_stale_half()
     and not findings.any(is_conflict)
-    and (findings.all(it => it.is_match()) or not is_blank(approval.reason))
+    and ((findings.all(it => it.is_match()) and reorderings(findings).is_empty())
+      or not is_blank(approval.reason))
 }
 
-// Whether it has this approval, as one of just the differences that it has now.
+// Whether it has this approval, as one of just the differences and orders that it has now.
 pub spec fn Pair.is_signed(self, approval: Approval, directory: Directory) -> Bool {
   @stands_approved(directory)
     and @approval is some(it)
-    and it == Approval { ..approval, differences: it.differences }
+    and it == Approval { ..approval, differences: it.differences, orders: it.orders }
+    and it.orders == reorderings(check(@texts, directory)).map(reordering => reordering.words)
     and it.differences is some(shown)
     and every words in shown {
       check(@texts, directory).any(finding => not finding.is_match() and finding.words() == words)
@@ -230,8 +252,14 @@ pub fn Pair.approve(edit self, approval: Approval, directory: Directory) -> Bool
 
   if not is_allowed or approval.texts != @texts { return false }
   @confirm()
-  differences = check(@texts, directory).filter(it => not it.is_match()).map(it => it.words())
-  @approval = Approval { ..approval, differences }
+  findings = check(@texts, directory)
+  differences = findings.filter(it => not it.is_match()).map(it => it.words())
+  @approval = Approval {
+    ..approval,
+    differences,
+    orders: reorderings(findings).map(it => it.words),
+  }
+
   true
 }
 

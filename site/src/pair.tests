@@ -115,6 +115,7 @@ test "an approval that was saved earlier stands only if what differs has a reaso
     ("555-0142", "555-0143"),
     ("a@example.ca", "b@example.ca"),
     ("Moncton", "Dieppe"),
+    ("$9, $5", "5 $, 9 $"),
     ("under 12", "moins de 14 ans"),
     ("Saturdays, June 5 to 26, 2027", "du 5 au 26 juin 2027"),
   ] {

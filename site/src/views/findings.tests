@@ -71,7 +71,7 @@ test "what can't be checked is left to the reviewer, with a caution" {
     "Not listed, so not compared: Harvey and Minto. Add an official name",
     "Amount: the same values come in a different order. Check that each goes with the right thing.",
   ]
-  expect not tab.is_disabled("Approve Fees")
+  expect not tab.is_disabled("Approve Affected places") and stage(tab, "Fees") == "Needs a reason"
 }
 
 test "the highlights lie under a true copy of the text" {

@@ -1,0 +1,44 @@
+// Values that match may be in another order for the sake of style, or because the fees for adults
+// and children have changed places. Only a reviewer can tell which.
+import ./check { is_conflict, must_match }
+import ./fact { Fact, Kind }
+import ./language { Both, Language }
+import ./matching { Finding }
+
+// `words` has the values of one kind as each half gives them, one to a line.
+pub data Reordering { kind: Kind, words: Both }
+
+pub fn reorderings(findings: [Finding]) -> List<Reordering> {
+  claim every kind: Kind {
+    if kind is :date | :time | :amount | :percentage | :phone | :duration | :age {
+      result.any(it => it.kind == kind) == is_reordered(findings, kind)
+    }
+  }
+
+  Kind.all
+    .filter(kind => must_match(kind) or kind is :phone | :duration | :age)
+    .filter(kind => is_reordered(findings, kind))
+    .map(kind => Reordering {
+      kind,
+      words: Both {
+        english: matched(findings, kind, :english).map(fact => fact.words).join("\n"),
+        french: matched(findings, kind, :french).map(fact => fact.words).join("\n"),
+      },
+    })
+}
+
+// A conflict has to be mended first, which may put the rest in order. A phone number that differs
+// can stay, so it mustn't hide two others that have changed places.
+fn is_reordered(findings: [Finding], kind: Kind) -> Bool {
+  not findings.any(finding => finding.kind() == kind and is_conflict(finding))
+    and matched(findings, kind, :english).map(fact => fact.value)
+      != matched(findings, kind, :french).map(fact => fact.value)
+}
+
+// The facts of one kind that have their match, in the order of their text.
+fn matched(findings: [Finding], kind: Kind, language: Language) -> List<Fact> {
+  findings
+    .filter(finding => finding.kind() == kind and finding.is_match())
+    .filter_map(finding => finding.get(language))
+    .sorted_by(fact => fact.start)
+}
