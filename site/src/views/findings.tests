@@ -427,3 +427,21 @@ test "a year, a phone number or a link is corrected to one that can be used" {
     expect tab.value("Fees in English") == mended
   }
 }
+
+test "11:59 needs its half of the day, unless it's linked to the 24-hour clock" {
+  tab = open_tab("/")
+  for french in ["Postulez avant 11 h 59", "Postulez avant 23 h 59"] {
+    expect compare(tab, "Apply by 11:59", french) == "Facts differ"
+    expect tab.is_visible("Add a.m. or p.m.") and tab.is_disabled("Approve Fees")
+  }
+
+  for (english, french) in [
+    ("by 23:59", "avant 23 h 59"),
+    ("10:30 to 14:00", "de 10 h 30 à 14 h"),
+    ("09:30 to 11:00", "de 9 h 30 à 11 h"),
+    ("10:30 to 11:30 a.m.", "de 10 h 30 à 11 h 30"),
+    ("at 12:00 noon", "à 12 h"),
+  ] {
+    expect (english, compare(tab, english, french)) == (english, "Ready for review")
+  }
+}
