@@ -313,3 +313,46 @@ test "no time that's linked to an evening's is taken for the morning" (minute: M
     == "7 p.m.; 10:30 p.m.; 7 p.m.; 1:30 a.m.; 9 a.m.; 10:30 a.m."
   expect english("Bridge 3 until 4 p.m.; from Route 3 until 4 p.m.") == "3; 4 p.m.; 3; 4 p.m."
 }
+
+type Late = Int where 10 <= it <= 12
+
+const clock_links = " to | until | till | through |–| - | and | or |, |, and | and at "
+
+test "an English time from 10:00 to 12:59 is unclear wherever 7:30 is" (
+  hour: Late,
+  minute: Minute,
+) {
+  face = "{hour}:{minute.zero_pad(2)}"
+  var frames: List<Text> = ["#", "by #.", "June 1, #", "at 9 and #", "09:00; #", "#\n14:00"]
+  for link in clock_links.split('|') {
+    for other in ["9 a.m.", "7 p.m.", "07:00 p.m.", "noon", "9:30", "11:00"] {
+      frames.push("{other}{link}#")
+    }
+
+    frames.push("#{link}12:15")
+  }
+
+  for frame in frames {
+    text = frame.replace("#", face)
+    expect (text, english(text)) == (text, english(frame.replace("#", "7:30")))
+    expect english(text).ends_with("unclear time") or english(text).starts_with("unclear time")
+  }
+}
+
+type Lates = List<Late> where 1 <= it.size <= 3
+
+test "times that are linked to one on the 24-hour clock are on it too" (
+  hours: Lates,
+  anchor: Hour,
+  place: u8,
+) {
+  if 10 <= anchor <= 12 { return }
+  var times = hours.map(hour => Time { hour, minute: 30 })
+  times.insert(Int(place) % (times.size + 1), Time { hour: anchor, minute: 15 })
+  for link in clock_links.split('|') {
+    for opening in ["", "at "] {
+      text = opening + times.map(time => "{time.hour.zero_pad(2)}:{time.minute}").join(link)
+      expect (text, values(text, :english)) == (text, times.map(time => Value.time(time)))
+    }
+  }
+}
