@@ -82,8 +82,8 @@ The rule about reasons stops in two places:
 - **Values that match in another order need a reason.** That goes for dates, times, amounts,
   percentages, phone numbers, lengths of time and ages, each among its own kind. An earlier reason
   for something else doesn't cover their order.
-- **What's ambiguous isn't guessed.** `03/04/2027`, an English `7:30`, a French `12.50 $` and a
-  weekday that doesn't fit its date match nothing. The exception is French such as `jusqu’à
+- **What's ambiguous isn't guessed.** `03/04/2027`, an English `7:30` or `11:59`, a French `12.50 $`
+  and a weekday that doesn't fit its date match nothing. The exception is French such as `jusqu’à
   4 heures`, which is a time or a length of time according to which of them the English gives.
 - **The half that's written second is the translation,** and working on it makes nothing stale.
   That ends once the pair is approved, or you write in another pair while this one has no conflict.
@@ -127,6 +127,9 @@ The rule about reasons stops in two places:
   10 a.m. A French one may still be a length of time if it goes on as one, as `2 heures avant` does.
 - **A half of the day is passed back along linked times,** as in `10:00 or 10:30 or 11 p.m.`, for
   up to 48 links.
+- **An English time from 10:00 to 12:59 needs a half of the day.** It's on the 24-hour clock only if
+  it's linked to a time that's written with a leading zero or as 13:00 or later, and has no p.m., as
+  in `09:30 to 11:00`. The links are those of a range or a list, up to 48 of them in either direction.
 - **Some lookalikes are told apart.** `in June 10%` and `in June 5,000 people` have no day, `$5 M-F`
   has no million, and `10 PM2.5 monitors` has no time. Nor has `1:10` after "ratio", "scale" or
   "échelle".

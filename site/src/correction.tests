@@ -291,7 +291,7 @@ fn styles(stated: Stated, language: Language) -> List<Text> {
       [
         "{dial}{if minute == 0 { "" } else { ":{minute.zero_pad(2)}" }} {half}.m.",
         "{dial}:{minute.zero_pad(2)}{half.upper_ascii()}M",
-        "{hour.zero_pad(2)}:{minute.zero_pad(2)}",
+        "{hour.zero_pad(2)}:{minute.zero_pad(2)}{if 10 <= hour <= 12 { " {half}m" } else { "" }}",
       ]
     }
     (:time(hour, minute), :french) => [

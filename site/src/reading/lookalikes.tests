@@ -189,7 +189,7 @@ test "a time is still one beside a pollutant or a ratio" {
     == "4 p.m.; 10; 4 p.m.; PM2.5; 9 a.m.; 5 p.m."
   expect english("9pm10pm") == "9 p.m.; 10 p.m."
   expect english("ratio 1:10 at 10:30; a ratio of 2 at 1:10 p.m.")
-    == "1; 10; 10:30 a.m.; 2; 1:10 p.m."
+    == "1; 10; unclear time; 2; 1:10 p.m."
 }
 
 test "no added name hides a date, a time or an amount that it has only the start of" {

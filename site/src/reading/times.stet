@@ -11,6 +11,7 @@ import ./numeral { Numeral }
 import ./passage { Passage, Place }
 import ./quantities { read_lone_quantity }
 import ./ranges { loose_links, range_end_start }
+import ./timetables { is_in_timetable, longest_chain }
 
 // What comes straight after the hour.
 type Marker = nothing | colon | point | o_clock | h | heures
@@ -33,7 +34,7 @@ pub fn read_time(passage: Passage, at: Place) -> Found? {
     return shifted(Found { ..try read_single(passage, next), from: at }, minutes)
   }
 
-  found = try (read_range_start(passage, at) else read_single(passage, at))
+  found = try (read_range_start(passage, at) else read_in_context(passage, at))
   (minutes, to) = read_quarters(passage, found.to) else return found
   shifted(Found { ..found, to }, minutes)
 }
@@ -87,13 +88,33 @@ fn read_single(passage: Passage, at: Place) -> Found? {
   Found { value, from: at, to: face.to }
 }
 
-// "7:30" could be morning or evening, but "07:30", "10:30" and "19:30" are on the 24-hour clock,
-// unless they go on from an evening, as in "7 p.m. to 10:30".
+// "7:30" and "10:30" could be morning or evening, but "07:30" and "19:30" are on the 24-hour clock.
 fn lacks_half(passage: Passage, face: Face) -> Bool {
-  at = face.from
-  if passage.plain(at).size == 1 { return face.hour > 0 }
-  10 <= face.hour <= 12
-    and (passage.follows(at, face_links) or passage.follows(at, "to|or"))
+  face.hour <= 12 and not passage.plain(face.from).starts_with("0")
+}
+
+// Like `read_single`, but "10:30" is on the 24-hour clock if a time that it's linked to is.
+fn read_in_context(passage: Passage, at: Place) -> Found? {
+  claim if result is some(found) { found.starts_at(passage, at) }
+
+  found = try read_single(passage, at)
+  if found.value is not :unclear(_, :no_half) { return found }
+  face = read_face(passage, at) else return found
+  is_settled = face.marker == :colon
+    and face.hour >= 10
+    and face.to == found.to
+    and not follows_evening(passage, at)
+    and is_in_timetable(passage, at)
+  if is_settled {
+    Found { value: face.on_24_hour_clock(), from: at, to: face.to }
+  } else {
+    found
+  }
+}
+
+// The end of "7 p.m. to 10:30" is seldom the morning, whatever comes next.
+fn follows_evening(passage: Passage, at: Place) -> Bool {
+  (passage.follows(at, face_links) or passage.follows(at, "to|or"))
     and (passage.follows(at - 1, "pm|p.m") or passage.follows(at - 2, "p.m"))
 }
 
@@ -246,8 +267,10 @@ fn read_range(passage: Passage, at: Place) -> (Face, Found)? {
     else => none
   }
 
+  // An English end may get its half of the day from a later time.
   end = try read_single(passage, next)
-  if end.value is :time(_) { (face, end) } else { none }
+  awaits_half = passage.language == :english and end.value is :unclear(_, :no_half)
+  if end.value is :time(_) or awaits_half { (face, end) } else { none }
 }
 
 // Reads the "9" of "9 to 5 p.m." or "de 9 à 17 h", which is a time only because of what follows.
@@ -271,9 +294,6 @@ fn on_dial(passage: Passage, time: Found) -> Value? {
   face = try read_face(passage, time.from)
   if face.hour <= 12 and read_part_of_day(passage, face) is not none { time.value } else { none }
 }
-
-// That's every half hour of a day. With no limit, a long run of times would hang the page.
-const longest_chain = 48
 
 // The words that give the half may end a chain of ranges, as in "10:00-11:00-11:30 p.m.".
 fn on_english_dial(passage: Passage, time: Found) -> Value? {
@@ -377,7 +397,7 @@ fn complete(passage: Passage, face: Face, next: Found, is_on_dial: Bool) -> Foun
   var found = Found { value: face.on_24_hour_clock(), from: face.from, to: face.to }
   needs_half = passage.language == :english
     and DialHour.of(face.hour) is not none
-    and read_single(passage, face.from)?.value is not some(:time(_))
+    and read_in_context(passage, face.from)?.value is not some(:time(_))
   if next.value is :time(time) {
     if is_on_dial or needs_half { found.value = face.last_before(time) else found.value }
   } else if needs_half {

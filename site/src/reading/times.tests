@@ -15,9 +15,9 @@ test "every minute of the day is read rightly, in every style of both languages"
       var in_english: List<Text> = [
         "{dial}:{mm} {dotted}",
         "{dial}:{mm}{capital}",
-        "{hour.zero_pad(2)}:{mm}",
         time.written(:english),
       ]
+      if not (10 <= hour <= 12) { in_english.push("{hour.zero_pad(2)}:{mm}") }
       var in_french: List<Text> = [
         "{hour} h {minute}",
         "{hour}h{mm}",
@@ -223,12 +223,13 @@ test "an hour after any other word and à is still a time" {
 test "a half of the day is passed back along a chain of up to 48 ranges" {
   expect english("10:00-11:00-11:30 p.m.") == "10 p.m.; 11 p.m.; 11:30 p.m."
   expect english("10:00 or 10:30 or 11 p.m.") == "10 p.m.; 10:30 p.m.; 11 p.m."
+  expect english("10:00 to 11:00 and 1:00 to 4 p.m.") == "10 a.m.; 11 a.m.; 1 p.m.; 4 p.m."
   expect english("10:00-19:00-11:30 p.m.") == "10 a.m.; 7 p.m.; 11:30 p.m."
 
-  // Each hour is twelve before the next, and one that's too far back is on the 24-hour clock.
+  // Each hour is twelve before the next, and one that's too far back has no half of the day.
   chain = "10 a.m.; 10 p.m.; ".repeat(24) + "11 p.m."
   expect english("10:00-".repeat(48) + "11 p.m.") == chain
-  expect english("10:00-".repeat(49) + "11 p.m.") == "10 a.m.; {chain}"
+  expect english("10:00-".repeat(49) + "11 p.m.") == "unclear time; {chain}"
 }
 
 // Each part of the day, with the hours of the 24-hour clock that people mean by it.
@@ -310,7 +311,7 @@ test "no time that's linked to an evening's is taken for the morning" (minute: M
   }
 
   expect english("7 p.m. to 22:30; 7 p.m. to 01:30; 9 a.m. to 10:30")
-    == "7 p.m.; 10:30 p.m.; 7 p.m.; 1:30 a.m.; 9 a.m.; 10:30 a.m."
+    == "7 p.m.; 10:30 p.m.; 7 p.m.; 1:30 a.m.; 9 a.m.; unclear time"
   expect english("Bridge 3 until 4 p.m.; from Route 3 until 4 p.m.") == "3; 4 p.m.; 3; 4 p.m."
 }
 
@@ -355,4 +356,13 @@ test "times that are linked to one on the 24-hour clock are on it too" (
       expect (text, values(text, :english)) == (text, times.map(time => Value.time(time)))
     }
   }
+}
+
+test "only a time that's itself on the 24-hour clock puts another on it" {
+  expect english("09:30 a.m. to 11:00; 10:30 to 14h00") == "9:30 a.m.; 11 a.m.; 10:30 a.m.; 2 p.m."
+  expect english("11:30, 07:00 p.m.; 11:30, 07:00 tonight")
+    == "unclear time; 7 p.m.; unclear time; 7 p.m."
+  expect english("7 p.m. to 10:30 or 23:00") == "7 p.m.; unclear time; 11 p.m."
+  expect english("09:00 to 12:00 in the morning") == "9 a.m.; unclear time"
+  expect english("7:30 to 14:00") == "unclear time; 2 p.m."
 }
