@@ -445,3 +445,19 @@ test "11:59 needs its half of the day, unless it's linked to the 24-hour clock" 
     expect (english, compare(tab, english, french)) == (english, "Ready for review")
   }
 }
+
+test "an hour just after \"ce soir à\" is in the evening" {
+  tab = open_tab("/")
+  for (english, french) in [
+    ("Tonight at 7 p.m.", "Ce soir à 7 h"),
+    ("This afternoon at 2 p.m.", "Cet après-midi à 2 h"),
+    ("from 8 p.m. to 6 a.m.", "de 8 h du soir à 6 h"),
+    ("from tonight until 7 a.m.", "de ce soir à 7 h du matin"),
+  ] {
+    expect (french, compare(tab, english, french)) == (french, "Ready for review")
+  }
+
+  expect compare(tab, "Today at 7 a.m.", "Ce soir à 7 h") == "Facts differ"
+  expect tab.texts(css(".difference h3")) == ["Time differs"]
+  expect tab.texts(css(".side button")) == ["Change to 7 p.m."]
+}
