@@ -366,3 +366,40 @@ test "only a time that's itself on the 24-hour clock puts another on it" {
   expect english("09:00 to 12:00 in the morning") == "9 a.m.; unclear time"
   expect english("7:30 to 14:00") == "unclear time; 2 p.m."
 }
+
+test "an hour reads the same after its part of the day as before it, unless it has its own" {
+  for part in ["ce soir", "Ce soir", "cet après-midi", "CET APRÈS-MIDI"] {
+    for hour in 0..24 {
+      for style in ["# h", "#h05", "# heures 59", "#:30", "# h et demie", "# h moins le quart"] {
+        words = style.replace("#", "{hour}")
+        text = "{part} à {words}"
+        expect (text, french(text)) == (text, french("à {words} {part}"))
+        for own in ["du matin", "du soir", "de la nuit"] {
+          expect french("de {text} {own}") == french("à {words} {own}")
+        }
+      }
+    }
+  }
+
+  expect french("ce soir à sept heures; ce soir à 7 ou 20 h") == "7 p.m.; 7 p.m.; 8 p.m."
+  expect french("ce soir à 7, 20 et 21 h") == "7 p.m.; 8 p.m.; 9 p.m."
+  expect french("ce soir à 24 h; ce soir à 5 $; le soir à 7 h") == "12 a.m.; $5; 7 a.m."
+}
+
+test "a range that starts this evening ends after it, even if that's the next morning" {
+  for start in 5..=11 {
+    for end in 1..=11 {
+      last = if end > start { "{end} p.m." } else { "{end} a.m." }
+      for first in [start, start + 12] {
+        text = "de {first} h ce soir à {end} h"
+        expect (text, french(text)) == (text, "{start} p.m.; {last}")
+      }
+    }
+  }
+
+  expect french("de 2 h 30 cet après-midi à 5 h") == "2:30 p.m.; 5 p.m."
+  expect french("de 8 h ce soir à 12 h; de minuit ce soir à 6 h")
+    == "8 p.m.; 12 a.m.; 12 a.m.; 6 a.m."
+  expect french("de ce soir à 7 h demain matin") == "7 a.m."
+  expect french("de 8 h ce soir à 9 h et demie lundi matin") == "8 p.m.; 9:30 a.m.; Monday"
+}
