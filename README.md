@@ -112,6 +112,9 @@ The rule about reasons stops in two places:
 - **A part of the day picks the hour that's in it,** so `12 h le matin` is noon, `12:00 tonight` is
   midnight and `1:30 tonight` is 1:30 a.m. An English `12 in the morning` is unclear, and so is the
   end of `7 p.m. to 10:30`.
+- **An hour just after `ce soir à` or `cet après-midi à` is in that part of the day,** unless it has
+  its own. Nor is it if it must be the next day's, as in `de 8 h ce soir à 6 h`, or before `demain` or
+  `lundi matin`.
 - **A list of days needs a word such as "du" or "les" before it, or else no word,** as at the start
   of a line or after a comma. The 10 in `route 10, 15 mars` is no day.
 - **A web address is known by its `www.`, its `://`, its path or a common ending.** A long dash
@@ -161,7 +164,8 @@ These can differ with nothing pointed out, so the reviewer has to look:
 - Short weekdays such as `Mon–Fri`, ordinals such as `first Monday`, social media handles, time zones
   that aren't official names, and currencies other than dollars and euros.
 - Words that change a value from outside it, as in `minus 5%`, `quarter before 5 p.m.`, `17 h moins
-  quart`, `ce soir à 7 h` and `10:30 (p.m.)`. So can the small letter in `$2 m`.
+  quart` and `demain soir à 7 h`. So can the small letter in `$2 m`, and the second hour of `ce soir à
+  7 h et 9 h`.
 - The order of the numbers in `03/04`, and the part of an e-mail address before an apostrophe.
 
 These are misread, and have to be reworded:

@@ -35,6 +35,15 @@ pub fn read_day_part(passage: Passage, at: Place) -> (DayPart, Int)? {
   none
 }
 
+// The two wordings that put a part before its hour. Returns where the one that ends here starts.
+pub fn read_leading_part(passage: Passage, at: Place) -> (DayPart, Place)? {
+  for (part, words, length) in [(DayPart.evening, "ce soir a", 3), (:afternoon, "cet apres-midi a", 5)] {
+    if passage.after(at - length, words) == at { return (part, at - length) }
+  }
+
+  none
+}
+
 // The hours of the 24-hour clock that an hour could stand for in this part of the day.
 pub fn DayPart.hours(self, written: Size) -> List<Hour> {
   var hours = List<Hour>()

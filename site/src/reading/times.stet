@@ -5,7 +5,7 @@ import ../fact { Quantity, Value }
 import ../language { Language }
 import ./counts { read_count }
 import ./date_parts { read_full_month }
-import ./day_parts { DayPart, read_day_part }
+import ./day_parts { DayPart, read_day_part, read_leading_part }
 import ./found { Found }
 import ./numeral { Numeral }
 import ./passage { Passage, Place }
@@ -82,7 +82,7 @@ fn read_single(passage: Passage, at: Place) -> Found? {
     :o_clock => :unclear(:time, :no_half)
     :colon if passage.language == :english and lacks_half(passage, face) =>
       :unclear(:time, :no_half)
-    :colon => face.on_24_hour_clock()
+    :colon => with_leading_part(passage, face)
   }
 
   Found { value, from: at, to: face.to }
@@ -198,6 +198,45 @@ fn read_part_of_day(passage: Passage, face: Face) -> Found? {
   if may_be_length { Found { ..found, other_reading: face.as_duration() } } else { found }
 }
 
+// Reads an hour that has no part of the day after it. That's on the 24-hour clock, unless one comes
+// before it, as in "ce soir à 7 h".
+fn with_leading_part(passage: Passage, face: Face) -> Value {
+  (part, start) = read_leading_part(passage, face.from) else return face.on_24_hour_clock()
+  value = face.in_part(part, :french)
+  is_next_day = names_next_day(passage, face)
+    or (value is :time(end)
+      and time_before(passage, start) is some(first)
+      and is_overnight(first, end))
+  if is_next_day or face.hour >= 24 { face.on_24_hour_clock() } else { value }
+}
+
+// Whether the hour goes on as in "de ce soir à 7 h demain" or "à 7 h lundi matin".
+fn names_next_day(passage: Passage, face: Face) -> Bool {
+  end = read_quarters(passage, face.to)?.1 else face.to
+  passage.starts(end, "demain|le lendemain|matin")
+    or (passage.has(end, :word) and passage.plain(end + 1) == "matin")
+}
+
+// The time that the part of the day here follows, as in "de 8 h ce soir".
+fn time_before(passage: Passage, part_at: Place) -> Time? {
+  if passage.follows(part_at, "minuit") { return Time { hour: 0, minute: 0 } }
+
+  // The longest is about "vingt-trois heures moins le quart".
+  for at in part_at - 7..part_at {
+    face = read_face(passage, at) else continue
+    found = read_part_of_day(passage, face) else continue
+    if face.marker != :nothing and found.to > part_at and found.value is :time(time) { return time }
+  }
+
+  none
+}
+
+// "De 8 h ce soir à 6 h" can't end this evening. Midnight comes last, so both count from noon.
+fn is_overnight(first: Time, end: Time) -> Bool {
+  (from, to) = (first.plus(12 * 60), end.plus(12 * 60))
+  (to.hour, to.minute) <= (from.hour, from.minute)
+}
+
 const duration_leads = "pendant|durant|sous|en|dans|dans les|toutes les|premieres|prochaines|"
   + "delai de|duree de|periode de|preavis de|plus de|moins de|au moins|maximum de|minimum de"
 
@@ -232,7 +271,7 @@ fn follows_limit(passage: Passage, at: Place) -> Bool {
 // French says "4 heures" for both 4 a.m. and four hours. Where the words round it don't settle
 // which, this gives the likelier reading and notes the other.
 fn read_french_hour(passage: Passage, face: Face) -> Found? {
-  found = Found { value: face.on_24_hour_clock(), from: face.from, to: face.to }
+  found = Found { value: with_leading_part(passage, face), from: face.from, to: face.to }
   if face.minute is not none { return found }
   if face.hour > 24 or passage.starts(face.to, "sur 24") { return none }
   if is_appointment(passage, face) { return found }
@@ -278,7 +317,7 @@ fn read_range_start(passage: Passage, at: Place) -> Found? {
   claim if result is some(found) { found.starts_at(passage, at) }
 
   (face, end) = try read_range(passage, at)
-  found = Found { value: face.on_24_hour_clock(), from: at, to: face.to }
+  found = Found { value: with_leading_part(passage, face), from: at, to: face.to }
   if on_dial(passage, end) is some(:time(end_time)) and face.last_before(end_time) is some(value) {
     return Found { ..found, value }
   }
@@ -394,7 +433,7 @@ fn complete(passage: Passage, face: Face, next: Found, is_on_dial: Bool) -> Foun
   claim if result is some(found) { found.from == face.from and found.to == face.to }
 
   if face.hour > 24 { return none }
-  var found = Found { value: face.on_24_hour_clock(), from: face.from, to: face.to }
+  var found = Found { value: with_leading_part(passage, face), from: face.from, to: face.to }
   needs_half = passage.language == :english
     and DialHour.of(face.hour) is not none
     and read_in_context(passage, face.from)?.value is not some(:time(_))

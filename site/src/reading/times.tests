@@ -401,5 +401,6 @@ test "a range that starts this evening ends after it, even if that's the next mo
   expect french("de 8 h ce soir à 12 h; de minuit ce soir à 6 h")
     == "8 p.m.; 12 a.m.; 12 a.m.; 6 a.m."
   expect french("de ce soir à 7 h demain matin") == "7 a.m."
+  expect french("de 18 h ce soir à 7 h demain") == "6 p.m.; 7 a.m."
   expect french("de 8 h ce soir à 9 h et demie lundi matin") == "8 p.m.; 9:30 a.m.; Monday"
 }
