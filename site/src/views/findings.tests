@@ -461,3 +461,26 @@ test "an hour just after \"ce soir à\" is in the evening" {
   expect tab.texts(css(".difference h3")) == ["Time differs"]
   expect tab.texts(css(".side button")) == ["Change to 7 p.m."]
 }
+
+test "a time zone that differs or is missing needs a reason" {
+  tab = open_tab("/")
+  for (english, french) in [
+    ("at 4 p.m. EST", "à 16 h HNP"),
+    ("at 4 p.m. EST", "à 16 h"),
+    ("at 2 p.m. Atlantic Standard Time", "à 14 h, heure avancée de l’Atlantique"),
+  ] {
+    expect (french, compare(tab, english, french)) == (french, "Needs a reason")
+  }
+
+  expect tab.texts(css(".difference h3")) == ["Time zone differs"]
+  tab.click("Change to HNA")
+  expect tab.value("Fees in French") == "à 14 h, HNA" and stage(tab, "Fees") == "Ready for review"
+
+  for (english, french) in [
+    ("at 4 p.m. EST", "à 16 h HNE"),
+    ("at 2 p.m. AST", "à 14 h (heure normale de l’Atlantique)"),
+    ("$50 plus PST", "50 $ plus la TVP"),
+  ] {
+    expect (french, compare(tab, english, french)) == (french, "Ready for review")
+  }
+}
