@@ -52,7 +52,7 @@ can't be read, the page says so, and the next change moves it to the key `cabine
 | A one-click correction replaces the whole fact | It puts the other half's fact, or an official name, in place of the words that were found. However those were read, nothing else in either half changes, except that a period isn't doubled. A click is dropped if either half has changed since it was offered. | That the words which were found are the whole fact, and that the new ones say the value. Generated dates, times, prices, file numbers, phone numbers and links are compared with text that's written without the page's code. |
 | Every fact that matched before a correction still matches after it, with the same value | This is checked on every click, by comparing the halves again with the same reader. It's proved that a click which fails the check changes nothing. | That a correction which is offered passes that check, since offering one may skip it. Every correction is tried of generated phrases whose facts share a scale, a currency, a unit, a year or a half of the day. |
 | Editing either half withdraws the pair's approval | An approval is only ever of the two texts that are there now. An edit or a correction withdraws it, and leaves the other pairs alone. Only approving gives one. | That each field and button calls the right rule, and what two tabs do to each other, even when one hasn't heard of the other's change. |
-| A contact, a name, an age or a day that differs needs a reason | A pair stands approved just when it has an approval, no conflict, and a reason that was given for each difference that's found now. A notice is finalized only if all five do, by the names that are saved. Changing those withdraws the approval of each draft's pair whose findings it changes. | Finding the differences, and that the badges and the count show which pairs stand approved. |
+| A contact, a name, a time zone, an age or a day that differs needs a reason | A pair stands approved just when it has an approval, no conflict, and a reason that was given for each difference that's found now. A notice is finalized only if all five do, by the names that are saved. Changing those withdraws the approval of each draft's pair whose findings it changes. | Finding the differences, and that the badges and the count show which pairs stand approved. |
 | Values in a different order need a reason | A pair stands approved, and a draft is finalized, only with a reason that was given for each order that's found to differ. | Finding that the order differs, with drawn values of each kind in every order. |
 | Stale translations are tracked | Rewording one half of an approved pair makes the other stale. It stays stale when a fact of either half is corrected with a click, or the first half is reworded again, unless that undoes the change or empties the half. Only writing, correcting and confirming change which halves are stale, and that covers methods that are added later. A stale pair can't be approved. | When a half goes stale before the first approval. |
 | Neither notice can be finalized alone | The two are finalized just when all five pairs stand approved. At that moment no half is missing or stale, and every date, time, amount and percentage that was found has its match. An edition exists only of a final notice, and has the approved words of the same sections in both languages. | The file, the copied text and the preview that are made from the edition, and that a half of only invisible characters counts as missing. |
@@ -75,13 +75,14 @@ The rule about reasons stops in two places:
 ## What the brief left open
 
 - **Dates, times, amounts and percentages have to match** before a pair is approved. Contacts, names,
-  days that repeat, ages and other numbers may differ if the reviewer says why, since each language
-  may have its own phone line. One reason covers the differences that the pair has at the time.
+  time zones, days that repeat, ages and other numbers may differ if the reviewer says why, since each
+  language may have its own phone line. One reason covers the differences that the pair has at the
+  time.
 - **Each mention needs its own match.** Identical halves and places that aren't listed get a caution,
   which doesn't hold up an approval.
-- **Values that match in another order need a reason.** That goes for dates, times, amounts,
-  percentages, phone numbers, lengths of time and ages, each among its own kind. An earlier reason
-  for something else doesn't cover their order.
+- **Values that match in another order need a reason.** That goes for dates, times, time zones,
+  amounts, percentages, phone numbers, lengths of time and ages, each among its own kind. An earlier
+  reason for something else doesn't cover their order.
 - **What's ambiguous isn't guessed.** `03/04/2027`, an English `7:30` or `11:59`, a French `12.50 $`
   and a weekday that doesn't fit its date match nothing. The exception is French such as `jusqu’à
   4 heures`, which is a time or a length of time according to which of them the English gives.
@@ -115,6 +116,10 @@ The rule about reasons stops in two places:
 - **An hour just after `ce soir à` or `cet après-midi à` is in that part of the day,** unless it has
   its own. Nor is it if it must be the next day's, as in `de 8 h ce soir à 6 h`, or before `demain` or
   `lundi matin`.
+- **A time zone is read just after a time,** with or without a comma or brackets. Each of Canada's six
+  is three zones: standard, daylight and plain, as in `AST`, `ADT` and `Atlantic Time`. An
+  abbreviation has to be in capitals, and matches its full form. One that's left in the other language
+  is unclear. The `AT` in `7 P.M. AT CITY HALL` is a word.
 - **A list of days needs a word such as "du" or "les" before it, or else no word,** as at the start
   of a line or after a comma. The 10 in `route 10, 15 mars` is no day.
 - **A web address is known by its `www.`, its `://`, its path or a common ending.** A long dash
@@ -161,8 +166,10 @@ gazetteer. A reviewer's name is a label, and not a sign-in.
 
 These can differ with nothing pointed out, so the reviewer has to look:
 
-- Short weekdays such as `Mon–Fri`, ordinals such as `first Monday`, social media handles, time zones
-  that aren't official names, and currencies other than dollars and euros.
+- Short weekdays such as `Mon–Fri`, ordinals such as `first Monday`, social media handles, and
+  currencies other than dollars and euros.
+- A time zone that's foreign, that has no "Time", as in `4 p.m. Eastern`, or that's neither just after
+  a time nor an official name.
 - Words that change a value from outside it, as in `minus 5%`, `quarter before 5 p.m.`, `17 h moins
   quart` and `demain soir à 7 h`. So can the small letter in `$2 m`, and the second hour of `ce soir à
   7 h et 9 h`.

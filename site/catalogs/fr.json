@@ -9,7 +9,7 @@
   "site/src/words.Say.half: {section} in {language, select, english {English} other {French}}": "{section} en {language, select, english {anglais} other {français}}",
   "site/src/words.Say.untitled: Untitled notice": "Avis sans titre",
   "site/src/words.Say.matching_facts: Facts that match": "Faits concordants",
-  "site/src/words.Say.kind: {kind, select, date {Date} day_or_month {Day or month} time {Time} amount {Amount} percentage {Percentage} duration {Length of time} age {Age} measure {Measurement} phone {Phone number} email {E-mail address} link {Web address} postal_code {Postal code} reference {Reference} name {Official name} other {Number}}": "{kind, select, date {Date} day_or_month {Jour ou mois} time {Heure} amount {Montant} percentage {Pourcentage} duration {Durée} age {Âge} measure {Mesure} phone {Numéro de téléphone} email {Adresse courriel} link {Adresse Web} postal_code {Code postal} reference {Référence} name {Nom officiel} other {Nombre}}",
+  "site/src/words.Say.kind: {kind, select, date {Date} day_or_month {Day or month} time {Time} time_zone {Time zone} amount {Amount} percentage {Percentage} duration {Length of time} age {Age} measure {Measurement} phone {Phone number} email {E-mail address} link {Web address} postal_code {Postal code} reference {Reference} name {Official name} other {Number}}": "{kind, select, date {Date} day_or_month {Jour ou mois} time {Heure} time_zone {Fuseau horaire} amount {Montant} percentage {Pourcentage} duration {Durée} age {Âge} measure {Mesure} phone {Numéro de téléphone} email {Adresse courriel} link {Adresse Web} postal_code {Code postal} reference {Référence} name {Nom officiel} other {Nombre}}",
   "site/src/words.Say.differs: {kind} differs": "{kind} : les versions diffèrent",
   "site/src/words.Say.unclear: {kind} needs a look": "{kind} à vérifier",
   "site/src/words.Say.only_in: {kind} only in {language, select, english {English} other {French}}": "{kind} en {language, select, english {anglais} other {français}} seulement",

@@ -55,7 +55,7 @@ pub fn propose(
 
   fact = try finding.get(language)
   (value, words) = match fact.value {
-    :unclear(_, :untranslated(name)) => (Value.name(name), Text(name.get(language)))
+    :unclear(_, :untranslated(name)) => (Value.named(name), Text(name.get(language)))
     else => {
       other = try finding.get(language.other())
       (other.value, try other.written(language))

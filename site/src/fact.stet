@@ -3,6 +3,7 @@ import ./calendar { Date, Month, Weekday }
 import ./clock { Time }
 import ./language { Both, Language }
 import ./reading/numeral { Numeral }
+import ./time_zones { zones }
 import ./unit { Unit }
 
 // Two facts that differ are shown side by side only if they're of one kind.
@@ -10,6 +11,7 @@ pub type Kind =
   | date
   | day_or_month
   | time
+  | time_zone
   | amount
   | percentage
   | duration
@@ -40,6 +42,7 @@ pub type Value =
   | month(Month, year: Int?)
   | weekday(Weekday)
   | time(Time)
+  | time_zone(name: Both)
   | quantity(Quantity)
   | age(years: Numeral)
   | phone(number: Text, extension: Text?)
@@ -92,11 +95,20 @@ pub fn Fact.written(self, language: Language) -> Text? {
   }
 }
 
+// What an official name stands for, which may be a time zone. It's unclear in the other language.
+pub fn Value.named(name: Both, is_foreign: Bool = false) -> Value {
+  claim result is :name(_) | :time_zone(_) | :unclear(:name | :time_zone, _)
+
+  value: Value = if zones.any(zone => zone.name == name) { :time_zone(name) } else { :name(name) }
+  if is_foreign { :unclear(value.kind(), :untranslated(name)) } else { value }
+}
+
 pub fn Value.kind(self) -> Kind {
   match self {
     :date(_) | :month(_, some(_)) => :date
     :month(_, none) | :weekday(_) => :day_or_month
     :time(_) => :time
+    :time_zone(_) => :time_zone
     :quantity(quantity) => quantity.unit.kind
     :age(_) => :age
     :phone(_, _) => :phone
@@ -125,7 +137,7 @@ pub fn Value.written(self, language: Language) -> Text? {
     :phone(number, some(extension)) =>
       "{number}, {if language == :english { "ext." } else { "poste" }} {extension}"
     :phone(text, none) | :email(text) | :link(text) | :postal_code(text) | :reference(text) => text
-    :name(name) => name.get(language)
+    :name(name) | :time_zone(name) => name.get(language)
     :unclear(_, _) => none
   }
 }

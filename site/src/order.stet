@@ -10,13 +10,13 @@ pub data Reordering { kind: Kind, words: Both }
 
 pub fn reorderings(findings: [Finding]) -> List<Reordering> {
   claim every kind: Kind {
-    if kind is :date | :time | :amount | :percentage | :phone | :duration | :age {
+    if kind is :date | :time | :time_zone | :amount | :percentage | :phone | :duration | :age {
       result.any(it => it.kind == kind) == is_reordered(findings, kind)
     }
   }
 
   Kind.all
-    .filter(kind => must_match(kind) or kind is :phone | :duration | :age)
+    .filter(kind => must_match(kind) or kind is :time_zone | :phone | :duration | :age)
     .filter(kind => is_reordered(findings, kind))
     .map(kind => Reordering {
       kind,

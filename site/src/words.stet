@@ -17,7 +17,7 @@ pub table Say                               | text: Literal? {
   half(section: Text, language: Language)   | `{section} in {language, select, english {English} other {French}}`
   untitled                                  | `Untitled notice`
   matching_facts                            | `Facts that match`
-  kind(kind: Kind)                          | `{kind, select, date {Date} day_or_month {Day or month} time {Time} amount {Amount} percentage {Percentage} duration {Length of time} age {Age} measure {Measurement} phone {Phone number} email {E-mail address} link {Web address} postal_code {Postal code} reference {Reference} name {Official name} other {Number}}`
+  kind(kind: Kind)                          | `{kind, select, date {Date} day_or_month {Day or month} time {Time} time_zone {Time zone} amount {Amount} percentage {Percentage} duration {Length of time} age {Age} measure {Measurement} phone {Phone number} email {E-mail address} link {Web address} postal_code {Postal code} reference {Reference} name {Official name} other {Number}}`
   differs(kind: Text)                       | `{kind} differs`
   unclear(kind: Text)                       | `{kind} needs a look`
   only_in(kind: Text, language: Language)   | `{kind} only in {language, select, english {English} other {French}}`

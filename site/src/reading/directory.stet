@@ -39,7 +39,9 @@ fn Directory.add(edit self, text: Str, language: Language?, name: Both) {
 // Whether the whole text already means some name in this language.
 pub fn Directory.has(self, text: Str, language: Language) -> Bool {
   passage = Passage(text, language)
-  @read_name(passage, 0) is some(Found { value: :name(_), to, .. }) and to == passage.size()
+  @read_name(passage, 0) is some(found)
+    and found.value is not :unclear(_, _)
+    and found.to == passage.size()
 }
 
 // The longest name wins, so that the Saint John River isn't taken for the city.
@@ -48,14 +50,9 @@ pub fn Directory.read_name(self, passage: Passage, at: Size) -> Found? {
 
   (try @by_first_word.get(passage.plain(at)))
     .filter_map(spelling => {
+      to = try passage.after_phrase(at, spelling.phrase)
       is_foreign = spelling.language == passage.language.other()
-      value: Value = if is_foreign {
-        :unclear(:name, :untranslated(spelling.name))
-      } else {
-        :name(spelling.name)
-      }
-
-      Found { value, from: at, to: try passage.after_phrase(at, spelling.phrase) }
+      Found { value: Value.named(spelling.name, is_foreign: is_foreign), from: at, to }
     })
-    .max_by(found => (found.to, found.value is :name(_)))
+    .max_by(found => (found.to, found.value is not :unclear(_, _)))
 }

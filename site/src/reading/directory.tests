@@ -5,7 +5,7 @@ import ./reader { read_facts }
 test "every listed name is read as itself in both languages" {
   for name in official_names {
     for language in Language.all {
-      expect facts_in(name.get(language), language).map(fact => fact.value) == [:name(name)]
+      expect facts_in(name.get(language), language).map(fact => fact.value) == [Value.named(name)]
     }
   }
 }

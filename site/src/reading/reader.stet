@@ -12,6 +12,7 @@ import ./quantities { read_quantity }
 import ./references { read_reference }
 import ./times { read_time, read_time_list }
 import ./wrapping { is_scale }
+import ./zones { read_zone, zone_start }
 
 // The facts are in the order of the text, and don't overlap.
 pub fn read_facts(text: Str, language: Language, directory: Directory) -> List<Fact> {
@@ -25,7 +26,9 @@ pub fn read_facts(text: Str, language: Language, directory: Directory) -> List<F
     invariant 0 <= at <= passage.size() and every found in all_found { found.is_within(passage, 0) }
     decreases passage.size() - at
 
-    found_here = read_at(passage, at, directory)
+    follows_time =
+      all_found.last() is some(last) and may_be_time(last) and zone_start(passage, last.to) == at
+    found_here = read_at(passage, at, directory, follows_time)
     at = found_here.last()?.to else at + 1
     all_found.append(found_here)
   }
@@ -43,17 +46,24 @@ pub fn read_facts(text: Str, language: Language, directory: Directory) -> List<F
   })
 }
 
+fn may_be_time(found: Found) -> Bool {
+  found.value.kind() == :time or found.other_reading?.kind() == :time
+}
+
 // The readers that know the most about what they're looking for go first.
-fn read_at(passage: Passage, at: Place, directory: Directory) -> List<Found> {
+fn read_at(passage: Passage, at: Place, directory: Directory, follows_time: Bool) -> List<Found> {
   claim every found in result { found.is_within(passage, at) }
   proved require passage.holds(at, at + 1)
 
   if read_contact(passage, at) is some(contact) { return [contact] }
-  if directory.read_name(passage, at) is some(name) and not cuts_value(passage, name) {
+  zone = if follows_time { read_zone(passage, at) } else { none }
+  if directory.read_name(passage, at) is some(name)
+      and name.to > (zone?.to else at)
+      and not cuts_value(passage, name) {
     return [name]
   }
 
-  read_values(passage, at)
+  if zone is some(found) { [found] } else { read_values(passage, at) }
 }
 
 // Whether a name ends inside a date, a time or an amount, as "Pier 2" does in "pier 2 p.m.". It

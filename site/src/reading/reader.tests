@@ -9,7 +9,7 @@ const pieces: List<Text> = [
   "limité", "under", "+", "ans", "Saturdays", "every", "December 1", "0000-01-30", "9999-12-31",
   "10:00", "\u{301}", "from", "until", "tonight", "du soir", "le matin", "et demi", "⅓", "²", "m",
   "K",
-  "—", "ly", "quinze", "a quarter", "É.-U.", "ce soir à", "09:30",
+  "—", "ly", "quinze", "a quarter", "É.-U.", "ce soir à", "09:30", "EST", "HA", "heure de l’Est",
 ]
 
 test "no digit is overlooked, and no facts overlap" (

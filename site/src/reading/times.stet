@@ -12,6 +12,7 @@ import ./passage { Passage, Place }
 import ./quantities { read_lone_quantity }
 import ./ranges { loose_links, range_end_start }
 import ./timetables { is_in_timetable, longest_chain }
+import ./zones { read_zone }
 
 // What comes straight after the hour.
 type Marker = nothing | colon | point | o_clock | h | heures
@@ -163,6 +164,12 @@ fn read_french_minutes(passage: Passage, at: Place) -> (Int, Int)? {
 
   if passage.language == :english and not passage.follows(at, "h") { return none }
   if passage.is_apart(at) { return none }
+
+  // The zones in "16 h 30 HA" and "16 h 30 heure de l'Est" aren't hectares or hours.
+  if passage.number(at, 1, 2) is some(minutes) and read_zone(passage, at + 1) is not none {
+    return (minutes, at + 1)
+  }
+
   found = try read_lone_quantity(passage, at)
   if read_full_month(passage, found.to) is not none { return none }
   :quantity(Quantity { size, unit: :bare | :minutes, is_negative: false }) =

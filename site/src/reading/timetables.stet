@@ -2,6 +2,7 @@
 import ./day_parts { read_day_part }
 import ./passage { Passage, Place }
 import ./ranges { loose_links }
+import ./zones { skip_zone }
 
 // That's every half hour of a day. With no limit, a long run of times would hang the page.
 pub const longest_chain = 48
@@ -39,14 +40,18 @@ const links = loose_links + "|to|and|or"
 
 fn next_time(passage: Passage, at: Place) -> Place? {
   end = passage.skip(at + 3, "a.m.|a.m|am")
+  linked_time(passage, end) else linked_time(passage, skip_zone(passage, end))
+}
+
+fn linked_time(passage: Passage, end: Place) -> Place? {
   link_end = passage.skip(passage.skip(end, ","), links)
   next = passage.skip(link_end, "at")
   if link_end > end and read_hour(passage, next) is not none { next } else { none }
 }
 
-// The most that can come between two is "a.m., and at".
+// The most that can come between two is about "a.m. (Atlantic Daylight Saving Time), and at".
 fn previous_time(passage: Passage, at: Place) -> Place? {
-  for earlier in reverse at - 10..at - 3 {
+  for earlier in reverse at - 16..at - 3 {
     if read_hour(passage, earlier) is not none and next_time(passage, earlier) == at {
       return earlier
     }

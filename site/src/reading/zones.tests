@@ -80,6 +80,7 @@ test "letters that aren't in capitals, or after a time, or that go on as words, 
     == "4 p.m.; 4 p.m.; 4 p.m."
   expect english("7 P.M. AT CITY HALL; 7 P.M. AT 12 MAIN; 7 p.m. PT12; 7 p.m. PT@example.ca")
     == "7 p.m.; 7 p.m.; 12; 7 p.m.; PT12; 7 p.m.; pt@example.ca"
+  expect english("5 p.m., HR office; NOON HAT PARADE") == "5 p.m.; 12 p.m."
   expect french("16 h est la limite; 16 H EST LA LIMITE; 14 H ET À 16 H; 50 $ HT")
     == "4 p.m.; 4 p.m.; 2 p.m.; 4 p.m.; $50"
 }
