@@ -484,3 +484,17 @@ test "a time zone that differs or is missing needs a reason" {
     expect (french, compare(tab, english, french)) == (french, "Ready for review")
   }
 }
+
+test "short weekdays in a range are compared as the full ones are" {
+  tab = open_tab("/")
+  expect compare(tab, "Open Mon–Fri", "Ouvert du lun. au sam.") == "Needs a reason"
+  expect compare(tab, "Open Mon–Fri", "Ouvert du lundi au vendredi") == "Ready for review"
+  expect tab.texts(css(".matches li")) == ["Mon = lundi", "Fri = vendredi"]
+  expect compare(
+    tab,
+    "Mon.–Fri., May 3–June 30, 2027",
+    "du lundi au vendredi, du 3 mai au 30 juin 2027",
+  ) == "Ready for review"
+  expect compare(tab, "We sat in the sun", "Assis au bord de la mer") == "Ready for review"
+  expect tab.count(css("#pair-fees mark")) == 0
+}
