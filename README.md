@@ -126,6 +126,8 @@ The rule about reasons stops in two places:
   ends it.
 - **Linked dates share their year,** with or without a comma before "to" or "au". `15th day of March`
   and `15e jour de mars` are dates. A list of weekdays goes in order with as many days after it.
+- **Two or more short weekdays in a range or a list are read as the full ones are,** with or without
+  their periods, as in `Mon–Fri` and `lun., mer. et ven.` A lone one is no fact.
 - **Days that repeat are facts of their own,** as in `Saturdays, June 1 to 30, 2027`. Each needs
   its match, and none is checked against the calendar. They stand just before a range of dates,
   joined by "to", "through", "until", "au" or a dash, that ends seven days or more after it starts.
@@ -166,8 +168,8 @@ gazetteer. A reviewer's name is a label, and not a sign-in.
 
 These can differ with nothing pointed out, so the reviewer has to look:
 
-- Short weekdays such as `Mon–Fri`, ordinals such as `first Monday`, social media handles, and
-  currencies other than dollars and euros.
+- A lone short weekday, as in `Mon., June 7 to Fri., June 11`, ordinals such as `first Monday`, social
+  media handles, and currencies other than dollars and euros.
 - A time zone that's foreign, that has no "Time", as in `4 p.m. Eastern`, or that's neither just after
   a time nor an official name.
 - Words that change a value from outside it, as in `minus 5%`, `quarter before 5 p.m.`, `17 h moins

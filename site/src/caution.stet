@@ -6,8 +6,8 @@ import ./marking { pieces }
 import ./matching { Finding }
 import ./notice { Section }
 import ./order { reorderings }
-import ./reading/date_parts { read_weekday }
 import ./reading/passage { Passage }
+import ./reading/weekdays { read_weekday }
 
 pub type Caution = reordered(Kind) | same_words | unlisted(names: List<Text>)
 

@@ -1,20 +1,11 @@
 // Reads the pieces that a date is made of.
 import text_search
-import ../calendar { Day, Month, Weekday, Year }
+import ../calendar { Day, Month, Year }
 import ./passage { Passage, Place }
 import ./quantities { read_lone_quantity }
 import ./times { read_time }
 
 // Each reader returns what it found, and where that ends.
-pub fn read_weekday(passage: Passage, at: Place) -> (Weekday, Int)? {
-  claim if result is some((_, end)) { passage.holds(at, end) }
-
-  word = passage.plain(at).trim_suffix("s")
-  weekday =
-    try Weekday.all.first_where(day => word.equals_no_case_ascii(day.written(passage.language)))
-  (weekday, at + 1)
-}
-
 pub fn read_month(passage: Passage, at: Place) -> (Month, Int)? {
   claim if result is some((_, end)) { passage.holds(at, end) }
 

@@ -2,10 +2,11 @@
 // 2027".
 import ../calendar { Date, Day, Month, Weekday, Year }
 import ../fact { Value }
-import ./date_parts { read_day, read_full_month, read_month, read_weekday, read_year, stands_alone }
+import ./date_parts { read_day, read_full_month, read_month, read_year, stands_alone }
 import ./found { Found }
 import ./passage { Passage, Place }
 import ./ranges { is_labelled }
+import ./weekdays { follows_weekday, read_weekday }
 
 // One day in a list of them, which may leave its month and its year to its neighbours.
 // It starts at `from` with its weekday, if it has one, and the rest starts at `date_from`.
@@ -44,7 +45,7 @@ const range_links = "to|through|until|au|jusqu'au|-"
 const links = range_links + "|and|or|et|ou|,"
 
 // A comma is a link by itself, and makes no difference before another.
-fn after_link(passage: Passage, at: Place) -> Int? {
+pub fn after_link(passage: Passage, at: Place) -> Int? {
   passage.after(passage.skip(at, ","), links) else passage.after(at, ",")
 }
 
@@ -55,7 +56,7 @@ pub fn read_dates(passage: Passage, at: Size) -> List<Found> {
 
   var mentions = read_mentions(passage, at)
   mark_repeating(passage, edit mentions)
-  mentions.flat_map(mention => mention.facts()).sorted_by(found => found.from)
+  mentions.flat_map(mention => mention.facts(passage)).sorted_by(found => found.from)
 }
 
 // Reads linked days, as far as one that has a year.
@@ -102,8 +103,8 @@ fn read_weekday_list(passage: Passage, at: Size) -> List<Mention>? {
   first = read_opening(passage, at)
   if first.weekday is none { return none }
 
-  // A list is counted from its first weekday. The longest link is ", jusqu'au".
-  for earlier in first.from - 5..first.from {
+  // A list is counted from its first weekday. The longest link is "., jusqu'au".
+  for earlier in first.from - 6..first.from {
     if next_weekday(passage, earlier)?.from == first.from { return none }
   }
 
@@ -329,16 +330,9 @@ fn mark_repeating(passage: Passage, edit mentions: List<Mention>) {
 
 // Whether the weekday here is plural, follows "every", or is the last of several.
 fn may_repeat(passage: Passage, at: Size) -> Bool {
-  if passage.plain(at).ends_with("s") or passage.follows(at, "every|each|chaque") { return true }
-
-  // The longest way to join two is ", jusqu'au le".
-  for earlier in at - 6..at {
-    (_, end) = read_weekday(passage, earlier) else continue
-    next = passage.skip(after_link(passage, end) else end, "&|/|thru|a|jusqu'a")
-    if passage.skip(next, "on|le") == at { return true }
-  }
-
-  false
+  passage.plain(at).ends_with("s")
+    or passage.follows(at, "every|each|chaque")
+    or follows_weekday(passage, at)
 }
 
 // If a day starts a range, returns its last day. `next` is the day that was read with it.
@@ -359,14 +353,14 @@ fn Mention.date(self) -> Date {
 
 // With a year, a weekday can be checked against the calendar. Without one, or if it repeats, it's a
 // fact of its own.
-fn Mention.facts(self) -> List<Found> {
+fn Mention.facts(self, passage: Passage) -> List<Found> {
   proved require @month is not none and @from < @to
 
   date = @date()
   found = Found { value: checked(date), from: @date_from, to: @to }
-  weekday = @weekday else return [found]
+  (weekday, weekday_end) = read_weekday(passage, @from) else return [found]
   actual = (if @repeats { none } else { date.weekday() })
-    else return [Found { value: :weekday(weekday), from: @from, to: @from + 1 }, found]
+    else return [Found { value: :weekday(weekday), from: @from, to: weekday_end }, found]
   value: Value = if weekday == actual {
     :date(date)
   } else {
