@@ -498,3 +498,12 @@ test "short weekdays in a range are compared as the full ones are" {
   expect compare(tab, "We sat in the sun", "Assis au bord de la mer") == "Ready for review"
   expect tab.count(css("#pair-fees mark")) == 0
 }
+
+test "a plural weekday is checked against every date of its list" {
+  tab = open_tab("/")
+  expect compare(tab, "Wednesdays, June 2, 9 and 17, 2027", "les mercredis 2, 9 et 17 juin 2027")
+    == "Facts differ"
+  expect tab.texts(css(".reading")) == ["That date is a Thursday.", "That date is a Thursday."]
+  expect compare(tab, "Wednesdays, June 2, 9 and 16, 2027", "les mercredis 2, 9 et 16 juin 2027")
+    == "Ready for review"
+}
