@@ -386,3 +386,50 @@ test "a number that names something, or counts a list's items, is no day" {
   expect french("reporte le formulaire 3 au 15 mars") == "3; March 15"
   expect english("3 to 5 March 2027") == "March 3, 2027; March 5, 2027"
 }
+
+type Slip = Int where 0 <= it <= 1
+type Slips = List<Slip> where 1 <= it.size <= 4
+
+test "a plural weekday makes each listed date unclear that falls on another day" (
+  start: Start,
+  slips: Slips,
+) {
+  var days: List<Int> = [start]
+  for week, slip in slips { days.push(start + 7 * (week + 1) + slip) }
+  (dates, named) = (days.map(in_2027), weekday_of(start))
+  expected = days
+    .map(day => if weekday_of(day) == named {
+      in_2027(day).written(:english)
+    } else {
+      "unclear date"
+    })
+    .join("; ")
+  expect english("{named.english}s, {list_of_days(dates, :english)}") == expected
+  expect french("les {named.french}s {list_of_days(dates, :french)}") == expected
+
+  // Each date may have its own year too.
+  expect english("{named.english}s, {listed(dates.map(it => it.written(:english)), "or")}")
+    == expected
+  expect french("les {named.french}s {listed(dates.map(it => it.written(:french)), "et le")}")
+    == expected
+}
+
+test "a plural weekday's list ends at a range or another weekday, and needs a year" {
+  expect english("Wednesdays, June 2 and 9 and Friday, June 11 and 12, 2027")
+    == "June 2, 2027; June 9, 2027; June 11, 2027; June 12, 2027"
+  expect english("Wednesdays, June 2 and 9 and Fridays, June 11 and 16, 2027")
+    == "June 2, 2027; June 9, 2027; June 11, 2027; unclear date"
+  expect english("Wednesdays, June 2 to 4, 2027") == "June 2, 2027; June 4, 2027"
+  expect english("Wednesdays, June 2 to 29 and July 1, 2027")
+    == "Wednesday; June 2, 2027; June 29, 2027; July 1, 2027"
+  expect english("Wednesdays, June 2, 9 and 17") == "Wednesday; June 2; June 9; June 17"
+  expect english("Wednesdays, December 29, 2027, and January 6, 2028")
+    == "December 29, 2027; unclear date"
+}
+
+test "a weekday that's singular, or one of several, isn't checked against the later dates" {
+  dates = "June 2, 2027; June 7, 2027; June 9, 2027"
+  expect english("Wednesday, June 2, 7 and 9, 2027") == dates
+  expect english("Mondays and Wednesdays, June 2, 7 and 9, 2027") == "Monday; {dates}"
+  expect english("Wednesdays and Mondays, June 2 and 7, 2027") == "June 2, 2027; June 7, 2027"
+}
