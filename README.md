@@ -132,6 +132,8 @@ The rule about reasons stops in two places:
   its match, and none is checked against the calendar. They stand just before a range of dates,
   joined by "to", "through", "until", "au" or a dash, that ends seven days or more after it starts.
   There are several of them, or one that's plural or follows "every", "each" or "chaque".
+- **A single plural weekday is checked against every date of its list,** as in `Wednesdays, June 2, 9
+  and 16, 2027`. The list ends at a range, or at another weekday.
 - **After "at" or "à", each hour in a list is a time,** so long as the last is written as one. An
   hour with no a.m. or p.m. is the last such time before the next, so `at 10 and 2 p.m.` starts at
   10 a.m. A French one may still be a length of time if it goes on as one, as `2 heures avant` does.
@@ -190,9 +192,9 @@ These are misread, and have to be reworded:
   or $10 million` and `$5 – $10 million`, if five dollars were meant.
 - `2 1/2%` is three numbers, `cinq cents` is 500, and the B in `$5 B only` is a billion.
 - Only the weekdays that are described above repeat. Any other that's just before a date with a year
-  is checked against that date, and needs no match of its own. That goes for `Tuesdays, June 2, 9 and
-  16, 2027`, `le samedi, 1er au 30 juin 2027`, `every other Saturday` and a range that's shorter than
-  seven days. Write `Saturdays from June 1`, or `le samedi, du 1er juin`.
+  is checked against that date, and needs no match of its own. That goes for `le samedi, 1er au 30 juin
+  2027`, `every other Saturday` and a range that's shorter than seven days. Write `Saturdays from
+  June 1`, or `le samedi, du 1er juin`.
 - No plain number but an age matches years. So add "years" to `children 12 to 17`, `ages 5 and 6` and
   `between the ages of 6 and 17`. Add it to `under one` too, since "one" is a number only with a unit.
 - In capitals "us" can't be told from the currency, so `SEND US $50` is American. So is an amount

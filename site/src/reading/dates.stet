@@ -49,6 +49,10 @@ pub fn after_link(passage: Passage, at: Place) -> Int? {
   passage.after(passage.skip(at, ","), links) else passage.after(at, ",")
 }
 
+fn after_range_link(passage: Passage, at: Place) -> Int? {
+  passage.after(passage.skip(at, ","), range_links)
+}
+
 pub fn read_dates(passage: Passage, at: Size) -> List<Found> {
   claim every found in result { found.is_within(passage, at) }
 
@@ -56,15 +60,24 @@ pub fn read_dates(passage: Passage, at: Size) -> List<Found> {
 
   var mentions = read_mentions(passage, at)
   mark_repeating(passage, edit mentions)
-  mentions.flat_map(mention => mention.facts(passage)).sorted_by(found => found.from)
+
+  // A plural weekday is about each day of its list, as far as a range or another weekday.
+  var all_found = List<Found>(), plural: Weekday? = none
+  for mention in mentions {
+    if mention.weekday is not none { plural = mention.single_plural(passage) }
+    all_found.append(mention.facts(passage, plural))
+    if after_range_link(passage, mention.to) is not none { plural = none }
+  }
+
+  all_found.sorted_by(found => found.from)
 }
 
-// Reads linked days, as far as one that has a year.
+// Reads linked days, as far as one that has a year. A plural weekday's list goes on past that.
 fn read_mentions(passage: Passage, at: Size) -> List<Mention> {
   claim are_days(result, passage, at)
 
   var mentions = read_weekday_list(passage, at) else read_one_month(passage, at, is_linked: false)
-  while mentions.last() is some(last) and last.year is none {
+  while mentions.last() is some(last) and (last.year is none or is_plural_list(passage, mentions)) {
     decreases passage.size() - (mentions.last()?.to else 0)
 
     next = after_link(passage, last.to) else break
@@ -75,6 +88,19 @@ fn read_mentions(passage: Passage, at: Size) -> List<Mention> {
 
   share_years(edit mentions)
   mentions
+}
+
+// Whether a day that's listed after these would belong to a plural weekday.
+fn is_plural_list(passage: Passage, mentions: [Mention]) -> Bool {
+  last = mentions.last() else return false
+  named = mentions.last_where(mention => mention.weekday is not none) else return false
+  named.single_plural(passage) is not none and after_range_link(passage, last.to) is none
+}
+
+// Its weekday, if that's plural and isn't one of several, as in "Wednesdays, June 2, 9 and 16".
+fn Mention.single_plural(self, passage: Passage) -> Weekday? {
+  is_single = not @is_listed and not follows_weekday(passage, @from)
+  if is_single and passage.plain(@from).ends_with("s") { @weekday } else { none }
 }
 
 // Reads a weekday or a month that has no day with it.
@@ -339,7 +365,7 @@ fn may_repeat(passage: Passage, at: Size) -> Bool {
 fn range_end(passage: Passage, first: Mention, next: Mention?) -> Date? {
   proved require if next is some(last) { last.month is not none }
 
-  at = try passage.after(passage.skip(first.to, ","), range_links)
+  at = try after_range_link(passage, first.to)
   if next is some(last) { return last.date() }
   if read_in_digits(passage, at)?.value is some(:date(date)) { return date }
   (try read_mentions(passage, passage.skip(at, "the")).first()).date()
@@ -352,25 +378,31 @@ fn Mention.date(self) -> Date {
 }
 
 // With a year, a weekday can be checked against the calendar. Without one, or if it repeats, it's a
-// fact of its own.
-fn Mention.facts(self, passage: Passage) -> List<Found> {
+// fact of its own. A day that has no weekday is checked against the `plural` one of its list.
+fn Mention.facts(self, passage: Passage, plural: Weekday?) -> List<Found> {
   proved require @month is not none and @from < @to
 
   date = @date()
-  found = Found { value: checked(date), from: @date_from, to: @to }
-  (weekday, weekday_end) = read_weekday(passage, @from) else return [found]
-  actual = (if @repeats { none } else { date.weekday() })
-    else return [Found { value: :weekday(weekday), from: @from, to: weekday_end }, found]
-  value: Value = if weekday == actual {
-    :date(date)
-  } else {
-    :unclear(:date, :wrong_weekday(actual))
+  found = Found {
+    value: checked(date, weekday: if @weekday is none { plural } else { none }),
+    from: @date_from,
+    to: @to,
   }
 
+  (weekday, weekday_end) = read_weekday(passage, @from) else return [found]
+  if @repeats or date.weekday() is none {
+    return [Found { value: :weekday(weekday), from: @from, to: weekday_end }, found]
+  }
+
+  value = checked(date, weekday: weekday)
   [Found { value, from: if @is_listed { @date_from } else { @from }, to: @to }]
 }
 
-fn checked(date: Date) -> Value {
+fn checked(date: Date, weekday: Weekday? = none) -> Value {
+  if weekday is some(named) and date.weekday() is some(actual) and actual != named {
+    return :unclear(:date, :wrong_weekday(actual))
+  }
+
   if date.exists() { :date(date) } else { :unclear(:date, :no_such_date) }
 }
 

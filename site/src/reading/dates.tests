@@ -314,7 +314,8 @@ test "a range whose start has no year is the shortest that it could be" {
 }
 
 test "only the weekdays just before a range repeat" {
-  expect english("Saturdays, June 1 and October 31, 2027") == "unclear date; October 31, 2027"
+  expect english("Saturdays, June 1 and October 30, 2027") == "unclear date; October 30, 2027"
+  expect english("Saturdays, June 1 and October 31, 2027") == "unclear date; unclear date"
   expect english("Saturdays, June 1 to Friday, October 31, 2027")
     == "Saturday; June 1, 2027; unclear date"
   expect english("Closed Sunday. Monday, June 1 to 30, 2027")

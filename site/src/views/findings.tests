@@ -244,7 +244,7 @@ test "any other weekday is checked against its date" {
   expect tab.texts(css(".reading")) == ["That date is a Monday.", "That date is a Monday."]
   expect compare(tab, "Tuesdays, June 2, 9 and 16, 2027", "les mardis 2, 9 et 16 juin 2027")
     == "Facts differ"
-  expect tab.texts(css(".reading")) == ["That date is a Wednesday.", "That date is a Wednesday."]
+  expect tab.texts(css(".reading")) == List.filled(6, Text("That date is a Wednesday."))
 }
 
 test "an age matches as many years, or the same plain number" {
