@@ -507,3 +507,14 @@ test "a plural weekday is checked against every date of its list" {
   expect compare(tab, "Wednesdays, June 2, 9 and 16, 2027", "les mercredis 2, 9 et 16 juin 2027")
     == "Ready for review"
 }
+
+test "a number before a loose dash and a time may start a range" {
+  tab = open_tab("/")
+  expect compare(tab, "Open 1 – 4 p.m.", "Ouvert de 13 h à 16 h") == "Ready for review"
+  expect tab.texts(css(".matches li")) == ["1 = 13 h", "4 p.m. = 16 h"]
+  for french in ["Ouvert de 1 h à 16 h", "Ouvert de 14 h à 16 h"] {
+    expect compare(tab, "Open 1 – 4 p.m.", french) == "Facts differ"
+  }
+
+  expect compare(tab, "Ward 3 – 7 p.m.", "Quartier 3 – 19 h") == "Ready for review"
+}
