@@ -2,7 +2,7 @@ import ./calendar { Date, Month }
 import ./clock { Time }
 import ./fact { Quantity, Value }
 import ./language { Language }
-import ./reading/helpers { usual_names }
+import ./reading/helpers { facts_in, usual_names }
 import ./reading/numeral { Numeral }
 
 fn findings(english: Str, french: Str) -> List<Finding> {
@@ -278,4 +278,53 @@ test "a length, an area or a volume matches just its own unit" {
       }
     }
   }
+}
+
+type Dial = Int where 1 <= it <= 12
+
+test "before a loose dash, a number matches itself or just the time that a tight dash gives it" (
+  start: Dial,
+  end: Time,
+) {
+  (last, fin) = (end.written(:english), end.written(:french))
+  tight = facts_in("Open {start}–{last}", :english)[0].value
+  for dash in [" – ", " - ", " — ", "- "] {
+    english = "Open {start}{dash}{last}"
+    expect all_match(english, "Ouvert {start} – {fin}", 2)
+    for hour in [start % 12, start % 12 + 12, (start + 1) % 12 + 12] {
+      is_right = tight == :time(Time { hour, minute: 0 })
+      for french in ["de {hour} h à {fin}", "Ouvert {hour} heures à {fin}"] {
+        expect (english, french, all_match(english, french, 2)) == (english, french, is_right)
+      }
+
+      expect findings(english, "de {hour} h à {fin}").any(is_conflict) != is_right
+    }
+  }
+}
+
+test "a number that a tight dash wouldn't make a time matches none" {
+  for (english, french) in [
+    ("Ward 3 – 7 p.m.", "de 15 h à 19 h"),
+    ("Open 13 – 4 p.m.", "de 13 h à 16 h"),
+    ("Open 9 – 17:00", "de 9 h à 17 h"),
+    ("Open 1\n– 4 p.m.", "de 13 h à 16 h"),
+    ("1 km – 4 p.m.", "de 13 h à 16 h"),
+  ] {
+    expect (english, findings(english, french).any(is_conflict)) == (english, true)
+  }
+}
+
+test "among equal numbers, just the one that starts a range is taken for a time" {
+  for (english, french, count) in [
+    ("Pool 1, open 1 – 4 p.m.", "Piscine 1, de 13 h à 16 h", 3),
+    ("Ages 5 and up, 5 – 7 p.m.", "5 ans et plus, de 17 h à 19 h", 3),
+    ("Under 12 – 4 p.m.", "Moins de 12 ans – 16 h", 2),
+    ("Saturday, 9 – 11 a.m. and 1 – 4 p.m.", "9 heures à 11 heures et 13 h à 16 h le samedi", 5),
+    ("Pool 3 – 7 a.m., 3 hours", "Piscine 3 – 7 h, 3 heures", 3),
+  ] {
+    expect (english, all_match(english, french, count)) == (english, true)
+  }
+
+  found = findings("Pool 1 – 4 p.m.; open 1 – 4 p.m.", "Piscine 1 – 16 h; de 13 h à 16 h")
+  expect found.map(it => it.french?.words) == ["1", "16 h", "13 h", "16 h"]
 }
