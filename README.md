@@ -47,7 +47,7 @@ can't be read, the page says so, and the next change moves it to the key `cabine
 | Rule | Proved | Only tested |
 |-|-|-|
 | Any text can be read | Reading two texts, comparing them and finding their cautions never panics, and always ends. Nor does marking their facts, proposing a correction or telling where a pair stands ever panic. The marks under a field spell exactly its text. | That facts don't overlap, and that no digit is overlooked. Nothing limits how long a very long text takes. |
-| The same amount, date or time matches, and a different one never does | A number of any size, as the page writes it in either language, reads back as itself, and reading a numeral never loses or moves a digit. Each reading of the 12-hour clock is a different time on the 24-hour one. Just the facts that were found are reported, only equal values match, and no clear value is left unmatched on both sides. A date, an amount or a percentage is compared as it was read, so with no conflict the two halves give the same ones, as often. Only an hour or a possible age has a second reading, and it's compared by one of its own two. | Finding the facts in a sentence, with their currency, scale and half of the day, which numbers are ages, and which of two readings is chosen. Every minute of the day is tried in several styles, as are generated prices, hyphenated amounts, rows of tables, lists of dates and times, ages, and sentences. About 100 phrases that only look like a date, a time or an amount are tried alone and beside real ones. |
+| The same amount, date or time matches, and a different one never does | A number of any size, as the page writes it in either language, reads back as itself, and reading a numeral never loses or moves a digit. Each reading of the 12-hour clock is a different time on the 24-hour one. Just the facts that were found are reported, only equal values match, and no clear value is left unmatched on both sides. A date, an amount or a percentage is compared as it was read, so with no conflict the two halves give the same ones, as often. Only an hour, or a number that may be an age or a time, has a second reading, and it's compared by one of its own two. | Finding the facts in a sentence, with their currency, scale and half of the day, which numbers are ages, and which of two readings is chosen. Every minute of the day is tried in several styles, as are generated prices, hyphenated amounts, rows of tables, lists of dates and times, ages, and sentences. About 100 phrases that only look like a date, a time or an amount are tried alone and beside real ones. |
 | A day that repeats is pointed out if the other half lacks it | Every fact that was found is reported, as above. | Finding the days that repeat, in generated ranges of both languages. |
 | A one-click correction replaces the whole fact | It puts the other half's fact, or an official name, in place of the words that were found. However those were read, nothing else in either half changes, except that a period isn't doubled. A click is dropped if either half has changed since it was offered. | That the words which were found are the whole fact, and that the new ones say the value. Generated dates, times, prices, file numbers, phone numbers and links are compared with text that's written without the page's code. |
 | Every fact that matched before a correction still matches after it, with the same value | This is checked on every click, by comparing the halves again with the same reader. It's proved that a click which fails the check changes nothing. | That a correction which is offered passes that check, since offering one may skip it. Every correction is tried of generated phrases whose facts share a scale, a currency, a unit, a year or a half of the day. |
@@ -110,6 +110,9 @@ The rule about reasons stops in two places:
 - **A range passes its unit, scale or half of the day back** across "to", "or", "à", "ou" or a tight
   dash. After "from", so do "until" and "through". Those and a loose dash also join two prices, or a
   time such as `10:30` to the next.
+- **Before a loose dash and a time, an English number has two readings.** The 1 in `1 – 4 p.m.`
+  matches `13 h`, as it would before a tight dash, or else a plain 1. The 3 in `Ward 3 – 7 p.m.` is
+  only a number, and the 12 in `under 12 – 4 p.m.` is a number or an age.
 - **A part of the day picks the hour that's in it,** so `12 h le matin` is noon, `12:00 tonight` is
   midnight and `1:30 tonight` is 1:30 a.m. An English `12 in the morning` is unclear, and so is the
   end of `7 p.m. to 10:30`.
@@ -187,7 +190,7 @@ These are misread, and have to be reworded:
   `1:10` is a time, and `16 h 30 pour cent personnes` has a percentage.
 - After any word but the four above, `à 2 heures` is 2 a.m., even in `fixé à 2 heures`. Hours with
   minutes are a time, even in `dure 2 h 30`. Seconds aren't read, and nor is `seven thirty p.m.`
-- The first number takes nothing from the last in `9 – 11 a.m.`, `5 – 10%`, `5 et 10 %`, `Audiences 3
+- The first number takes nothing from the last in `9 – 11 h`, `5 – 10%`, `5 et 10 %`, `Audiences 3
   au 5 mars` and `de 500 000 à 2 millions de dollars`. Write each in full. It takes too much in `$5
   or $10 million` and `$5 – $10 million`, if five dollars were meant.
 - `2 1/2%` is three numbers, `cinq cents` is 500, and the B in `$5 B only` is a billion.

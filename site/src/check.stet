@@ -46,7 +46,9 @@ pub fn check(texts: Both, directory: Directory) -> List<Finding> {
   }
 
   var english = read_facts(texts.english, :english, directory)
-  var french = choose_readings(read_facts(texts.french, :french, directory), english)
+  var french = read_facts(texts.french, :french, directory)
+  choose_starts(edit english, french)
+  french = choose_readings(french, english)
   choose_ages(edit english, edit french)
   match_facts(english, french)
 }
@@ -77,6 +79,38 @@ spec fn are_readings_of(chosen: [Fact], facts: [Fact]) -> Bool {
         mentions(chosen, value) == mentions(facts, value)
       }
     }
+}
+
+// The 1 in "1 – 4 p.m." is a time if the French has that time to spare. In the fact's own place
+// that settles it, and elsewhere it mustn't cost the number its match.
+fn choose_starts(edit english: List<Fact>, french: [Fact]) {
+  claim are_readings_of(english, old english)
+
+  if not english.any(fact => fact.other_reading is some(:time(_))) { return }
+  offered = french.map(fact => {
+    may_change = fact.other_reading is some(:time(_)) and is_spare(fact, french, english)
+    if may_change { fact.other_reading } else { fact.value }
+  })
+
+  for is_own_place in [true, false] {
+    invariant are_readings_of(english, old english)
+
+    for at in 0..english.size {
+      invariant are_readings_of(english, old english)
+
+      time = english[at].other_reading else continue
+      if time is not :time(_) { continue }
+      is_likely = if is_own_place {
+        at < offered.size and offered[at] == time
+      } else {
+        is_spare(english[at], english, french)
+      }
+
+      if is_likely and mentions(english, time) < offered.count(it => it == time) {
+        swap_readings(edit english[at])
+      }
+    }
+  }
 }
 
 // "Jusqu'à 4 heures" is a time or a length of time, according to which of them the English gives.

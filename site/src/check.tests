@@ -325,6 +325,10 @@ test "among equal numbers, just the one that starts a range is taken for a time"
     expect (english, all_match(english, french, count)) == (english, true)
   }
 
+  expect report("Room 2, open 1 – 4 p.m.", "Salle 1, de 13 h à 16 h")
+    == ["2 ≠ 1", "1 = 13 h", "4 p.m. = 16 h"]
+  expect findings("Pool 3 – 7 p.m.", "Piscine 3, de 15 h à 19 h").any(is_conflict)
+
   found = findings("Pool 1 – 4 p.m.; open 1 – 4 p.m.", "Piscine 1 – 16 h; de 13 h à 16 h")
   expect found.map(it => it.french?.words) == ["1", "16 h", "13 h", "16 h"]
 }

@@ -129,6 +129,10 @@ const sharing: [(Str, Str)] = [
     "at #1 and #2 p.m.|#1 to #2 a.m.|at #1 p.m. and #2 a.m.",
     "à 1#1 h et à #2 h|de #1 à #2 h du soir|à #1 et 1#2 h",
   ),
+  (
+    "#1 – #2 p.m.|pool #1, #1 – #2 a.m.|#1 – #2 p.m. EST|Mon–Fri, #1 p.m. to #2 p.m.",
+    "de 1#1 h à 1#2 h|piscine #1 – 1#2 h|ce soir à #1 h, #2 h HNP|lun.–sam., #1, #1 heures à #2 h",
+  ),
   ("until #1 a.m., up to #2 hours|#1 to #2 hours", "jusqu’à #1 h, jusqu’à #2 heures|de #1 à #2 h"),
   (
     "June #1 to #2, 2027|June #1, 2028 to June #2, 2027|May #1 to June #2, 2028",

@@ -53,12 +53,13 @@ pub type Value =
   | name(Both)
   | unclear(Kind, Doubt)
 
-// Only an hour has a second reading, as a time or a length of time, and a number that may be an
-// age. So a date, an amount or a percentage has none, and is no fact's.
+// Only an hour has a second reading, as a time or a length of time, and a number that may be an age
+// or a time. So a date, an amount or a percentage has none, and is no fact's.
 pub fn are_alternatives(value: Value, other_reading: Value?) -> Bool {
   match (value, other_reading else return true) {
     (:quantity(number), :age(years)) | (:age(years), :quantity(number)) =>
       number.unit is :bare | :years and number.size == years
+    (:quantity(number), :time(_)) | (:time(_), :quantity(number)) if number.unit == :bare => true
     (:quantity(length), hour) | (hour, :quantity(length)) =>
       length.unit == :hours and hour is :time(_) | :unclear(:time, _)
     else => false

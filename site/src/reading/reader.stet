@@ -1,6 +1,6 @@
 // Finds the facts in a text.
 import ../check { must_match }
-import ../fact { Fact }
+import ../fact { Fact, Quantity }
 import ../language { Language }
 import ./ages { note_ages }
 import ./contacts { read_contact }
@@ -10,7 +10,7 @@ import ./found { Found }
 import ./passage { Passage, Place }
 import ./quantities { read_quantity }
 import ./references { read_reference }
-import ./times { read_time, read_time_list }
+import ./times { read_time, read_time_list, time_before_dash }
 import ./wrapping { is_scale }
 import ./zones { read_zone, zone_start }
 
@@ -94,6 +94,11 @@ fn read_values(passage: Passage, at: Place) -> List<Found> {
     else read_time(passage, at)
     else read_quantity_or_reference(passage, at)
     else return []
+  if found.value is :quantity(Quantity { unit: :bare, .. })
+      and time_before_dash(passage, at, found.to) is some(time) {
+    return [Found { ..found, other_reading: :time(time) }]
+  }
+
   [found]
 }
 

@@ -10,7 +10,7 @@ import ./found { Found }
 import ./numeral { Numeral }
 import ./passage { Passage, Place }
 import ./quantities { read_lone_quantity }
-import ./ranges { loose_links, range_end_start }
+import ./ranges { is_labelled, loose_links, range_end_start }
 import ./timetables { is_in_timetable, longest_chain }
 import ./zones { read_zone }
 
@@ -331,6 +331,17 @@ fn read_range_start(passage: Passage, at: Place) -> Found? {
 
   if passage.language == :english { return none }
   Found { ..found, other_reading: end.other_reading.map(_ => face.as_duration()) }
+}
+
+// The English "1" in "1 – 4 p.m." may only be a number, but this is the time that "1–4 p.m." has.
+pub fn time_before_dash(passage: Passage, from: Place, to: Place) -> Time? {
+  if passage.language != :english or passage.plain(to) != "-" or is_labelled(passage, from) {
+    return none
+  }
+
+  face = try read_face(passage, from)
+  :time(end) = try on_dial(passage, try read_single(passage, to + 1)) else return none
+  if face.to == to and face.last_before(end) is some(:time(start)) { start } else { none }
 }
 
 // A time that's on the 12-hour clock gives a half of the day to the hours before it. This returns
