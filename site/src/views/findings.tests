@@ -518,3 +518,12 @@ test "a number before a loose dash and a time may start a range" {
 
   expect compare(tab, "Ward 3 – 7 p.m.", "Quartier 3 – 19 h") == "Ready for review"
 }
+
+test "the hours of a weigh scale are no ratio" {
+  tab = open_tab("/")
+  english = "Weigh scale 7:30 a.m. to 4:30 p.m."
+  expect compare(tab, english, "Pesée de 7 h 30 à 16 h 30") == "Ready for review"
+  expect compare(tab, english, "Pesée de 8 h 30 à 16 h 30") == "Facts differ"
+  tab.click("Change to 8:30 a.m.")
+  expect tab.value("Fees in English") == "Weigh scale 8:30 a.m. to 4:30 p.m."
+}
