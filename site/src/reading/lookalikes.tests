@@ -1,6 +1,7 @@
 // Wording that only looks like a date, a time or an amount. When the reader learns a new way to
 // write one, add it to `genuine`, and add what it could be confused with to `lookalikes`.
 import ../check { must_match }
+import ../clock { Time }
 import ../fact { Value }
 import ../language { Both, Language }
 import ./directory { Directory }
@@ -206,4 +207,18 @@ test "no added name hides a date, a time or an amount that it has only the start
       }
     }
   }
+}
+
+test "a time with a.m. or p.m. is that time after any word that leads to a ratio" (time: Time) {
+  (hour, half) = time.dial()
+  for lead in ["scale", "Weigh Scale", "scale of", "ratio", "ratio of", "échelle", "ratio de"] {
+    for ending in if half == :am { [" a.m.", "am", " AM"] } else { [" p.m.", "pm", " PM"] } {
+      words = "{hour}:{time.minute.zero_pad(2)}{ending}"
+      for language in Language.all {
+        expect (lead, binding("{lead} {words}", language)) == (lead, [(words, :time(time))])
+      }
+    }
+  }
+
+  expect binding("a ratio of 1:10 PM2.5 to PM10", :english) == []
 }
