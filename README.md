@@ -147,7 +147,7 @@ The rule about reasons stops in two places:
   in `09:30 to 11:00`. The links are those of a range or a list, up to 48 of them in either direction.
 - **Some lookalikes are told apart.** `in June 10%` and `in June 5,000 people` have no day, `$5 M-F`
   has no million, and `10 PM2.5 monitors` has no time. Nor has `1:10` after "ratio", "scale" or
-  "échelle".
+  "échelle", unless a.m. or p.m. follows.
 - **Hours after `limité à`, `estimé à`, `évalué à` or `réduit à` are a length of time,** in any gender
   or number, unless `du matin`, `de l’après-midi` or `du soir` follows. The accent counts, so `date
   limite à 16 h` is a time. It also tells `à` and `dès` from the words in `a 24 heures pour payer`

@@ -66,7 +66,7 @@ fn read_single(passage: Passage, at: Place) -> Found? {
 
   face = try read_face(passage, at)
   if face.marker is :h | :heures and is_length(passage, face) { return none }
-  if read_half(passage, face) is some((half, to)) {
+  if read_half(passage, face.to) is some((half, to)) {
     return Found { value: face.in_half(half), from: at, to }
   }
 
@@ -138,7 +138,10 @@ const ratios = "ratio|ratio of|ratio de|scale|scale of|echelle|echelle de"
 fn read_face(passage: Passage, at: Place) -> Face? {
   claim if result is some(face) { face.from == at and passage.holds(at, face.to) }
 
-  if passage.is_joint(at + 1, ":") and passage.follows(at, ratios) { return none }
+  is_ratio = passage.is_joint(at + 1, ":")
+    and passage.follows(at, ratios)
+    and read_half(passage, at + 3) is none
+  if is_ratio { return none }
   if passage.number(at, 1, 2) is some(hour) and passage.number(at + 2, 2, 2) is some(minute) {
     face = Face { hour: try Size.of(hour), minute, marker: :colon, from: at, to: at + 3 }
     if passage.is_joint(at + 1, ":") { return face }
@@ -177,12 +180,12 @@ fn read_french_minutes(passage: Passage, at: Place) -> (Int, Int)? {
   (try size.below_100(), found.to)
 }
 
-fn read_half(passage: Passage, face: Face) -> (Half, Int)? {
-  if passage.after(face.to, "a.m.|a.m|am") is some(end) { return (:am, end) }
-  end = try passage.after(face.to, "p.m.|p.m|pm")
+fn read_half(passage: Passage, at: Place) -> (Half, Int)? {
+  if passage.after(at, "a.m.|a.m|am") is some(end) { return (:am, end) }
+  end = try passage.after(at, "p.m.|p.m|pm")
 
   // PM2.5 and PM10 are kinds of dust.
-  is_dust = passage.typed(face.to, end) == "PM"
+  is_dust = passage.typed(at, end) == "PM"
     and passage.is_joined(end)
     and passage.starts(end, "2.5|2,5|10")
   if is_dust { none } else { (:pm, end) }
