@@ -527,3 +527,9 @@ test "the hours of a weigh scale are no ratio" {
   tab.click("Change to 8:30 a.m.")
   expect tab.value("Fees in English") == "Weigh scale 8:30 a.m. to 4:30 p.m."
 }
+
+test "the B of B.C. is no billion" {
+  tab = open_tab("/")
+  expect compare(tab, "$25 B.C. residents", "25 $ résidents de la C.-B.") == "Ready for review"
+  expect compare(tab, "A $2 B plan", "Un plan de 2 milliards de dollars") == "Ready for review"
+}
