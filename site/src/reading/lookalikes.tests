@@ -222,3 +222,19 @@ test "a time with a.m. or p.m. is that time after any word that leads to a ratio
 
   expect binding("a ratio of 1:10 PM2.5 to PM10", :english) == []
 }
+
+test "initials after a price are no scale, but a letter that ends a sentence still is" {
+  for first in "ABCDEFGHIJKLMNOPQRSTUVWXYZbgkm".char_list() {
+    for rest in [".C.", ".D", ".É.", ".Sc."] {
+      for (prices, expected) in [("$25", "$25"), ("US$2.50", "US$2.50"), ("$10-25", "$10; $25")] {
+        for gap in [" ", ""] {
+          text = "{prices}{gap}{first}{rest} residents"
+          expect (text, english(text)) == (text, expected)
+        }
+      }
+    }
+  }
+
+  expect english("$2 B. Then $3M. Then $4 K.") == "$2,000,000,000; $3,000,000; $4,000"
+  expect english("$2 bn.Then $3 million.Then") == "$2,000,000,000; $3,000,000"
+}
