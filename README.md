@@ -105,7 +105,8 @@ The rule about reasons stops in two places:
   after it. The word "us" is no currency. Both ends of `US$10 to $20` are American, but `US$15 or
   $20` is one price in two currencies.
 - **A scale may be abbreviated,** as in `$40 K`, `$2 bn` and `2 Md$`. After a space, a single letter
-  has to be a capital. Halves and quarters of a million are read too.
+  has to be a capital. One that a period and another letter follow at once is no scale, as in `$25
+  B.C. residents`. Halves and quarters of a million are read too.
 - **A fraction such as ⅛ is part of its number.** One with no exact decimals, such as ⅓, is unclear.
 - **A range passes its unit, scale or half of the day back** across "to", "or", "à", "ou" or a tight
   dash. After "from", so do "until" and "through". Those and a loose dash also join two prices, or a

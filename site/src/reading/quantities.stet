@@ -5,7 +5,7 @@ import ./found { Found }
 import ./numeral { Numeral }
 import ./passage { Passage, Place }
 import ./ranges { has_hanging_hyphen, loose_links, range_end_start }
-import ./wrapping { Wrapping, is_scale, read_currency_prefix, read_ending, read_unit }
+import ./wrapping { Wrapping, is_initial, is_scale, read_currency_prefix, read_ending, read_unit }
 
 pub fn read_quantity(passage: Passage, at: Place) -> Found? {
   claim if result is some(found) { found.starts_at(passage, at) }
@@ -59,7 +59,10 @@ fn read_range_end(passage: Passage, at: Place) -> Found? {
   }
 
   count = try read_count(passage, at)
-  if read_unit(passage, count.end) is not none { return none }
+  if read_unit(passage, count.end) is not none and not is_initial(passage, count.end) {
+    return none
+  }
+
   is_american = read_currency_prefix(passage, start - 2)?.unit == :us_dollars
     or passage.after(start - 5, "u.s.$") == start
   ending = read_ending(passage, count.end, if is_american { :us_dollars } else { :dollars })

@@ -118,7 +118,7 @@ fn read_after_price(passage: Passage, at: Place, currency: Unit) -> Wrapping {
   claim result.end == at or passage.holds(at, result.end)
 
   word = passage.skip_hyphen(at)
-  if is_monday(passage, word) { return Wrapping { unit: currency, end: at } }
+  if is_monday(passage, word) or is_initial(passage, word) { return Wrapping { unit: currency, end: at } }
   is_abbreviated = (word == at and passage.is_joined(at))
     or (is_loose_scale(passage, word) and not passage.is_apart(at))
   power = scale_word(passage.language, passage.plain(word))
@@ -141,6 +141,11 @@ fn is_monday(passage: Passage, at: Place) -> Bool {
   passage.plain(at) == "m"
     and (passage.is_joint(at + 1, "-") or passage.is_joint(at + 1, "/"))
     and passage.starts(at + 2, "tu|w|th|f|fri|s|sa|sat|su|sun")
+}
+
+// Nor is the "B" in "$25 B.C. residents" a billion.
+pub fn is_initial(passage: Passage, at: Place) -> Bool {
+  passage.plain(at).size == 1 and passage.is_joint(at + 1, ".") and passage.has(at + 2, :word)
 }
 
 // Reads what can follow a number that has no currency before it, such as "millions de dollars".
