@@ -167,3 +167,20 @@ test "a saved draft whose swapped fees were approved with no reason now needs on
   tab.reload()
   expect stage(tab, "Fees") == "Needs a reason" and tab.is_disabled("Finalize both notices")
 }
+
+test "a stray space or line break leaves a stale half stale" {
+  tab = open_tab("/")
+  expect compare(tab, "The road is open", "La route est ouverte") == "Ready for review"
+  tab.click("Approve Fees")
+  tab.type("Fees in English", "The road is closed")
+  expect stage(tab, "Fees") == "French is stale"
+  for french in ["La route est ouverte ", "La route est ouverte \n", "La route\nest  ouverte"] {
+    tab.type("Fees in French", french)
+    expect (french, stage(tab, "Fees")) == (french, "French is stale")
+    tab.reload()
+    expect stage(tab, "Fees") == "French is stale" and tab.value("Fees in French") == french
+  }
+
+  tab.type("Fees in French", "La route est fermée")
+  expect stage(tab, "Fees") == "Ready for review"
+}
