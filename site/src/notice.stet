@@ -100,6 +100,7 @@ pub fn Notice.write(
   }
 
   claim @pair(section).keeps_other_stale(before, language)
+  claim @pair(section).stays_stale_if_respaced(before, language)
 
   if @is_final() { return }
 

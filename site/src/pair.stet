@@ -69,12 +69,23 @@ pub fn is_blank(text: Str) -> Bool { unicode.trim(text).is_empty() }
 // What a field should keep of a text. One that shows nothing loses its invisible characters, and so
 // is blank. `is_blank` can't skip them itself, since saved approvals are read only if they meet it.
 pub fn as_kept(text: Str) -> Text {
+  visible = without_invisibles(text)
+  if is_blank(visible) { visible } else { Text(text) }
+}
+
+fn without_invisibles(text: Str) -> Text {
   var visible = ""
   for char in text.chars {
     if not unicode.is_default_ignorable(char) { visible.push_char(char) }
   }
 
-  if is_blank(visible) { visible } else { Text(text) }
+  visible
+}
+
+// A character that shows nothing, such as a zero-width space, counts as white space here.
+fn without_spaces(text: Str) -> Text {
+  visible = without_invisibles(text)
+  unicode.words(visible).join("")
 }
 
 // A half is stale if the other has been changed since they were in step, and it hasn't.
@@ -115,6 +126,15 @@ pub spec fn Pair.keeps_other_stale(self, before: Pair, changed: Language) -> Boo
   }
 }
 
+// Changing only its white space never freshens a stale half.
+pub spec fn Pair.stays_stale_if_respaced(self, before: Pair, changed: Language) -> Bool {
+  if before.is_stale(changed)
+      and @is_written(changed)
+      and without_spaces(@texts.get(changed)) == without_spaces(before.texts.get(changed)) {
+    @is_stale(changed)
+  }
+}
+
 pub fn Pair.write(edit self, language: Language, text: Str) {
   spec other = language.other()
   spec is_edit = text != (old self).texts.get(language)
@@ -129,6 +149,7 @@ pub fn Pair.write(edit self, language: Language, text: Str) {
   }
 
   claim @keeps_other_stale(old self, language)
+  claim @stays_stale_if_respaced(old self, language)
 
   if text == @texts.get(language) { return }
   @approval = none

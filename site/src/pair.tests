@@ -174,3 +174,59 @@ test "values in any other order are approved just with a reason that was given f
       == if moved == choices { :approved } else { :needs_reason }
   }
 }
+
+const spaces: [Str] = [
+  "",
+  " ",
+  "  ",
+  "\n",
+  "\t",
+  "\r\n",
+  "\u{a0}",
+  "\u{202f}",
+  "\u{3000}",
+  "\u{200b}",
+]
+
+fn space(choice: u8) -> Str { spaces[Int(choice) % spaces.size] }
+
+test "however its white space changes, a stale half stays stale until its words do" (
+  edits: List<(u8, u8, u8)>,
+  stale: Language,
+) {
+  var pair = written("Route 10", "Route 10")
+  expect sign(edit pair)
+  pair.write(stale.other(), "Route 10 (2)")
+  for (first, second, third) in edits {
+    pair.write(stale, "{space(first)}Route{space(second)}10{space(third)}")
+    expect pair.stage(usual_names) == :stale(stale) and pair.revised_half() == stale.other()
+    expect pair.earlier_text(stale.other()) == "Route 10"
+  }
+
+  pair.write(stale, "Route 10 (2)")
+  expect pair.stage(usual_names) == :ready
+}
+
+test "white space still withdraws an approval, and makes the other half stale" {
+  var pair = written("Open", "Ouvert")
+  expect sign(edit pair)
+  pair.write(:english, "Open ")
+  expect pair.approval is none and pair.stage(usual_names) == :stale(:french)
+  pair.write(:french, "Ouvert ")
+  expect pair.is_stale(:french) and not pair.is_stale(:english)
+  pair.write(:french, "Ouvert.")
+  expect pair.stage(usual_names) == :ready
+}
+
+test "a space doesn't freshen a half by way of other edits" {
+  var touched = written("Open", "Ouvert")
+  touched.write(:english, "Closed")
+  for text in ["Ouvert ", "Ouvert x", "Ouvert  "] { touched.write(:french, text) }
+  expect touched.is_stale(:french)
+
+  var cleared = written("Open", "Ouvert")
+  cleared.write(:english, "")
+  cleared.write(:french, "Ouvert ")
+  cleared.write(:english, "Closed")
+  expect cleared.is_stale(:french)
+}
