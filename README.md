@@ -54,7 +54,7 @@ can't be read, the page says so, and the next change moves it to the key `cabine
 | Editing either half withdraws the pair's approval | An approval is only ever of the two texts that are there now. An edit or a correction withdraws it, and leaves the other pairs alone. Only approving gives one. | That each field and button calls the right rule, and what two tabs do to each other, even when one hasn't heard of the other's change. |
 | A contact, a name, a time zone, an age or a day that differs needs a reason | A pair stands approved just when it has an approval, no conflict, and a reason that was given for each difference that's found now. A notice is finalized only if all five do, by the names that are saved. Changing those withdraws the approval of each draft's pair whose findings it changes. | Finding the differences, and that the badges and the count show which pairs stand approved. |
 | Values in a different order need a reason | A pair stands approved, and a draft is finalized, only with a reason that was given for each order that's found to differ. | Finding that the order differs, with drawn values of each kind in every order. |
-| Stale translations are tracked | Rewording one half of an approved pair makes the other stale. It stays stale when a fact of either half is corrected with a click, or the first half is reworded again, unless that undoes the change or empties the half. Only writing, correcting and confirming change which halves are stale, and that covers methods that are added later. A stale pair can't be approved. | When a half goes stale before the first approval. |
+| Stale translations are tracked | Rewording one half of an approved pair makes the other stale. It stays stale when a fact of either half is corrected with a click, or the first half is reworded again, unless that undoes the change or empties the half. It also stays stale when only its own white space changes. Only writing, correcting and confirming change which halves are stale, and that covers methods that are added later. A stale pair can't be approved. | When a half goes stale before the first approval, and which characters are white space. |
 | Neither notice can be finalized alone | The two are finalized just when all five pairs stand approved. At that moment no half is missing or stale, and every date, time, amount and percentage that was found has its match. An edition exists only of a final notice, and has the approved words of the same sections in both languages. | The file, the copied text and the preview that are made from the edition, and that a half of only invisible characters counts as missing. |
 | A final notice is locked | None of a notice's methods changes a final one, apart from reopening it, which changes nothing else. That covers methods that are added later. | That the page changes a notice only by those methods. It can still delete one. |
 
@@ -89,6 +89,8 @@ The rule about reasons stops in two places:
 - **The half that's written second is the translation,** and working on it makes nothing stale.
   That ends once the pair is approved, or you write in another pair while this one has no conflict.
   From then on, changing either half makes the other stale, until that's edited or confirmed.
+- **A change of white space alone leaves a stale half stale,** as does one of invisible characters. In
+  any other half it's an edit like the rest, and withdraws the approval.
 - **Undoing an edit doesn't bring its approval back.** Adding or removing an official name withdraws
   the approval of the drafts' pairs that mention it.
 - **A name is refused if its two forms give different dates, times or amounts.** Nor is it read

@@ -47,7 +47,8 @@ pub type Stage =
   | ready
   | approved
 
-// `baseline` has the texts as they were when the two were last in step.
+// `baseline` has the texts as they were when the two were last in step. A stale half's follows its
+// corrections and its white space, since those don't bring it up to date.
 pub type Pair {
   pub readonly texts: Both = Both {},
   pub readonly approval: Approval? = none,
@@ -154,10 +155,24 @@ pub fn Pair.write(edit self, language: Language, text: Str) {
   if text == @texts.get(language) { return }
   @approval = none
 
-  // Turning to the other half starts a new revision, unless that's to bring it up to date.
-  if language != @last_written and not @has_stale_half() { @baseline = @texts }
-  @last_written = language
+  if @stays_behind(language, text) {
+    @baseline.set(language, text)
+  } else {
+    // Turning to the other half starts a new revision, unless that's to bring it up to date.
+    if language != @last_written and not @has_stale_half() { @baseline = @texts }
+    @last_written = language
+  }
+
   @texts.set(language, text)
+}
+
+// Whether a half that has to follow the other's revision would still have its old words.
+fn Pair.stays_behind(self, language: Language, text: Str) -> Bool {
+  other = language.other()
+  @has_changed(other)
+    and not is_blank(@baseline.get(other))
+    and (language == @last_written or not @has_changed(language))
+    and without_spaces(text) == without_spaces(@baseline.get(language))
 }
 
 // Mends one fact in a half. That's neither a revision, nor a translation of one.
