@@ -1,5 +1,5 @@
 import test_tabs { BrowserTab, css, open_tab }
-import ./helpers { approve_example, stage }
+import ./helpers { approve_example, fill, stage }
 
 with test_tabs
 
@@ -112,4 +112,64 @@ test "a title's lines stay apart in the notice" {
   })
 
   expect heights[1] > heights[0] * 1.5
+}
+
+// Finalizes a notice whose halves name different halls in these sections.
+fn finalize_with_halls(tab: BrowserTab, sections: [Str]) {
+  tab.click("New notice")
+  for section in ["Title", "Affected places", "Deadlines", "Fees", "Instructions"] {
+    if sections.has(section) {
+      fill(tab, section, "Meet at Maple Hall", "Rendez-vous à la salle des Pins")
+    } else {
+      fill(tab, section, "Yes", "Oui")
+    }
+
+    tab.click("Approve {section}")
+  }
+
+  tab.click("Finalize both notices")
+}
+
+fn add_maple_hall(tab: BrowserTab) {
+  tab.click("Official names")
+  tab.type("English name", "Maple Hall")
+  tab.type("French name", "salle des Érables")
+  tab.click("Add name")
+}
+
+// What the preview says has lapsed, and then what the list of notices does.
+fn warnings(tab: BrowserTab) -> List<Text> {
+  ["Preview", "All notices"].flat_map(screen => {
+    tab.click(screen)
+    tab.texts(css(".lapsed"))
+  })
+}
+
+// The file, the copied text and the printout.
+fn handed_over(tab: BrowserTab) -> List<Text> {
+  tab.click("Preview")
+  tab.click("Download")
+  tab.click("Copy text")
+  file = tab.downloads().last()?.body else panic("there should be a file")
+  tab.set_printing(true)
+  printout = tab.texts(css("body")).join("")
+  tab.set_printing(false)
+  [file.utf8_lossy(), tab.copied() else panic("it's copied"), printout]
+}
+
+test "a final notice that's found to differ says so, but not in what's handed over" {
+  set_time_limit(120s)
+  tab = open_tab("/")
+  finalize_with_halls(tab, ["Instructions"])
+  before = handed_over(tab)
+  expect warnings(tab) == []
+
+  add_maple_hall(tab)
+  expect warnings(tab) == List.filled(2, Text("Pairs that no longer stand approved: Instructions"))
+  expect tab.texts(css("td .badge"))[0] == "Final"
+  expect handed_over(tab) == before and printed_extras(tab) == ""
+
+  tab.click("Official names")
+  tab.click("Remove Maple Hall")
+  expect warnings(tab) == []
 }
