@@ -116,6 +116,7 @@ test "a title's lines stay apart in the notice" {
 
 // Finalizes a notice whose halves name different halls in these sections.
 fn finalize_with_halls(tab: BrowserTab, sections: [Str]) {
+  tab.click("Form")
   tab.click("New notice")
   for section in ["Title", "Affected places", "Deadlines", "Fees", "Instructions"] {
     if sections.has(section) {
@@ -172,4 +173,48 @@ test "a final notice that's found to differ says so, but not in what's handed ov
   tab.click("Official names")
   tab.click("Remove Maple Hall")
   expect warnings(tab) == []
+}
+
+test "the warning names just the pairs that have lapsed, in either language, until it's reopened" {
+  set_time_limit(120s)
+  tab = open_tab("/")
+  finalize_with_halls(tab, ["Title", "Fees"])
+  finalize_with_halls(tab, ["Affected places", "Deadlines", "Instructions"])
+  add_maple_hall(tab)
+  (first, second) = ("Title and Fees", "Affected places, Deadlines, and Instructions")
+  expect warnings(tab)
+    == [second, second, first].map(names => "Pairs that no longer stand approved: {names}")
+
+  tab.click("Preview")
+  tab.click("Reopen")
+  tab.click("Reopen both")
+  expect warnings(tab) == ["Pairs that no longer stand approved: {first}"]
+  tab.click("Français")
+  expect tab.texts(css(".lapsed")) == ["Paires dont l’approbation ne tient plus : Titre et Droits"]
+}
+
+test "a final notice warns of whatever a newer reader finds in it, and can still be downloaded" {
+  set_time_limit(120s)
+  tab = open_tab("/")
+  approve_example(tab)
+  fill(tab, "Fees", "English words", "mots français")
+  tab.click("Approve Fees")
+  tab.click("Finalize both notices")
+  saved = tab.stored(:unsent, "cabinet") else panic("it's saved")
+  for (english, french) in [
+    ("$9, $5", "5 $, 9 $"),
+    ("by 11:59", "avant 11 h 59"),
+    ("4 p.m. EST", "16 h HNP"),
+  ] {
+    tab.store(
+      :unsent,
+      "cabinet",
+      saved.replace("English words", english).replace("mots français", french),
+    )
+    tab.reload()
+    expect warnings(tab) == List.filled(2, Text("Pairs that no longer stand approved: Fees"))
+    tab.click("Preview")
+    tab.click("Download")
+    expect tab.downloads().last()?.body.contains(french) == true
+  }
 }
