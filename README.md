@@ -38,9 +38,10 @@ It opens on a made-up notice that has mistakes to find. The page itself is in bo
 3. Approve each pair, or leave out one that doesn't apply. A title and instructions are required.
 4. Finalize both notices, and then download, copy or print them.
 
-**All notices** shows which translations are stale. **Official names** lists the places and offices
-that are compared, and takes your own. Everything is saved in this browser only. If what's saved
-can't be read, the page says so, and the next change moves it to the key `cabinet.unread`.
+**All notices** shows which translations are stale, and which final notices have been found to
+differ. **Official names** lists the places and offices that are compared, and takes your own.
+Everything is saved in this browser only. If what's saved can't be read, the page says so, and the
+next change moves it to the key `cabinet.unread`.
 
 ## The rules
 
@@ -66,8 +67,9 @@ not how it breaks into sheets.
 The rule about reasons stops in two places:
 
 - **A final notice stays final,** and can be downloaded, even if a new name or a newer reader finds
-  a difference in it. The form shows that pair as it stands, and once the notice is reopened, the
-  pair has to be approved again.
+  a difference in it. The preview and All notices then say which pairs no longer stand approved, but
+  the file, the copied text and the printout never do. The form shows each such pair as it stands,
+  and once the notice is reopened, the pair has to be approved again.
 - **The oldest approvals don't say which differences their reason was for.** One that has a reason
   is taken to cover whatever differs, even in its order, apart from a conflict. One that has none
   covers nothing.

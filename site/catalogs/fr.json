@@ -58,6 +58,8 @@
   "site/src/words.Say.draft_detail: They become final together, once every pair is approved.": "Elles deviennent définitives ensemble, une fois chaque paire approuvée.",
   "site/src/words.Say.final_heading: Both notices are final": "Les deux avis sont définitifs",
   "site/src/words.Say.final_detail: Every download, copy and printout has both languages.": "Chaque fichier, copie ou impression contient les deux langues.",
+  "site/src/words.Say.lapsed: Pairs that no longer stand approved: {names}": "Paires dont l’approbation ne tient plus : {names}",
+  "site/src/words.Say.lapsed_detail: A difference was found after these notices became final. The form shows it.": "Une différence a été relevée depuis que ces avis sont définitifs. Le formulaire l’indique.",
   "site/src/words.Say.download: Download": "Télécharger",
   "site/src/words.Say.copy_both: Copy text": "Copier le texte",
   "site/src/words.Say.print: Print": "Imprimer",

@@ -1,4 +1,4 @@
-.titles {
+.titles, .standing {
   display: grid;
   justify-items: start;
   gap: 0.125rem;
@@ -8,4 +8,4 @@
 }
 
 .titles button { height: auto; font-weight: 600; text-align: start; white-space: normal }
-.stale { color: var(--warning); white-space: normal }
+.stale, .lapsed { color: var(--warning); white-space: normal }

@@ -8,15 +8,25 @@ import ../desk
 import ../language { Language }
 import ../notice { Notice, Section }
 import ../words { page_language, say, section_name }
+import ./release { lapse_warning }
 import ./screens { go_to }
 
-data Summary { id: Int, title: Text, other_title: Text, status: Text, stale: Text, is_final: Bool }
+data Summary {
+  id: Int,
+  title: Text,
+  other_title: Text,
+  status: Text,
+  warning: Text,
+  stale: Text,
+  is_final: Bool,
+}
+
 Summary is fields.Fields
 
 pub view NoticeList() {
   live columns = [
     data_table.column("title", say(:notice), also_shows: ["other_title"]),
-    data_table.column("status", say(:status)),
+    data_table.column("status", say(:status), also_shows: ["warning"]),
     data_table.column("stale", say(:stale_translations)),
     data_table.actions_column(say(:actions)),
   ]
@@ -42,7 +52,12 @@ pub view NoticeList() {
               <button class="link" on.click={open(row.id)}>{row.title}</button>
               <small class="muted" lang={page_language().other().code}>{row.other_title}</small>
             </div>
-            "status" => <span class="badge" class.success={row.is_final}>{row.status}</span>
+            "status" => <div class="standing">
+              <span class="badge" class.success={row.is_final and row.warning.is_empty()}>
+                {row.status}
+              </span>
+              if not row.warning.is_empty() { <small class="lapsed">{row.warning}</small> }
+            </div>
             "stale" => <span class="stale">{row.stale}</span>
             else => <button
               class="icon ghost"
@@ -103,6 +118,7 @@ fn summarize(notice: Notice) -> Summary {
         :approved_count(Section.all.size - notice.unfinished(desk.directory).size)
       }
     ),
+    warning: lapse_warning(notice) else "",
     stale: Language.all.filter_map(language => stale_sections(notice, language)).join("; "),
     is_final: notice.is_final(),
   }

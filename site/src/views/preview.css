@@ -53,7 +53,7 @@ footer { margin-top: auto; padding-top: 2rem; color: #5d5a55; font-size: 0.875re
 }
 
 @media print {
-  .toolbar { display: none }
+  .toolbar, .alert { display: none }
   .paper { padding: 0; box-shadow: none; font-size: 11pt }
   h2 { font-size: 17pt }
 }

@@ -8,7 +8,7 @@ import ../edition { Document, Edition, draft, imprint, publish }
 import ../language { Language }
 import ../notice { Notice }
 import ../words { say }
-import ./release { FinalizeButton, ReopenButton }
+import ./release { FinalizeButton, ReopenButton, lapse_warning }
 
 pub view Preview() {
   <title>"{say(:preview)} · {say(:page_name)}"</title>
@@ -62,6 +62,11 @@ view Final(notice: Notice, edition: Edition, day: time.Date) {
       <ReopenButton notice={notice}/>
     </div>
   </header>
+  if lapse_warning(notice) is some(warning) {
+    <p class="alert warning" role="alert">
+      <strong class="lapsed">{warning}</strong><br/>{say(:lapsed_detail)}
+    </p>
+  }
   <div class="papers">
     <Paper document={edition.english} imprint={imprint(:english, day, edition.number)}/>
     <Paper document={edition.french} imprint={imprint(:french, day, edition.number)}/>

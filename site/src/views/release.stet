@@ -1,4 +1,4 @@
-// The buttons that make both notices final, and both drafts again.
+// The buttons that make both notices final and both drafts again, and the warning on a final one.
 import icons { Icon }
 import locale
 import widgets/dialog
@@ -20,6 +20,13 @@ pub view FinalizeButton(notice: Notice, unfinished: [Section]) {
 
 fn finalize(id: Int) {
   if desk.finalize(id) { go_to(:preview) }
+}
+
+// A new name or a newer reader can find a difference in a notice that's already final.
+pub fn lapse_warning(notice: Notice) -> Text? {
+  if not notice.is_final() { return none }
+  sections = notice.unfinished(desk.directory)
+  if sections.is_empty() { none } else { say(:lapsed(locale.list(sections.map(section_name)))) }
 }
 
 pub view ReopenButton(notice: Notice) {
