@@ -64,7 +64,8 @@ view Final(notice: Notice, edition: Edition, day: time.Date) {
   </header>
   if lapse_warning(notice) is some(warning) {
     <p class="alert warning" role="alert">
-      <strong class="lapsed">{warning}</strong><br/>{say(:lapsed_detail)}
+      <Icon name={icons.triangle_alert}/>
+      <span><strong class="lapsed">{warning}</strong><br/>{say(:lapsed_detail)}</span>
     </p>
   }
   <div class="papers">
