@@ -19,13 +19,13 @@ pub table Month | english: Str | french: Str | short_english: Str | short_french
 }
 
 pub table Weekday | english: Str | french: Str | short_english: Str | short_french: Str {
-  monday | "Monday" | "lundi" | "mon" | "lun"
-  tuesday | "Tuesday" | "mardi" | "tue|tues" | "mar"
-  wednesday | "Wednesday" | "mercredi" | "wed|weds" | "mer"
-  thursday | "Thursday" | "jeudi" | "thu|thur|thurs" | "jeu"
-  friday | "Friday" | "vendredi" | "fri" | "ven"
-  saturday | "Saturday" | "samedi" | "sat" | "sam"
-  sunday | "Sunday" | "dimanche" | "sun" | "dim"
+  monday          | "Monday"     | "lundi"     | "mon"              | "lun"
+  tuesday         | "Tuesday"    | "mardi"     | "tue|tues"         | "mar"
+  wednesday       | "Wednesday"  | "mercredi"  | "wed|weds"         | "mer"
+  thursday        | "Thursday"   | "jeudi"     | "thu|thur|thurs"   | "jeu"
+  friday          | "Friday"     | "vendredi"  | "fri"              | "ven"
+  saturday        | "Saturday"   | "samedi"    | "sat"              | "sam"
+  sunday          | "Sunday"     | "dimanche"  | "sun"              | "dim"
 }
 
 pub type Year = Int where 0 <= it <= 9999

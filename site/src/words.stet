@@ -66,8 +66,8 @@ pub table Say                               | text: Literal? {
   draft_detail                              | `They become final together, once every pair is approved.`
   final_heading                             | `Both notices are final`
   final_detail                              | `Every download, copy and printout has both languages.`
-  lapsed(names: Text) | `Pairs that no longer stand approved: {names}`
-  lapsed_detail | `A difference was found after these notices became final. The form shows it.`
+  lapsed(names: Text)                       | `Pairs that no longer stand approved: {names}`
+  lapsed_detail                             | `A difference was found after these notices became final. The form shows it.`
   download                                  | `Download`
   copy_both                                 | `Copy text`
   print                                     | `Print`

@@ -37,7 +37,10 @@ pub fn read_day_part(passage: Passage, at: Place) -> (DayPart, Int)? {
 
 // The two wordings that put a part before its hour. Returns where the one that ends here starts.
 pub fn read_leading_part(passage: Passage, at: Place) -> (DayPart, Place)? {
-  for (part, words, length) in [(DayPart.evening, "ce soir a", 3), (:afternoon, "cet apres-midi a", 5)] {
+  for (part, words, length) in [
+    (DayPart.evening, "ce soir a", 3),
+    (:afternoon, "cet apres-midi a", 5),
+  ] {
     if passage.after(at - length, words) == at { return (part, at - length) }
   }
 

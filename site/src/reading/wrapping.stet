@@ -118,7 +118,10 @@ fn read_after_price(passage: Passage, at: Place, currency: Unit) -> Wrapping {
   claim result.end == at or passage.holds(at, result.end)
 
   word = passage.skip_hyphen(at)
-  if is_monday(passage, word) or is_initial(passage, word) { return Wrapping { unit: currency, end: at } }
+  if is_monday(passage, word) or is_initial(passage, word) {
+    return Wrapping { unit: currency, end: at }
+  }
+
   is_abbreviated = (word == at and passage.is_joined(at))
     or (is_loose_scale(passage, word) and not passage.is_apart(at))
   power = scale_word(passage.language, passage.plain(word))
