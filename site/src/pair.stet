@@ -37,6 +37,26 @@ pub fn Approval.has_reason_for_order(self, reordering: Reordering) -> Bool {
   not is_blank(@reason) and (@differences is none or @orders.has(reordering.words))
 }
 
+// The approval, with a note of what its reason is for.
+fn Approval.given_for(self, findings: [Finding]) -> Approval {
+  claim result == Approval { ..self, differences: result.differences, orders: result.orders }
+  claim result.orders == reorderings(findings).map(reordering => reordering.words)
+  claim result.differences is some(shown) and every words in shown {
+    findings.any(finding => not finding.is_match() and finding.words() == words)
+  }
+
+  claim if not is_blank(@reason) {
+    (every finding in findings { finding.is_match() or result.has_reason_for(finding) })
+      and every reordering in reorderings(findings) { result.has_reason_for_order(reordering) }
+  }
+
+  Approval {
+    ..self,
+    differences: findings.filter(it => not it.is_match()).map(it => it.words()),
+    orders: reorderings(findings).map(it => it.words),
+  }
+}
+
 // What a pair needs next.
 pub type Stage =
   | empty
@@ -232,6 +252,15 @@ pub fn Pair.stage(self, directory: Directory) -> Stage {
   claim never panics
   claim (result == :approved) == @stands_approved(directory)
 
+  spec found = check(@texts, directory)
+  spec is_clear = found.all(it => it.is_match()) and reorderings(found).is_empty()
+  claim (result is :missing(_) | :stale(_) | :conflicting)
+    == (@is_written(:english) != @is_written(:french)
+      or @has_stale_half()
+      or found.any(is_conflict))
+  claim if result is :empty | :ready { is_clear }
+  claim if result == :needs_reason { not is_clear }
+
   findings = check(@texts, directory)
   match (@is_written(:english), @is_written(:french)) {
     (true, false) => :missing(:french)
@@ -288,14 +317,7 @@ pub fn Pair.approve(edit self, approval: Approval, directory: Directory) -> Bool
 
   if not is_allowed or approval.texts != @texts { return false }
   @confirm()
-  findings = check(@texts, directory)
-  differences = findings.filter(it => not it.is_match()).map(it => it.words())
-  @approval = Approval {
-    ..approval,
-    differences,
-    orders: reorderings(findings).map(it => it.words),
-  }
-
+  @approval = approval.given_for(check(@texts, directory))
   true
 }
 

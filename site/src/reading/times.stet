@@ -185,9 +185,8 @@ fn read_half(passage: Passage, at: Place) -> (Half, Int)? {
   end = try passage.after(at, "p.m.|p.m|pm")
 
   // PM2.5 and PM10 are kinds of dust.
-  is_dust = passage.typed(at, end) == "PM"
-    and passage.is_joined(end)
-    and passage.starts(end, "2.5|2,5|10")
+  is_dust =
+    passage.typed(at, end) == "PM" and passage.is_joined(end) and passage.starts(end, "2.5|2,5|10")
   if is_dust { none } else { (:pm, end) }
 }
 
@@ -232,7 +231,7 @@ fn time_before(passage: Passage, part_at: Place) -> Time? {
   if passage.follows(part_at, "minuit") { return Time { hour: 0, minute: 0 } }
 
   // The longest is about "vingt-trois heures moins le quart".
-  for at in part_at - 7..part_at {
+  for at in max(part_at - 7, 0)..part_at {
     face = read_face(passage, at) else continue
     found = read_part_of_day(passage, face) else continue
     if face.marker != :nothing and found.to > part_at and found.value is :time(time) { return time }

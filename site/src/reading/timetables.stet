@@ -39,6 +39,7 @@ fn read_hour(passage: Passage, at: Place) -> Int? {
 const links = loose_links + "|to|and|or"
 
 fn next_time(passage: Passage, at: Place) -> Place? {
+  if read_hour(passage, at) is none { return none }
   end = passage.skip(at + 3, "a.m.|a.m|am")
   linked_time(passage, end) else linked_time(passage, skip_zone(passage, end))
 }
@@ -51,10 +52,8 @@ fn linked_time(passage: Passage, end: Place) -> Place? {
 
 // The most that can come between two is about "a.m. (Atlantic Daylight Saving Time), and at".
 fn previous_time(passage: Passage, at: Place) -> Place? {
-  for earlier in reverse at - 16..at - 3 {
-    if read_hour(passage, earlier) is not none and next_time(passage, earlier) == at {
-      return earlier
-    }
+  for earlier in reverse max(at - 16, 0)..at - 3 {
+    if next_time(passage, earlier) == at { return earlier }
   }
 
   none

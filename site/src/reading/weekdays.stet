@@ -84,7 +84,7 @@ fn next_in_list(passage: Passage, at: Place) -> Place? {
 
 // The longest way to join two is "., jusqu'au le".
 fn previous_in_list(passage: Passage, at: Place) -> Place? {
-  for earlier in at - 7..at {
+  for earlier in max(at - 7, 0)..at {
     if next_in_list(passage, earlier) == at { return earlier }
   }
 
