@@ -12,23 +12,6 @@ been tried only in Chromium.
     stet prove      # proves the claims
     stet release    # writes site/dist, which works in any folder of a static host
 
-## Questions for the owner
-
-1. **May a reviewer override a date, a time or an amount that's misread?** Today nobody can, so a
-   right translation in a wording that's listed under Limits has to be reworded. An override with a
-   reason would end that, but would also let a real difference through.
-2. **Is an English `10:30`, `11:59` or `12:15` with no a.m. or p.m. on the 24-hour clock?** Today it
-   is, so `by 11:59` matches `11 h 59` and not `23 h 59`. Calling it unclear, as `7:30` is, would be
-   safer, but English could then not be written on the 24-hour clock.
-3. **Should values that have changed places need a reason?** Today `Adults $9, children $5` and
-   `Adultes 5 $, enfants 9 $` get only a caution, since a translation may fairly reorder them.
-4. **Should any edit freshen a stale half?** Today even a space does, and the pair then only needs
-   its approval. The alternative is that somebody always confirms it.
-5. **Should a final notice be held back once a difference is found in it?** Today it can still be
-   downloaded, and only the form shows the difference. See "The rule about reasons" below.
-6. **Should the oldest approvals be given again?** Today their reason covers differences that were
-   found later, and that their reviewer never saw.
-
 ## Using it
 
 It opens on a made-up notice that has mistakes to find. The page itself is in both languages.
@@ -53,8 +36,8 @@ next change moves it to the key `cabinet.unread`.
 | A one-click correction replaces the whole fact | It puts the other half's fact, or an official name, in place of the words that were found. However those were read, nothing else in either half changes, except that a period isn't doubled. A click is dropped if either half has changed since it was offered. | That the words which were found are the whole fact, and that the new ones say the value. Generated dates, times, prices, file numbers, phone numbers and links are compared with text that's written without the page's code. |
 | Every fact that matched before a correction still matches after it, with the same value | This is checked on every click, by comparing the halves again with the same reader. It's proved that a click which fails the check changes nothing. | That a correction which is offered passes that check, since offering one may skip it. Every correction is tried of generated phrases whose facts share a scale, a currency, a unit, a year or a half of the day. |
 | Editing either half withdraws the pair's approval | An approval is only ever of the two texts that are there now. An edit or a correction withdraws it, and leaves the other pairs alone. Only approving gives one. | That each field and button calls the right rule, and what two tabs do to each other, even when one hasn't heard of the other's change. |
-| A contact, a name, a time zone, an age or a day that differs needs a reason | A pair stands approved just when it has an approval, no conflict, and a reason that was given for each difference that's found now. A notice is finalized only if all five do, by the names that are saved. Changing those withdraws the approval of each draft's pair whose findings it changes. | Finding the differences, and that the badges and the count show which pairs stand approved. |
-| Values in a different order need a reason | A pair stands approved, and a draft is finalized, only with a reason that was given for each order that's found to differ. | Finding that the order differs, with drawn values of each kind in every order. |
+| A contact, a name, a time zone, an age or a day that differs needs a reason | A pair stands approved just when it has an approval, no conflict, and a reason that was given for each difference and each change of order that's found now. A notice is finalized only if all five do, by the names that are saved. Changing those withdraws the approval of each draft's pair whose findings it changes. | Finding the differences, and that the badges, the count and a final notice's warning show which pairs stand approved. Each way to write a time zone is compared with every other zone. |
+| Values in a different order need a reason | A pair stands approved, and a draft is finalized, only with a reason that was given for each order that's found to differ. The oldest approvals are the exception, as below. | Finding that the order differs, with drawn values of each kind in drawn orders. |
 | Stale translations are tracked | Rewording one half of an approved pair makes the other stale. It stays stale when a fact of either half is corrected with a click, or the first half is reworded again, unless that undoes the change or empties the half. It also stays stale when only its own white space changes. Only writing, correcting and confirming change which halves are stale, and that covers methods that are added later. A stale pair can't be approved. | When a half goes stale before the first approval, and which characters are white space. |
 | Neither notice can be finalized alone | The two are finalized just when all five pairs stand approved. At that moment no half is missing or stale, and every date, time, amount and percentage that was found has its match. An edition exists only of a final notice, and has the approved words of the same sections in both languages. | The file, the copied text and the preview that are made from the edition, and that a half of only invisible characters counts as missing. |
 | A final notice is locked | None of a notice's methods changes a final one, apart from reopening it, which changes nothing else. That covers methods that are added later. | That the page changes a notice only by those methods. It can still delete one. |
@@ -76,8 +59,9 @@ The rule about reasons stops in two places:
 
 ## What the brief left open
 
-- **Dates, times, amounts and percentages have to match** before a pair is approved. Contacts, names,
-  time zones, days that repeat, ages and other numbers may differ if the reviewer says why, since each
+- **Dates, times, amounts and percentages have to match** before a pair is approved. Nobody may
+  override that, even where one is misread, since rewording is the safer cost. Contacts, names, time
+  zones, days that repeat, ages and other numbers may differ if the reviewer says why, since each
   language may have its own phone line. One reason covers the differences that the pair has at the
   time.
 - **Each mention needs its own match.** Identical halves and places that aren't listed get a caution,
@@ -86,8 +70,9 @@ The rule about reasons stops in two places:
   amounts, percentages, phone numbers, lengths of time and ages, each among its own kind. An earlier
   reason for something else doesn't cover their order.
 - **What's ambiguous isn't guessed.** `03/04/2027`, an English `7:30` or `11:59`, a French `12.50 $`
-  and a weekday that doesn't fit its date match nothing. The exception is French such as `jusqu’à
+  and a weekday that doesn't fit its date match nothing. One exception is French such as `jusqu’à
   4 heures`, which is a time or a length of time according to which of them the English gives.
+  An English `1 – 4 p.m.` is settled by the French in the same way.
 - **The half that's written second is the translation,** and working on it makes nothing stale.
   That ends once the pair is approved, or you write in another pair while this one has no conflict.
   From then on, changing either half makes the other stale, until that's edited or confirmed.
@@ -124,10 +109,11 @@ The rule about reasons stops in two places:
 - **An hour just after `ce soir à` or `cet après-midi à` is in that part of the day,** unless it has
   its own. Nor is it if it must be the next day's, as in `de 8 h ce soir à 6 h`, or before `demain` or
   `lundi matin`.
-- **A time zone is read just after a time,** with or without a comma or brackets. Each of Canada's six
-  is three zones: standard, daylight and plain, as in `AST`, `ADT` and `Atlantic Time`. An
-  abbreviation has to be in capitals, and matches its full form. One that's left in the other language
-  is unclear. The `AT` in `7 P.M. AT CITY HALL` is a word.
+- **A time zone is read just after a time,** with or without a comma or brackets. Each of Canada's
+  six is three zones: standard, daylight and plain, as in `AST`, `ADT` and `Atlantic Time`. An
+  abbreviation has to be in capitals, and matches its full form. A zone that's left in the other
+  language is unclear, or isn't read if it has just two letters. `AT` is a word before a number or
+  more capitals, as in `7 P.M. AT CITY HALL`.
 - **A list of days needs a word such as "du" or "les" before it, or else no word,** as at the start
   of a line or after a comma. The 10 in `route 10, 15 mars` is no day.
 - **A web address is known by its `www.`, its `://`, its path or a common ending.** A long dash
@@ -180,8 +166,8 @@ These can differ with nothing pointed out, so the reviewer has to look:
 
 - A lone short weekday, as in `Mon., June 7 to Fri., June 11`, ordinals such as `first Monday`, social
   media handles, and currencies other than dollars and euros.
-- A time zone that's foreign, that has no "Time", as in `4 p.m. Eastern`, or that's neither just after
-  a time nor an official name.
+- A time zone that isn't Canada's, that has no "Time", as in `4 p.m. Eastern`, or that's neither
+  just after a time nor an official name.
 - Words that change a value from outside it, as in `minus 5%`, `quarter before 5 p.m.`, `17 h moins
   quart` and `demain soir à 7 h`. So can the small letter in `$2 m`, and the second hour of `ce soir à
   7 h et 9 h`.
@@ -192,12 +178,14 @@ These are misread, and have to be reworded:
 - One space doesn't end a number, so `Classe 1 120 $` is $1,120. Put a tab or two spaces after the 1.
 - A number that could be a day, a year or some minutes is taken for one, as in `12 May Street`,
   `March 5 km`, `June 5 and 10 people`, `June 5, 2000 people` and `à 14 h 30 personnes`. Any other
-  `1:10` is a time, and `16 h 30 pour cent personnes` has a percentage.
+  `1:10` is a time, and `16 h 30 pour cent personnes` has a percentage. `Weigh scale 7:30 to 4 p.m.`
+  starts with a ratio, so give the 7:30 its a.m.
 - After any word but the four above, `à 2 heures` is 2 a.m., even in `fixé à 2 heures`. Hours with
   minutes are a time, even in `dure 2 h 30`. Seconds aren't read, and nor is `seven thirty p.m.`
 - The first number takes nothing from the last in `9 – 11 h`, `5 – 10%`, `5 et 10 %`, `Audiences 3
   au 5 mars` and `de 500 000 à 2 millions de dollars`. Write each in full. It takes too much in `$5
   or $10 million` and `$5 – $10 million`, if five dollars were meant.
+- The dash in `1 -4 p.m.` is a minus sign, and `one – four p.m.` has only one time.
 - `2 1/2%` is three numbers, `cinq cents` is 500, and the B in `$5 B only` is a billion.
 - Only the weekdays that are described above repeat. Any other that's just before a date with a year
   is checked against that date, and needs no match of its own. That goes for `le samedi, 1er au 30 juin

@@ -250,7 +250,7 @@ pub fn Notice.finalize(edit self, now: Moment, directory: Directory) -> Bool {
     }
   }
 
-  // Nor values in a different order.
+  // The same goes for values in a different order.
   claim if result {
     every pair in @pairs {
       every reordering in reorderings(check(pair.texts, directory)) {

@@ -45,7 +45,7 @@ pub view SignOff(notice: Notice, section: Section, stage: Stage) {
   </div>
 }
 
-// Approves a pair whose contacts, names or other numbers differ on purpose, or their order.
+// Approves a pair whose contacts, names, other numbers or order of values differ on purpose.
 pub view ReasonForm(notice: Notice, section: Section) {
   // The tab keeps it, since this form goes whenever the screen or the pair's stage changes.
   live reason = storage.slot("reason-{notice.id}-{section.name}", Text(""), area: :session)
