@@ -55,7 +55,8 @@ test "a web address is one whole fact, whatever its ending and its path" (
 test "an address with no path is known by its ending, and other words with dots aren't one" {
   expect english("example.fr, example.io or example.ca,example.org")
     == "example.fr; example.io; example.ca; example.org"
-  expect english("a.m./p.m., Mon.-Fri./Sat., and/or, e.g./i.e, U.S/Canada") == ""
+  expect english("a.m./p.m., Mon.-Fri./Sat., and/or, e.g./i.e, U.S/Canada")
+    == "Monday; Friday; Saturday"
   expect french("les étudiant.es/parents") == ""
   expect english("$1.50/day, 2.5km/h, $5/day/person") == "$1.50; 2.5 km/h; $5"
 }
