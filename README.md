@@ -18,13 +18,51 @@ It opens on a made-up notice that has mistakes to find. The page itself is in bo
 
 1. Fill each pair of fields, in either order. Facts are highlighted as you type.
 2. Mend what differs. Where it can, the form offers to rewrite either half in its own style.
-3. Approve each pair, or leave out one that doesn't apply. A title and instructions are required.
+3. Approve each pair, or leave out one that doesn't apply, which then says "Left out". A title and
+   instructions are required.
 4. Finalize both notices, and then download, copy or print them.
 
 **All notices** shows which translations are stale, and which final notices have been found to
 differ. **Official names** lists the places and offices that are compared, and takes your own.
 Everything is saved in this browser only. If what's saved can't be read, the page says so, and the
 next change moves it to the key `cabinet.unread`.
+
+## Sending a draft, and taking it back
+
+1. On the draft's form, press **Save a working copy**, and send the file however you like. A final
+   notice has none until it's reopened.
+2. The translator or reviewer presses **Open a working copy** in All notices, looks at what would
+   change, and accepts. They work on the draft, save a working copy, and send that back or pass it on.
+3. Open the file that comes back in the same way. You can go on working while it's away.
+
+**The files aren't signed, so anyone who holds one could forge an approval.** Open only those that
+come from someone you trust. A file has both languages, the earlier words that a revision is compared
+with, the approvals with their reviewers, times and reasons, and the added names that the draft
+mentions. One that's damaged, of another kind or over 5 MB (5,000,000 bytes) is refused.
+
+- **A notice is known by where it started,** and not by its title. One that this browser lacks is
+  added as it was saved. Two that were started separately are never merged, and nor are two browsers'
+  examples.
+- **Words merge half by half.** A half that one copy changed takes that copy's words, even if it was
+  emptied. You choose if both changed it to different words, or if the page can't tell which is later,
+  as when two browsers have each made the opposite choice. An edit that's undone is no change, unless
+  that pair was approved, confirmed, saved in a working copy or merged in between.
+- **Two halves that one copy had together are stale or fresh as they were there.** If neither copy
+  had them and both are written, one is stale: the one that alone was empty or stale when the copies
+  parted, or else the file's. If both had them, the later copy counts. Where neither is later, a stale
+  half stays stale unless somebody has confirmed or approved those two halves.
+- **Approving, leaving out, withdrawing and confirming travel with the two halves that they were
+  about.** If both copies acted, each one's last act counts: a withdrawal wins, and of two approvals
+  this browser's stays. An edit or a change of names withdraws an approval as the button does, and no
+  file brings that approval back. One that arrives counts only while it stands by this browser's
+  rules and names.
+- **Names are added first,** just as if you'd typed them, and those that would be refused are skipped.
+  So they can withdraw approvals here, but that doesn't count against a new one that comes with them.
+- **A file never finalizes or reopens anything.** A notice that's final here refuses it, names and
+  all. The higher of the two version numbers is kept.
+- **A file with nothing new changes nothing.** One that was opened before, or that a later one has
+  passed, doesn't even bring back a name that you've removed. If both copies did the same work, no
+  pair changes, but you can accept the file so that it isn't asked about later.
 
 ## The rules
 
