@@ -97,6 +97,7 @@
   "site/src/words.Say.add_official_name: Add an official name": "Ajouter un nom officiel",
   "site/src/words.Say.must_match: Dates, times and amounts have to match": "Dates, heures et montants doivent concorder",
   "site/src/words.Say.example_note: This notice is a made-up example.": "Cet avis est un exemple fictif.",
+  "site/src/words.Say.left_out: Left out": "Omis",
   "deps/extra/data_table/data_table.Say.table_search: Search": "Rechercher",
   "deps/extra/data_table/data_table.Say.table_filter: Filter by {column}": "Filtrer par {column}",
   "deps/extra/data_table/data_table.Say.table_filter_in_use: Filter by {column} ({count, number})": "Filtrer par {column} ({count, number})",

@@ -85,6 +85,8 @@ pub fn Pair.new() -> Pair { Pair {} }
 
 pub fn Pair.is_written(self, language: Language) -> Bool { not is_blank(@texts.get(language)) }
 
+pub fn Pair.is_left_out(self) -> Bool { @approval is not none and not @is_written(:english) }
+
 pub fn is_blank(text: Str) -> Bool { unicode.trim(text).is_empty() }
 
 // What a field should keep of a text. One that shows nothing loses its invisible characters, and so

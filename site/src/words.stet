@@ -105,6 +105,7 @@ pub table Say                               | text: Literal? {
   add_official_name                         | `Add an official name`
   must_match                                | `Dates, times and amounts have to match`
   example_note                              | `This notice is a made-up example.`
+  left_out | `Left out`
 }
 
 pub Say is translated

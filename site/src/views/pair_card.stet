@@ -23,7 +23,7 @@ pub view PairCard(notice: Notice, section: Section) {
   <section class="pair" tabindex="-1" id="pair-{section.name}" aria-label={section_name(section)}>
     <header>
       <h2>{section_name(section)}</h2>
-      <span role="status"><StageBadge stage={@stage}/></span>
+      <span role="status"><StageBadge stage={@stage} is_left_out={@pair.is_left_out()}/></span>
       <SignOff notice={notice} section={section} stage={@stage}/>
     </header>
     <div class="halves">
@@ -37,7 +37,7 @@ pub view PairCard(notice: Notice, section: Section) {
           class.stale={@pair.is_stale(language)}
           aria-label={say(:half(section_name(section), language))}
           readonly={notice.is_final()}
-          prompt={prompt(section, language)}
+          prompt={if @pair.is_left_out() { "" } else { prompt(section, language) }}
           on.input={desk.write(notice.id, section, language, value)}
         />
       }

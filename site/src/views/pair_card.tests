@@ -67,9 +67,25 @@ test "half a pair can't be approved, and an empty one can be left out unless it'
   expect stage(tab, "Fees") == "English is missing" and tab.is_disabled("Approve Fees")
   fill(tab, "Fees", "", "")
   tab.click("Leave out Fees")
-  expect stage(tab, "Fees") == "Approved"
+  expect stage(tab, "Fees") == "Left out"
   fill(tab, "Title", "", " ")
   expect stage(tab, "Title") == "Empty" and tab.is_disabled("Approve Title")
+}
+
+test "a pair that's left out says so, with no sample text, until that's withdrawn" {
+  tab = open_tab("/")
+  tab.click("New notice")
+  tab.click("Leave out Fees")
+  expect tab.texts(css("aside .stage")) == ["Empty", "Empty", "Empty", "Left out", "Empty"]
+  for language in ["English", "French"] {
+    expect tab.attribute("Fees in {language}", "placeholder") == ""
+  }
+
+  expect not tab.has_text(css("#pair-fees"), "250")
+  tab.click("Français")
+  expect stage(tab, "Droits") == "Omis"
+  tab.click("Retirer l’approbation\u{a0}: Droits")
+  expect tab.attribute("Droits en anglais", "placeholder") == "Such as $1,250.50"
 }
 
 test "an edit in one tab withdraws an approval that was given in another" {

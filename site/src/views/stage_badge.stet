@@ -3,7 +3,7 @@ import icons { Icon }
 import ../pair { Stage }
 import ../words { say }
 
-pub view StageBadge(stage: Stage) {
+pub view StageBadge(stage: Stage, is_left_out: Bool) {
   <span
     class="badge stage"
     class.success={stage == :approved}
@@ -18,6 +18,7 @@ pub view StageBadge(stage: Stage) {
       :conflicting => { <Icon name={icons.triangle_alert}/>{say(:conflicting)} }
       :needs_reason => "{say(:needs_reason)}"
       :ready => "{say(:ready)}"
+      :approved if is_left_out => "{say(:left_out)}"
       :approved => { <Icon name={icons.check}/>{say(:approved)} }
     }
   </span>
