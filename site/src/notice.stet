@@ -143,7 +143,7 @@ pub fn Notice.confirm(edit self, section: Section) {
   claim @pair(section).texts == before.texts and @pair(section).approval == before.approval
   claim every language: Language { not @pair(section).is_stale(language) }
 
-  @pairs[Int(section)].confirm()
+  if not @is_final() { @pairs[Int(section)].confirm() }
 }
 
 // A section that isn't required may be approved empty, and is then left out of both notices.

@@ -69,11 +69,14 @@ pub type Stage =
 
 // `baseline` has the texts as they were when the two were last in step. A stale half's follows its
 // corrections and its white space, since those don't bring it up to date.
+// Halves that come from two copies of a notice never were in step. Until they are, `unjoined` has
+// the baseline of the copy that the stale one came from.
 pub type Pair {
   pub readonly texts: Both = Both {},
   pub readonly approval: Approval? = none,
   baseline: Both = Both {},
   last_written: Language = :english,
+  unjoined: Both? = none,
 }
   // An approval is only ever of the words that are there now, in both languages.
   claim if @approval is some(approval) { approval.texts == @texts and @baseline == @texts }
@@ -118,14 +121,22 @@ pub fn Pair.is_stale(self, language: Language) -> Bool {
     and @earlier_text(language.other()) is not none
 }
 
+pub fn Pair.stale_half(self) -> Language? {
+  if @is_stale(:english) { :english } else if @is_stale(:french) { :french } else { none }
+}
+
 // If a half has been revised since the two were in step, returns what it said then.
 pub fn Pair.earlier_text(self, language: Language) -> Str? {
-  earlier = @baseline.get(language)
-  if @has_changed(language) and @is_written(language) and not is_blank(earlier) {
-    earlier
+  if @has_changed(language) and @is_written(language) and @has_earlier(language) {
+    @baseline.get(language)
   } else {
     none
   }
+}
+
+// A half's first words are no revision, unless the other half was written where they weren't seen.
+fn Pair.has_earlier(self, language: Language) -> Bool {
+  not is_blank(@baseline.get(language)) or @unjoined is not none
 }
 
 // The half whose revision the other has to follow, or is following now.
@@ -181,18 +192,40 @@ pub fn Pair.write(edit self, language: Language, text: Str) {
     @baseline.set(language, text)
   } else {
     // Turning to the other half starts a new revision, unless that's to bring it up to date.
-    if language != @last_written and not @has_stale_half() { @baseline = @texts }
+    if language != @last_written and not @has_stale_half() { @confirm() }
     @last_written = language
   }
 
   @texts.set(language, text)
+
+  // Undoing what a join brought in doesn't freshen a half that was stale before it.
+  if @texts == @baseline and @is_written(language) { @baseline = @unjoined.take() else return }
+}
+
+// This pair's `kept` half, beside the `text` that another copy has for the other half.
+pub fn Pair.joined(self, kept: Language, text: Str) -> Pair {
+  proved require text != @texts.get(kept.other())
+  claim result.texts.get(kept) == @texts.get(kept) and result.texts.get(kept.other()) == text
+  claim result.approval is none
+  claim if @is_written(kept) and not is_blank(text) { result.is_stale(kept) }
+
+  other = kept.other()
+  var pair = self
+  pair.write(other, text)
+  if not @is_written(kept) or is_blank(text) { return pair }
+
+  // A half that was stale already has to follow all that has changed since it was written.
+  var baseline = @texts
+  if @is_stale(kept) and @baseline.get(other) != text { baseline = @baseline }
+  unjoined = if @has_stale_half() { @baseline } else { @texts }
+  Pair { texts: pair.texts, baseline, last_written: other, unjoined }
 }
 
 // Whether a half that has to follow the other's revision would still have its old words.
 fn Pair.stays_behind(self, language: Language, text: Str) -> Bool {
   other = language.other()
   @has_changed(other)
-    and not is_blank(@baseline.get(other))
+    and @has_earlier(other)
     and (language == @last_written or not @has_changed(language))
     and without_spaces(text) == without_spaces(@baseline.get(language))
 }
@@ -217,6 +250,7 @@ pub fn Pair.confirm(edit self) {
   claim not @has_stale_half() and @texts == old @texts and @approval == old @approval
 
   @baseline = @texts
+  @unjoined = none
 }
 
 // Takes a translation as finished if nothing is known to be wrong with it, so that the next change

@@ -230,3 +230,54 @@ test "a space doesn't freshen a half by way of other edits" {
   cleared.write(:english, "Closed")
   expect cleared.is_stale(:french)
 }
+
+test "a half that's joined to other words is stale, and has those that it was written for" {
+  var pair = written("Open", "Ouvert")
+  expect sign(edit pair)
+  joined = pair.joined(:french, "Closed")
+  expect joined.stage(usual_names) == :stale(:french) and joined.approval is none
+  expect joined.revised_half() == :english and joined.earlier_text(:english) == "Open"
+
+  pair.write(:english, "Ajar")
+  expect pair.joined(:french, "Closed").earlier_text(:english) == "Open"
+  expect pair.joined(:french, "Open").earlier_text(:english) == "Ajar"
+}
+
+test "a half that was written beside nothing is stale once it's joined, until its words change" {
+  var pair = written("", "Ouvert").joined(:french, "Closed")
+  expect pair.earlier_text(:english) == ""
+  for (language, text) in [
+    (Language.french, "Ouvert "),
+    (:french, "Ouvert"),
+    (:english, ""),
+    (:english, "Shut"),
+  ] {
+    pair.write(language, text)
+    expect pair.is_stale(:french) == (text != "")
+  }
+
+  pair.write(:french, "Fermé")
+  expect pair.stage(usual_names) == :ready
+}
+
+test "undoing a join leaves the pair as stale or as fresh as it was" {
+  var fresh = written("Open", "Ouvert").joined(:french, "Closed")
+  fresh.write(:english, "Open")
+  expect fresh.stage(usual_names) == :ready
+  fresh.write(:english, "Shut")
+  expect fresh.is_stale(:french)
+
+  var stale = written("Open", "Ouvert")
+  stale.write(:english, "Closed")
+  stale = stale.joined(:english, "Rouvert")
+  expect stale.stale_half() == :english
+  stale.write(:french, "Ouvert")
+  expect stale.stale_half() == :french and stale.earlier_text(:english) == "Open"
+}
+
+test "a half that's joined to an empty one goes stale when that's written in other words" {
+  var pair = written("Open", "Ouvert").joined(:french, "")
+  expect pair.stage(usual_names) == :missing(:english)
+  pair.write(:english, "Closed")
+  expect pair.is_stale(:french)
+}
