@@ -2,6 +2,7 @@
 import json { Json }
 import ./check { check }
 import ./correction { Correction }
+import ./history { History, Stamp }
 import ./language { Language }
 import ./order { reorderings }
 import ./pair { Approval, Pair }
@@ -20,11 +21,12 @@ pub fn Section.heading(self, language: Language) -> Str {
 }
 
 // There's one `finalized_at` for the two languages, so neither can be final alone. `edition` counts
-// the times that the notice has been finalized.
+// the times that the notice has been finalized. It has no `history` until a working copy is saved.
 pub type Notice {
   pub readonly id: Int,
   pub readonly finalized_at: Moment? = none,
   pub readonly edition: Int = 0,
+  pub readonly history: History? = none,
   pairs: List<Pair>,
   last_written: Section? = none,
 }
@@ -143,7 +145,12 @@ pub fn Notice.confirm(edit self, section: Section) {
   claim @pair(section).texts == before.texts and @pair(section).approval == before.approval
   claim every language: Language { not @pair(section).is_stale(language) }
 
-  if not @is_final() { @pairs[Int(section)].confirm() }
+  if @is_final() { return }
+  was_stale = @pair(section).stale_half() is not none
+  @pairs[Int(section)].confirm()
+  if was_stale and edit @history is some(history) {
+    history.note_review(section, @pairs[Int(section)])
+  }
 }
 
 // A section that isn't required may be approved empty, and is then left out of both notices.
@@ -165,7 +172,9 @@ pub fn Notice.approve(
     return false
   }
 
-  @pairs[Int(section)].approve(approval, directory)
+  if not @pairs[Int(section)].approve(approval, directory) { return false }
+  if edit @history is some(history) { history.note_review(section, @pairs[Int(section)]) }
+  true
 }
 
 pub fn Notice.withdraw(edit self, section: Section) {
@@ -270,4 +279,15 @@ pub fn Notice.reopen(edit self) {
   claim self == Notice { ..old self, finalized_at: none }
 
   @finalized_at = none
+}
+
+// Notes that a working copy is being saved.
+pub fn Notice.stamp(edit self, stamp: Stamp) {
+  claim self == Notice { ..old self, history: @history }
+  claim @is_final() or (@history is some(history) and history.saves.has(stamp))
+
+  if @is_final() { return }
+  var history = @history.take() else History(stamp)
+  history.save(@pairs, stamp)
+  @history = history
 }

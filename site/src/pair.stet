@@ -125,6 +125,15 @@ pub fn Pair.stale_half(self) -> Language? {
   if @is_stale(:english) { :english } else if @is_stale(:french) { :french } else { none }
 }
 
+// The half that alone is empty or stale.
+pub fn Pair.half_behind(self) -> Language? {
+  match (@is_written(:english), @is_written(:french)) {
+    (true, false) => :french
+    (false, true) => :english
+    _ => @stale_half()
+  }
+}
+
 // If a half has been revised since the two were in step, returns what it said then.
 pub fn Pair.earlier_text(self, language: Language) -> Str? {
   if @has_changed(language) and @is_written(language) and @has_earlier(language) {
