@@ -98,6 +98,8 @@
   "site/src/words.Say.must_match: Dates, times and amounts have to match": "Dates, heures et montants doivent concorder",
   "site/src/words.Say.example_note: This notice is a made-up example.": "Cet avis est un exemple fictif.",
   "site/src/words.Say.left_out: Left out": "Omis",
+  "site/src/words.Say.save_copy: Save a working copy": "Enregistrer une copie de travail",
+  "site/src/words.Say.too_large: That file is over 5 MB, so it can’t be opened.": "Ce fichier dépasse 5 Mo; il ne peut donc pas être ouvert.",
   "deps/extra/data_table/data_table.Say.table_search: Search": "Rechercher",
   "deps/extra/data_table/data_table.Say.table_filter: Filter by {column}": "Filtrer par {column}",
   "deps/extra/data_table/data_table.Say.table_filter_in_use: Filter by {column} ({count, number})": "Filtrer par {column} ({count, number})",

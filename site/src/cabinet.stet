@@ -3,9 +3,11 @@ import json { Json }
 import unicode
 import ./check { check, is_conflict }
 import ./example { example_notice }
+import ./history { Stamp }
 import ./language { Both, Language }
 import ./notice { Notice, Section }
 import ./reading/directory { Directory }
+import ./working_copy { WorkingCopy }
 
 // `names` are the official names that editors have added.
 pub data Cabinet {
@@ -52,6 +54,13 @@ pub fn Cabinet.finalize(edit self, id: Int, now: Moment) -> Bool {
 
   directory = Directory(@names)
   edit @notice(id) is some(notice) and notice.finalize(now, directory)
+}
+
+// Returns none if another tab has just finalized or deleted the notice.
+pub fn Cabinet.working_copy(edit self, id: Int, stamp: Stamp) -> WorkingCopy? {
+  edit notice = @notice(id) else return none
+  notice.stamp(stamp)
+  WorkingCopy.of(try @notice(id), @names)
 }
 
 pub type NameRefusal = incomplete | listed | conflicting

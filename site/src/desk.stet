@@ -2,12 +2,14 @@
 // here.
 import storage
 import unicode
+import uuid
 import ./cabinet { Cabinet, NameRefusal }
 import ./correction { Correction }
 import ./language { Both, Language }
 import ./notice { Notice, Section }
 import ./pair { Approval, as_kept }
 import ./reading/directory { Directory }
+import ./working_copy { WorkingCopy }
 
 var opened_at = Clock.now()
 
@@ -93,6 +95,11 @@ pub fn finalize(id: Int) -> Bool {
 
 pub fn reopen(id: Int) {
   @store.change(saved => if edit saved.notice(id) is some(notice) { notice.reopen() })
+}
+
+pub fn working_copy(id: Int) -> WorkingCopy? {
+  stamp = uuid.v4(Random.bytes(16))
+  @store.change(saved => saved.working_copy(id, stamp))
 }
 
 pub fn add_name(name: Both) -> NameRefusal? { @store.change(saved => saved.add_name(name)) }

@@ -106,6 +106,8 @@ pub table Say                               | text: Literal? {
   must_match                                | `Dates, times and amounts have to match`
   example_note                              | `This notice is a made-up example.`
   left_out | `Left out`
+  save_copy | `Save a working copy`
+  too_large | `That file is over 5 MB, so it can’t be opened.`
 }
 
 pub Say is translated

@@ -7,6 +7,7 @@ import ../words { say, section_name }
 import ./notice_list { NewNoticeButton }
 import ./pair_card { PairCard }
 import ./release { FinalizeButton, ReopenButton }
+import ./sending { SaveCopyButton }
 import ./stage_badge { StageBadge }
 
 pub view Form() {
@@ -59,6 +60,7 @@ view Progress(notice: Notice) {
         {say(:reviewer)}
         <input autocomplete="name" value={desk.reviewer} on.input={desk.set_reviewer(value)}/>
       </label>
+      <SaveCopyButton id={notice.id}/>
       <FinalizeButton notice={notice} unfinished={@unfinished}/>
     }
   </aside>
