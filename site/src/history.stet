@@ -118,3 +118,12 @@ pub fn History.note_review(edit self, section: Section, pair: Pair) {
   trail.review.clear()
   if pair.approval is none { trail.standing = :confirmed }
 }
+
+// Takes in another copy's saves, along with the trails that were merged from the two.
+pub fn History.merge(edit self, other: History, take trails: List<Trail>) {
+  proved require trails.size == Section.all.size
+  claim @first == old @first and @saves.has_all(other.saves) and @saves.has_all(old @saves)
+
+  @saves.add_all(other.saves)
+  @trails = trails
+}

@@ -2,8 +2,9 @@
 import json { Json }
 import ./check { check }
 import ./correction { Correction }
-import ./history { History, Stamp }
+import ./history { History, Stamp, Trail }
 import ./language { Language }
+import ./merge { Choices, Meeting, Version }
 import ./order { reorderings }
 import ./pair { Approval, Pair }
 import ./reading/directory { Directory }
@@ -46,15 +47,17 @@ pub type Notice {
   }
   // Only `finalize` makes it final.
   claim every method except [finalize] { (old self).is_final() or not @is_final() }
-  // Only `approve` gives an approval, and any change to a pair's words withdraws it.
-  claim every method except [approve] {
+  // Only `approve` gives an approval, and any change to a pair's words withdraws it. `merge` can bring
+  // in another copy's.
+  claim every method except [approve, merge] {
     every section: Section {
       (before, after) = ((old self).pair(section), @pair(section))
       after.approval is none or (after.approval == before.approval and after.texts == before.texts)
     }
   }
-  // Nothing but new words, or somebody's word that it's still right, freshens a stale half.
-  claim every method except [write, correct, confirm] {
+  // Nothing but new words, or somebody's word that it's still right, freshens a stale half. Either
+  // may come from another copy.
+  claim every method except [write, correct, confirm, merge] {
     every section: Section {
       every language: Language {
         @pair(section).is_stale(language) == (old self).pair(section).is_stale(language)
@@ -290,4 +293,54 @@ pub fn Notice.stamp(edit self, stamp: Stamp) {
   var history = @history.take() else History(stamp)
   history.save(@pairs, stamp)
   @history = history
+}
+
+// Notices that were started separately are never copies of each other, however alike they are.
+pub fn Notice.is_copy_of(self, other: Notice) -> Bool {
+  @history is some(own) and other.history is some(theirs) and own.first == theirs.first
+}
+
+pub fn Notice.meeting(self, file: Notice, section: Section) -> Meeting {
+  proved require @is_copy_of(file)
+
+  Meeting { section, here: @version(section), file: file.version(section) }
+}
+
+fn Notice.version(self, section: Section) -> Version {
+  proved require @history is not none
+
+  (pair, history) = (@pair(section), @history else never)
+  Version { pair, trail: history.trail(section, pair), saves: history.saves }
+}
+
+// Returns false if the notice is final, or the file is of another, or there's a choice to make.
+pub fn Notice.merge(edit self, file: Notice, choices: Choices) -> Bool {
+  claim result == (not (old self).is_final() and (old self).is_copy_of(file) and every section: Section {
+    (old self).meeting(file, section).merged(choices) is not none
+  })
+  claim @id == old @id and @finalized_at == old @finalized_at
+  claim if result { @edition == max(old @edition, file.edition) } else { self == old self }
+  claim if result {
+    every section: Section {
+      meeting = (old self).meeting(file, section)
+      meeting.loses_no_words(@pair(section), choices)
+        and meeting.freshens_nothing(@pair(section))
+        and meeting.invents_no_approval(@pair(section))
+    }
+  }
+
+  if @is_final() or not @is_copy_of(file) { return false }
+  var pairs = List<Pair>(), trails = List<Trail>()
+  for section in Section.all {
+    merged = @meeting(file, section).merged(choices) else return false
+    pairs.push(merged.pair)
+    trails.push(merged.trail)
+  }
+
+  // Words that have arrived aren't a translation that the editor is still in the middle of.
+  if @last_written is some(last) and pairs[Int(last)].texts != @pair(last).texts { @last_written = none }
+  @pairs = pairs
+  @edition = max(@edition, file.edition)
+  if edit @history is some(history) { history.merge(file.history else never, trails) }
+  true
 }
