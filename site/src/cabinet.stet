@@ -35,6 +35,27 @@ pub fn Cabinet.add_notice(edit self) -> Int {
   @next_id - 1
 }
 
+// Takes in a draft that was started in another browser, or that was deleted from this one.
+pub fn Cabinet.add_copy(edit self, notice: Notice) -> Notice {
+  claim result == notice.renumbered(old @next_id) and @notices == old @notices + [result]
+
+  added = notice.renumbered(@next_id)
+  @notices.push(added)
+  @next_id += 1
+  added
+}
+
+// Whether the final notices are just those that were final, and are as they were.
+pub spec fn Cabinet.has_finals_of(self, earlier: Cabinet) -> Bool {
+  @notices.size >= earlier.notices.size and every at, notice in @notices {
+    if at < earlier.notices.size and earlier.notices[at].is_final() {
+      notice == earlier.notices[at]
+    } else {
+      not notice.is_final()
+    }
+  }
+}
+
 // This goes by the names that are saved, which a tab that's behind may not have heard of.
 pub fn Cabinet.finalize(edit self, id: Int, now: Moment) -> Bool {
   claim @names == old @names and @notices.size == old @notices.size

@@ -300,6 +300,30 @@ pub fn Notice.is_copy_of(self, other: Notice) -> Bool {
   @history is some(own) and other.history is some(theirs) and own.first == theirs.first
 }
 
+// Whether this descends from the very save that made the file.
+pub fn Notice.has_seen(self, file: Notice) -> Bool {
+  @history is some(own) and file.history is some(theirs) and own.saves.has_all(theirs.saves)
+}
+
+pub fn Notice.renumbered(self, id: Int) -> Notice { Notice { ..self, id } }
+
+pub fn Notice.looks_like(self, other: Notice) -> Bool { @pairs == other.pairs and @edition == other.edition }
+
+pub fn Notice.withdrawn_since(self, earlier: Notice) -> List<Section> {
+  Section.all.filter(it => earlier.pair(it).approval is not none and @pair(it).approval is none)
+}
+
+// The approvals that a file's names have just withdrawn stay withdrawn. But nobody here chose that, so
+// it mustn't win over the approvals that were given with those names, and that come in the same file.
+pub fn Notice.excuse_withdrawals(edit self, earlier: Notice) {
+  claim self == Notice { ..old self, history: @history } and @history?.first == old @history?.first
+
+  if @is_final() { return }
+  for section in @withdrawn_since(earlier) {
+    if edit @history is some(history) { history.note_review(section, @pairs[Int(section)]) }
+  }
+}
+
 pub fn Notice.meeting(self, file: Notice, section: Section) -> Meeting {
   proved require @is_copy_of(file)
 
