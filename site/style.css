@@ -63,3 +63,8 @@
   letter-spacing: 0.06em;
   text-transform: uppercase;
 }
+
+/* A working copy's changes need more room than a question does. */
+dialog.opening { width: min(46rem, 100% - 1.5rem); max-width: none }
+dialog.opening[open] { display: grid; grid-template-columns: minmax(0, 1fr); gap: 0.75rem }
+dialog.opening > * { margin-block: 0 }

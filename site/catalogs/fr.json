@@ -100,6 +100,29 @@
   "site/src/words.Say.left_out: Left out": "Omis",
   "site/src/words.Say.save_copy: Save a working copy": "Enregistrer une copie de travail",
   "site/src/words.Say.too_large: That file is over 5 MB, so it can’t be opened.": "Ce fichier dépasse 5 Mo; il ne peut donc pas être ouvert.",
+  "site/src/words.Say.open_copy: Open a working copy": "Ouvrir une copie de travail",
+  "site/src/words.Say.not_a_copy: That file is damaged, or isn’t a working copy. Nothing was changed.": "Ce fichier est endommagé ou n’est pas une copie de travail. Rien n’a été modifié.",
+  "site/src/words.Say.final_here: This notice is final here, so nothing was changed. Reopen it, and then open the file again.": "Cet avis est définitif ici; rien n’a donc été modifié. Rouvrez-le, puis ouvrez de nouveau le fichier.",
+  "site/src/words.Say.nothing_new: This file has nothing new, so nothing was changed.": "Ce fichier ne contient rien de nouveau; rien n’a donc été modifié.",
+  "site/src/words.Say.will_add: “{title}” will be added as a new notice. Nothing changes until you accept.": "« {title} » sera ajouté comme nouvel avis. Rien ne change tant que vous n’acceptez pas.",
+  "site/src/words.Say.will_merge: The file will be merged into “{title}”. Nothing changes until you accept.": "Le fichier sera fusionné avec « {title} ». Rien ne change tant que vous n’acceptez pas.",
+  "site/src/words.Say.will_note: This file has nothing new for any pair of “{title}”. Accepting only notes that you’ve seen the other copy’s work.": "Ce fichier n’apporte rien de nouveau aux paires de « {title} ». L’accepter indique seulement que vous avez vu le travail fait dans l’autre copie.",
+  "site/src/words.Say.changed_meanwhile: Another tab has just made a change, so this is shown afresh. Look it over again.": "Un autre onglet vient de faire une modification; cet aperçu a donc été refait. Relisez-le.",
+  "site/src/words.Say.no_change: No change": "Aucun changement",
+  "site/src/words.Say.becomes: becomes": "devient",
+  "site/src/words.Say.needs_choice: Needs a choice": "Choix requis",
+  "site/src/words.Say.choose_half: {half}: which words should stay?": "{half} : quel texte faut-il garder?",
+  "site/src/words.Say.in_this_browser: In this browser": "Dans ce navigateur",
+  "site/src/words.Say.in_the_file: In the file": "Dans le fichier",
+  "site/src/words.Say.choose_first: Make each choice before you accept.": "Faites chaque choix avant d’accepter.",
+  "site/src/words.Say.name_to_add: Will be added": "Sera ajouté",
+  "site/src/words.Say.name_skipped: Skipped": "Ignoré",
+  "site/src/words.Say.names_withdraw: Adding names withdraws approvals in “{title}”: {names}": "L’ajout de noms retire des approbations dans « {title} » : {names}",
+  "site/src/words.Say.last_version: It was last finalized as version {number}.": "Sa dernière version définitive porte le numéro {number}.",
+  "site/src/words.Say.accept: Accept": "Accepter",
+  "site/src/words.Say.cancel: Cancel": "Annuler",
+  "site/src/words.Say.close: Close": "Fermer",
+  "site/src/words.Say.copy_accepted: The working copy was accepted.": "La copie de travail a été acceptée.",
   "deps/extra/data_table/data_table.Say.table_search: Search": "Rechercher",
   "deps/extra/data_table/data_table.Say.table_filter: Filter by {column}": "Filtrer par {column}",
   "deps/extra/data_table/data_table.Say.table_filter_in_use: Filter by {column} ({count, number})": "Filtrer par {column} ({count, number})",

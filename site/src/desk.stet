@@ -6,7 +6,9 @@ import uuid
 import ./cabinet { Cabinet, NameRefusal }
 import ./correction { Correction }
 import ./language { Both, Language }
+import ./merge { Choices }
 import ./notice { Notice, Section }
+import ./opening { Changes, Outlook }
 import ./pair { Approval, as_kept }
 import ./reading/directory { Directory }
 import ./working_copy { WorkingCopy }
@@ -100,6 +102,18 @@ pub fn reopen(id: Int) {
 pub fn working_copy(id: Int) -> WorkingCopy? {
   stamp = uuid.v4(Random.bytes(16))
   @store.change(saved => saved.working_copy(id, stamp))
+}
+
+pub fn copy_of(file: WorkingCopy) -> Notice? {
+  @notices.first_where(notice => notice.is_copy_of(file.notice))
+}
+
+pub fn outlook(file: WorkingCopy, choices: Choices) -> Outlook {
+  opening.outlook(@store.value, file, choices)
+}
+
+pub fn accept(file: WorkingCopy, choices: Choices, shown: Changes) -> Bool {
+  @store.change(saved => opening.accept(edit saved, file, choices, shown))
 }
 
 pub fn add_name(name: Both) -> NameRefusal? { @store.change(saved => saved.add_name(name)) }

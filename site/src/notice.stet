@@ -47,8 +47,8 @@ pub type Notice {
   }
   // Only `finalize` makes it final.
   claim every method except [finalize] { (old self).is_final() or not @is_final() }
-  // Only `approve` gives an approval, and any change to a pair's words withdraws it. `merge` can bring
-  // in another copy's.
+  // Only `approve` gives an approval, and any change to a pair's words withdraws it. `merge` can
+  // bring in another copy's.
   claim every method except [approve, merge] {
     every section: Section {
       (before, after) = ((old self).pair(section), @pair(section))
@@ -307,14 +307,17 @@ pub fn Notice.has_seen(self, file: Notice) -> Bool {
 
 pub fn Notice.renumbered(self, id: Int) -> Notice { Notice { ..self, id } }
 
-pub fn Notice.looks_like(self, other: Notice) -> Bool { @pairs == other.pairs and @edition == other.edition }
+pub fn Notice.looks_like(self, other: Notice) -> Bool {
+  @pairs == other.pairs and @edition == other.edition
+}
 
 pub fn Notice.withdrawn_since(self, earlier: Notice) -> List<Section> {
   Section.all.filter(it => earlier.pair(it).approval is not none and @pair(it).approval is none)
 }
 
-// The approvals that a file's names have just withdrawn stay withdrawn. But nobody here chose that, so
-// it mustn't win over the approvals that were given with those names, and that come in the same file.
+// The approvals that a file's names have just withdrawn stay withdrawn. But nobody here chose that,
+// so it mustn't win over the approvals that were given with those names, and that come in the same
+// file.
 pub fn Notice.excuse_withdrawals(edit self, earlier: Notice) {
   claim self == Notice { ..old self, history: @history } and @history?.first == old @history?.first
 
@@ -339,9 +342,11 @@ fn Notice.version(self, section: Section) -> Version {
 
 // Returns false if the notice is final, or the file is of another, or there's a choice to make.
 pub fn Notice.merge(edit self, file: Notice, choices: Choices) -> Bool {
-  claim result == (not (old self).is_final() and (old self).is_copy_of(file) and every section: Section {
-    (old self).meeting(file, section).merged(choices) is not none
-  })
+  claim result
+    == (not (old self).is_final() and (old self).is_copy_of(file) and every section: Section {
+      (old self).meeting(file, section).merged(choices) is not none
+    })
+
   claim @id == old @id and @finalized_at == old @finalized_at
   claim if result { @edition == max(old @edition, file.edition) } else { self == old self }
   claim if result {
@@ -362,7 +367,10 @@ pub fn Notice.merge(edit self, file: Notice, choices: Choices) -> Bool {
   }
 
   // Words that have arrived aren't a translation that the editor is still in the middle of.
-  if @last_written is some(last) and pairs[Int(last)].texts != @pair(last).texts { @last_written = none }
+  if @last_written is some(last) and pairs[Int(last)].texts != @pair(last).texts {
+    @last_written = none
+  }
+
   @pairs = pairs
   @edition = max(@edition, file.edition)
   if edit @history is some(history) { history.merge(file.history else never, trails) }

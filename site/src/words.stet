@@ -105,9 +105,32 @@ pub table Say                               | text: Literal? {
   add_official_name                         | `Add an official name`
   must_match                                | `Dates, times and amounts have to match`
   example_note                              | `This notice is a made-up example.`
-  left_out | `Left out`
-  save_copy | `Save a working copy`
-  too_large | `That file is over 5 MB, so it can’t be opened.`
+  left_out                                  | `Left out`
+  save_copy                                 | `Save a working copy`
+  too_large                                 | `That file is over 5 MB, so it can’t be opened.`
+  open_copy                                 | `Open a working copy`
+  not_a_copy                                | `That file is damaged, or isn’t a working copy. Nothing was changed.`
+  final_here                                | `This notice is final here, so nothing was changed. Reopen it, and then open the file again.`
+  nothing_new                               | `This file has nothing new, so nothing was changed.`
+  will_add(title: Text)                     | `“{title}” will be added as a new notice. Nothing changes until you accept.`
+  will_merge(title: Text)                   | `The file will be merged into “{title}”. Nothing changes until you accept.`
+  will_note(title: Text)                    | `This file has nothing new for any pair of “{title}”. Accepting only notes that you’ve seen the other copy’s work.`
+  changed_meanwhile                         | `Another tab has just made a change, so this is shown afresh. Look it over again.`
+  no_change                                 | `No change`
+  becomes                                   | `becomes`
+  needs_choice                              | `Needs a choice`
+  choose_half(half: Text)                   | `{half}: which words should stay?`
+  in_this_browser                           | `In this browser`
+  in_the_file                               | `In the file`
+  choose_first                              | `Make each choice before you accept.`
+  name_to_add                               | `Will be added`
+  name_skipped                              | `Skipped`
+  names_withdraw(title: Text, names: Text)  | `Adding names withdraws approvals in “{title}”: {names}`
+  last_version(number: Int)                 | `It was last finalized as version {number}.`
+  accept                                    | `Accept`
+  cancel                                    | `Cancel`
+  close                                     | `Close`
+  copy_accepted                             | `The working copy was accepted.`
 }
 
 pub Say is translated

@@ -69,5 +69,8 @@ view Progress(notice: Notice) {
 view Step(section: Section, pair: Pair) {
   live stage = pair.stage(desk.directory)
 
-  <li><a href="#pair-{section.name}">{section_name(section)}</a><StageBadge stage={@stage} is_left_out={pair.is_left_out()}/></li>
+  <li>
+    <a href="#pair-{section.name}">{section_name(section)}</a>
+    <StageBadge stage={@stage} is_left_out={pair.is_left_out()}/>
+  </li>
 }

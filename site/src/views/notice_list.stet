@@ -8,6 +8,7 @@ import ../desk
 import ../language { Language }
 import ../notice { Notice, Section }
 import ../words { page_language, say, section_name }
+import ./receiving { OpenCopyButton }
 import ./release { lapse_warning }
 import ./screens { go_to }
 
@@ -41,7 +42,7 @@ pub view NoticeList() {
   <main class="flow">
     <header>
       <hgroup><h1>{say(:all_notices)}</h1><p>{say(:kept_here)}</p></hgroup>
-      <NewNoticeButton/>
+      <div class="row"><OpenCopyButton/><NewNoticeButton/></div>
     </header>
     <div class="sheet stack">
       <data_table.Search table={@table}/>
