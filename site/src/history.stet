@@ -19,13 +19,16 @@ pub data Milestone { stamp: Stamp, behind: Language?, depth: Int }
 
 // A pair as it was last looked at. `english` and `french` have the stamps of those words, and
 // `review` has those of the two together with their standing. There are several if copies did the
-// same work, and none if it has been done here since the last save.
+// same work, and none if it has been done here since the last save. An approval has only its own
+// stamp. Those that it was kept in place of are `set_aside`, and count as withdrawn only once it
+// is.
 pub data Trail {
   texts: Both = Both {},
   standing: Standing = :fresh,
   english: List<Stamp> = [],
   french: List<Stamp> = [],
   review: List<Stamp> = [],
+  set_aside: List<Stamp> = [],
   milestones: List<Milestone> = [],
 }
 
@@ -49,9 +52,9 @@ pub fn Trail.follow(edit self, pair: Pair) {
   }
 
   claim if (@texts, @standing) == old (@texts, @standing) {
-    @review == old @review
+    @review == old @review and @set_aside == old @set_aside
   } else {
-    @review.is_empty()
+    @review.is_empty() and @set_aside.is_empty()
   }
 
   standing: Standing = match (pair.stale_half(), @standing) {
@@ -65,9 +68,14 @@ pub fn Trail.follow(edit self, pair: Pair) {
 
   if pair.texts.english != @texts.english { @english.clear() }
   if pair.texts.french != @texts.french { @french.clear() }
-  if pair.texts != @texts or standing != @standing { @review.clear() }
+  if pair.texts != @texts or standing != @standing { @forget_review() }
   @texts = pair.texts
   @standing = standing
+}
+
+pub fn Trail.forget_review(edit self) {
+  @review.clear()
+  @set_aside.clear()
 }
 
 fn Trail.save(edit self, pair: Pair, stamp: Stamp) {
@@ -115,7 +123,7 @@ pub fn History.save(edit self, pairs: [Pair], stamp: Stamp) {
 pub fn History.note_review(edit self, section: Section, pair: Pair) {
   edit trail = @trails[Int(section)]
   trail.follow(pair)
-  trail.review.clear()
+  trail.forget_review()
   if pair.approval is none { trail.standing = :confirmed }
 }
 

@@ -18,6 +18,10 @@ pub type Choices = Map<Clash, Side>
 // One copy of a pair, with every save that the copy descends from.
 pub data Version { pair: Pair, trail: Trail, saves: Set<Stamp> }
 
+fn Version.has_dropped(self, review: Stamp) -> Bool {
+  @saves.has(review) and not @trail.review.has(review) and not @trail.set_aside.has(review)
+}
+
 pub data Meeting { section: Section, here: Version, file: Version }
 pub data Merged { pair: Pair, trail: Trail }
 
@@ -37,8 +41,7 @@ fn Meeting.has_old_words(self, side: Side, language: Language) -> Bool {
 
 // The same, for its two halves together with their standing.
 fn Meeting.has_old_review(self, side: Side) -> Bool {
-  other = @on(side.other())
-  @on(side).trail.review.any(it => other.saves.has(it) and not other.trail.review.has(it))
+  @on(side).trail.review.any(it => @on(side.other()).has_dropped(it))
 }
 
 // Whether the file has any work on this pair that this browser hasn't seen.
@@ -82,14 +85,16 @@ pub spec fn Meeting.freshens_nothing(self, pair: Pair) -> Bool {
 }
 
 // An approval is one that a copy has now, of exactly these two halves. If the other copy has seen
-// it, then that still has it too.
+// it, then that still has it too, or has kept another of the same halves in its place.
 pub spec fn Meeting.invents_no_approval(self, pair: Pair) -> Bool {
   pair.approval is none or any side: Side {
     (holder, other) = (@on(side), @on(side.other()))
     holder.pair.approval == pair.approval
       and holder.pair.texts == pair.texts
       and every stamp in holder.trail.review {
-        other.trail.review.has(stamp) or not other.saves.has(stamp)
+        other.trail.review.has(stamp)
+          or other.trail.set_aside.has(stamp)
+          or not other.saves.has(stamp)
       }
   }
 }
@@ -163,14 +168,18 @@ table weight(standing: Standing) -> Int {
 }
 
 fn Meeting.led_by(self, side: Side) -> Merged {
-  var merged = Merged { pair: @on(side).pair, trail: @on(side).trail }
-  (here, file) = (@here.trail, @file.trail)
+  (own, other) = (@on(side), @on(side.other()))
+  var merged = Merged { pair: own.pair, trail: own.trail }
+  is_same = (own.trail.texts, own.trail.standing) == (other.trail.texts, other.trail.standing)
   if @has_old_review(side) {
     merged.pair.withdraw()
-    merged.trail.review.clear()
-  } else if (here.texts, here.standing) == (file.texts, file.standing)
-      and not @has_old_review(side.other()) {
-    merged.trail.review = @pooled(here.review, file.review)
+    merged.trail.forget_review()
+  } else if own.trail.standing == :approved {
+    rivals = if is_same { other.trail.review + other.trail.set_aside } else { [] }
+    merged.trail.set_aside = own.trail.set_aside.filter(it => not other.has_dropped(it))
+      + rivals.filter(it => not own.saves.has(it))
+  } else if is_same and not @has_old_review(side.other()) {
+    merged.trail.review = @pooled(@here.trail.review, @file.trail.review)
   }
 
   merged

@@ -160,6 +160,17 @@ test "of two approvals each browser's stays, until either is withdrawn" {
   expect shown(a).2 == :ready
 }
 
+test "an approval that stayed doesn't go when the other one is replaced" {
+  var (a, b) = parted("Open", "Ouvert")
+  approve_as(edit a, :fees, "Anne")
+  approve_as(edit b, :fees, "Luc")
+  send(edit b, edit a)
+  b.withdraw(:fees)
+  approve_as(edit b, :fees, "Marie")
+  send(edit b, edit a)
+  expect reviewer(a) == "Anne"
+}
+
 test "a withdrawal wins over an approval that it hasn't heard of, and not over a later one" {
   var (a, b) = parted("Open", "Ouvert")
   approve_as(edit a, :fees, "Anne")
