@@ -38,7 +38,7 @@ pub fn accept(edit cabinet: Cabinet, file: WorkingCopy, choices: Choices, shown:
     shown.is_decided(choices) and cabinet.notices.has(shown.after)
   }
 
-  claim cabinet.has_finals_of(old cabinet)
+  claim cabinet.has_finals_of(old cabinet) and keeps_other_words(cabinet, old cabinet, file)
 
   var trial = copy cabinet
   if not shown.is_decided(choices) or open(edit trial, file, choices) != :changes(shown) {
@@ -49,8 +49,17 @@ pub fn accept(edit cabinet: Cabinet, file: WorkingCopy, choices: Choices, shown:
   true
 }
 
+// No notice's words change, unless it's a copy of the file's.
+spec fn keeps_other_words(cabinet: Cabinet, earlier: Cabinet, file: WorkingCopy) -> Bool {
+  cabinet.notices.size >= earlier.notices.size and every at, notice in earlier.notices {
+    notice.is_copy_of(file.notice) or every section: Section {
+      cabinet.notices[at].pair(section).texts == notice.pair(section).texts
+    }
+  }
+}
+
 fn open(edit cabinet: Cabinet, file: WorkingCopy, choices: Choices) -> Outlook {
-  claim cabinet.has_finals_of(old cabinet)
+  claim cabinet.has_finals_of(old cabinet) and keeps_other_words(cabinet, old cabinet, file)
   claim if result is :changes(changes) { cabinet.notices.has(changes.after) }
 
   place = cabinet.notices.find_where(notice => notice.is_copy_of(file.notice))
