@@ -1,3 +1,4 @@
+import json
 import ./drafting { approve_as, new_stamp, write_both }
 import ./pair { Approval, Stage }
 import ./reading/directory { Directory }
@@ -137,4 +138,17 @@ test "nothing is accepted but what was shown, with each choice made" {
   before = copy a
   expect not accept(edit a, file, Map(), shown)
   expect not accept(edit a, file, Map(), changes_in(before, file)) and a == before
+}
+
+test "a draft that was saved before there were working copies can be sent, with the oldest approval" {
+  texts = json.encode(Both { english: "$9, $5", french: "5 $, 9 $" })
+  pair = `{"texts":#,"baseline":#,"approval":{"texts":#,"reviewer":"Anne","at":"2027-01-04T09:00:00Z","reason":"Intended"}}`
+  earlier = `{"notices":[{"id":4,"pairs":[{},?,{},{},{}]}],"next_id":5}`
+    .replace("?", pair)
+    .replace("#", texts)
+  var a = json.try_decode<Cabinet>(earlier) else panic("it can still be read")
+  file = WorkingCopy.read(saved(edit a).as_text()) else panic("it's whole")
+  var b = Cabinet { notices: [], next_id: 1 }
+  expect accept(edit b, file, Map(), changes_in(b, file))
+  expect standing(b) == (:approved, some("Anne"))
 }
