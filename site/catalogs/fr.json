@@ -210,6 +210,7 @@
   "text: This page did not load fully.": "Cette page ne s’est pas chargée entièrement.",
   "text: Reload": "Recharger",
   "text: (what you haven't saved will be lost)": "(ce qui n’est pas enregistré sera perdu)",
+  "text: A change wasn't kept, because its item has been closed, replaced or removed.": "Une modification n’a pas été conservée, car l’élément visé a été fermé, remplacé ou supprimé.",
   "text: Cancel": "Annuler",
   "text: OK": "OK",
   "text: Notifications": "Notifications",
