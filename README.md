@@ -46,11 +46,12 @@ mentions. One that's damaged, of another kind or over 5 MB (5,000,000 bytes) is 
 - **Words merge half by half.** A half that one copy changed takes that copy's words, even if it was
   emptied. You choose if both changed it to different words, or if the page can't tell which is later,
   as when two browsers have each made the opposite choice. An edit that's undone is no change, unless
-  that pair was approved, confirmed, saved in a working copy or merged in between.
+  the pair was approved or confirmed in between, or a working copy was saved or accepted.
 - **Two halves that one copy had together are stale or fresh as they were there.** If neither copy
   had them and both are written, one is stale: the one that alone was empty or stale when the copies
   parted, or else the file's. If both had them, the later copy counts. Where neither is later, a stale
-  half stays stale unless somebody has confirmed or approved those two halves.
+  half stays stale unless somebody has confirmed or approved those two halves. After files that
+  changed the same pair have crossed in the mail, the copies may count as having parted at either.
 - **Approving, leaving out, withdrawing and confirming travel with the two halves that they were
   about.** If both copies acted, each one's last act counts: a withdrawal wins, and of two approvals
   this browser's stays. An edit or a change of names withdraws an approval as the button does, and no
@@ -73,12 +74,16 @@ mentions. One that's damaged, of another kind or over 5 MB (5,000,000 bytes) is 
 | A day that repeats is pointed out if the other half lacks it | Every fact that was found is reported, as above. | Finding the days that repeat, in generated ranges of both languages. |
 | A one-click correction replaces the whole fact | It puts the other half's fact, or an official name, in place of the words that were found. However those were read, nothing else in either half changes, except that a period isn't doubled. A click is dropped if either half has changed since it was offered. | That the words which were found are the whole fact, and that the new ones say the value. Generated dates, times, prices, file numbers, phone numbers and links are compared with text that's written without the page's code. |
 | Every fact that matched before a correction still matches after it, with the same value | This is checked on every click, by comparing the halves again with the same reader. It's proved that a click which fails the check changes nothing. | That a correction which is offered passes that check, since offering one may skip it. Every correction is tried of generated phrases whose facts share a scale, a currency, a unit, a year or a half of the day. |
-| Editing either half withdraws the pair's approval | An approval is only ever of the two texts that are there now. An edit or a correction withdraws it, and leaves the other pairs alone. Only approving gives one. | That each field and button calls the right rule, and what two tabs do to each other, even when one hasn't heard of the other's change. |
+| Editing either half withdraws the pair's approval | An approval is only ever of the two texts that are there now. An edit or a correction withdraws it, and leaves the other pairs alone. Only approving gives one, or merging a working copy, as below. | That each field and button calls the right rule, and what two tabs do to each other, even when one hasn't heard of the other's change. |
 | A contact, a name, a time zone, an age or a day that differs needs a reason | A pair stands approved just when it has an approval, no conflict, and a reason that was given for each difference and each change of order that's found now. A notice is finalized only if all five do, by the names that are saved. Changing those withdraws the approval of each draft's pair whose findings it changes. | Finding the differences, and that the badges, the count and a final notice's warning show which pairs stand approved. Each way to write a time zone is compared with every other zone. |
 | Values in a different order need a reason | A pair stands approved, and a draft is finalized, only with a reason that was given for each order that's found to differ. The oldest approvals are the exception, as below. | Finding that the order differs, with drawn values of each kind in drawn orders. |
-| Stale translations are tracked | Rewording one half of an approved pair makes the other stale. It stays stale when a fact of either half is corrected with a click, or the first half is reworded again, unless that undoes the change or empties the half. It also stays stale when only its own white space changes. Only writing, correcting and confirming change which halves are stale, and that covers methods that are added later. A stale pair can't be approved. | When a half goes stale before the first approval, and which characters are white space. |
+| Stale translations are tracked | Rewording one half of an approved pair makes the other stale. It stays stale when a fact of either half is corrected with a click, or the first half is reworded again, unless that undoes the change or empties the half. It also stays stale when only its own white space changes. Only writing, correcting, confirming and merging a working copy change which halves are stale, and that covers methods that are added later. A stale pair can't be approved. | When a half goes stale before the first approval, and which characters are white space. |
 | Neither notice can be finalized alone | The two are finalized just when all five pairs stand approved. At that moment no half is missing or stale, and every date, time, amount and percentage that was found has its match. An edition exists only of a final notice, and has the approved words of the same sections in both languages. | The file, the copied text and the preview that are made from the edition, and that a half of only invisible characters counts as missing. |
 | A final notice is locked | None of a notice's methods changes a final one, apart from reopening it, which changes nothing else. That covers methods that are added later. | That the page changes a notice only by those methods. It can still delete one. |
+| Opening a file never loses words that the other copy hasn't seen, unless the editor chooses to | Each merged half has one copy's words. The other's go only if the editor chose between those very two, or if their stamp is of a save that the first copy descends from. A half that has changed loses its stamps. No other notice's words change. | That stamps tell the truth over many saves and merges, which half wins, and that nothing is asked needlessly. Three browsers pass files at random, late and out of order, and are judged by a plain memory of what each has seen. |
+| A translation of words that have since changed never arrives fresh | If both merged halves are written and neither is stale, one copy had just those two together, with neither stale. | Which half is stale, the change that the form shows, and that a notice which is new here is added as it was saved. |
+| Opening a file never leaves a pair approved unless someone approved those two halves, and neither copy has withdrawn that | A merged pair's approval is one that a copy holds now, of exactly those two halves, and the other copy hasn't dropped its stamp. | That every withdrawal drops the stamp, and which act wins, with the same three browsers. |
+| A file never finalizes or reopens anything | Accepting one leaves every final notice as it was, and makes no other final. A merge keeps the higher version number. Either the notice is saved as it was worked out for the dialog, with every choice made, or nothing changes. | What the dialog draws, the names, that a file has nothing new, and that a damaged or large one is refused. |
 
 No index, sum or slice in the page's own code can fail, apart from three counters that would have to
 pass 2⁶³. The proofs assume that Stet's libraries work as they say, and that memory doesn't run out.
@@ -200,6 +205,9 @@ and doesn't convert units or read ordinals that are spelled out, apart from a da
 "first day of". The built-in names are a sample for New Brunswick, and haven't been checked against a
 gazetteer. A reviewer's name is a label, and not a sign-in.
 
+A working copy holds each half up to four times, and grows by about 40 bytes with each save. One that
+comes to over 5 MB is still saved, with a warning that it can't be opened.
+
 These can differ with nothing pointed out, so the reviewer has to look:
 
 - A lone short weekday, as in `Mon., June 7 to Fri., June 11`, ordinals such as `first Monday`, social
@@ -243,10 +251,13 @@ All of it is in site/src, with each file's tests beside it.
 | reading/ | Finds the facts in a text, starting from reader.stet. lookalikes.tests says what it mustn't find |
 | matching, check, order, caution, correction | Compares two texts |
 | pair, notice, edition, cabinet | Staleness, approval, finalizing and what's saved |
+| history, merge | The stamps that tell which of two copies is later, and merging a pair by them |
+| working_copy, opening | The file, and what opening it does. round_trips.tests has the three browsers |
 | desk | The page's state |
 | views/, words | The screens and what they say. The French is in site/catalogs/fr.json |
 
-The page uses Stet's look, icons, dialog, toasts, data_table and diff_view. It leaves out tabs,
-since its screens are links with addresses. A pair's findings are a list and not a data_table,
-because they line up under the two fields and have nothing to sort. The fields aren't code_view's
-`CodeField`, whose lines don't wrap, whose marks are all of one kind, and which takes the Tab key.
+The page uses Stet's look, icons, dialog, toasts, data_table, diff_view and the file button of
+uploads, whose queue it has no use for, since nothing is sent. It leaves out tabs, since its screens
+are links with addresses. A pair's findings are a list and not a data_table, because they line up
+under the two fields and have nothing to sort. The fields aren't code_view's `CodeField`, whose lines
+don't wrap, whose marks are all of one kind, and which takes the Tab key.
