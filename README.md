@@ -27,6 +27,21 @@ differ. **Official names** lists the places and offices that are compared, and t
 Everything is saved in this browser only. If what's saved can't be read, the page says so, and the
 next change moves it to the key `cabinet.unread`.
 
+## Starting from an earlier notice
+
+In All notices, press **Duplicate** on a draft or a final notice. That opens a new draft with the same
+ten halves, exactly as they're saved, and changes no other notice. If another tab has deleted the
+original, nothing is made.
+
+- **Its review starts over.** No approval, reviewer's label or reason comes along, and a pair that was
+  left out is empty again. It has never been issued, so its first edition has no version number.
+- **A stale half is still stale,** and the form still shows the revision that it has to follow.
+  Duplicating translates nothing, so it's no way round that.
+- **It ends work on a translation,** as writing in another pair does. So in a pair that has no
+  conflict, changing either half of the duplicate makes the other stale.
+- **It's a notice that was started separately.** Its working copies are never merged with the
+  original's.
+
 ## Sending a draft, and taking it back
 
 1. On the draft's form, press **Save a working copy**, and send the file however you like. A final
