@@ -35,6 +35,28 @@ pub fn Cabinet.add_notice(edit self) -> Int {
   @next_id - 1
 }
 
+// Returns the new draft's id, or none if another tab has just deleted the original.
+pub fn Cabinet.duplicate(edit self, id: Int) -> Int? {
+  claim if (old self).notice(id) is some(original) {
+    @notices.last() is some(added)
+      and added.starts_over_from(original)
+      and result == added.id
+      and added.id == old @next_id
+      and self == Cabinet { ..old self, notices: old @notices + [added], next_id: added.id + 1 }
+  } else {
+    result is none and self == old self
+  }
+
+  // Nothing that was there, published or not, is changed or lost.
+  claim @notices.size >= old @notices.size
+  claim every at, notice in old @notices { @notices[at] == notice }
+
+  draft = (try @notice(id)).duplicate(@next_id)
+  @notices.push(draft)
+  @next_id += 1
+  @next_id - 1
+}
+
 // Takes in a draft that was started in another browser, or that was deleted from this one.
 pub fn Cabinet.add_copy(edit self, notice: Notice) -> Notice {
   claim result == notice.renumbered(old @next_id) and @notices == old @notices + [result]

@@ -307,6 +307,26 @@ pub fn Notice.has_seen(self, file: Notice) -> Bool {
 
 pub fn Notice.renumbered(self, id: Int) -> Notice { Notice { ..self, id } }
 
+// A new draft with the same words. It's a notice of its own, and not a copy that could be merged.
+pub fn Notice.duplicate(self, id: Int) -> Notice {
+  claim result.id == id and result.starts_over_from(self)
+
+  var pairs = @pairs
+  for edit pair in pairs { pair.withdraw() }
+  Notice { id, pairs }
+}
+
+// Whether it has just the original's words, and has never been approved, issued or sent. A stale
+// half has to stay stale, or duplicating would pass an old translation off as a current one.
+pub spec fn Notice.starts_over_from(self, original: Notice) -> Bool {
+  not @is_final() and @edition == 0 and @history is none and every section: Section {
+    (pair, was) = (@pair(section), original.pair(section))
+    pair.texts == was.texts
+      and pair.approval is none
+      and every language: Language { pair.is_stale(language) == was.is_stale(language) }
+  }
+}
+
 pub fn Notice.looks_like(self, other: Notice) -> Bool {
   @pairs == other.pairs and @edition == other.edition
 }
