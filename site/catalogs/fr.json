@@ -77,6 +77,9 @@
   "site/src/words.Say.stale_translations: Stale translations": "Traductions périmées",
   "site/src/words.Say.stale_in: {language, select, english {English} other {French}}: {names}": "{language, select, english {Anglais} other {Français}} : {names}",
   "site/src/words.Say.actions: Actions": "Actions",
+  "site/src/words.Say.duplicate: Duplicate": "Dupliquer",
+  "site/src/words.Say.duplicate_notice: Duplicate {title}": "Dupliquer {title}",
+  "site/src/words.Say.duplicated: Duplicated. This is the new draft.": "Avis dupliqué. Voici la nouvelle ébauche.",
   "site/src/words.Say.delete: Delete": "Supprimer",
   "site/src/words.Say.delete_notice: Delete {title}": "Supprimer {title}",
   "site/src/words.Say.delete_question: Delete “{title}”?": "Supprimer « {title} »?",

@@ -43,6 +43,8 @@ pub fn open(id: Int) { @chosen.set(id) }
 
 pub fn add_notice() -> Int { @store.change(saved => saved.add_notice()) }
 
+pub fn duplicate(id: Int) -> Int? { @store.change(saved => saved.duplicate(id)) }
+
 pub fn delete(id: Int) {
   @store.change(saved => saved.notices.retain(notice => notice.id != id))
   if @chosen.value == id { @chosen.set(none) }

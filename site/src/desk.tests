@@ -87,6 +87,38 @@ test "a tab that's behind doesn't write in the notice that took a deleted one's 
   expect saved(tab) == before
 }
 
+test "a tab that's behind duplicates the words that are saved, and not those that it drew" {
+  tab = open_tab("/")
+  fill(tab, "Title", "Ferry", "Traversier")
+  tab.click("All notices")
+  behind_its_back(tab, other => {
+    other.type("Title in English", "Bridge")
+    other.click("New notice")
+  })
+
+  tab.click("Duplicate Ferry")
+  expect tab.value("Title in English") == "Bridge"
+  tab.click("All notices")
+  expect tab.texts(css(".titles button")) == ["Bridge", "Untitled notice", "Bridge"]
+}
+
+test "a tab that's behind makes nothing of a notice that another has deleted" {
+  tab = open_tab("/")
+  fill(tab, "Title", "Ferry", "Traversier")
+  tab.click("All notices")
+  behind_its_back(tab, other => {
+    other.click("New notice")
+    other.click("All notices")
+    other.click("Delete Ferry")
+    other.click("Delete")
+  })
+
+  before = saved(tab)
+  tab.click("Duplicate Ferry")
+  expect saved(tab) == before and tab.texts(css(".titles button")) == ["Untitled notice"]
+  expect not tab.is_visible("Duplicated. This is the new draft.")
+}
+
 test "a name that another tab has just added counts, even for a tab that's behind" {
   tab = open_tab("/")
   approve_example(tab)

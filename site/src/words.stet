@@ -85,6 +85,9 @@ pub table Say                               | text: Literal? {
   stale_translations                        | `Stale translations`
   stale_in(language: Language, names: Text) | `{language, select, english {English} other {French}}: {names}`
   actions                                   | `Actions`
+  duplicate                                 | `Duplicate`
+  duplicate_notice(title: Text)             | `Duplicate {title}`
+  duplicated                                | `Duplicated. This is the new draft.`
   delete                                    | `Delete`
   delete_notice(title: Text)                | `Delete {title}`
   delete_question(title: Text)              | `Delete “{title}”?`

@@ -9,3 +9,4 @@
 
 .titles button { height: auto; font-weight: 600; text-align: start; white-space: normal }
 .stale, .lapsed { color: var(--warning); white-space: normal }
+.actions { display: flex; justify-content: end; gap: 0.25rem }

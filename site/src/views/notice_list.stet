@@ -4,6 +4,7 @@ import icons { Icon }
 import locale
 import extra/data_table
 import widgets/dialog
+import widgets/toasts
 import ../desk
 import ../language { Language }
 import ../notice { Notice, Section }
@@ -29,7 +30,7 @@ pub view NoticeList() {
     data_table.column("title", say(:notice), also_shows: ["other_title"]),
     data_table.column("status", say(:status), also_shows: ["warning"]),
     data_table.column("stale", say(:stale_translations)),
-    data_table.actions_column(say(:actions)),
+    data_table.actions_column(say(:actions), width: 176),
   ]
   live table = data_table.table(
     desk.notices.reversed().map(summarize),
@@ -60,13 +61,22 @@ pub view NoticeList() {
               if not row.warning.is_empty() { <small class="lapsed">{row.warning}</small> }
             </div>
             "stale" => <span class="stale">{row.stale}</span>
-            else => <button
-              class="icon ghost"
-              aria-label={say(:delete_notice(row.title))}
-              on.click={ask_to_delete(row.id, row.title)}
-            >
-              <Icon name={icons.trash_2}/>
-            </button>
+            else => <div class="actions">
+              <button
+                class="ghost"
+                aria-label={say(:duplicate_notice(row.title))}
+                on.click={duplicate(row.id)}
+              >
+                <Icon name={icons.copy_icon}/><span class="wide-only">{say(:duplicate)}</span>
+              </button>
+              <button
+                class="icon ghost"
+                aria-label={say(:delete_notice(row.title))}
+                on.click={ask_to_delete(row.id, row.title)}
+              >
+                <Icon name={icons.trash_2}/>
+              </button>
+            </div>
           }
         }
       </data_table.Table>
@@ -83,6 +93,13 @@ pub view NewNoticeButton() {
 fn start_notice() {
   open(desk.add_notice())
   Window.focus("half-title-{page_language().code}")
+}
+
+// The focus goes to the first pair and not its field, where a second Enter would add to the title.
+fn duplicate(id: Int) {
+  open(desk.duplicate(id) else return)
+  Window.focus("pair-title")
+  toasts.show(say(:duplicated), kind: :success)
 }
 
 fn open(id: Int) {
