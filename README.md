@@ -95,6 +95,8 @@ mentions. One that's damaged, of another kind or over 5 MB (5,000,000 bytes) is 
 | Stale translations are tracked | Rewording one half of an approved pair makes the other stale. It stays stale when a fact of either half is corrected with a click, or the first half is reworded again, unless that undoes the change or empties the half. It also stays stale when only its own white space changes. Only writing, correcting, confirming and merging a working copy change which halves are stale, and that covers methods that are added later. A stale pair can't be approved. | When a half goes stale before the first approval, and which characters are white space. |
 | Neither notice can be finalized alone | The two are finalized just when all five pairs stand approved. At that moment no half is missing or stale, and every date, time, amount and percentage that was found has its match. An edition exists only of a final notice, and has the approved words of the same sections in both languages. | The file, the copied text and the preview that are made from the edition, and that a half of only invisible characters counts as missing. |
 | A final notice is locked | None of a notice's methods changes a final one, apart from reopening it, which changes nothing else. That covers methods that are added later. | That the page changes a notice only by those methods. It can still delete one. |
+| A duplicate starts with exactly the original's words, and with no approval | Duplicating a notice that's there adds one draft, with the same ten halves and the same ones stale. It has no approval, and has never been issued or sent. | That the button duplicates its own row's notice as it's saved, and opens the new one. Also the empty field for a reason, the line that dates its first edition, and when its halves go stale later. |
+| Duplicating changes no notice that was already there | Each of them is just as it was, as are the names. If the original is gone, nothing changes at all. | That the new draft is listed first, and that changing or deleting one afterward leaves the other alone. |
 | Opening a file never loses words that the other copy hasn't seen, unless the editor chooses to | Each merged half has one copy's words. The other's go only if the editor chose between those very two, or if their stamp is of a save that the first copy descends from. A half that has changed loses its stamps. No other notice's words change. | That stamps tell the truth over many saves and merges, which half wins, and that nothing is asked needlessly. Three browsers pass files at random, late and out of order, and are judged by a plain memory of what each has seen. |
 | A translation of words that have since changed never arrives fresh | If both merged halves are written and neither is stale, one copy had just those two together, with neither stale. | Which half is stale, the change that the form shows, and that a notice which is new here is added as it was saved. |
 | Opening a file never leaves a pair approved unless someone approved those two halves, and neither copy has withdrawn that | A merged pair's approval is one that a copy holds now, of exactly those two halves, and the other copy hasn't dropped its stamp. | That every withdrawal drops the stamp, and which act wins, with the same three browsers. |
@@ -265,7 +267,7 @@ All of it is in site/src, with each file's tests beside it.
 |-|-|
 | reading/ | Finds the facts in a text, starting from reader.stet. lookalikes.tests says what it mustn't find |
 | matching, check, order, caution, correction | Compares two texts |
-| pair, notice, edition, cabinet | Staleness, approval, finalizing and what's saved |
+| pair, notice, edition, cabinet | Staleness, approval, finalizing, duplicating and what's saved |
 | history, merge | The stamps that tell which of two copies is later, and merging a pair by them |
 | working_copy, opening | The file, and what opening it does. round_trips.tests has the three browsers |
 | desk | The page's state |
