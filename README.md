@@ -82,32 +82,64 @@ mentions. One that's damaged, of another kind or over 5 MB (5,000,000 bytes) is 
 
 ## The rules
 
-| Rule | Proved | Only tested |
+These three things are only tested, though the rules below depend on them.
+
+- **Finding the facts in a sentence.** The proofs are about the facts that the form found, as it read
+  them. If it misses or misreads one, a difference can go unnoticed, or a correction can be wrong.
+  Limits, below, and REVIEWS.md give the known cases.
+- **The screens.** That covers each field and button doing its job, what the page shows, and what two
+  tabs do to each other.
+- **Getting from a file to a merge.** The proofs cover merging two copies of a notice. They don't show
+  that opening a working copy uses that merge, asks for each choice and passes on your answers, or that
+  a notice which is new here is added as it was saved.
+
+A *conflict* is a date, a time, an amount or a percentage that has no match in the other half.
+
+### Comparing and correcting
+
+| Rule | Proved | Also only tested |
 |-|-|-|
-| Any text can be read | Reading two texts, comparing them and finding their cautions never panics, and always ends. Nor does marking their facts, proposing a correction or telling where a pair stands ever panic. The marks under a field spell exactly its text. | That facts don't overlap, and that no digit is overlooked. Nothing limits how long a very long text takes. |
-| The same amount, date or time matches, and a different one never does | A number of any size, as the page writes it in either language, reads back as itself, and reading a numeral never loses or moves a digit. Each reading of the 12-hour clock is a different time on the 24-hour one. Just the facts that were found are reported, only equal values match, and no clear value is left unmatched on both sides. A date, an amount or a percentage is compared as it was read, so with no conflict the two halves give the same ones, as often. Only an hour, or a number that may be an age or a time, has a second reading, and it's compared by one of its own two. | Finding the facts in a sentence, with their currency, scale and half of the day, which numbers are ages, and which of two readings is chosen. Every minute of the day is tried in several styles, as are generated prices, hyphenated amounts, rows of tables, lists of dates and times, ages, and sentences. About 100 phrases that only look like a date, a time or an amount are tried alone and beside real ones. |
-| A day that repeats is pointed out if the other half lacks it | Every fact that was found is reported, as above. | Finding the days that repeat, in generated ranges of both languages. |
-| A one-click correction replaces the whole fact | It puts the other half's fact, or an official name, in place of the words that were found. However those were read, nothing else in either half changes, except that a period isn't doubled. A click is dropped if either half has changed since it was offered. | That the words which were found are the whole fact, and that the new ones say the value. Generated dates, times, prices, file numbers, phone numbers and links are compared with text that's written without the page's code. |
-| Every fact that matched before a correction still matches after it, with the same value | This is checked on every click, by comparing the halves again with the same reader. It's proved that a click which fails the check changes nothing. | That a correction which is offered passes that check, since offering one may skip it. Every correction is tried of generated phrases whose facts share a scale, a currency, a unit, a year or a half of the day. |
-| Editing either half withdraws the pair's approval | An approval is only ever of the two texts that are there now. An edit or a correction withdraws it, and leaves the other pairs alone. Only approving gives one, or merging a working copy, as below. | That each field and button calls the right rule, and what two tabs do to each other, even when one hasn't heard of the other's change. |
-| A contact, a name, a time zone, an age or a day that differs needs a reason | A pair stands approved just when it has an approval, no conflict, and a reason that was given for each difference and each change of order that's found now. A notice is finalized only if all five do, by the names that are saved. Changing those withdraws the approval of each draft's pair whose findings it changes. | Finding the differences, and that the badges, the count and a final notice's warning show which pairs stand approved. Each way to write a time zone is compared with every other zone. |
-| Values in a different order need a reason | A pair stands approved, and a draft is finalized, only with a reason that was given for each order that's found to differ. The oldest approvals are the exception, as below. | Finding that the order differs, with drawn values of each kind in drawn orders. |
-| Stale translations are tracked | Rewording one half of an approved pair makes the other stale. It stays stale when a fact of either half is corrected with a click, or the first half is reworded again, unless that undoes the change or empties the half. It also stays stale when only its own white space changes. Only writing, correcting, confirming and merging a working copy change which halves are stale, and that covers methods that are added later. A stale pair can't be approved. | When a half goes stale before the first approval, and which characters are white space. |
-| Neither notice can be finalized alone | The two are finalized just when all five pairs stand approved. At that moment no half is missing or stale, and every date, time, amount and percentage that was found has its match. An edition exists only of a final notice, and has the approved words of the same sections in both languages. | The file, the copied text and the preview that are made from the edition, and that a half of only invisible characters counts as missing. |
-| A final notice is locked | None of a notice's methods changes a final one, apart from reopening it, which changes nothing else. That covers methods that are added later. | That the page changes a notice only by those methods. It can still delete one. |
-| A duplicate starts with exactly the original's words, and with no approval | Duplicating a notice that's there adds one draft, with the same ten halves and the same ones stale. It has no approval, and has never been issued or sent. | That the button duplicates its own row's notice as it's saved, and opens the new one. Also the empty field for a reason, the line that dates its first edition, and when its halves go stale later. |
-| Duplicating changes no notice that was already there | Each of them is just as it was, as are the names. If the original is gone, nothing changes at all. | That the new draft is listed first, and that changing or deleting one afterward leaves the other alone. |
-| Opening a file never loses words that the other copy hasn't seen, unless the editor chooses to | Each merged half has one copy's words. The other's go only if the editor chose between those very two, or if their stamp is of a save that the first copy descends from. A half that has changed loses its stamps. No other notice's words change. | That stamps tell the truth over many saves and merges, which half wins, and that nothing is asked needlessly. Three browsers pass files at random, late and out of order, and are judged by a plain memory of what each has seen. |
-| A translation of words that have since changed never arrives fresh | If both merged halves are written and neither is stale, one copy had just those two together, with neither stale. | Which half is stale, the change that the form shows, and that a notice which is new here is added as it was saved. |
-| Opening a file never leaves a pair approved unless someone approved those two halves, and neither copy has withdrawn that | A merged pair's approval is one that a copy holds now, of exactly those two halves, and the other copy hasn't dropped its stamp. | That every withdrawal drops the stamp, and which act wins, with the same three browsers. |
-| A file never finalizes or reopens anything | Accepting one leaves every final notice as it was, and makes no other final. A merge keeps the higher version number. Either the notice is saved as it was worked out for the dialog, with every choice made, or nothing changes. | What the dialog draws, the names, that a file has nothing new, and that a damaged or large one is refused. |
+| Any text can be read | Reading and comparing two texts never crashes, and always ends. Highlighting, offering a correction and working out a pair's status never crash. Highlighting never alters the text that's shown. | That facts don't overlap, and that no digit is overlooked. Nothing limits how long a very long text takes. |
+| The same amount, date or time matches, and a different one never does | Only equal values match, and no value is left unmatched in both halves unless it's ambiguous or invalid. With no conflict, the same dates, amounts and percentages were found in each half, as often. Once a number has been picked out, no digit of it is lost or moved, and the page's English and French ways of writing it give the same value. No two times on the 12-hour clock are taken for the same one. | Where a number starts and ends, and its currency, scale and half of the day. Also which meaning is picked where there are two, as for `4 heures` or a number that may be an age. |
+| A day that repeats is pointed out if the other half lacks it | Every fact that was found is either matched or pointed out. | Which days repeat. |
+| A one-click correction replaces the whole fact | It replaces the words that were found with the other half's fact, or with an official name. Nothing else changes, except that a period isn't doubled. A click does nothing if either half has changed since it was offered. | That the words which were found are the whole fact, and that the new words say its value. |
+| A correction never undoes a match | This is checked on every click, by comparing the halves again. A click that fails the check changes nothing. | That each correction which is offered passes the check. |
 
-No index, sum or slice in the page's own code can fail, apart from three counters that would have to
-pass 2⁶³. The proofs assume that Stet's libraries work as they say, and that memory doesn't run out.
-A test checks that a printout of the preview has just the two notices, with a stamp on a draft, but
-not how it breaks into sheets.
+### Approving and finalizing
 
-The rule about reasons stops in two places:
+| Rule | Proved | Also only tested |
+|-|-|-|
+| Editing either half withdraws the pair's approval | An approval is only ever of the two texts that are there now. An edit or a correction withdraws it, and leaves the other pairs alone. A pair gains one only by being approved, or from a working copy. | |
+| A contact, a name, a time zone, an age or a day that differs needs a reason | A pair counts as approved just when it has an approval, no conflict, and a reason that was given for each difference and each change of order found now. Adding or removing a name withdraws the approval of each draft's pair that then reads differently. See the two exceptions below. | |
+| Values in a different order need a reason | A pair counts as approved only with a reason that was given for each change of order found now. Order is compared only among dates, times, time zones, amounts, percentages, phone numbers, lengths of time and ages. The same two exceptions apply. | Finding that the order differs. |
+| Stale translations are tracked | An edit to a pair that's approved makes the other half stale, unless it empties its own half. That half stays stale through corrections and changes to its own white space. It also stays stale through more edits to the first half, unless they undo the change or empty it. Only an edit, a correction, "still right" or a working copy changes what's stale. A stale pair can't be approved. | When a half goes stale in a pair that isn't approved at the time, as when one half is emptied and then retyped. Also which characters are white space. |
+| Neither notice can be finalized alone | The two are finalized together, just when all five pairs count as approved by the saved names. No half is then missing or stale, and there's no conflict. Only a final notice can be issued, with the approved words of the same sections in both languages. | The download, the copied text and the printout that are made from those words, with their date and version number. Also that a half of only invisible characters counts as missing. |
+| A final notice is locked | No action on a final notice changes it, apart from reopening, which changes nothing else. It can still be deleted. | |
+
+### Duplicates and working copies
+
+To tell which of two copies is later, each keeps a record of the saves and changes that it has seen.
+That this record stays true is only tested, with three browsers that pass files late and out of order.
+
+| Rule | Proved | Also only tested |
+|-|-|-|
+| A duplicate starts with exactly the original's words, and with no approval | Duplicating adds one draft, with the same ten halves and the same ones stale. It has no approval, and has never been issued or sent. | When its halves go stale later. |
+| Duplicating changes no notice that was already there | Each of them is just as it was, as are the names. If the original is gone, nothing changes at all. | That changing or deleting one afterward leaves the other alone. |
+| Opening a file never loses words that the other copy hasn't seen, unless the editor chooses to | Each merged half has one copy's words. The other words are dropped only if that was the choice between those very two, or if the record shows that the first copy had seen them. No other notice's words change. | Which half wins, and that nothing is asked needlessly. |
+| A translation of words that have since changed never arrives fresh | If both merged halves are written and neither is stale, then one copy had just those two together, with neither stale. | Which half is marked stale. |
+| Opening a file never leaves a pair approved unless someone approved those two halves, and neither copy has withdrawn that | A merged pair's approval is one that a copy holds now, of exactly those two halves, and the other copy's record doesn't show it as withdrawn. Files aren't signed, so this takes the file at its word. | Which act wins if both copies acted. |
+| A file never finalizes or reopens anything | Accepting one leaves every final notice as it was, and makes no other final. A merge keeps the higher version number. Either the notice is saved as it was worked out for the dialog, or nothing changes. | Adding its names, telling that it has nothing new, and refusing a damaged or large one. |
+
+No index, sum or slice in the page's own code can fail, apart from counters that would have to pass
+2⁶³. The proofs assume that Stet's libraries work as they say, and that memory doesn't run out.
+
+The tests of reading try every minute of the day in several styles, and each way to write a time zone
+against every other zone. They generate prices, tables, lists, ranges, ages, sentences and corrections,
+and try about 100 phrases that only look like a date, a time or an amount. A test checks that a
+printout of the preview has just the two notices, with a stamp on a draft, but not how it breaks into
+sheets.
+
+The rules about reasons have two exceptions:
 
 - **A final notice stays final,** and can be downloaded, even if a new name or a newer reader finds
   a difference in it. The preview and All notices then say which pairs no longer stand approved, but
