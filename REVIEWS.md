@@ -103,3 +103,106 @@ These look deliberate, or README.md names them. I tried each, and each could hur
 - **Many differences in one paragraph slow every key, in any field.** With last year's dates in the
   French, 100 of them in one 4 KB paragraph cost 1.7 s a key, and 200 cost 6.5 s. The same 200 on
   lines of their own cost 0.2 s.
+
+## 2027-01-09, second review, at 5960372
+
+I looked where the review above didn't. The code hasn't changed since, so its eight bugs are still
+open, and I don't repeat them. I compared about 250 more pairs of phrases, with contacts, units, pasted
+line breaks and lists among them, and saw all that's below on the built page in Chromium.
+
+I also tried two live tabs (typing in turn, deleting and reopening), a killed browser, unreadable and
+full storage, dead keys, Undo, control characters and markup in a field, double clicks on Approve, a
+correction and Remove, the French page on a phone, the download and the print styles, and up to 440
+saved notices. Nothing panicked, and no words were lost without a warning. I tried no other browser.
+
+### Bugs, worst first
+
+Each input is the English half and then the French half of one pair, in a new notice. `⏎` is a line
+break, and `⇥` is a tab.
+
+1. **A line break cuts a value short, and the offered correction publishes the wrong one.** Text that's
+   pasted from a PDF or an e-mail has such breaks, and README.md doesn't mention them.
+   - Input: `Grants total $2⏎million a year` and `Les subventions totalisent 2 millions de dollars par
+     an`. Also `Opens at 7 p.m.` and `Ouvre à 7 h⏎du soir`.
+   - Right: "Ready for review", since SPEC.md says that the same amount or time always matches.
+   - Seen: "Facts differ". After a click on "Change to 2 $" or "Change to 7 a.m.", the pair is "Ready for
+     review". I finalized `$2⏎million a year` beside `2 $ par an`, and `7 a.m.` beside `7 h⏎du soir`.
+     `May 3,⏎2027` against `3 mai⏎2028` needs only a reason, though nobody may override a date.
+
+2. **911 and 811 can change places with nothing pointed out.**
+   - Input: `Call 911 in an emergency, or 811 for advice` and `Composez le 811 en cas d’urgence, ou le
+     911 pour des conseils`. It's the same with `9-1-1` and `8-1-1`.
+   - Right: "Needs a reason", as it is with `555-0101` and `555-0102`. README.md says that phone numbers
+     in another order need one.
+   - Seen: "Ready for review", with no caution, and I finalized it.
+
+3. **In the published notice, a tab can be too narrow to part two numbers.**
+   - Input: `Class 10⇥$100` and `Classe 10⇥100 $`. README.md tells editors to put a tab there.
+   - Right: a French notice in which the fee can be read as 100 $, which is what was approved.
+   - Seen: the tab is 2.4 px wide in the preview and the download, where a space is 4.3 px, and 2 px in
+     print. So the French looks like `Classe 10 100 $` or `Classe 10100 $`, beside a plain `$100` in the
+     English. Which rows this hits depends on the font, and I had the page's fallback serif.
+
+4. **Some common parts of the day are passed over, so an evening is read as a morning.**
+   - Input: `Meet at 8 p.m.` and `Rendez-vous à 8 h dans la soirée`. Also `Closes at 4 p.m.` and `Ferme à
+     4 h en fin d’après-midi`.
+   - Right: "Ready for review". README.md says that a part of the day picks the hour that's in it.
+   - Seen: "Facts differ". After a click on "Change to 8 a.m.", I finalized `Meet at 8 a.m.` beside that
+     French with no warning. `4 a.m.` matches the second, and `8 a.m.` matches `8 h, le soir`.
+
+5. **A scale or a currency in these wordings is dropped, so different amounts match.**
+   - Input: `Budget: $5 million` and `Budget : 5 $ millions`. Also `Fee: $50 in U.S. dollars` and `Droits :
+     50 $`, which has no brackets, unlike bug 5 above.
+   - Right: the first is no conflict, or else is unclear. The second is "Facts differ".
+   - Seen: the first offers "Change to $5", and I finalized `$5` beside `5 $ millions`. The second is
+     "Ready for review". The correct `$2,500,000` and `2 millions 500 000 $` get "Facts differ" too, with
+     an offer to change the English to `$500,000`.
+
+6. **A list whose dashes have no space after them loses its dates and times.** README.md gives this only
+   for the dash in `1 -4 p.m.`
+   - Input: `Sessions:⏎-7 p.m.` and `Séances :⏎-20 h`. Also `-March 5⏎-April 6` and `-5 mars⏎-6 avril`.
+   - Right: "Facts differ" for the first, and "Ready for review" for the second.
+   - Seen: the first "Needs a reason", just as the correct `-19 h` does, for −7 against −20 hours. I gave
+     one, and finalized it. The second gets "Facts differ", and can't be approved.
+
+7. **An unlisted place gets no caution if it's the first word.**
+   - Input, in Affected places: `Elgin and Alma` and `Minto et Alma`. Also `Minto (all wards)` and `Chipman
+     (tous les quartiers)`.
+   - Right: "Not listed, so not compared", as there is for `Alma and Elgin` and `Alma et Minto`. README.md
+     says that places which aren't listed get a caution.
+   - Seen: "Ready for review", with no caution. I finalized the first.
+
+8. **A French range of dates with short months doesn't match its English.**
+   - Input: `Jan. 5 to Feb. 6, 2027` and `Du 5 janv. au 6 févr. 2027`.
+   - Right: "Ready for review". README.md says that linked dates share their year.
+   - Seen: "Facts differ", since the first French date has no year. The one correction gives `Du 5
+     janvier 2027. au 6 févr. 2027`, with a stray period, and that's "Ready for review".
+
+9. **A working copy with new names freezes the page, for longer with each notice that's saved.**
+   - Input: browser A has 300 final notices, each with about 2 KB in each language. It sends a draft to B,
+     which adds 20 street names and lists them in the draft. Both change the French title. A opens B's
+     file, chooses a title, and accepts.
+   - Right: a second or so. Without the names, the file opens in 0.4 s, and names change no final notice.
+   - Seen: 24 s to open it, 23 s for the choice and 23 s to accept. With 100 notices, opening such a
+     file takes 8 s.
+
+### For the owner to decide
+
+These look deliberate, or README.md names them. I tried each, and each could hurt someone.
+
+- **Units, letters and words that aren't read.** These are "Ready for review" with nothing pointed out,
+  and Limits doesn't list them: `10 mg/L` and `10 µg/L`; `10 clear days` and `10 prochaines semaines`;
+  `paragraph 12(1)(a), Schedule A, Phase II` and `l’alinéa 12(1)c), annexe B, phase III`. So are `Kent and
+  York counties` and `comtés de Kent et de Carleton` in Instructions, though all three are official names.
+- **Words that change a value from outside it also lead to wrong corrections.** For `one-half of one per
+  cent` and `0,5 %`, a click on "Change to 1 %" doubles the French rate, and I finalized that. `11:59 p.m.`
+  and `minuit moins une` get "Change to 12 a.m."
+- **Days that are spelled out show as a match when they differ.** `the twenty-first day of May, 2027` and
+  `le vingt-troisième jour de mai 2027` are "Ready for review", with "twenty = vingt" ticked.
+- **More correct translations that no reason can approve:** `over the lunch hour` and `à l’heure du midi`;
+  `5 per cent` and `5 p. cent`; `4-Mar-2027` and `4 mars 2027`; `the third of May 2027` and `le 3 mai 2027`.
+- **An added name ignores case.** Adding `WHO` / `OMS` withdraws the approval of `People who live here must
+  leave`, which then needs a reason.
+- **A reason needn't be about the difference.** One that was typed for two phone numbers, and never used,
+  is still in the field when that pair later differs in its counties. A zero-width space counts as a
+  reason too.
