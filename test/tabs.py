@@ -3,10 +3,13 @@
 
 A page test can measure an element but not a character, so this drives Chromium itself.
 """
-import contextlib, functools, http.server, json, os, pathlib, shutil, subprocess, sys
+import contextlib, functools, http.server, json, os, pathlib, re, shutil, subprocess, sys
 import tempfile, threading, time
 
 SECTIONS = ["Title", "Affected places", "Deadlines", "Fees", "Instructions"]
+
+# The empty one leaves the page's own fonts.
+FONTS = ["", "serif", "sans-serif", "monospace"]
 
 # For each tab that's between two characters of one line, the gap between them in spaces.
 GAPS = """[...document.querySelectorAll('article > *')].flatMap(block => {
@@ -113,14 +116,29 @@ def expect_gaps(browser, pairs):
             browser.open_download()
         for media in ["print", "screen"]:
             browser.send("Emulation.setEmulatedMedia", media=media)
-            gaps = browser.run(GAPS)
-            assert len(gaps) == tabs, f"{place}, {media}: {len(gaps)} of {tabs} tabs"
-            assert min(gaps) >= 3, f"{place}, {media}: a gap of {min(gaps):.1f} spaces"
+            for font in FONTS:
+                browser.run(f"""document.querySelectorAll('article, article *')
+                  .forEach(it => it.style.fontFamily = '{font}')""")
+                gaps = browser.run(GAPS)
+                assert len(gaps) == tabs, f"{place, media, font}: {len(gaps)} of {tabs} tabs"
+                assert min(gaps) >= 3, f"{place, media, font}: a gap of {min(gaps):.1f} spaces"
+
+    # The window shows this, and so may the top of each printed sheet.
+    title = browser.run("document.title")
+    assert not re.search(r"\d\s{0,2}\d", title), f"numbers run together in {title!r}"
+
+
+def rows(most_letters):
+    """Rows whose labels end at every distance from a tab stop."""
+    return "\n".join(f"{'i' * letters}{end}\t7."
+                     for letters in range(most_letters) for end in ["1", "A", "W 1"])
 
 
 def check(browser):
     expect_gaps(browser, {"Fees": ("Class 9\t$90\nClass 10\t$100\nClass 11\t$110",
                                    "Classe 9\t90 $\nClasse 10\t100 $\nClasse 11\t110 $")})
+    expect_gaps(browser, {section: [rows(8 if section == "Title" else 24)] * 2
+                          for section in SECTIONS})
 
 
 class QuietHandler(http.server.SimpleHTTPRequestHandler):

@@ -114,6 +114,25 @@ test "a title's lines stay apart in the notice" {
   expect heights[1] > heights[0] * 1.5
 }
 
+// test/tabs.py measures the gaps that they leave.
+test "the saved, copied and downloaded text keep their tabs" {
+  set_time_limit(120s)
+  tab = open_tab("/")
+  english = "Class 9\t$90\nClass 10\t$100\nClass 11\t$110"
+  french = "Classe 9\t90 $\nClasse 10\t100 $\nClasse 11\t110 $"
+  approve_example(tab)
+  fill(tab, "Fees", english, french)
+  tab.click("Approve Fees")
+  tab.click("Finalize both notices")
+  tab.click("Copy text")
+  expect tab.copied() is some(text) and text.contains(english) and text.contains(french)
+  tab.click("Download")
+  expect tab.downloads()[0].body.count(byte => byte == '\t') == 6
+  tab.click("Form")
+  tab.reload()
+  expect tab.value("Fees in English") == english and tab.value("Fees in French") == french
+}
+
 // Finalizes a notice whose halves name different halls in these sections.
 fn finalize_with_halls(tab: BrowserTab, sections: [Str]) {
   tab.click("Form")
