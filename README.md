@@ -175,6 +175,8 @@ The rules about reasons have two exceptions:
 - **A name is refused if its two forms give different dates, times or amounts.** Nor is it read
   where it would end inside one of those, as `Pier 2` would in `pier 2 p.m.`
 - **A final notice is locked.** Reopening it makes both languages drafts of a new version.
+- **A tab leaves a gap of three spaces or more** in the preview, the download and the printout, even
+  if that puts a column out of line. The saved and copied text keep the tab.
 
 ## How facts are read
 

@@ -95,11 +95,14 @@ const style: Html = embed "edition_style.html"
 pub fn Edition.as_html(self, day: time.Date) -> Html {
   articles =
     [@english, @french].map(document => document.as_html(imprint(document.language, day, @number)))
+
+  // A window's title would show a tab as one space.
+  title = "{@english.title} / {@french.title}".replace("\t", "\u{a0}".repeat(4))
   """
     <!doctype html>
     <meta charset="utf-8">
     <meta name="viewport" content="width=device-width, initial-scale=1">
-    <title>{@english.title} / {@french.title}</title>
+    <title>{title}</title>
     {style}
     <main>{articles}</main>
     """
@@ -107,12 +110,25 @@ pub fn Edition.as_html(self, day: time.Date) -> Html {
 
 fn Document.as_html(self, imprint: Str) -> Html {
   var parts = List<Html>()
-  for part in @parts { parts.push("<h2>{part.heading}</h2><p>{part.body}</p>\n") }
+  for part in @parts {
+    parts.push("<h2>{part.heading}</h2><p>{typed_html(part.body)}</p>\n")
+  }
+
   """
     <article lang="{@language.code}">
     <header>{@banner()}</header>
-    <h1>{@title}</h1>
+    <h1>{typed_html(@title)}</h1>
     {parts}<footer>{imprint}</footer>
     </article>
     """
+}
+
+// Each tab is marked, so that the styles can keep it wide.
+fn typed_html(text: Str) -> List<Html> {
+  var cells = List<Html>()
+  for at, cell in text.split('\t').list() {
+    cells.push(if at == 0 { "{cell}" } else { "<span class=\"tab\">\t</span>{cell}" })
+  }
+
+  cells
 }

@@ -23,4 +23,7 @@
   p { margin: 0 }
   h1, p { white-space: pre-wrap; overflow-wrap: anywhere }
   footer { margin-top: 2rem; color: #5d5a55; font-size: 0.875rem }
+
+  /* A tab only reaches the next stop, which may be less than a space away. */
+  .tab::before { content: "    " }
 </style>

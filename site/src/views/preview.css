@@ -47,6 +47,9 @@ h3 { margin: 1.5rem 0 0.25rem }
 h2, .body { white-space: pre-wrap }
 footer { margin-top: auto; padding-top: 2rem; color: #5d5a55; font-size: 0.875rem }
 
+/* A tab only reaches the next stop, which may be less than a space away. */
+.tab::before { content: "    " }
+
 @media screen and (max-width: 44rem) {
   .papers { grid-template-columns: minmax(0, 1fr) }
   .finalize { justify-items: start; text-align: start }

@@ -95,11 +95,19 @@ view Paper(document: Document, imprint: Text?) {
         </span>
       }
     </p>
-    <h2>{document.title}</h2>
+    <h2><Typed text={document.title}/></h2>
     for part in document.parts key part.heading {
       <h3>{part.heading}</h3>
-      <p class="body">{part.body}</p>
+      <p class="body"><Typed text={part.body}/></p>
     }
     if imprint is some(line) { <footer>{line}</footer> }
   </article>
+}
+
+// Each tab is marked, so that the styles can keep it wide.
+view Typed(text: Str) {
+  for at, cell in text.split('\t').list() key at {
+    if at > 0 { <span class="tab">"\t"</span> }
+    {cell}
+  }
 }
