@@ -173,6 +173,23 @@ test "values that have changed places still match, and need a reason" {
     == "Ready for review"
 }
 
+test "911 and 811 need a reason to change places, as other phone numbers do" {
+  tab = open_tab("/")
+  english = "Call 911 in an emergency, or 811 for advice"
+  expect compare(tab, english, "Composez le 811 en cas d’urgence, ou le 911 pour des conseils")
+    == "Needs a reason"
+  expect tab.has_text(css(".caution"), "Phone number: the same values come in a different order.")
+  tab.type(why, "The French starts with advice")
+  tab.click("Approve Fees")
+  expect stage(tab, "Fees") == "Approved"
+
+  expect compare(tab, "Call 911, or 506-555-0101", "Composez le 506-555-0101, ou le 9-1-1")
+    == "Needs a reason"
+  expect compare(tab, english, "Composez le 9-1-1 en cas d’urgence, ou le 8-1-1 pour des conseils")
+    == "Ready for review"
+  expect compare(tab, "Routes 134 and 126", "Routes 126 et 134") == "Ready for review"
+}
+
 test "a saved draft whose swapped fees were approved with no reason now needs one" {
   tab = open_tab("/")
   approve_example(tab)
