@@ -37,3 +37,33 @@ test "a phone number that differs doesn't hide two that have changed places" {
   expect about(english, "Feu 555-0142, police 555-0141, questions 555-0144") == [:reordered(:phone)]
   expect about(english, "Feu 555-0141, police 555-0142, questions 555-0144") == []
 }
+
+test "a plain number has its place among the phone numbers just if it's one that's dialled" {
+  dialled = [211, 311, 411, 511, 611, 711, 811, 911]
+  for number in 0..1200 {
+    swapped = about("Route {number}, or 555-0101", "555-0101, ou route {number}")
+    expect (number, swapped)
+      == (number, if dialled.has(number) { [:reordered(:phone)] } else { [] })
+  }
+}
+
+type Service = Int where 2 <= it <= 9
+
+test "two service numbers keep their order however they're written, but not with a unit" (
+  first: Service,
+  second: Service,
+) {
+  for (ours, theirs) in [("11", "11"), ("11", "-1-1"), ("-1-1", "11"), ("-1-1", "-1-1")] {
+    english = "Call {first}{ours} or {second}{ours}"
+    expect about(english, "Composez le {first}{theirs} ou le {second}{theirs}") == []
+    expect about(english, "Composez le {second}{theirs} ou le {first}{theirs}")
+      == if first == second { [] } else { [:reordered(:phone)] }
+  }
+
+  for (english, french) in [("$#", "# $"), ("#%", "# %"), ("# km", "# km"), ("# days", "# jours")] {
+    expect about(
+      "{english.replace("#", "{first}11")}; {second}11; 555-0101",
+      "{second}11; 555-0101; {french.replace("#", "{first}11")}",
+    ) == []
+  }
+}

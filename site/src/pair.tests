@@ -134,6 +134,7 @@ const ordered: [(Str, Str)] = [
   ("$5|$9|$1,250", "5 $|9 $|1 250 $"),
   ("5%|9%|15%", "5 %|9 %|15 %"),
   ("555-0141|555-0142|555-0143", "555-0141|555-0142|555-0143"),
+  ("911|8-1-1|555-0143", "9-1-1|811|555-0143"),
   ("5 days|9 days|2 weeks", "5 jours|9 jours|2 semaines"),
   ("under 5|under 9|over 65", "5 ans|9 ans|65 ans"),
 ]
