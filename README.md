@@ -160,7 +160,9 @@ The rules about reasons have two exceptions:
   which doesn't hold up an approval.
 - **Values that match in another order need a reason.** That goes for dates, times, time zones,
   amounts, percentages, phone numbers, lengths of time and ages, each among its own kind. An earlier
-  reason for something else doesn't cover their order.
+  reason for something else doesn't cover their order. 211, 311 and so on to 911 count among the phone
+  numbers here, bare or written as `9-1-1`. That goes even for `Route 511`, but not with a unit or a
+  currency.
 - **What's ambiguous isn't guessed.** `03/04/2027`, an English `7:30` or `11:59`, a French `12.50 $`
   and a weekday that doesn't fit its date match nothing. One exception is French such as `jusqu’à
   4 heures`, which is a time or a length of time according to which of them the English gives.

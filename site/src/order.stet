@@ -1,7 +1,7 @@
 // Values that match may be in another order for the sake of style, or because the fees for adults
 // and children have changed places. Only a reviewer can tell which.
 import ./check { is_conflict, must_match }
-import ./fact { Fact, Kind }
+import ./fact { Fact, Kind, Quantity, Value }
 import ./language { Both, Language }
 import ./matching { Finding }
 
@@ -38,7 +38,16 @@ fn is_reordered(findings: [Finding], kind: Kind) -> Bool {
 // The facts of one kind that have their match, in the order of their text.
 fn matched(findings: [Finding], kind: Kind, language: Language) -> List<Fact> {
   findings
-    .filter(finding => finding.kind() == kind and finding.is_match())
+    .filter(finding => finding.is_match())
     .filter_map(finding => finding.get(language))
+    .filter(fact => ordered_as(fact.value) == kind)
     .sorted_by(fact => fact.start)
+}
+
+// 211 to 911 are read as plain numbers, since they may be. But they may also be dialled.
+fn ordered_as(value: Value) -> Kind {
+  is_service_number = value is :quantity(Quantity { size, unit: :bare, is_negative: false })
+    and size.fraction == ""
+    and size.whole is "211" | "311" | "411" | "511" | "611" | "711" | "811" | "911"
+  if is_service_number { :phone } else { value.kind() }
 }
