@@ -533,3 +533,19 @@ test "the B of B.C. is no billion" {
   expect compare(tab, "$25 B.C. residents", "25 $ résidents de la C.-B.") == "Ready for review"
   expect compare(tab, "A $2 B plan", "Un plan de 2 milliards de dollars") == "Ready for review"
 }
+
+test "the minutes before \"heure locale\" belong to their time" {
+  tab = open_tab("/")
+  for french in ["Clôture à 16 h 30 heure locale", "Clôture à 16h30 heure locale"] {
+    expect compare(tab, "Bids close at 4:30 p.m. local time", french) == "Ready for review"
+  }
+
+  expect compare(tab, "Bids close at 4 p.m. local time", "Clôture à 16 h 30 heure locale")
+    == "Facts differ"
+  expect tab.texts(css(".difference h3")) == ["Time differs"]
+  expect compare(
+    tab,
+    "Bids close at 2:15 p.m. New Brunswick time",
+    "Clôture à 14 h 15 heure du Nouveau-Brunswick",
+  ) == "Ready for review"
+}
