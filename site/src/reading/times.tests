@@ -404,3 +404,40 @@ test "a range that starts this evening ends after it, even if that's the next mo
   expect french("de 18 h ce soir à 7 h demain") == "6 p.m.; 7 a.m."
   expect french("de 8 h ce soir à 9 h et demie lundi matin") == "8 p.m.; 9:30 a.m.; Monday"
 }
+
+test "\"heure\" after any minutes reads as it does after a comma" (hour: Hour) {
+  endings = [
+    "heure locale", "HEURE LOCALE", "heure de Fredericton", "heure du Nouveau-Brunswick",
+    "heure d’Ottawa", "heure de l’Île-du-Prince-Édouard", "heure normale", "heure de l’Est",
+  ]
+
+  for minute in 0..60 {
+    (mm, ending) = (minute.zero_pad(2), endings[(hour + minute) % endings.size])
+    for time in ["{hour} h {mm}", "{hour} h {minute}", "{hour}h{mm}", "{hour} heures {minute}"] {
+      found = values("à {time} {ending}", :french)
+      expect (time, found) == (time, values("à {time}, {ending}", :french))
+      expect found[0] == :time(Time { hour, minute })
+    }
+  }
+}
+
+test "so it does after minutes that are spelled out, or that end a range or a list" {
+  for time in [
+    "seize heures trente",
+    "midi 15",
+    "16 h vingt et une",
+    "de 9 h à 16 h 30",
+    "à 13 h et 15 h 45",
+  ] {
+    for ending in ["heure locale", "heure de la réception"] {
+      expect french("{time} {ending}") == french(time)
+    }
+  }
+}
+
+test "hours that follow a time aren't its minutes" {
+  expect french("à 14 h 2 heures avant le vote") == "2 p.m.; 2 hours"
+  expect french("à 14 h 1 heure avant le vote") == "2 p.m.; 1 hour"
+  expect french("à midi une heure de plus") == "12 p.m.; 1 hour"
+  expect french("à 14 h 1,5 heure avant") == "2 p.m.; 1.5 hours"
+}
