@@ -205,6 +205,8 @@ The rules about reasons have two exceptions:
 - **An hour just after `ce soir à` or `cet après-midi à` is in that part of the day,** unless it has
   its own. Nor is it if it must be the next day's, as in `de 8 h ce soir à 6 h`, or before `demain` or
   `lundi matin`.
+- **The singular `heure` after a time's minutes reads as it does after a comma,** as in `16 h 30 heure
+  locale`. After a 1 it has to say whose time it is, since `14 h 1 heure avant` has an hour in it.
 - **A time zone is read just after a time,** with or without a comma or brackets. Each of Canada's
   six is three zones: standard, daylight and plain, as in `AST`, `ADT` and `Atlantic Time`. An
   abbreviation has to be in capitals, and matches its full form. A zone that's left in the other

@@ -63,9 +63,7 @@ fn only_opens_sentence(passage: Passage, from: Int, to: Int) -> Bool {
 
 // A weekday in a list is checked with its date, though it isn't among that fact's words.
 fn could_be_name(passage: Passage, at: Int) -> Bool {
-  passage.has(at, :word)
-    and read_weekday(passage, at) is none
-    and unicode.is_upper(passage.typed(at, at + 1).char_list()[0])
+  passage.is_capitalized(at) and read_weekday(passage, at) is none
 }
 
 fn without_facts(texts: Both, findings: [Finding], language: Language) -> Text {

@@ -97,6 +97,10 @@ pub fn Passage.plain_tokens(self) -> List<Text> { @tokens.map(token => token.pla
 
 pub fn Passage.has(self, at: Int, shape: Shape) -> Bool { @tokens.get(at)?.shape == shape }
 
+pub fn Passage.is_capitalized(self, at: Int) -> Bool {
+  @has(at, :word) and unicode.is_upper(@typed(at, at + 1).char_list()[0])
+}
+
 // Whether there's no space between this token and the one before it.
 pub fn Passage.is_joined(self, at: Int) -> Bool { @tokens.get(at)?.gap == :nothing }
 

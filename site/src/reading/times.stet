@@ -173,11 +173,25 @@ fn read_french_minutes(passage: Passage, at: Place) -> (Int, Int)? {
     return (minutes, at + 1)
   }
 
+  if read_count(passage, at) is some(count) and is_local_time(passage, at, count.end) {
+    return (try (try count.size).below_100(), count.end)
+  }
+
   found = try read_lone_quantity(passage, at)
   if read_full_month(passage, found.to) is not none { return none }
   :quantity(Quantity { size, unit: :bare | :minutes, is_negative: false }) =
     found.value else return none
   (try size.below_100(), found.to)
+}
+
+// Whether the "heure" after the number `from..to` says whose time it is, as in "16 h 30 heure
+// locale". After a 1 it may be an hour, as in "à 14 h 1 heure avant le vote".
+fn is_local_time(passage: Passage, from: Place, to: Place) -> Bool {
+  if passage.plain(to) != "heure" { return false }
+  passage.plain(from) is not "1" | "une"
+    or passage.starts(to + 1, "locale|normale|avancee")
+    or (passage.after(to + 1, "de|du|des|d'|de l'|de la") is some(place)
+      and passage.is_capitalized(place))
 }
 
 fn read_half(passage: Passage, at: Place) -> (Half, Int)? {

@@ -1,5 +1,4 @@
 // Reads weekdays. A short one counts only with another, as in "Mon–Fri", since many are words.
-import unicode
 import ../calendar { Weekday }
 import ./date_parts { read_month }
 import ./dates { after_link }
@@ -103,9 +102,7 @@ fn has_period(passage: Passage, at: Place) -> Bool {
 fn may_end_sentence(passage: Passage, at: Place) -> Bool {
   next = at + 2
   if next_in_list(passage, at) is not none or passage.plain(next) == "," { return false }
-  is_capital =
-    passage.has(next, :word) and unicode.is_upper(passage.typed(next, next + 1).char_list()[0])
   passage.plain(next) is "" | "\n"
-    or (is_capital and read_month(passage, next) is none)
+    or (passage.is_capitalized(next) and read_month(passage, next) is none)
     or (previous_in_list(passage, at) is some(earlier) and not has_period(passage, earlier))
 }
