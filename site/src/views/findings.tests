@@ -549,3 +549,21 @@ test "the minutes before \"heure locale\" belong to their time" {
     "Clôture à 14 h 15 heure du Nouveau-Brunswick",
   ) == "Ready for review"
 }
+
+test "an amount in U.S. funds is American, and a correction replaces those words too" {
+  tab = open_tab("/")
+  in_brackets = "Droits : 50 $ (en dollars américains)"
+  for english in ["Fee: $50 (U.S. funds)", "Fee: $50 in U.S. dollars"] {
+    expect compare(tab, english, "Droits : 50 $") == "Facts differ"
+    tab.click("Change to $50")
+    expect tab.value("Fees in English") == "Fee: $50"
+    for french in ["Droits : 50 $ US", in_brackets] {
+      expect compare(tab, english, french) == "Ready for review"
+    }
+  }
+
+  expect compare(tab, "Fee: $50", in_brackets) == "Facts differ"
+  for words in ["(Canadian funds)", "(U.S. residents)", "in U.S. ports"] {
+    expect compare(tab, "Fee: $50 {words}", "Droits : 50 $") == "Ready for review"
+  }
+}
