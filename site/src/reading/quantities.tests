@@ -386,3 +386,58 @@ test "both ends of a range are American if its start is, unless the end says oth
 
   expect english("US$1.5 million to $2 million") == "US$1,500,000; US$2,000,000"
 }
+
+fn combined(firsts: [Str], lasts: [Str]) -> List<Text> {
+  firsts.flat_map(first => lasts.map(last => "{first} {last}"))
+}
+
+test "each wording for American funds makes any amount American, and belongs to it" {
+  set_time_limit(120s)
+  wordings = combined(["US", "U.S.", "American"], ["funds", "dollars", "currency"])
+    + combined(["dollars", "fonds", "devises"], ["US", "américains", "américaines"])
+  for (language, amount, size) in [
+    (Language.english, "$50", "50"),
+    (:english, "US$50", "50"),
+    (:english, "$2.5 million", "2,500,000"),
+    (:english, "fifty dollars", "50"),
+    (:english, "five dollars and ten cents", "5.10"),
+    (:french, "50 $", "50"),
+    (:french, "50 $ US", "50"),
+    (:french, "2,5 millions de dollars", "2,500,000"),
+    (:french, "75 cents", "0.75"),
+  ] {
+    for setting in [" #", " in #", " en #", " (#)", " (in #)", " (en #)", "[#]", "  in #"] {
+      for wording in wordings {
+        words = amount + setting.replace("#", wording)
+        expect facts_in("x {words} x", language)
+            .map(fact => (fact.words, fact.value.written(:english) else "unclear"))
+          == [(words, "US${size}")]
+      }
+    }
+  }
+}
+
+test "American funds reach back across a range, and count in brackets that go on" {
+  expect english("$10 to $20 in U.S. funds; $2-3 million (US currency)")
+    == "US$10; US$20; US$2,000,000; US$3,000,000"
+  expect french("de 10 à 20 $ en devises américaines") == "US$10; US$20"
+
+  // A correction mustn't take one bracket and leave the other.
+  expect english("$50 (U.S. funds only)") == "US$50"
+  expect facts_in("$50 (U.S. funds only)", :english)[0].words == "$50"
+}
+
+test "no other words about America or funds change an amount" {
+  for words in [
+    ", payable in U.S. funds", ". U.S. funds", " or U.S. funds", " in funds", " in Canadian funds",
+    " in U.S. ports", " (U.S. residents)", " in American stores", " in us funds the park",
+  ] {
+    expect facts_in("$50{words}", :english).map(fact => fact.words) == ["$50"]
+    expect english("$50{words}") == "$50"
+  }
+
+  expect french("50 $ en fonds publics; 50 $ en devises; 50 $ (fonds usés)") == "$50; $50; $50"
+  expect english("€50 in U.S. funds; 50 American funds; $50 in dollars US$40")
+    == "€50; 50; $50; US$40"
+  expect english("$50 in U.S. dollars and 25 cents a page") == "US$50; $0.25"
+}
