@@ -189,6 +189,11 @@ The rules about reasons have two exceptions:
   in `U.S. $50`, `$50 US` and `50 $ (US)`. So do `American dollars`, `É.-U.` and `des États-Unis`
   after it. The word "us" is no currency. Both ends of `US$10 to $20` are American, but `US$15 or
   $20` is one price in two currencies.
+- **So do words such as `in U.S. funds` straight after it,** with or without brackets, and with or
+  without "in" or "en". They are "US", "U.S." or "American" and then "funds", "dollars" or "currency",
+  or else "dollars", "fonds" or "devises" and then "US", "américains" or "américaines". A correction
+  replaces them too. In brackets that go on, as in `$50 (U.S. funds only)`, they count but have to be
+  changed by hand.
 - **A scale may be abbreviated,** as in `$40 K`, `$2 bn` and `2 Md$`. After a space, a single letter
   has to be a capital. One that a period and another letter follow at once is no scale, as in `$25
   B.C. residents`. Halves and quarters of a million are read too.
@@ -272,6 +277,8 @@ These can differ with nothing pointed out, so the reviewer has to look:
 - Words that change a value from outside it, as in `minus 5%`, `quarter before 5 p.m.`, `17 h moins
   quart` and `demain soir à 7 h`. So can the small letter in `$2 m`, and the second hour of `ce soir à
   7 h et 9 h`.
+- A currency that's further off, as in `$50, payable in U.S. funds`, or that's in other words than
+  those above, as in `$50 in USD`.
 - The order of the numbers in `03/04`, and the part of an e-mail address before an apostrophe.
 
 These are misread, and have to be reworded:

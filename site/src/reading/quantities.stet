@@ -5,7 +5,9 @@ import ./found { Found }
 import ./numeral { Numeral }
 import ./passage { Passage, Place }
 import ./ranges { has_hanging_hyphen, loose_links, range_end_start }
-import ./wrapping { Wrapping, is_initial, is_scale, read_currency_prefix, read_ending, read_unit }
+import ./wrapping {
+  Wrapping, is_initial, is_scale, read_currency_prefix, read_dollar_marks, read_ending, read_unit,
+}
 
 pub fn read_quantity(passage: Passage, at: Place) -> Found? {
   claim if result is some(found) { found.starts_at(passage, at) }
@@ -149,12 +151,16 @@ fn with_half(passage: Passage, quantity: Quantity, found: Found) -> Found? {
   }
 }
 
-// "Five dollars and fifty cents" is one amount.
+// "Five dollars and fifty cents" is one amount, but "$5 in U.S. dollars and 50 cents" is two.
 fn with_cents(passage: Passage, dollars: Quantity, found: Found) -> Found? {
   proved require found.other_reading is none
 
   if not passage.follows(found.to, "dollar|dollars") or dollars.size.fraction != "" { return none }
   if passage.is_apart(found.to) { return none }
+  for at in found.from..found.to {
+    if passage.plain(at) is "in" | "en" { return none }
+  }
+
   start = passage.skip_hyphen(passage.after_compound(found.to, "and|et") else found.to)
   count = try read_count(passage, start)
   to = try passage.after_compound(count.end, "cent|cents")
@@ -162,7 +168,12 @@ fn with_cents(passage: Passage, dollars: Quantity, found: Found) -> Found? {
   if cents.whole != "" { return none }
 
   size = try Numeral.read("{dollars.size.whole}.{cents.fraction}", :english)
-  Found { ..found, value: :quantity(Quantity { ..dollars, size }), to }
+  ending = read_dollar_marks(passage, Wrapping { unit: dollars.unit, end: to })
+  Found {
+    ..found,
+    value: :quantity(Quantity { ..dollars, size, unit: ending.unit }),
+    to: ending.end,
+  }
 }
 
 // The dash in "−5" is a sign, and those in "3-5" and "- 5" aren't.

@@ -421,6 +421,7 @@ test "American funds reach back across a range, and count in brackets that go on
   expect english("$10 to $20 in U.S. funds; $2-3 million (US currency)")
     == "US$10; US$20; US$2,000,000; US$3,000,000"
   expect french("de 10 à 20 $ en devises américaines") == "US$10; US$20"
+  expect french("de 10 à 20 dollars américaines") == "US$10; US$20"
 
   // A correction mustn't take one bracket and leave the other.
   expect english("$50 (U.S. funds only)") == "US$50"

@@ -43,8 +43,16 @@ pub fn read_ending(passage: Passage, at: Place, prefix: Unit) -> Wrapping {
     read_after_price(passage, at, prefix)
   }
 
-  amount = read_dollar_words(passage, ending)
-  read_bracketed(passage, amount) else amount
+  read_dollar_marks(passage, ending)
+}
+
+// Reads all that follows an amount to say which dollars it's in.
+pub fn read_dollar_marks(passage: Passage, amount: Wrapping) -> Wrapping {
+  claim result.end == amount.end or passage.holds(amount.end, result.end)
+
+  worded = read_dollar_words(passage, amount)
+  marked = read_bracketed(passage, worded) else worded
+  read_american_funds(passage, marked) else marked
 }
 
 fn read_dollar_words(passage: Passage, take amount: Wrapping) -> Wrapping {
@@ -69,6 +77,34 @@ fn read_bracketed(passage: Passage, amount: Wrapping) -> Wrapping? {
   Wrapping { ..inside, end: try passage.after(inside.end, ")") }
 }
 
+// Reads words such as "in U.S. funds". They count even in brackets that go on, as in "$50 (U.S.
+// funds only)", but the amount stops short of those, or a correction would leave half of them.
+fn read_american_funds(passage: Passage, amount: Wrapping) -> Wrapping? {
+  claim if result is some(it) { it.end == amount.end or passage.holds(amount.end, it.end) }
+
+  if amount.unit is not :dollars | :us_dollars { return none }
+  inside = passage.skip(amount.end, "(|[")
+  end = try after_american_funds(passage, passage.skip(inside, "in|en"))
+  Wrapping {
+    ..amount,
+    unit: :us_dollars,
+    end: if inside == amount.end { end } else { passage.after(end, ")|]") else amount.end },
+  }
+}
+
+fn after_american_funds(passage: Passage, at: Place) -> Int? {
+  claim if result is some(end) { passage.holds(at, end) }
+
+  if passage.after(at, "us|u.s.|american") is some(next) {
+    if is_ordinary_word(passage, at) { return none }
+    return passage.after(next, "funds|dollars|currency")
+  }
+
+  // The letters in "$50 in dollars US$40" belong to the next amount.
+  end = try passage.after(try passage.after(at, "dollars|fonds|devises"), "us|americains|americaines")
+  if passage.is_joint(end, "$") { none } else { end }
+}
+
 // A unit or a scale can follow a wide gap, but not if it starts another number, as in "$ 45".
 fn starts_next_column(passage: Passage, at: Place) -> Bool {
   if not passage.is_apart(at) { return false }
@@ -84,8 +120,10 @@ fn read_dollar_word(passage: Passage, amount: Wrapping) -> Wrapping? {
 
   if amount.unit is not :dollars | :us_dollars { return none }
 
-  // The letters in "$50 US$40" belong to the next amount.
   at = amount.end
+  if read_american_funds(passage, amount) is some(longer) and longer.end > at { return longer }
+
+  // The letters in "$50 US$40" belong to the next amount.
   if passage.is_joint(passage.after(at, "u.s.") else (at + 1), "$")
       or starts_next_column(passage, at) {
     return none
@@ -97,6 +135,10 @@ fn read_dollar_word(passage: Passage, amount: Wrapping) -> Wrapping? {
   if passage.is_apart(at) and not passage.starts(at, "us|usd|u.s.") { return none }
   if passage.after_compound(at, american_marks) is some(end) {
     return Wrapping { ..amount, unit: :us_dollars, end }
+  }
+
+  if passage.after(at - 1, "dollars americaines") == at + 1 {
+    return Wrapping { ..amount, unit: :us_dollars, end: at + 1 }
   }
 
   if passage.after_compound(at, "dollar|dollars") is some(end) { return Wrapping { ..amount, end } }
