@@ -567,3 +567,34 @@ test "an amount in U.S. funds is American, and a correction replaces those words
     expect compare(tab, "Fee: $50 {words}", "Droits : 50 $") == "Ready for review"
   }
 }
+
+test "a pasted line break doesn't cut a value short" {
+  tab = open_tab("/")
+  grants = "Grants total $2\nmillion a year"
+  for (english, french) in [
+    (grants, "Les subventions totalisent 2 millions de dollars par an"),
+    ("Opens at 7\np.m.", "Ouvre à 7 h\ndu soir"),
+    ("Fee of $25", "Droits de 25\n$"),
+    ("Due May\n3, 2027", "Échéance le 3\nmai 2027"),
+  ] {
+    expect (english, compare(tab, english, french)) == (english, "Ready for review")
+    expect tab.value("Fees in English") == english and tab.value("Fees in French") == french
+  }
+
+  expect compare(tab, grants, "Les subventions totalisent 2 $ par an") == "Facts differ"
+  expect compare(tab, "Due May 3,\n2027", "Échéance le 3 mai\n2028") == "Facts differ"
+  tab.click(css("#pair-fees .side:last-child button"))
+  expect tab.value("Fees in French") == "Échéance le 3\u{a0}mai 2027"
+}
+
+test "a line break still parts two rows" {
+  tab = open_tab("/")
+  for (english, french) in [
+    ("Class 1\n$120\nClass 2\n$80", "Classe 1\n120 $\nClasse 2\n80 $"),
+    ("March 5\nApril 6", "5 mars\n6 avril"),
+    ("9 a.m.\n10 a.m.", "9 h\n10 h"),
+    ("Step 1\nHours of service", "Étape 1\nHeures de service"),
+  ] {
+    expect (english, compare(tab, english, french)) == (english, "Ready for review")
+  }
+}
