@@ -67,3 +67,8 @@ test "two service numbers keep their order however they're written, but not with
     ) == []
   }
 }
+
+test "a place that has a line to itself is pointed out, however the next line starts" {
+  expect about("Minto\nand area", "Chipman\net environs", section: :places)
+    == [:unlisted(["Minto", "Chipman"])]
+}

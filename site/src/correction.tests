@@ -377,3 +377,51 @@ test "a count and an extension are still corrected in their own language's style
     == "2 000 000 arbres; 3 millions"
   expect corrected("1-800-555-0142, ext. 12", "555-0142", :french) == "1-800-555-0142, poste 12"
 }
+
+// Wraps a text before each word that starts with a small letter, and in each date that has a year.
+fn wrapped(text: Str) -> Text {
+  var lines = ""
+  for word in text.split(' ') {
+    wraps = word.get(0) is some('a'..='z') or word.starts_with("à") or word.starts_with("202")
+    if not lines.is_empty() {
+      lines.add(if wraps { "\n" } else { " " })
+    }
+
+    lines.add(word)
+  }
+
+  lines
+}
+
+// What each correction that's offered would make of its half, with the lines run together.
+fn offers(texts: Both) -> List<Text> {
+  findings = check(texts, usual_names)
+  findings.filter(finding => not finding.is_match()).flat_map(finding => {
+    Language.all.filter_map(language => {
+      (try propose(texts, findings, finding, language, usual_names)).after.replace("\n", " ")
+    })
+  })
+}
+
+test "wrapping the halves changes none of the corrections that are offered" (phrases: Phrases) {
+  set_time_limit(120s)
+  english = phrases.map(it => filled(sharing[Int(it.row) % sharing.size].0, it.english)).join("; ")
+  french = phrases.map(it => filled(sharing[Int(it.row) % sharing.size].1, it.french)).join("; ")
+  expect offers(Both { english: wrapped(english), french: wrapped(french) })
+    == offers(Both { english, french })
+}
+
+test "nor does wrapping a list whose last line gives a meaning to its first" {
+  for (english, french) in [
+    ("May 1, May 2, May 3 and May 4 and May 5, 2027", "1er mai 2027; 2 mai 2028; 3 au 5 mai 2027"),
+    ("May 1, May 2, May 3 and May 4 and May 5, 2027", "1er mai 2027; 2 décembre; 3 au 5 mai 2027"),
+    ("May 1 and May 2 and May 3 and May 4, 2027", "1er mai 2027; 2 mai 2028; 3 et 4 mai 2028"),
+    ("at 1 and 2 and 3 and 4 p.m.", "à 13 h; 2 h; 3 h; 4 h"),
+  ] {
+    expect offers(Both { english: wrapped(english), french }) == offers(Both { english, french })
+  }
+}
+
+test "a correction isn't offered if it would be read with the next line" {
+  expect corrected("Due May 4, 2026\n2000 copies", "Le 4 mai; 2000 copies", :english) is none
+}

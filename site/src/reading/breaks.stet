@@ -1,0 +1,2 @@
+// Tells a line break that only wraps a sentence, as in text from a PDF, from one that parts two
+// rows.
