@@ -185,6 +185,13 @@ The rules about reasons have two exceptions:
 - **A hyphen reads as a space** before a scale or a unit, as in `$2.5-million` and `10-per-cent`.
 - **A tab, or two spaces or more, ends a number.** A unit or a word such as "million" may still
   follow, unless it starts a number of its own.
+- **A single line break, with any spaces beside it, reads as one space** in three places: before a
+  word that starts with a small letter, before a `$` or `%` that no digits follow on its line, and
+  inside a date that then has its day, month and year. A correction replaces the whole value, break
+  and all. A tab beside the break still ends a number.
+- **For that, a date takes in the days that share its month or year,** as in `March 3 to 5, 2027`,
+  though not across a break before a dash. It takes in a weekday on the line above if that fits it, or
+  has a comma after it.
 - **"US", "U.S." or "USD" makes an amount American,** before it, after it or in brackets after it, as
   in `U.S. $50`, `$50 US` and `50 $ (US)`. So do `American dollars`, `É.-U.` and `des États-Unis`
   after it. The word "us" is no currency. Both ends of `US$10 to $20` are American, but `US$15 or
@@ -283,6 +290,9 @@ These can differ with nothing pointed out, so the reviewer has to look:
 
 These are misread, and have to be reworded:
 
+- Any line break but those above ends a value, and so does a blank line. So `$2⏎Million`, `7⏎PM`,
+  `16 h⏎30`, `1⏎250 $`, `$50⏎US` and `May⏎3` are cut short, where `⏎` is the break. Join their lines.
+  Two rows can be read as one, as in `Step 1⏎hours` and `Phase 1⏎May 2027`. Put a blank line between.
 - One space doesn't end a number, so `Classe 1 120 $` is $1,120. Put a tab or two spaces after the 1.
 - A number that could be a day, a year or some minutes is taken for one, as in `12 May Street`,
   `March 5 km`, `June 5 and 10 people`, `June 5, 2000 people` and `à 14 h 30 personnes`. Any other

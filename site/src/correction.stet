@@ -66,17 +66,16 @@ pub fn propose(
   if before.slice(fact.start, fact.end) != fact.words { return none }
   after = replaced(before, fact, words)
 
-  // The words round a fact can change how it's read, so its line is read again to be sure.
-  line_start = if before[..fact.start].find_last('\n') is some(newline) { newline + 1 } else { 0 }
-  facts = read_line(after[line_start..], language, directory)
-  at = try facts.find_where(found => line_start + found.start == fact.start)
+  // The words round a fact can change how it's read, so they're read again to be sure.
+  known = findings.filter_map(it => it.get(language)).sorted_by(it => it.start)
+  (near, earlier) = surroundings(before, fact, known, language, directory)
+  facts = try near.read(after, language, directory)
+  at = try facts.find_where(found => found.start == fact.start)
   if not readings(facts[at]).has(value) { return none }
-
-  earlier = read_line(before[line_start..], language, directory)
   if value.kind() == :date and strands_piece(earlier, facts) { return none }
 
   // Comparing the two halves again is slow, and most corrections have no bearing on any match.
-  is_harmless = changed_neighbours(earlier, facts, at) is some(changed)
+  is_harmless = changed_neighbours(earlier, facts, at, near) is some(changed)
     and not bears_on_match(findings, value, readings_in(finding) + readings(facts[at]), changed)
 
   correction = Correction { texts, language, words, after, fact }
@@ -132,13 +131,19 @@ fn readings_in(finding: Finding) -> List<Value> {
   readings(finding.english) + readings(finding.french)
 }
 
-// The old and the new readings of the other facts that a correction changes, or none if it adds or
-// removes any.
-fn changed_neighbours(before: [Fact], after: [Fact], corrected: Size) -> List<Value>? {
+// The old and the new readings of the other facts that a correction changes in some `lines`. It's
+// none if that adds or removes any, or if it changes the outermost, and so may reach other lines.
+fn changed_neighbours(
+  before: [Fact],
+  after: [Fact],
+  corrected: Size,
+  lines: Lines,
+) -> List<Value>? {
   if before.size != after.size { return none }
   var changed = List<Value>()
   for at, fact in after {
     if at != corrected and readings(fact) != readings(before[at]) {
+      if (at == 0 and lines.above > 0) or (at == after.size - 1 and lines.below > 0) { return none }
       changed += readings(before[at]) + readings(fact)
     }
   }
@@ -232,10 +237,58 @@ fn count_pieces(facts: [Fact], counts_weekdays: Bool) -> Int {
   })
 }
 
-// The facts in a text's first line.
-fn read_line(text: Str, language: Language, directory: Directory) -> List<Fact> {
-  (line, _) = text.cut('\n')
-  read_facts(line, language, directory)
+// Some whole lines of a text. They're known by how many bytes come before and after them, which a
+// correction doesn't change.
+data Lines { above: Size = 0, below: Size = 0 }
+
+fn Lines.holding(text: Str, start: Size, end: Size) -> Lines {
+  rest = text.bytes[min(end, text.size)..]
+  Lines {
+    above: (text.bytes[..min(start, text.size)].find_last('\n') else -1) + 1,
+    below: rest.size - (rest.find('\n') else rest.size),
+  }
+}
+
+// Their facts, in the places that they have in the whole text.
+fn Lines.read(self, text: Str, language: Language, directory: Directory) -> List<Fact>? {
+  read_facts(try text.slice(@above, text.size - @below), language, directory)
+    .map(fact => Fact { ..fact, start: @above + fact.start, end: @above + fact.end })
+}
+
+// Some lines round a fact that give the same facts alone as they do in the whole text, whose facts
+// are `known`. A value can go on over a line break, but reading it all for each correction is slow.
+fn surroundings(
+  text: Str,
+  fact: Fact,
+  known: [Fact],
+  language: Language,
+  directory: Directory,
+) -> (Lines, List<Fact>) {
+  own = places_in(known, text, Lines.holding(text, fact.start, fact.end))
+  for reach in [1, 4, 16] {
+    (first, last) = (known.get(own.0 - reach), known.get(own.1 - 1 + reach))
+    lines = Lines.holding(text, first?.start else 0, last?.end else text.size)
+    facts = lines.read(text, language, directory) else continue
+    (from, to) = places_in(known, text, lines)
+    if facts.size == to - from and are_read_as(facts, known[from..to]) { return (lines, facts) }
+  }
+
+  (Lines {}, read_facts(text, language, directory))
+}
+
+// Where the facts of some lines start and end among all those of the text.
+fn places_in(facts: [Fact], text: Str, lines: Lines) -> (Size, Size) {
+  (facts.count(it => it.start < lines.above), facts.count(it => it.end <= text.size - lines.below))
+}
+
+fn are_read_as(facts: [Fact], known: [Fact]) -> Bool {
+  proved require facts.size == known.size
+
+  for at, fact in facts {
+    if fact.words != known[at].words or not readings(fact).has(known[at].value) { return false }
+  }
+
+  true
 }
 
 // One period ends both "p.m." and its sentence.

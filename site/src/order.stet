@@ -5,7 +5,7 @@ import ./fact { Fact, Kind, Quantity, Value }
 import ./language { Both, Language }
 import ./matching { Finding }
 
-// `words` has the values of one kind as each half gives them, one to a line.
+// `words` has the values of one kind as each half gives them, with a line break between each two.
 pub data Reordering { kind: Kind, words: Both }
 
 pub fn reorderings(findings: [Finding]) -> List<Reordering> {

@@ -8,7 +8,7 @@ const english_phrases =
     + "from $2_to $3_million|15_%|10_per_cent|at 7_p.m.|7:30_in_the_evening|9_to 5_p.m.|half_past_noon|"
     + "4 p.m. Atlantic_time|30_business_days|12_and_over|May_3,_2027|MAY_3RD,_2027|3_May_2027|"
     + "Sept._30,_2027|February_30,_2027|Monday,_May_3,_2027|Tuesday,_May_3,_2027|Tuesday May_3,_2027|"
-    + "the 15TH_DAY_OF_MARCH,_2027|March_3_to_5,_2027|March_3_to_April_5,_2027|"
+    + "THE 15TH_DAY_OF_MARCH,_2027|March_3_to_5,_2027|March_3_to_April_5,_2027|"
     + "Saturday_and_Sunday,_June_5_and_6,_2027|Wednesdays,_June_2,_9_and_16,_2027"
 
 const french_phrases = "25_$|1 250,50_$|2_millions_de_dollars|50_$_en_dollars_américains|5_%|"

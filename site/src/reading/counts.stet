@@ -52,7 +52,7 @@ fn read_words(passage: Passage, at: Place) -> Count? {
   Count { size, end: spelled.end }
 }
 
-fn read_digits(passage: Passage, at: Place) -> Count? {
+pub fn read_digits(passage: Passage, at: Place) -> Count? {
   claim if result is some(count) { passage.holds(at, count.end) }
 
   if is_fraction(passage, at) { return with_fraction(passage, "0", at) }

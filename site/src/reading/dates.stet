@@ -72,6 +72,41 @@ pub fn read_dates(passage: Passage, at: Size) -> List<Found> {
   all_found.sorted_by(found => found.from)
 }
 
+// Whether the line break here could be inside a date. A year ends one, a dash starts an item of a
+// list, and a date in digits needs nothing from the line above.
+pub fn may_break_date(passage: Passage, at: Size) -> Bool {
+  proved require passage.holds(at, at + 1)
+
+  passage.number(at - 1, 4, 4) is none
+    and passage.plain(at + 1) != "-"
+    and read_in_digits(passage, at + 1) is none
+}
+
+// The bytes that each date with a day, a month and a year runs over, or each list that shares them.
+pub fn full_dates(passage: Passage) -> List<(Size, Size)> {
+  var spans = List<(Size, Size)>(), at = 0
+  while at < passage.size() {
+    invariant 0 <= at <= passage.size()
+    decreases passage.size() - at
+
+    mentions = read_mentions(passage, at)
+    dated = mentions.filter(mention => mention.year is not none)
+    (some(first), some(last)) = (dated.first(), dated.last()) else {
+      // The 6 of "March 6" may yet be the day of "6 April 2027".
+      at = (mentions.last()?.date_from else at) + 1
+      continue
+    }
+
+    // A weekday that doesn't fit may end a row of its own, unless a comma follows it.
+    has_weekday = first.weekday == first.date().weekday() or passage.follows(first.date_from, ",")
+    from = if has_weekday { first.from } else { first.date_from }
+    spans.push((passage.span(from, first.to).0, passage.span(last.from, last.to).1))
+    at = last.to
+  }
+
+  spans
+}
+
 // Reads linked days, as far as one that has a year. A plural weekday's list goes on past that.
 fn read_mentions(passage: Passage, at: Size) -> List<Mention> {
   claim are_days(result, passage, at)

@@ -16,7 +16,7 @@ data Token { shape: Shape, plain: Text, start: Size, end: Size, gap: Gap }
 pub type Place = Int where -0x200_0000_0000_0000 <= it <= 0x200_0000_0000_0000
 
 // The methods take a token's position, and it's fine to ask about one that's past either end.
-pub type Passage { pub readonly language: Language, text: Text, tokens: List<Token> }
+pub type Passage { pub readonly language: Language, pub readonly text: Text, tokens: List<Token> }
   claim are_cut_from(@tokens, @text, @text.size)
 
 // Whether the tokens are whole characters of the text, in order, and none is past `limit`.
@@ -61,7 +61,8 @@ pub fn Passage.new(text: Str, language: Language) -> Passage {
   Passage { language, text, tokens }
 }
 
-// French typography uses several kinds of space. A line break is a symbol, which no fact crosses.
+// French typography uses several kinds of space. A line break is a symbol, which ends a fact
+// unless it's taken out.
 fn is_space(char: Char) -> Bool {
   char is ' ' | '\t' | '\r' | '\u{a0}' | '\u{2000}'..='\u{200a}' | '\u{202f}' | '\u{3000}'
 }
@@ -83,6 +84,33 @@ fn plain_form(char: Char) -> Text {
   }
 }
 
+// Whether this token is a line break between two lines that aren't blank.
+pub fn Passage.is_single_break(self, at: Place) -> Bool {
+  @plain(at) == "\n" and @plain(at - 1) is not "" | "\n" and @plain(at + 1) is not "" | "\n"
+}
+
+// Takes out the line breaks at these places. Each leaves one space, whatever
+// spaces were beside it, or else a wide gap if that's asked for or a tab was there.
+pub fn Passage.without_breaks(self, places: [Int], is_wide: Bool = false) -> Passage {
+  claim result.text == @text
+
+  dropped = Set.of(places)
+  var tokens = List<Token>()
+  for at, token in @tokens {
+    invariant are_cut_from(tokens, @text, if at == 0 { 0 } else { @tokens[at - 1].end })
+
+    if dropped.has(at) { continue }
+    if dropped.has(at - 1) {
+      has_tab = @text.bytes[(tokens.last()?.end else 0)..token.start].has('\t')
+      tokens.push(Token { ..token, gap: if is_wide or has_tab { :wide } else { :space } })
+    } else {
+      tokens.push(token)
+    }
+  }
+
+  Passage { language: @language, text: @text, tokens }
+}
+
 pub fn Passage.size(self) -> Size { @tokens.size }
 
 // Whether `from..to` are one or more of the tokens. Each reader claims this of what it has read,
@@ -99,6 +127,10 @@ pub fn Passage.has(self, at: Int, shape: Shape) -> Bool { @tokens.get(at)?.shape
 
 pub fn Passage.is_capitalized(self, at: Int) -> Bool {
   @has(at, :word) and unicode.is_upper(@typed(at, at + 1).char_list()[0])
+}
+
+pub fn Passage.starts_small(self, at: Int) -> Bool {
+  @has(at, :word) and unicode.is_lower(@typed(at, at + 1).char_list()[0])
 }
 
 // Whether there's no space between this token and the one before it.

@@ -3,6 +3,7 @@ import ../check { must_match }
 import ../fact { Fact, Quantity }
 import ../language { Language }
 import ./ages { note_ages }
+import ./breaks { unwrapped }
 import ./contacts { read_contact }
 import ./dates { read_dates, read_day_or_month }
 import ./directory { Directory }
@@ -20,7 +21,10 @@ pub fn read_facts(text: Str, language: Language, directory: Directory) -> List<F
   claim never panics
   claim terminates
 
-  passage = Passage(text, language)
+  // A fact has the very words that were typed, with any line break that's among them.
+  claim every fact in result { text.slice(fact.start, fact.end) == fact.words }
+
+  passage = unwrapped(Passage(text, language))
   var all_found = List<Found>(), at = 0
   while at < passage.size() {
     invariant 0 <= at <= passage.size() and every found in all_found { found.is_within(passage, 0) }
