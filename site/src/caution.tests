@@ -72,3 +72,7 @@ test "a place that has a line to itself is pointed out, however the next line st
   expect about("Minto\nand area", "Chipman\net environs", section: :places)
     == [:unlisted(["Minto", "Chipman"])]
 }
+
+test "a list's dashes don't let 911 and 811 change places, though they're read as minus signs" {
+  expect about("-911 fire\n-811 advice", "-811 feu\n-911 conseils") == [:reordered(:phone)]
+}

@@ -44,9 +44,10 @@ fn matched(findings: [Finding], kind: Kind, language: Language) -> List<Fact> {
     .sorted_by(fact => fact.start)
 }
 
-// 211 to 911 are read as plain numbers, since they may be. But they may also be dialled.
+// 211 to 911 are read as plain numbers, since they may be. But they may also be dialled, even
+// after a minus sign, which may be the dash of a list.
 fn ordered_as(value: Value) -> Kind {
-  is_service_number = value is :quantity(Quantity { size, unit: :bare, is_negative: false })
+  is_service_number = value is :quantity(Quantity { size, unit: :bare, .. })
     and size.fraction == ""
     and size.whole is "211" | "311" | "411" | "511" | "611" | "711" | "811" | "911"
   if is_service_number { :phone } else { value.kind() }
