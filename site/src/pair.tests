@@ -282,3 +282,16 @@ test "a half that's joined to an empty one goes stale when that's written in oth
   pair.write(:english, "Closed")
   expect pair.is_stale(:french)
 }
+
+test "an earlier approval stands just if its pair still passes as it's read now" {
+  for (english, french, stage) in [
+    ("$50 in U.S. funds", "50 $", Stage.conflicting),
+    ("$2\nmillion", "2 $", :conflicting),
+    ("4 p.m.", "16 h 30 heure locale", :conflicting),
+    ("911 or 811", "811 ou 911", :needs_reason),
+    ("$50 in U.S. funds", "50 $ en devises américaines", :approved),
+    ("May 3,\n2027", "3 mai\n2027", :approved),
+  ] {
+    expect (english, saved_with_inboxes(english, french).stage(usual_names)) == (english, stage)
+  }
+}
