@@ -7,10 +7,10 @@ language by that language's conventions, so `4:30 p.m.` matches `16 h 30` and `$
 It's a web page with no server, written in Stet. Stet's pages are experimental, and this one has
 been tried only in Chromium.
 
-    stet run        # serves it at http://127.0.0.1:8080
-    stet test       # runs the tests, some of which need Chromium
-    stet prove      # proves the claims
-    stet release    # writes site/dist, which works in any folder of a static host
+    stet run              # serves it at http://127.0.0.1:8080
+    stet test --scripts   # runs the tests, some of which need Chromium, and one Python
+    stet prove            # proves the claims
+    stet release          # writes site/dist, which works in any folder of a static host
 
 ## Using it
 
@@ -76,9 +76,9 @@ mentions. One that's damaged, of another kind or over 5 MB (5,000,000 bytes) is 
   So they can withdraw approvals here, but that doesn't count against a new one that comes with them.
 - **A file never finalizes or reopens anything.** A notice that's final here refuses it, names and
   all. The higher of the two version numbers is kept.
-- **A file with nothing new changes nothing.** One that was opened before, or that a later one has
-  passed, doesn't even bring back a name that you've removed. If both copies did the same work, no
-  pair changes, but you can accept the file so that it isn't asked about later.
+- **A file with nothing new changes nothing.** One that was accepted before, or that a later
+  accepted one has passed, doesn't even bring back a name that you've removed. If both copies did the
+  same work, no pair changes, but you can accept the file so that it isn't asked about later.
 
 ## The rules
 
@@ -86,7 +86,7 @@ These three things are only tested, though the rules below depend on them.
 
 - **Finding the facts in a sentence.** The proofs are about the facts that the form found, as it read
   them. If it misses or misreads one, a difference can go unnoticed, or a correction can be wrong.
-  Limits, below, and REVIEWS.md give the known cases.
+  Limits, below, gives the known cases.
 - **The screens.** That covers each field and button doing its job, what the page shows, and what two
   tabs do to each other.
 - **Getting from a file to a merge.** The proofs cover merging two copies of a notice. They don't show
@@ -99,8 +99,8 @@ A *conflict* is a date, a time, an amount or a percentage that has no match in t
 
 | Rule | Proved | Also only tested |
 |-|-|-|
-| Any text can be read | Reading and comparing two texts never crashes, and always ends. Highlighting, offering a correction and working out a pair's status never crash. Highlighting never alters the text that's shown. | That facts don't overlap, and that no digit is overlooked. Nothing limits how long a very long text takes. |
-| The same amount, date or time matches, and a different one never does | Only equal values match, and no value is left unmatched in both halves unless it's ambiguous or invalid. With no conflict, the same dates, amounts and percentages were found in each half, as often. Once a number has been picked out, no digit of it is lost or moved, and the page's English and French ways of writing it give the same value. No two times on the 12-hour clock are taken for the same one. | Where a number starts and ends, and its currency, scale and half of the day. Also which meaning is picked where there are two, as for `4 heures` or a number that may be an age. |
+| Any text can be read | Reading and comparing two texts never crashes, and always ends. Highlighting, offering a correction and working out a pair's status never crash. Each fact has the very words that were typed at its place, line breaks and all. Highlighting never alters the text that's shown. | That facts don't overlap, and that no digit is overlooked. Nothing limits how long a very long text takes. |
+| The same amount, date or time matches, and a different one never does | Only equal values match, and no value is left unmatched in both halves unless it's ambiguous or invalid. With no conflict, the same dates, amounts and percentages were found in each half, as often. Once a number has been picked out, no digit of it is lost or moved, and the page's English and French ways of writing it give the same value. No two times on the 12-hour clock are taken for the same one. | Where a number starts and ends, which line breaks it crosses, and its currency, scale and half of the day. Also which meaning is picked where there are two, as for `4 heures` or a number that may be an age. |
 | A day that repeats is pointed out if the other half lacks it | Every fact that was found is either matched or pointed out. | Which days repeat. |
 | A one-click correction replaces the whole fact | It replaces the words that were found with the other half's fact, or with an official name. Nothing else changes, except that a period isn't doubled. A click does nothing if either half has changed since it was offered. | That the words which were found are the whole fact, and that the new words say its value. |
 | A correction never undoes a match | This is checked on every click, by comparing the halves again. A click that fails the check changes nothing. | That each correction which is offered passes the check. |
@@ -111,9 +111,9 @@ A *conflict* is a date, a time, an amount or a percentage that has no match in t
 |-|-|-|
 | Editing either half withdraws the pair's approval | An approval is only ever of the two texts that are there now. An edit or a correction withdraws it, and leaves the other pairs alone. A pair gains one only by being approved, or from a working copy. | |
 | A contact, a name, a time zone, an age or a day that differs needs a reason | A pair counts as approved just when it has an approval, no conflict, and a reason that was given for each difference and each change of order found now. Adding or removing a name withdraws the approval of each draft's pair that then reads differently. See the two exceptions below. | |
-| Values in a different order need a reason | A pair counts as approved only with a reason that was given for each change of order found now. Order is compared only among dates, times, time zones, amounts, percentages, phone numbers, lengths of time and ages. The same two exceptions apply. | Finding that the order differs. |
+| Values in a different order need a reason | A pair counts as approved only with a reason that was given for each change of order found now. Order is compared only among dates, times, time zones, amounts, percentages, phone numbers, lengths of time and ages. The same two exceptions apply. | Finding that the order differs, and counting 211 to 911 among the phone numbers. |
 | Stale translations are tracked | An edit to a pair that's approved makes the other half stale, unless it empties its own half. That half stays stale through corrections and changes to its own white space. It also stays stale through more edits to the first half, unless they undo the change or empty it. Only an edit, a correction, "still right" or a working copy changes what's stale. A stale pair can't be approved. | When a half goes stale in a pair that isn't approved at the time, as when one half is emptied and then retyped. Also which characters are white space. |
-| Neither notice can be finalized alone | The two are finalized together, just when all five pairs count as approved by the saved names. No half is then missing or stale, and there's no conflict. Only a final notice can be issued, with the approved words of the same sections in both languages. | The download, the copied text and the printout that are made from those words, with their date and version number. Also that a half of only invisible characters counts as missing. |
+| Neither notice can be finalized alone | The two are finalized together, just when all five pairs count as approved by the saved names. No half is then missing or stale, and there's no conflict. Only a final notice can be issued, with the approved words of the same sections in both languages. | The download, the copied text and the printout that are made from those words, with their date, their version number and the gaps that their tabs leave. Also that a half of only invisible characters counts as missing. |
 | A final notice is locked | No action on a final notice changes it, apart from reopening, which changes nothing else. It can still be deleted. | |
 
 ### Duplicates and working copies
@@ -135,9 +135,10 @@ No index, sum or slice in the page's own code can fail, apart from counters that
 
 The tests of reading try every minute of the day in several styles, and each way to write a time zone
 against every other zone. They generate prices, tables, lists, ranges, ages, sentences and corrections,
-and try about 100 phrases that only look like a date, a time or an amount. A test checks that a
-printout of the preview has just the two notices, with a stamp on a draft, but not how it breaks into
-sheets.
+wrap values over several lines, and try about 100 phrases that only look like a date, a time or an
+amount. A test checks that a printout of the preview has just the two notices, with a stamp on a draft,
+but not how it breaks into sheets. test/tabs.py measures the gaps that tabs leave in the preview and the
+download, with screen and print styles, in the page's fonts and three others.
 
 The rules about reasons have two exceptions:
 
@@ -152,12 +153,12 @@ The rules about reasons have two exceptions:
 ## What the brief left open
 
 - **Dates, times, amounts and percentages have to match** before a pair is approved. Nobody may
-  override that, even where one is misread, since rewording is the safer cost. Contacts, names, time
-  zones, days that repeat, ages and other numbers may differ if the reviewer says why, since each
-  language may have its own phone line. One reason covers the differences that the pair has at the
-  time.
-- **Each mention needs its own match.** Identical halves and places that aren't listed get a caution,
-  which doesn't hold up an approval.
+  override that for anything that's read as one, even wrongly, since rewording is the safer cost.
+  Contacts, names, time zones, days that repeat, ages and other numbers may differ if the reviewer
+  gives a reason, since each language may have its own phone line. One reason covers the differences
+  that the pair has at the time.
+- **Each mention needs its own match.** Identical halves get a caution, which doesn't hold up an
+  approval. So do most unlisted places in Affected places.
 - **Values that match in another order need a reason.** That goes for dates, times, time zones,
   amounts, percentages, phone numbers, lengths of time and ages, each among its own kind. An earlier
   reason for something else doesn't cover their order. 211, 311 and so on to 911 count among the phone
@@ -182,6 +183,8 @@ The rules about reasons have two exceptions:
 
 ## How facts are read
 
+Limits, below, gives the exceptions that are known.
+
 - **A hyphen reads as a space** before a scale or a unit, as in `$2.5-million` and `10-per-cent`.
 - **A tab, or two spaces or more, ends a number.** A unit or a word such as "million" may still
   follow, unless it starts a number of its own.
@@ -192,8 +195,8 @@ The rules about reasons have two exceptions:
 - **For that, a date takes in the days that share its month or year,** as in `March 3 to 5, 2027`,
   though not across a break before a dash. It takes in a weekday on the line above if that fits it, or
   has a comma after it.
-- **"US", "U.S." or "USD" makes an amount American,** before it, after it or in brackets after it, as
-  in `U.S. $50`, `$50 US` and `50 $ (US)`. So do `American dollars`, `É.-U.` and `des États-Unis`
+- **"US", "U.S." or "USD" makes an amount American,** before it, after it or alone in brackets after
+  it, as in `U.S. $50`, `$50 US` and `50 $ (US)`. So do `American dollars`, `É.-U.` and `des États-Unis`
   after it. The word "us" is no currency. Both ends of `US$10 to $20` are American, but `US$15 or
   $20` is one price in two currencies.
 - **So do words such as `in U.S. funds` straight after it,** with or without brackets, and with or
@@ -207,13 +210,14 @@ The rules about reasons have two exceptions:
 - **A fraction such as ⅛ is part of its number.** One with no exact decimals, such as ⅓, is unclear.
 - **A range passes its unit, scale or half of the day back** across "to", "or", "à", "ou" or a tight
   dash. After "from", so do "until" and "through". Those and a loose dash also join two prices, or a
-  time such as `10:30` to the next.
+  time such as `10:30` to the next. A first value that has its own `h`, or its own `$` after it, takes
+  nothing.
 - **Before a loose dash and a time, an English number has two readings.** The 1 in `1 – 4 p.m.`
   matches `13 h`, as it would before a tight dash, or else a plain 1. The 3 in `Ward 3 – 7 p.m.` is
   only a number, and the 12 in `under 12 – 4 p.m.` is a number or an age.
-- **A part of the day picks the hour that's in it,** so `12 h le matin` is noon, `12:00 tonight` is
-  midnight and `1:30 tonight` is 1:30 a.m. An English `12 in the morning` is unclear, and so is the
-  end of `7 p.m. to 10:30`.
+- **The usual words for a part of the day pick the hour that's in it,** if they come straight after
+  it. So `12 h le matin` is noon, `12:00 tonight` is midnight and `1:30 tonight` is 1:30 a.m. An
+  English `12 in the morning` is unclear, and so is the end of `7 p.m. to 10:30`.
 - **An hour just after `ce soir à` or `cet après-midi à` is in that part of the day,** unless it has
   its own. Nor is it if it must be the next day's, as in `de 8 h ce soir à 6 h`, or before `demain` or
   `lundi matin`.
@@ -228,8 +232,9 @@ The rules about reasons have two exceptions:
   of a line or after a comma. The 10 in `route 10, 15 mars` is no day.
 - **A web address is known by its `www.`, its `://`, its path or a common ending.** A long dash
   ends it.
-- **Linked dates share their year,** with or without a comma before "to" or "au". `15th day of March`
-  and `15e jour de mars` are dates. A list of weekdays goes in order with as many days after it.
+- **Linked dates share their year,** with or without a comma before "to" or "au", but not across the
+  period of a short month. `15th day of March` and `15e jour de mars` are dates. A list of weekdays
+  goes in order with as many days after it.
 - **Two or more short weekdays in a range or a list are read as the full ones are,** with or without
   their periods, as in `Mon–Fri` and `lun., mer. et ven.` A lone one is no fact.
 - **Days that repeat are facts of their own,** as in `Saturdays, June 1 to 30, 2027`. Each needs
@@ -260,7 +265,7 @@ The rules about reasons have two exceptions:
 - **A correction copies plain digits and web addresses as they are,** and keeps the 1 before a phone
   number. So a year isn't written `2,027`.
 - **A day in a list is offered no correction** that would strand the month, year or weekday that it
-  shares, as `March 4, 2027 to 5, 2027` would.
+  shares, as `March 4, 2027 to 5, 2027` would. That holds only where the list is read as one.
 - **No correction is offered that would undo a match,** as `$2 to $4,000,000` would if `$2 to $3
   million` had its two million right. One may still change a neighbour that didn't match.
 
@@ -275,35 +280,58 @@ gazetteer. A reviewer's name is a label, and not a sign-in.
 A working copy holds each half up to four times, and grows by about 40 bytes with each save. One that
 comes to over 5 MB is still saved, with a warning that it can't be opened.
 
-These can differ with nothing pointed out, so the reviewer has to look:
+Below, `⏎` is a line break. These can differ with nothing pointed out, so the reviewer has to look:
 
-- A lone short weekday, as in `Mon., June 7 to Fri., June 11`, ordinals such as `first Monday`, social
-  media handles, and currencies other than dollars and euros.
+- What a value belongs to, as in `$5 per day` and `5 $ par semaine`. Places, weekdays and measurements
+  may change places, so two towns' fees or two speed limits can be swapped.
+- A lone short weekday, as in `Mon., June 7 to Fri., June 11`, and a short month with no day or year of
+  its own, as in `Nov.–Apr.` and `Jan. to Mar. 2027`.
+- Ordinals such as `first Monday`. In `the twenty-first day of May`, only the twenty is compared.
+- Units that aren't known, as in `10 mg/L` and `10 clear days`, letters and Roman numerals, as in
+  `12(1)(a)`, `Schedule A` and `Phase II`, social media handles, and currencies other than dollars and
+  euros.
+- Words for American money that are further off, as in `$50, payable in U.S. funds` and `$50⏎US`, or
+  that aren't those above, as in `$50 in USD`.
+- A minus sign that a space follows, as in `− 25 $`.
 - A time zone that isn't Canada's, that has no "Time", as in `4 p.m. Eastern`, or that's neither
   just after a time nor an official name.
-- Words that change a value from outside it, as in `minus 5%`, `quarter before 5 p.m.`, `17 h moins
-  quart` and `demain soir à 7 h`. So can the small letter in `$2 m`, and the second hour of `ce soir à
-  7 h et 9 h`.
-- A currency that's further off, as in `$50, payable in U.S. funds`, or that's in other words than
-  those above, as in `$50 in USD`.
+- Words that change a value from outside it, as in `minus 5%`, `one-half of one per cent`, `quarter
+  before 5 p.m.`, `17 h moins quart`, `minuit moins une` and `demain soir à 7 h`. So can the small letter
+  in `$2 m`, and the second hour of `ce soir à 7 h et 9 h`. A correct translation of one may be
+  offered a wrong correction.
 - The order of the numbers in `03/04`, and the part of an e-mail address before an apostrophe.
+- Names that share a word, as in `Kent and York counties`, and a letter after an added name that ends in
+  a number, as in `Highway 11A` once `Highway 11` is added. An unlisted place gets no caution if it's
+  the first word of several, as in `Elgin and Alma`.
 
-These are misread, and have to be reworded:
+These are misread, and have to be reworded. **A correction that's offered for one may be wrong.**
 
 - Any line break but those above ends a value, and so does a blank line. So `$2⏎Million`, `7⏎PM`,
-  `16 h⏎30`, `1⏎250 $`, `$50⏎US` and `May⏎3` are cut short, where `⏎` is the break. Join their lines.
-  Two rows can be read as one, as in `Step 1⏎hours` and `Phase 1⏎May 2027`. Put a blank line between.
-- One space doesn't end a number, so `Classe 1 120 $` is $1,120. Put a tab or two spaces after the 1.
+  `16 h⏎30`, `1⏎250 $` and `May⏎3` are cut short, and their lines have to be joined. Two rows are read as
+  one in `Step 1⏎hours` and `Phase 1⏎May 2027`, so put a blank line between them.
+- One space doesn't end a number, so `Classe 1 120 $` is $1,120. Put a tab after the 1.
 - A number that could be a day, a year or some minutes is taken for one, as in `12 May Street`,
-  `March 5 km`, `June 5 and 10 people`, `June 5, 2000 people` and `à 14 h 30 personnes`. Any other
-  `1:10` is a time, and `16 h 30 pour cent personnes` has a percentage. `Weigh scale 7:30 to 4 p.m.`
-  starts with a ratio, so give the 7:30 its a.m.
-- After any word but the four above, `à 2 heures` is 2 a.m., even in `fixé à 2 heures`. Hours with
-  minutes are a time, even in `dure 2 h 30`. Seconds aren't read, and nor is `seven thirty p.m.`
-- The first number takes nothing from the last in `9 – 11 h`, `5 – 10%`, `5 et 10 %`, `Audiences 3
-  au 5 mars` and `de 500 000 à 2 millions de dollars`. Write each in full. It takes too much in `$5
-  or $10 million` and `$5 – $10 million`, if five dollars were meant.
-- The dash in `1 -4 p.m.` is a minus sign, and `one – four p.m.` has only one time.
+  `March 5 km`, `June 5 and 10 people`, `June 5, 2000 people`, `à 14 h 30 personnes` and `17 h deux
+  samedis`. But the year in `July 1, 2027 hours` is a length of time. Any other `1:10` is a time, and
+  `16 h 30 pour cent personnes` has a percentage. `Weigh scale 7:30 to 4 p.m.` starts with a ratio, so
+  give the 7:30 its a.m.
+- After any word but the four above, `à 2 heures` is 2 a.m., even in `fixé à 2 heures`. So `à une heure
+  ultérieure` is 1 a.m., and `l’heure du midi` is noon. Hours with minutes are a time, even in `dure
+  2 h 30`. Seconds aren't read, and nor is `seven thirty p.m.`
+- `8 h dans la soirée`, `8 h, le soir` and `4 h en fin d’après-midi` are in the morning. So is the first
+  hour of `de 1 h à 4 h de l’après-midi` and `à 7 h et 9 h du soir`. Use the 24-hour clock.
+- The first number takes nothing from the last in `9 – 11 h`, `5 – 10%`, `5 et 10 %`, `5, 10 ou 15 $`,
+  `de 1 500 à 1 000 $`, `de 10 $ à 20 $ en dollars américains`, `Audiences 3 au 5 mars` and `de 500 000 à
+  2 millions de dollars`. Write each in full. It takes too much in `caserne 3 à 19 h` and `en 2027 à
+  2 500 $`, and in `$5 or $10 million` and `$5 – $10 million`, if five dollars were meant.
+- Only the first day is a date in `March 3, 4, 5, 2027`, `March 1 & 2, 2027` and `March 1 thru 5, 2027`,
+  and correcting it strands the rest. The first date of `du 5 janv. au 6 févr. 2027` has no year, and its
+  correction leaves a stray period. `4-Mar-2027` has no year, and `the third of May 2027` has no day.
+- A dash just before a number is a minus sign, as in `1 -4 p.m.` and in a list such as `-7 p.m.⏎-5 mars`.
+  Those are then no time or date, so one that differs may need only a reason. `one – four p.m.` has only
+  one time.
+- `5 $ millions` is $5, and `2 millions 500 000 $` is $500,000. `2 millions en dollars américains` is no
+  amount, and `5 p. cent` is no percentage.
 - `2 1/2%` is three numbers, `cinq cents` is 500, and the B in `$5 B only` is a billion.
 - Only the weekdays that are described above repeat. Any other that's just before a date with a year
   is checked against that date, and needs no match of its own. That goes for `le samedi, 1er au 30 juin
@@ -313,10 +341,25 @@ These are misread, and have to be reworded:
   `between the ages of 6 and 17`. Add it to `under one` too, since "one" is a number only with a unit.
 - In capitals "us" can't be told from the currency, so `SEND US $50` is American. So is an amount
   that opens a sentence just after "the U.S."
+- An added name ignores case, so once `WHO` is added, every "who" needs its match.
+
+These are gaps in the review, and in working copies:
+
+- Any edit but one of white space freshens a stale half, even an added period.
+- Nothing checks that a reason is about the difference. One that was typed and never used is still in
+  its field when the pair differs in another way, and a zero-width space counts as one.
+- Sending a working copy locks nothing, so two browsers can each issue a first edition of one notice.
+- A file that had nothing new isn't remembered. Opened again, it offers a name that you've since removed.
+
+These are slow:
+
+- Many differences in one paragraph slow every key. Two hundred cost more than a second.
+- Each new name has every saved notice read again. With hundreds of notices, a working copy with 20 new
+  names freezes the page for tens of seconds, when it's opened, at each choice and when it's accepted.
 
 ## The code
 
-All of it is in site/src, with each file's tests beside it.
+All of it is in site/src, with each file's tests beside it. One script is in test/.
 
 | Where | What |
 |-|-|

@@ -1,5 +1,8 @@
 # Reviews
 
+Each review says what was true at its commit. Bugs 1 and 5 of the first have since been fixed. So have
+bugs 1 to 3 of the second, and the currency in its bug 5. README.md's Limits gives what's still open.
+
 ## 2027-01-09, at daadd6b
 
 I compared about 300 pairs of phrases, and confirmed each bug in reading on the built page in

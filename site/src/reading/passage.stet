@@ -89,8 +89,8 @@ pub fn Passage.is_single_break(self, at: Place) -> Bool {
   @plain(at) == "\n" and @plain(at - 1) is not "" | "\n" and @plain(at + 1) is not "" | "\n"
 }
 
-// Takes out the line breaks at these places. Each leaves one space, whatever
-// spaces were beside it, or else a wide gap if that's asked for or a tab was there.
+// Takes out the line breaks at these places. Each leaves one space, whatever spaces were beside it,
+// or else a wide gap if that's asked for or a tab was there.
 pub fn Passage.without_breaks(self, places: [Int], is_wide: Bool = false) -> Passage {
   claim result.text == @text
 

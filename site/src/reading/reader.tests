@@ -10,7 +10,8 @@ const pieces: List<Text> = [
   "10:00", "\u{301}", "from", "until", "tonight", "du soir", "le matin", "et demi", "⅓", "²", "m",
   "K",
   "—", "ly", "quinze", "a quarter", "É.-U.", "ce soir à", "09:30", "EST", "HA", "heure de l’Est",
-  "Mon", "Fri.", "lun.", "mar", "heure locale", "in", "funds", "devises", "américaines", "[", "\r\n",
+  "Mon", "Fri.", "lun.", "mar", "heure locale", "in", "funds", "devises", "américaines", "[",
+  "\r\n",
 ]
 
 test "no digit is overlooked, and no facts overlap" (

@@ -101,7 +101,10 @@ fn after_american_funds(passage: Passage, at: Place) -> Int? {
   }
 
   // The letters in "$50 in dollars US$40" belong to the next amount.
-  end = try passage.after(try passage.after(at, "dollars|fonds|devises"), "us|americains|americaines")
+  end = try passage.after(
+    try passage.after(at, "dollars|fonds|devises"),
+    "us|americains|americaines",
+  )
   if passage.is_joint(end, "$") { none } else { end }
 }
 
