@@ -194,7 +194,7 @@ Limits, below, gives the exceptions that are known.
   and all. A tab beside the break still ends a number.
 - **For that, a date takes in the days that share its month or year,** as in `March 3 to 5, 2027`,
   though not across a break before a dash. It takes in a weekday on the line above if that fits it, or
-  has a comma after it.
+  has a comma after it. It takes no day or year from another value, as in `$10-20` or `2026-27`.
 - **"US", "U.S." or "USD" makes an amount American,** before it, after it or alone in brackets after
   it, as in `U.S. $50`, `$50 US` and `50 $ (US)`. So do `American dollars`, `É.-U.` and `des États-Unis`
   after it. The word "us" is no currency. Both ends of `US$10 to $20` are American, but `US$15 or

@@ -86,6 +86,11 @@ test "no two rows run together" {
   }
 }
 
+test "a date takes no day or year from another value on the next line or the last" {
+  expect english("$10-20\nJune 2027; March 3\n2026-27") == "$10; $20; June 2027; March 3; 2,026; 27"
+  expect french("16 h 30\nJuin 2027") == "4:30 p.m.; June 2027"
+}
+
 test "a date without its year isn't read across a break, unless a small letter follows" {
   expect english("Due in May\n3 copies") == "May; 3"
   expect english("Due May\n2027") == "2,027"

@@ -5,6 +5,7 @@ import ../fact { Value }
 import ./date_parts { read_day, read_full_month, read_month, read_year, stands_alone }
 import ./found { Found }
 import ./passage { Passage, Place }
+import ./quantities { read_quantity }
 import ./ranges { is_labelled }
 import ./weekdays { follows_weekday, read_weekday }
 
@@ -73,13 +74,21 @@ pub fn read_dates(passage: Passage, at: Size) -> List<Found> {
 }
 
 // Whether the line break here could be inside a date. A year ends one, a dash starts an item of a
-// list, and a date in digits needs nothing from the line above.
+// list, and a number that's part of another value is no day or year, as in "$10-20", "16 h 30" and
+// "2026-27".
 pub fn may_break_date(passage: Passage, at: Size) -> Bool {
   proved require passage.holds(at, at + 1)
 
+  ends_value = passage.has(at - 1, :digits)
+    and (read_quantity(passage, at - 1)?.value.kind() == :amount
+      or passage.follows(at - 1, "h|heure|heures"))
+  starts_value = read_in_digits(passage, at + 1) is not none
+    or (passage.number(at + 1, 4, 4) is not none
+      and passage.is_joint(at + 2, "-")
+      and passage.number(at + 3, 2, 4) is not none)
   passage.number(at - 1, 4, 4) is none
     and passage.plain(at + 1) != "-"
-    and read_in_digits(passage, at + 1) is none
+    and not (ends_value or starts_value)
 }
 
 // The bytes that each date with a day, a month and a year runs over, or each list that shares them.
