@@ -45,7 +45,8 @@ def until(condition):
 class Browser:
     """One tab, driven through the pipes that Chromium expects as its files 3 and 4."""
 
-    def __init__(self, program, folder):
+    def __init__(self, program, folder, address):
+        self.address = address
         self.folder, self.session, self.count, self.unread = folder, {}, 0, b""
         self.process = subprocess.Popen(
             ["sh", "-c", 'exec "$@" 3<&0 4>&1 >/dev/null 2>&1', "sh", program, "--headless",
@@ -86,7 +87,7 @@ class Browser:
             self.send("Input.insertText", text=text)
 
     def finalize(self, pairs):
-        self.send("Page.navigate", url=os.environ["URL"])
+        self.send("Page.navigate", url=self.address)
         self.use("New notice", "click")
         for section in SECTIONS:
             self.fill(section, pairs.get(section, ("Yes", "Oui")))
@@ -151,8 +152,9 @@ if __name__ == "__main__":
     program = next(filter(None, map(shutil.which, filter(None, names))), None)
     assert program, "this needs Chromium, on PATH or at CHROME_PATH"
     handler = functools.partial(QuietHandler, directory=os.environ["SITE"])
-    server = http.server.ThreadingHTTPServer(("127.0.0.1", int(os.environ["PORT"])), handler)
+    server = http.server.ThreadingHTTPServer(("127.0.0.1", 0), handler)
     threading.Thread(target=server.serve_forever, daemon=True).start()
+    address = f"http://127.0.0.1:{server.server_port}"
     with tempfile.TemporaryDirectory(ignore_cleanup_errors=True) as folder:
-        with contextlib.closing(Browser(program, pathlib.Path(folder))) as browser:
+        with contextlib.closing(Browser(program, pathlib.Path(folder), address)) as browser:
             check(browser)
