@@ -598,3 +598,56 @@ test "a line break still parts two rows" {
     expect (english, compare(tab, english, french)) == (english, "Ready for review")
   }
 }
+
+test "an American amount that's wrapped over three lines is matched and corrected whole" {
+  tab = open_tab("/")
+  english = "Grants of $2\nmillion in U.S.\nfunds"
+  expect compare(tab, english, "Subventions de 2 M$ US") == "Ready for review"
+  expect compare(tab, english, "Subventions de 2 M$") == "Facts differ"
+  tab.click("Change to $2,000,000")
+  expect tab.value("Fees in English") == "Grants of $2,000,000"
+}
+
+test "U.S. funds in brackets that go on count, but only the other half is offered a correction" {
+  tab = open_tab("/")
+  expect compare(tab, "Fee: $50 (U.S. funds only)", "Droits : 50 $") == "Facts differ"
+  expect tab.count(css(".side button")) == 1
+  tab.click(css(".side:last-child button"))
+  expect tab.value("Fees in French") == "Droits : 50\u{a0}$\u{a0}US"
+  expect stage(tab, "Fees") == "Ready for review"
+}
+
+test "one wrong time in a wrapped list is one difference, which only the French can mend" {
+  tab = open_tab("/")
+  expect compare(tab, "Tours at 10, 11:30\nand 2 p.m. AST", "Visites à 10 h, 23 h 30\net 14 h HNA")
+    == "Facts differ"
+  expect tab.count(css(".difference")) == 1 and tab.count(css(".side button")) == 1
+  tab.click(css(".side:last-child button"))
+  expect tab.value("Fees in French") == "Visites à 10 h, 11\u{a0}h\u{a0}30\net 14 h HNA"
+  expect stage(tab, "Fees") == "Ready for review"
+}
+
+test "a limit and a local time are told apart in wrapped French" {
+  tab = open_tab("/")
+  expect compare(
+    tab,
+    "Parking is limited to 2 hours until 4:30 p.m. local time",
+    "Stationnement limité\nà 2 heures jusqu’à 16 h 30\nheure locale",
+  ) == "Ready for review"
+  expect tab.texts(css(".matches li")) == ["2 hours = 2 heures", "4:30 p.m. = 16 h 30"]
+}
+
+test "a correction in the middle of a long table changes only its own fee" {
+  set_time_limit(120s)
+  tab = open_tab("/")
+  tab.click("New notice")
+  english = List.filled_by(40, row => "Class {row + 1}\t${row + 1}0").join("\n")
+  french = List.filled_by(40, row => "Classe {row + 1}\t{row + 1}0 $").join("\n")
+  tab.paste("Fees in English", english)
+  tab.paste("Fees in French", french.replace("\t200 $", "\t205 $"))
+  expect tab.count(css(".difference")) == 1
+  expect tab.texts(css(".side button")) == ["Change to $205", "Change to 200 $"]
+  tab.click(css(".side:last-child button"))
+  expect tab.value("Fees in French") == french.replace("\t200 $", "\t200\u{a0}$")
+  expect stage(tab, "Fees") == "Ready for review"
+}

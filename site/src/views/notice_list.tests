@@ -56,3 +56,14 @@ test "every screen has something to say when there are no notices" {
     expect tab.has_text(css("main"), "No notice is open.")
   }
 }
+
+test "a title in only the other language is listed under \"Untitled notice\", but names the file" {
+  tab = open_tab("/")
+  tab.click("New notice")
+  tab.type("Title in French", "Avis routier")
+  tab.click("Save a working copy")
+  expect tab.downloads().map(file => file.name) == ["Avis routier.json"]
+  tab.click("All notices")
+  expect tab.texts(css(".titles button"))[0] == "Untitled notice"
+  expect tab.texts(css(".titles small"))[0] == "Avis routier"
+}

@@ -320,3 +320,18 @@ test "a file is looked over and accepted by keyboard, in French, on a phone" {
   for key in ["tab", "tab", "enter"] { a.press(key) }
   expect a.value("Titre en français") == "Avis routier"
 }
+
+test "a reason for an order travels in a working copy, but not into a duplicate" {
+  set_time_limit(120s)
+  (a, b) = (browser("A"), browser("B"))
+  a.click("New notice")
+  fill(a, "Instructions", "Call 911, then 811", "Avant le 811, composez le 911")
+  a.type("If the difference is intended, say why", "Same meaning")
+  a.click("Approve Instructions")
+  send(a, b)
+  expect stage(b, "Instructions") == "Approved" and b.is_visible("Accepted because: Same meaning")
+
+  b.click("All notices")
+  b.click("Duplicate Untitled notice")
+  expect stage(b, "Instructions") == "Needs a reason"
+}
