@@ -1,4 +1,4 @@
-// What a number can count, and how each language says so.
+// What a number can count, and how the page writes that. reading/endings.stet reads it.
 import ./fact { Kind }
 import ./language { Language }
 
@@ -37,37 +37,4 @@ pub fn Unit.pattern(self, language: Language) -> Str {
     :english => @english
     :french => @french
   }
-}
-
-pub const american_dollars = "usd|us dollar|us dollars|u.s. dollar|u.s. dollars|american dollar|"
-  + "american dollars|united states dollar|united states dollars"
-
-// What's read as this unit after a number, in either language. For "$ US", see reading/wrapping.
-pub table Unit.spellings(self) -> Str {
-  :bare          => ""
-  :dollars       => "$|dollar|dollars|cad|canadian dollar|canadian dollars"
-  :us_dollars    => american_dollars
-  :euros         => "€|euro|euros|eur"
-  :percent       => "%|percent|per cent|pour cent|p. 100"
-  :minutes       => "minute|minutes|min"
-  :hours         => "hour|hours|hr|hrs|heure|heures|h"
-  :days          => "day|days|calendar day|calendar days|jour|jours|jours civils|journee|journees"
-  :business_days => "business day|business days|working day|working days|jour ouvrable|jours ouvrables"
-  :weeks         => "week|weeks|semaine|semaines"
-  :months        => "month|months|mois"
-  :years         => "year|years|an|ans|annee|annees"
-  :km_an_hour    => "km/h|kilometre per hour|kilometres per hour|kilometres a l'heure"
-  :kilometres    => "km|kilometre|kilometres|kilometer|kilometers"
-  :metres        => "m|metre|metres|meter|meters"
-  :centimetres   => "cm|centimetre|centimetres"
-  :square_km     => "km²|square km|square kilometre|square kilometres|kilometre carre|kilometres carres"
-  :square_metres => "m²|square metre|square metres|square meters|metre carre|metres carres"
-  :square_cm     => "cm²|square centimetre|square centimetres|centimetre carre|centimetres carres"
-  :cubic_metres  => "m³|cubic metre|cubic metres|cubic meters|metre cube|metres cubes"
-  :cubic_cm      => "cm³|cubic centimetre|cubic centimetres|centimetre cube|centimetres cubes"
-  :hectares      => "ha|hectare|hectares"
-  :litres        => "litre|litres|liter|liters"
-  :kilograms     => "kg|kilogram|kilograms|kilogramme|kilogrammes"
-  :tonnes        => "tonne|tonnes"
-  :celsius       => "°c|degree celsius|degrees celsius|degres celsius"
 }

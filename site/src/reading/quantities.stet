@@ -1,13 +1,12 @@
 // Reads amounts of money, percentages, lengths of time, measures and bare numbers.
 import ../fact { Quantity }
 import ./counts { read_count }
+import ./currencies { Currency, follows_american_prefix, read_all_marks, read_currency_prefix }
+import ./endings { is_initial, is_scale, read_ending, read_unit }
 import ./found { Found }
 import ./numeral { Numeral }
 import ./passage { Passage, Place }
 import ./ranges { has_hanging_hyphen, loose_links, range_end_start }
-import ./wrapping {
-  Wrapping, is_initial, is_scale, read_currency_prefix, read_dollar_marks, read_ending, read_unit,
-}
 
 pub fn read_quantity(passage: Passage, at: Place) -> Found? {
   claim if result is some(found) { found.starts_at(passage, at) }
@@ -65,8 +64,7 @@ fn read_range_end(passage: Passage, at: Place) -> Found? {
     return none
   }
 
-  is_american = read_currency_prefix(passage, start - 2)?.unit == :us_dollars
-    or passage.after(start - 5, "u.s.$") == start
+  is_american = follows_american_prefix(passage, start)
   ending = read_ending(passage, count.end, if is_american { :us_dollars } else { :dollars })
   quantity = Quantity { size: (try count.size).shifted(ending.power), unit: ending.unit }
   Found { value: :quantity(quantity), from: at, to: ending.end }
@@ -106,7 +104,7 @@ pub fn read_lone_quantity(passage: Passage, at: Place) -> Found? {
 
   is_negative = is_minus(passage, at)
   start = if is_negative { at + 1 } else { at }
-  prefix = read_currency_prefix(passage, start) else Wrapping { unit: :bare, end: start }
+  prefix = read_currency_prefix(passage, start) else Currency { unit: :bare, end: start }
   has_inner_minus = prefix.unit != :bare and passage.is_joint(prefix.end, "-")
   count = try read_count(passage, if has_inner_minus { prefix.end + 1 } else { prefix.end })
   suffix = read_ending(passage, count.end, prefix.unit)
@@ -132,7 +130,10 @@ pub fn read_lone_quantity(passage: Passage, at: Place) -> Found? {
   }
 
   found = Found { value: :quantity(quantity), from: at, to }
-  with_cents(passage, quantity, found) else with_half(passage, quantity, found) else found
+
+  // "$5 in U.S. dollars and 50 cents" is two amounts.
+  if not suffix.says_in and with_cents(passage, quantity, found) is some(sum) { return sum }
+  with_half(passage, quantity, found) else found
 }
 
 // French puts a half after the unit, as in "deux jours et demi".
@@ -151,15 +152,12 @@ fn with_half(passage: Passage, quantity: Quantity, found: Found) -> Found? {
   }
 }
 
-// "Five dollars and fifty cents" is one amount, but "$5 in U.S. dollars and 50 cents" is two.
+// "Five dollars and fifty cents" is one amount.
 fn with_cents(passage: Passage, dollars: Quantity, found: Found) -> Found? {
   proved require found.other_reading is none
 
   if not passage.follows(found.to, "dollar|dollars") or dollars.size.fraction != "" { return none }
   if passage.is_apart(found.to) { return none }
-  for at in found.from..found.to {
-    if passage.plain(at) is "in" | "en" { return none }
-  }
 
   start = passage.skip_hyphen(passage.after_compound(found.to, "and|et") else found.to)
   count = try read_count(passage, start)
@@ -168,11 +166,11 @@ fn with_cents(passage: Passage, dollars: Quantity, found: Found) -> Found? {
   if cents.whole != "" { return none }
 
   size = try Numeral.read("{dollars.size.whole}.{cents.fraction}", :english)
-  ending = read_dollar_marks(passage, Wrapping { unit: dollars.unit, end: to })
+  marked = read_all_marks(passage, Currency { unit: dollars.unit, end: to })
   Found {
     ..found,
-    value: :quantity(Quantity { ..dollars, size, unit: ending.unit }),
-    to: ending.end,
+    value: :quantity(Quantity { ..dollars, size, unit: marked.unit }),
+    to: marked.end,
   }
 }
 

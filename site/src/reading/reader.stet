@@ -7,12 +7,12 @@ import ./breaks { unwrapped }
 import ./contacts { read_contact }
 import ./dates { read_dates, read_day_or_month }
 import ./directory { Directory }
+import ./endings { is_scale }
 import ./found { Found }
 import ./passage { Passage, Place }
 import ./quantities { read_quantity }
 import ./references { read_reference }
 import ./times { read_time, read_time_list, time_before_dash }
-import ./wrapping { is_scale }
 import ./zones { read_zone, zone_start }
 
 // The facts are in the order of the text, and don't overlap.
