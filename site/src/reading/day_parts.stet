@@ -1,6 +1,28 @@
-// The parts of a day, such as "du soir", which say which time an hour on the dial is.
-import ../clock { Hour }
+// The halves and parts of a day, such as "p.m." and "du soir", which say which time an hour on the
+// dial is.
+import ../clock { Half, Hour }
 import ./passage { Passage, Place }
+
+pub const am_spellings = "a.m.|a.m|am"
+pub const pm_spellings = "{dotted_pm}.|{dotted_pm}|pm"
+const dotted_pm = "p.m"
+
+pub fn read_half(passage: Passage, at: Place) -> (Half, Int)? {
+  claim if result is some((_, end)) { passage.holds(at, end) }
+
+  if passage.after(at, am_spellings) is some(end) { return (:am, end) }
+  end = try passage.after(at, pm_spellings)
+
+  // PM2.5 and PM10 are kinds of dust.
+  is_dust =
+    passage.typed(at, end) == "PM" and passage.is_joined(end) and passage.starts(end, "2.5|2,5|10")
+  if is_dust { none } else { (:pm, end) }
+}
+
+// "P.m." is a token longer than `follows` looks back, so its last is stepped over, whatever it is.
+pub fn follows_pm(passage: Passage, at: Size) -> Bool {
+  passage.follows(at, pm_spellings) or passage.follows(at - 1, dotted_pm)
+}
 
 // A part runs from its first hour to its last, and may go past midnight.
 pub table DayPart | first: Hour | last: Hour {

@@ -5,7 +5,7 @@ import ../fact { Quantity, Value }
 import ../language { Language }
 import ./counts { read_count }
 import ./date_parts { read_full_month }
-import ./day_parts { DayPart, read_day_part, read_leading_part }
+import ./day_parts { DayPart, follows_pm, read_day_part, read_half, read_leading_part }
 import ./found { Found }
 import ./numeral { Numeral }
 import ./passage { Passage, Place }
@@ -32,10 +32,10 @@ pub fn read_time(passage: Passage, at: Place) -> Found? {
       15
     }
 
-    return shifted(Found { ..try read_single(passage, next), from: at }, minutes)
+    return shifted(Found { ..try read_lone_time(passage, next), from: at }, minutes)
   }
 
-  found = try (read_range_start(passage, at) else read_in_context(passage, at))
+  found = try (read_range_start(passage, at) else read_with_timetable(passage, at))
   (minutes, to) = read_quarters(passage, found.to) else return found
   shifted(Found { ..found, to }, minutes)
 }
@@ -59,7 +59,8 @@ fn shifted(found: Found, minutes: Int) -> Found? {
   }
 }
 
-fn read_single(passage: Passage, at: Place) -> Found? {
+// Reads a time by its own words, without looking at a range, a list or a timetable that it's in.
+fn read_lone_time(passage: Passage, at: Place) -> Found? {
   claim if result is some(found) { found.starts_at(passage, at) }
 
   if read_noon_or_midnight(passage, at) is some(found) { return found }
@@ -94,11 +95,11 @@ fn lacks_half(passage: Passage, face: Face) -> Bool {
   face.hour <= 12 and not passage.plain(face.from).starts_with("0")
 }
 
-// Like `read_single`, but "10:30" is on the 24-hour clock if a time that it's linked to is.
-fn read_in_context(passage: Passage, at: Place) -> Found? {
+// Like `read_lone_time`, but "10:30" is on the 24-hour clock if a time that it's linked to is.
+fn read_with_timetable(passage: Passage, at: Place) -> Found? {
   claim if result is some(found) { found.starts_at(passage, at) }
 
-  found = try read_single(passage, at)
+  found = try read_lone_time(passage, at)
   if found.value is not :unclear(_, :no_half) { return found }
   face = read_face(passage, at) else return found
   is_settled = face.marker == :colon
@@ -115,8 +116,7 @@ fn read_in_context(passage: Passage, at: Place) -> Found? {
 
 // The end of "7 p.m. to 10:30" is seldom the morning, whatever comes next.
 fn follows_evening(passage: Passage, at: Place) -> Bool {
-  (passage.follows(at, face_links) or passage.follows(at, "to|or"))
-    and (passage.follows(at - 1, "pm|p.m") or passage.follows(at - 2, "p.m"))
+  (passage.follows(at, face_links) or passage.follows(at, "to|or")) and follows_pm(passage, at - 1)
 }
 
 fn read_noon_or_midnight(passage: Passage, at: Place) -> Found? {
@@ -192,16 +192,6 @@ fn is_local_time(passage: Passage, from: Place, to: Place) -> Bool {
     or passage.starts(to + 1, "locale|normale|avancee")
     or (passage.after(to + 1, "de|du|des|d'|de l'|de la") is some(place)
       and passage.is_capitalized(place))
-}
-
-fn read_half(passage: Passage, at: Place) -> (Half, Int)? {
-  if passage.after(at, "a.m.|a.m|am") is some(end) { return (:am, end) }
-  end = try passage.after(at, "p.m.|p.m|pm")
-
-  // PM2.5 and PM10 are kinds of dust.
-  is_dust =
-    passage.typed(at, end) == "PM" and passage.is_joined(end) and passage.starts(end, "2.5|2,5|10")
-  if is_dust { none } else { (:pm, end) }
 }
 
 // Reads an hour with the part of the day that follows it, as in "8 h et demie du soir".
@@ -330,7 +320,7 @@ fn read_range(passage: Passage, at: Place) -> (Face, Found)? {
   }
 
   // An English end may get its half of the day from a later time.
-  end = try read_single(passage, next)
+  end = try read_lone_time(passage, next)
   awaits_half = passage.language == :english and end.value is :unclear(_, :no_half)
   if end.value is :time(_) or awaits_half { (face, end) } else { none }
 }
@@ -341,7 +331,8 @@ fn read_range_start(passage: Passage, at: Place) -> Found? {
 
   (face, end) = try read_range(passage, at)
   found = Found { value: with_leading_part(passage, face), from: at, to: face.to }
-  if on_dial(passage, end) is some(:time(end_time)) and face.last_before(end_time) is some(value) {
+  if twelve_hour_value(passage, end) is some(:time(end_time))
+      and face.last_before(end_time) is some(value) {
     return Found { ..found, value }
   }
 
@@ -356,20 +347,20 @@ pub fn time_before_dash(passage: Passage, from: Place, to: Place) -> Time? {
   }
 
   face = try read_face(passage, from)
-  :time(end) = try on_dial(passage, try read_single(passage, to + 1)) else return none
+  :time(end) = try twelve_hour_value(passage, try read_lone_time(passage, to + 1)) else return none
   if face.to == to and face.last_before(end) is some(:time(start)) { start } else { none }
 }
 
-// A time that's on the 12-hour clock gives a half of the day to the hours before it. This returns
-// none for any other, and then they're on the 24-hour clock too.
-fn on_dial(passage: Passage, time: Found) -> Value? {
-  if passage.language == :english { return on_english_dial(passage, time) }
+// A time's value, if it's written on the 12-hour clock and so gives a half of the day to the hours
+// before it. This is none for any other, and then they're on the 24-hour clock too.
+fn twelve_hour_value(passage: Passage, time: Found) -> Value? {
+  if passage.language == :english { return english_twelve_hour_value(passage, time) }
   face = try read_face(passage, time.from)
   if face.hour <= 12 and read_part_of_day(passage, face) is not none { time.value } else { none }
 }
 
 // The words that give the half may end a chain of ranges, as in "10:00-11:00-11:30 p.m.".
-fn on_english_dial(passage: Passage, time: Found) -> Value? {
+fn english_twelve_hour_value(passage: Passage, time: Found) -> Value? {
   var starts = List<Face>(), last = time
   while passage.has(last.to - 1, :digits) {
     if starts.size + 1 >= longest_chain { return none }
@@ -413,17 +404,17 @@ pub fn read_time_list(passage: Passage, at: Size) -> List<Found> {
   }
 
   // An hour depends on the next, so they're read from the last. One that's no time ends the list.
-  var times = List<Found>(), is_on_dial = false
+  var times = List<Found>(), is_twelve_hour = false
   for (face, own) in items.reversed() {
     if times.last() is some(following) and face is some(short) and short.is_cut_short(own) {
-      if complete(passage, short, following, is_on_dial) is some(time) {
+      if read_by_next_time(passage, short, following, is_twelve_hour) is some(time) {
         times.push(time)
       } else {
         times.clear()
       }
     } else if own is some(time) {
       times.push(time)
-      is_on_dial = on_dial(passage, time) is not none
+      is_twelve_hour = twelve_hour_value(passage, time) is not none
     } else {
       times.clear()
     }
@@ -463,16 +454,16 @@ fn Face.is_cut_short(self, own: Found?) -> Bool {
 }
 
 // Reads an hour that's cut short, by the time that's listed after it.
-fn complete(passage: Passage, face: Face, next: Found, is_on_dial: Bool) -> Found? {
+fn read_by_next_time(passage: Passage, face: Face, next: Found, is_twelve_hour: Bool) -> Found? {
   claim if result is some(found) { found.from == face.from and found.to == face.to }
 
   if face.hour > 24 { return none }
   var found = Found { value: with_leading_part(passage, face), from: face.from, to: face.to }
   needs_half = passage.language == :english
     and DialHour.of(face.hour) is not none
-    and read_in_context(passage, face.from)?.value is not some(:time(_))
+    and read_with_timetable(passage, face.from)?.value is not some(:time(_))
   if next.value is :time(time) {
-    if is_on_dial or needs_half { found.value = face.last_before(time) else found.value }
+    if is_twelve_hour or needs_half { found.value = face.last_before(time) else found.value }
   } else if needs_half {
     found.value = :unclear(:time, :no_half)
   }

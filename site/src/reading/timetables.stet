@@ -1,5 +1,5 @@
 // Tells whether some English times are on the 24-hour clock, as those in "09:30 to 11:00" are.
-import ./day_parts { read_day_part }
+import ./day_parts { am_spellings, pm_spellings, read_day_part }
 import ./passage { Passage, Place }
 import ./ranges { loose_links }
 import ./zones { skip_zone }
@@ -25,7 +25,7 @@ pub fn is_in_timetable(passage: Passage, at: Place) -> Bool {
 fn shows_24_hours(passage: Passage, at: Place) -> Bool {
   hour = read_hour(passage, at) else return false
   (hour >= 13 or passage.plain(at).starts_with("0"))
-    and not passage.starts(at + 3, "p.m|pm")
+    and not passage.starts(at + 3, pm_spellings)
     and read_day_part(passage, at + 3) is none
 }
 
@@ -40,7 +40,7 @@ const links = loose_links + "|to|and|or"
 
 fn next_time(passage: Passage, at: Place) -> Place? {
   if read_hour(passage, at) is none { return none }
-  end = passage.skip(at + 3, "a.m.|a.m|am")
+  end = passage.skip(at + 3, am_spellings)
   linked_time(passage, end) else linked_time(passage, skip_zone(passage, end))
 }
 
