@@ -1,24 +1,13 @@
 // Reads times of day, such as "4:30 p.m." and "16 h 30".
-import unicode
-import ../clock { DialHour, Half, Hour, Minute, Time }
-import ../fact { Quantity, Value }
-import ../language { Language }
-import ./counts { read_count }
-import ./date_parts { read_full_month }
-import ./day_parts { DayPart, follows_pm, read_day_part, read_half, read_leading_part }
+import ../clock { DialHour, Time }
+import ../fact { Value }
+import ./day_parts { follows_pm, read_day_part, read_half, read_leading_part }
+import ./faces { Face, read_face, read_french_minutes }
 import ./found { Found }
-import ./numeral { Numeral }
+import ./french_hours { follows_at, follows_limit, is_appointment, is_length, read_french_hour }
 import ./passage { Passage, Place }
-import ./quantities { read_lone_quantity }
 import ./ranges { is_labelled, loose_links, range_end_start }
 import ./timetables { is_in_timetable, longest_chain }
-import ./zones { read_zone }
-
-// What comes straight after the hour.
-type Marker = nothing | colon | point | o_clock | h | heures
-
-// An hour and its minutes as they're written, which may not be a time at all.
-data Face { hour: Size, minute: Int? = none, marker: Marker, from: Size, to: Size }
 
 pub fn read_time(passage: Passage, at: Place) -> Found? {
   claim if result is some(found) { found.starts_at(passage, at) }
@@ -80,7 +69,7 @@ fn read_lone_time(passage: Passage, at: Place) -> Found? {
   value: Value = match face.marker {
     :nothing | :point => return none
     :h | :heures if is_bare_english_hour => return none
-    :h | :heures => return read_french_hour(passage, face)
+    :h | :heures => return read_french_hour(passage, face, with_leading_part(passage, face))
     :o_clock => :unclear(:time, :no_half)
     :colon if passage.language == :english and lacks_half(passage, face) =>
       :unclear(:time, :no_half)
@@ -131,67 +120,6 @@ fn read_noon_or_midnight(passage: Passage, at: Place) -> Found? {
   face = Face { hour, minute, marker: :nothing, from: at, to }
 
   Found { value: face.on_24_hour_clock(), from: at, to }
-}
-
-const ratios = "ratio|ratio of|ratio de|scale|scale of|echelle|echelle de"
-
-fn read_face(passage: Passage, at: Place) -> Face? {
-  claim if result is some(face) { face.from == at and passage.holds(at, face.to) }
-
-  is_ratio = passage.is_joint(at + 1, ":")
-    and passage.follows(at, ratios)
-    and read_half(passage, at + 3) is none
-  if is_ratio { return none }
-  if passage.number(at, 1, 2) is some(hour) and passage.number(at + 2, 2, 2) is some(minute) {
-    face = Face { hour: try Size.of(hour), minute, marker: :colon, from: at, to: at + 3 }
-    if passage.is_joint(at + 1, ":") { return face }
-    if passage.is_joint(at + 1, ".") { return Face { ..face, marker: :point } }
-  }
-
-  count = try read_count(passage, at)
-  face = Face { hour: try (try count.size).below_100(), marker: :nothing, from: at, to: count.end }
-  if passage.after(count.end, "o'clock") is some(to) {
-    return Face { ..face, marker: :o_clock, to }
-  }
-
-  end = passage.after(count.end, "h|heure|heures") else return face
-  marker: Marker = if passage.starts(count.end, "h") { :h } else { :heures }
-  (minute, to) = read_french_minutes(passage, end) else return Face { ..face, marker, to: end }
-
-  Face { ..face, minute, marker, to }
-}
-
-// The number after the hour is its minutes, unless it counts something else, as in "9 h 15 $".
-fn read_french_minutes(passage: Passage, at: Place) -> (Int, Int)? {
-  claim if result is some((_, end)) { passage.holds(at, end) }
-
-  if passage.language == :english and not passage.follows(at, "h") { return none }
-  if passage.is_apart(at) { return none }
-
-  // The zones in "16 h 30 HA" and "16 h 30 heure de l'Est" aren't hectares or hours.
-  if passage.number(at, 1, 2) is some(minutes) and read_zone(passage, at + 1) is not none {
-    return (minutes, at + 1)
-  }
-
-  if read_count(passage, at) is some(count) and is_local_time(passage, at, count.end) {
-    return (try (try count.size).below_100(), count.end)
-  }
-
-  found = try read_lone_quantity(passage, at)
-  if read_full_month(passage, found.to) is not none { return none }
-  :quantity(Quantity { size, unit: :bare | :minutes, is_negative: false }) =
-    found.value else return none
-  (try size.below_100(), found.to)
-}
-
-// Whether the "heure" after the number `from..to` says whose time it is, as in "16 h 30 heure
-// locale". After a 1 it may be an hour, as in "à 14 h 1 heure avant le vote".
-fn is_local_time(passage: Passage, from: Place, to: Place) -> Bool {
-  if passage.plain(to) != "heure" { return false }
-  passage.plain(from) is not "1" | "une"
-    or passage.starts(to + 1, "locale|normale|avancee")
-    or (passage.after(to + 1, "de|du|des|d'|de l'|de la") is some(place)
-      and passage.is_capitalized(place))
 }
 
 // Reads an hour with the part of the day that follows it, as in "8 h et demie du soir".
@@ -248,64 +176,6 @@ fn time_before(passage: Passage, part_at: Place) -> Time? {
 fn is_overnight(first: Time, end: Time) -> Bool {
   (from, to) = (first.plus(12 * 60), end.plus(12 * 60))
   (to.hour, to.minute) <= (from.hour, from.minute)
-}
-
-const duration_leads = "pendant|durant|sous|en|dans|dans les|toutes les|premieres|prochaines|"
-  + "delai de|duree de|periode de|preavis de|plus de|moins de|au moins|maximum de|minimum de"
-
-// Whether the words before some hours make them a length of time. A limit covers both ends of a
-// range, as in "limité à 2 ou 3 h".
-fn is_length(passage: Passage, face: Face) -> Bool {
-  at = face.from
-  is_limit = follows_limit(passage, at)
-    or (follows_limit(passage, at - 2) and range_end_start(passage, at - 2, at - 1) == at)
-  passage.follows(at, duration_leads)
-    or (passage.follows(at, "y a") and not follows_at(passage, at))
-    or (is_limit and not passage.starts(face.to, "du matin|de l'apres-midi|du soir"))
-}
-
-// The accent tells "à" from the verb "a", and "dès" from "des". A capital A often goes without it.
-fn follows_at(passage: Passage, at: Place) -> Bool {
-  passage.has(at - 1, :word)
-    and unicode.nfc(passage.typed(at - 1, at)) is "à" | "À" | "A" | "dès" | "Dès" | "DÈS"
-}
-
-// The accent tells "limité à 2 heures" from "date limite à 2 heures".
-fn follows_limit(passage: Passage, at: Place) -> Bool {
-  if passage.plain(at - 1) != "a" or not passage.has(at - 2, :word) { return false }
-  match passage.plain(at - 2).trim_suffix("s") {
-    "limitee" | "estimee" | "evaluee" | "reduit" | "reduite" => true
-    "limite" | "estime" | "evalue" =>
-      unicode.lower(unicode.nfc(passage.typed(at - 2, at - 1))).trim_suffix("s").ends_with("é")
-    else => false
-  }
-}
-
-// French says "4 heures" for both 4 a.m. and four hours. Where the words round it don't settle
-// which, this gives the likelier reading and notes the other.
-fn read_french_hour(passage: Passage, face: Face) -> Found? {
-  found = Found { value: with_leading_part(passage, face), from: face.from, to: face.to }
-  if face.minute is not none { return found }
-  if face.hour > 24 or passage.starts(face.to, "sur 24") { return none }
-  if is_appointment(passage, face) { return found }
-
-  is_likely_time = face.hour < 24
-    and (face.marker == :h or passage.follows(face.from, "a|de|et|-|avant|apres|entre|d'ici"))
-  if is_likely_time {
-    Found { ..found, other_reading: face.as_duration() }
-  } else {
-    Found { ..found, value: face.as_duration(), other_reading: found.value }
-  }
-}
-
-// "À 4 heures" is a time, but "jusqu'à 4 heures", "de 2 à 4 heures" and "à 4 heures de route" may
-// not be.
-fn is_appointment(passage: Passage, face: Face) -> Bool {
-  ends_range = read_face(passage, face.from - 2)?.marker == :nothing
-  (follows_at(passage, face.from) or passage.follows(face.from, "vers"))
-    and not passage.follows(face.from, "jusqu'a")
-    and not passage.starts(face.to, "de route|par jour|par semaine")
-    and not ends_range
 }
 
 const face_links = loose_links + "|and"
@@ -406,7 +276,7 @@ pub fn read_time_list(passage: Passage, at: Size) -> List<Found> {
   // An hour depends on the next, so they're read from the last. One that's no time ends the list.
   var times = List<Found>(), is_twelve_hour = false
   for (face, own) in items.reversed() {
-    if times.last() is some(following) and face is some(short) and short.is_cut_short(own) {
+    if times.last() is some(following) and face is some(short) and is_cut_short(short, own) {
       if read_by_next_time(passage, short, following, is_twelve_hour) is some(time) {
         times.push(time)
       } else {
@@ -449,8 +319,8 @@ fn read_listed_time(passage: Passage, at: Place) -> Found? {
 }
 
 // Whether an hour has no "p.m." or "h" of its own. `own` is how it reads by itself.
-fn Face.is_cut_short(self, own: Found?) -> Bool {
-  @marker is not :h | :heures and (own?.to else @to) == @to
+fn is_cut_short(face: Face, own: Found?) -> Bool {
+  face.marker is not :h | :heures and (own?.to else face.to) == face.to
 }
 
 // Reads an hour that's cut short, by the time that's listed after it.
@@ -473,40 +343,4 @@ fn read_by_next_time(passage: Passage, face: Face, next: Found, is_twelve_hour: 
   }
 
   found
-}
-
-// Returns none unless the face is one that a 12-hour clock shows.
-fn Face.last_before(self, end: Time) -> Value? {
-  :time(Time.last_before(end, try DialHour.of(@hour), try Minute.of(@minute else 0)))
-}
-
-fn Face.on_24_hour_clock(self) -> Value {
-  minute = Minute.of(@minute else 0) else return :unclear(:time, :no_such_time)
-  if @hour == 24 and minute == 0 { return :time(Time { hour: 0, minute }) }
-  hour = Hour.of(@hour) else return :unclear(:time, :no_such_time)
-  :time(Time { hour, minute })
-}
-
-fn Face.in_half(self, half: Half) -> Value {
-  minute = Minute.of(@minute else 0) else return :unclear(:time, :no_such_time)
-  if DialHour.of(@hour) is some(hour) { return :time(Time.on_dial(hour, minute, half)) }
-
-  // "19:00 p.m." says the same thing twice, and "19:00 a.m." contradicts itself.
-  is_consistent = if half == :am { @hour == 0 } else { 13 <= @hour <= 23 }
-  if is_consistent { @on_24_hour_clock() } else { :unclear(:time, :no_such_time) }
-}
-
-// The morning has a 12 at each end. French counts to 24, so its 12 is the later. An English "12:30"
-// is the earlier, and a plain 12 could be either.
-fn Face.in_part(self, part: DayPart, language: Language) -> Value {
-  hours = part.hours(@hour)
-  is_english = language == :english
-  if is_english and hours.size > 1 and (@minute else 0) == 0 { return :unclear(:time, :no_half) }
-  chosen = if is_english { hours.first() } else { hours.last() }
-  hour = chosen else return :unclear(:time, :no_such_time)
-  Face { ..self, hour }.on_24_hour_clock()
-}
-
-fn Face.as_duration(self) -> Value {
-  :quantity(Quantity { size: Numeral.of(@hour), unit: :hours })
 }
