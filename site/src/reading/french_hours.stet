@@ -40,6 +40,8 @@ pub fn follows_limit(passage: Passage, at: Place) -> Bool {
 // `time` is what the face says if it's a time. Where the words round it don't settle whether it is,
 // this gives the likelier reading and notes the other.
 pub fn read_french_hour(passage: Passage, face: Face, time: Value) -> Found? {
+  proved require time.kind() == :time
+
   found = Found { value: time, from: face.from, to: face.to }
   if face.minute is not none { return found }
   if face.hour > 24 or passage.starts(face.to, "sur 24") { return none }

@@ -1,4 +1,4 @@
-import ../fact { Fact }
+import ../fact { Fact, Value }
 import ../language { Language }
 import ./directory { Directory }
 import ./reader { read_facts }
@@ -19,3 +19,7 @@ fn readings(text: Str, language: Language) -> List<Text> {
 
 pub fn english(text: Str) -> Text { readings(text, :english).join("; ") }
 pub fn french(text: Str) -> Text { readings(text, :french).join("; ") }
+
+pub fn values(text: Str, language: Language) -> List<Value> {
+  facts_in(text, language).map(fact => fact.value)
+}

@@ -12,7 +12,9 @@ import ./found { Found }
 import ./passage { Passage, Place }
 import ./quantities { read_quantity }
 import ./references { read_reference }
-import ./times { read_time, read_time_list, time_before_dash }
+import ./time_lists { read_time_list }
+import ./time_ranges { time_before_dash }
+import ./times { read_time }
 import ./zones { read_zone, zone_start }
 
 // The facts are in the order of the text, and don't overlap.

@@ -1,10 +1,7 @@
-import ../clock { Hour, Minute }
+import ../clock { Hour, Minute, Time }
+import ../fact { Value }
 import ../language { Language }
-import ./helpers { english, facts_in, french }
-
-fn values(text: Str, language: Language) -> List<Value> {
-  facts_in(text, language).map(fact => fact.value)
-}
+import ./helpers { english, french, values }
 
 test "every minute of the day is read rightly, in every style of both languages" {
   set_time_limit(120s)
@@ -67,121 +64,10 @@ test "a time that's impossible, or could be either of two, is unclear" {
   expect french("à 14 h 75 ou à 24 h 30") == "unclear time; unclear time"
 }
 
-test "the start of a range takes its half of the day from the end" {
-  expect english("9 to 11 a.m.; 1–4 p.m.") == "9 a.m.; 11 a.m.; 1 p.m.; 4 p.m."
-  expect english("8:30 - 4:30 p.m.; between 10 and 2 a.m.")
-    == "8:30 a.m.; 4:30 p.m.; 10 p.m.; 2 a.m."
-  expect english("9 to noon; 08:00 to 21:00; 10:00 to 23:00")
-    == "9 a.m.; 12 p.m.; 8 a.m.; 9 p.m.; 10 a.m.; 11 p.m."
-  expect french("de 9 à 17 h; entre 13 et 16 heures") == "9 a.m.; 5 p.m.; 1 p.m.; 4 p.m."
-  expect french("de 7 à 9 h du soir; de 9 à 5 h du soir") == "7 p.m.; 9 p.m.; 9 a.m.; 5 p.m."
-  expect french("de 7 à 21 h ce soir") == "7 a.m.; 9 p.m."
-  expect french("salle 12 à 14 h") == "12; 2 p.m."
-}
-
 test "a French hour's minutes don't start a range, and a day isn't taken for them" {
   expect french("de 8 h 15 à 16 h 30") == "8:15 a.m.; 4:30 p.m."
   expect french("à 17 h 15 mars") == "5 p.m.; March 15"
   expect french("à 10 h ce soir, à 5 h de l’après midi") == "10 p.m.; 5 p.m."
-}
-
-test "any two times are read rightly side by side" (first: Time, second: Time) {
-  for (language, opening, link) in [
-    (Language.english, "from", " to "),
-    (:english, "open", "–"),
-    (:english, "between", " and "),
-    (:french, "de", " à "),
-    (:french, "ouvert", "-"),
-    (:french, "entre", " et "),
-    (:french, "à", " ou "),
-  ] {
-    text = "{opening} {first.written(language)}{link}{second.written(language)}"
-    expect values(text, language) == [:time(first), :time(second)]
-  }
-}
-
-// Less than twelve hours pass between one listed time and the next, in half hours.
-type Gap = Int where 1 <= it <= 23
-type Gaps = List<Gap> where 1 <= it.size <= 4
-
-// The bits of `short` say which times leave out their "p.m." or their "h". The last never does.
-fn list_of_times(times: [Time], short: u8, last_link: Str, language: Language) -> Text {
-  var text = ""
-  for at, time in times {
-    is_last = at == times.size - 1
-    if at > 0 {
-      text.add(if is_last { last_link } else { ", " })
-    }
-
-    written = time.written(language)
-    is_short = not is_last and (Int(short) >> at) & 1 == 0
-    text.add(
-      if is_short {
-        written.trim_suffix(" a.m.").trim_suffix(" p.m.").trim_suffix("\u{a0}h")
-      } else {
-        written
-      }
-    )
-  }
-
-  text
-}
-
-test "a list of times reads as those times, whichever of them are cut short" (
-  hour: Hour,
-  gaps: Gaps,
-  short: u8,
-) {
-  var times: List<Time> = [Time { hour, minute: 0 }]
-  for gap in gaps { times.push(times[times.size - 1].plus(gap * 30)) }
-  for (language, opening, links) in [
-    (Language.english, "at", ", | and |, and | or |, or | and at "),
-    (:french, "à", ", | et |, et | ou | et à | ou à "),
-  ] {
-    for link in links.split('|') {
-      facts = facts_in("{opening} {list_of_times(times, short, link, language)}", language)
-      expect facts.map(fact => fact.value) == times.map(time => Value.time(time))
-      expect facts.all(fact => fact.other_reading is none)
-    }
-  }
-}
-
-test "listed times may be in words, or end in a range" {
-  expect english("at 1:30 and 6:30 p.m.") == "1:30 p.m.; 6:30 p.m."
-  expect english("at ten, noon, 2 and four o'clock in the afternoon")
-    == "10 a.m.; 12 p.m.; 2 p.m.; 4 p.m."
-  expect english("at 7 and 9 in the evening") == "7 p.m.; 9 p.m."
-  expect english("at 11, 1 and 3 to 5 p.m.") == "11 a.m.; 1 p.m.; 3 p.m.; 5 p.m."
-  expect english("at 10 and 14:00; at 08:00 and 21:00") == "10 a.m.; 2 p.m.; 8 a.m.; 9 p.m."
-  expect french("à 13 heures, 15 heures et 19 heures") == "1 p.m.; 3 p.m.; 7 p.m."
-  expect french("à sept et neuf heures du soir") == "7 p.m.; 9 p.m."
-}
-
-test "a list that gives no half of the day is unclear" {
-  for text in ["at 2 and 7 o'clock", "at 2 and 7:30", "at 1:30 and 6:30", "at 1:30 and 18:75"] {
-    expect english(text) == "unclear time; unclear time"
-  }
-}
-
-test "a number beside a time isn't one, unless it's in a list of them" {
-  expect english("June 2, 7 p.m.") == "June 2; 7 p.m."
-  expect english("at 12 and 14 Main Street; at 5 and 10%") == "12; 14; 5; 10%"
-  expect english("at 7 p.m., 5 June; at 1 and 2 p.m., 10 Main Street")
-    == "7 p.m.; June 5; 1 p.m.; 2 p.m.; 10"
-  expect english("at 25, 7 p.m.; Room 2, 7 p.m.") == "25; 7 p.m.; 2; 7 p.m."
-  expect french("à 14 h, 15 juin; à 8 h, 24 heures sur 24") == "2 p.m.; June 15; 8 a.m.; 24 hours"
-}
-
-test "a half of the day is passed back along a chain of up to 48 ranges" {
-  expect english("10:00-11:00-11:30 p.m.") == "10 p.m.; 11 p.m.; 11:30 p.m."
-  expect english("10:00 or 10:30 or 11 p.m.") == "10 p.m.; 10:30 p.m.; 11 p.m."
-  expect english("10:00 to 11:00 and 1:00 to 4 p.m.") == "10 a.m.; 11 a.m.; 1 p.m.; 4 p.m."
-  expect english("10:00-19:00-11:30 p.m.") == "10 a.m.; 7 p.m.; 11:30 p.m."
-
-  // Each hour is twelve before the next, and one that's too far back has no half of the day.
-  chain = "10 a.m.; 10 p.m.; ".repeat(24) + "11 p.m."
-  expect english("10:00-".repeat(48) + "11 p.m.") == chain
-  expect english("10:00-".repeat(49) + "11 p.m.") == "unclear time; {chain}"
 }
 
 // Each part of the day, with the hours of the 24-hour clock that people mean by it.
@@ -227,39 +113,6 @@ test "every hour of a part of the day is read as that hour, however its minutes 
       }
     }
   }
-}
-
-test "a part of the day reaches back over a range, and settles no hour that's at both its ends" {
-  expect french("de 7 à 9 h et demie du soir") == "7 p.m.; 9:30 p.m."
-  expect french("de 9 à 12 h le matin; de 22 h à 6 h la nuit") == "9 a.m.; 12 p.m.; 10 p.m.; 6 a.m."
-  expect english("from 10 to 1 at night") == "10 p.m.; 1 a.m."
-  expect english("9 a.m. to 12 in the morning") == "9 a.m.; unclear time"
-  expect english("until 12:30 in the morning") == "12:30 a.m."
-  expect english("19:00 in the morning; 9:75 tonight") == "unclear time; unclear time"
-}
-
-test "a range's start takes the same half of the day across every link" (start: Time, gap: Gap) {
-  end = start.plus(gap * 30)
-  for link in [" to ", " until ", " till ", " through ", " thru ", "–", "-"] {
-    text = "from {list_of_times([start, end], 0, link, :english)}"
-    expect (text, values(text, :english)) == (text, [:time(start), :time(end)])
-  }
-}
-
-test "no time that's linked to an evening's is taken for the morning" (minute: Minute) {
-  for link in [" to ", " until ", " till ", " through ", " and ", " or ", "–", " - "] {
-    for hour in 10..=11 {
-      (face, evening) = ("{hour}:{minute.zero_pad(2)}", Time { hour: hour + 12, minute })
-      expect values("{face}{link}midnight", :english).first() == :time(evening)
-      for start in ["7 p.m.", "7PM", "6:45 pm"] {
-        expect values("{start}{link}{face}", :english)[1..] == [:unclear(:time, :no_half)]
-      }
-    }
-  }
-
-  expect english("7 p.m. to 22:30; 7 p.m. to 01:30; 9 a.m. to 10:30")
-    == "7 p.m.; 10:30 p.m.; 7 p.m.; 1:30 a.m.; 9 a.m.; unclear time"
-  expect english("Bridge 3 until 4 p.m.; from Route 3 until 4 p.m.") == "3; 4 p.m.; 3; 4 p.m."
 }
 
 type Late = Int where 10 <= it <= 12
