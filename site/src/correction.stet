@@ -1,10 +1,10 @@
 // Proposes how to rewrite a fact so that it agrees with the other language.
 import ./check { check }
-import ./fact { Fact, Quantity, Value }
+import ./correction_shortcuts { reread_nearby }
+import ./fact { Fact, Value, readings }
 import ./language { Both, Language }
 import ./matching { Finding }
 import ./reading/directory { Directory }
-import ./reading/reader { read_facts }
 
 // While the pair says `texts`, `words` would replace the fact's own and turn its half into `after`.
 pub type Correction {
@@ -32,7 +32,8 @@ spec fn is_replacement(before: [u8], fact: Fact, words: [u8], after: [u8]) -> Bo
         }
 }
 
-// `finding` is one of the `findings` of the two texts.
+// A correction is offered if its words read back as the right value, strand no piece of a date, and
+// undo no match. `finding` is one of the `findings` of the two texts.
 pub fn propose(
   texts: Both,
   findings: [Finding],
@@ -54,32 +55,34 @@ pub fn propose(
   }
 
   fact = try finding.get(language)
-  (value, words) = match fact.value {
-    :unclear(_, :untranslated(name)) => (Value.named(name), Text(name.get(language)))
-    else => {
-      other = try finding.get(language.other())
-      (other.value, try other.written(language))
-    }
-  }
-
+  (value, words) = try right_value(fact, finding, language)
   before = texts.get(language)
   if before.slice(fact.start, fact.end) != fact.words { return none }
   after = replaced(before, fact, words)
+  nearby = try reread_nearby(before, after, fact, findings, language, directory)
 
-  // The words round a fact can change how it's read, so they're read again to be sure.
-  known = findings.filter_map(it => it.get(language)).sorted_by(it => it.start)
-  (near, earlier) = surroundings(before, fact, known, language, directory)
-  facts = try near.read(after, language, directory)
-  at = try facts.find_where(found => found.start == fact.start)
-  if not readings(facts[at]).has(value) { return none }
-  if value.kind() == :date and strands_piece(earlier, facts) { return none }
+  // The new words have to be read as that value, though the words round them could change it.
+  at = try nearby.after.find_where(found => found.start == fact.start)
+  if not readings(nearby.after[at]).has(value) { return none }
 
-  // Comparing the two halves again is slow, and most corrections have no bearing on any match.
-  is_harmless = changed_neighbours(earlier, facts, at, near) is some(changed)
-    and not bears_on_match(findings, value, readings_in(finding) + readings(facts[at]), changed)
+  // A date mustn't strand a piece of its list.
+  if value.kind() == :date and strands_piece(nearby.before, nearby.after) { return none }
 
+  // And no match may be undone.
   correction = Correction { texts, language, words, after, fact }
-  if is_harmless or correction.keeps_matches(findings, directory) { correction } else { none }
+  undoes_none = nearby.plainly_keeps_matches(at, value, finding, findings)
+    or correction.keeps_matches(findings, directory)
+  if undoes_none { correction } else { none }
+}
+
+// The value that one half's fact should have, and the words for it.
+fn right_value(fact: Fact, finding: Finding, language: Language) -> (Value, Text)? {
+  if fact.value is :unclear(_, :untranslated(name)) {
+    return (Value.named(name), Text(name.get(language)))
+  }
+
+  other = try finding.get(language.other())
+  (other.value, try other.written(language))
 }
 
 // Whether the correction may be made in a pair that says `texts`. Offering it may have skipped the
@@ -123,49 +126,6 @@ spec fn are_kept(before: [Finding], after: [Finding], half: Language, growth: In
       }
     }
   }
-}
-
-fn readings(fact: Fact?) -> List<Value> { [fact?.value, fact?.other_reading].filter_map(it => it) }
-
-fn readings_in(finding: Finding) -> List<Value> {
-  readings(finding.english) + readings(finding.french)
-}
-
-// The old and the new readings of the other facts that a correction changes in some `lines`. It's
-// none if that adds or removes any, or if it changes the outermost, and so may reach other lines.
-fn changed_neighbours(
-  before: [Fact],
-  after: [Fact],
-  corrected: Size,
-  lines: Lines,
-) -> List<Value>? {
-  if before.size != after.size { return none }
-  var changed = List<Value>()
-  for at, fact in after {
-    if at != corrected and readings(fact) != readings(before[at]) {
-      if (at == 0 and lines.above > 0) or (at == after.size - 1 and lines.below > 0) { return none }
-      changed += readings(before[at]) + readings(fact)
-    }
-  }
-
-  changed
-}
-
-// Whether a fact that has its match shares a reading with one that a correction to `value` affects.
-fn bears_on_match(findings: [Finding], value: Value, own: [Value], neighbours: [Value]) -> Bool {
-  // The other half has `value` to spare, so one more mention of it takes nobody's match.
-  var affected = own.filter(reading => reading != value) + neighbours
-
-  // Which facts are read as ages depends on all the numbers and years that are left over.
-  if own.any(may_be_age) or neighbours.any(may_be_age) {
-    affected += findings.filter(it => not it.is_match()).flat_map(readings_in).filter(may_be_age)
-  }
-
-  findings.any(it => it.is_match() and readings_in(it).any(reading => affected.has(reading)))
-}
-
-fn may_be_age(value: Value) -> Bool {
-  value is :age(_) | :quantity(Quantity { unit: :bare | :years, .. })
 }
 
 // Whether every fact that matches now would still match, with the same value. The "$2" in "$2 to $3
@@ -235,60 +195,6 @@ fn count_pieces(facts: [Fact], counts_weekdays: Bool) -> Int {
   } else {
     fact.value.kind() != :date
   })
-}
-
-// Some whole lines of a text. They're known by how many bytes come before and after them, which a
-// correction doesn't change.
-data Lines { above: Size = 0, below: Size = 0 }
-
-fn Lines.holding(text: Str, start: Size, end: Size) -> Lines {
-  rest = text.bytes[min(end, text.size)..]
-  Lines {
-    above: (text.bytes[..min(start, text.size)].find_last('\n') else -1) + 1,
-    below: rest.size - (rest.find('\n') else rest.size),
-  }
-}
-
-// Their facts, in the places that they have in the whole text.
-fn Lines.read(self, text: Str, language: Language, directory: Directory) -> List<Fact>? {
-  read_facts(try text.slice(@above, text.size - @below), language, directory)
-    .map(fact => Fact { ..fact, start: @above + fact.start, end: @above + fact.end })
-}
-
-// Some lines round a fact that give the same facts alone as they do in the whole text, whose facts
-// are `known`. A value can go on over a line break, but reading it all for each correction is slow.
-fn surroundings(
-  text: Str,
-  fact: Fact,
-  known: [Fact],
-  language: Language,
-  directory: Directory,
-) -> (Lines, List<Fact>) {
-  own = places_in(known, text, Lines.holding(text, fact.start, fact.end))
-  for reach in [1, 4, 16] {
-    (first, last) = (known.get(own.0 - reach), known.get(own.1 - 1 + reach))
-    lines = Lines.holding(text, first?.start else 0, last?.end else text.size)
-    facts = lines.read(text, language, directory) else continue
-    (from, to) = places_in(known, text, lines)
-    if facts.size == to - from and are_read_as(facts, known[from..to]) { return (lines, facts) }
-  }
-
-  (Lines {}, read_facts(text, language, directory))
-}
-
-// Where the facts of some lines start and end among all those of the text.
-fn places_in(facts: [Fact], text: Str, lines: Lines) -> (Size, Size) {
-  (facts.count(it => it.start < lines.above), facts.count(it => it.end <= text.size - lines.below))
-}
-
-fn are_read_as(facts: [Fact], known: [Fact]) -> Bool {
-  proved require facts.size == known.size
-
-  for at, fact in facts {
-    if fact.words != known[at].words or not readings(fact).has(known[at].value) { return false }
-  }
-
-  true
 }
 
 // One period ends both "p.m." and its sentence.

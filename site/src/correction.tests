@@ -1,6 +1,6 @@
 import ./calendar { Month }
 import ./clock { Hour, Minute }
-import ./reading/helpers { usual_names }
+import ./reading/helpers { facts_in, usual_names }
 
 fn corrected(english: Str, french: Str, language: Language) -> Text? {
   texts = Both { english, french }
@@ -112,8 +112,7 @@ test "a correction leaves a list of dates as a list of dates" (
     findings = check(texts, usual_names)
     for finding in findings {
       correction = propose(texts, findings, finding, language, usual_names) else continue
-      expect read_facts(correction.after, language, usual_names).map(fact => fact.value.kind())
-        == [:date, :date]
+      expect facts_in(correction.after, language).map(fact => fact.value.kind()) == [:date, :date]
     }
   }
 }
