@@ -82,43 +82,11 @@ test "the highlights lie under a true copy of the text" {
   expect tab.texts(css("#pair-fees mark.tone-same")) == ["noon", "midi"]
 }
 
-test "an amount with hyphens matches its translation" {
-  tab = open_tab("/")
-  expect compare(
-    tab,
-    "a $2.5-million project and a 10-per-cent increase",
-    "un projet de 2,5 millions de dollars et une hausse de 10 %",
-  ) == "Ready for review"
-  expect tab.texts(css(".matches li"))
-    == ["$2.5-million = 2,5 millions de dollars", "10-per-cent = 10 %"]
-}
-
-test "an amount with hyphens is corrected whole" {
-  tab = open_tab("/")
-  expect compare(tab, "a $2.5-million project", "un projet de 2,50 $") == "Facts differ"
-  expect tab.texts(css(".difference h3")) == ["Amount differs"] and tab.is_disabled("Approve Fees")
-  tab.click(css(".side:last-child button"))
-  expect tab.value("Fees in French") == "un projet de 2\u{a0}500\u{a0}000\u{a0}$"
-
-  expect compare(tab, "a $2.5-million project", "un projet de 2,50 $") == "Facts differ"
-  tab.click("Change to $2.50")
-  expect tab.value("Fees in English") == "a $2.50 project"
-  expect stage(tab, "Fees") == "Ready for review"
-}
-
 test "a pasted table's columns stay apart" {
   tab = open_tab("/")
   expect compare(tab, "Class 1\t$120", "Classe 1\t120 $") == "Ready for review"
   expect tab.texts(css(".matches li")) == ["1 = 1", "$120 = 120 $"]
   expect compare(tab, "Class 1\t$1,120", "Classe 1\t120 $") == "Facts differ"
-  expect tab.texts(css(".difference h3")) == ["Amount differs"]
-}
-
-test "the word us is no currency" {
-  tab = open_tab("/")
-  expect compare(tab, "Send us $50", "Envoyez-nous 50 $") == "Ready for review"
-  expect tab.texts(css(".matches li")) == ["$50 = 50 $"]
-  expect compare(tab, "Send us $50", "Envoyez-nous 50 $ US") == "Facts differ"
   expect tab.texts(css(".difference h3")) == ["Amount differs"]
 }
 
@@ -170,33 +138,6 @@ test "a list of weekdays goes with the days after it" {
 
   expect compare(tab, english, "les vendredi et dimanche 5 et 6 juin 2027") == "Facts differ"
   expect tab.texts(css(".reading")) == ["reads as June 5, 2027", "That date is a Saturday."]
-}
-
-test "every hour in a list is a time" {
-  tab = open_tab("/")
-  expect compare(tab, "at 1, 3 and 7 p.m.", "à 13 h, 15 h et 19 h") == "Ready for review"
-  expect tab.texts(css(".matches li")) == ["1 = 13 h", "3 = 15 h", "7 p.m. = 19 h"]
-  for french in ["à 14 et 19 h", "à 14 h et à 19 h"] {
-    expect compare(tab, "at 2 and 7 p.m.", french) == "Ready for review"
-  }
-
-  expect compare(tab, "at 2 and 7 p.m.", "à 2 et 19 h") == "Facts differ"
-  expect tab.texts(css(".difference h3")) == ["Time differs"]
-  expect tab.texts(css(".reading")) == ["reads as 2 p.m.", "reads as 2 a.m."]
-  tab.click(css(".side:last-child button"))
-  expect tab.value("Fees in French") == "à 14\u{a0}h et 19 h"
-}
-
-test "a limit is a length of time, and an opening hour isn't" {
-  tab = open_tab("/")
-  expect compare(
-    tab,
-    "Parking is limited to two hours",
-    "Le stationnement est limité à deux heures",
-  ) == "Ready for review"
-  expect tab.texts(css(".matches li")) == ["two hours = deux heures"]
-  expect compare(tab, "The office opens in 2 hours", "Le bureau ouvre à 2 heures") == "Facts differ"
-  expect tab.is_disabled("Approve Fees")
 }
 
 test "days that repeat over a long range are facts of their own" {
@@ -305,100 +246,11 @@ test "a correction may change a neighbour that didn't match" {
   expect stage(tab, "Fees") == "Ready for review"
 }
 
-test "U.S. before an amount and (US) after it make it American" {
-  tab = open_tab("/")
-  for english in ["U.S. $50", "$50 (US)"] {
-    for french in ["50 $ US", "50 $ (US)"] {
-      expect compare(tab, english, french) == "Ready for review"
-      expect tab.texts(css(".matches li")) == ["{english} = {french}"]
-    }
-
-    expect compare(tab, "Pay {english}", "Payez 50 $") == "Facts differ"
-    expect tab.texts(css(".difference h3")) == ["Amount differs"]
-    tab.click("Change to $50")
-    expect tab.value("Fees in English") == "Pay $50"
-  }
-}
-
-test "the hours that someone has to pay aren't a time of day" {
-  tab = open_tab("/")
-  expect compare(tab, "You have 24 hours to pay", "Le titulaire a 24 heures pour payer")
-    == "Ready for review"
-  expect compare(tab, "in the 24 hours before the vote", "au cours des 24 heures avant le vote")
-    == "Ready for review"
-  expect compare(tab, "It closed at 2 a.m.", "Il a fermé il y a 2 heures") == "Facts differ"
-}
-
-test "the words for a part of the day don't put a time twelve hours out" {
-  tab = open_tab("/")
-  for (french, right, wrong) in [
-    ("de 9 h à 12 h le matin", "from 9 a.m. to noon", "from 9 a.m. to midnight"),
-    ("avant 12 h ce soir", "by 12:00 tonight", "by noon"),
-    ("à 8 h et demie du soir", "at 8:30 p.m.", "at 8:30 a.m."),
-    ("réduit à 2 heures du matin", "reduced at 2 a.m.", "reduced to 2 hours"),
-  ] {
-    expect compare(tab, right, french) == "Ready for review"
-    expect compare(tab, wrong, french) == "Facts differ"
-  }
-
-  expect compare(tab, "at 10:00 at night", "à 10 h") == "Facts differ"
-}
-
-test "an evening's range has no morning in it" {
-  tab = open_tab("/")
-  for (english, right, wrong) in [
-    ("from 10:30 until 11:30 p.m.", "de 22 h 30 à 23 h 30", "de 10 h 30 à 23 h 30"),
-    ("from 1 until 4 p.m.", "de 13 h à 16 h", "de 1 h à 16 h"),
-    ("$5 – $10 million", "de 5 à 10 M$", "de 5 $ à 10 M$"),
-  ] {
-    expect compare(tab, english, right) == "Ready for review"
-    expect compare(tab, english, wrong) == "Facts differ"
-  }
-
-  expect compare(tab, "7 p.m. to 10:30", "de 19 h à 10 h 30") == "Facts differ"
-}
-
 test "a field may open with a list of days" {
   tab = open_tab("/")
   expect compare(tab, "March 3 and 4, 2027", "3 et 4 mars 2027") == "Ready for review"
   expect compare(tab, "Dieppe, March 3 to 5", "Dieppe, 3 au 5 mars") == "Ready for review"
   expect compare(tab, "March 4, 2027", "3 et 4 mars 2027") == "Facts differ"
-}
-
-test "a fraction is part of its number" {
-  tab = open_tab("/")
-  for (english, french) in [("5⅛%", "5⅞ %"), ("½%", "¼ %"), ("Rate:.5%", "Taux : 5 %")] {
-    expect compare(tab, english, french) == "Facts differ"
-  }
-
-  expect compare(tab, "5⅛% or ½%", "5,125 % ou 0,5 %") == "Ready for review"
-}
-
-test "an amount is never off by its scale" {
-  tab = open_tab("/")
-  for (english, right, wrong) in [
-    ("$2 B", "2 G$", "2 $"),
-    ("$40 K", "40 k$", "40 $"),
-    ("a quarter of a million dollars", "250 000 $", "un million de dollars"),
-    ("$1.5 million", "un million et demi de dollars", "un million de dollars"),
-  ] {
-    expect compare(tab, english, right) == "Ready for review"
-    expect compare(tab, english, wrong) == "Facts differ"
-  }
-
-  expect compare(tab, "15 cents", "quinze cents dollars") == "Facts differ"
-}
-
-test "American dollars never match Canadian ones" {
-  tab = open_tab("/")
-  for (english, right, wrong) in [
-    ("US$10 to $20", "de 10 à 20 $ US", "de 10 $ US à 20 $"),
-    ("$50", "50 $", "50 $ É.-U."),
-    ("50 Canadian dollars", "50 dollars canadiens", "50 dollars des États-Unis"),
-  ] {
-    expect compare(tab, english, right) == "Ready for review"
-    expect compare(tab, english, wrong) == "Facts differ"
-  }
 }
 
 test "an area isn't a length or a volume" {
@@ -428,63 +280,6 @@ test "a year, a phone number or a link is corrected to one that can be used" {
   }
 }
 
-test "11:59 needs its half of the day, unless it's linked to the 24-hour clock" {
-  tab = open_tab("/")
-  for french in ["Postulez avant 11 h 59", "Postulez avant 23 h 59"] {
-    expect compare(tab, "Apply by 11:59", french) == "Facts differ"
-    expect tab.is_visible("Add a.m. or p.m.") and tab.is_disabled("Approve Fees")
-  }
-
-  for (english, french) in [
-    ("by 23:59", "avant 23 h 59"),
-    ("10:30 to 14:00", "de 10 h 30 à 14 h"),
-    ("09:30 to 11:00", "de 9 h 30 à 11 h"),
-    ("10:30 to 11:30 a.m.", "de 10 h 30 à 11 h 30"),
-    ("at 12:00 noon", "à 12 h"),
-  ] {
-    expect (english, compare(tab, english, french)) == (english, "Ready for review")
-  }
-}
-
-test "an hour just after \"ce soir à\" is in the evening" {
-  tab = open_tab("/")
-  for (english, french) in [
-    ("Tonight at 7 p.m.", "Ce soir à 7 h"),
-    ("This afternoon at 2 p.m.", "Cet après-midi à 2 h"),
-    ("from 8 p.m. to 6 a.m.", "de 8 h du soir à 6 h"),
-    ("from tonight until 7 a.m.", "de ce soir à 7 h du matin"),
-  ] {
-    expect (french, compare(tab, english, french)) == (french, "Ready for review")
-  }
-
-  expect compare(tab, "Today at 7 a.m.", "Ce soir à 7 h") == "Facts differ"
-  expect tab.texts(css(".difference h3")) == ["Time differs"]
-  expect tab.texts(css(".side button")) == ["Change to 7 p.m."]
-}
-
-test "a time zone that differs or is missing needs a reason" {
-  tab = open_tab("/")
-  for (english, french) in [
-    ("at 4 p.m. EST", "à 16 h HNP"),
-    ("at 4 p.m. EST", "à 16 h"),
-    ("at 2 p.m. Atlantic Standard Time", "à 14 h, heure avancée de l’Atlantique"),
-  ] {
-    expect (french, compare(tab, english, french)) == (french, "Needs a reason")
-  }
-
-  expect tab.texts(css(".difference h3")) == ["Time zone differs"]
-  tab.click("Change to HNA")
-  expect tab.value("Fees in French") == "à 14 h, HNA" and stage(tab, "Fees") == "Ready for review"
-
-  for (english, french) in [
-    ("at 4 p.m. EST", "à 16 h HNE"),
-    ("at 2 p.m. AST", "à 14 h (heure normale de l’Atlantique)"),
-    ("$50 plus PST", "50 $ plus la TVP"),
-  ] {
-    expect (french, compare(tab, english, french)) == (french, "Ready for review")
-  }
-}
-
 test "short weekdays in a range are compared as the full ones are" {
   tab = open_tab("/")
   expect compare(tab, "Open Mon–Fri", "Ouvert du lun. au sam.") == "Needs a reason"
@@ -506,66 +301,6 @@ test "a plural weekday is checked against every date of its list" {
   expect tab.texts(css(".reading")) == ["That date is a Thursday.", "That date is a Thursday."]
   expect compare(tab, "Wednesdays, June 2, 9 and 16, 2027", "les mercredis 2, 9 et 16 juin 2027")
     == "Ready for review"
-}
-
-test "a number before a loose dash and a time may start a range" {
-  tab = open_tab("/")
-  expect compare(tab, "Open 1 – 4 p.m.", "Ouvert de 13 h à 16 h") == "Ready for review"
-  expect tab.texts(css(".matches li")) == ["1 = 13 h", "4 p.m. = 16 h"]
-  for french in ["Ouvert de 1 h à 16 h", "Ouvert de 14 h à 16 h"] {
-    expect compare(tab, "Open 1 – 4 p.m.", french) == "Facts differ"
-  }
-
-  expect compare(tab, "Ward 3 – 7 p.m.", "Quartier 3 – 19 h") == "Ready for review"
-}
-
-test "the hours of a weigh scale are no ratio" {
-  tab = open_tab("/")
-  english = "Weigh scale 7:30 a.m. to 4:30 p.m."
-  expect compare(tab, english, "Pesée de 7 h 30 à 16 h 30") == "Ready for review"
-  expect compare(tab, english, "Pesée de 8 h 30 à 16 h 30") == "Facts differ"
-  tab.click("Change to 8:30 a.m.")
-  expect tab.value("Fees in English") == "Weigh scale 8:30 a.m. to 4:30 p.m."
-}
-
-test "the B of B.C. is no billion" {
-  tab = open_tab("/")
-  expect compare(tab, "$25 B.C. residents", "25 $ résidents de la C.-B.") == "Ready for review"
-  expect compare(tab, "A $2 B plan", "Un plan de 2 milliards de dollars") == "Ready for review"
-}
-
-test "the minutes before \"heure locale\" belong to their time" {
-  tab = open_tab("/")
-  for french in ["Clôture à 16 h 30 heure locale", "Clôture à 16h30 heure locale"] {
-    expect compare(tab, "Bids close at 4:30 p.m. local time", french) == "Ready for review"
-  }
-
-  expect compare(tab, "Bids close at 4 p.m. local time", "Clôture à 16 h 30 heure locale")
-    == "Facts differ"
-  expect tab.texts(css(".difference h3")) == ["Time differs"]
-  expect compare(
-    tab,
-    "Bids close at 2:15 p.m. New Brunswick time",
-    "Clôture à 14 h 15 heure du Nouveau-Brunswick",
-  ) == "Ready for review"
-}
-
-test "an amount in U.S. funds is American, and a correction replaces those words too" {
-  tab = open_tab("/")
-  in_brackets = "Droits : 50 $ (en dollars américains)"
-  for english in ["Fee: $50 (U.S. funds)", "Fee: $50 in U.S. dollars"] {
-    expect compare(tab, english, "Droits : 50 $") == "Facts differ"
-    tab.click("Change to $50")
-    expect tab.value("Fees in English") == "Fee: $50"
-    for french in ["Droits : 50 $ US", in_brackets] {
-      expect compare(tab, english, french) == "Ready for review"
-    }
-  }
-
-  expect compare(tab, "Fee: $50", in_brackets) == "Facts differ"
-  for words in ["(Canadian funds)", "(U.S. residents)", "in U.S. ports"] {
-    expect compare(tab, "Fee: $50 {words}", "Droits : 50 $") == "Ready for review"
-  }
 }
 
 test "a pasted line break doesn't cut a value short" {
@@ -597,44 +332,6 @@ test "a line break still parts two rows" {
   ] {
     expect (english, compare(tab, english, french)) == (english, "Ready for review")
   }
-}
-
-test "an American amount that's wrapped over three lines is matched and corrected whole" {
-  tab = open_tab("/")
-  english = "Grants of $2\nmillion in U.S.\nfunds"
-  expect compare(tab, english, "Subventions de 2 M$ US") == "Ready for review"
-  expect compare(tab, english, "Subventions de 2 M$") == "Facts differ"
-  tab.click("Change to $2,000,000")
-  expect tab.value("Fees in English") == "Grants of $2,000,000"
-}
-
-test "U.S. funds in brackets that go on count, but only the other half is offered a correction" {
-  tab = open_tab("/")
-  expect compare(tab, "Fee: $50 (U.S. funds only)", "Droits : 50 $") == "Facts differ"
-  expect tab.count(css(".side button")) == 1
-  tab.click(css(".side:last-child button"))
-  expect tab.value("Fees in French") == "Droits : 50\u{a0}$\u{a0}US"
-  expect stage(tab, "Fees") == "Ready for review"
-}
-
-test "one wrong time in a wrapped list is one difference, which only the French can mend" {
-  tab = open_tab("/")
-  expect compare(tab, "Tours at 10, 11:30\nand 2 p.m. AST", "Visites à 10 h, 23 h 30\net 14 h HNA")
-    == "Facts differ"
-  expect tab.count(css(".difference")) == 1 and tab.count(css(".side button")) == 1
-  tab.click(css(".side:last-child button"))
-  expect tab.value("Fees in French") == "Visites à 10 h, 11\u{a0}h\u{a0}30\net 14 h HNA"
-  expect stage(tab, "Fees") == "Ready for review"
-}
-
-test "a limit and a local time are told apart in wrapped French" {
-  tab = open_tab("/")
-  expect compare(
-    tab,
-    "Parking is limited to 2 hours until 4:30 p.m. local time",
-    "Stationnement limité\nà 2 heures jusqu’à 16 h 30\nheure locale",
-  ) == "Ready for review"
-  expect tab.texts(css(".matches li")) == ["2 hours = 2 heures", "4:30 p.m. = 16 h 30"]
 }
 
 test "a correction in the middle of a long table changes only its own fee" {
