@@ -1,5 +1,5 @@
 import test_tabs { css, open_tab, role }
-import ./views/helpers { approve_example, fill }
+import ./views/helpers { approve_example, fill, stages }
 
 with test_tabs
 
@@ -42,7 +42,7 @@ test "the page speaks French too, and keeps the work when it switches" {
   tab = open_tab("/")
   tab.click("Approve Affected places")
   tab.click("Français")
-  expect tab.texts(css(".pair .stage"))
+  expect stages(tab)
     == ["Approuvé", "Approuvé", "Faits divergents", "Faits divergents", "Français périmé"]
   expect tab.texts(css("#pair-deadlines .reading")) == ["se lit 16 h 30"]
   tab.click("Aperçu")

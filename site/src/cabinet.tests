@@ -1,4 +1,4 @@
-import ./drafting { approve_as, new_stamp, write_both }
+import ./notice_helpers { approve_as, new_stamp, write_both }
 import ./opening { outlook }
 import ./reading/helpers { usual_names }
 

@@ -1,6 +1,6 @@
 // What happens when a tab acts on what it has drawn, and another tab has just changed that.
 import test_tabs { BrowserTab, css, open_tab }
-import ./views/helpers { approve_example, fill, stage }
+import ./views/helpers { approve_example, enter_name, fill, stage }
 
 with test_tabs
 
@@ -126,10 +126,7 @@ test "a name that another tab has just added counts, even for a tab that's behin
   tab.click("Approve Affected places")
   behind_its_back(tab, other => {
     other.click("Finalize both notices")
-    other.click("Official names")
-    other.type("English name", "Main Street")
-    other.type("French name", "rue Main")
-    other.click("Add name")
+    enter_name(other, "Main Street", "rue Main")
     other.click("Form")
     other.click("Reopen")
     other.click("Reopen both")

@@ -1,4 +1,4 @@
-import ./pair { Approval }
+import ./notice_helpers { approve_as, write_both }
 import ./reading/helpers { usual_names }
 
 const day = time.Date { year: 2027, month: 3, day: 1 }
@@ -10,15 +10,10 @@ fn approved_notice() -> Notice {
     (:fees, "$5", "5 $"),
     (:instructions, "Wait <here>", "Attendez"),
   ] {
-    notice.write(section, :english, english, usual_names)
-    notice.write(section, :french, french, usual_names)
+    write_both(edit notice, section, english, french)
   }
 
-  for section in Section.all {
-    approval = Approval { texts: notice.pair(section).texts, reviewer: "", at: Clock.now() }
-    expect notice.approve(section, approval, usual_names)
-  }
-
+  for section in Section.all { approve_as(edit notice, section, "") }
   notice
 }
 

@@ -72,7 +72,9 @@ pub data Fact { value: Value, other_reading: Value? = none, words: Text, start: 
   where are_alternatives(value, other_reading)
 
 // A fact's value and any other reading, or nothing if there's no fact.
-pub fn readings(fact: Fact?) -> List<Value> { [fact?.value, fact?.other_reading].filter_map(it => it) }
+pub fn readings(fact: Fact?) -> List<Value> {
+  [fact?.value, fact?.other_reading].filter_map(it => it)
+}
 
 // Whether this is the fact that was found, or that fact with its two readings swapped.
 pub spec fn Fact.is_reading_of(self, found: Fact) -> Bool {

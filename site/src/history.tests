@@ -1,5 +1,5 @@
-import ./drafting { approve_as, new_stamp, write_both }
 import ./notice { Notice }
+import ./notice_helpers { approve_as, new_stamp, write_both }
 import ./reading/helpers { usual_names }
 
 fn title_trail(notice: Notice) -> Trail {

@@ -1,19 +1,9 @@
 import ./correction { propose }
 import ./language { Both }
+import ./notice_helpers { try_approving }
 import ./reading/helpers { usual_names }
 
 const with_bridge = Directory([Both { english: "Ashworth Bridge", french: "pont d’Ashworth" }])
-
-fn sign(edit notice: Notice, section: Section, reason: Str = "") -> Bool {
-  approval = Approval {
-    texts: notice.pair(section).texts,
-    reviewer: "Anne",
-    at: Clock.now(),
-    reason,
-  }
-
-  notice.approve(section, approval, usual_names)
-}
 
 fn approved_notice() -> Notice {
   var notice = Notice(1)
@@ -22,13 +12,14 @@ fn approved_notice() -> Notice {
     notice.write(section, :english, "Ashworth Bridge closed", usual_names)
   }
 
-  for section in Section.all { expect sign(edit notice, section) }
+  for section in Section.all { expect try_approving(edit notice, section) }
   notice
 }
 
 test "a notice needs a title and instructions, and the rest may be left out" {
   var notice = Notice(1)
-  expect Section.all.map(section => sign(edit notice, section)) == [false, true, true, true, false]
+  expect Section.all.map(section => try_approving(edit notice, section))
+    == [false, true, true, true, false]
   expect notice.unfinished(usual_names) == [:title, :instructions]
   expect not notice.finalize(Clock.now(), usual_names)
 }
@@ -37,7 +28,7 @@ test "a final notice can't be changed until it's reopened" {
   var notice = approved_notice()
   notice.write(:fees, :english, "555-0142", usual_names)
   notice.write(:fees, :french, "555-0143", usual_names)
-  expect sign(edit notice, :fees, reason: "Two lines")
+  expect try_approving(edit notice, :fees, reason: "Two lines")
   texts = copy notice.pair(:fees).texts
   findings = check(texts, usual_names)
   correction = propose(texts, findings, findings[0], :french, usual_names) else panic("it's clear")
@@ -49,7 +40,7 @@ test "a final notice can't be changed until it's reopened" {
   notice.withdraw(:title)
   notice.confirm(:title)
   notice.recheck(usual_names, with_bridge)
-  expect not sign(edit notice, :title)
+  expect not try_approving(edit notice, :title)
   expect notice == final
 
   notice.reopen()

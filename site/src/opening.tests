@@ -1,6 +1,6 @@
 import json
-import ./drafting { approve_as, new_stamp, write_both }
-import ./pair { Approval, Stage }
+import ./notice_helpers { approve_as, new_stamp, try_approving, write_both }
+import ./pair { Stage }
 import ./reading/directory { Directory }
 
 const maple = Both { english: "Maple Hall", french: "salle des Érables" }
@@ -35,11 +35,10 @@ fn send(edit from: Cabinet, edit to: Cabinet) -> Changes {
   changes
 }
 
-fn sign(edit cabinet: Cabinet, reviewer: Str, reason: Str = "") {
+// Approves by that browser's own names.
+fn approve_places(edit cabinet: Cabinet, reviewer: Str, reason: Str = "") {
   directory = Directory(cabinet.names)
-  edit notice = cabinet.notices[0]
-  approval = Approval { texts: notice.pair(:places).texts, reviewer, at: Clock.now(), reason }
-  expect notice.approve(:places, approval, directory)
+  expect try_approving(edit cabinet.notices[0], :places, reviewer, reason, directory)
 }
 
 fn standing(cabinet: Cabinet) -> (Stage, Text?) {
@@ -75,24 +74,24 @@ test "an approval that was given with a new name arrives, and the one that it wi
   is_approved_again: Bool,
 ) {
   var first = with_draft("Maple Hall", "salle des Érables")
-  if is_approved_first { sign(edit first, "Anne") }
+  if is_approved_first { approve_places(edit first, "Anne") }
   var (a, b) = sharing(first)
-  if not is_approved_first { sign(edit a, "Anne") }
+  if not is_approved_first { approve_places(edit a, "Anne") }
   expect b.add_name(maple) is none
-  if is_approved_again { sign(edit b, "Luc") }
+  if is_approved_again { approve_places(edit b, "Luc") }
   expect send(edit b, edit a).lapses.is_empty()
   expect standing(a) == if is_approved_again { (:approved, some("Luc")) } else { (:ready, none) }
 }
 
 test "a reason that's given where an approval doesn't stand takes that approval's place" {
   var a = with_draft("Maple Hall", "salle des Érables")
-  sign(edit a, "Anne")
+  approve_places(edit a, "Anne")
   var c = Cabinet { notices: [], next_id: 1, names: [Both { ..maple, french: "salle des Pins" }] }
   expect a.add_name(maple) is none
-  sign(edit a, "Anne")
+  approve_places(edit a, "Anne")
   expect send(edit a, edit c).new_names == [NewName { name: maple, refusal: :listed }]
   expect standing(c).0 == :needs_reason
-  sign(edit c, "Luc", reason: "Renamed")
+  approve_places(edit c, "Luc", reason: "Renamed")
   _ = send(edit c, edit a)
   expect standing(a) == (:approved, some("Luc"))
 }

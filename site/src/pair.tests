@@ -1,3 +1,4 @@
+import ./notice_helpers { approval_of }
 import ./reading/helpers { usual_names }
 
 fn written(english: Str, french: Str) -> Pair {
@@ -5,13 +6,6 @@ fn written(english: Str, french: Str) -> Pair {
   pair.write(:english, english)
   pair.write(:french, french)
   pair
-}
-
-fn sign(edit pair: Pair, reason: Str = "") -> Bool {
-  pair.approve(
-    Approval { texts: pair.texts, reviewer: "Anne", at: Clock.now(), reason },
-    usual_names,
-  )
 }
 
 test "the halves can be written in either order, a key at a time" (first: Language) {
@@ -29,9 +23,10 @@ test "the halves can be written in either order, a key at a time" (first: Langua
 
 test "undoing an edit clears the staleness, and doesn't bring the approval back" {
   var pair = written("Open", "Ouvert")
-  expect sign(edit pair)
+  expect pair.approve(approval_of(pair), usual_names)
   pair.write(:french, "Fermé")
-  expect pair.stage(usual_names) == :stale(:english) and not sign(edit pair)
+  expect pair.stage(usual_names) == :stale(:english)
+    and not pair.approve(approval_of(pair), usual_names)
   pair.write(:french, "Ouvert")
   expect pair.stage(usual_names) == :ready
 }
@@ -77,15 +72,15 @@ test "a correction doesn't freshen a stale half" {
 
 test "a conflict can't be approved, and another difference needs a reason" {
   var fees = written("$5", "6 $"), phones = written("555-0142", "555-0143")
-  expect not sign(edit fees, reason: "Close enough")
-  expect not sign(edit phones, reason: "\u{a0} ")
-  expect sign(edit phones, reason: "Each language has a line")
+  expect not fees.approve(approval_of(fees, reason: "Close enough"), usual_names)
+  expect not phones.approve(approval_of(phones, reason: "\u{a0} "), usual_names)
+  expect phones.approve(approval_of(phones, reason: "Each language has a line"), usual_names)
     and phones.stage(usual_names) == :approved
 }
 
 test "words that the reviewer didn't see aren't approved" {
   var pair = written("Open", "Ouvert")
-  approval = Approval { texts: pair.texts, reviewer: "", at: Clock.now() }
+  approval = approval_of(pair, reviewer: "")
   pair.write(:french, "Fermé")
   expect not pair.approve(approval, usual_names)
 }
@@ -93,10 +88,10 @@ test "words that the reviewer didn't see aren't approved" {
 test "a reason is for the differences that the reviewer was shown, and no later one" {
   with_street = Directory([Both { english: "Main Street", french: "rue Main" }])
   var pair = written("Main Street, 555-0142", "rue King, 555-0143")
-  expect sign(edit pair, reason: "Each language has a line")
+  expect pair.approve(approval_of(pair, reason: "Each language has a line"), usual_names)
   expect pair.stage(usual_names) == :approved and pair.stage(with_street) == :needs_reason
 
-  again = Approval { texts: pair.texts, reviewer: "Luc", at: Clock.now(), reason: "Renamed" }
+  again = approval_of(pair, reviewer: "Luc", reason: "Renamed")
   expect not pair.approve(again, usual_names)
   expect not pair.approve(Approval { ..again, reason: "" }, with_street)
   expect pair.approve(again, with_street) and pair.stage(with_street) == :approved
@@ -167,8 +162,12 @@ test "values in any other order are approved just with a reason that was given f
   for (in_english, in_french) in ordered {
     (english, french) = (chosen(in_english, choices), chosen(in_french, moved))
     var pair = written(english, french)
-    expect (french, sign(edit pair)) == (french, moved == choices)
-    expect moved == choices or sign(edit pair, reason: "The French puts it the other way round")
+    expect (french, pair.approve(approval_of(pair), usual_names)) == (french, moved == choices)
+    expect moved == choices
+      or pair.approve(
+        approval_of(pair, reason: "The French puts it the other way round"),
+        usual_names,
+      )
     expect pair.stage(usual_names) == :approved
 
     expect saved_with_inboxes(english, french).stage(usual_names)
@@ -196,7 +195,7 @@ test "however its white space changes, a stale half stays stale until its words 
   stale: Language,
 ) {
   var pair = written("Route 10", "Route 10")
-  expect sign(edit pair)
+  expect pair.approve(approval_of(pair), usual_names)
   pair.write(stale.other(), "Route 10 (2)")
   for (first, second, third) in edits {
     pair.write(stale, "{space(first)}Route{space(second)}10{space(third)}")
@@ -210,7 +209,7 @@ test "however its white space changes, a stale half stays stale until its words 
 
 test "white space still withdraws an approval, and makes the other half stale" {
   var pair = written("Open", "Ouvert")
-  expect sign(edit pair)
+  expect pair.approve(approval_of(pair), usual_names)
   pair.write(:english, "Open ")
   expect pair.approval is none and pair.stage(usual_names) == :stale(:french)
   pair.write(:french, "Ouvert ")
@@ -234,7 +233,7 @@ test "a space doesn't freshen a half by way of other edits" {
 
 test "a half that's joined to other words is stale, and has those that it was written for" {
   var pair = written("Open", "Ouvert")
-  expect sign(edit pair)
+  expect pair.approve(approval_of(pair), usual_names)
   joined = pair.joined(:french, "Closed")
   expect joined.stage(usual_names) == :stale(:french) and joined.approval is none
   expect joined.revised_half() == :english and joined.earlier_text(:english) == "Open"

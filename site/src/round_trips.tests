@@ -2,10 +2,10 @@
 // plain memory of all that has happened, with no stamps, by which every opening is judged.
 import random
 import ./cabinet { Cabinet }
-import ./drafting { new_stamp }
 import ./language { Both, Language }
 import ./merge { Choices, Clash }
 import ./notice { Notice }
+import ./notice_helpers { new_stamp }
 import ./opening { accept, outlook }
 import ./pair { Approval, Pair }
 import ./reading/helpers { usual_names }

@@ -1,5 +1,5 @@
 import ./cabinet { Cabinet }
-import ./drafting { approve_as, new_stamp, write_both }
+import ./notice_helpers { approve_as, new_stamp, write_both }
 
 fn example_file() -> WorkingCopy {
   var cabinet = Cabinet.with_example(Clock.now())

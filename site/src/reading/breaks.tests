@@ -24,7 +24,7 @@ fn phrases(language: Language) -> List<Text> {
 }
 
 // Each fact's readings, and its words as they'd be on one line.
-fn stated(text: Str, language: Language) -> List<(Value, Value?, Text)> {
+fn on_one_line(text: Str, language: Language) -> List<(Value, Value?, Text)> {
   facts_in(text, language).map(fact => {
     expect text[fact.start..fact.end] == fact.words
     (fact.value, fact.other_reading, fact.words.replace("\u{a0}", " ").words().list().join(" "))
@@ -50,14 +50,15 @@ test "however a value is wrapped, it reads as it does on one line" (
       text.add(part)
     }
 
-    apart = [above, phrase.replace("_", " "), below].flat_map(row => stated(row, language))
-    expect (text, stated(above + text + below, language)) == (text, apart)
+    apart = [above, phrase.replace("_", " "), below].flat_map(row => on_one_line(row, language))
+    expect (text, on_one_line(above + text + below, language)) == (text, apart)
   }
 }
 
 fn expect_apart(rows: [Str], gap: Str, language: Language) {
   text = rows.join(gap)
-  expect (text, stated(text, language)) == (text, rows.flat_map(row => stated(row, language)))
+  expect (text, on_one_line(text, language))
+    == (text, rows.flat_map(row => on_one_line(row, language)))
 }
 
 test "a blank line ends any value" {

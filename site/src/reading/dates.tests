@@ -1,6 +1,6 @@
 import time
 import ../language { Language }
-import ./helpers { english, facts_in, french }
+import ./helpers { english, facts_in, french, stated }
 
 test "a date is read in each language's order" {
   for text in [
@@ -114,10 +114,6 @@ test "two linked dates share a year and have their weekdays checked, with a comm
   }
 }
 
-fn dates_stated(text: Str, language: Language) -> List<(Text, Value)> {
-  facts_in(text, language).map(fact => (fact.words, fact.value))
-}
-
 test "every day of the year is one whole date in the legal style of each language" {
   for days in 0..365 {
     date = in_2027(days)
@@ -129,12 +125,12 @@ test "every day of the year is one whole date in the legal style of each languag
     }
 
     words = "{date.day}{ending} day of {date.month.english}, 2027"
-    expect dates_stated("Dated this {words}.", :english) == [(words, :date(date))]
+    expect stated("Dated this {words}.", :english) == [(words, :date(date))]
 
     of = if date.month is :april | :august | :october { "d’" } else { "de " }
     for suffix in if date.day == 1 { ["er", "ᵉʳ", "ER"] } else { ["e", "ᵉ", "ème"] } {
       mots = "{date.day}{suffix} jour {of}{date.month.french} 2027"
-      expect dates_stated("Fait le {mots}.", :french) == [(mots, :date(date))]
+      expect stated("Fait le {mots}.", :french) == [(mots, :date(date))]
     }
   }
 }

@@ -1,6 +1,5 @@
 import ./helpers { english, facts_in, french, usual_names }
 import ./reader { read_facts }
-import ./reader { read_facts }
 
 test "every listed name is read as itself in both languages" {
   for name in official_names {

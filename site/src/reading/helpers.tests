@@ -23,3 +23,8 @@ pub fn french(text: Str) -> Text { readings(text, :french).join("; ") }
 pub fn values(text: Str, language: Language) -> List<Value> {
   facts_in(text, language).map(fact => fact.value)
 }
+
+// Each fact's words and value.
+pub fn stated(text: Str, language: Language) -> List<(Text, Value)> {
+  facts_in(text, language).map(fact => (fact.words, fact.value))
+}

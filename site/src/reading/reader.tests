@@ -1,5 +1,4 @@
-import ../fact { Value }
-import ./helpers { facts_in }
+import ./helpers { facts_in, stated }
 
 const pieces: List<Text> = [
   "1", "12", "30", "555", "2027", "0142", "$", "%", ".", ",", ":", "-", "/", "(", ")", "@", "\n",
@@ -44,10 +43,6 @@ const english_cells = "1|12|120|250|1500|1,250|2.5|$120|$ 45|US$40|US $40|$2 mil
 const french_cells = "1|12|120|250|1500|1 250|2,5|120 $|1 120 $|40 $ US|2 M$|75 cents|15 %|"
   + "vingt|cinq|deux cents|cent dollars|mille dollars|deux millions|cinq dollars|½|30 jours|9 h|"
   + "midi|506 555-0142|555-0142"
-
-fn stated(text: Str, language: Language) -> List<(Text, Value)> {
-  facts_in(text, language).map(fact => (fact.words, fact.value))
-}
 
 fn expect_own_facts(cells: [Str], gap: Str, language: Language) {
   expect stated(cells.join(gap), language) == cells.flat_map(cell => stated(cell, language))

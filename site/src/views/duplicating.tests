@@ -1,10 +1,9 @@
 // Starting a notice from an earlier one. desk.tests has the tabs that are behind.
 import test_tabs { BrowserTab, css, in_row, open_blank_tab, open_tab, wait }
-import ./helpers { fill, stage }
+import ./helpers { example_title, fill, reason_field, stage, stages }
 
 with test_tabs
 
-const example = "Spring weight restrictions on Route 134"
 const made = "Duplicated. This is the new draft."
 
 fn finalize(tab: BrowserTab) {
@@ -47,8 +46,6 @@ const last_years_halves: List<Text> = [
   "Put items out by May 3, 2027", "Sortez vos objets d’ici le 3 mai 2027",
 ]
 
-fn stages(tab: BrowserTab) -> List<Text> { tab.texts(css(".pair .stage")) }
-
 fn download(tab: BrowserTab) -> Text {
   tab.click("Preview")
   tab.click("Download")
@@ -65,7 +62,7 @@ test "a final notice's duplicate is a draft with its words, which is listed firs
     expect stages(tab) == ["Ready for review", "Empty", "Empty", "Empty", "Ready for review"]
     expect tab.is_disabled("Finalize both notices") and tab.count(css(".sign-off small")) == 0
     tab.click("All notices")
-    expect tab.texts(css(".titles button")) == ["Spring cleanup", "Spring cleanup", example]
+    expect tab.texts(css(".titles button")) == ["Spring cleanup", "Spring cleanup", example_title]
     expect tab.texts(css("td .badge")) == ["0 of 5 approved", "Final", "1 of 5 approved"]
     tab.click("Form")
     tab.reload()
@@ -106,14 +103,13 @@ test "the duplicate of a second version is issued on its own day, with no versio
 
 test "a reason stays with the original" {
   set_time_limit(120s)
-  why = "If the difference is intended, say why"
   tab = open_tab("/")
   tab.click("New notice")
   fill(tab, "Instructions", "Call 506-555-0101", "Composez le 506-555-0102")
-  tab.type(why, "Two lines")
+  tab.type(reason_field, "Two lines")
   tab.click("Approve Instructions")
   duplicate(tab)
-  expect stage(tab, "Instructions") == "Needs a reason" and tab.value(why) == ""
+  expect stage(tab, "Instructions") == "Needs a reason" and tab.value(reason_field) == ""
   open_row(tab, 2)
   expect stage(tab, "Instructions") == "Approved" and tab.is_visible("Accepted because: Two lines")
 }
@@ -133,7 +129,7 @@ test "an empty or half-written draft is duplicated as it is, with its tabs and l
   expect stages(tab) == ["French is missing", "Empty", "Empty", "French is missing", "Empty"]
   tab.click("All notices")
   expect tab.texts(css(".titles button"))
-    == ["Road notice", "Road notice", "Untitled notice", example]
+    == ["Road notice", "Road notice", "Untitled notice", example_title]
 }
 
 test "duplicates outlive their original, and change separately" {
@@ -152,7 +148,7 @@ test "duplicates outlive their original, and change separately" {
 
   tab.type("Title in English", "Fall cleanup")
   tab.click("All notices")
-  expect tab.texts(css(".titles button")) == ["Spring cleanup", "Fall cleanup", example]
+  expect tab.texts(css(".titles button")) == ["Spring cleanup", "Fall cleanup", example_title]
 }
 
 test "the keyboard duplicates in French too, and a second Enter changes no words" {
@@ -174,14 +170,15 @@ test "a tap duplicates on a phone" {
   tab.add_touch_screen()
   tab.resize(360, 740)
   tab.visit("/#notices")
-  expect not tab.bounding_box("Duplicate {example}").overlaps(tab.bounding_box("Delete {example}"))
-  tab.tap("Duplicate {example}")
+  expect not tab.bounding_box("Duplicate {example_title}")
+    .overlaps(tab.bounding_box("Delete {example_title}"))
+  tab.tap("Duplicate {example_title}")
   expect tab.is_visible(made) and tab.texts(css(".tally")) == ["0 of 5 approved"]
 }
 
 test "a double click makes one duplicate, and does nothing on its form" {
   tab = open_tab("/#notices")
-  tab.double_click("Duplicate {example}")
+  tab.double_click("Duplicate {example_title}")
   tab.click("All notices")
   expect tab.texts(css("td .badge")) == ["0 of 5 approved", "1 of 5 approved"]
 }

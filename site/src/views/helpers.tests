@@ -1,5 +1,8 @@
 import test_tabs { BrowserTab, css }
 
+pub const example_title = "Spring weight restrictions on Route 134"
+pub const reason_field = "If the difference is intended, say why"
+
 // Fills both halves of a pair, the English first.
 pub fn fill(tab: BrowserTab, section: Str, english: Str, french: Str) {
   tab.type("{section} in English", english)
@@ -8,6 +11,16 @@ pub fn fill(tab: BrowserTab, section: Str, english: Str, french: Str) {
 
 pub fn stage(tab: BrowserTab, section: Str) -> Text {
   tab.texts(css("section[aria-label='{section}'] .stage")).join("")
+}
+
+pub fn stages(tab: BrowserTab) -> List<Text> { tab.texts(css(".pair .stage")) }
+
+// This leaves the tab on Official names, whether or not the name is refused.
+pub fn enter_name(tab: BrowserTab, english: Str, french: Str) {
+  tab.click("Official names")
+  tab.type("English name", english)
+  tab.type("French name", french)
+  tab.click("Add name")
 }
 
 // Mends the example's mistakes, and approves all of it.

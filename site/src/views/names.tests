@@ -1,20 +1,13 @@
-import test_tabs { BrowserTab, becomes_true, css, open_tab, role }
-import ./helpers { approve_example, compare, fill, stage }
+import test_tabs { becomes_true, css, open_tab, role }
+import ./helpers { approve_example, compare, enter_name, fill, reason_field, stage }
 
 with test_tabs
-
-fn add(tab: BrowserTab, english: Str, french: Str) {
-  tab.type("English name", english)
-  tab.type("French name", french)
-  tab.click("Add name")
-}
 
 test "an added name is compared until it's removed, and each change needs a new approval" {
   tab = open_tab("/")
   fill(tab, "Affected places", "Main Street", "rue King")
   tab.click("Approve Affected places")
-  tab.click("Official names")
-  add(tab, " Main Street ", "rue Main")
+  enter_name(tab, " Main Street ", "rue Main")
   expect tab.texts(css("td span[lang]"))[..2] == ["Main Street", "rue Main"]
   expect tab.value("English name") == ""
 
@@ -37,11 +30,11 @@ test "a name that's incomplete, listed or self-contradictory is refused" {
     ("Falls", "GRAND-SAULT", "That name is already listed."),
     ("4 p.m.", "14 h", "The two names give different dates, times or amounts."),
   ] {
-    add(tab, english, french)
+    enter_name(tab, english, french)
     expect tab.texts(role(:alert)) == [message] and tab.value("English name") == english
   }
 
-  add(tab, "March 8 Square", "place du 8-Mars")
+  enter_name(tab, "March 8 Square", "place du 8-Mars")
   expect tab.is_visible("Remove March 8 Square")
 }
 
@@ -62,8 +55,7 @@ test "a name that's added to a final notice's words needs a reason once it's reo
   fill(tab, "Affected places", "Main Street", "rue King")
   tab.click("Approve Affected places")
   tab.click("Finalize both notices")
-  tab.click("Official names")
-  add(tab, "Main Street", "rue Main")
+  enter_name(tab, "Main Street", "rue Main")
   tab.click("Preview")
   expect tab.is_visible("Both notices are final")
 
@@ -78,7 +70,7 @@ test "a name that's added to a final notice's words needs a reason once it's reo
   expect tab.is_visible("4 of 5 approved")
 
   tab.click("Form")
-  tab.type("If the difference is intended, say why", "It was renamed")
+  tab.type(reason_field, "It was renamed")
   tab.click("Approve Affected places")
   tab.click("Finalize both notices")
   expect tab.is_visible("Both notices are final")
@@ -86,8 +78,8 @@ test "a name that's added to a final notice's words needs a reason once it's reo
 
 test "an added name can't make different dates or times match" {
   tab = open_tab("/#names")
-  add(tab, "Pier 2", "quai 2")
-  add(tab, "May", "Juin")
+  enter_name(tab, "Pier 2", "quai 2")
+  enter_name(tab, "May", "Juin")
   tab.click("Form")
   expect compare(tab, "Meet at the pier 2 p.m.", "Rendez-vous au quai 2 h") == "Facts differ"
   expect compare(tab, "until May 2027", "jusqu’en juin 2027") == "Facts differ"

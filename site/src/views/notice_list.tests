@@ -1,9 +1,7 @@
 import test_tabs { css, open_tab }
-import ./helpers { approve_example, fill }
+import ./helpers { approve_example, example_title, fill }
 
 with test_tabs
-
-const example = "Spring weight restrictions on Route 134"
 
 test "a new notice starts empty, and the list says what's left to do in each" {
   tab = open_tab("/")
@@ -15,13 +13,13 @@ test "a new notice starts empty, and the list says what's left to do in each" {
   tab.click("Leave out Deadlines")
   tab.type("Title in French", "Traversier fermé")
   tab.click("All notices")
-  expect tab.texts(css(".titles button")) == ["Ferry", example]
+  expect tab.texts(css(".titles button")) == ["Ferry", example_title]
   expect tab.texts(css("td .badge")) == ["2 of 5 approved", "1 of 5 approved"]
   expect tab.texts(css("td .stale")) == ["English: Title", "French: Instructions"]
 
-  tab.click(example)
+  tab.click(example_title)
   tab.reload()
-  expect tab.value("Title in English") == example
+  expect tab.value("Title in English") == example_title
 }
 
 test "a final notice is listed as final" {
@@ -35,20 +33,20 @@ test "a final notice is listed as final" {
 test "a tab stays on its notice when another starts one, and is told if that's deleted" {
   (tab, other) = (open_tab("/"), open_tab("/"))
   other.click("New notice")
-  expect tab.value("Title in English") == example
+  expect tab.value("Title in English") == example_title
 
   other.click("All notices")
-  other.click("Delete {example}")
+  other.click("Delete {example_title}")
   other.click("Cancel")
-  expect tab.value("Title in English") == example
-  other.click("Delete {example}")
+  expect tab.value("Title in English") == example_title
+  other.click("Delete {example_title}")
   other.click("Delete")
   expect tab.has_text(css("main"), "No notice is open.")
 }
 
 test "every screen has something to say when there are no notices" {
   tab = open_tab("/#notices")
-  tab.click("Delete {example}")
+  tab.click("Delete {example_title}")
   tab.click("Delete")
   expect tab.is_visible("There are no notices yet.")
   for screen in ["Preview", "Form"] {

@@ -1,13 +1,13 @@
 import test_tabs { css, open_tab }
-import ./helpers { approve_example, compare, fill, stage }
+import ./helpers { approve_example, compare, fill, reason_field, stage, stages }
 
 with test_tabs
 
 test "each pair of the example says what it needs" {
   tab = open_tab("/")
-  expect tab.texts(css(".pair .stage"))
+  expect stages(tab)
     == ["Approved", "Ready for review", "Facts differ", "Facts differ", "French is stale"]
-  expect tab.texts(css("aside .stage")) == tab.texts(css(".pair .stage"))
+  expect tab.texts(css("aside .stage")) == stages(tab)
   expect not tab.is_disabled("Approve Affected places")
   expect tab.is_disabled("Approve Fees") and tab.is_disabled("Approve Instructions")
 }
@@ -42,9 +42,9 @@ test "contacts that differ are approved only with a reason, which goes at the ne
   tab = open_tab("/")
   tab.type("Reviewer’s name", " Anne ")
   tab.click("The French is still right")
-  tab.type("If the difference is intended, say why", "  ")
+  tab.type(reason_field, "  ")
   expect stage(tab, "Instructions") == "Needs a reason" and tab.is_disabled("Approve Instructions")
-  tab.type("If the difference is intended, say why", "Two inboxes")
+  tab.type(reason_field, "Two inboxes")
   tab.click("Approve Instructions")
   expect stage(tab, "Instructions") == "Approved"
     and tab.is_visible("Accepted because: Two inboxes")
@@ -114,15 +114,13 @@ test "a half that has nothing to see is missing" {
   expect stage(tab, "Title") == "French is missing" and tab.is_disabled("Approve Title")
 }
 
-const why = "If the difference is intended, say why"
-
 test "a reason that's being typed is still there after a look at the official names" {
   tab = open_tab("/")
   fill(tab, "Affected places", "Moncton", "Dieppe")
-  tab.type(why, "Each has its own office")
+  tab.type(reason_field, "Each has its own office")
   tab.click("Official names")
   tab.click("Form")
-  expect tab.value(why) == "Each has its own office"
+  expect tab.value(reason_field) == "Each has its own office"
 }
 
 test "a reason stays with its own pair until it's used, whatever happens meanwhile" {
@@ -130,14 +128,14 @@ test "a reason stays with its own pair until it's used, whatever happens meanwhi
   for detour in ["Preview", "All notices", "reload", "stale", "another notice"] {
     tab = open_tab("/", browser: detour)
     fill(tab, "Affected places", "Moncton", "Dieppe")
-    tab.type(why, "Two offices")
+    tab.type(reason_field, "Two offices")
     match detour {
       "reload" => tab.reload()
       "stale" => fill(tab, "Affected places", "In Moncton", "À Dieppe")
       "another notice" => {
         tab.click("New notice")
         fill(tab, "Affected places", "Moncton", "Dieppe")
-        expect tab.value(why) == ""
+        expect tab.value(reason_field) == ""
         tab.click("All notices")
         tab.click("Spring weight restrictions on Route 134")
       }
@@ -145,11 +143,11 @@ test "a reason stays with its own pair until it's used, whatever happens meanwhi
     }
 
     tab.click("Form")
-    expect (detour, tab.value(why)) == (detour, "Two offices")
+    expect (detour, tab.value(reason_field)) == (detour, "Two offices")
     tab.click("Approve Affected places")
     expect tab.is_visible("Accepted because: Two offices")
     fill(tab, "Affected places", "Sussex", "Shediac")
-    expect tab.value(why) == ""
+    expect tab.value(reason_field) == ""
   }
 }
 
@@ -158,7 +156,7 @@ test "values that have changed places still match, and need a reason" {
   expect compare(tab, "Adults $9, children $5", "Adultes 5 $, enfants 9 $") == "Needs a reason"
   expect tab.texts(css(".matches li")) == ["$9 = 9 $", "$5 = 5 $"]
   expect tab.is_disabled("Approve Fees")
-  tab.type(why, "The French is about other tickets")
+  tab.type(reason_field, "The French is about other tickets")
   tab.click("Approve Fees")
   tab.reload()
   expect stage(tab, "Fees") == "Approved"
@@ -179,7 +177,7 @@ test "911 and 811 need a reason to change places, as other phone numbers do" {
   expect compare(tab, english, "Composez le 811 en cas d’urgence, ou le 911 pour des conseils")
     == "Needs a reason"
   expect tab.has_text(css(".caution"), "Phone number: the same values come in a different order.")
-  tab.type(why, "The French starts with advice")
+  tab.type(reason_field, "The French starts with advice")
   tab.click("Approve Fees")
   expect stage(tab, "Fees") == "Approved"
 

@@ -1,5 +1,5 @@
 import test_tabs { BrowserTab, css, open_tab }
-import ./helpers { approve_example, fill, stage }
+import ./helpers { approve_example, enter_name, fill, stage }
 
 with test_tabs
 
@@ -150,13 +150,6 @@ fn finalize_with_halls(tab: BrowserTab, sections: [Str]) {
   tab.click("Finalize both notices")
 }
 
-fn add_maple_hall(tab: BrowserTab) {
-  tab.click("Official names")
-  tab.type("English name", "Maple Hall")
-  tab.type("French name", "salle des Érables")
-  tab.click("Add name")
-}
-
 // What the preview says has lapsed, and then what the list of notices does.
 fn warnings(tab: BrowserTab) -> List<Text> {
   ["Preview", "All notices"].flat_map(screen => {
@@ -184,7 +177,7 @@ test "a final notice that's found to differ says so, but not in what's handed ov
   before = handed_over(tab)
   expect warnings(tab) == []
 
-  add_maple_hall(tab)
+  enter_name(tab, "Maple Hall", "salle des Érables")
   expect warnings(tab) == List.filled(2, Text("Pairs that no longer stand approved: Instructions"))
   expect tab.texts(css("td .badge"))[0] == "Final"
   expect handed_over(tab) == before and printed_extras(tab) == ""
@@ -199,7 +192,7 @@ test "the warning names just the pairs that have lapsed, in either language, unt
   tab = open_tab("/")
   finalize_with_halls(tab, ["Title", "Fees"])
   finalize_with_halls(tab, ["Affected places", "Deadlines", "Instructions"])
-  add_maple_hall(tab)
+  enter_name(tab, "Maple Hall", "salle des Érables")
   (first, second) = ("Title and Fees", "Affected places, Deadlines, and Instructions")
   expect warnings(tab)
     == [second, second, first].map(names => "Pairs that no longer stand approved: {names}")

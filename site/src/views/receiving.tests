@@ -1,6 +1,6 @@
-// The ticket's cases, among browsers that share nothing.
+// Working copies are sent, looked over and accepted, among browsers that share nothing.
 import test_tabs { BrowserTab, css, open_tab, role, wait }
-import ./helpers { fill, stage }
+import ./helpers { enter_name, fill, reason_field, stage, stages }
 
 with test_tabs
 
@@ -41,8 +41,6 @@ fn refusal(tab: BrowserTab, file: [u8]) -> Text {
 
 const nothing_new = "This file has nothing new, so nothing was changed."
 
-fn stages(tab: BrowserTab) -> List<Text> { tab.texts(css(".pair .stage")) }
-
 fn halves(tab: BrowserTab, section: Str) -> (Text, Text) {
   (tab.value("{section} in English"), tab.value("{section} in French"))
 }
@@ -75,14 +73,6 @@ fn translated() -> (BrowserTab, BrowserTab) {
   send(a, b)
   translate(b)
   (a, b)
-}
-
-fn add_name(tab: BrowserTab, english: Str, french: Str) {
-  tab.click("Official names")
-  tab.type("English name", english)
-  tab.type("French name", french)
-  tab.click("Add name")
-  tab.click("Form")
 }
 
 test "a draft goes to a translator and comes back approved, directly or by a third browser" {
@@ -177,8 +167,9 @@ test "older files have nothing new, and a withdrawal and a revision travel on" {
 test "the names that a draft mentions go with it, and one that's refused is skipped" {
   set_time_limit(120s)
   (a, b, c) = (browser("A"), browser("B"), browser("C"))
-  add_name(a, "Maple Hall", "salle des Érables")
-  add_name(a, "Birch Arena", "aréna des Bouleaux")
+  enter_name(a, "Maple Hall", "salle des Érables")
+  enter_name(a, "Birch Arena", "aréna des Bouleaux")
+  a.click("Form")
   a.click("New notice")
   fill(a, "Instructions", "Meet at Maple Hall", "Rendez-vous à la salle des Érables")
   a.click("Approve Instructions")
@@ -195,7 +186,7 @@ test "the names that a draft mentions go with it, and one that's refused is skip
   b.click("Official names")
   expect b.is_visible("Remove Maple Hall") and not b.is_visible("Remove Birch Arena")
 
-  add_name(c, "Maple Hall", "salle des Pins")
+  enter_name(c, "Maple Hall", "salle des Pins")
   open(c, save(a))
   expect c.texts(css("dialog .names li"))
     == ["Maple Hall / salle des Érables Skipped That name is already listed."]
@@ -326,7 +317,7 @@ test "a reason for an order travels in a working copy, but not into a duplicate"
   (a, b) = (browser("A"), browser("B"))
   a.click("New notice")
   fill(a, "Instructions", "Call 911, then 811", "Avant le 811, composez le 911")
-  a.type("If the difference is intended, say why", "Same meaning")
+  a.type(reason_field, "Same meaning")
   a.click("Approve Instructions")
   send(a, b)
   expect stage(b, "Instructions") == "Approved" and b.is_visible("Accepted because: Same meaning")
