@@ -1,5 +1,5 @@
 // Checks the two halves of a pair against each other.
-import ./fact { Fact, Kind, Value }
+import ./fact { Fact, Value, must_match }
 import ./language { Both, Language }
 import ./matching { Finding, match_facts, mentions }
 import ./reading/directory { Directory }
@@ -209,9 +209,6 @@ fn is_spare(fact: Fact, facts: [Fact], others: [Fact]) -> Bool {
 fn count_in(facts: [Fact], unit: Unit) -> Int {
   facts.count(fact => fact.value is :quantity(quantity) and quantity.unit == unit)
 }
-
-// Other facts can have a good reason to differ, as when each language has its own phone line.
-pub fn must_match(kind: Kind) -> Bool { kind is :date | :time | :amount | :percentage }
 
 // Whether this is a difference that no reviewer may accept.
 pub fn is_conflict(finding: Finding) -> Bool {

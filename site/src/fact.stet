@@ -25,6 +25,10 @@ pub type Kind =
   | reference
   | name
 
+// Nobody may approve a difference of these kinds. Other facts can have a good reason to differ, as
+// when each language has its own phone line.
+pub fn must_match(kind: Kind) -> Bool { kind is :date | :time | :amount | :percentage }
+
 // Why some words that look like a fact can't be given a value.
 pub type Doubt =
   | bad_numeral

@@ -1,7 +1,7 @@
 // Values that match may be in another order for the sake of style, or because the fees for adults
 // and children have changed places. Only a reviewer can tell which.
-import ./check { is_conflict, must_match }
-import ./fact { Fact, Kind, Quantity, Value }
+import ./check { is_conflict }
+import ./fact { Fact, Kind, Quantity, Value, must_match }
 import ./language { Both, Language }
 import ./matching { Finding }
 

@@ -4,7 +4,7 @@ import messages
 import ./cabinet { NameRefusal }
 import ./fact { Kind }
 import ./language { Language }
-import ./notice { Section }
+import ./notice { Notice, Section }
 
 pub table Say                               | text: Literal? {
   page_name                                 | `Bilingual Public Notice Form`
@@ -150,4 +150,12 @@ pub fn section_name(section: Section) -> Text {
     :fees => :fees
     :instructions => :instructions
   })
+}
+
+// What a file or a message calls a notice. A draft that's on its way to a translator may have a
+// title in only the other language. All notices doesn't use this, since it shows both titles.
+pub fn title_of(notice: Notice) -> Text {
+  title = notice.pair(:title)
+  language = [page_language(), page_language().other()].first_where(it => title.is_written(it))
+  title.texts.get(language else return say(:untitled))
 }

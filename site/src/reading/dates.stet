@@ -5,7 +5,6 @@ import ../fact { Value }
 import ./date_parts { read_day, read_full_month, read_month, read_year, stands_alone }
 import ./found { Found }
 import ./passage { Passage, Place }
-import ./quantities { read_quantity }
 import ./ranges { is_labelled }
 import ./weekdays { follows_weekday, read_weekday }
 
@@ -13,7 +12,7 @@ import ./weekdays { follows_weekday, read_weekday }
 // It starts at `from` with its weekday, if it has one, and the rest starts at `date_from`.
 // A weekday that `is_listed` with others has their words between it and its day. One that `repeats`
 // is about a whole range, and not about this day.
-data Mention {
+pub data Mention {
   weekday: Weekday?,
   is_listed: Bool = false,
   repeats: Bool = false,
@@ -73,51 +72,8 @@ pub fn read_dates(passage: Passage, at: Size) -> List<Found> {
   all_found.sorted_by(found => found.from)
 }
 
-// Whether the line break here could be inside a date. A year ends one, a dash starts an item of a
-// list, and a number that's part of another value is no day or year, as in "$10-20", "16 h 30" and
-// "2026-27".
-pub fn may_break_date(passage: Passage, at: Size) -> Bool {
-  proved require passage.holds(at, at + 1)
-
-  ends_value = passage.has(at - 1, :digits)
-    and (read_quantity(passage, at - 1)?.value.kind() == :amount
-      or passage.follows(at - 1, "h|heure|heures"))
-  starts_value = read_in_digits(passage, at + 1) is not none
-    or (passage.number(at + 1, 4, 4) is not none
-      and passage.is_joint(at + 2, "-")
-      and passage.number(at + 3, 2, 4) is not none)
-  passage.number(at - 1, 4, 4) is none
-    and passage.plain(at + 1) != "-"
-    and not (ends_value or starts_value)
-}
-
-// The bytes that each date with a day, a month and a year runs over, or each list that shares them.
-pub fn full_dates(passage: Passage) -> List<(Size, Size)> {
-  var spans = List<(Size, Size)>(), at = 0
-  while at < passage.size() {
-    invariant 0 <= at <= passage.size()
-    decreases passage.size() - at
-
-    mentions = read_mentions(passage, at)
-    dated = mentions.filter(mention => mention.year is not none)
-    (some(first), some(last)) = (dated.first(), dated.last()) else {
-      // The 6 of "March 6" may yet be the day of "6 April 2027".
-      at = (mentions.last()?.date_from else at) + 1
-      continue
-    }
-
-    // A weekday that doesn't fit may end a row of its own, unless a comma follows it.
-    has_weekday = first.weekday == first.date().weekday() or passage.follows(first.date_from, ",")
-    from = if has_weekday { first.from } else { first.date_from }
-    spans.push((passage.span(from, first.to).0, passage.span(last.from, last.to).1))
-    at = last.to
-  }
-
-  spans
-}
-
 // Reads linked days, as far as one that has a year. A plural weekday's list goes on past that.
-fn read_mentions(passage: Passage, at: Size) -> List<Mention> {
+pub fn read_mentions(passage: Passage, at: Size) -> List<Mention> {
   claim are_days(result, passage, at)
 
   var mentions = read_weekday_list(passage, at) else read_one_month(passage, at, is_linked: false)
@@ -415,7 +371,7 @@ fn range_end(passage: Passage, first: Mention, next: Mention?) -> Date? {
   (try read_mentions(passage, passage.skip(at, "the")).first()).date()
 }
 
-fn Mention.date(self) -> Date {
+pub fn Mention.date(self) -> Date {
   proved require @month is not none
 
   Date { year: @year, month: @month else never, day: @day }
@@ -451,7 +407,7 @@ fn checked(date: Date, weekday: Weekday? = none) -> Value {
 }
 
 // Reads 2027-03-04. Canadians write 03/04/2027 in both orders, so no date of that shape is trusted.
-fn read_in_digits(passage: Passage, at: Size) -> Found? {
+pub fn read_in_digits(passage: Passage, at: Size) -> Found? {
   claim if result is some(found) { found.starts_at(passage, at) }
 
   mark = passage.plain(at + 1)

@@ -1,9 +1,8 @@
 // Wording that only looks like a date, a time or an amount. When the reader learns a new way to
 // write one, add it to `genuine`, and add what it could be confused with to `lookalikes`.
 import unicode
-import ../check { must_match }
 import ../clock { Time }
-import ../fact { Value }
+import ../fact { Value, must_match }
 import ../language { Both, Language }
 import ./directory { Directory }
 import ./helpers { english, facts_in, french }

@@ -21,9 +21,10 @@ fn read_thousands(passage: Passage, at: Place) -> Spelled? {
 
   first = read_hundreds(passage, at)
   if first is some(spelled) and passage.is_apart(spelled.end) { return first }
-  end = passage.after(skip_hyphen(passage, first?.end else at), "thousand|mille") else return first
+  end = passage.after(skip_dash_after_word(passage, first?.end else at), "thousand|mille")
+    else return first
   thousands = Spelled { number: (first?.number else 1) * 1000, end }
-  add_rest(passage, thousands, read_hundreds(passage, after_link(passage, end)))
+  add_rest(passage, thousands, read_hundreds(passage, skip_and(passage, end)))
 }
 
 fn read_hundreds(passage: Passage, at: Place) -> Spelled? {
@@ -33,7 +34,8 @@ fn read_hundreds(passage: Passage, at: Place) -> Spelled? {
   if first is some(spelled) and passage.is_apart(spelled.end) { return first }
 
   // "Deux cents" is two hundred, but "un cent" and "quinze cents" are money, unless they count it.
-  counts_money = passage.starts(skip_hyphen(passage, first?.end else at) + 1, "dollars|euros|$|€")
+  counts_money =
+    passage.starts(skip_dash_after_word(passage, first?.end else at) + 1, "dollars|euros|$|€")
   word = match (passage.language, first?.number) {
     (:english, _) => "hundred"
     (:french, none) => "cent"
@@ -42,9 +44,9 @@ fn read_hundreds(passage: Passage, at: Place) -> Spelled? {
     else => return first
   }
 
-  end = passage.after(skip_hyphen(passage, first?.end else at), word) else return first
+  end = passage.after(skip_dash_after_word(passage, first?.end else at), word) else return first
   hundreds = Spelled { number: (first?.number else 1) * 100, end }
-  add_rest(passage, hundreds, read_tens(passage, after_link(passage, end)))
+  add_rest(passage, hundreds, read_tens(passage, skip_and(passage, end)))
 }
 
 fn read_tens(passage: Passage, at: Place) -> Spelled? {
@@ -55,10 +57,10 @@ fn read_tens(passage: Passage, at: Place) -> Spelled? {
 
   // French counts on to nineteen after sixty and eighty.
   is_long = passage.language == :french and first.number is 60 | 80
-  next = skip_hyphen(passage, first.end)
+  next = skip_dash_after_word(passage, first.end)
   has_et = passage.starts(next, "et un|et une|et onze|et-un|et-une|et-onze")
-  rest =
-    read_word(passage, if has_et { skip_hyphen(passage, next + 1) } else { next }) else return first
+  rest = read_word(passage, if has_et { skip_dash_after_word(passage, next + 1) } else { next })
+    else return first
   if rest.number >= (if is_long { 20 } else { 10 }) { return first }
   Spelled { number: first.number + rest.number, end: rest.end }
 }
@@ -80,12 +82,15 @@ fn is_own_number(passage: Passage, scale_end: Place, rest: Spelled) -> Bool {
     or passage.plain(passage.skip_hyphen(rest.end)) == passage.plain(scale_end - 1)
 }
 
-fn skip_hyphen(passage: Passage, at: Place) -> Int {
+// Steps over the dash in "twenty-five". Unlike `Passage.skip_hyphen`, this asks for a word before
+// the dash and not after it, and takes a long dash too.
+fn skip_dash_after_word(passage: Passage, at: Place) -> Int {
   if passage.is_joint(at, "-") and passage.has(at - 1, :word) { at + 1 } else { at }
 }
 
-fn after_link(passage: Passage, at: Place) -> Int {
-  skip_hyphen(passage, passage.after_compound(at, "and") else at)
+// Steps over any "and" or dash between two parts of a number, as in "one-hundred-and-five".
+fn skip_and(passage: Passage, at: Place) -> Int {
+  skip_dash_after_word(passage, passage.after_compound(at, "and") else at)
 }
 
 // Most words aren't numbers, and this rules them out quickly.

@@ -1,6 +1,5 @@
 // Finds the facts in a text.
-import ../check { must_match }
-import ../fact { Fact, Quantity }
+import ../fact { Fact, Quantity, must_match }
 import ../language { Language }
 import ./ages { note_ages }
 import ./breaks { unwrapped }

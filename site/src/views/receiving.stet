@@ -9,11 +9,10 @@ import ../merge { Choices }
 import ../notice { Section }
 import ../opening { Changes, Lapse, NewName }
 import ../reading/directory { Directory }
-import ../words { say, section_name }
+import ../words { say, section_name, title_of }
 import ../working_copy { WorkingCopy, max_file_size }
 import ./pair_change { PairChange }
 import ./screens { go_to }
-import ./sending { title_of }
 
 type Opened = too_large | unreadable | readable(WorkingCopy)
 

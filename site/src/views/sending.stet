@@ -2,9 +2,8 @@
 import icons { Icon }
 import widgets/toasts
 import ../desk
-import ../words { page_language, say }
+import ../words { say, title_of }
 import ../working_copy { file_name, max_file_size }
-import ../notice { Notice }
 
 pub view SaveCopyButton(id: Int) {
   <button class="outlined" on.click={save_copy(id)}>
@@ -17,11 +16,4 @@ fn save_copy(id: Int) {
   text = file.as_text()
   Files.download(Files.from_bytes(file_name(title_of(file.notice)), "application/json", text))
   if text.size > max_file_size { toasts.show(say(:too_large), kind: :error) }
-}
-
-// A draft that's on its way to a translator may have a title in only the other language.
-pub fn title_of(notice: Notice) -> Text {
-  title = notice.pair(:title)
-  language = [page_language(), page_language().other()].first_where(it => title.is_written(it))
-  title.texts.get(language else return say(:untitled))
 }
