@@ -5,8 +5,9 @@ import ./check { check, is_conflict }
 import ./example { example_notice }
 import ./history { Stamp }
 import ./language { Both, Language }
-import ./notice { Notice, Section }
+import ./notice { Notice }
 import ./reading/directory { Directory }
+import ./section { Section }
 import ./working_copy { WorkingCopy }
 
 // `names` are the official names that editors have added.

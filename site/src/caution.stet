@@ -4,10 +4,10 @@ import ./fact { Kind }
 import ./language { Both, Language }
 import ./marking { pieces }
 import ./matching { Finding }
-import ./notice { Section }
 import ./order { reorderings }
 import ./reading/passage { Passage }
 import ./reading/weekdays { read_weekday }
+import ./section { Section }
 
 pub type Caution = reordered(Kind) | same_words | unlisted(names: List<Text>)
 

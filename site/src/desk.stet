@@ -7,10 +7,11 @@ import ./cabinet { Cabinet, NameRefusal }
 import ./correction { Correction }
 import ./language { Both, Language }
 import ./merge { Choices }
-import ./notice { Notice, Section }
+import ./notice { Notice }
 import ./opening { Changes, Outlook }
 import ./pair { Approval, as_kept }
 import ./reading/directory { Directory }
+import ./section { Section }
 import ./working_copy { WorkingCopy }
 
 var opened_at = Clock.now()

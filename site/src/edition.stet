@@ -3,8 +3,9 @@ import markup
 import time
 import ./calendar { Date, Month }
 import ./language { Both, Language }
-import ./notice { Notice, Section }
+import ./notice { Notice }
 import ./pair { is_blank }
+import ./section { Section }
 
 pub data Part { heading: Text, body: Text }
 pub data Document { language: Language, title: Text, parts: List<Part> }

@@ -1,7 +1,8 @@
 // The notice that a first visit opens on. It's made up, and has some mistakes to find.
-import ./notice { Notice, Section }
+import ./notice { Notice }
 import ./pair { Approval }
 import ./reading/directory { Directory }
+import ./section { Section }
 
 const title = "Spring weight restrictions on Route 134"
 const instructions = "Call 506-555-0142 or write to permits@example.ca. Allow ten business days."

@@ -5,8 +5,8 @@
 import json { Json }
 import uuid { Uuid }
 import ./language { Both, Language }
-import ./notice { Section }
 import ./pair { Pair }
+import ./section { Section }
 
 pub type Stamp = Uuid
 

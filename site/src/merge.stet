@@ -1,8 +1,8 @@
 // Makes one pair out of two copies of it: this browser's, and a file's.
 import ./history { Stamp, Standing, Trail }
 import ./language { Both, Language }
-import ./notice { Section }
 import ./pair { Pair, is_blank }
+import ./section { Section }
 
 pub type Side = here | file
 

@@ -8,18 +8,7 @@ import ./merge { Choices, Meeting, Version }
 import ./order { reorderings }
 import ./pair { Approval, Pair }
 import ./reading/directory { Directory }
-
-pub table Section | english: Str      | french: Str       | is_required: Bool {
-  title           | "Title"           | "Titre"           | true
-  places          | "Affected places" | "Lieux touchés"   | false
-  deadlines       | "Deadlines"       | "Dates limites"   | false
-  fees            | "Fees"            | "Droits"          | false
-  instructions    | "Instructions"    | "Marche à suivre" | true
-}
-
-pub fn Section.heading(self, language: Language) -> Str {
-  if language == :english { @english } else { @french }
-}
+import ./section { Section }
 
 // There's one `finalized_at` for the two languages, so neither can be final alone. `edition` counts
 // the times that the notice has been finalized. It has no `history` until a working copy is saved.

@@ -1,10 +1,11 @@
 // Steps that the tests of pairs, notices and working copies share. It has no tests of its own.
 import uuid
 import ./history { Stamp }
-import ./notice { Notice, Section }
+import ./notice { Notice }
 import ./pair { Approval, Pair }
 import ./reading/directory { Directory }
 import ./reading/helpers { usual_names }
+import ./section { Section }
 
 pub fn new_stamp() -> Stamp { uuid.v4(Random.bytes(16)) }
 

@@ -2,7 +2,8 @@
 import ./cabinet { Cabinet, NameRefusal }
 import ./language { Both, Language }
 import ./merge { Choices, Clash }
-import ./notice { Notice, Section }
+import ./notice { Notice }
+import ./section { Section }
 import ./working_copy { WorkingCopy }
 
 // A name that this browser lacks. It's added unless there's a refusal.

@@ -4,7 +4,8 @@ import messages
 import ./cabinet { NameRefusal }
 import ./fact { Kind }
 import ./language { Language }
-import ./notice { Notice, Section }
+import ./notice { Notice }
+import ./section { Section }
 
 pub table Say                               | text: Literal? {
   page_name                                 | `Bilingual Public Notice Form`

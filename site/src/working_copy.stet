@@ -6,8 +6,9 @@ import ./check { check }
 import ./fact { Value }
 import ./history { History }
 import ./language { Both, Language }
-import ./notice { Notice, Section }
+import ./notice { Notice }
 import ./reading/directory { Directory }
+import ./section { Section }
 
 pub const max_file_size = 5_000_000
 

@@ -1,8 +1,9 @@
 // The screen where a notice is written and reviewed.
 import ../desk
 import ../example { is_example }
-import ../notice { Notice, Section }
+import ../notice { Notice }
 import ../pair { Pair }
+import ../section { Section }
 import ../words { say, section_name }
 import ./notice_list { NewNoticeButton }
 import ./pair_card { PairCard }

@@ -7,7 +7,8 @@ import widgets/dialog
 import widgets/toasts
 import ../desk
 import ../language { Language }
-import ../notice { Notice, Section }
+import ../notice { Notice }
+import ../section { Section }
 import ../words { page_language, say, section_name }
 import ./receiving { OpenCopyButton }
 import ./release { lapse_warning }

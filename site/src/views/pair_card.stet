@@ -3,7 +3,8 @@ import ../caution { cautions }
 import ../check { check }
 import ../desk
 import ../language { Language }
-import ../notice { Notice, Section }
+import ../notice { Notice }
+import ../section { Section }
 import ../words { say, section_name }
 import ./caution_list { CautionList }
 import ./findings { Findings }

@@ -5,9 +5,9 @@ import extra/prose_diff
 import ../desk
 import ../language { Language }
 import ../merge { Choices, Clash, Side }
-import ../notice { Section }
 import ../pair { Pair, is_blank }
 import ../reading/directory { Directory }
+import ../section { Section }
 import ../words { say, section_name }
 import ./sign_off { signature }
 import ./stage_badge { StageBadge }

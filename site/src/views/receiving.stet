@@ -6,9 +6,9 @@ import widgets/dialog
 import widgets/toasts
 import ../desk
 import ../merge { Choices }
-import ../notice { Section }
 import ../opening { Changes, Lapse, NewName }
 import ../reading/directory { Directory }
+import ../section { Section }
 import ../words { say, section_name, title_of }
 import ../working_copy { WorkingCopy, max_file_size }
 import ./pair_change { PairChange }

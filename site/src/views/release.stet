@@ -3,7 +3,8 @@ import icons { Icon }
 import locale
 import widgets/dialog
 import ../desk
-import ../notice { Notice, Section }
+import ../notice { Notice }
+import ../section { Section }
 import ../words { say, section_name }
 import ./screens { go_to }
 

@@ -2,8 +2,9 @@
 import locale
 import storage
 import ../desk
-import ../notice { Notice, Section }
+import ../notice { Notice }
 import ../pair { Approval, Stage, is_blank }
+import ../section { Section }
 import ../words { say, section_name }
 
 pub view SignOff(notice: Notice, section: Section, stage: Stage) {
