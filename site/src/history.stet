@@ -11,7 +11,13 @@ import ./section { Section }
 pub type Stamp = Uuid
 
 // What was last done about a pair's two halves. `fresh` and `stale` come of writing them.
-pub type Standing = fresh | stale(Language) | confirmed | approved | withdrawn
+// Two halves are `vouched` for if they have no approval, but somebody has said that they're in step
+// and nobody has taken that back. Either a stale one was confirmed as still right, or they had an
+// approval that only a file's names withdrew.
+pub type Standing = fresh | stale(Language) | vouched | approved | withdrawn
+
+// This is the name that it has in saved notices and working copies.
+pub Standing is Json { vouched as "confirmed" }
 
 // From this save on, one half alone was empty or stale, or neither was. `depth` counts the
 // milestones that its copy had, with itself, so it's deeper than any that came before it.
@@ -62,7 +68,7 @@ pub fn Trail.follow(edit self, pair: Pair) {
     (some(language), _) => :stale(language)
     _ if pair.texts != @texts => :fresh
     (none, :approved | :withdrawn) => :withdrawn
-    (none, :confirmed) => :confirmed
+    (none, :vouched) => :vouched
     (none, :fresh | :stale(_)) => :fresh
   }
 
@@ -76,6 +82,13 @@ pub fn Trail.follow(edit self, pair: Pair) {
 pub fn Trail.forget_review(edit self) {
   @review.clear()
   @set_aside.clear()
+}
+
+// An act of review is a new one, even if the pair looks as it did at the last save.
+fn Trail.note_act(edit self, pair: Pair, standing: Standing) {
+  @follow(pair)
+  @forget_review()
+  @standing = standing
 }
 
 fn Trail.save(edit self, pair: Pair, stamp: Stamp) {
@@ -119,12 +132,18 @@ pub fn History.save(edit self, pairs: [Pair], stamp: Stamp) {
   for at, pair in pairs { @trails[at].save(pair, stamp) }
 }
 
-// An approval or a confirmation is a new one, even if the pair looks as it did at the last save.
-pub fn History.note_review(edit self, section: Section, pair: Pair) {
-  edit trail = @trails[Int(section)]
-  trail.follow(pair)
-  trail.forget_review()
-  if pair.approval is none { trail.standing = :confirmed }
+pub fn History.note_approval(edit self, section: Section, pair: Pair) {
+  @trails[Int(section)].note_act(pair, :approved)
+}
+
+pub fn History.note_confirmation(edit self, section: Section, pair: Pair) {
+  @trails[Int(section)].note_act(pair, :vouched)
+}
+
+// The pair's approval has been withdrawn by a file's names, and by nobody's choice. Left to itself,
+// the trail would say `withdrawn`, which in a merge outweighs any new approval in that file.
+pub fn History.excuse_withdrawal(edit self, section: Section, pair: Pair) {
+  @trails[Int(section)].note_act(pair, :vouched)
 }
 
 // Takes in another copy's saves, along with the trails that were merged from the two.

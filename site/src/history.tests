@@ -1,3 +1,4 @@
+import json
 import ./notice { Notice }
 import ./notice_helpers { approve_as, new_stamp, write_both }
 import ./reading/helpers { usual_names }
@@ -41,7 +42,22 @@ test "what was last done about two halves is known, even if it leaves them as th
   notice.write(:title, :english, "Now open", usual_names)
   expect title_trail(notice).standing == :stale(:french)
   notice.confirm(:title)
-  expect title_trail(notice).standing == :confirmed
+  expect title_trail(notice).standing == :vouched
+}
+
+test "an excused withdrawal leaves the halves vouched for, which is saved under its first name" {
+  var notice = Notice(1)
+  write_both(edit notice, :title, "Open", "Ouvert")
+  approve_as(edit notice, :title, "Anne")
+  _ = save(edit notice)
+  earlier = copy notice
+  notice.withdraw(:title)
+  expect title_trail(notice).standing == :withdrawn
+  notice.excuse_withdrawals(earlier)
+  expect title_trail(notice).standing == :vouched and notice.pair(:title).approval is none
+
+  saved = json.encode(notice)
+  expect saved.contains(`"standing":"confirmed"`) and json.try_decode<Notice>(saved) == notice
 }
 
 test "a save has a milestone when the half that's behind has changed" {

@@ -158,11 +158,12 @@ fn Meeting.leader(self, texts: Both) -> Side? {
   }
 }
 
-// If both copies have acted on the same two halves, the weightier act counts.
+// If both copies have acted on the same two halves, the weightier act counts. An approval that only
+// a file's names withdrew is `vouched` and not `withdrawn`, so it gives way to a new one.
 table weight(standing: Standing) -> Int {
   :fresh     => 0
   :stale(_)  => 1
-  :confirmed => 2
+  :vouched   => 2
   :approved  => 3
   :withdrawn => 4
 }

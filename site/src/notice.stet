@@ -141,7 +141,7 @@ pub fn Notice.confirm(edit self, section: Section) {
   was_stale = @pair(section).stale_half() is not none
   @pairs[Int(section)].confirm()
   if was_stale and edit @history is some(history) {
-    history.note_review(section, @pairs[Int(section)])
+    history.note_confirmation(section, @pairs[Int(section)])
   }
 }
 
@@ -165,7 +165,7 @@ pub fn Notice.approve(
   }
 
   if not @pairs[Int(section)].approve(approval, directory) { return false }
-  if edit @history is some(history) { history.note_review(section, @pairs[Int(section)]) }
+  if edit @history is some(history) { history.note_approval(section, @pairs[Int(section)]) }
   true
 }
 
@@ -332,7 +332,7 @@ pub fn Notice.excuse_withdrawals(edit self, earlier: Notice) {
 
   if @is_final() { return }
   for section in @withdrawn_since(earlier) {
-    if edit @history is some(history) { history.note_review(section, @pairs[Int(section)]) }
+    if edit @history is some(history) { history.excuse_withdrawal(section, @pairs[Int(section)]) }
   }
 }
 
