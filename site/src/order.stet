@@ -15,6 +15,10 @@ pub fn reorderings(findings: [Finding]) -> List<Reordering> {
     }
   }
 
+  claim every it in result {
+    it.kind is :date | :time | :time_zone | :amount | :percentage | :phone | :duration | :age
+  }
+
   Kind.all
     .filter(kind => must_match(kind) or kind is :time_zone | :phone | :duration | :age)
     .filter(kind => is_reordered(findings, kind))
