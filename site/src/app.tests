@@ -1,7 +1,35 @@
 import test_tabs { css, open_tab, role }
-import ./views/helpers { approve_example, fill, stages }
+import ./views/helpers { approve_example, fill, stage, stages }
 
 with test_tabs
+
+test "the README's first notice goes from empty fields to a download, just as it says" {
+  tab = open_tab("/")
+  tab.click("New notice")
+  fill(tab, "Title", "Ferry closure", "Fermeture du traversier")
+  english = "Cross by 4:30 p.m. on May 3, 2027."
+  fill(tab, "Instructions", english, "Traversez avant 14 h 30 le 3 mai 2027.")
+  expect stage(tab, "Instructions") == "Facts differ" and tab.is_disabled("Approve Instructions")
+  expect tab.texts(css(".matches li")) == ["May 3, 2027 = 3 mai 2027"]
+  expect tab.texts(css(".difference h3")) == ["Time differs"]
+  expect tab.texts(css(".reading")) == ["reads as 2:30 p.m."]
+  expect tab.texts(css(".side button")) == ["Change to 2:30 p.m.", "Change to 16 h 30"]
+
+  tab.click("Change to 16\u{a0}h\u{a0}30")
+  french = "Traversez avant 16\u{a0}h\u{a0}30 le 3 mai 2027."
+  expect tab.value("Instructions in French") == french
+  expect stage(tab, "Instructions") == "Ready for review"
+  for section in ["Title", "Instructions"] { tab.click("Approve {section}") }
+  for section in ["Affected places", "Deadlines", "Fees"] { tab.click("Leave out {section}") }
+  expect stages(tab) == ["Approved", "Left out", "Left out", "Left out", "Approved"]
+
+  tab.click("Finalize both notices")
+  expect tab.is_visible("Both notices are final")
+  tab.click("Download")
+  [file] = tab.downloads() else panic("there should be one file")
+  expect file.name == "notice-avis-2027-03-01.html"
+  expect file.text().contains(english) and file.text().contains(french)
+}
 
 test "what's typed is still there after a reload" {
   tab = open_tab("/")
