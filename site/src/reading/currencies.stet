@@ -13,8 +13,7 @@ pub const american_units = "usd|us dollar|us dollars|u.s. dollar|u.s. dollars|am
 // These follow an amount that's in dollars already. Only the initials count after a wide gap.
 const american_initials = "us|u.s.|usd"
 
-const american_words =
-  "{american_initials}|americain|americains|e.-u.|e-u|des etats-unis|{american_units}"
+const american_words = "us|u.s.|americain|americains|e.-u.|e-u|des etats-unis|{american_units}"
 
 // Words about funds are any of the first and then any of the second, as in "U.S. funds".
 const english_funds = ("us|u.s.|american", "funds|dollars|currency")
@@ -116,7 +115,9 @@ fn read_bracketed(
   brackets: Brackets,
   read_inside: fn(Currency) -> Currency?,
 ) -> Currency? {
-  claim if result is some(it) { it.end == amount.end or passage.holds(amount.end, it.end) }
+  claim if result is some(it) {
+    passage.holds(amount.end, it.end) or (brackets.may_go_on and it.end == amount.end)
+  }
 
   start = try passage.after(amount.end, brackets.opening)
   inside = try read_inside(Currency { ..amount, end: start })
@@ -130,14 +131,14 @@ fn read_funds(passage: Passage, amount: Currency) -> Currency? {
   claim if result is some(marked) { passage.holds(amount.end, marked.end) }
 
   at = passage.skip(amount.end, "in|en")
-  end = try (after_english_funds(passage, at) else after_french_funds(passage, at))
+  end = try after_funds(passage, at)
   Currency { unit: :us_dollars, says_in: amount.says_in or at > amount.end, end }
 }
 
-fn after_english_funds(passage: Passage, at: Place) -> Int? {
+fn after_funds(passage: Passage, at: Place) -> Int? {
   claim if result is some(end) { passage.holds(at, end) }
 
-  next = try passage.after(at, english_funds.0)
+  next = passage.after(at, english_funds.0) else return after_french_funds(passage, at)
   if is_ordinary_word(passage, at) { none } else { passage.after(next, english_funds.1) }
 }
 
